@@ -1,0 +1,27 @@
+// The rows that the server saves. A form shows the message that follows each `where`.
+
+pub type AnimalId = distinct Text
+
+pub type Name = Text
+  where not it.is_blank() and it.char_count() <= 60, "Enter a name of up to 60 characters."
+
+pub type ShortText = Text where it.char_count() <= 60, "Keep this to 60 characters."
+pub type Note = Text where it.char_count() <= 1_000, "Keep this to 1,000 characters."
+
+// ## Animals
+
+pub type Species = dog | cat | rabbit | bird | other
+pub type Sex = unknown | female | male
+
+// The part of an animal that staff type in.
+pub data Profile {
+  name: Name,
+  species: Species = :dog,
+  breed: ShortText = "",
+  sex: Sex = :unknown,
+  age: ShortText = "",
+  kennel: ShortText = "",
+  notes: Note = "",
+}
+
+pub data Animal { profile: Profile, entered: Moment }
