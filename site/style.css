@@ -16,3 +16,32 @@
 .sign-in-again > .row { order: -1 }
 .sign-in-again::backdrop { background: var(--background) }
 fieldset[name=code] { display: contents }
+
+/* Forms */
+.form-dialog { width: 34rem }
+.pair { display: grid; grid-template-columns: repeat(auto-fit, minmax(9rem, 1fr)); gap: 1rem; align-items: start }
+
+/* An animal's picture, or its species' icon */
+.portrait {
+  display: inline-grid; place-items: center; flex: none; object-fit: cover;
+  width: var(--size, 2.5rem); height: var(--size, 2.5rem); border-radius: 30%;
+  color: color-mix(in oklab, oklch(0.62 0.16 var(--hue)) 65%, var(--foreground));
+  background: oklch(0.72 0.16 var(--hue) / 22%);
+}
+.portrait > svg { width: 58%; height: 58% }
+.species-dog { --hue: 65 }
+.species-cat { --hue: 310 }
+.species-rabbit { --hue: 155 }
+.species-bird { --hue: 230 }
+.species-other { --hue: 20 }
+.named { display: flex; align-items: center; gap: 0.75rem; min-width: 0 }
+.named small { display: block; color: var(--muted-foreground) }
+a.name { color: inherit; font-weight: 600; text-decoration: none }
+a.name:hover { text-decoration: underline }
+
+/* The screen for one animal or household */
+.file-heading { --size: 4.5rem; flex: 1 1 16rem; overflow-wrap: anywhere }
+.facts { display: grid; grid-template-columns: auto 1fr; gap: 0.4rem 1.25rem; margin: 0 }
+.facts dt { color: var(--muted-foreground); font-weight: normal }
+.facts dd { margin: 0; overflow-wrap: anywhere }
+.notes { white-space: pre-line; overflow-wrap: anywhere }

@@ -40,3 +40,7 @@ pub fn to_read(user: User, duty: Duty = :keep_records) -> Permit { permit(user.r
 pub fn to_change(tx: Tx, duty: Duty) -> Permit { permit(tx.role, duty) }
 
 pub fn Permit.animals(self, db: State) -> List<(AnimalId, Animal)> { db.animals.all().to_list() }
+
+pub fn Permit.animal(self, db: State, id: AnimalId) -> Animal {
+  db.animals.get(id) else fail calls.not_found("There's no such animal.")
+}

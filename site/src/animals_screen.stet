@@ -1,13 +1,64 @@
-// The list of animals.
-import ../../src/animals
+// The table of animals.
+import fields
+import icons { Icon }
+import extra/data_table { DataTable, FilterOption }
+import ../../src/animals { ListedAnimal }
+import ../../src/records { Species }
+import ./animal_forms { NewAnimalDialog }
+import ./animal_parts { Portrait, describe, species_label }
 import ./layout { Shell }
+
+data Row { id: Text, name: Text, about: Text, species: Species, kennel: Text }
+
+Row is fields.Fields
+
+fn row_for(animal: ListedAnimal) -> Row {
+  profile = animal.profile
+  Row {
+    id: Text(animal.id),
+    name: profile.name,
+    about: describe(profile),
+    species: profile.species,
+    kennel: profile.kennel,
+  }
+}
 
 view AnimalsScreen() at "/" in Shell {
   live listed = await Server.animals.list()
+  live table =
+    data_table.table(@listed.map(row_for), row => row.id, columns(), default_sort: "name")
+  var is_adding = false
 
   <title>"Animals"</title>
-  <h1>"Animals"</h1>
-  <ul class="list">
-    for animal in @listed { <li>{animal.profile.name}</li> }
-  </ul>
+  <header>
+    <h1>"Animals"</h1>
+    <button class="primary" on.click={@is_adding = true}>
+      <Icon name={icons.plus}/>"Add an animal"
+    </button>
+  </header>
+  <DataTable table={@table} label="Animals" empty="No animals here yet.">
+    view cell(row, field) {
+      match field {
+        "name" => <div class="named">
+          <Portrait species={row.species}/>
+          <div>
+            <a class="name row-link" href="/animals/{row.id}">{row.name}</a>
+            <small>{row.about}</small>
+          </div>
+        </div>
+        "species" => "{species_label(row.species)}"
+        else => "{@table.cell_text(row, field)}"
+      }
+    }
+  </DataTable>
+  if @is_adding { <NewAnimalDialog on.close={@is_adding = false}/> }
+}
+
+fn columns() -> List<data_table.Column> {
+  species = Species.all.map(it => FilterOption { value: it.name, label: species_label(it) })
+  [
+    data_table.column("name", "Animal", also_shows: ["about"]),
+    data_table.column("species", "Species", options: species),
+    data_table.column("kennel", "Kennel"),
+  ]
 }

@@ -1,6 +1,7 @@
 // The page. Each screen is a view with an address, in one of the files that are imported here.
 import calls { CallError }
 import site
+import ./animal_screen
 import ./layout { Doorstep, Layout }
 import ./account_screen
 import ./animals_screen

@@ -1,0 +1,39 @@
+// How an animal is shown, wherever it appears.
+import icons { Icon }
+import ../../src/records { Profile, Sex, Species }
+
+pub table species_label(species: Species) -> Str {
+  :dog    => "Dog"
+  :cat    => "Cat"
+  :rabbit => "Rabbit"
+  :bird   => "Bird"
+  :other  => "Other"
+}
+
+pub table sex_label(sex: Sex) -> Str {
+  :unknown => "Not known"
+  :female  => "Female"
+  :male    => "Male"
+}
+
+// Such as "Beagle mix · Male · 3 years".
+pub fn describe(profile: Profile) -> Text {
+  var parts: List<Text> = [
+    if profile.breed.is_blank() { species_label(profile.species) } else { profile.breed },
+  ]
+  if profile.sex is not :unknown { parts.push(sex_label(profile.sex)) }
+  if not profile.age.is_blank() { parts.push(profile.age) }
+  parts.join(" · ")
+}
+
+pub view Portrait(species: Species) {
+  <span class="portrait species-{species.name}">
+    match species {
+      :dog => <Icon name={icons.dog}/>
+      :cat => <Icon name={icons.cat}/>
+      :rabbit => <Icon name={icons.rabbit}/>
+      :bird => <Icon name={icons.bird}/>
+      :other => <Icon name={icons.paw_print}/>
+    }
+  </span>
+}
