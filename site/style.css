@@ -45,3 +45,5 @@ a.name:hover { text-decoration: underline }
 .facts dt { color: var(--muted-foreground); font-weight: normal }
 .facts dd { margin: 0; overflow-wrap: anywhere }
 .notes { white-space: pre-line; overflow-wrap: anywhere }
+.file-heading .avatar { width: var(--size); height: var(--size); font-size: 1.5rem }
+.phone { display: inline-flex; align-items: center; gap: 0.35rem; font-variant-numeric: tabular-nums }

@@ -2,7 +2,8 @@
 // role themselves.
 import calls
 import server/backend { Tx, User }
-import ./records { Animal, AnimalId }
+import server/private_rows
+import ./records { Animal, AnimalId, Contact, Household, HouseholdId }
 import ./roles { Role }
 import ./state { State }
 
@@ -43,4 +44,13 @@ pub fn Permit.animals(self, db: State) -> List<(AnimalId, Animal)> { db.animals.
 
 pub fn Permit.animal(self, db: State, id: AnimalId) -> Animal {
   db.animals.get(id) else fail calls.not_found("There's no such animal.")
+}
+
+pub fn Permit.household(self, db: State, id: HouseholdId) -> Household {
+  db.households.get(id) else fail calls.not_found("There's no such household.")
+}
+
+pub fn Permit.contact(self, db: State, id: HouseholdId) -> Contact {
+  stored = db.contacts.get(id) else fail calls.not_found("There's no such household.")
+  stored.read(private_rows.read_as(Str(id))) else panic("a contact is owned by its household")
 }

@@ -2,8 +2,10 @@ import server/access_test { Customer }
 import server/scenarios { anonymous }
 import server/two_worlds
 import ./account { joined, signed_in }
+import ./households { Details }
 import ./main { play }
 import ./people { invited }
+import ./records { Phone }
 
 // This finds each export by itself, and fails if a role can use one that it shouldn't. Everyone
 // who has a role works on the same records, so all routes are shared.
@@ -14,7 +16,7 @@ test "each route refuses the roles that it isn't for" with scenarios {
 
 // These list what a role may use after `except`, so that a route that's added later is refused too.
 const own_account = "/_calls/account/* /_calls/reset/* /_calls/session /_calls/sign_out"
-const record_keeping = "/_calls/animals/*"
+const record_keeping = "/_calls/animals/* /_calls/households/*"
 
 fn set_up_users(name: Str) -> Customer {
   (newcomer, signed_out, supervisor) = (joined(name), invited("old-{name}").0, signed_in("admin"))
@@ -47,3 +49,18 @@ test "only supervisors can tell what a colleague's email address is" with scenar
     )
   })
 }
+
+test "nobody without a role can tell what a household's phone number is" with scenarios {
+  set_time_limit(5m)
+  two_worlds.run(play, worlds => {
+    (supervisor, newcomer) = (signed_in("admin"), joined("mal"))
+    _ = worlds.secretly_either(
+      owner: supervisor,
+      outsiders: [newcomer, anonymous()],
+      () => supervisor.post_call(Server.households.add(reached_at("555-0101"))),
+      () => supervisor.post_call(Server.households.add(reached_at("555-0202"))),
+    )
+  })
+}
+
+fn reached_at(phone: Phone) -> Details { Details { name: "Abara", phone } }

@@ -1,6 +1,7 @@
 // The rows that the server saves. A form shows the message that follows each `where`.
 
 pub type AnimalId = distinct Text
+pub type HouseholdId = distinct Text
 
 pub type Name = Text
   where not it.is_blank() and it.char_count() <= 60, "Enter a name of up to 60 characters."
@@ -25,3 +26,14 @@ pub data Profile {
 }
 
 pub data Animal { profile: Profile, entered: Moment }
+
+// ## Households
+
+pub type Phone = Text
+  where it.size <= 60 and it.bytes.count(byte => byte.is_digit()) >= 5,
+    "Enter a phone number that a counselor can call."
+
+pub type Email = Text where it.size <= 254, "That's too long for an email address."
+
+pub data Contact { phone: Phone, email: Email = "", notes: Note = "" }
+pub data Household { name: Name, entered: Moment }

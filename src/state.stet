@@ -1,14 +1,17 @@
 // What the server saves, and the rules that every change has to follow. Rows are held in memory,
 // and each change is synced to a log on disk before the reply is sent.
 import server/members
+import server/private_rows { Private }
 import server/saved_state
 import server/store
-import ./records { Animal, AnimalId, Name }
+import ./records { Animal, AnimalId, Contact, Household, HouseholdId, Name }
 import ./roles { Role }
 
 pub type State {
   pub names: store.Table<Text, Name> = store.Table(),  // by account id
   pub animals: store.Table<AnimalId, Animal> = store.Table(),
+  pub households: store.Table<HouseholdId, Household> = store.Table(),
+  pub contacts: store.Table<HouseholdId, Private<Contact>> = store.Table(),
 }
 
 pub State is store.Tables
@@ -33,14 +36,17 @@ pub State is saved_state.Stored {
 
   // This runs after every change, whatever made it. If a rule is broken, nothing is saved.
   fn rules(before: State, after: State, edit tx: saved_state.Tx) {
-    State { names, animals } = after
+    State { names, animals, households, contacts } = after
     is_staff = tx.role >= Role.staff.rank()
     is_supervisor = tx.role >= Role.supervisor.rank()
 
     only_own_name = names.all_changes(before.names, (member_id, _, _) => member_id == tx.user_id)
     tx.guard_rule("only a supervisor sets someone else's name", only_own_name or is_supervisor)
 
-    by_staff = is_staff or animals.all_changes(before.animals, (_, _, _) => false)
+    by_staff = is_staff
+      or (animals.all_changes(before.animals, (_, _, _) => false)
+        and households.all_changes(before.households, (_, _, _) => false)
+        and contacts.all_changes(before.contacts, (_, _, _) => false))
     kept_by_staff = tx.keeps_rule("a newcomer changes nothing about the shelter", by_staff)
     proved require kept_by_staff
   }

@@ -2,6 +2,8 @@
 import calls { CallError }
 import site
 import ./animal_screen
+import ./household_screen
+import ./households_screen
 import ./layout { Doorstep, Layout }
 import ./account_screen
 import ./animals_screen

@@ -47,6 +47,9 @@ pub view Shell(children: view()) in Layout {
       <nav>
         if @me.may_keep_records {
           <a href="/" aria-current={current("")}><Icon name={icons.dog}/>"Animals"</a>
+          <a href="/households" aria-current={current("households")}>
+            <Icon name={icons.house}/>"Households"
+          </a>
         }
         if @me.may_supervise {
           <a href="/people" aria-current={current("people")}><Icon name={icons.users}/>"People"</a>

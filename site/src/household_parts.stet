@@ -1,0 +1,23 @@
+// How a household is shown, wherever it appears.
+import icons { Icon }
+
+pub view PhoneLink(phone: Str) {
+  <a class="phone" href="tel:{dialed(phone)}"><Icon name={icons.phone}/>{phone}</a>
+}
+
+// The digits to dial. They stop before an extension or a remark, which would make a wrong number.
+fn dialed(phone: Str) -> Text {
+  var digits = ""
+  for c in phone.chars {
+    match c {
+      '0'..='9' | '+' => digits.push_char(c)
+      'a'..='z' | 'A'..='Z' | ',' | ';' | '#' if not digits.is_empty() => break
+      else => {}
+    }
+  }
+
+  digits
+}
+
+expect dialed("(555) 010-2233 ext. 4") == "5550102233"
+expect dialed("cell +1 555 010 2233") == "+15550102233"

@@ -1,0 +1,58 @@
+// The households that hope to adopt.
+import calls { Edit }
+import server/backend { Tx, User }
+import server/private_rows { Private }
+import ./access { Permit }
+import ./records { Contact, Email, Household, HouseholdId, Name, Note, Phone }
+import ./state { State }
+
+// The part of a household that staff type in.
+pub data Details { name: Name, phone: Phone, email: Email = "", notes: Note = "" }
+
+pub data HouseholdFile { key id: HouseholdId, details: Details, entered: Moment }
+
+export query list(user: User, db: State) -> List<HouseholdFile> {
+  permit = access.to_read(user)
+  db.households.all().keys().map(id => file_for(db, permit, id))
+}
+
+export query file(user: User, db: State, id: HouseholdId) -> HouseholdFile {
+  file_for(db, access.to_read(user), id)
+}
+
+fn file_for(db: State, permit: Permit, id: HouseholdId) -> HouseholdFile {
+  household = permit.household(db, id)
+  HouseholdFile { id, details: details_of(db, permit, id), entered: household.entered }
+}
+
+fn details_of(db: State, permit: Permit, id: HouseholdId) -> Details {
+  Contact { phone, email, notes } = permit.contact(db, id)
+  Details { name: permit.household(db, id).name, phone, email, notes }
+}
+
+export mutation add(edit db: State, edit tx: Tx, details: Details) -> HouseholdId {
+  _ = access.to_change(tx, :keep_records)
+  id = HouseholdId(tx.new_id())
+  db.households.insert(id, Household { name: details.name, entered: tx.now })
+  save_contact(edit db, id, details)
+  id
+}
+
+export mutation update(
+  edit db: State,
+  edit tx: Tx,
+  id: HouseholdId,
+  change: Edit<Details>,
+) -> Details {
+  permit = access.to_change(tx, :keep_records)
+  household = permit.household(db, id)
+  details = change.over(details_of(db, permit, id))
+  db.households.put(id, Household { ..household, name: details.name })
+  save_contact(edit db, id, details)
+  details
+}
+
+fn save_contact(edit db: State, id: HouseholdId, details: Details) {
+  Details { phone, email, notes, .. } = details
+  db.contacts.put(id, Private(Str(id), Contact { phone, email, notes }))
+}

@@ -1,0 +1,26 @@
+import test_tabs { css }
+import server/scenarios
+import ./main { play }
+import ./people { invited }
+
+with scenarios, test_tabs
+
+test "a household needs a number to call, which staff can correct" {
+  play(() => {
+    tab = invited("sam").0.open_tab("/households")
+    tab.click("Add a household")
+    tab.type("Name", "Abara")
+    tab.type("Phone", "ask Sam")
+    tab.click("Add household")
+    expect tab.is_visible("Enter a phone number that a counselor can call.")
+    tab.type("Phone", "555-0101")
+    tab.click("Add household")
+
+    tab.click("Edit")
+    tab.type("Phone", "555-0199")
+    tab.click("Save")
+    expect tab.attribute(css("a.phone"), "href") == "tel:5550199"
+    tab.click("Households")
+    expect tab.texts(css("td .name, td small")) == ["Abara", "555-0199"]
+  })
+}
