@@ -37,3 +37,9 @@ pub type Email = Text where it.size <= 254, "That's too long for an email addres
 
 pub data Contact { phone: Phone, email: Email = "", notes: Note = "" }
 pub data Household { name: Name, entered: Moment }
+
+// ## Lines
+
+// A line is in the order of its tickets. Those are never reissued to close a gap, so nothing that
+// happens to other households can cost one its place.
+pub data Place { ticket: Int, joined: Moment }

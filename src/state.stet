@@ -4,17 +4,26 @@ import server/members
 import server/private_rows { Private }
 import server/saved_state
 import server/store
-import ./records { Animal, AnimalId, Contact, Household, HouseholdId, Name }
+import ./records { Animal, AnimalId, Contact, Household, HouseholdId, Name, Place }
 import ./roles { Role }
+import ./rules
 
 pub type State {
   pub names: store.Table<Text, Name> = store.Table(),  // by account id
   pub animals: store.Table<AnimalId, Animal> = store.Table(),
   pub households: store.Table<HouseholdId, Household> = store.Table(),
   pub contacts: store.Table<HouseholdId, Private<Contact>> = store.Table(),
+  pub places: store.Table<PlaceKey, Place, store.InMemory, PlaceIndexes> = store.Table(),
 }
 
 pub State is store.Tables
+
+pub type PlaceKey = (AnimalId, HouseholdId)
+pub data PlaceIndexes { household: store.Index<HouseholdId> }
+
+pub PlaceIndexes is store.Indexes<PlaceKey, Place> {
+  fn add_keys(edit self, key: PlaceKey, _place: Place) { @household.add(key.1) }
+}
 
 pub const database = saved_state.Database<State>.new()
 
@@ -36,18 +45,22 @@ pub State is saved_state.Stored {
 
   // This runs after every change, whatever made it. If a rule is broken, nothing is saved.
   fn rules(before: State, after: State, edit tx: saved_state.Tx) {
-    State { names, animals, households, contacts } = after
     is_staff = tx.role >= Role.staff.rank()
     is_supervisor = tx.role >= Role.supervisor.rank()
 
-    only_own_name = names.all_changes(before.names, (member_id, _, _) => member_id == tx.user_id)
+    only_own_name =
+      after.names.all_changes(before.names, (member_id, _, _) => member_id == tx.user_id)
     tx.guard_rule("only a supervisor sets someone else's name", only_own_name or is_supervisor)
 
-    by_staff = is_staff
-      or (animals.all_changes(before.animals, (_, _, _) => false)
-        and households.all_changes(before.households, (_, _, _) => false)
-        and contacts.all_changes(before.contacts, (_, _, _) => false))
-    kept_by_staff = tx.keeps_rule("a newcomer changes nothing about the shelter", by_staff)
-    proved require kept_by_staff
+    by_staff = is_staff or rules.leaves_shelter_alone(before, after)
+    kept_staff = tx.keeps_rule("a newcomer changes nothing about the shelter", by_staff)
+    proved require kept_staff
+
+    kept_places = tx.keeps_rule("no place is ever moved", rules.no_place_moves(before, after))
+    proved require kept_places
+
+    kept_back =
+      tx.keeps_rule("a new place is at the back", rules.new_places_are_last(before, after))
+    proved require kept_back
   }
 }

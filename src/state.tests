@@ -3,11 +3,31 @@
 
 // The name of the rule that this change breaks, or "" if it's allowed.
 fn broken_by(role: Role, change: fn(edit State)) -> Text {
-  before = State {}
+  before = sample()
   var after = copy before, tx = saved_state.fake_tx("ann", Moment.epoch(), role.rank())
   change(edit after)
   saved_state.run_rules(before, after, edit tx)
   if tx.broken_rule is some(rule) { "{rule.text()}" } else { "" }
+}
+
+// Abara and then Berg are waiting for both Biscuit and Mochi. Chen isn't in a line.
+fn sample() -> State {
+  var db = State {}
+  for id in ["abara", "berg", "chen"] {
+    db.households.put(HouseholdId(id), Household { name: "Someone", entered: Moment.epoch() })
+  }
+
+  for id in ["biscuit", "mochi"] {
+    enter_animal(edit db, AnimalId(id))
+    put_place(edit db, AnimalId(id), "abara", 10)
+    put_place(edit db, AnimalId(id), "berg", 20)
+  }
+
+  db
+}
+
+fn put_place(edit db: State, animal: AnimalId, household: HouseholdId, ticket: Int) {
+  db.places.put((animal, household), Place { ticket, joined: Moment.epoch() })
 }
 
 fn enter_animal(edit db: State, id: AnimalId) {
@@ -23,4 +43,15 @@ test "only a supervisor sets someone else's name" {
 test "a newcomer changes nothing about the shelter" {
   expect broken_by(:staff, db => enter_animal(edit db, "pip")) == ""
   expect broken_by(:newcomer, db => enter_animal(edit db, "pip")).contains("a newcomer")
+}
+
+test "no place is ever moved" {
+  ticket = each(5, 30)
+  expect broken_by(:supervisor, db => put_place(edit db, "mochi", "berg", ticket)).contains("moved")
+}
+
+test "a new place is at the back" {
+  expect broken_by(:staff, db => put_place(edit db, "mochi", "chen", 21)) == ""
+  ticket = each(5, 15, 20)
+  expect broken_by(:staff, db => put_place(edit db, "mochi", "chen", ticket)).contains("the back")
 }

@@ -1,0 +1,63 @@
+// Who is waiting for which animal.
+import calls { Seen }
+import server/backend { Tx, User }
+import ./access { Permit }
+import ./moves
+import ./records { AnimalId, HouseholdId }
+import ./state { State }
+import ./tags { AnimalTag, HouseholdTag }
+import ./waitlist
+
+// A household that leaves a line and joins it again has a new place, which `joined` tells apart.
+pub data PlaceId { animal: AnimalId, household: HouseholdId, joined: Moment }
+
+pub data ListedPlace {
+  id: PlaceId,
+  animal: AnimalTag,
+  household: HouseholdTag,
+  position: Int,
+  line_size: Int,
+}
+
+export query for_animal(user: User, db: State, animal: AnimalId) -> List<ListedPlace> {
+  places_for(db, access.to_read(user), animal)
+}
+
+export query for_household(user: User, db: State, household: HouseholdId) -> List<ListedPlace> {
+  permit = access.to_read(user)
+  waitlist.animals_wanted_by(db, household)
+    .flat_map(animal => places_for(db, permit, animal))
+    .filter(place => place.household.id == household)
+}
+
+fn places_for(db: State, permit: Permit, animal: AnimalId) -> List<ListedPlace> {
+  line = waitlist.line(db, animal)
+  var places = List<ListedPlace>()
+  for index, waiter in line {
+    places.push(ListedPlace {
+      id: PlaceId { animal, household: waiter.household, joined: waiter.joined },
+      animal: tags.animal(db, permit, animal),
+      household: tags.household(db, permit, waiter.household),
+      position: index + 1,
+      line_size: line.size,
+    })
+  }
+
+  places
+}
+
+export mutation join(edit db: State, edit tx: Tx, animal: AnimalId, household: HouseholdId) {
+  permit = access.to_change(tx, :keep_records)
+  _ = (permit.animal(db, animal), permit.household(db, household))
+  moves.join(edit db, animal, household, tx.now)
+}
+
+export mutation leave(edit db: State, edit tx: Tx, place: PlaceId) {
+  _ = access.to_change(tx, :keep_records)
+  PlaceId { animal, household, joined } = place
+  if db.places.get((animal, household))?.joined != joined {
+    fail calls.invalid("That household has already left this place in line.")
+  }
+
+  moves.leave(edit db, animal, household)
+}

@@ -1,0 +1,41 @@
+// The small shelter that most scenes start from, and short ways to act on it.
+import server/scenarios { TestClient }
+import ./account { signed_in }
+import ./animals
+import ./households { Details }
+import ./lines
+import ./records { AnimalId, HouseholdId, Name, Phone, Profile, Species }
+
+pub data Shelter {
+  supervisor: TestClient,
+  biscuit: AnimalId,
+  mochi: AnimalId,
+  abara: HouseholdId,
+  berg: HouseholdId,
+  chen: HouseholdId,
+}
+
+// Biscuit's line is Abara, Berg, Chen. Mochi's is Abara, Chen, Berg, which is neither the order of
+// their names nor the one in which they were entered.
+pub fn open_shelter() -> Shelter {
+  supervisor = signed_in("admin")
+  (biscuit, mochi) = (add_animal(supervisor, "Biscuit"), add_animal(supervisor, "Mochi", :cat))
+  abara = add_household(supervisor, "Abara", "555-0101")
+  berg = add_household(supervisor, "Berg", "555-0102")
+  chen = add_household(supervisor, "Chen", "555-0103")
+  for household in [abara, berg, chen] { supervisor.send(Server.lines.join(biscuit, household)) }
+  for household in [abara, chen, berg] { supervisor.send(Server.lines.join(mochi, household)) }
+  Shelter { supervisor, biscuit, mochi, abara, berg, chen }
+}
+
+pub fn add_animal(staff: TestClient, name: Name, species: Species = :dog) -> AnimalId {
+  staff.send(Server.animals.add(Profile { name, species }))
+}
+
+pub fn add_household(staff: TestClient, name: Name, phone: Phone = "555-0100") -> HouseholdId {
+  staff.send(Server.households.add(Details { name, phone }))
+}
+
+pub fn Shelter.line(self, animal: AnimalId) -> List<Text> {
+  @supervisor.send(Server.lines.for_animal(animal)).map(place => place.household.name)
+}
