@@ -47,3 +47,13 @@ a.name:hover { text-decoration: underline }
 .notes { white-space: pre-line; overflow-wrap: anywhere }
 .file-heading .avatar { width: var(--size); height: var(--size); font-size: 1.5rem }
 .phone { display: inline-flex; align-items: center; gap: 0.35rem; font-variant-numeric: tabular-nums }
+
+/* Lines */
+.line:empty { display: none }
+.position {
+  display: grid; place-items: center; flex: none; width: 2rem; height: 2rem; border-radius: 50%;
+  background: var(--muted); font-weight: 600; font-variant-numeric: tabular-nums;
+}
+.add-to-line { align-items: start }
+.add-to-line > div { flex: 1 1 12rem }
+.add-to-line input { width: 100% }

@@ -57,8 +57,8 @@ test "nobody without a role can tell what a household's phone number is" with sc
     _ = worlds.secretly_either(
       owner: supervisor,
       outsiders: [newcomer, anonymous()],
-      () => supervisor.post_call(Server.households.add(reached_at("555-0101"))),
-      () => supervisor.post_call(Server.households.add(reached_at("555-0202"))),
+      () => supervisor.post_call(Server.households.add(reached_at("555-0101"), [])),
+      () => supervisor.post_call(Server.households.add(reached_at("555-0202"), [])),
     )
   })
 }

@@ -3,7 +3,8 @@ import calls { Edit }
 import server/backend { Tx, User }
 import server/private_rows { Private }
 import ./access { Permit }
-import ./records { Contact, Email, Household, HouseholdId, Name, Note, Phone }
+import ./moves
+import ./records { AnimalId, Contact, Email, Household, HouseholdId, Name, Note, Phone }
 import ./state { State }
 
 // The part of a household that staff type in.
@@ -30,11 +31,21 @@ fn details_of(db: State, permit: Permit, id: HouseholdId) -> Details {
   Details { name: permit.household(db, id).name, phone, email, notes }
 }
 
-export mutation add(edit db: State, edit tx: Tx, details: Details) -> HouseholdId {
-  _ = access.to_change(tx, :keep_records)
+export mutation add(
+  edit db: State,
+  edit tx: Tx,
+  details: Details,
+  animals: List<AnimalId>,
+) -> HouseholdId {
+  permit = access.to_change(tx, :keep_records)
   id = HouseholdId(tx.new_id())
   db.households.insert(id, Household { name: details.name, entered: tx.now })
   save_contact(edit db, id, details)
+  for animal in animals {
+    _ = permit.animal(db, animal)
+    moves.join(edit db, animal, id, tx.now)
+  }
+
   id
 }
 

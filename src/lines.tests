@@ -1,6 +1,8 @@
+import test_tabs { css }
 import server/scenarios { wait }
 import ./main { play }
-import ./shelter { open_shelter }
+import ./people { invited }
+import ./shelter { add_animal, open_shelter }
 
 with scenarios
 
@@ -36,5 +38,43 @@ test "a household that comes back is last, and an old screen can't remove its ne
     expect staff.send(leaving) fails e and e.message.contains("already left")
     expect shelter.line(shelter.mochi) == ["Chen", "Berg", "Abara"]
     expect shelter.line(shelter.biscuit) == ["Abara", "Berg", "Chen"]
+  })
+}
+
+test "a new household joins the back of each line that it wants" with test_tabs {
+  play(() => {
+    _ = add_animal(open_shelter().supervisor, "Clover", :rabbit)
+    tab = invited("sam").0.open_tab("/households")
+    tab.click("Add a household")
+    tab.type("Name", "Diaz")
+    tab.type("Phone", "555-0104")
+    for (typed, option) in [("moc", "Mochi (Cat)"), ("rab", "Clover (Rabbit)")] {
+      tab.type("Animals they'd like to meet", typed)
+      tab.click(option)
+    }
+
+    tab.click("Add household")
+    expect tab.texts(css(".line .name, .line small"))
+      == ["Mochi", "No. 4 of 4", "Clover", "No. 1 of 1"]
+
+    tab.type("Animal to wait for", "bis")
+    tab.click("Biscuit (Dog)")
+    tab.click("Add to line")
+    expect tab.texts(css(".line .name")) == ["Biscuit", "Mochi", "Clover"]
+  })
+}
+
+test "staff take a household off an animal's line, and add it again" with test_tabs {
+  play(() => {
+    shelter = open_shelter()
+    tab = invited("sam").0.open_tab("/animals/{shelter.mochi}")
+    tab.click("Take Abara off Mochi's line")
+    tab.click("Take off the line")
+    expect tab.texts(css(".position, .line .name")) == ["1", "Chen", "2", "Berg"]
+
+    tab.type("Household to add", "0101")
+    tab.click("Abara, 555-0101")
+    tab.click("Add to line")
+    expect tab.texts(css(".position, .line .name")) == ["1", "Chen", "2", "Berg", "3", "Abara"]
   })
 }

@@ -33,7 +33,7 @@ pub fn add_animal(staff: TestClient, name: Name, species: Species = :dog) -> Ani
 }
 
 pub fn add_household(staff: TestClient, name: Name, phone: Phone = "555-0100") -> HouseholdId {
-  staff.send(Server.households.add(Details { name, phone }))
+  staff.send(Server.households.add(Details { name, phone }, []))
 }
 
 pub fn Shelter.line(self, animal: AnimalId) -> List<Text> {

@@ -1,6 +1,7 @@
 // How an animal is shown, wherever it appears.
 import icons { Icon }
 import ../../src/records { Profile, Sex, Species }
+import ../../src/tags { AnimalTag }
 
 pub table species_label(species: Species) -> Str {
   :dog    => "Dog"
@@ -36,4 +37,8 @@ pub view Portrait(species: Species) {
       :other => <Icon name={icons.paw_print}/>
     }
   </span>
+}
+
+pub view AnimalLink(animal: AnimalTag) {
+  <a class="name" href="/animals/{animal.id}">{animal.name}</a>
 }

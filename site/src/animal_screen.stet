@@ -2,13 +2,17 @@
 import icons { Icon }
 import locale
 import ../../src/animals { AnimalFile }
+import ../../src/lines
 import ../../src/records { AnimalId }
 import ./animal_forms { EditAnimalDialog }
 import ./animal_parts { Portrait, describe, species_label }
 import ./layout { Shell }
+import ./line_forms { AddHouseholdToLine }
+import ./line_lists { AnimalLine }
 
 view AnimalScreen(id: AnimalId) at "/animals/{id}" in Shell {
   live file = await Server.animals.file(id)
+  live places = await Server.lines.for_animal(id)
   var is_editing = false
 
   <title>{@file.profile.name}</title>
@@ -19,7 +23,14 @@ view AnimalScreen(id: AnimalId) at "/animals/{id}" in Shell {
     </div>
     <button on.click={@is_editing = true}><Icon name={icons.pencil}/>"Edit"</button>
   </header>
-  <About file={@file}/>
+  <div class="columns">
+    <section class="wide stack">
+      <h2>"The line"</h2>
+      <AnimalLine places={@places}/>
+      <AddHouseholdToLine animal={id} places={@places}/>
+    </section>
+    <About file={@file}/>
+  </div>
   if @is_editing {
     <EditAnimalDialog file={@file} on.close={@is_editing = false}/>
   }

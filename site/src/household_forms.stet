@@ -3,6 +3,7 @@ import editing { Draft }
 import router
 import ../../src/households { Details, HouseholdFile }
 import ./form_parts { Field, FormButtons, FormDialog, NoteField }
+import ./line_forms { AnimalsField }
 
 pub view NewHouseholdDialog(on.close) {
   var draft = Draft<Details>.blank()
@@ -18,6 +19,7 @@ pub view NewHouseholdDialog(on.close) {
       }
     >
       <DetailsFields details={edit @draft}/>
+      <AnimalsField/>
       <FormButtons submit="Add household" on.cancel={on.close()}/>
     </form>
   </FormDialog>

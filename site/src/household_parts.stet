@@ -1,5 +1,10 @@
 // How a household is shown, wherever it appears.
 import icons { Icon }
+import ../../src/tags { HouseholdTag }
+
+pub view HouseholdLink(household: HouseholdTag) {
+  <a class="name" href="/households/{household.id}">{household.name}</a>
+}
 
 pub view PhoneLink(phone: Str) {
   <a class="phone" href="tel:{dialed(phone)}"><Icon name={icons.phone}/>{phone}</a>

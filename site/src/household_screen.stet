@@ -3,13 +3,17 @@ import avatar { Avatar }
 import icons { Icon }
 import locale
 import ../../src/households { Details }
+import ../../src/lines
 import ../../src/records { HouseholdId }
 import ./household_forms { EditHouseholdDialog }
 import ./household_parts { PhoneLink }
 import ./layout { Shell }
+import ./line_forms { AddLineForHousehold }
+import ./line_lists { HouseholdLines }
 
 view HouseholdScreen(id: HouseholdId) at "/households/{id}" in Shell {
   live file = await Server.households.file(id)
+  live places = await Server.lines.for_household(id)
   live name = @file.details.name
   var is_editing = false
 
@@ -21,7 +25,14 @@ view HouseholdScreen(id: HouseholdId) at "/households/{id}" in Shell {
     </div>
     <button on.click={@is_editing = true}><Icon name={icons.pencil}/>"Edit"</button>
   </header>
-  <About details={@file.details}/>
+  <div class="columns">
+    <section class="wide stack">
+      <h2>"Waiting for"</h2>
+      <HouseholdLines places={@places}/>
+      <AddLineForHousehold household={id} places={@places}/>
+    </section>
+    <About details={@file.details}/>
+  </div>
   if @is_editing {
     <EditHouseholdDialog file={@file} on.close={@is_editing = false}/>
   }

@@ -1,0 +1,122 @@
+// Adding a household to a line, and taking it off.
+import icons { Icon }
+import text_search
+import widgets/combobox { Option }
+import widgets/dialog
+import ../../src/animals { ListedAnimal }
+import ../../src/households { HouseholdFile }
+import ../../src/lines { ListedPlace }
+import ../../src/records { AnimalId, HouseholdId }
+import ./animal_parts { describe }
+
+pub view AddHouseholdToLine(animal: AnimalId, places: [ListedPlace]) {
+  var typed = ""
+  live everyone = Server.households.list()
+  live others = @everyone?.filter(file => not places.any(place => place.household.id == file.id))
+
+  <form
+    class="row add-to-line"
+    on.submit={
+      await Server.lines.join(animal, form)
+      form.reset()
+    }
+  >
+    <div>
+      <combobox.SearchableSelect
+        name="household"
+        aria-label="Household to add"
+        placeholder="Find a household by name or phone"
+        required
+        options={@others.map(files => matching(files.map(household_option), @typed))}
+        on.search={@typed = value}
+      />
+    </div>
+    <button>"Add to line"</button>
+  </form>
+}
+
+pub view AddLineForHousehold(household: HouseholdId, places: [ListedPlace]) {
+  var typed = ""
+  live listed = Server.animals.list()
+  live others = @listed?.filter(animal => not places.any(place => place.animal.id == animal.id))
+
+  fn join(animal: AnimalId) { await Server.lines.join(animal, household) }
+
+  <form
+    class="row add-to-line"
+    on.submit={
+      await join(form)
+      form.reset()
+    }
+  >
+    <div>
+      <combobox.SearchableSelect
+        name="animal"
+        aria-label="Animal to wait for"
+        placeholder="Find an animal by name or breed"
+        required
+        options={@others.map(found => matching(found.map(animal_option), @typed))}
+        on.search={@typed = value}
+      />
+    </div>
+    <button>"Add to line"</button>
+  </form>
+}
+
+// A form's field `animals`, for the lines that a new household wants.
+pub view AnimalsField() {
+  var typed = ""
+  var chosen: List<Option> = []
+  live listed = Server.animals.list()
+
+  <div class="stack" style.--gap="0.375rem">
+    <label for="wanted-animals">"Animals they'd like to meet"</label>
+    <combobox.MultiSelect
+      id="wanted-animals"
+      name="animals"
+      chosen={@chosen}
+      options={@listed.map(found => matching(found.map(animal_option), @typed))}
+      on.search={@typed = value}
+      on.change={@chosen = value}
+    />
+  </div>
+}
+
+// Names repeat at a shelter, so each label has more than the name.
+fn animal_option(animal: ListedAnimal) -> Option {
+  Option { value: Text(animal.id), label: "{animal.profile.name} ({describe(animal.profile)})" }
+}
+
+fn household_option(file: HouseholdFile) -> Option {
+  Option { value: Text(file.id), label: "{file.details.name}, {file.details.phone}" }
+}
+
+fn matching(options: [Option], typed: Str) -> List<Option> {
+  options
+    .filter(it => text_search.contains(it.label, typed))
+    .sorted_by(it => text_search.fold(it.label))
+}
+
+pub view LeaveLineButton(place: ListedPlace) {
+  live label: Text = "Take {place.household.name} off {place.animal.name}'s line"
+
+  <button
+    class="ghost icon"
+    aria-label={@label}
+    data-tip="Take off this line"
+    on.click={
+      id = copy place.id
+      detail = "If they're added again, they'll be at the back."
+      if await dialog.confirm(
+        "{@label}?",
+        detail,
+        accept: "Take off the line",
+        is_destructive: true,
+      ) {
+        await Server.lines.leave(id)
+      }
+    }
+  >
+    <Icon name={icons.x}/>
+  </button>
+}

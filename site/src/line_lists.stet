@@ -1,0 +1,38 @@
+// The places in line, as seen from an animal and from a household.
+import locale
+import ../../src/lines { ListedPlace }
+import ./animal_parts { AnimalLink, Portrait }
+import ./household_parts { HouseholdLink }
+import ./line_forms { LeaveLineButton }
+
+pub view AnimalLine(places: [ListedPlace]) {
+  if places.is_empty() { <p class="empty">"Nobody is waiting yet."</p> }
+  <ol class="list line">
+    for place in places key place.household.id {
+      <li>
+        <span class="position">{place.position}</span>
+        <div>
+          <HouseholdLink household={place.household}/>
+          <small>"In line since {locale.moment_date(place.id.joined, :month_and_day)}"</small>
+        </div>
+        <LeaveLineButton place={place}/>
+      </li>
+    }
+  </ol>
+}
+
+pub view HouseholdLines(places: [ListedPlace]) {
+  if places.is_empty() { <p class="empty">"They aren't in any line."</p> }
+  <ul class="list line">
+    for place in places key place.animal.id {
+      <li>
+        <Portrait species={place.animal.species}/>
+        <div>
+          <AnimalLink animal={place.animal}/>
+          <small>"No. {place.position} of {place.line_size}"</small>
+        </div>
+        <LeaveLineButton place={place}/>
+      </li>
+    }
+  </ul>
+}
