@@ -42,6 +42,8 @@ export mutation add(
   db.households.insert(id, Household { name: details.name, entered: tx.now })
   save_contact(edit db, id, details)
   for animal in animals {
+    invariant moves.only_grew_at_back(old db, db)
+
     _ = permit.animal(db, animal)
     moves.join(edit db, animal, id, tx.now)
   }

@@ -11,12 +11,15 @@ import ./waitlist
 // A household that leaves a line and joins it again has a new place, which `joined` tells apart.
 pub data PlaceId { animal: AnimalId, household: HouseholdId, joined: Moment }
 
+pub type Turn = holding | busy(AnimalTag) | next | waiting
+
 pub data ListedPlace {
   id: PlaceId,
   animal: AnimalTag,
   household: HouseholdTag,
   position: Int,
   line_size: Int,
+  turn: Turn,
 }
 
 export query for_animal(user: User, db: State, animal: AnimalId) -> List<ListedPlace> {
@@ -31,7 +34,7 @@ export query for_household(user: User, db: State, household: HouseholdId) -> Lis
 }
 
 fn places_for(db: State, permit: Permit, animal: AnimalId) -> List<ListedPlace> {
-  line = waitlist.line(db, animal)
+  (line, next) = (waitlist.line(db, animal), waitlist.next_to_call(db, animal))
   var places = List<ListedPlace>()
   for index, waiter in line {
     places.push(ListedPlace {
@@ -40,6 +43,11 @@ fn places_for(db: State, permit: Permit, animal: AnimalId) -> List<ListedPlace> 
       household: tags.household(db, permit, waiter.household),
       position: index + 1,
       line_size: line.size,
+      turn: match waitlist.considered_by(db, waiter.household) {
+        some(held) if held == animal => :holding
+        some(other) => :busy(tags.animal(db, permit, other))
+        none => if next == waiter.household { :next } else { :waiting }
+      },
     })
   }
 

@@ -43,3 +43,8 @@ pub data Household { name: Name, entered: Moment }
 // A line is in the order of its tickets. Those are never reissued to close a gap, so nothing that
 // happens to other households can cost one its place.
 pub data Place { ticket: Int, joined: Moment }
+
+// ## Holds
+
+// `counselor` is the account that made the offer.
+pub data Hold { id: Text, household: HouseholdId, counselor: Text, offered: Moment }

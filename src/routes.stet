@@ -4,6 +4,7 @@ import server/http
 import ./account
 import ./account_mail
 import ./animals
+import ./holds
 import ./households
 import ./lines
 import ./people
@@ -21,6 +22,7 @@ pub fn config() -> http.Config {
 pub fn add(edit router: backend.Router) {
   account.add_routes(edit router)
   animals.add_routes(edit router)
+  holds.add_routes(edit router)
   households.add_routes(edit router)
   lines.add_routes(edit router)
   people.add_routes(edit router)

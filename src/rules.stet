@@ -5,11 +5,12 @@ import ./waitlist
 
 pub fn leaves_shelter_alone(before: State, after: State) -> Bool {
   // A new table won't compile until it's listed here.
-  State { names: _, animals, households, contacts, places } = after
+  State { names: _, animals, households, contacts, places, holds } = after
   animals.all_changes(before.animals, (_, _, _) => false)
     and households.all_changes(before.households, (_, _, _) => false)
     and contacts.all_changes(before.contacts, (_, _, _) => false)
     and places.all_changes(before.places, (_, _, _) => false)
+    and holds.all_changes(before.holds, (_, _, _) => false)
 }
 
 pub fn no_place_moves(before: State, after: State) -> Bool {
@@ -20,5 +21,42 @@ pub fn new_places_are_last(before: State, after: State) -> Bool {
   after.places.all_changes(before.places, (key, was, now) => {
     place = now else return true
     was is not none or waitlist.line(before, key.0).all(waiter => waiter.ticket < place.ticket)
+  })
+}
+
+pub fn no_hold_is_replaced(before: State, after: State) -> Bool {
+  after.holds.all_changes(before.holds, (_, was, now) => {
+    (some(first), some(second)) = (was, now) else return true
+    first.id == second.id and first.household == second.household
+  })
+}
+
+// Everyone who is ahead of a new hold's household has a hold of their own.
+pub fn holds_are_in_turn(before: State, after: State) -> Bool {
+  after.holds.all_changes(before.holds, (animal, was, now) => {
+    (none, some(hold)) = (was, now) else return true
+    place = before.places.get((animal, hold.household)) else return false
+    waitlist.line(before, animal).all(waiter => {
+      waiter.ticket >= place.ticket or waitlist.considered_by(before, waiter.household) is not none
+    })
+  })
+}
+
+pub fn one_hold_each(before: State, after: State) -> Bool {
+  after.holds.all_new_values(
+    before.holds,
+    hold => hold.household,
+    household => after.holds.count_by(it => it.household, household) <= 1,
+  )
+}
+
+pub fn holders_are_in_line(before: State, after: State) -> Bool {
+  have_places = after.holds.all_changes(before.holds, (animal, was, now) => {
+    hold = now else return true
+    was?.household == hold.household or after.places.has((animal, hold.household))
+  })
+
+  have_places and after.places.all_changes(before.places, (key, _, now) => {
+    now is not none or after.holds.get(key.0)?.household != key.1
   })
 }

@@ -2,6 +2,7 @@
 import server/scenarios { TestClient }
 import ./account { signed_in }
 import ./animals
+import ./holds
 import ./households { Details }
 import ./lines
 import ./records { AnimalId, HouseholdId, Name, Phone, Profile, Species }
@@ -38,4 +39,18 @@ pub fn add_household(staff: TestClient, name: Name, phone: Phone = "555-0100") -
 
 pub fn Shelter.line(self, animal: AnimalId) -> List<Text> {
   @supervisor.send(Server.lines.for_animal(animal)).map(place => place.household.name)
+}
+
+// An animal's line, with a word after each household that isn't just waiting.
+pub fn Shelter.turns(self, animal: AnimalId) -> List<Text> {
+  @supervisor.send(Server.lines.for_animal(animal)).map(place => match place.turn {
+    :holding => "{place.household.name} holds"
+    :busy(_) => "{place.household.name} busy"
+    :next => "{place.household.name} next"
+    :waiting => place.household.name
+  })
+}
+
+pub fn Shelter.offer(self, animal: AnimalId, household: HouseholdId) {
+  @supervisor.send(Server.holds.offer(animal, household))
 }

@@ -4,7 +4,7 @@ import server/members
 import server/private_rows { Private }
 import server/saved_state
 import server/store
-import ./records { Animal, AnimalId, Contact, Household, HouseholdId, Name, Place }
+import ./records { Animal, AnimalId, Contact, Hold, Household, HouseholdId, Name, Place }
 import ./roles { Role }
 import ./rules
 
@@ -14,6 +14,9 @@ pub type State {
   pub households: store.Table<HouseholdId, Household> = store.Table(),
   pub contacts: store.Table<HouseholdId, Private<Contact>> = store.Table(),
   pub places: store.Table<PlaceKey, Place, store.InMemory, PlaceIndexes> = store.Table(),
+
+  // The key is the animal, so there's nowhere to save a second hold on it.
+  pub holds: store.Table<AnimalId, Hold, store.InMemory, HoldIndexes> = store.Table(),
 }
 
 pub State is store.Tables
@@ -23,6 +26,12 @@ pub data PlaceIndexes { household: store.Index<HouseholdId> }
 
 pub PlaceIndexes is store.Indexes<PlaceKey, Place> {
   fn add_keys(edit self, key: PlaceKey, _place: Place) { @household.add(key.1) }
+}
+
+pub data HoldIndexes { household: store.Index<HouseholdId> }
+
+pub HoldIndexes is store.Indexes<AnimalId, Hold> {
+  fn add_keys(edit self, _animal: AnimalId, hold: Hold) { @household.add(hold.household) }
 }
 
 pub const database = saved_state.Database<State>.new()
@@ -46,6 +55,7 @@ pub State is saved_state.Stored {
   // This runs after every change, whatever made it. If a rule is broken, nothing is saved.
   fn rules(before: State, after: State, edit tx: saved_state.Tx) {
     is_staff = tx.role >= Role.staff.rank()
+    is_counselor = tx.role >= Role.counselor.rank()
     is_supervisor = tx.role >= Role.supervisor.rank()
 
     only_own_name =
@@ -62,5 +72,25 @@ pub State is saved_state.Stored {
     kept_back =
       tx.keeps_rule("a new place is at the back", rules.new_places_are_last(before, after))
     proved require kept_back
+
+    by_counselor = is_counselor or after.holds.all_changes(before.holds, (_, _, _) => false)
+    kept_counselor = tx.keeps_rule("only a counselor makes or ends a hold", by_counselor)
+    proved require kept_counselor
+
+    kept_holds = tx.keeps_rule("an animal has one hold", rules.no_hold_is_replaced(before, after))
+    proved require kept_holds
+
+    kept_turns = tx.keeps_rule("nobody jumps the line", rules.holds_are_in_turn(before, after))
+    proved require kept_turns
+  }
+
+  // These run after every change too, and on all the saved rows when a new release starts.
+  fn invariants(before: State, after: State, edit checks: saved_state.Checks) {
+    kept_one = checks.keeps_rule("a household has one hold", rules.one_hold_each(before, after))
+    proved require kept_one
+
+    kept_in_line =
+      checks.keeps_rule("a holder is in the line", rules.holders_are_in_line(before, after))
+    proved require kept_in_line
   }
 }

@@ -10,20 +10,27 @@ fn broken_by(role: Role, change: fn(edit State)) -> Text {
   if tx.broken_rule is some(rule) { "{rule.text()}" } else { "" }
 }
 
-// Abara and then Berg are waiting for both Biscuit and Mochi. Chen isn't in a line.
+// Abara, Berg and Diaz are waiting for both Biscuit and Mochi, and Abara holds Biscuit.
+// Chen isn't in a line.
 fn sample() -> State {
   var db = State {}
-  for id in ["abara", "berg", "chen"] {
+  for id in ["abara", "berg", "chen", "diaz"] {
     db.households.put(HouseholdId(id), Household { name: "Someone", entered: Moment.epoch() })
   }
 
   for id in ["biscuit", "mochi"] {
     enter_animal(edit db, AnimalId(id))
     put_place(edit db, AnimalId(id), "abara", 10)
-    put_place(edit db, AnimalId(id), "berg", 20)
+    put_place(edit db, AnimalId(id), "berg", 14)
+    put_place(edit db, AnimalId(id), "diaz", 20)
   }
 
+  put_hold(edit db, "biscuit", "abara")
   db
+}
+
+fn put_hold(edit db: State, animal: AnimalId, household: HouseholdId) {
+  db.holds.put(animal, Hold { id: "1", household, counselor: "ann", offered: Moment.epoch() })
 }
 
 fn put_place(edit db: State, animal: AnimalId, household: HouseholdId, ticket: Int) {
@@ -54,4 +61,35 @@ test "a new place is at the back" {
   expect broken_by(:staff, db => put_place(edit db, "mochi", "chen", 21)) == ""
   ticket = each(5, 15, 20)
   expect broken_by(:staff, db => put_place(edit db, "mochi", "chen", ticket)).contains("the back")
+}
+
+test "only a counselor makes or ends a hold" {
+  expect broken_by(:counselor, db => put_hold(edit db, "mochi", "berg")) == ""
+  expect broken_by(:staff, db => put_hold(edit db, "mochi", "berg")).contains("only a counselor")
+  expect broken_by(:staff, db => db.holds.remove("biscuit")).contains("only a counselor")
+}
+
+test "an animal has one hold" {
+  expect broken_by(:supervisor, db => put_hold(edit db, "biscuit", "berg"))
+    .contains("an animal has")
+}
+
+test "a household has one hold" {
+  expect broken_by(:supervisor, db => put_hold(edit db, "mochi", "abara"))
+    .contains("a household has")
+}
+
+test "nobody jumps the line" {
+  broken = broken_by(:supervisor, db => {
+    put_place(edit db, "mochi", "chen", 30)
+    put_hold(edit db, "mochi", "chen")
+  })
+
+  expect broken.contains("jumps")
+  expect broken_by(:supervisor, db => put_hold(edit db, "mochi", "diaz")).contains("jumps")
+}
+
+test "a holder is in the line" {
+  expect broken_by(:staff, db => db.places.remove(("mochi", "abara"))) == ""
+  expect broken_by(:staff, db => db.places.remove(("biscuit", "abara"))).contains("a holder")
 }

@@ -6,6 +6,20 @@ pub data Waiter { household: HouseholdId, ticket: Int, joined: Moment }
 
 // The households that are waiting for an animal, from first to last.
 pub fn line(db: State, animal: AnimalId) -> List<Waiter> {
+  claim every waiter in result {
+    db.places.row((animal, waiter.household))?.ticket == waiter.ticket
+  }
+
+  claim every household: HouseholdId {
+    if db.places.row((animal, household)) is not none {
+      any waiter in result { waiter.household == household }
+    }
+  }
+
+  claim every i in 0..result.size {
+    every j in i..result.size { result[i].ticket <= result[j].ticket }
+  }
+
   db.places.all()
     .under(animal)
     .to_list()
@@ -17,7 +31,42 @@ pub fn animals_wanted_by(db: State, household: HouseholdId) -> List<AnimalId> {
   db.places.all_with_key(it => it.household, household).keys().map(key => key.0)
 }
 
-// The first in line is at position 1.
-pub fn position(db: State, animal: AnimalId, household: HouseholdId) -> Int? {
-  1 + (try line(db, animal).find_where(waiter => waiter.household == household))
+// The animal that a household holds, if there is one.
+pub fn considered_by(db: State, household: HouseholdId) -> AnimalId? {
+  claim (result is not none) == is_busy(db, household)
+  claim if result is some(animal) { db.holds.row(animal)?.household == household }
+
+  db.holds.all_with_key(it => it.household, household).keys().first()
+}
+
+// The first household in an animal's line that isn't considering any animal. While this one is on
+// hold, that's who would be called after a pass.
+pub fn next_to_call(db: State, animal: AnimalId) -> HouseholdId? {
+  claim if result is some(next) { is_first_free(db, animal, next) }
+
+  // No line stands still while somebody in it is free.
+  claim if result is none {
+    every household: HouseholdId {
+      if db.places.row((animal, household)) is not none { is_busy(db, household) }
+    }
+  }
+
+  line(db, animal).first_where(waiter => considered_by(db, waiter.household) is none)?.household
+}
+
+// ## What the claims mean
+// These are in terms of the saved rows alone, so that they share no mistake with the code above.
+
+pub spec fn is_busy(db: State, household: HouseholdId) -> Bool {
+  any animal: AnimalId { db.holds.row(animal)?.household == household }
+}
+
+pub spec fn is_first_free(db: State, animal: AnimalId, household: HouseholdId) -> Bool {
+  db.places.row((animal, household)) is some(place)
+    and not is_busy(db, household)
+    and every other: HouseholdId {
+      if db.places.row((animal, other)) is some(ahead) and ahead.ticket < place.ticket {
+        is_busy(db, other)
+      }
+    }
 }

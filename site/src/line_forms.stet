@@ -14,6 +14,7 @@ pub view AddHouseholdToLine(animal: AnimalId, places: [ListedPlace]) {
   live everyone = Server.households.list()
   live others = @everyone?.filter(file => not places.any(place => place.household.id == file.id))
 
+  // allow(unchecked-edit): This form only adds a place.
   <form
     class="row add-to-line"
     on.submit={
@@ -42,6 +43,7 @@ pub view AddLineForHousehold(household: HouseholdId, places: [ListedPlace]) {
 
   fn join(animal: AnimalId) { await Server.lines.join(animal, household) }
 
+  // allow(unchecked-edit): This form only adds a place.
   <form
     class="row add-to-line"
     on.submit={

@@ -1,0 +1,33 @@
+// Offering a meeting, which holds the animal for one household.
+import calls
+import server/backend { Tx }
+import ./access { Permit }
+import ./moves { OfferRefusal }
+import ./records { AnimalId, Hold, HouseholdId }
+import ./state { State }
+
+// The counselor names the household that they called. If the line has moved since their screen was
+// drawn, the offer is refused, and never goes to a household that they didn't mean.
+export mutation offer(edit db: State, edit tx: Tx, animal: AnimalId, household: HouseholdId) {
+  permit = access.to_change(tx, :counsel)
+  hold = Hold { id: tx.new_id(), household, counselor: tx.user_id, offered: tx.now }
+  moves.offer(edit db, animal, hold) catch refusal {
+    fail calls.invalid(explain(db, permit, refusal, animal, household))
+  }
+}
+
+fn explain(
+  db: State,
+  permit: Permit,
+  refusal: OfferRefusal,
+  animal: AnimalId,
+  household: HouseholdId,
+) -> Text {
+  (pet, family) = (permit.animal(db, animal).profile.name, permit.household(db, household).name)
+  match refusal {
+    :animal_held(holder) => "{pet} is already on hold for {permit.household(db, holder).name}."
+    :household_busy(other) =>
+      "{family} is already considering {permit.animal(db, other).profile.name}."
+    :not_next => "{family} isn't next in line for {pet}."
+  }
+}

@@ -1,0 +1,63 @@
+import tasks
+import server/scenarios { kill, start }
+import ./main { play }
+import ./people { invited }
+import ./shelter { open_shelter }
+
+with scenarios
+
+test "a household that's considering one animal is skipped for another, and keeps its place" {
+  play(() => {
+    shelter = open_shelter()
+    expect shelter.turns(shelter.mochi) == ["Abara next", "Chen", "Berg"]
+    shelter.offer(shelter.biscuit, shelter.abara)
+    expect shelter.turns(shelter.mochi) == ["Abara busy", "Chen next", "Berg"]
+    shelter.offer(shelter.mochi, shelter.chen)
+    expect shelter.turns(shelter.mochi) == ["Abara busy", "Chen holds", "Berg next"]
+    expect shelter.turns(shelter.biscuit) == ["Abara holds", "Berg next", "Chen busy"]
+  })
+}
+
+test "an offer that's refused says why" {
+  play(() => {
+    shelter = open_shelter()
+    shelter.offer(shelter.biscuit, shelter.abara)
+    expect shelter.offer(shelter.biscuit, shelter.berg) fails e
+      and e.message == "Biscuit is already on hold for Abara."
+    expect shelter.offer(shelter.mochi, shelter.abara) fails e
+      and e.message == "Abara is already considering Biscuit."
+    expect shelter.offer(shelter.mochi, shelter.berg) fails e
+      and e.message == "Berg isn't next in line for Mochi."
+    expect invited("sam").0.send(Server.holds.offer(shelter.mochi, shelter.chen)) fails e
+      and e.message.starts_with("Only a counselor")
+  })
+}
+
+test "when counselors race to offer two animals to one household, just one succeeds" {
+  play(() => {
+    shelter = open_shelter()
+    counselors = ["cy", "di", "ed", "flo"].map(name => invited(name, :counselor).0)
+    replies = simulate(only: [], () => tasks.map_index(counselors.size, i => {
+      animal = if i % 2 == 0 { shelter.biscuit } else { shelter.mochi }
+      counselors[i].post_call(Server.holds.offer(animal, shelter.abara))
+    }))
+
+    expect replies.count(reply => reply.status() == 200) == 1
+    everyone = shelter.turns(shelter.biscuit) + shelter.turns(shelter.mochi)
+    expect everyone.filter(turn => turn.ends_with("holds")) == ["Abara holds"]
+  })
+}
+
+test "an offer that's sent again is made once, through crashes and restarts" {
+  play(() => {
+    shelter = open_shelter()
+    same_call = shelter.supervisor.with_header("idempotency-key", "first-offer")
+    offering = Server.holds.offer(shelter.biscuit, shelter.abara)
+    _ = simulate(() => same_call.post_call(offering))
+    same_call.send(offering)
+    kill()
+    start([])
+    expect shelter.turns(shelter.biscuit) == ["Abara holds", "Berg next", "Chen"]
+    expect shelter.turns(shelter.mochi) == ["Abara busy", "Chen next", "Berg"]
+  })
+}
