@@ -1,4 +1,4 @@
-// Offering a meeting, which holds the animal for one household.
+// Offering a meeting, which holds the animal for one household, and recording how it went.
 import calls
 import server/backend { Tx }
 import ./access { Permit }
@@ -30,4 +30,24 @@ fn explain(
       "{family} is already considering {permit.animal(db, other).profile.name}."
     :not_next => "{family} isn't next in line for {pet}."
   }
+}
+
+// An outcome names its hold, so a screen that's out of date can't settle a later one.
+pub data HoldId { animal: AnimalId, id: Text }
+
+fn current(db: State, seen: HoldId) -> Hold {
+  if db.holds.get(seen.animal) is some(hold) and hold.id == seen.id { return hold }
+  fail calls.invalid("That hold has already ended, so nothing was recorded.")
+}
+
+export mutation pass(edit db: State, edit tx: Tx, seen: HoldId) {
+  _ = access.to_change(tx, :counsel)
+  _ = current(db, seen)
+  moves.pass(edit db, seen.animal)
+}
+
+export mutation adopt(edit db: State, edit tx: Tx, seen: HoldId) {
+  _ = access.to_change(tx, :counsel)
+  _ = current(db, seen)
+  moves.adopt(edit db, seen.animal)
 }

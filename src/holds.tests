@@ -3,6 +3,7 @@ import server/scenarios { kill, start }
 import ./main { play }
 import ./people { invited }
 import ./shelter { open_shelter }
+import ./lines
 
 with scenarios
 
@@ -59,5 +60,62 @@ test "an offer that's sent again is made once, through crashes and restarts" {
     start([])
     expect shelter.turns(shelter.biscuit) == ["Abara holds", "Berg next", "Chen"]
     expect shelter.turns(shelter.mochi) == ["Abara busy", "Chen next", "Berg"]
+  })
+}
+
+test "after a pass, a skipped household is called before anyone who was behind it" {
+  play(() => {
+    shelter = open_shelter()
+    shelter.offer(shelter.biscuit, shelter.abara)
+    shelter.offer(shelter.mochi, shelter.chen)
+    shelter.pass(shelter.biscuit)
+    expect shelter.turns(shelter.biscuit) == ["Berg next", "Chen busy"]
+    expect shelter.turns(shelter.mochi) == ["Abara next", "Chen holds", "Berg"]
+    shelter.pass(shelter.mochi)
+    expect shelter.turns(shelter.mochi) == ["Abara next", "Berg"]
+  })
+}
+
+test "an adoption closes the animal's line, and takes the household out of the others" {
+  play(() => {
+    shelter = open_shelter()
+    shelter.offer(shelter.biscuit, shelter.abara)
+    shelter.offer(shelter.mochi, shelter.chen)
+    shelter.adopt(shelter.biscuit)
+    expect shelter.turns(shelter.biscuit).is_empty()
+    expect shelter.turns(shelter.mochi) == ["Chen holds", "Berg next"]
+    expect shelter.supervisor.send(Server.lines.join(shelter.biscuit, shelter.berg)) fails e
+      and e.message == "Biscuit's line has closed."
+    expect shelter.supervisor.send(Server.lines.join(shelter.mochi, shelter.abara)) fails e
+      and e.message == "Abara is no longer looking."
+  })
+}
+
+test "an outcome from a screen that's out of date doesn't settle the next household's hold" {
+  play(() => {
+    shelter = open_shelter()
+    shelter.offer(shelter.biscuit, shelter.abara)
+    ended = shelter.hold_on(shelter.biscuit)
+    shelter.pass(shelter.biscuit)
+    shelter.offer(shelter.biscuit, shelter.berg)
+    for outcome in [Server.holds.adopt(ended), Server.holds.pass(ended)] {
+      expect shelter.supervisor.send(outcome) fails e and e.message.contains("already ended")
+    }
+
+    expect shelter.turns(shelter.biscuit) == ["Berg holds", "Chen next"]
+  })
+}
+
+test "staff can't settle a hold, even by taking its household off the line" {
+  play(() => {
+    (shelter, (sam, _)) = (open_shelter(), invited("sam"))
+    shelter.offer(shelter.biscuit, shelter.abara)
+    hold = shelter.hold_on(shelter.biscuit)
+    for outcome in [Server.holds.adopt(hold), Server.holds.pass(hold)] {
+      expect sam.send(outcome) fails e and e.kind is :forbidden
+    }
+
+    place = copy sam.send(Server.lines.for_animal(shelter.biscuit))[0].id
+    expect sam.send(Server.lines.leave(place)) fails e and e.message.contains("holds this animal")
   })
 }

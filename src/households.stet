@@ -37,14 +37,13 @@ export mutation add(
   details: Details,
   animals: List<AnimalId>,
 ) -> HouseholdId {
-  permit = access.to_change(tx, :keep_records)
+  _ = access.to_change(tx, :keep_records)
   id = HouseholdId(tx.new_id())
   db.households.insert(id, Household { name: details.name, entered: tx.now })
   save_contact(edit db, id, details)
   for animal in animals {
     invariant moves.only_grew_at_back(old db, db)
 
-    _ = permit.animal(db, animal)
     moves.join(edit db, animal, id, tx.now)
   }
 

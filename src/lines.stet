@@ -2,6 +2,7 @@
 import calls { Seen }
 import server/backend { Tx, User }
 import ./access { Permit }
+import ./holds { HoldId }
 import ./moves
 import ./records { AnimalId, HouseholdId }
 import ./state { State }
@@ -11,7 +12,7 @@ import ./waitlist
 // A household that leaves a line and joins it again has a new place, which `joined` tells apart.
 pub data PlaceId { animal: AnimalId, household: HouseholdId, joined: Moment }
 
-pub type Turn = holding | busy(AnimalTag) | next | waiting
+pub type Turn = holding(HoldId) | busy(AnimalTag) | next | waiting
 
 pub data ListedPlace {
   id: PlaceId,
@@ -43,10 +44,14 @@ fn places_for(db: State, permit: Permit, animal: AnimalId) -> List<ListedPlace> 
       household: tags.household(db, permit, waiter.household),
       position: index + 1,
       line_size: line.size,
-      turn: match waitlist.considered_by(db, waiter.household) {
-        some(held) if held == animal => :holding
-        some(other) => :busy(tags.animal(db, permit, other))
-        none => if next == waiter.household { :next } else { :waiting }
+      turn: if db.holds.get(animal) is some(hold) and hold.household == waiter.household {
+        :holding(HoldId { animal, id: hold.id })
+      } else if waitlist.considered_by(db, waiter.household) is some(other) {
+        :busy(tags.animal(db, permit, other))
+      } else if next == waiter.household {
+        :next
+      } else {
+        :waiting
       },
     })
   }
@@ -55,8 +60,7 @@ fn places_for(db: State, permit: Permit, animal: AnimalId) -> List<ListedPlace> 
 }
 
 export mutation join(edit db: State, edit tx: Tx, animal: AnimalId, household: HouseholdId) {
-  permit = access.to_change(tx, :keep_records)
-  _ = (permit.animal(db, animal), permit.household(db, household))
+  _ = access.to_change(tx, :keep_records)
   moves.join(edit db, animal, household, tx.now)
 }
 

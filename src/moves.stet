@@ -1,7 +1,9 @@
 // Every way in which the lines can change. The exports check who is asking, and then call these.
 import calls
-import ./records { AnimalId, Hold, HouseholdId, Place }
-import ./state { PlaceKey, State }
+import ./records {
+  Animal, AnimalId, AnimalStatus, Hold, Household, HouseholdId, HouseholdStatus, Place,
+}
+import ./state { PlaceKey, Places, State }
 import ./waitlist
 
 // Every place is as it was, and each new one is behind all that were in its line.
@@ -19,8 +21,12 @@ pub spec fn only_grew_at_back(before: State, after: State) -> Bool {
 }
 
 pub fn join(edit db: State, animal: AnimalId, household: HouseholdId, now: Moment) {
+  pet = db.animals.get(animal) else fail calls.not_found("There's no such animal.")
+  family = db.households.get(household) else fail calls.not_found("There's no such household.")
+  if not pet.has_open_line() { fail calls.invalid("{pet.profile.name}'s line has closed.") }
+  if family.status is not :looking { fail calls.invalid("{family.name} is no longer looking.") }
   if db.places.has((animal, household)) {
-    fail calls.invalid("That household is already in this line.")
+    fail calls.invalid("{family.name} is already in {pet.profile.name}'s line.")
   }
 
   last_ticket = waitlist.line(db, animal).last()?.ticket else 0
@@ -28,8 +34,6 @@ pub fn join(edit db: State, animal: AnimalId, household: HouseholdId, now: Momen
 }
 
 pub fn leave(edit db: State, animal: AnimalId, household: HouseholdId) {
-  claim db.places.differs_only_at(old db.places, (animal, household))
-
   if db.holds.get(animal)?.household == household {
     fail calls.invalid("That household holds this animal. A counselor can record a pass instead.")
   }
@@ -56,4 +60,80 @@ pub fn offer(edit db: State, animal: AnimalId, hold: Hold) {
 
   if waitlist.next_to_call(db, animal) != hold.household { fail OfferRefusal.not_next }
   db.holds.insert(animal, hold)
+}
+
+// The household that holds this animal gives it up, and stays in its other lines.
+pub fn pass(edit db: State, animal: AnimalId) {
+  claim if succeeds and (old db.holds).row(animal) is some(ended) {
+    db.holds.row(animal) is none
+      and db.places.row((animal, ended.household)) is none
+      and db.places.differs_only_at(old db.places, (animal, ended.household))
+  }
+
+  hold = db.holds.get(animal) else return
+  db.holds.remove(animal)
+  leave(edit db, animal, hold.household)
+}
+
+// The household that holds this animal takes it home.
+pub fn adopt(edit db: State, animal: AnimalId) {
+  // The animal's line and the household's places go, and everyone else's places are untouched.
+  claim if succeeds and (old db.holds).row(animal) is some(ended) {
+    every key: PlaceKey {
+      if key.0 == animal or key.1 == ended.household {
+        db.places.row(key) is none
+      } else {
+        db.places.row(key) == (old db.places).row(key)
+      }
+    }
+  }
+
+  claim db.holds.differs_only_at(old db.holds, animal)
+
+  hold = db.holds.get(animal) else return
+  db.holds.remove(animal)
+  close_line(edit db, animal, :adopted(hold.household))
+  end_search(edit db, hold.household, :adopted)
+}
+
+fn close_line(edit db: State, animal: AnimalId, status: AnimalStatus) {
+  pet = db.animals.get(animal) else fail calls.not_found("There's no such animal.")
+  if not pet.has_open_line() { fail calls.invalid("{pet.profile.name}'s line has closed.") }
+  _ = db.places.remove_range(:under(animal))
+  db.animals.put(animal, Animal { ..pet, status })
+}
+
+fn end_search(edit db: State, household: HouseholdId, status: HouseholdStatus) {
+  family = db.households.get(household) else fail calls.not_found("There's no such household.")
+  if waitlist.considered_by(db, household) is not none {
+    fail calls.invalid("{family.name} holds an animal, so that hold has to end first.")
+  }
+
+  leave_every_line(edit db.places, household)
+  db.households.put(household, Household { ..family, status })
+}
+
+fn leave_every_line(edit places: Places, household: HouseholdId) {
+  claim every key: PlaceKey {
+    if key.1 == household {
+      places.row(key) is none
+    } else {
+      places.row(key) == (old places).row(key)
+    }
+  }
+
+  claim places.count_by(it => it.household, household) == 0
+
+  keys = places.all_with_key(it => it.household, household).keys()
+  for done, gone in keys {
+    invariant every key: PlaceKey {
+      if keys[..done].has(key) {
+        places.row(key) is none
+      } else {
+        places.row(key) == (old places).row(key)
+      }
+    }
+
+    places.remove(gone)
+  }
 }

@@ -25,7 +25,11 @@ pub data Profile {
   notes: Note = "",
 }
 
-pub data Animal { profile: Profile, entered: Moment }
+pub type AnimalStatus = ready | adopted(HouseholdId)
+
+pub data Animal { profile: Profile, entered: Moment, status: AnimalStatus = :ready }
+
+pub fn Animal.has_open_line(self) -> Bool { @status is :ready }
 
 // ## Households
 
@@ -36,7 +40,8 @@ pub type Phone = Text
 pub type Email = Text where it.size <= 254, "That's too long for an email address."
 
 pub data Contact { phone: Phone, email: Email = "", notes: Note = "" }
-pub data Household { name: Name, entered: Moment }
+pub type HouseholdStatus = looking | adopted
+pub data Household { name: Name, entered: Moment, status: HouseholdStatus = :looking }
 
 // ## Lines
 

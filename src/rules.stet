@@ -60,3 +60,43 @@ pub fn holders_are_in_line(before: State, after: State) -> Bool {
     now is not none or after.holds.get(key.0)?.household != key.1
   })
 }
+
+pub fn adopted_once_by_holder(before: State, after: State) -> Bool {
+  after.animals.all_changes(before.animals, (animal, was, now) => match (was?.status, now?.status) {
+    (some(:adopted(_)), _) => now?.status == was?.status
+    (_, some(:adopted(household))) => before.holds.get(animal)?.household == household
+    else => true
+  })
+}
+
+pub fn adoptions_clear_lines(before: State, after: State) -> Bool {
+  after.animals.all_changes(before.animals, (animal, was, now) => {
+    some(:adopted(household)) = now?.status else return true
+    now?.status == was?.status
+      or (after.places.count_under(animal) == 0
+        and after.places.count_by(it => it.household, household) == 0)
+  })
+}
+
+// This could be broken by adding a place, by closing a line, or by ending a household's search.
+pub fn places_are_open(before: State, after: State) -> Bool {
+  added_while_open = after.places.all_changes(before.places, (key, _, now) => {
+    now is none
+      or (after.animals.get(key.0)?.has_open_line() == true
+        and after.households.get(key.1)?.status == :looking)
+  })
+
+  closed_lines_are_empty = after.animals.all_changes(before.animals, (animal, was, now) => {
+    was?.has_open_line() != true
+      or now?.has_open_line() == true
+      or after.places.count_under(animal) == 0
+  })
+
+  leavers_are_gone = after.households.all_changes(before.households, (household, was, now) => {
+    was?.status != :looking
+      or now?.status == :looking
+      or after.places.count_by(it => it.household, household) == 0
+  })
+
+  added_while_open and closed_lines_are_empty and leavers_are_gone
+}

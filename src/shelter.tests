@@ -2,7 +2,7 @@
 import server/scenarios { TestClient }
 import ./account { signed_in }
 import ./animals
-import ./holds
+import ./holds { HoldId }
 import ./households { Details }
 import ./lines
 import ./records { AnimalId, HouseholdId, Name, Phone, Profile, Species }
@@ -44,7 +44,7 @@ pub fn Shelter.line(self, animal: AnimalId) -> List<Text> {
 // An animal's line, with a word after each household that isn't just waiting.
 pub fn Shelter.turns(self, animal: AnimalId) -> List<Text> {
   @supervisor.send(Server.lines.for_animal(animal)).map(place => match place.turn {
-    :holding => "{place.household.name} holds"
+    :holding(_) => "{place.household.name} holds"
     :busy(_) => "{place.household.name} busy"
     :next => "{place.household.name} next"
     :waiting => place.household.name
@@ -53,4 +53,20 @@ pub fn Shelter.turns(self, animal: AnimalId) -> List<Text> {
 
 pub fn Shelter.offer(self, animal: AnimalId, household: HouseholdId) {
   @supervisor.send(Server.holds.offer(animal, household))
+}
+
+pub fn Shelter.hold_on(self, animal: AnimalId) -> HoldId {
+  for place in @supervisor.send(Server.lines.for_animal(animal)) {
+    if place.turn is :holding(id) { return id }
+  }
+
+  panic("that animal isn't on hold")
+}
+
+pub fn Shelter.pass(self, animal: AnimalId) {
+  @supervisor.send(Server.holds.pass(@hold_on(animal)))
+}
+
+pub fn Shelter.adopt(self, animal: AnimalId) {
+  @supervisor.send(Server.holds.adopt(@hold_on(animal)))
 }

@@ -13,7 +13,7 @@ pub type State {
   pub animals: store.Table<AnimalId, Animal> = store.Table(),
   pub households: store.Table<HouseholdId, Household> = store.Table(),
   pub contacts: store.Table<HouseholdId, Private<Contact>> = store.Table(),
-  pub places: store.Table<PlaceKey, Place, store.InMemory, PlaceIndexes> = store.Table(),
+  pub places: Places = store.Table(),
 
   // The key is the animal, so there's nowhere to save a second hold on it.
   pub holds: store.Table<AnimalId, Hold, store.InMemory, HoldIndexes> = store.Table(),
@@ -22,6 +22,7 @@ pub type State {
 pub State is store.Tables
 
 pub type PlaceKey = (AnimalId, HouseholdId)
+pub type Places = store.Table<PlaceKey, Place, store.InMemory, PlaceIndexes>
 pub data PlaceIndexes { household: store.Index<HouseholdId> }
 
 pub PlaceIndexes is store.Indexes<PlaceKey, Place> {
@@ -82,6 +83,14 @@ pub State is saved_state.Stored {
 
     kept_turns = tx.keeps_rule("nobody jumps the line", rules.holds_are_in_turn(before, after))
     proved require kept_turns
+
+    by_holder = rules.adopted_once_by_holder(before, after)
+    kept_adopter = tx.keeps_rule("an animal is adopted once, by its holder", by_holder)
+    proved require kept_adopter
+
+    are_cleared = rules.adoptions_clear_lines(before, after)
+    kept_cleared = tx.keeps_rule("an adoption takes both out of every line", are_cleared)
+    proved require kept_cleared
   }
 
   // These run after every change too, and on all the saved rows when a new release starts.
@@ -92,5 +101,9 @@ pub State is saved_state.Stored {
     kept_in_line =
       checks.keeps_rule("a holder is in the line", rules.holders_are_in_line(before, after))
     proved require kept_in_line
+
+    are_open = rules.places_are_open(before, after)
+    kept_open = checks.keeps_rule("only those who are looking wait, in open lines", are_open)
+    proved require kept_open
   }
 }

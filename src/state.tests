@@ -1,5 +1,6 @@
 // These tests break each rule on purpose. The mutations never do, so nothing else would notice if
 // one were weakened or removed.
+import ./moves
 
 // The name of the rule that this change breaks, or "" if it's allowed.
 fn broken_by(role: Role, change: fn(edit State)) -> Text {
@@ -11,7 +12,7 @@ fn broken_by(role: Role, change: fn(edit State)) -> Text {
 }
 
 // Abara, Berg and Diaz are waiting for both Biscuit and Mochi, and Abara holds Biscuit.
-// Chen isn't in a line.
+// Chen once adopted Rex, and isn't in a line.
 fn sample() -> State {
   var db = State {}
   for id in ["abara", "berg", "chen", "diaz"] {
@@ -26,6 +27,8 @@ fn sample() -> State {
   }
 
   put_hold(edit db, "biscuit", "abara")
+  enter_animal(edit db, "rex")
+  mark_adopted(edit db, "rex", "chen")
   db
 }
 
@@ -92,4 +95,35 @@ test "nobody jumps the line" {
 test "a holder is in the line" {
   expect broken_by(:staff, db => db.places.remove(("mochi", "abara"))) == ""
   expect broken_by(:staff, db => db.places.remove(("biscuit", "abara"))).contains("a holder")
+}
+
+fn mark_adopted(edit db: State, animal: AnimalId, household: HouseholdId) {
+  _ = db.animals.update(animal, pet => { pet.status = :adopted(household) })
+  db.holds.remove(animal)
+}
+
+test "an animal is adopted once, by its holder" {
+  expect broken_by(:counselor, db => moves.adopt(edit db, "biscuit") catch _ {}) == ""
+  animal: AnimalId = each("biscuit", "mochi", "rex")
+  expect broken_by(:counselor, db => mark_adopted(edit db, animal, "berg")).contains("once")
+  expect broken_by(:supervisor, db => enter_animal(edit db, "rex")).contains("once")
+}
+
+test "an adoption takes both out of every line" {
+  left_behind: PlaceKey = each(("biscuit", "berg"), ("mochi", "abara"))
+  broken = broken_by(:counselor, db => {
+    mark_adopted(edit db, "biscuit", "abara")
+    for key in db.places.all().keys() {
+      if key != left_behind { db.places.remove(key) }
+    }
+  })
+
+  expect broken.contains("out of every line")
+}
+
+test "only those who are looking wait, in open lines" {
+  expect broken_by(:staff, db => put_place(edit db, "rex", "berg", 1)).contains("open lines")
+  expect broken_by(:staff, db => put_place(edit db, "mochi", "nobody", 30)).contains("open lines")
+  expect broken_by(:staff, db => db.animals.remove("mochi")).contains("open lines")
+  expect broken_by(:staff, db => db.households.remove("berg")).contains("open lines")
 }
