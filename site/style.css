@@ -57,3 +57,20 @@ a.name:hover { text-decoration: underline }
 .add-to-line { align-items: start }
 .add-to-line > div { flex: 1 1 12rem }
 .add-to-line input { width: 100% }
+
+/* Where things stand for an animal */
+.cards { display: grid; grid-template-columns: repeat(auto-fill, minmax(min(21rem, 100%), 1fr)); gap: 1rem }
+.tally { margin-inline-start: 0.5rem; vertical-align: middle }
+.standing { --size: 3.25rem; display: flex; flex-direction: column; gap: 0.75rem; padding: 1rem; overflow-wrap: anywhere }
+.standing h3 { font-size: 1.125rem }
+.standing .named > .badge { flex: none; align-self: start; margin-inline-start: auto }
+.party {
+  display: flex; flex-wrap: wrap; align-items: baseline; justify-content: space-between; gap: 0 1rem;
+  padding: 0.6rem 0.8rem; border-radius: var(--radius);
+  background: color-mix(in oklab, var(--primary) 8%, transparent);
+}
+.party small { flex-basis: 100%; color: var(--muted-foreground) }
+.party .name { font-size: 1rem }
+.remarks { display: grid; gap: 0.25rem; margin: 0; padding: 0; list-style: none; color: var(--muted-foreground) }
+.remarks:empty { display: none }
+.steps { margin-block-start: auto }

@@ -1,23 +1,44 @@
 // The shelter's animals.
 import calls { Edit }
 import server/backend { Tx, User }
-import ./access
+import ./access { Permit }
 import ./records { Animal, AnimalId, Profile }
+import ./standing { Standing }
 import ./state { State }
+import ./tags { AnimalTag }
 
-pub data ListedAnimal { key id: AnimalId, profile: Profile }
-
-export query list(user: User, db: State) -> List<ListedAnimal> {
-  access.to_read(user)
-    .animals(db)
-    .map(((id, animal)) => ListedAnimal { id, profile: animal.profile })
+pub data AnimalFile {
+  key id: AnimalId,
+  tag: AnimalTag,
+  profile: Profile,
+  entered: Moment,
+  line_size: Int,
+  standing: Standing,
 }
 
-pub data AnimalFile { id: AnimalId, profile: Profile, entered: Moment }
+// The animals whose lines are open, or else those whose lines have closed, in the order that they
+// were entered.
+export query list(user: User, db: State, past: Bool = false) -> List<AnimalFile> {
+  permit = access.to_read(user)
+  permit.animals(db)
+    .filter(((_, animal)) => animal.has_open_line() != past)
+    .map(((id, _)) => file_for(db, permit, id))
+}
 
 export query file(user: User, db: State, id: AnimalId) -> AnimalFile {
-  animal = access.to_read(user).animal(db, id)
-  AnimalFile { id, profile: animal.profile, entered: animal.entered }
+  file_for(db, access.to_read(user), id)
+}
+
+fn file_for(db: State, permit: Permit, id: AnimalId) -> AnimalFile {
+  animal = permit.animal(db, id)
+  AnimalFile {
+    id,
+    tag: tags.animal(db, permit, id),
+    profile: animal.profile,
+    entered: animal.entered,
+    line_size: db.places.count_under(id),
+    standing: standing.of_animal(db, permit, id),
+  }
 }
 
 export mutation add(edit db: State, edit tx: Tx, profile: Profile) -> AnimalId {

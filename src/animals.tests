@@ -19,7 +19,7 @@ test "a newcomer sees the animals only once they've been given a role" with scen
 
 test "staff enter an animal and correct it, but not to a blank name" with scenarios, test_tabs {
   play(() => {
-    tab = invited("sam").0.open_tab("/")
+    tab = invited("sam").0.open_tab("/animals")
     tab.click("Add an animal")
     tab.type("Name", "Mochi")
     tab.type("Kind of animal", "cat")

@@ -31,6 +31,15 @@ pub fn animals_wanted_by(db: State, household: HouseholdId) -> List<AnimalId> {
   db.places.all_with_key(it => it.household, household).keys().map(key => key.0)
 }
 
+// The first in line is at position 1.
+pub fn position(db: State, animal: AnimalId, household: HouseholdId) -> Int? {
+  1 + (try line(db, animal).find_where(waiter => waiter.household == household))
+}
+
+pub fn can_be_offered(db: State, animal: AnimalId) -> Bool {
+  db.animals.get(animal)?.status == :ready and not db.holds.has(animal)
+}
+
 // The animal that a household holds, if there is one.
 pub fn considered_by(db: State, household: HouseholdId) -> AnimalId? {
   claim (result is not none) == is_busy(db, household)

@@ -27,9 +27,9 @@ pub fn describe(profile: Profile) -> Text {
   parts.join(" · ")
 }
 
-pub view Portrait(species: Species) {
-  <span class="portrait species-{species.name}">
-    match species {
+pub view Portrait(animal: AnimalTag) {
+  <span class="portrait species-{animal.species.name}">
+    match animal.species {
       :dog => <Icon name={icons.dog}/>
       :cat => <Icon name={icons.cat}/>
       :rabbit => <Icon name={icons.rabbit}/>

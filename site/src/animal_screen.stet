@@ -18,7 +18,7 @@ view AnimalScreen(id: AnimalId) at "/animals/{id}" in Shell {
   <title>{@file.profile.name}</title>
   <header>
     <div class="named file-heading">
-      <Portrait species={@file.profile.species}/>
+      <Portrait animal={@file.tag}/>
       <hgroup><h1>{@file.profile.name}</h1><p>{describe(@file.profile)}</p></hgroup>
     </div>
     <button on.click={@is_editing = true}><Icon name={icons.pencil}/>"Edit"</button>

@@ -2,7 +2,7 @@
 import fields
 import icons { Icon }
 import extra/data_table { DataTable, FilterOption }
-import ../../src/animals { ListedAnimal }
+import ../../src/animals { AnimalFile }
 import ../../src/records { Species }
 import ./animal_forms { NewAnimalDialog }
 import ./animal_parts { Portrait, describe, species_label }
@@ -12,7 +12,7 @@ data Row { id: Text, name: Text, about: Text, species: Species, kennel: Text }
 
 Row is fields.Fields
 
-fn row_for(animal: ListedAnimal) -> Row {
+fn row_for(animal: AnimalFile) -> Row {
   profile = animal.profile
   Row {
     id: Text(animal.id),
@@ -23,8 +23,9 @@ fn row_for(animal: ListedAnimal) -> Row {
   }
 }
 
-view AnimalsScreen() at "/" in Shell {
+view AnimalsScreen() at "/animals" in Shell {
   live listed = await Server.animals.list()
+  live files = Map.of(@listed, file => (Text(file.id), file))
   live table =
     data_table.table(@listed.map(row_for), row => row.id, columns(), default_sort: "name")
   var is_adding = false
@@ -38,9 +39,10 @@ view AnimalsScreen() at "/" in Shell {
   </header>
   <DataTable table={@table} label="Animals" empty="No animals here yet.">
     view cell(row, field) {
+      file = @files.get(row.id) else return
       match field {
         "name" => <div class="named">
-          <Portrait species={row.species}/>
+          <Portrait animal={file.tag}/>
           <div>
             <a class="name row-link" href="/animals/{row.id}">{row.name}</a>
             <small>{row.about}</small>

@@ -2,6 +2,7 @@
 import calls { CallError }
 import site
 import ./animal_screen
+import ./board_screen
 import ./household_screen
 import ./households_screen
 import ./layout { Doorstep, Layout }

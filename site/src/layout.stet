@@ -47,7 +47,8 @@ pub view Shell(children: view()) in Layout {
       <a class="brand" href="/"><Icon name={icons.paw_print}/>"First in Line"</a>
       <nav>
         if @me.may_keep_records {
-          <a href="/" aria-current={current("")}><Icon name={icons.dog}/>"Animals"</a>
+          <a href="/" aria-current={current("")}><Icon name={icons.phone_call}/>"Call board"</a>
+          <a href="/animals" aria-current={current("animals")}><Icon name={icons.dog}/>"Animals"</a>
           <a href="/households" aria-current={current("households")}>
             <Icon name={icons.house}/>"Households"
           </a>

@@ -3,7 +3,7 @@ import icons { Icon }
 import text_search
 import widgets/combobox { Option }
 import widgets/dialog
-import ../../src/animals { ListedAnimal }
+import ../../src/animals { AnimalFile }
 import ../../src/households { HouseholdFile }
 import ../../src/lines { ListedPlace }
 import ../../src/records { AnimalId, HouseholdId }
@@ -85,7 +85,7 @@ pub view AnimalsField() {
 }
 
 // Names repeat at a shelter, so each label has more than the name.
-fn animal_option(animal: ListedAnimal) -> Option {
+fn animal_option(animal: AnimalFile) -> Option {
   Option { value: Text(animal.id), label: "{animal.profile.name} ({describe(animal.profile)})" }
 }
 

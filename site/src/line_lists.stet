@@ -26,7 +26,7 @@ pub view HouseholdLines(places: [ListedPlace]) {
   <ul class="list line">
     for place in places key place.animal.id {
       <li>
-        <Portrait species={place.animal.species}/>
+        <Portrait animal={place.animal}/>
         <div>
           <AnimalLink animal={place.animal}/>
           <small>"No. {place.position} of {place.line_size}"</small>

@@ -1,0 +1,65 @@
+// Where things stand for an animal: who holds it, who is to be called, or why nobody is.
+import ./access { Permit }
+import ./account
+import ./holds { HoldId }
+import ./records { AnimalId, Hold, HouseholdId }
+import ./state { State }
+import ./tags { AnimalTag, HouseholdTag }
+import ./waitlist
+
+pub type Standing = on_hold(ShownHold) | to_call(Call) | all_busy | no_line | adopted(HouseholdTag)
+
+// `next` is who would be called if this household passed.
+pub data ShownHold {
+  id: HoldId,
+  animal: AnimalTag,
+  household: HouseholdTag,
+  counselor: Text,
+  offered: Moment,
+  next: HouseholdTag?,
+}
+
+// A household can be next for several animals, and it can hold only one of them.
+pub data Call {
+  animal: AnimalTag,
+  household: HouseholdTag,
+  position: Int,
+  also_next_for: List<Text>,
+}
+
+pub fn of_animal(db: State, permit: Permit, animal: AnimalId) -> Standing {
+  if db.holds.get(animal) is some(hold) { return :on_hold(shown_hold(db, permit, animal, hold)) }
+  match permit.animal(db, animal).status {
+    :adopted(household) => :adopted(tags.household(db, permit, household))
+    :ready => match waitlist.next_to_call(db, animal) {
+      some(household) => :to_call(call(db, permit, animal, household))
+      none => if db.places.count_under(animal) == 0 { :no_line } else { :all_busy }
+    }
+  }
+}
+
+fn shown_hold(db: State, permit: Permit, animal: AnimalId, hold: Hold) -> ShownHold {
+  ShownHold {
+    id: HoldId { animal, id: hold.id },
+    animal: tags.animal(db, permit, animal),
+    household: tags.household(db, permit, hold.household),
+    counselor: account.name_of(db, hold.counselor),
+    offered: hold.offered,
+    next: waitlist.next_to_call(db, animal).map(id => tags.household(db, permit, id)),
+  }
+}
+
+fn call(db: State, permit: Permit, animal: AnimalId, household: HouseholdId) -> Call {
+  others = waitlist.animals_wanted_by(db, household).filter(other => {
+    other != animal
+      and waitlist.can_be_offered(db, other)
+      and waitlist.next_to_call(db, other) == household
+  })
+
+  Call {
+    animal: tags.animal(db, permit, animal),
+    household: tags.household(db, permit, household),
+    position: waitlist.position(db, animal, household) else panic("whoever is next is in the line"),
+    also_next_for: others.map(other => tags.animal(db, permit, other).name),
+  }
+}

@@ -1,0 +1,90 @@
+// The call board, as counselors use it.
+import test_tabs { BrowserTab, css }
+import server/scenarios { becomes_true, wait }
+import ./main { play }
+import ./people { invited }
+import ./shelter { add_animal, open_shelter }
+import ./lines
+
+with scenarios, test_tabs
+
+// Each animal in a part of the board, followed by the household that its card names.
+fn names_in(tab: BrowserTab, group: Str) -> List<Text> { tab.texts(css("#{group} .name")) }
+
+test "a counselor offers a meeting, records a pass, and then an adoption" {
+  play(() => {
+    _ = open_shelter()
+    tab = invited("cy", :counselor).0.open_tab("/")
+    expect names_in(tab, "to-call") == ["Biscuit", "Abara", "Mochi", "Abara"]
+    expect tab.texts(css(".remarks li")) == [
+      "Also next for Mochi, and can hold only one.",
+      "Also next for Biscuit, and can hold only one.",
+    ]
+
+    tab.click("Offer a meeting with Biscuit")
+    tab.click("Place the hold")
+    expect names_in(tab, "on-hold") == ["Biscuit", "Abara"]
+    expect tab.has_text(css("#on-hold"), "Offered by cy")
+      and tab.is_visible("If they pass, Berg is next.")
+    expect names_in(tab, "to-call") == ["Mochi", "Chen"]
+    expect tab.texts(css("#to-call .phone, #to-call li"))
+      == ["555-0103", "No. 2 in line. Everyone ahead is considering another animal."]
+
+    tab.click("Pass on Biscuit")
+    tab.click("Record the pass")
+    expect names_in(tab, "to-call") == ["Biscuit", "Berg", "Mochi", "Abara"]
+    expect tab.texts(css("#to-call .badge")) == ["2", "2 in line", "3 in line"]
+
+    tab.click("Offer a meeting with Mochi")
+    tab.click("Place the hold")
+    tab.click("Adopt Mochi")
+    tab.click("Record the adoption")
+    expect tab.texts(css("main .name")) == ["Biscuit", "Berg"]
+    expect tab.is_visible("1 animal looking for a home")
+  })
+}
+
+test "the board says why there's nobody to call, and gives staff no buttons" {
+  play(() => {
+    shelter = open_shelter()
+    clover = add_animal(shelter.supervisor, "Clover")
+    _ = add_animal(shelter.supervisor, "Pip")
+    shelter.supervisor.send(Server.lines.join(clover, shelter.abara))
+    shelter.offer(shelter.biscuit, shelter.abara)
+    tab = invited("sam").0.open_tab("/")
+    expect tab.texts(css("#idle .name, #idle p")) == [
+      "Clover",
+      "Everyone in line is considering another animal.",
+      "Pip",
+      "Nobody is in line yet.",
+    ]
+    expect tab.count(css(".standing button")) == 0
+  })
+}
+
+test "of two counselors who are about to call the same household, the second is told" {
+  play(() => {
+    _ = open_shelter()
+    cy = invited("cy", :counselor).0.open_tab("/")
+    di = invited("di", :counselor).0.open_tab("/")
+    cy.click("Offer a meeting with Biscuit")
+    di.click("Offer a meeting with Mochi")
+    cy.click("Place the hold")
+    wait(3s)
+    di.click("Place the hold")
+    expect di.is_visible("Abara is already considering Biscuit.")
+    di.click("Cancel")
+    expect names_in(di, "to-call") == ["Mochi", "Chen"]
+  })
+}
+
+test "an offer whose reply is lost ends as one hold, with no complaint" {
+  play(() => {
+    tab = open_shelter().supervisor.open_tab("/")
+    tab.click("Offer a meeting with Biscuit")
+    tab.set_network(each(:lost_request(1), :lost_reply(1)), only: "/_calls/holds/offer")
+    tab.click("Place the hold")
+    expect becomes_true(45s, () => not tab.is_visible("Place the hold"))
+    expect names_in(tab, "on-hold") == ["Biscuit", "Abara"]
+  })
+}
