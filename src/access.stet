@@ -46,6 +46,10 @@ pub fn Permit.animal(self, db: State, id: AnimalId) -> Animal {
   db.animals.get(id) else fail calls.not_found("There's no such animal.")
 }
 
+pub fn Permit.households(self, db: State) -> List<(HouseholdId, Household)> {
+  db.households.all().to_list()
+}
+
 pub fn Permit.household(self, db: State, id: HouseholdId) -> Household {
   db.households.get(id) else fail calls.not_found("There's no such household.")
 }

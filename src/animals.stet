@@ -12,6 +12,7 @@ pub data AnimalFile {
   tag: AnimalTag,
   profile: Profile,
   entered: Moment,
+  has_open_line: Bool,
   line_size: Int,
   standing: Standing,
 }
@@ -36,6 +37,7 @@ fn file_for(db: State, permit: Permit, id: AnimalId) -> AnimalFile {
     tag: tags.animal(db, permit, id),
     profile: animal.profile,
     entered: animal.entered,
+    has_open_line: animal.has_open_line(),
     line_size: db.places.count_under(id),
     standing: standing.of_animal(db, permit, id),
   }

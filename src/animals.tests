@@ -3,6 +3,7 @@ import server/scenarios
 import ./account { joined, signed_in }
 import ./main { play }
 import ./people { id_of, invited }
+import ./shelter { open_shelter }
 
 test "a newcomer sees the animals only once they've been given a role" with scenarios, test_tabs {
   play(() => {
@@ -46,5 +47,27 @@ test "an edit from a screen that's out of date doesn't undo a colleague's" with 
     late = Server.animals.update(id, Edit.of(biscuit, Profile { ..biscuit, kennel: "D9" }))
     expect sam.send(late) fails e and e.code == "changed_elsewhere"
     expect sam.send(Server.animals.file(id)).profile.kennel == "D4"
+  })
+}
+
+test "the table and each file say where things stand for an animal" with scenarios, test_tabs {
+  play(() => {
+    shelter = open_shelter()
+    shelter.offer(shelter.biscuit, shelter.abara)
+    tab = shelter.supervisor.open_tab("/animals")
+    cells = css("td .name, td:nth-child(n+4)")
+    expect tab.texts(cells)
+      == ["Biscuit", "On hold", "Abara", "3", "Mochi", "Ready to call", "Chen", "3"]
+    tab.click("Mochi")
+    expect tab.texts(css(".line .name, .line .badge"))
+      == ["Abara", "Considering Biscuit", "Chen", "Next", "Berg"]
+
+    shelter.adopt(shelter.biscuit)
+    tab.visit("/animals")
+    expect tab.texts(cells) == ["Mochi", "Ready to call", "Chen", "2"]
+    tab.click("Adopted or gone")
+    expect tab.texts(cells) == ["Biscuit", "Adopted", "Abara", "0"]
+    tab.click("Biscuit")
+    expect not tab.is_visible("Add to line")
   })
 }

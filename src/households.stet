@@ -5,16 +5,28 @@ import server/private_rows { Private }
 import ./access { Permit }
 import ./moves
 import ./records { AnimalId, Contact, Email, Household, HouseholdId, Name, Note, Phone }
+import ./standing { Search }
 import ./state { State }
+import ./waitlist
 
 // The part of a household that staff type in.
 pub data Details { name: Name, phone: Phone, email: Email = "", notes: Note = "" }
 
-pub data HouseholdFile { key id: HouseholdId, details: Details, entered: Moment }
+pub data HouseholdFile {
+  key id: HouseholdId,
+  details: Details,
+  entered: Moment,
+  is_looking: Bool,
+  search: Search,
+  waiting_for: List<Text>,
+}
 
-export query list(user: User, db: State) -> List<HouseholdFile> {
+// The households that are looking, or else those that no longer are.
+export query list(user: User, db: State, past: Bool = false) -> List<HouseholdFile> {
   permit = access.to_read(user)
-  db.households.all().keys().map(id => file_for(db, permit, id))
+  permit.households(db)
+    .filter(((_, household)) => (household.status is :looking) != past)
+    .map(((id, _)) => file_for(db, permit, id))
 }
 
 export query file(user: User, db: State, id: HouseholdId) -> HouseholdFile {
@@ -23,7 +35,15 @@ export query file(user: User, db: State, id: HouseholdId) -> HouseholdFile {
 
 fn file_for(db: State, permit: Permit, id: HouseholdId) -> HouseholdFile {
   household = permit.household(db, id)
-  HouseholdFile { id, details: details_of(db, permit, id), entered: household.entered }
+  HouseholdFile {
+    id,
+    details: details_of(db, permit, id),
+    entered: household.entered,
+    is_looking: household.status is :looking,
+    search: standing.of_household(db, permit, id),
+    waiting_for: waitlist.animals_wanted_by(db, id)
+      .map(animal => permit.animal(db, animal).profile.name),
+  }
 }
 
 fn details_of(db: State, permit: Permit, id: HouseholdId) -> Details {

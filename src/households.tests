@@ -2,6 +2,7 @@ import test_tabs { css }
 import server/scenarios
 import ./main { play }
 import ./people { invited }
+import ./shelter { open_shelter }
 
 with scenarios, test_tabs
 
@@ -22,5 +23,24 @@ test "a household needs a number to call, which staff can correct" {
     expect tab.attribute(css("a.phone"), "href") == "tel:5550199"
     tab.click("Households")
     expect tab.texts(css("td .name, td small")) == ["Abara", "555-0199"]
+  })
+}
+
+test "the table and each file say what a household is waiting for" {
+  play(() => {
+    shelter = open_shelter()
+    shelter.offer(shelter.mochi, shelter.abara)
+    tab = shelter.supervisor.open_tab("/households")
+    expect tab.texts(css("td .badge")) == ["Considering Mochi", "Waiting", "Waiting"]
+    tab.click("Abara")
+    expect tab.texts(css(".line .name, .line .badge"))
+      == ["Biscuit", "Considering Mochi", "Mochi", "Has the hold"]
+
+    tab.click("Adopt Mochi")
+    tab.click("Record the adoption")
+    tab.click("Households")
+    expect tab.texts(css("td .name, td.wrap")) == ["Berg", "Biscuit", "Chen", "Biscuit"]
+    tab.click("No longer looking")
+    expect tab.texts(css("td .name, td .badge")) == ["Abara", "Adopted Mochi"]
   })
 }

@@ -93,7 +93,7 @@ pub fn adopt(edit db: State, animal: AnimalId) {
   hold = db.holds.get(animal) else return
   db.holds.remove(animal)
   close_line(edit db, animal, :adopted(hold.household))
-  end_search(edit db, hold.household, :adopted)
+  end_search(edit db, hold.household, :adopted(animal))
 }
 
 fn close_line(edit db: State, animal: AnimalId, status: AnimalStatus) {

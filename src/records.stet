@@ -40,7 +40,7 @@ pub type Phone = Text
 pub type Email = Text where it.size <= 254, "That's too long for an email address."
 
 pub data Contact { phone: Phone, email: Email = "", notes: Note = "" }
-pub type HouseholdStatus = looking | adopted
+pub type HouseholdStatus = looking | adopted(AnimalId)
 pub data Household { name: Name, entered: Moment, status: HouseholdStatus = :looking }
 
 // ## Lines

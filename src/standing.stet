@@ -1,4 +1,4 @@
-// Where things stand for an animal: who holds it, who is to be called, or why nobody is.
+// Where things stand for an animal or a household, as the screens show it.
 import ./access { Permit }
 import ./account
 import ./holds { HoldId }
@@ -34,6 +34,23 @@ pub fn of_animal(db: State, permit: Permit, animal: AnimalId) -> Standing {
     :ready => match waitlist.next_to_call(db, animal) {
       some(household) => :to_call(call(db, permit, animal, household))
       none => if db.places.count_under(animal) == 0 { :no_line } else { :all_busy }
+    }
+  }
+}
+
+pub type Search = considering(ShownHold) | waiting | in_no_line | adopted(AnimalTag)
+
+pub fn of_household(db: State, permit: Permit, household: HouseholdId) -> Search {
+  if waitlist.considered_by(db, household) is some(animal) and db.holds.get(animal) is some(hold) {
+    return :considering(shown_hold(db, permit, animal, hold))
+  }
+
+  match permit.household(db, household).status {
+    :adopted(animal) => :adopted(tags.animal(db, permit, animal))
+    :looking => if waitlist.animals_wanted_by(db, household).is_empty() {
+      :in_no_line
+    } else {
+      :waiting
     }
   }
 }

@@ -1,19 +1,24 @@
 // One animal's file.
 import icons { Icon }
 import locale
+import ../../src/account
 import ../../src/animals { AnimalFile }
 import ../../src/lines
 import ../../src/records { AnimalId }
 import ./animal_forms { EditAnimalDialog }
-import ./animal_parts { Portrait, describe, species_label }
+import ./animal_parts { Portrait, describe, species_label, standing_badge }
+import ./hold_dialogs { Step, StepDialog }
 import ./layout { Shell }
 import ./line_forms { AddHouseholdToLine }
 import ./line_lists { AnimalLine }
+import ./standing_parts { StandingPanel }
 
 view AnimalScreen(id: AnimalId) at "/animals/{id}" in Shell {
+  live me = await Server.account.me()
   live file = await Server.animals.file(id)
   live places = await Server.lines.for_animal(id)
   var is_editing = false
+  var step: Step? = none
 
   <title>{@file.profile.name}</title>
   <header>
@@ -24,13 +29,24 @@ view AnimalScreen(id: AnimalId) at "/animals/{id}" in Shell {
     <button on.click={@is_editing = true}><Icon name={icons.pencil}/>"Edit"</button>
   </header>
   <div class="columns">
-    <section class="wide stack">
-      <h2>"The line"</h2>
-      <AnimalLine places={@places}/>
-      <AddHouseholdToLine animal={id} places={@places}/>
-    </section>
-    <About file={@file}/>
+    <div class="stack file-column">
+      <section class="card standing">
+        <h2>{standing_badge(@file.standing).0}</h2>
+        <StandingPanel standing={@file.standing} me={@me} on.step={@step = value}/>
+      </section>
+      <About file={@file}/>
+    </div>
+    <div class="wide stack file-column">
+      if @file.has_open_line {
+        <section class="stack">
+          <h2>"The line"</h2>
+          <AnimalLine places={@places}/>
+          <AddHouseholdToLine animal={id} places={@places}/>
+        </section>
+      }
+    </div>
   </div>
+  <StepDialog step={edit @step}/>
   if @is_editing {
     <EditAnimalDialog file={@file} on.close={@is_editing = false}/>
   }

@@ -5,10 +5,20 @@ import extra/data_table { DataTable, FilterOption }
 import ../../src/animals { AnimalFile }
 import ../../src/records { Species }
 import ./animal_forms { NewAnimalDialog }
-import ./animal_parts { Portrait, describe, species_label }
+import ./animal_parts { Portrait, describe, species_label, standing_badge }
+import ./era_tabs { EraTabs }
 import ./layout { Shell }
 
-data Row { id: Text, name: Text, about: Text, species: Species, kennel: Text }
+data Row {
+  id: Text,
+  name: Text,
+  about: Text,
+  species: Species,
+  kennel: Text,
+  line_size: Int,
+  status: Text,
+  household: Text,
+}
 
 Row is fields.Fields
 
@@ -20,11 +30,19 @@ fn row_for(animal: AnimalFile) -> Row {
     about: describe(profile),
     species: profile.species,
     kennel: profile.kennel,
+    line_size: animal.line_size,
+    status: standing_badge(animal.standing).0,
+    household: match animal.standing {
+      :to_call(call) => call.household.name
+      :on_hold(hold) => hold.household.name
+      :adopted(household) => household.name
+      else => ""
+    },
   }
 }
 
-view AnimalsScreen() at "/animals" in Shell {
-  live listed = await Server.animals.list()
+view AnimalsScreen(edit past: Bool = false) at "/animals" in Shell {
+  live listed = await Server.animals.list(@past)
   live files = Map.of(@listed, file => (Text(file.id), file))
   live table =
     data_table.table(@listed.map(row_for), row => row.id, columns(), default_sort: "name")
@@ -37,22 +55,25 @@ view AnimalsScreen() at "/animals" in Shell {
       <Icon name={icons.plus}/>"Add an animal"
     </button>
   </header>
-  <DataTable table={@table} label="Animals" empty="No animals here yet.">
-    view cell(row, field) {
-      file = @files.get(row.id) else return
-      match field {
-        "name" => <div class="named">
-          <Portrait animal={file.tag}/>
-          <div>
-            <a class="name row-link" href="/animals/{row.id}">{row.name}</a>
-            <small>{row.about}</small>
+  <EraTabs past={edit @past} current_label="At the shelter" past_label="Adopted or gone">
+    <DataTable table={@table} label="Animals" empty="No animals here yet.">
+      view cell(row, field) {
+        file = @files.get(row.id) else return
+        match field {
+          "name" => <div class="named">
+            <Portrait animal={file.tag}/>
+            <div>
+              <a class="name row-link" href="/animals/{row.id}">{row.name}</a>
+              <small>{row.about}</small>
+            </div>
           </div>
-        </div>
-        "species" => "{species_label(row.species)}"
-        else => "{@table.cell_text(row, field)}"
+          "species" => "{species_label(row.species)}"
+          "status" => <span class="badge {standing_badge(file.standing).1}">{row.status}</span>
+          else => "{@table.cell_text(row, field)}"
+        }
       }
-    }
-  </DataTable>
+    </DataTable>
+  </EraTabs>
   if @is_adding { <NewAnimalDialog on.close={@is_adding = false}/> }
 }
 
@@ -62,5 +83,8 @@ fn columns() -> List<data_table.Column> {
     data_table.column("name", "Animal", also_shows: ["about"]),
     data_table.column("species", "Species", options: species),
     data_table.column("kennel", "Kennel"),
+    data_table.column("status", "Status", filter: true),
+    data_table.column("household", "Household"),
+    data_table.column("line_size", "In line"),
   ]
 }

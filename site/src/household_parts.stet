@@ -1,6 +1,15 @@
 // How a household is shown, wherever it appears.
 import icons { Icon }
+import ../../src/standing { Search }
 import ../../src/tags { HouseholdTag }
+
+// Each of these has its words, and the class that colors its badge.
+pub table search_badge(search: Search) -> (Str, Literal) {
+  :considering(_) => ("Considering", "warning")
+  :waiting        => ("Waiting", "primary")
+  :in_no_line     => ("In no line", "")
+  :adopted(_)     => ("Adopted", "success")
+}
 
 pub view HouseholdLink(household: HouseholdTag) {
   <a class="name" href="/households/{household.id}">{household.name}</a>

@@ -15,7 +15,7 @@ pub view AnimalLine(places: [ListedPlace]) {
           <HouseholdLink household={place.household}/>
           <small>"In line since {locale.moment_date(place.id.joined, :month_and_day)}"</small>
         </div>
-        <LeaveLineButton place={place}/>
+        <TurnAndExit place={place}/>
       </li>
     }
   </ol>
@@ -31,8 +31,18 @@ pub view HouseholdLines(places: [ListedPlace]) {
           <AnimalLink animal={place.animal}/>
           <small>"No. {place.position} of {place.line_size}"</small>
         </div>
-        <LeaveLineButton place={place}/>
+        <TurnAndExit place={place}/>
       </li>
     }
   </ul>
+}
+
+view TurnAndExit(place: ListedPlace) {
+  match place.turn {
+    :holding(_) => <span class="badge warning">"Has the hold"</span>
+    :busy(other) => <span class="badge">"Considering {other.name}"</span>
+    :next => <span class="badge primary">"Next"</span>
+    :waiting => {}
+  }
+  if place.turn is not :holding(_) { <LeaveLineButton place={place}/> }
 }

@@ -10,7 +10,10 @@ import ./household_parts { HouseholdLink, PhoneLink }
 
 pub view StandingPanel(standing: Standing, me: Me, on.step: Step) {
   match standing {
-    :on_hold(hold) => <HoldPanel hold={hold} me={me} on.step={on.step(value)}/>
+    :on_hold(hold) => {
+      <Party caption="On hold for" household={hold.household}/>
+      <HoldDetails hold={hold} me={me} on.step={on.step(value)}/>
+    }
     :to_call(call) => <CallPanel call={call} me={me} on.step={on.step(value)}/>
     :all_busy => <p class="muted">"Everyone in line is considering another animal."</p>
     :no_line => <p class="muted">"Nobody is in line yet."</p>
@@ -49,8 +52,7 @@ view CallPanel(call: Call, me: Me, on.step: Step) {
   }
 }
 
-view HoldPanel(hold: ShownHold, me: Me, on.step: Step) {
-  <Party caption="On hold for" household={hold.household}/>
+pub view HoldDetails(hold: ShownHold, me: Me, on.step: Step) {
   <ul class="remarks">
     <li>"Offered by {hold.counselor} " <RelativeTime at={hold.offered} is_past={true}/></li>
     if hold.next is some(next) { <li>"If they pass, {next.name} is next."</li> }
