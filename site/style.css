@@ -74,3 +74,13 @@ a.name:hover { text-decoration: underline }
 .remarks { display: grid; gap: 0.25rem; margin: 0; padding: 0; list-style: none; color: var(--muted-foreground) }
 .remarks:empty { display: none }
 .steps { margin-block-start: auto }
+
+/* History */
+.history { margin: 0; padding: 0; list-style: none }
+.history li { position: relative; margin: 0; margin-inline-start: 0.3rem; padding: 0 1.25rem 0.9rem; border-inline-start: 2px solid var(--border) }
+.history li:last-child { padding-block-end: 0; border-color: transparent }
+.history li::before {
+  content: ""; position: absolute; inset-block-start: 0; inset-inline-start: -6px;
+  width: 10px; height: 10px; border-radius: 50%; background: var(--muted-foreground);
+}
+.history li > * { position: relative; inset-block-start: -0.35rem; margin: 0 }

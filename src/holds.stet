@@ -2,9 +2,11 @@
 import calls
 import server/backend { Tx }
 import ./access { Permit }
+import ./history
 import ./moves { OfferRefusal }
-import ./records { AnimalId, Hold, HouseholdId }
+import ./records { AnimalId, Hold, HouseholdId, Note }
 import ./state { State }
+import ./waitlist
 
 // The counselor names the household that they called. If the line has moved since their screen was
 // drawn, the offer is refused, and never goes to a household that they didn't mean.
@@ -14,6 +16,8 @@ export mutation offer(edit db: State, edit tx: Tx, animal: AnimalId, household: 
   moves.offer(edit db, animal, hold) catch refusal {
     fail calls.invalid(explain(db, permit, refusal, animal, household))
   }
+
+  history.record(edit db, edit tx, :offered, animal, household)
 }
 
 fn explain(
@@ -40,14 +44,27 @@ fn current(db: State, seen: HoldId) -> Hold {
   fail calls.invalid("That hold has already ended, so nothing was recorded.")
 }
 
-export mutation pass(edit db: State, edit tx: Tx, seen: HoldId) {
+export mutation pass(edit db: State, edit tx: Tx, seen: HoldId, note: Note = "") {
   _ = access.to_change(tx, :counsel)
-  _ = current(db, seen)
+  hold = current(db, seen)
   moves.pass(edit db, seen.animal)
+  history.record(edit db, edit tx, :passed, seen.animal, hold.household, note)
 }
 
-export mutation adopt(edit db: State, edit tx: Tx, seen: HoldId) {
+export mutation adopt(edit db: State, edit tx: Tx, seen: HoldId, note: Note = "") {
   _ = access.to_change(tx, :counsel)
-  _ = current(db, seen)
-  moves.adopt(edit db, seen.animal)
+  (animal, adopter) = (seen.animal, current(db, seen).household)
+  disappointed = waitlist.line(db, animal).filter(waiter => waiter.household != adopter)
+  other_lines = waitlist.animals_wanted_by(db, adopter).filter(other => other != animal)
+  moves.adopt(edit db, animal)
+
+  for waiter in disappointed {
+    history.record(edit db, edit tx, :line_closed, animal, waiter.household)
+  }
+
+  for other in other_lines {
+    history.record(edit db, edit tx, :adopted_another, other, adopter)
+  }
+
+  history.record(edit db, edit tx, :adopted, animal, adopter, note)
 }

@@ -3,6 +3,7 @@ import calls { Edit }
 import server/backend { Tx, User }
 import server/private_rows { Private }
 import ./access { Permit }
+import ./history
 import ./moves
 import ./records { AnimalId, Contact, Email, Household, HouseholdId, Name, Note, Phone }
 import ./standing { Search }
@@ -65,6 +66,7 @@ export mutation add(
     invariant moves.only_grew_at_back(old db, db)
 
     moves.join(edit db, animal, id, tx.now)
+    history.record(edit db, edit tx, :joined_line, animal, id)
   }
 
   id

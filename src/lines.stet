@@ -2,6 +2,7 @@
 import calls { Seen }
 import server/backend { Tx, User }
 import ./access { Permit }
+import ./history
 import ./holds { HoldId }
 import ./moves
 import ./records { AnimalId, HouseholdId }
@@ -62,6 +63,7 @@ fn places_for(db: State, permit: Permit, animal: AnimalId) -> List<ListedPlace> 
 export mutation join(edit db: State, edit tx: Tx, animal: AnimalId, household: HouseholdId) {
   _ = access.to_change(tx, :keep_records)
   moves.join(edit db, animal, household, tx.now)
+  history.record(edit db, edit tx, :joined_line, animal, household)
 }
 
 export mutation leave(edit db: State, edit tx: Tx, place: PlaceId) {
@@ -72,4 +74,5 @@ export mutation leave(edit db: State, edit tx: Tx, place: PlaceId) {
   }
 
   moves.leave(edit db, animal, household)
+  history.record(edit db, edit tx, :left_line, animal, household)
 }

@@ -53,3 +53,23 @@ pub data Place { ticket: Int, joined: Moment }
 
 // `counselor` is the account that made the offer.
 pub data Hold { id: Text, household: HouseholdId, counselor: Text, offered: Moment }
+
+// ## History
+
+pub type Event =
+  | joined_line
+  | left_line
+  | offered
+  | passed
+  | adopted
+  | adopted_another
+  | line_closed
+
+pub data Entry {
+  at: Moment,
+  author: Text,
+  event: Event,
+  animal: AnimalId?,
+  household: HouseholdId?,
+  note: Note,
+}

@@ -4,6 +4,7 @@ import server/http
 import ./account
 import ./account_mail
 import ./animals
+import ./history
 import ./holds
 import ./households
 import ./lines
@@ -22,6 +23,7 @@ pub fn config() -> http.Config {
 pub fn add(edit router: backend.Router) {
   account.add_routes(edit router)
   animals.add_routes(edit router)
+  history.add_routes(edit router)
   holds.add_routes(edit router)
   households.add_routes(edit router)
   lines.add_routes(edit router)

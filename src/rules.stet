@@ -5,12 +5,13 @@ import ./waitlist
 
 pub fn leaves_shelter_alone(before: State, after: State) -> Bool {
   // A new table won't compile until it's listed here.
-  State { names: _, animals, households, contacts, places, holds } = after
+  State { names: _, animals, households, contacts, places, holds, history } = after
   animals.all_changes(before.animals, (_, _, _) => false)
     and households.all_changes(before.households, (_, _, _) => false)
     and contacts.all_changes(before.contacts, (_, _, _) => false)
     and places.all_changes(before.places, (_, _, _) => false)
     and holds.all_changes(before.holds, (_, _, _) => false)
+    and history.all_changes(before.history, (_, _, _) => false)
 }
 
 pub fn no_place_moves(before: State, after: State) -> Bool {
@@ -99,4 +100,8 @@ pub fn places_are_open(before: State, after: State) -> Bool {
   })
 
   added_while_open and closed_lines_are_empty and leavers_are_gone
+}
+
+pub fn past_is_fixed(before: State, after: State) -> Bool {
+  after.history.all_old_rows(before.history, _ => false)
 }

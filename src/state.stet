@@ -4,7 +4,7 @@ import server/members
 import server/private_rows { Private }
 import server/saved_state
 import server/store
-import ./records { Animal, AnimalId, Contact, Hold, Household, HouseholdId, Name, Place }
+import ./records { Animal, AnimalId, Contact, Entry, Hold, Household, HouseholdId, Name, Place }
 import ./roles { Role }
 import ./rules
 
@@ -17,6 +17,7 @@ pub type State {
 
   // The key is the animal, so there's nowhere to save a second hold on it.
   pub holds: store.Table<AnimalId, Hold, store.InMemory, HoldIndexes> = store.Table(),
+  pub history: store.Table<Text, Entry, store.InMemory, EntryIndexes> = store.Table(),
 }
 
 pub State is store.Tables
@@ -33,6 +34,15 @@ pub data HoldIndexes { household: store.Index<HouseholdId> }
 
 pub HoldIndexes is store.Indexes<AnimalId, Hold> {
   fn add_keys(edit self, _animal: AnimalId, hold: Hold) { @household.add(hold.household) }
+}
+
+pub data EntryIndexes { animal: store.Index<AnimalId>, household: store.Index<HouseholdId> }
+
+pub EntryIndexes is store.Indexes<Text, Entry> {
+  fn add_keys(edit self, _id: Text, entry: Entry) {
+    if entry.animal is some(id) { @animal.add(id) }
+    if entry.household is some(id) { @household.add(id) }
+  }
 }
 
 pub const database = saved_state.Database<State>.new()
@@ -91,6 +101,9 @@ pub State is saved_state.Stored {
     are_cleared = rules.adoptions_clear_lines(before, after)
     kept_cleared = tx.keeps_rule("an adoption takes both out of every line", are_cleared)
     proved require kept_cleared
+
+    kept_past = tx.keeps_rule("the past is never changed", rules.past_is_fixed(before, after))
+    proved require kept_past
   }
 
   // These run after every change too, and on all the saved rows when a new release starts.

@@ -29,6 +29,7 @@ fn sample() -> State {
   put_hold(edit db, "biscuit", "abara")
   enter_animal(edit db, "rex")
   mark_adopted(edit db, "rex", "chen")
+  db.history.put("1", entry(:adopted))
   db
 }
 
@@ -126,4 +127,14 @@ test "only those who are looking wait, in open lines" {
   expect broken_by(:staff, db => put_place(edit db, "mochi", "nobody", 30)).contains("open lines")
   expect broken_by(:staff, db => db.animals.remove("mochi")).contains("open lines")
   expect broken_by(:staff, db => db.households.remove("berg")).contains("open lines")
+}
+
+fn entry(event: records.Event) -> Entry {
+  Entry { at: Moment.epoch(), author: "ann", event, animal: "rex", household: "chen", note: "" }
+}
+
+test "the past is never changed" {
+  expect broken_by(:staff, db => db.history.put("2", entry(:passed))) == ""
+  expect broken_by(:supervisor, db => db.history.put("1", entry(:passed))).contains("the past")
+  expect broken_by(:supervisor, db => db.history.remove("1")).contains("the past")
 }

@@ -3,10 +3,12 @@ import icons { Icon }
 import locale
 import ../../src/account
 import ../../src/animals { AnimalFile }
+import ../../src/history
 import ../../src/lines
 import ../../src/records { AnimalId }
 import ./animal_forms { EditAnimalDialog }
 import ./animal_parts { Portrait, describe, species_label, standing_badge }
+import ./history_list { History }
 import ./hold_dialogs { Step, StepDialog }
 import ./layout { Shell }
 import ./line_forms { AddHouseholdToLine }
@@ -17,6 +19,7 @@ view AnimalScreen(id: AnimalId) at "/animals/{id}" in Shell {
   live me = await Server.account.me()
   live file = await Server.animals.file(id)
   live places = await Server.lines.for_animal(id)
+  live entries = await Server.history.of_animal(id)
   var is_editing = false
   var step: Step? = none
 
@@ -44,6 +47,7 @@ view AnimalScreen(id: AnimalId) at "/animals/{id}" in Shell {
           <AddHouseholdToLine animal={id} places={@places}/>
         </section>
       }
+      <History entries={@entries} subject={:animal}/>
     </div>
   </div>
   <StepDialog step={edit @step}/>

@@ -2,7 +2,7 @@
 import widgets/toasts
 import ../../src/holds
 import ../../src/standing { Call, ShownHold }
-import ./form_parts { FormButtons, FormDialog }
+import ./form_parts { FormButtons, FormDialog, NoteField }
 
 // A step has its own copy of what was on the screen when its button was pressed. So a colleague's
 // change can't swap the household under an open dialog, and the server refuses it instead.
@@ -45,12 +45,13 @@ view PassDialog(hold: ShownHold, on.close) {
   <FormDialog title="{hold.household.name} is passing on {hold.animal.name}" on.close={on.close()}>
     <form
       on.submit={
-        await Server.holds.pass(hold.id)
+        await Server.holds.pass(hold.id, form)
         toasts.show("{hold.animal.name} is no longer on hold.")
         on.close()
       }
     >
       <p>"They'll leave {hold.animal.name}'s line, and keep their place in any others."</p>
+      <NoteField label="Note (optional)" name="note"/>
       <FormButtons submit="Record the pass" on.cancel={on.close()}/>
     </form>
   </FormDialog>
@@ -60,7 +61,7 @@ view AdoptDialog(hold: ShownHold, on.close) {
   <FormDialog title="{hold.household.name} is adopting {hold.animal.name}" on.close={on.close()}>
     <form
       on.submit={
-        await Server.holds.adopt(hold.id)
+        await Server.holds.adopt(hold.id, form)
         toasts.show("{hold.animal.name} is going home!", kind: :success)
         on.close()
       }
@@ -68,6 +69,7 @@ view AdoptDialog(hold: ShownHold, on.close) {
       <p>
         "This closes {hold.animal.name}'s line, and takes the household out of every other. It can't be undone."
       </p>
+      <NoteField label="Note (optional)" name="note"/>
       <FormButtons submit="Record the adoption" on.cancel={on.close()}/>
     </form>
   </FormDialog>

@@ -3,12 +3,14 @@ import avatar { Avatar }
 import icons { Icon }
 import locale
 import ../../src/account { Me }
+import ../../src/history
 import ../../src/households { Details }
 import ../../src/lines
 import ../../src/records { HouseholdId }
 import ../../src/standing { Search }
 import ../../src/tags { AnimalTag }
 import ./animal_parts { AnimalLink, Portrait }
+import ./history_list { History }
 import ./hold_dialogs { Step, StepDialog }
 import ./household_forms { EditHouseholdDialog }
 import ./household_parts { PhoneLink }
@@ -21,6 +23,7 @@ view HouseholdScreen(id: HouseholdId) at "/households/{id}" in Shell {
   live me = await Server.account.me()
   live file = await Server.households.file(id)
   live places = await Server.lines.for_household(id)
+  live entries = await Server.history.of_household(id)
   live name = @file.details.name
   var is_editing = false
   var step: Step? = none
@@ -46,6 +49,7 @@ view HouseholdScreen(id: HouseholdId) at "/households/{id}" in Shell {
           <AddLineForHousehold household={id} places={@places}/>
         </section>
       }
+      <History entries={@entries} subject={:household}/>
     </div>
   </div>
   <StepDialog step={edit @step}/>

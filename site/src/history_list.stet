@@ -1,0 +1,54 @@
+// The history in an animal's or a household's file.
+import locale
+import ../../src/history { ShownEntry }
+import ../../src/records { Event }
+import ./animal_parts { AnimalLink }
+import ./household_parts { HouseholdLink }
+
+// Whose file the history is in. Each entry names the other party.
+pub type Subject = animal | household
+
+const shown_at_first = 8
+
+pub view History(entries: [ShownEntry], subject: Subject) {
+  var shows_all = false
+
+  if entries.is_empty() { return }
+  <section class="stack">
+    <h2>"History"</h2>
+    <ol class="history">
+      for i, entry in entries if @shows_all or i < shown_at_first {
+        <EntryRow entry={entry} subject={subject}/>
+      }
+    </ol>
+    if entries.size > shown_at_first and not @shows_all {
+      <div><button on.click={@shows_all = true}>"Show all {entries.size}"</button></div>
+    }
+  </section>
+}
+
+view EntryRow(entry: ShownEntry, subject: Subject) {
+  <li>
+    <p class="event">
+      if subject is :animal and entry.household is some(household) {
+        <HouseholdLink household={household}/> " · "
+      }
+      if subject is :household and entry.animal is some(animal) {
+        <AnimalLink animal={animal}/> " · "
+      }
+      {wording(entry.event)}
+    </p>
+    if not entry.note.is_blank() { <p class="notes">"“{entry.note.trim()}”"</p> }
+    <small class="muted">"{entry.author}, {locale.date_time(entry.at)}"</small>
+  </li>
+}
+
+table wording(event: Event) -> Str {
+  :joined_line     => "Joined the line"
+  :left_line       => "Taken off the line"
+  :offered         => "Offered a meeting"
+  :passed          => "Passed"
+  :adopted         => "Adopted"
+  :adopted_another => "Left the line, having adopted another animal"
+  :line_closed     => "Still waiting when the line closed"
+}

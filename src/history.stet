@@ -1,0 +1,57 @@
+// What has happened to each animal and household, and who did it.
+import server/backend { Tx, User }
+import ./access { Permit }
+import ./account
+import ./records { AnimalId, Entry, Event, HouseholdId, Note }
+import ./state { State }
+import ./tags { AnimalTag, HouseholdTag }
+
+pub fn record(
+  edit db: State,
+  edit tx: Tx,
+  event: Event,
+  animal: AnimalId?,
+  household: HouseholdId?,
+  note: Note = "",
+) {
+  db.history.insert(tx.new_id(), Entry {
+    at: tx.now,
+    author: tx.user_id,
+    event,
+    animal,
+    household,
+    note,
+  })
+}
+
+pub data ShownEntry {
+  key id: Text,
+  at: Moment,
+  author: Text,
+  event: Event,
+  animal: AnimalTag?,
+  household: HouseholdTag?,
+  note: Text,
+}
+
+export query of_animal(user: User, db: State, animal: AnimalId) -> List<ShownEntry> {
+  permit = access.to_read(user)
+  newest_first(db, permit, db.history.all_with_key(it => it.animal, animal).to_list())
+}
+
+export query of_household(user: User, db: State, household: HouseholdId) -> List<ShownEntry> {
+  permit = access.to_read(user)
+  newest_first(db, permit, db.history.all_with_key(it => it.household, household).to_list())
+}
+
+fn newest_first(db: State, permit: Permit, entries: [(Text, Entry)]) -> List<ShownEntry> {
+  entries.reversed().map(((id, entry)) => ShownEntry {
+    id,
+    at: entry.at,
+    author: account.name_of(db, entry.author),
+    event: entry.event,
+    animal: entry.animal.map(animal => tags.animal(db, permit, animal)),
+    household: entry.household.map(household => tags.household(db, permit, household)),
+    note: entry.note,
+  })
+}

@@ -1,0 +1,40 @@
+import test_tabs { css }
+import server/scenarios
+import ./main { play }
+import ./people { invited }
+import ./shelter { open_shelter }
+
+test "each file tells what happened, who did it, and why a place was lost"
+    with scenarios, test_tabs {
+  play(() => {
+    shelter = open_shelter()
+    shelter.offer(shelter.biscuit, shelter.abara)
+    tab = invited("cy", :counselor).0.open_tab("/animals/{shelter.biscuit}")
+    tab.click("Pass on Biscuit")
+    tab.type("Note (optional)", "Too bouncy")
+    tab.click("Record the pass")
+    expect tab.texts(css(".history li:first-child p")) == ["Abara · Passed", "“Too bouncy”"]
+    expect tab.has_text(css(".history li:first-child"), "cy, Mar 1, 2027")
+
+    shelter.offer(shelter.biscuit, shelter.berg)
+    shelter.adopt(shelter.biscuit)
+    tab.visit("/households/{shelter.berg}")
+    expect tab.texts(css(".event")) == [
+      "Biscuit · Adopted",
+      "Mochi · Left the line, having adopted another animal",
+      "Biscuit · Offered a meeting",
+      "Mochi · Joined the line",
+      "Biscuit · Joined the line",
+    ]
+
+    tab.visit("/households/{shelter.chen}")
+    tab.click("Take Chen off Mochi's line")
+    tab.click("Take off the line")
+    expect tab.texts(css(".event")) == [
+      "Mochi · Taken off the line",
+      "Biscuit · Still waiting when the line closed",
+      "Mochi · Joined the line",
+      "Biscuit · Joined the line",
+    ]
+  })
+}
