@@ -73,7 +73,12 @@ a.name:hover { text-decoration: underline }
 .party .name { font-size: 1rem }
 .remarks { display: grid; gap: 0.25rem; margin: 0; padding: 0; list-style: none; color: var(--muted-foreground) }
 .remarks:empty { display: none }
-.steps { margin-block-start: auto }
+.remarks li { display: flex; gap: 0.5rem; margin: 0 }
+.remarks svg { flex: none; margin-block-start: 0.2em }
+.remarks .meeting { color: var(--foreground); font-weight: 600 }
+.remarks .stalled { color: var(--destructive); font-weight: 600 }
+.standing:has(.stalled) { outline: 1px solid var(--destructive); outline-offset: -1px }
+.steps { --gap: 0.375rem; margin-block-start: auto }
 
 /* History */
 .history { margin: 0; padding: 0; list-style: none }

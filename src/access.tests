@@ -17,20 +17,23 @@ test "each route refuses the roles that it isn't for" with scenarios {
 // These list what a role may use after `except`, so that a route that's added later is refused too.
 const own_account = "/_calls/account/* /_calls/reset/* /_calls/session /_calls/sign_out"
 const record_keeping = "/_calls/animals/* /_calls/households/* /_calls/lines/* /_calls/history/*"
+const counseling = "/_calls/holds/* /_calls/stalls/set_plan"
 
 fn set_up_users(name: Str) -> Customer {
   (newcomer, signed_out, supervisor) = (joined(name), invited("old-{name}").0, signed_in("admin"))
   expect signed_out.post("/_calls/sign_out", "").status() == 204
   (clerk, _) = invited("clerk-{name}", :staff)
+  (counselor, _) = invited("counselor-{name}", :counselor)
   (leaver, leaver_id) = invited("left-{name}", :supervisor)
   supervisor.send(Server.people.set_disabled(leaver_id, true))
   Customer {
-    people: [supervisor, copy clerk],
+    people: [supervisor, copy counselor, copy clerk],
     refused: [
       (signed_out, "/* except {own_account}"),
       (leaver, "/* except {own_account}"),
       (newcomer, "/* except {own_account}"),
       (clerk, "/* except {own_account} {record_keeping}"),
+      (counselor, "/* except {own_account} {record_keeping} {counseling}"),
     ],
   }
 }

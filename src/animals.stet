@@ -1,6 +1,6 @@
 // The shelter's animals.
 import calls { Edit }
-import server/backend { Tx, User }
+import server/backend { Now, Tx, User }
 import ./access { Permit }
 import ./records { Animal, AnimalId, Profile }
 import ./standing { Standing }
@@ -19,18 +19,18 @@ pub data AnimalFile {
 
 // The animals whose lines are open, or else those whose lines have closed, in the order that they
 // were entered.
-export query list(user: User, db: State, past: Bool = false) -> List<AnimalFile> {
+export query list(user: User, db: State, now: Now, past: Bool = false) -> List<AnimalFile> {
   permit = access.to_read(user)
   permit.animals(db)
     .filter(((_, animal)) => animal.has_open_line() != past)
-    .map(((id, _)) => file_for(db, permit, id))
+    .map(((id, _)) => file_for(db, permit, id, now))
 }
 
-export query file(user: User, db: State, id: AnimalId) -> AnimalFile {
-  file_for(db, access.to_read(user), id)
+export query file(user: User, db: State, now: Now, id: AnimalId) -> AnimalFile {
+  file_for(db, access.to_read(user), id, now)
 }
 
-fn file_for(db: State, permit: Permit, id: AnimalId) -> AnimalFile {
+fn file_for(db: State, permit: Permit, id: AnimalId, now: Moment) -> AnimalFile {
   animal = permit.animal(db, id)
   AnimalFile {
     id,
@@ -39,7 +39,7 @@ fn file_for(db: State, permit: Permit, id: AnimalId) -> AnimalFile {
     entered: animal.entered,
     has_open_line: animal.has_open_line(),
     line_size: db.places.count_under(id),
-    standing: standing.of_animal(db, permit, id),
+    standing: standing.of_animal(db, permit, id, now),
   }
 }
 

@@ -39,7 +39,7 @@ fn explain(
 // An outcome names its hold, so a screen that's out of date can't settle a later one.
 pub data HoldId { animal: AnimalId, id: Text }
 
-fn current(db: State, seen: HoldId) -> Hold {
+pub fn current(db: State, seen: HoldId) -> Hold {
   if db.holds.get(seen.animal) is some(hold) and hold.id == seen.id { return hold }
   fail calls.invalid("That hold has already ended, so nothing was recorded.")
 }

@@ -1,6 +1,6 @@
 // The households that hope to adopt.
 import calls { Edit }
-import server/backend { Tx, User }
+import server/backend { Now, Tx, User }
 import server/private_rows { Private }
 import ./access { Permit }
 import ./history
@@ -23,25 +23,25 @@ pub data HouseholdFile {
 }
 
 // The households that are looking, or else those that no longer are.
-export query list(user: User, db: State, past: Bool = false) -> List<HouseholdFile> {
+export query list(user: User, db: State, now: Now, past: Bool = false) -> List<HouseholdFile> {
   permit = access.to_read(user)
   permit.households(db)
     .filter(((_, household)) => (household.status is :looking) != past)
-    .map(((id, _)) => file_for(db, permit, id))
+    .map(((id, _)) => file_for(db, permit, id, now))
 }
 
-export query file(user: User, db: State, id: HouseholdId) -> HouseholdFile {
-  file_for(db, access.to_read(user), id)
+export query file(user: User, db: State, now: Now, id: HouseholdId) -> HouseholdFile {
+  file_for(db, access.to_read(user), id, now)
 }
 
-fn file_for(db: State, permit: Permit, id: HouseholdId) -> HouseholdFile {
+fn file_for(db: State, permit: Permit, id: HouseholdId, now: Moment) -> HouseholdFile {
   household = permit.household(db, id)
   HouseholdFile {
     id,
     details: details_of(db, permit, id),
     entered: household.entered,
     is_looking: household.status is :looking,
-    search: standing.of_household(db, permit, id),
+    search: standing.of_household(db, permit, id, now),
     waiting_for: waitlist.animals_wanted_by(db, id)
       .map(animal => permit.animal(db, animal).profile.name),
   }

@@ -62,6 +62,9 @@ pub fn offer(edit db: State, animal: AnimalId, hold: Hold) {
   db.holds.insert(animal, hold)
 }
 
+// Frees an animal and its household, which keeps its place.
+pub fn release(edit db: State, animal: AnimalId) { db.holds.remove(animal) }
+
 // The household that holds this animal gives it up, and stays in its other lines.
 pub fn pass(edit db: State, animal: AnimalId) {
   claim if succeeds and (old db.holds).row(animal) is some(ended) {

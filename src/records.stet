@@ -9,6 +9,9 @@ pub type Name = Text
 pub type ShortText = Text where it.char_count() <= 60, "Keep this to 60 characters."
 pub type Note = Text where it.char_count() <= 1_000, "Keep this to 1,000 characters."
 
+pub type Reason = Text
+  where not it.is_blank() and it.char_count() <= 1_000, "Give a reason, in up to 1,000 characters."
+
 // ## Animals
 
 pub type Species = dog | cat | rabbit | bird | other
@@ -51,8 +54,16 @@ pub data Place { ticket: Int, joined: Moment }
 
 // ## Holds
 
+pub data Plan { meeting: Moment? = none, note: Note = "" }
+
 // `counselor` is the account that made the offer.
-pub data Hold { id: Text, household: HouseholdId, counselor: Text, offered: Moment }
+pub data Hold {
+  id: Text,
+  household: HouseholdId,
+  counselor: Text,
+  offered: Moment,
+  plan: Plan = Plan {},
+}
 
 // ## History
 
@@ -60,6 +71,8 @@ pub type Event =
   | joined_line
   | left_line
   | offered
+  | planned(meeting: Moment?)
+  | hold_ended(kept_place: Bool)
   | passed
   | adopted
   | adopted_another

@@ -32,6 +32,14 @@ pub fn no_hold_is_replaced(before: State, after: State) -> Bool {
   })
 }
 
+// A pass and an adoption both take the holder out of the line, and a release doesn't.
+pub fn no_hold_is_released(before: State, after: State) -> Bool {
+  after.holds.all_changes(before.holds, (animal, was, now) => {
+    (some(ended), none) = (was, now) else return true
+    not after.places.has((animal, ended.household))
+  })
+}
+
 // Everyone who is ahead of a new hold's household has a hold of their own.
 pub fn holds_are_in_turn(before: State, after: State) -> Bool {
   after.holds.all_changes(before.holds, (animal, was, now) => {

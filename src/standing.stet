@@ -2,7 +2,8 @@
 import ./access { Permit }
 import ./account
 import ./holds { HoldId }
-import ./records { AnimalId, Hold, HouseholdId }
+import ./records { AnimalId, Hold, HouseholdId, Plan }
+import ./stalls
 import ./state { State }
 import ./tags { AnimalTag, HouseholdTag }
 import ./waitlist
@@ -16,6 +17,9 @@ pub data ShownHold {
   household: HouseholdTag,
   counselor: Text,
   offered: Moment,
+  plan: Plan,
+  due: Moment,
+  is_stalled: Bool,
   next: HouseholdTag?,
 }
 
@@ -27,8 +31,11 @@ pub data Call {
   also_next_for: List<Text>,
 }
 
-pub fn of_animal(db: State, permit: Permit, animal: AnimalId) -> Standing {
-  if db.holds.get(animal) is some(hold) { return :on_hold(shown_hold(db, permit, animal, hold)) }
+pub fn of_animal(db: State, permit: Permit, animal: AnimalId, now: Moment) -> Standing {
+  if db.holds.get(animal) is some(hold) {
+    return :on_hold(shown_hold(db, permit, animal, hold, now))
+  }
+
   match permit.animal(db, animal).status {
     :adopted(household) => :adopted(tags.household(db, permit, household))
     :ready => match waitlist.next_to_call(db, animal) {
@@ -40,9 +47,9 @@ pub fn of_animal(db: State, permit: Permit, animal: AnimalId) -> Standing {
 
 pub type Search = considering(ShownHold) | waiting | in_no_line | adopted(AnimalTag)
 
-pub fn of_household(db: State, permit: Permit, household: HouseholdId) -> Search {
+pub fn of_household(db: State, permit: Permit, household: HouseholdId, now: Moment) -> Search {
   if waitlist.considered_by(db, household) is some(animal) and db.holds.get(animal) is some(hold) {
-    return :considering(shown_hold(db, permit, animal, hold))
+    return :considering(shown_hold(db, permit, animal, hold, now))
   }
 
   match permit.household(db, household).status {
@@ -55,13 +62,16 @@ pub fn of_household(db: State, permit: Permit, household: HouseholdId) -> Search
   }
 }
 
-fn shown_hold(db: State, permit: Permit, animal: AnimalId, hold: Hold) -> ShownHold {
+fn shown_hold(db: State, permit: Permit, animal: AnimalId, hold: Hold, now: Moment) -> ShownHold {
   ShownHold {
     id: HoldId { animal, id: hold.id },
     animal: tags.animal(db, permit, animal),
     household: tags.household(db, permit, hold.household),
     counselor: account.name_of(db, hold.counselor),
     offered: hold.offered,
+    plan: hold.plan,
+    due: stalls.due(hold),
+    is_stalled: now >= stalls.due(hold),
     next: waitlist.next_to_call(db, animal).map(id => tags.household(db, permit, id)),
   }
 }

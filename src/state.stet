@@ -88,6 +88,10 @@ pub State is saved_state.Stored {
     kept_counselor = tx.keeps_rule("only a counselor makes or ends a hold", by_counselor)
     proved require kept_counselor
 
+    by_supervisor = is_supervisor or rules.no_hold_is_released(before, after)
+    kept_supervisor = tx.keeps_rule("only a supervisor puts a holder back in line", by_supervisor)
+    proved require kept_supervisor
+
     kept_holds = tx.keeps_rule("an animal has one hold", rules.no_hold_is_replaced(before, after))
     proved require kept_holds
 

@@ -73,6 +73,11 @@ test "only a counselor makes or ends a hold" {
   expect broken_by(:staff, db => db.holds.remove("biscuit")).contains("only a counselor")
 }
 
+test "only a supervisor puts a holder back in line" {
+  expect broken_by(:supervisor, db => db.holds.remove("biscuit")) == ""
+  expect broken_by(:counselor, db => db.holds.remove("biscuit")).contains("only a supervisor")
+}
+
 test "an animal has one hold" {
   expect broken_by(:supervisor, db => put_hold(edit db, "biscuit", "berg"))
     .contains("an animal has")
@@ -100,6 +105,7 @@ test "a holder is in the line" {
 
 fn mark_adopted(edit db: State, animal: AnimalId, household: HouseholdId) {
   _ = db.animals.update(animal, pet => { pet.status = :adopted(household) })
+  if db.holds.get(animal) is some(hold) { db.places.remove((animal, hold.household)) }
   db.holds.remove(animal)
 }
 

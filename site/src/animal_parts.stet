@@ -1,7 +1,7 @@
 // How an animal is shown, wherever it appears.
 import icons { Icon }
 import ../../src/records { Profile, Sex, Species }
-import ../../src/standing { Standing }
+import ../../src/standing { ShownHold, Standing }
 import ../../src/tags { AnimalTag }
 
 pub table species_label(species: Species) -> Str {
@@ -20,11 +20,12 @@ pub table sex_label(sex: Sex) -> Str {
 
 // Each of these has its words, and the class that colors its badge.
 pub table standing_badge(standing: Standing) -> (Str, Literal) {
-  :to_call(_) => ("Ready to call", "primary")
-  :on_hold(_) => ("On hold", "warning")
-  :all_busy   => ("Everyone is busy", "")
-  :no_line    => ("No line yet", "")
-  :adopted(_) => ("Adopted", "success")
+  :to_call(_)                                  => ("Ready to call", "primary")
+  :on_hold(ShownHold { is_stalled: true, .. }) => ("Stalled", "danger")
+  :on_hold(_)                                  => ("On hold", "warning")
+  :all_busy                                    => ("Everyone is busy", "")
+  :no_line                                     => ("No line yet", "")
+  :adopted(_)                                  => ("Adopted", "success")
 }
 
 // Such as "Beagle mix · Male · 3 years".

@@ -4,6 +4,7 @@ import ../../src/history { ShownEntry }
 import ../../src/records { Event }
 import ./animal_parts { AnimalLink }
 import ./household_parts { HouseholdLink }
+import ./standing_parts { day_and_time }
 
 // Whose file the history is in. Each entry names the other party.
 pub type Subject = animal | household
@@ -37,6 +38,7 @@ view EntryRow(entry: ShownEntry, subject: Subject) {
         <AnimalLink animal={animal}/> " · "
       }
       {wording(entry.event)}
+      if entry.event is :planned(some(meeting)) { " for {day_and_time(meeting)}" }
     </p>
     if not entry.note.is_blank() { <p class="notes">"“{entry.note.trim()}”"</p> }
     <small class="muted">"{entry.author}, {locale.date_time(entry.at)}"</small>
@@ -44,11 +46,15 @@ view EntryRow(entry: ShownEntry, subject: Subject) {
 }
 
 table wording(event: Event) -> Str {
-  :joined_line     => "Joined the line"
-  :left_line       => "Taken off the line"
-  :offered         => "Offered a meeting"
-  :passed          => "Passed"
-  :adopted         => "Adopted"
-  :adopted_another => "Left the line, having adopted another animal"
-  :line_closed     => "Still waiting when the line closed"
+  :joined_line       => "Joined the line"
+  :left_line         => "Taken off the line"
+  :offered           => "Offered a meeting"
+  :planned(some(_))  => "Meeting planned"
+  :planned(none)     => "No meeting time yet"
+  :hold_ended(true)  => "Hold ended, and kept their place"
+  :hold_ended(false) => "Hold ended, and taken off the line"
+  :passed            => "Passed"
+  :adopted           => "Adopted"
+  :adopted_another   => "Left the line, having adopted another animal"
+  :line_closed       => "Still waiting when the line closed"
 }

@@ -3,16 +3,19 @@ import widgets/toasts
 import ../../src/holds
 import ../../src/standing { Call, ShownHold }
 import ./form_parts { FormButtons, FormDialog, NoteField }
+import ./stall_dialogs { EndHoldDialog, PlanDialog }
 
 // A step has its own copy of what was on the screen when its button was pressed. So a colleague's
 // change can't swap the household under an open dialog, and the server refuses it instead.
-pub type Step = offer(Call) | pass(ShownHold) | adopt(ShownHold)
+pub type Step = offer(Call) | pass(ShownHold) | adopt(ShownHold) | plan(ShownHold) | end(ShownHold)
 
 pub view StepDialog(edit step: Step?) {
   match @step {
     some(:offer(call)) => <OfferDialog call={call} on.close={@step = none}/>
     some(:pass(hold)) => <PassDialog hold={hold} on.close={@step = none}/>
     some(:adopt(hold)) => <AdoptDialog hold={hold} on.close={@step = none}/>
+    some(:plan(hold)) => <PlanDialog hold={hold} on.close={@step = none}/>
+    some(:end(hold)) => <EndHoldDialog hold={hold} on.close={@step = none}/>
     none => {}
   }
 }

@@ -33,10 +33,16 @@ view CallPanel(call: Call, me: Me, on.step: Step) {
   <Party caption="Call next" household={call.household}/>
   <ul class="remarks">
     if call.position > 1 {
-      <li>"No. {call.position} in line. Everyone ahead is considering another animal."</li>
+      <li>
+        <Icon name={icons.skip_forward}/>
+        "No. {call.position} in line. Everyone ahead is considering another animal."
+      </li>
     }
     if not call.also_next_for.is_empty() {
-      <li>"Also next for {locale.list(call.also_next_for)}, and can hold only one."</li>
+      <li>
+        <Icon name={icons.split}/>
+        "Also next for {locale.list(call.also_next_for)}, and can hold only one."
+      </li>
     }
   </ul>
   if me.may_counsel {
@@ -54,17 +60,62 @@ view CallPanel(call: Call, me: Me, on.step: Step) {
 
 pub view HoldDetails(hold: ShownHold, me: Me, on.step: Step) {
   <ul class="remarks">
-    <li>"Offered by {hold.counselor} " <RelativeTime at={hold.offered} is_past={true}/></li>
-    if hold.next is some(next) { <li>"If they pass, {next.name} is next."</li> }
+    if hold.is_stalled {
+      <li class="stalled">
+        <Icon name={icons.triangle_alert}/>"Stalled since {day_and_time(hold.due)}"
+      </li>
+    }
+    if hold.plan.meeting is some(meeting) {
+      <li class="meeting"><Icon name={icons.calendar}/>"Meeting {day_and_time(meeting)}"</li>
+    }
+    if not hold.is_stalled {
+      <li><Icon name={icons.hourglass}/>"Answer due {day_and_time(hold.due)}"</li>
+    }
+    if not hold.plan.note.is_blank() {
+      <li class="notes"><Icon name={icons.message_square}/>{hold.plan.note}</li>
+    }
+    <li>
+      <Icon name={icons.user}/>
+      <span>"Offered by {hold.counselor}, " <RelativeTime at={hold.offered} is_past={true}/></span>
+    </li>
+    if hold.next is some(next) {
+      <li><Icon name={icons.arrow_right}/>"If they pass, {next.name} is next."</li>
+    }
   </ul>
   if me.may_counsel {
-    <div class="row steps">
-      <button aria-label="Adopt {hold.animal.name}" on.click={on.step(:adopt(hold))}>
-        <Icon name={icons.heart}/>"Adopt"
-      </button>
-      <button aria-label="Pass on {hold.animal.name}" on.click={on.step(:pass(hold))}>
-        "Pass"
-      </button>
-    </div>
+    <HoldButtons hold={hold} me={me} on.step={on.step(value)}/>
   }
+}
+
+view HoldButtons(hold: ShownHold, me: Me, on.step: Step) {
+  live name = hold.animal.name
+
+  <div class="row steps">
+    <button aria-label="Adopt {@name}" on.click={on.step(:adopt(hold))}>
+      <Icon name={icons.heart}/>"Adopt"
+    </button>
+    <button aria-label="Pass on {@name}" on.click={on.step(:pass(hold))}>"Pass"</button>
+    <button
+      class="ghost"
+      aria-label="Schedule the meeting with {@name}"
+      on.click={on.step(:plan(hold))}
+    >
+      "Schedule"
+    </button>
+    if me.may_supervise {
+      <button
+        class={if hold.is_stalled { "danger" } else { "ghost" }}
+        aria-label="End hold on {@name}"
+        on.click={on.step(:end(hold))}
+      >
+        "End hold"
+      </button>
+    }
+  </div>
+}
+
+// Such as "Tue, Mar 2, 3:00 PM".
+pub fn day_and_time(at: Moment) -> Text {
+  (weekday, day) = (locale.moment_date(at, :short_weekday), locale.moment_date(at, :month_and_day))
+  "{weekday}, {day}, {locale.moment_time(at)}"
 }

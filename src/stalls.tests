@@ -1,0 +1,117 @@
+import test_tabs { BrowserTab, css }
+import server/scenarios { wait }
+import ./animals
+import ./main { play }
+import ./people { invited }
+import ./shelter { Shelter, open_shelter }
+
+with scenarios, test_tabs
+
+// Abara holds Biscuit, since just after 9:00 on Monday, March 1.
+fn shelter_with_hold() -> Shelter {
+  shelter = open_shelter()
+  shelter.offer(shelter.biscuit, shelter.abara)
+  shelter
+}
+
+fn is_stalled(shelter: Shelter) -> Bool {
+  shelter.supervisor.send(Server.animals.file(shelter.biscuit)).standing is :on_hold(hold)
+    and hold.is_stalled
+}
+
+fn save_meeting(tab: BrowserTab, time: Str) {
+  tab.type("Meeting time", time)
+  tab.click("Save")
+}
+
+test "a hold stalls 48 hours after the offer, and a note doesn't put that off" {
+  play(() => {
+    shelter = shelter_with_hold()
+    wait(47h + 59m)
+    noting = Edit.of(Plan {}, Plan { note: "Left a voicemail" })
+    _ = shelter.supervisor.send(Server.stalls.set_plan(shelter.hold_on(shelter.biscuit), noting))
+    expect not is_stalled(shelter)
+    wait(1m)
+    expect is_stalled(shelter)
+    expect shelter.supervisor.open_tab("/").is_visible("Stalled since Wed, Mar 3, 9:00 AM")
+  })
+}
+
+test "a meeting is in the next 14 days, and its hold stalls 48 hours after it" {
+  play(() => {
+    shelter = shelter_with_hold()
+    tab = invited("cy", :counselor).0.open_tab("/")
+    tab.click("Schedule the meeting with Biscuit")
+    save_meeting(tab, "2027-03-01T08:59")
+    expect tab.is_visible("That time has already passed.")
+    save_meeting(tab, "2027-03-15T09:30")
+    expect tab.is_visible("Choose a time within 14 days of the offer.")
+    save_meeting(tab, "2027-03-02T15:00")
+    expect tab.is_visible("Meeting Tue, Mar 2, 3:00 PM")
+      and tab.is_visible("Answer due Thu, Mar 4, 3:00 PM")
+    tab.close()
+
+    wait(77h)
+    expect not is_stalled(shelter)
+    wait(1h)
+    expect is_stalled(shelter)
+  })
+}
+
+test "a supervisor ends a hold, and chooses whether the household keeps its place" {
+  play(() => {
+    shelter = shelter_with_hold()
+    keeps_place = each(true, false)
+    tab = shelter.supervisor.open_tab("/animals/{shelter.biscuit}")
+    tab.click("End hold on Biscuit")
+    tab.click(
+      if keeps_place {
+        "They keep their place, and can be called again"
+      } else {
+        "They leave this line, so it can move on"
+      }
+    )
+    tab.type("Reason", "No answer")
+    tab.click("End the hold")
+
+    expected: List<Text> = if keeps_place {
+      ["Abara next", "Berg", "Chen"]
+    } else {
+      ["Berg next", "Chen"]
+    }
+
+    expect shelter.turns(shelter.biscuit) == expected
+    expect shelter.turns(shelter.mochi) == ["Abara next", "Chen", "Berg"]
+    expect tab.is_visible("“No answer”")
+    expect tab.is_visible("Abara · Hold ended, and kept their place") == keeps_place
+  })
+}
+
+test "a counselor can't end a hold, and staff can't plan its meeting" {
+  play(() => {
+    (shelter, (cy, _), (sam, _)) = (shelter_with_hold(), invited("cy", :counselor), invited("sam"))
+    hold = shelter.hold_on(shelter.biscuit)
+    expect not cy.open_tab("/").is_visible("End hold on Biscuit")
+    expect cy.send(
+      Server.stalls.end_hold(hold, Seen.of(Plan {}), each(true, false), "Why not")
+    ) fails e and e.message == "That's only for supervisors."
+    expect sam.send(Server.stalls.set_plan(hold, Edit.of(Plan {}, Plan { note: "Hi" }))) fails e
+      and e.kind is :forbidden
+  })
+}
+
+test "a hold isn't ended if a counselor has arranged its meeting meanwhile" {
+  play(() => {
+    shelter = shelter_with_hold()
+    (office, desk) = (shelter.supervisor.open_tab("/"), invited("cy", :counselor).0.open_tab("/"))
+    office.click("End hold on Biscuit")
+    office.click("They leave this line, so it can move on")
+    office.type("Reason", "No answer")
+    desk.click("Schedule the meeting with Biscuit")
+    save_meeting(desk, "2027-03-02T15:00")
+    wait(3s)
+    office.click("End the hold")
+    expect office.has_text(css("dialog"), "A counselor has just updated this hold.")
+    expect shelter.turns(shelter.biscuit)[0] == "Abara holds"
+  })
+}
