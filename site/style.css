@@ -89,3 +89,5 @@ a.name:hover { text-decoration: underline }
   width: 10px; height: 10px; border-radius: 50%; background: var(--muted-foreground);
 }
 .history li > * { position: relative; inset-block-start: -0.35rem; margin: 0 }
+
+.captioned small { display: block; color: var(--muted-foreground) }

@@ -3,7 +3,7 @@
 import calls
 import server/backend { Tx, User }
 import server/private_rows
-import ./records { Animal, AnimalId, Contact, Household, HouseholdId }
+import ./records { Animal, AnimalId, Contact, Household, HouseholdId, Skip }
 import ./roles { Role }
 import ./state { State }
 
@@ -57,4 +57,19 @@ pub fn Permit.household(self, db: State, id: HouseholdId) -> Household {
 pub fn Permit.contact(self, db: State, id: HouseholdId) -> Contact {
   stored = db.contacts.get(id) else fail calls.not_found("There's no such household.")
   stored.read(private_rows.read_as(Str(id))) else panic("a contact is owned by its household")
+}
+
+// The owner of the private rows that are only for supervisors.
+pub const supervisors = "supervisors"
+
+pub fn Permit.skips(self, db: State) -> List<(Text, Skip)> {
+  claim if succeeds { @rank >= Role.supervisor.rank() }
+
+  _ = permit(@rank, :supervise)
+  reader = private_rows.read_as(supervisors)
+  db.skips.all()
+    .to_list()
+    .map(
+      ((id, stored)) => (id, copy (stored.read(reader) else panic("skips are the supervisors'")))
+    )
 }

@@ -5,6 +5,7 @@ import ./access { Permit }
 import ./history
 import ./moves { OfferRefusal }
 import ./records { AnimalId, Hold, HouseholdId, Note }
+import ./skips
 import ./state { State }
 import ./waitlist
 
@@ -17,6 +18,7 @@ export mutation offer(edit db: State, edit tx: Tx, animal: AnimalId, household: 
     fail calls.invalid(explain(db, permit, refusal, animal, household))
   }
 
+  skips.record(edit db, edit tx, animal, household)
   history.record(edit db, edit tx, :offered, animal, household)
 }
 

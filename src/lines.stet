@@ -35,7 +35,7 @@ export query for_household(user: User, db: State, household: HouseholdId) -> Lis
     .filter(place => place.household.id == household)
 }
 
-fn places_for(db: State, permit: Permit, animal: AnimalId) -> List<ListedPlace> {
+pub fn places_for(db: State, permit: Permit, animal: AnimalId) -> List<ListedPlace> {
   (line, next) = (waitlist.line(db, animal), waitlist.next_to_call(db, animal))
   var places = List<ListedPlace>()
   for index, waiter in line {

@@ -18,7 +18,7 @@ import ./routes
 import ./state { database }
 
 // Only these can look inside a private row, and each takes a Permit.
-claim never uses private_rows.read_as except [access.Permit.contact]
+claim never uses private_rows.read_as except [access.Permit.contact, access.Permit.skips]
 
 fn main() {
   system.private_file_modes()  // so that this machine's other users can't read what it saves

@@ -86,3 +86,14 @@ pub data Entry {
   household: HouseholdId?,
   note: Note,
 }
+
+// `household` was at `position` in `animal`'s line when a meeting went to someone behind it.
+pub data Skip {
+  at: Moment,
+  counselor: Text,
+  household: HouseholdId,
+  animal: AnimalId,
+  position: Int,
+  considering: AnimalId,
+  offered_to: HouseholdId,
+}

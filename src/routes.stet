@@ -10,6 +10,7 @@ import ./households
 import ./lines
 import ./people
 import ./reset
+import ./skips
 import ./stalls
 import ./state { database }
 
@@ -30,6 +31,7 @@ pub fn add(edit router: backend.Router) {
   lines.add_routes(edit router)
   people.add_routes(edit router)
   reset.add_routes(edit router)
+  skips.add_routes(edit router)
   stalls.add_routes(edit router)
   backend.add_sign_out(edit router, database)
   router.background(() => account_mail.send_codes(database))

@@ -5,13 +5,14 @@ import ./waitlist
 
 pub fn leaves_shelter_alone(before: State, after: State) -> Bool {
   // A new table won't compile until it's listed here.
-  State { names: _, animals, households, contacts, places, holds, history } = after
+  State { names: _, animals, households, contacts, places, holds, history, skips } = after
   animals.all_changes(before.animals, (_, _, _) => false)
     and households.all_changes(before.households, (_, _, _) => false)
     and contacts.all_changes(before.contacts, (_, _, _) => false)
     and places.all_changes(before.places, (_, _, _) => false)
     and holds.all_changes(before.holds, (_, _, _) => false)
     and history.all_changes(before.history, (_, _, _) => false)
+    and skips.all_changes(before.skips, (_, _, _) => false)
 }
 
 pub fn no_place_moves(before: State, after: State) -> Bool {
@@ -112,4 +113,5 @@ pub fn places_are_open(before: State, after: State) -> Bool {
 
 pub fn past_is_fixed(before: State, after: State) -> Bool {
   after.history.all_old_rows(before.history, _ => false)
+    and after.skips.all_old_rows(before.skips, _ => false)
 }

@@ -4,7 +4,9 @@ import server/members
 import server/private_rows { Private }
 import server/saved_state
 import server/store
-import ./records { Animal, AnimalId, Contact, Entry, Hold, Household, HouseholdId, Name, Place }
+import ./records {
+  Animal, AnimalId, Contact, Entry, Hold, Household, HouseholdId, Name, Place, Skip,
+}
 import ./roles { Role }
 import ./rules
 
@@ -18,6 +20,7 @@ pub type State {
   // The key is the animal, so there's nowhere to save a second hold on it.
   pub holds: store.Table<AnimalId, Hold, store.InMemory, HoldIndexes> = store.Table(),
   pub history: store.Table<Text, Entry, store.InMemory, EntryIndexes> = store.Table(),
+  pub skips: store.Table<Text, Private<Skip>> = store.Table(),
 }
 
 pub State is store.Tables

@@ -30,6 +30,17 @@ fn sample() -> State {
   enter_animal(edit db, "rex")
   mark_adopted(edit db, "rex", "chen")
   db.history.put("1", entry(:adopted))
+  skip = Skip {
+    at: Moment.epoch(),
+    counselor: "ann",
+    household: "abara",
+    animal: "rex",
+    position: 1,
+    considering: "biscuit",
+    offered_to: "chen",
+  }
+
+  db.skips.put("1", Private("supervisors", skip))
   db
 }
 
@@ -143,4 +154,5 @@ test "the past is never changed" {
   expect broken_by(:staff, db => db.history.put("2", entry(:passed))) == ""
   expect broken_by(:supervisor, db => db.history.put("1", entry(:passed))).contains("the past")
   expect broken_by(:supervisor, db => db.history.remove("1")).contains("the past")
+  expect broken_by(:supervisor, db => db.skips.remove("1")).contains("the past")
 }

@@ -8,6 +8,7 @@ import ./households_screen
 import ./layout { Doorstep, Layout }
 import ./account_screen
 import ./animals_screen
+import ./oversight_screen
 import ./people_screen
 import ./reset_screens
 import ./sign_in { SignInForm }

@@ -54,6 +54,9 @@ pub view Shell(children: view()) in Layout {
           </a>
         }
         if @me.may_supervise {
+          <a href="/oversight" aria-current={current("oversight")}>
+            <Icon name={icons.eye}/>"Oversight"
+          </a>
           <a href="/people" aria-current={current("people")}><Icon name={icons.users}/>"People"</a>
         }
       </nav>
