@@ -16,7 +16,9 @@ test "each route refuses the roles that it isn't for" with scenarios {
 
 // These list what a role may use after `except`, so that a route that's added later is refused too.
 const own_account = "/_calls/account/* /_calls/reset/* /_calls/session /_calls/sign_out"
-const record_keeping = "/_calls/animals/* /_calls/households/* /_calls/lines/* /_calls/history/*"
+const record_keeping = """
+  /_calls/animals/* /_calls/availability/* /_calls/history/* /_calls/households/* /_calls/lines/*
+  """
 const counseling = "/_calls/holds/* /_calls/stalls/set_plan"
 
 fn set_up_users(name: Str) -> Customer {

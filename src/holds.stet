@@ -31,6 +31,7 @@ fn explain(
 ) -> Text {
   (pet, family) = (permit.animal(db, animal).profile.name, permit.household(db, household).name)
   match refusal {
+    :not_ready => "{pet} isn't available for meetings."
     :animal_held(holder) => "{pet} is already on hold for {permit.household(db, holder).name}."
     :household_busy(other) =>
       "{family} is already considering {permit.animal(db, other).profile.name}."

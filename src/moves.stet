@@ -41,7 +41,7 @@ pub fn leave(edit db: State, animal: AnimalId, household: HouseholdId) {
   db.places.remove((animal, household))
 }
 
-pub type OfferRefusal = animal_held(HouseholdId) | household_busy(AnimalId) | not_next
+pub type OfferRefusal = not_ready | animal_held(HouseholdId) | household_busy(AnimalId) | not_next
 
 pub fn offer(edit db: State, animal: AnimalId, hold: Hold) {
   claim if succeeds {
@@ -53,6 +53,7 @@ pub fn offer(edit db: State, animal: AnimalId, hold: Hold) {
   // Being skipped costs a household nothing, since an offer leaves every line as it was.
   claim identical(db.places, old db.places)
 
+  if db.animals.get(animal)?.status != :ready { fail OfferRefusal.not_ready }
   if db.holds.get(animal) is some(held) { fail OfferRefusal.animal_held(held.household) }
   if waitlist.considered_by(db, hold.household) is some(other) {
     fail OfferRefusal.household_busy(other)
@@ -99,15 +100,23 @@ pub fn adopt(edit db: State, animal: AnimalId) {
   end_search(edit db, hold.household, :adopted(animal))
 }
 
-fn close_line(edit db: State, animal: AnimalId, status: AnimalStatus) {
-  pet = db.animals.get(animal) else fail calls.not_found("There's no such animal.")
+pub fn check_open_and_free(db: State, animal: AnimalId, pet: Animal) {
   if not pet.has_open_line() { fail calls.invalid("{pet.profile.name}'s line has closed.") }
+  if db.holds.has(animal) {
+    fail calls.invalid("{pet.profile.name} is on hold, so that hold has to end first.")
+  }
+}
+
+pub fn close_line(edit db: State, animal: AnimalId, status: AnimalStatus) {
+  pet = db.animals.get(animal) else fail calls.not_found("There's no such animal.")
+  check_open_and_free(db, animal, pet)
   _ = db.places.remove_range(:under(animal))
   db.animals.put(animal, Animal { ..pet, status })
 }
 
-fn end_search(edit db: State, household: HouseholdId, status: HouseholdStatus) {
+pub fn end_search(edit db: State, household: HouseholdId, status: HouseholdStatus) {
   family = db.households.get(household) else fail calls.not_found("There's no such household.")
+  if family.status is not :looking { fail calls.invalid("{family.name} is no longer looking.") }
   if waitlist.considered_by(db, household) is not none {
     fail calls.invalid("{family.name} holds an animal, so that hold has to end first.")
   }

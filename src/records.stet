@@ -28,11 +28,11 @@ pub data Profile {
   notes: Note = "",
 }
 
-pub type AnimalStatus = ready | adopted(HouseholdId)
+pub type AnimalStatus = ready | paused(reason: Text) | adopted(HouseholdId) | gone(reason: Text)
 
 pub data Animal { profile: Profile, entered: Moment, status: AnimalStatus = :ready }
 
-pub fn Animal.has_open_line(self) -> Bool { @status is :ready }
+pub fn Animal.has_open_line(self) -> Bool { @status is :ready | :paused(_) }
 
 // ## Households
 
@@ -43,7 +43,7 @@ pub type Phone = Text
 pub type Email = Text where it.size <= 254, "That's too long for an email address."
 
 pub data Contact { phone: Phone, email: Email = "", notes: Note = "" }
-pub type HouseholdStatus = looking | adopted(AnimalId)
+pub type HouseholdStatus = looking | adopted(AnimalId) | withdrawn
 pub data Household { name: Name, entered: Moment, status: HouseholdStatus = :looking }
 
 // ## Lines
@@ -77,6 +77,11 @@ pub type Event =
   | adopted
   | adopted_another
   | line_closed
+  | paused
+  | resumed
+  | gone
+  | withdrew
+  | looking_again
 
 pub data Entry {
   at: Moment,

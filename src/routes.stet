@@ -4,6 +4,7 @@ import server/http
 import ./account
 import ./account_mail
 import ./animals
+import ./availability
 import ./history
 import ./holds
 import ./households
@@ -25,6 +26,7 @@ pub fn config() -> http.Config {
 pub fn add(edit router: backend.Router) {
   account.add_routes(edit router)
   animals.add_routes(edit router)
+  availability.add_routes(edit router)
   history.add_routes(edit router)
   holds.add_routes(edit router)
   households.add_routes(edit router)

@@ -8,7 +8,14 @@ import ./state { State }
 import ./tags { AnimalTag, HouseholdTag }
 import ./waitlist
 
-pub type Standing = on_hold(ShownHold) | to_call(Call) | all_busy | no_line | adopted(HouseholdTag)
+pub type Standing =
+  | on_hold(ShownHold)
+  | to_call(Call)
+  | all_busy
+  | no_line
+  | paused(reason: Text)
+  | adopted(HouseholdTag)
+  | gone(reason: Text)
 
 // `next` is who would be called if this household passed.
 pub data ShownHold {
@@ -38,6 +45,8 @@ pub fn of_animal(db: State, permit: Permit, animal: AnimalId, now: Moment) -> St
 
   match permit.animal(db, animal).status {
     :adopted(household) => :adopted(tags.household(db, permit, household))
+    :paused(reason) => :paused(reason)
+    :gone(reason) => :gone(reason)
     :ready => match waitlist.next_to_call(db, animal) {
       some(household) => :to_call(call(db, permit, animal, household))
       none => if db.places.count_under(animal) == 0 { :no_line } else { :all_busy }
@@ -45,7 +54,7 @@ pub fn of_animal(db: State, permit: Permit, animal: AnimalId, now: Moment) -> St
   }
 }
 
-pub type Search = considering(ShownHold) | waiting | in_no_line | adopted(AnimalTag)
+pub type Search = considering(ShownHold) | waiting | in_no_line | adopted(AnimalTag) | withdrawn
 
 pub fn of_household(db: State, permit: Permit, household: HouseholdId, now: Moment) -> Search {
   if waitlist.considered_by(db, household) is some(animal) and db.holds.get(animal) is some(hold) {
@@ -54,6 +63,7 @@ pub fn of_household(db: State, permit: Permit, household: HouseholdId, now: Mome
 
   match permit.household(db, household).status {
     :adopted(animal) => :adopted(tags.animal(db, permit, animal))
+    :withdrawn => :withdrawn
     :looking => if waitlist.animals_wanted_by(db, household).is_empty() {
       :in_no_line
     } else {

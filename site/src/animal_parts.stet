@@ -25,6 +25,8 @@ pub table standing_badge(standing: Standing) -> (Str, Literal) {
   :on_hold(_)                                  => ("On hold", "warning")
   :all_busy                                    => ("Everyone is busy", "")
   :no_line                                     => ("No line yet", "")
+  :paused(_)                                   => ("Paused", "")
+  :gone(_)                                     => ("No longer here", "")
   :adopted(_)                                  => ("Adopted", "success")
 }
 

@@ -8,6 +8,7 @@ import ../../src/lines
 import ../../src/records { AnimalId }
 import ./animal_forms { EditAnimalDialog }
 import ./animal_parts { Portrait, describe, species_label, standing_badge }
+import ./availability_buttons { AnimalAvailability }
 import ./history_list { History }
 import ./hold_dialogs { Step, StepDialog }
 import ./layout { Shell }
@@ -30,6 +31,7 @@ view AnimalScreen(id: AnimalId) at "/animals/{id}" in Shell {
       <hgroup><h1>{@file.profile.name}</h1><p>{describe(@file.profile)}</p></hgroup>
     </div>
     <button on.click={@is_editing = true}><Icon name={icons.pencil}/>"Edit"</button>
+    <AnimalAvailability file={@file}/>
   </header>
   <div class="columns">
     <div class="stack file-column">

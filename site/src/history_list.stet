@@ -56,5 +56,10 @@ table wording(event: Event) -> Str {
   :passed            => "Passed"
   :adopted           => "Adopted"
   :adopted_another   => "Left the line, having adopted another animal"
+  :paused            => "Meetings paused"
+  :resumed           => "Meetings resumed"
+  :gone              => "No longer at the shelter"
+  :withdrew          => "Stopped looking"
+  :looking_again     => "Started looking again"
   :line_closed       => "Still waiting when the line closed"
 }

@@ -8,6 +8,7 @@ pub table search_badge(search: Search) -> (Str, Literal) {
   :considering(_) => ("Considering", "warning")
   :waiting        => ("Waiting", "primary")
   :in_no_line     => ("In no line", "")
+  :withdrawn      => ("Withdrawn", "")
   :adopted(_)     => ("Adopted", "success")
 }
 

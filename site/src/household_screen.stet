@@ -10,6 +10,7 @@ import ../../src/records { HouseholdId }
 import ../../src/standing { Search }
 import ../../src/tags { AnimalTag }
 import ./animal_parts { AnimalLink, Portrait }
+import ./availability_buttons { HouseholdAvailability }
 import ./history_list { History }
 import ./hold_dialogs { Step, StepDialog }
 import ./household_forms { EditHouseholdDialog }
@@ -35,6 +36,7 @@ view HouseholdScreen(id: HouseholdId) at "/households/{id}" in Shell {
       <hgroup><h1>{@name}</h1><p>"Entered {locale.moment_date(@file.entered)}"</p></hgroup>
     </div>
     <button on.click={@is_editing = true}><Icon name={icons.pencil}/>"Edit"</button>
+    <HouseholdAvailability file={@file}/>
   </header>
   <div class="columns">
     <div class="stack file-column">
@@ -67,6 +69,7 @@ view SearchCard(search: Search, me: Me, on.step: Step) {
     :adopted(animal) => <section class="card standing">
       <ChosenAnimal caption="Adopted" animal={animal}/>
     </section>
+    :withdrawn => <p class="alert">"This household is no longer looking."</p>
     :waiting | :in_no_line => {}
   }
 }

@@ -17,6 +17,8 @@ pub view StandingPanel(standing: Standing, me: Me, on.step: Step) {
     :to_call(call) => <CallPanel call={call} me={me} on.step={on.step(value)}/>
     :all_busy => <p class="muted">"Everyone in line is considering another animal."</p>
     :no_line => <p class="muted">"Nobody is in line yet."</p>
+    :paused(reason) => <p class="muted">"Meetings are paused: {reason}"</p>
+    :gone(reason) => <p class="muted">{reason}</p>
     :adopted(household) => <Party caption="Adopted by" household={household}/>
   }
 }
