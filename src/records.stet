@@ -1,4 +1,5 @@
 // The rows that the server saves. A form shows the message that follows each `where`.
+import server/backend_uploads { SavedFile }
 
 pub type AnimalId = distinct Text
 pub type HouseholdId = distinct Text
@@ -30,7 +31,14 @@ pub data Profile {
 
 pub type AnimalStatus = ready | paused(reason: Text) | adopted(HouseholdId) | gone(reason: Text)
 
-pub data Animal { profile: Profile, entered: Moment, status: AnimalStatus = :ready }
+pub data Photo { id: Text, file: SavedFile }
+
+pub data Animal {
+  profile: Profile,
+  entered: Moment,
+  status: AnimalStatus = :ready,
+  photo: Photo? = none,
+}
 
 pub fn Animal.has_open_line(self) -> Bool { @status is :ready | :paused(_) }
 

@@ -1,6 +1,7 @@
 // The server's routes.
 import server/backend
 import server/http
+import server/verbs { Verbs }
 import ./account
 import ./account_mail
 import ./animals
@@ -10,6 +11,7 @@ import ./holds
 import ./households
 import ./lines
 import ./people
+import ./photos
 import ./reset
 import ./skips
 import ./stalls
@@ -32,9 +34,11 @@ pub fn add(edit router: backend.Router) {
   households.add_routes(edit router)
   lines.add_routes(edit router)
   people.add_routes(edit router)
+  photos.add_routes(edit router)
   reset.add_routes(edit router)
   skips.add_routes(edit router)
   stalls.add_routes(edit router)
+  router.stream("GET /photos/:animal/:photo", photos.send)
   backend.add_sign_out(edit router, database)
   router.background(() => account_mail.send_codes(database))
   router.background(() => account_mail.send_links(database))

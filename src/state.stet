@@ -62,6 +62,7 @@ pub const store_options: saved_state.Options = saved_state.Options {
 pub State is saved_state.Stored {
   keeps_members = true
   keeps_jobs = true
+  keeps_files = true
 
   // Stet's `Staff` are those who manage accounts. At a shelter, that's the supervisors.
   staff_role = Role.supervisor.rank()

@@ -41,6 +41,10 @@ pub fn describe(profile: Profile) -> Text {
 }
 
 pub view Portrait(animal: AnimalTag) {
+  if animal.photo is some(photo) {
+    <img class="portrait" src="/photos/{animal.id}/{photo}" alt="" loading="lazy"/>
+    return
+  }
   <span class="portrait species-{animal.species.name}">
     match animal.species {
       :dog => <Icon name={icons.dog}/>

@@ -14,6 +14,7 @@ import ./hold_dialogs { Step, StepDialog }
 import ./layout { Shell }
 import ./line_forms { AddHouseholdToLine }
 import ./line_lists { AnimalLine }
+import ./photo_picker { PhotoPicker }
 import ./standing_parts { StandingPanel }
 
 view AnimalScreen(id: AnimalId) at "/animals/{id}" in Shell {
@@ -67,5 +68,6 @@ view About(file: AnimalFile) {
       <dt>"Entered"</dt><dd>{locale.moment_date(file.entered)}</dd>
     </dl>
     if not file.profile.notes.is_blank() { <p class="notes">{file.profile.notes}</p> }
+    <PhotoPicker animal={file.tag}/>
   </section>
 }
