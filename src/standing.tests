@@ -88,3 +88,19 @@ test "an offer whose reply is lost ends as one hold, with no complaint" {
     expect names_in(tab, "on-hold") == ["Biscuit", "Abara"]
   })
 }
+
+test "the hold that's due first comes first, and a search finds a caller's card" {
+  play(() => {
+    shelter = open_shelter()
+    shelter.offer(shelter.mochi, shelter.abara)
+    wait(49h)
+    shelter.offer(shelter.biscuit, shelter.berg)
+    tab = shelter.supervisor.open_tab("/")
+    expect names_in(tab, "on-hold") == ["Mochi", "Abara", "Biscuit", "Berg"]
+    expect tab.is_visible("1 hold has stalled")
+    tab.type("Search", "berg")
+    expect names_in(tab, "on-hold") == ["Biscuit", "Berg"]
+    tab.type("Search", "zebra")
+    expect tab.is_visible("Nothing on the board matches that.")
+  })
+}

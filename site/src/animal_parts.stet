@@ -30,6 +30,15 @@ pub table standing_badge(standing: Standing) -> (Str, Literal) {
   :adopted(_)                                  => ("Adopted", "success")
 }
 
+pub fn household_named(standing: Standing) -> Text {
+  match standing {
+    :to_call(call) => call.household.name
+    :on_hold(hold) => hold.household.name
+    :adopted(household) => household.name
+    else => ""
+  }
+}
+
 // Such as "Beagle mix · Male · 3 years".
 pub fn describe(profile: Profile) -> Text {
   var parts: List<Text> = [

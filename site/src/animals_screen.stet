@@ -5,7 +5,7 @@ import extra/data_table { DataTable, FilterOption }
 import ../../src/animals { AnimalFile }
 import ../../src/records { Species }
 import ./animal_forms { NewAnimalDialog }
-import ./animal_parts { Portrait, describe, species_label, standing_badge }
+import ./animal_parts { Portrait, describe, household_named, species_label, standing_badge }
 import ./era_tabs { EraTabs }
 import ./layout { Shell }
 
@@ -32,12 +32,7 @@ fn row_for(animal: AnimalFile) -> Row {
     kennel: profile.kennel,
     line_size: animal.line_size,
     status: standing_badge(animal.standing).0,
-    household: match animal.standing {
-      :to_call(call) => call.household.name
-      :on_hold(hold) => hold.household.name
-      :adopted(household) => household.name
-      else => ""
-    },
+    household: household_named(animal.standing),
   }
 }
 
@@ -81,7 +76,7 @@ fn columns() -> List<data_table.Column> {
   species = Species.all.map(it => FilterOption { value: it.name, label: species_label(it) })
   [
     data_table.column("name", "Animal", also_shows: ["about"]),
-    data_table.column("species", "Species", options: species),
+    data_table.column("species", "Species", options: species, cell_class: "wide-only"),
     data_table.column("kennel", "Kennel"),
     data_table.column("status", "Status", filter: true),
     data_table.column("household", "Household"),

@@ -1,17 +1,20 @@
 // The call board, which names the next household to call for every animal.
+import text_search
 import ../../src/account { Me }
 import ../../src/animals { AnimalFile }
-import ./animal_parts { AnimalLink, Portrait, describe }
+import ./animal_parts { AnimalLink, Portrait, describe, household_named }
 import ./hold_dialogs { Step, StepDialog }
 import ./layout { Shell }
 import ./standing_parts { StandingPanel }
 
-view BoardScreen() at "/" in Shell {
+view BoardScreen(edit search: Text = "") at "/" in Shell {
   live me = await Server.account.me()
   live listed = await Server.animals.list()
-  live to_call = @listed.filter(file => file.standing is :to_call(_))
-  live on_hold = @listed.filter(file => file.standing is :on_hold(_))
-  live idle = @listed.filter(file => file.standing is not :to_call(_) | :on_hold(_))
+  live found = @listed.filter(file => matches(file, @search))
+  live stalled = @listed.count(file => file.standing is :on_hold(hold) and hold.is_stalled)
+  live to_call = @found.filter(file => file.standing is :to_call(_))
+  live on_hold = @found.filter(file => file.standing is :on_hold(_)).sorted_by(due)
+  live idle = @found.filter(file => file.standing is not :to_call(_) | :on_hold(_))
   var step: Step? = none
 
   <title>"Call board"</title>
@@ -20,7 +23,22 @@ view BoardScreen() at "/" in Shell {
       <h1>"Call board"</h1>
       <p>"{@listed.size.with_noun("animal", "animals")} looking for a home"</p>
     </hgroup>
+    <input
+      class="board-search"
+      type="search"
+      aria-label="Search"
+      placeholder="Find an animal or a household"
+      value={edit @search}
+    />
   </header>
+  if @stalled > 0 {
+    <p class="alert warning">
+      <a href="/#on-hold">"{@stalled.with_noun("hold has", "holds have")} stalled"</a>
+    </p>
+  }
+  if @found.is_empty() and not @listed.is_empty() {
+    <p class="empty">"Nothing on the board matches that."</p>
+  }
   if @listed.is_empty() {
     <div class="empty">
       <p>
@@ -33,6 +51,15 @@ view BoardScreen() at "/" in Shell {
   <CardGroup id="on-hold" title="On hold" files={@on_hold} me={@me} on.step={@step = value}/>
   <CardGroup id="idle" title="Nobody to call" files={@idle} me={@me} on.step={@step = value}/>
   <StepDialog step={edit @step}/>
+}
+
+fn matches(file: AnimalFile, search: Str) -> Bool {
+  words: Text = "{file.profile.name} {file.profile.species.name} {household_named(file.standing)}"
+  text_search.contains(words, search.trim())
+}
+
+fn due(file: AnimalFile) -> Moment {
+  if file.standing is :on_hold(hold) { hold.due } else { file.entered }
 }
 
 pub view CardGroup(id: HtmlName, title: Str, files: [AnimalFile], me: Me, on.step: Step) {
