@@ -4,6 +4,10 @@
 
 :root { --radius: 0.7rem; --font-heading: ui-rounded, "Nunito", var(--font-sans) }
 
+main.flow > section { margin-block-start: 2rem; padding-block-start: 0; border-block-start: 0; scroll-margin-block-start: 5rem }
+.refusal { display: grid; justify-items: center; gap: 1.5rem; padding: 15vh 1rem; text-align: center }
+
+/* Signing in */
 .lobby { max-width: 28rem; margin-block-start: 8vh }
 .lobby > hgroup { display: grid; justify-items: center; gap: 0.25rem; text-align: center }
 .lobby > hgroup > svg { width: 3rem; height: 3rem; color: var(--primary-text) }
@@ -35,13 +39,17 @@ fieldset[name=code] { display: contents }
 .species-bird { --hue: 230 }
 .species-other { --hue: 20 }
 .named { display: flex; align-items: center; gap: 0.75rem; min-width: 0 }
-.named small { display: block; color: var(--muted-foreground) }
+.named small, .captioned small { display: block; color: var(--muted-foreground) }
 a.name { color: inherit; font-weight: 600; text-decoration: none }
 a.name:hover { text-decoration: underline }
 
 /* The screen for one animal or household */
 .file-heading { --size: 4.5rem; flex: 1 1 16rem; overflow-wrap: anywhere }
-.facts { display: grid; grid-template-columns: auto 1fr; gap: 0.4rem 1.25rem; margin: 0 }
+.file { display: grid; gap: 2rem 3rem; align-items: start }
+@media (min-width: 56rem) { .file { grid-template-columns: 23rem 1fr } }
+.file-column { display: grid; gap: 2rem; min-width: 0 }
+.photo { width: 100%; max-height: 22rem; object-fit: cover; border-radius: var(--radius) }
+.facts { display: grid; align-items: baseline; grid-template-columns: auto 1fr; gap: 0.4rem 1.25rem; margin: 0 }
 .facts dt { color: var(--muted-foreground); font-weight: normal }
 .facts dd { margin: 0; overflow-wrap: anywhere }
 .notes { white-space: pre-line; overflow-wrap: anywhere }
@@ -49,6 +57,9 @@ a.name:hover { text-decoration: underline }
 .phone { display: inline-flex; align-items: center; gap: 0.35rem; font-variant-numeric: tabular-nums }
 
 /* Lines */
+.line { margin: 0 }
+.line > li { align-items: center; gap: 0.75rem }
+.line > li > .badge:last-child { margin-inline-end: 2.75rem }
 .line:empty { display: none }
 .position {
   display: grid; place-items: center; flex: none; width: 2rem; height: 2rem; border-radius: 50%;
@@ -62,13 +73,18 @@ a.name:hover { text-decoration: underline }
 .cards { display: grid; grid-template-columns: repeat(auto-fill, minmax(min(21rem, 100%), 1fr)); gap: 1rem }
 .tally { margin-inline-start: 0.5rem; vertical-align: middle }
 .standing { --size: 3.25rem; display: flex; flex-direction: column; gap: 0.75rem; padding: 1rem; overflow-wrap: anywhere }
-.standing h3 { font-size: 1.125rem }
-.standing .named > .badge { flex: none; align-self: start; margin-inline-start: auto }
+.standing > * { margin: 0 }
+.standing :is(h2, h3) { margin: 0; font-size: 1.125rem }
+.standing .named > div { flex: 1 }
+.card-title { display: flex; align-items: center; justify-content: space-between; gap: 0.5rem }
+.card-title .badge { flex: none }
+.board-search { flex: 0 1 22rem }
 .party {
   display: flex; flex-wrap: wrap; align-items: baseline; justify-content: space-between; gap: 0 1rem;
   padding: 0.6rem 0.8rem; border-radius: var(--radius);
   background: color-mix(in oklab, var(--primary) 8%, transparent);
 }
+.party.held { background: oklch(0.8 0.15 80 / 18%) }
 .party small { flex-basis: 100%; color: var(--muted-foreground) }
 .party .name { font-size: 1rem }
 .remarks { display: grid; gap: 0.25rem; margin: 0; padding: 0; list-style: none; color: var(--muted-foreground) }
@@ -89,5 +105,3 @@ a.name:hover { text-decoration: underline }
   width: 10px; height: 10px; border-radius: 50%; background: var(--muted-foreground);
 }
 .history li > * { position: relative; inset-block-start: -0.35rem; margin: 0 }
-
-.captioned small { display: block; color: var(--muted-foreground) }

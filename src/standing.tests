@@ -25,7 +25,7 @@ test "a counselor offers a meeting, records a pass, and then an adoption" {
     tab.click("Place the hold")
     expect names_in(tab, "on-hold") == ["Biscuit", "Abara"]
     expect tab.has_text(css("#on-hold"), "Offered by cy")
-      and tab.is_visible("If they pass, Berg is next.")
+      and tab.is_visible("Next if they pass: Berg")
     expect names_in(tab, "to-call") == ["Mochi", "Chen"]
     expect tab.texts(css("#to-call .phone, #to-call li"))
       == ["555-0103", "No. 2 in line. Everyone ahead is considering another animal."]

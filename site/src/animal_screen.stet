@@ -34,15 +34,15 @@ view AnimalScreen(id: AnimalId) at "/animals/{id}" in Shell {
     <button on.click={@is_editing = true}><Icon name={icons.pencil}/>"Edit"</button>
     <AnimalAvailability file={@file}/>
   </header>
-  <div class="columns">
-    <div class="stack file-column">
+  <div class="file">
+    <div class="file-column">
       <section class="card standing">
         <h2>{standing_badge(@file.standing).0}</h2>
         <StandingPanel standing={@file.standing} me={@me} on.step={@step = value}/>
       </section>
       <About file={@file}/>
     </div>
-    <div class="wide stack file-column">
+    <div class="file-column">
       if @file.has_open_line {
         <section class="stack">
           <h2>"The line"</h2>

@@ -18,19 +18,14 @@ const config = site.Config {}
 // This takes a screen's place if there's no such address, or if a query that the screen awaits is
 // refused.
 view ErrorPage(error: CallError) at else in Layout {
-  <Doorstep>
-    // If a session has just ended, the layout is already offering a sign-in.
-    if error.kind is :signed_out and not Server.session_ended {
-      <SignInForm/>
-    } else {
-      <div class="card stack">
-        <h1>{error.message}</h1>
-        <div class="row">
-          // This loads the page afresh, so a newcomer can use it to see if they've been let in.
-          <a class="button primary" href="/" rel="external">"Go to the call board"</a>
-          <a href="/account">"Your account"</a>
-        </div>
-      </div>
-    }
-  </Doorstep>
+  // If a session has just ended, the layout is already offering a sign-in.
+  if error.kind is :signed_out and not Server.session_ended {
+    <Doorstep><SignInForm/></Doorstep>
+  } else {
+    <div class="refusal">
+      <h1>{error.message}</h1>
+      // This loads the page afresh, so a newcomer can use it to see if they've been let in.
+      <a class="button primary" href="/" rel="external">"Go to the call board"</a>
+    </div>
+  }
 }

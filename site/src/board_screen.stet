@@ -1,4 +1,5 @@
 // The call board, which names the next household to call for every animal.
+import icons { Icon }
 import text_search
 import ../../src/account { Me }
 import ../../src/animals { AnimalFile }
@@ -32,9 +33,10 @@ view BoardScreen(edit search: Text = "") at "/" in Shell {
     />
   </header>
   if @stalled > 0 {
-    <p class="alert warning">
+    <div class="alert warning">
+      <Icon name={icons.triangle_alert}/>
       <a href="/#on-hold">"{@stalled.with_noun("hold has", "holds have")} stalled"</a>
-    </p>
+    </div>
   }
   if @found.is_empty() and not @listed.is_empty() {
     <p class="empty">"Nothing on the board matches that."</p>
@@ -79,10 +81,12 @@ view AnimalCard(file: AnimalFile, me: Me, on.step: Step) {
     <div class="named">
       <Portrait animal={file.tag}/>
       <div>
-        <h3><AnimalLink animal={file.tag}/></h3>
+        <div class="card-title">
+          <h3><AnimalLink animal={file.tag}/></h3>
+          <span class="badge">"{file.line_size} in line"</span>
+        </div>
         <small>{describe(file.profile)}</small>
       </div>
-      <span class="badge">"{file.line_size} in line"</span>
     </div>
     <StandingPanel standing={file.standing} me={me} on.step={on.step(value)}/>
   </article>

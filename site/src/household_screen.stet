@@ -38,12 +38,12 @@ view HouseholdScreen(id: HouseholdId) at "/households/{id}" in Shell {
     <button on.click={@is_editing = true}><Icon name={icons.pencil}/>"Edit"</button>
     <HouseholdAvailability file={@file}/>
   </header>
-  <div class="columns">
-    <div class="stack file-column">
+  <div class="file">
+    <div class="file-column">
       <SearchCard search={@file.search} me={@me} on.step={@step = value}/>
       <About details={@file.details}/>
     </div>
-    <div class="wide stack file-column">
+    <div class="file-column">
       if @file.is_looking {
         <section class="stack">
           <h2>"Waiting for"</h2>

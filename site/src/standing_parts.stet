@@ -11,7 +11,7 @@ import ./household_parts { HouseholdLink, PhoneLink }
 pub view StandingPanel(standing: Standing, me: Me, on.step: Step) {
   match standing {
     :on_hold(hold) => {
-      <Party caption="On hold for" household={hold.household}/>
+      <Party caption="On hold for" household={hold.household} class="held"/>
       <HoldDetails hold={hold} me={me} on.step={on.step(value)}/>
     }
     :to_call(call) => <CallPanel call={call} me={me} on.step={on.step(value)}/>
@@ -23,8 +23,8 @@ pub view StandingPanel(standing: Standing, me: Me, on.step: Step) {
   }
 }
 
-view Party(caption: Str, household: HouseholdTag) {
-  <div class="party">
+view Party(caption: Str, household: HouseholdTag, ...div) {
+  <div class="party" ...>
     <small>{caption}</small>
     <HouseholdLink household={household}/>
     <PhoneLink phone={household.phone}/>
@@ -81,7 +81,7 @@ pub view HoldDetails(hold: ShownHold, me: Me, on.step: Step) {
       <span>"Offered by {hold.counselor}, " <RelativeTime at={hold.offered} is_past={true}/></span>
     </li>
     if hold.next is some(next) {
-      <li><Icon name={icons.arrow_right}/>"If they pass, {next.name} is next."</li>
+      <li><Icon name={icons.arrow_right}/>"Next if they pass: {next.name}"</li>
     }
   </ul>
   if me.may_counsel {
