@@ -58,10 +58,10 @@ export mutation add(
   details: Details,
   animals: List<AnimalId>,
 ) -> HouseholdId {
-  _ = access.to_change(tx, :keep_records)
+  permit = access.to_change(tx, :keep_records)
   id = HouseholdId(tx.new_id())
   db.households.insert(id, Household { name: details.name, entered: tx.now })
-  save_contact(edit db, id, details)
+  save_contact(edit db, permit, id, details)
   for animal in animals {
     invariant moves.only_grew_at_back(old db, db)
 
@@ -82,11 +82,27 @@ export mutation update(
   household = permit.household(db, id)
   details = change.over(details_of(db, permit, id))
   db.households.put(id, Household { ..household, name: details.name })
-  save_contact(edit db, id, details)
+  save_contact(edit db, permit, id, details)
   details
 }
 
-fn save_contact(edit db: State, id: HouseholdId, details: Details) {
+// A household that was entered twice could hold two animals, so a number that's known is refused.
+fn save_contact(edit db: State, permit: Permit, id: HouseholdId, details: Details) {
   Details { phone, email, notes, .. } = details
+  for (other, household) in permit.households(db) {
+    if other != id and phone_key(permit.contact(db, other).phone) == phone_key(phone) {
+      fail calls.invalid(
+        "{household.name} has already been entered with this number.",
+        field: "phone",
+      )
+    }
+  }
+
   db.contacts.put(id, Private(Str(id), Contact { phone, email, notes }))
+}
+
+// The last ten digits, so that punctuation and a country's code make no difference.
+fn phone_key(phone: Str) -> List<u8> {
+  digits = phone.bytes.filter(byte => byte.is_digit())
+  digits[max(0, digits.size - 10)..]
 }

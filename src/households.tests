@@ -2,7 +2,7 @@ import test_tabs { css }
 import server/scenarios
 import ./main { play }
 import ./people { invited }
-import ./shelter { open_shelter }
+import ./shelter { add_household, open_shelter }
 
 with scenarios, test_tabs
 
@@ -42,5 +42,18 @@ test "the table and each file say what a household is waiting for" {
     expect tab.texts(css("td .name, td.wrap")) == ["Berg", "Biscuit", "Chen", "Biscuit"]
     tab.click("No longer looking")
     expect tab.texts(css("td .name, td .badge")) == ["Abara", "Adopted Mochi"]
+  })
+}
+
+test "a household can't be entered twice, however its number is written" {
+  play(() => {
+    (sam, _) = invited("sam")
+    id = add_household(sam, "Abara", "(503) 555-0141")
+    expect add_household(sam, "Ngozi", "+1 503.555.0141") fails e
+      and e.message == "Abara has already been entered with this number."
+
+    saved = sam.send(Server.households.file(id)).details
+    _ = sam.send(Server.households.update(id, Edit.of(saved, Details { ..saved, name: "Ngozi" })))
+    expect sam.send(Server.households.list()).map(file => file.details.name) == ["Ngozi"]
   })
 }

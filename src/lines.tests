@@ -78,3 +78,16 @@ test "staff take a household off an animal's line, and add it again" with test_t
     expect tab.texts(css(".position, .line .name")) == ["1", "Chen", "2", "Berg", "3", "Abara"]
   })
 }
+
+test "of two animals with the same name, the one that's picked is joined" with test_tabs {
+  play(() => {
+    shelter = open_shelter()
+    (first, second) =
+      (add_animal(shelter.supervisor, "Luna"), add_animal(shelter.supervisor, "Luna"))
+    tab = shelter.supervisor.open_tab("/households/{shelter.chen}")
+    tab.type("Animal to wait for", "lu")
+    tab.click(css("[role=option]:last-child"))
+    tab.click("Add to line")
+    expect shelter.line(first).is_empty() and shelter.line(second) == ["Chen"]
+  })
+}

@@ -86,7 +86,9 @@ pub view AnimalsField() {
 
 // Names repeat at a shelter, so each label has more than the name.
 fn animal_option(animal: AnimalFile) -> Option {
-  Option { value: Text(animal.id), label: "{animal.profile.name} ({describe(animal.profile)})" }
+  profile = animal.profile
+  kennel: Text = if profile.kennel.is_blank() { "" } else { " · {profile.kennel}" }
+  Option { value: Text(animal.id), label: "{profile.name} ({describe(profile)}{kennel})" }
 }
 
 fn household_option(file: HouseholdFile) -> Option {
