@@ -50,6 +50,12 @@ pub fn offer(edit db: State, animal: AnimalId, hold: Hold) {
       and db.holds.row(animal) == hold
   }
 
+  // An offer to the household that the app names is never refused.
+  claim if waitlist.can_be_offered(old db, animal)
+      and waitlist.next_to_call(old db, animal) == hold.household {
+    succeeds
+  }
+
   // Being skipped costs a household nothing, since an offer leaves every line as it was.
   claim identical(db.places, old db.places)
 

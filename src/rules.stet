@@ -52,6 +52,11 @@ pub fn holds_are_in_turn(before: State, after: State) -> Bool {
   })
 }
 
+pub fn offers_cost_no_place(before: State, after: State) -> Bool {
+  has_no_offer = after.holds.all_changes(before.holds, (_, was, _) => was is not none)
+  has_no_offer or after.places.all_old_rows(before.places, _ => false)
+}
+
 pub fn one_hold_each(before: State, after: State) -> Bool {
   after.holds.all_new_values(
     before.holds,

@@ -102,6 +102,10 @@ pub State is saved_state.Stored {
     kept_turns = tx.keeps_rule("nobody jumps the line", rules.holds_are_in_turn(before, after))
     proved require kept_turns
 
+    are_kept = rules.offers_cost_no_place(before, after)
+    kept_skipped = tx.keeps_rule("a skipped household keeps its place", are_kept)
+    proved require kept_skipped
+
     by_holder = rules.adopted_once_by_holder(before, after)
     kept_adopter = tx.keeps_rule("an animal is adopted once, by its holder", by_holder)
     proved require kept_adopter

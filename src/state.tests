@@ -109,6 +109,15 @@ test "nobody jumps the line" {
   expect broken_by(:supervisor, db => put_hold(edit db, "mochi", "diaz")).contains("jumps")
 }
 
+test "a skipped household keeps its place" {
+  broken = broken_by(:supervisor, db => {
+    put_hold(edit db, "mochi", "berg")
+    db.places.remove(("mochi", "abara"))
+  })
+
+  expect broken.contains("skipped")
+}
+
 test "a holder is in the line" {
   expect broken_by(:staff, db => db.places.remove(("mochi", "abara"))) == ""
   expect broken_by(:staff, db => db.places.remove(("biscuit", "abara"))).contains("a holder")
