@@ -1,11 +1,15 @@
 import server/access_test { Customer }
-import server/scenarios { anonymous }
+import server/scenarios { TestClient, anonymous }
 import server/two_worlds
 import ./account { joined, signed_in }
+import ./availability
+import ./holds
 import ./households { Details }
 import ./main { play }
 import ./people { invited }
+import ./photos { tiny_photo }
 import ./records { Phone }
+import ./shelter { add_animal, add_household }
 
 // This finds each export by itself, and fails if a role can use one that it shouldn't. Everyone
 // who has a role works on the same records, so all routes are shared.
@@ -29,6 +33,7 @@ fn set_up_users(name: Str) -> Customer {
   (counselor, _) = invited("counselor-{name}", :counselor)
   (leaver, leaver_id) = invited("left-{name}", :supervisor)
   supervisor.send(Server.people.set_disabled(leaver_id, true))
+  add_records(supervisor, name)
   Customer {
     people: [supervisor, copy counselor, copy clerk],
     refused: [
@@ -39,6 +44,19 @@ fn set_up_users(name: Str) -> Customer {
       (counselor, "/* except {own_account} {record_keeping} {counseling}"),
     ],
   }
+}
+
+// Gives every route something to work on: a hold, a skip, an offer to make, a pause and a photo.
+fn add_records(supervisor: TestClient, name: Str) {
+  pets = ["Biscuit", "Mochi", "Clover", "Pip"].map(pet => add_animal(supervisor, "{pet} {name}"))
+  for number in 0..3 {
+    details = Details { name: "{name} {number}", phone: "555-0{name.size}0{number}" }
+    household = supervisor.send(Server.households.add(details, pets))
+    if number < 2 { supervisor.send(Server.holds.offer(pets[number], household)) }
+  }
+
+  supervisor.send(Server.availability.pause(pets[3], "Too young"))
+  supervisor.send(Server.photos.set(pets[0], tiny_photo()))
 }
 
 // This plays a scene twice, changing only a secret, and fails if any route then sends an outsider

@@ -42,6 +42,7 @@ pub view EndHoldDialog(hold: ShownHold, on.close) {
   <FormDialog title="End the hold on {hold.animal.name}" on.close={on.close()}>
     <form
       on.submit={
+        // allow(unchecked-edit): `hold` is the step's own copy, which no refresh changes.
         await Server.stalls.end_hold(hold.id, Seen.of(hold.plan), form)
         toasts.show("{hold.animal.name} is no longer on hold.")
         on.close()
