@@ -5,6 +5,7 @@ import ./account { joined, signed_in }
 import ./availability
 import ./holds
 import ./households { Details }
+import ./lines
 import ./main { play }
 import ./people { invited }
 import ./photos { tiny_photo }
@@ -55,6 +56,7 @@ fn add_records(supervisor: TestClient, name: Str) {
     if number < 2 { supervisor.send(Server.holds.offer(pets[number], household)) }
   }
 
+  supervisor.send(Server.lines.leave(supervisor.send(Server.lines.for_animal(pets[3]))[0].id))
   supervisor.send(Server.availability.pause(pets[3], "Too young"))
   supervisor.send(Server.photos.set(pets[0], tiny_photo()))
 }

@@ -38,3 +38,18 @@ test "each file tells what happened, who did it, and why a place was lost"
     ]
   })
 }
+
+test "a long history shows its newest entries, and the rest on request" with scenarios, test_tabs {
+  play(() => {
+    shelter = open_shelter()
+    for household in [shelter.abara, shelter.berg, shelter.chen] {
+      shelter.offer(shelter.biscuit, household)
+      shelter.pass(shelter.biscuit)
+    }
+
+    tab = shelter.supervisor.open_tab("/animals/{shelter.biscuit}")
+    expect tab.count(css(".event")) == 8 and tab.texts(css(".event"))[0] == "Chen · Passed"
+    tab.click("Show all 9")
+    expect tab.texts(css(".event"))[8] == "Abara · Joined the line"
+  })
+}

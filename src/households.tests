@@ -30,16 +30,18 @@ test "the table and each file say what a household is waiting for" {
   play(() => {
     shelter = open_shelter()
     shelter.offer(shelter.mochi, shelter.abara)
+    _ = add_household(shelter.supervisor, "Diaz")
     tab = shelter.supervisor.open_tab("/households")
-    expect tab.texts(css("td .badge")) == ["Considering Mochi", "Waiting", "Waiting"]
+    expect tab.texts(css("td .badge")) == ["Considering Mochi", "Waiting", "Waiting", "In no line"]
     tab.click("Abara")
+    expect tab.texts(css(".line small")) == ["No. 1 of 3", "No. 1 of 3"]
     expect tab.texts(css(".line .name, .line .badge"))
       == ["Biscuit", "Considering Mochi", "Mochi", "Has the hold"]
 
     tab.click("Adopt Mochi")
     tab.click("Record the adoption")
     tab.click("Households")
-    expect tab.texts(css("td .name, td.wrap")) == ["Berg", "Biscuit", "Chen", "Biscuit"]
+    expect tab.texts(css("td .name, td.wrap")) == ["Berg", "Biscuit", "Chen", "Biscuit", "Diaz", ""]
     tab.click("No longer looking")
     expect tab.texts(css("td .name, td .badge")) == ["Abara", "Adopted Mochi"]
   })

@@ -72,7 +72,8 @@ test "staff take a household off an animal's line, and add it again" with test_t
     tab.click("Take off the line")
     expect tab.texts(css(".position, .line .name")) == ["1", "Chen", "2", "Berg"]
 
-    tab.type("Household to add", "0101")
+    tab.type("Household to add", "555")
+    expect tab.texts(css("[role=option]")) == ["Abara, 555-0101"]
     tab.click("Abara, 555-0101")
     tab.click("Add to line")
     expect tab.texts(css(".position, .line .name")) == ["1", "Chen", "2", "Berg", "3", "Abara"]

@@ -1,5 +1,6 @@
 import test_tabs { css }
 import server/scenarios { wait }
+import ./availability
 import ./lines
 import ./main { play }
 import ./people { invited }
@@ -61,6 +62,15 @@ test "a skip is recorded only when an offer goes past, and then follows the hous
     expect sequels(shelter) == [:holding]
     shelter.adopt(shelter.mochi)
     expect sequels(shelter) == [:adopted_it]
+  })
+}
+
+test "nobody is being skipped in a line that's paused" {
+  play(() => {
+    shelter = open_shelter()
+    shelter.offer(shelter.biscuit, shelter.abara)
+    shelter.supervisor.send(Server.availability.pause(shelter.mochi, "Surgery"))
+    expect shelter.supervisor.open_tab("/oversight").is_visible("Nobody is being skipped.")
   })
 }
 
