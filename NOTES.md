@@ -6,9 +6,10 @@
 - **Does a household keep its place when its hold is ended?** The supervisor chooses each time. One that keeps it may be next to call again at once.
 - **What if a household is first in several lines?** It's named for each of them until one is offered, and the counselor is told so. We don't ask households to rank their animals.
 - **What if an animal is returned?** An adoption is final here, so staff enter the animal again, with a new line.
+- **Can two households share a phone number?** We say no, since a household that was entered twice could hold two animals. Numbers are compared by their last ten digits, including those of past households.
 
 ## Rules that always hold
-Who may do what. Each role includes the one above it, and households don't sign in.
+Who may do what. Each role includes the one before it, and households don't sign in.
 
 | Role | May |
 |-|-|
@@ -25,3 +26,16 @@ Who may do what. Each role includes the one above it, and households don't sign 
 - An animal is adopted only by the household that holds it, and only once.
 - An adoption removes that household from every other line, and closes the animal's own.
 - The history and the record of skips are never changed.
+
+## Other rules
+- A pass takes the household off that animal's line only. If it's added again, it's at the back.
+- Everyone with a role can see in a line that a household is considering another animal, and can read every note and reason in the history. Only the Oversight screen and its record are kept for supervisors.
+- A skip is recorded when an offer goes to someone further back. "Being skipped now" also lists the busy households that the next offer would go past.
+- A meeting's time can't be in the past, or more than 14 days after the offer. A note alone doesn't delay a stall.
+- While there's a hold, its household can't be taken off that line or withdrawn, and its animal can't be paused or marked as gone.
+- A paused animal is offered to nobody. Its line keeps its order, and can grow.
+- Marking an animal as no longer at the shelter closes its line for good.
+- A household that has withdrawn or adopted can start looking again, in no line.
+- Ending a hold, pausing, marking an animal as gone and withdrawing each need a reason.
+- Animals and households are never deleted. The app sends households nothing, so telling those who were waiting when a line closed is up to staff, and the animal's history lists them.
+- A photo is a JPEG, PNG, GIF or WebP of up to 5 MB. Times are shown in the reader's own time zone.
