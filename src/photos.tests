@@ -30,3 +30,14 @@ test "a file that only claims to be a picture is refused" with scenarios {
       and e.message.starts_with("Choose a JPEG")
   })
 }
+
+test "a photo can have up to 5 MB" with scenarios {
+  set_time_limit(2m)
+  play(() => {
+    (shelter, size) = (open_shelter(), each(5_000_000, 5_000_001))
+    var photo = tiny_photo()
+    photo.bytes.grow_by(size - photo.bytes.size, 0)
+    reply = shelter.supervisor.post_call(Server.photos.set(shelter.mochi, photo))
+    expect (reply.status() == 200) == (size == 5_000_000)
+  })
+}
