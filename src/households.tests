@@ -1,5 +1,8 @@
+import tasks
 import test_tabs { css }
-import server/scenarios
+import server/scenarios { TestClient }
+import ./account { signed_in }
+import ./availability
 import ./main { play }
 import ./people { invited }
 import ./shelter { add_household, open_shelter }
@@ -58,4 +61,61 @@ test "a household can't be entered twice, however its number is written" {
     _ = sam.send(Server.households.update(id, Edit.of(saved, Details { ..saved, name: "Ngozi" })))
     expect sam.send(Server.households.list()).map(file => file.details.name) == ["Ngozi"]
   })
+}
+
+fn change_phone(staff: TestClient, id: HouseholdId, phone: Phone) {
+  saved = staff.send(Server.households.file(id)).details
+  _ = staff.send(Server.households.update(id, Edit.of(saved, Details { name: "Edited", phone })))
+}
+
+test "an edit can't give a household another's number, until that one has given it up" {
+  play(() => {
+    shelter = open_shelter()
+    staff = shelter.supervisor
+
+    // One of these was entered before Berg, and the other after.
+    for (phone, owner) in [("555.0101", "Abara"), ("(555) 0103", "Chen")] {
+      expect change_phone(staff, shelter.berg, Phone(phone)) fails e
+        and e.message == "{owner} has already been entered with this number."
+      expect staff.send(Server.households.file(shelter.berg)).details
+        == Details { name: "Berg", phone: "555-0102" }
+    }
+
+    change_phone(staff, shelter.abara, "555-0199")
+    change_phone(staff, shelter.berg, "555-0101")
+    expect staff.send(Server.households.list()).map(file => file.details.phone)
+      == ["555-0199", "555-0101", "555-0103"]
+  })
+}
+
+test "a household that has adopted or withdrawn keeps its number" {
+  play(() => {
+    shelter = open_shelter()
+    staff = shelter.supervisor
+    shelter.offer(shelter.biscuit, shelter.abara)
+    shelter.adopt(shelter.biscuit)
+    staff.send(Server.availability.withdraw(shelter.chen, "Moving house"))
+    phones: List<Phone> = ["555-0101", "555-0103"]
+    for phone in phones {
+      expect add_household(staff, "Diaz", phone) fails e and e.message.contains("already been")
+      expect change_phone(staff, shelter.berg, phone) fails e and e.message.contains("already been")
+    }
+  })
+}
+
+test "when several people enter one household at once, it's entered once" {
+  play(() => {
+    (staff, details) = (signed_in("admin"), Details { name: "Abara", phone: "555-0101" })
+    replies = simulate(only: [], () => {
+      tasks.map_index(3, _ => staff.post_call(Server.households.add(details, [])))
+    })
+
+    expect replies.map(reply => reply.status()).sorted() == [200, 400, 400]
+    expect staff.send(Server.households.list()).size == 1
+  })
+}
+
+test "the tenth digit from the end tells two numbers apart, and the eleventh doesn't" {
+  expect phone_key("503-555-0141") != phone_key("603-555-0141")
+  expect phone_key("1-503-555-0141") == phone_key("0-503-555-0141")
 }
