@@ -1,14 +1,20 @@
-// Runs generated days at the shelter on both the server and a plain model of the brief, and
-// compares every line and the record of skips after each step.
-import calls { Seen }
-import server/scenarios { kill, start }
+// Runs generated days at the shelter on both the server and a plain model of the brief. After each
+// step, it compares whether that was accepted, every line, the call board and the record of skips.
+import calls { Edit, Seen }
+import server/scenarios { TestClient, kill, start, wait }
+import ./account { joined }
+import ./animals
 import ./availability
-import ./lines
+import ./holds { HoldId }
+import ./lines { ListedPlace, PlaceId }
 import ./main { play }
+import ./people { invited }
 import ./records { Plan }
+import ./roles { Role }
 import ./shelter { Shelter, add_animal, open_shelter }
 import ./skips
 import ./stalls
+import ./standing { Standing }
 
 type Pet = biscuit | mochi | clover
 
@@ -18,35 +24,69 @@ table Family | label: Str {
   chen       | "Chen"
 }
 
+// A meeting in 13 days is too late once a day has passed since the offer.
+table Meeting  | hours_from_now: Int {
+  an_hour_ago  | -1
+  in_an_hour   | 1
+  in_13_days   | 312
+  over_14_days | 337
+}
+
 type Step =
   | join(Pet, Family)
   | leave(Pet, Family)
   | offer(Pet, Family)
   | offer_to_next(Pet)
+  | plan(Pet, Meeting?)
   | pass(Pet)
   | adopt(Pet)
   | end_hold(Pet, Bool)
+  | pause(Pet)
+  | resume(Pet)
+  | mark_gone(Pet)
   | withdraw(Family)
   | look_again(Family)
+  | next_day
   | restart
 
-type Steps = List<Step> where it.size <= 14
+// Each step is taken by someone with this role, or by the lowest that may take it if that's higher.
+type Steps = List<(Role, Step)> where it.size <= 20
+
+// This keeps every step clear of the very moment at which a hold stalls.
+const hours_to_next_day = 25
+
+table least_role(step: Step) -> Role {
+  :end_hold(_, _)       => :supervisor
+  :offer(_, _) or :offer_to_next(_) or :plan(_, _) or :pass(_) or :adopt(_) => :counselor
+  :next_day or :restart => :newcomer
+  else                  => :staff
+}
+
+// ## The model
+// Its times are whole hours since the shelter opened.
+
+type Status = ready | paused | adopted(Family) | gone
+data ModelHold { family: Family, offered: Int, meeting: Int? = none }
 
 data Model {
   // In the order that they were taken.
   places: List<(Pet, Family)>,
-  holds: List<(Pet, Family)> = [],
-  adopted: List<Pet> = [],
+  holds: Map<Pet, ModelHold> = Map(),
+  statuses: Map<Pet, Status> = Map(),
   not_looking: List<Family> = [],
   skips: List<Text> = [],
+  now: Int = 0,
 }
 
 fn Model.line(self, pet: Pet) -> List<Family> { @places.filter(it => it.0 == pet).map(it => it.1) }
-fn Model.holder(self, pet: Pet) -> Family? { @holds.first_where(it => it.0 == pet).map(it => it.1) }
+fn Model.holder(self, pet: Pet) -> Family? { @holds.get(pet)?.family }
 
 fn Model.held_by(self, family: Family) -> Pet? {
-  @holds.first_where(it => it.1 == family).map(it => it.0)
+  Pet.all.first_where(pet => @holder(pet) == family)
 }
+
+fn Model.status(self, pet: Pet) -> Status { @statuses.get(pet) else :ready }
+fn Model.is_open(self, pet: Pet) -> Bool { @status(pet) is :ready | :paused }
 
 fn Model.next(self, pet: Pet) -> Family? {
   @line(pet).first_where(family => @held_by(family) is none)
@@ -59,49 +99,111 @@ fn Model.turns(self, pet: Pet) -> List<Text> {
   })
 }
 
-fn Model.offer_to_next(edit self, pet: Pet) {
-  (none, some(next)) = (@holder(pet), @next(pet)) else return
-  for family in @line(pet) {
-    busy_with = @held_by(family) else break
-    @skips.push("{family.name} {pet.name} {busy_with.name} {next.name}")
+fn Model.card(self, pet: Pet) -> Text {
+  if @holds.get(pet) is some(hold) {
+    due = (hold.meeting else hold.offered) + 48
+    return "held by {hold.family.label} until {due}, stalled: {@now >= due}"
   }
 
-  @holds.push((pet, next))
+  match (@status(pet), @next(pet)) {
+    (:ready, some(family)) => "call {family.label}"
+    (:ready, none) => if @line(pet).is_empty() { "no line" } else { "all busy" }
+    (:paused, _) => "paused"
+    (:adopted(family), _) => "adopted by {family.label}"
+    (:gone, _) => "gone"
+  }
 }
 
-fn Model.end_hold(edit self, pet: Pet, keeps_place: Bool) {
-  family = @holder(pet) else return
-  @holds.retain(it => it.0 != pet)
-  if not keeps_place { @places.retain(it => it != (pet, family)) }
+fn Model.offer(edit self, pet: Pet, family: Family) -> Bool {
+  if @status(pet) != :ready or @holds.has(pet) or @next(pet) != family { return false }
+  for index, ahead in @line(pet) {
+    busy_with = @held_by(ahead) else break
+    @skips.push("{ahead.name} {index + 1} {pet.name} {busy_with.name} {family.name}")
+  }
+
+  @holds[pet] = ModelHold { family, offered: @now }
+  true
 }
 
-fn Model.apply(edit self, step: Step) {
+fn Model.plan(edit self, pet: Pet, meeting: Int?) -> Bool {
+  hold = @holds.get(pet) else return false
+  if meeting == hold.meeting { return true }
+  if meeting is some(hour) and not (@now < hour <= hold.offered + 14 * 24) { return false }
+  @holds[pet] = ModelHold { ..hold, meeting }
+  true
+}
+
+fn Model.end_hold(edit self, pet: Pet, keeps_place: Bool) -> Bool {
+  hold = @holds.swap_remove(pet) else return false
+  if not keeps_place { @places.retain(it => it != (pet, hold.family)) }
+  true
+}
+
+// Returns whether the step is accepted.
+fn Model.apply(edit self, step: Step) -> Bool {
   match step {
     :join(pet, family) => {
-      is_refused = @adopted.has(pet) or @not_looking.has(family) or @places.has((pet, family))
-      if not is_refused { @places.push((pet, family)) }
+      if not @is_open(pet) or @not_looking.has(family) or @line(pet).has(family) { return false }
+      @places.push((pet, family))
     }
-    :leave(pet, family) => if @holder(pet) != family { @places.retain(it => it != (pet, family)) }
-    :offer(pet, family) => if @next(pet) == family { @offer_to_next(pet) }
-    :offer_to_next(pet) => @offer_to_next(pet)
-    :pass(pet) => @end_hold(pet, false)
-    :end_hold(pet, keeps_place) => @end_hold(pet, keeps_place)
-    :adopt(pet) => if @holder(pet) is some(family) {
-      @holds.retain(it => it.0 != pet)
+    :leave(pet, family) => {
+      if @holder(pet) == family or not @line(pet).has(family) { return false }
+      @places.retain(it => it != (pet, family))
+    }
+    :offer(pet, family) => return @offer(pet, family)
+    :offer_to_next(pet) => return @offer(pet, @next(pet) else :abara)
+    :plan(pet, meeting) => return @plan(pet, meeting.map(it => @now + it.hours_from_now))
+    :pass(pet) => return @end_hold(pet, false)
+    :end_hold(pet, keeps_place) => return @end_hold(pet, keeps_place)
+    :adopt(pet) => {
+      family = @holds.swap_remove(pet)?.family else return false
       @places.retain(it => it.0 != pet and it.1 != family)
-      @adopted.push(pet)
+      @statuses[pet] = :adopted(family)
       @not_looking.push(family)
     }
-    :withdraw(family) => if @held_by(family) is none {
+    :pause(pet) => {
+      if not @is_open(pet) or @holds.has(pet) { return false }
+      @statuses[pet] = :paused
+    }
+    :resume(pet) => {
+      if @status(pet) != :paused { return false }
+      @statuses[pet] = :ready
+    }
+    :mark_gone(pet) => {
+      if not @is_open(pet) or @holds.has(pet) { return false }
+      @places.retain(it => it.0 != pet)
+      @statuses[pet] = :gone
+    }
+    :withdraw(family) => {
+      if @not_looking.has(family) or @held_by(family) is not none { return false }
       @places.retain(it => it.1 != family)
       @not_looking.push(family)
     }
     :look_again(family) => @not_looking.retain(it => it != family)
+    :next_day => @now += hours_to_next_day
     :restart => {}
   }
+
+  true
 }
 
-data Real { shelter: Shelter, clover: AnimalId }
+// ## The server
+
+// `clients` has one for each role, in order.
+data Real { shelter: Shelter, clover: AnimalId, clients: List<TestClient>, opened: Moment }
+
+fn open_real() -> Real {
+  opened = Clock.now()
+  shelter = open_shelter()
+  clients: List<TestClient> = [
+    joined("newcomer"),
+    invited("staff", :staff).0,
+    invited("counselor", :counselor).0,
+    copy shelter.supervisor,
+  ]
+
+  Real { clover: add_animal(shelter.supervisor, "Clover"), shelter, clients, opened }
+}
 
 fn Real.animal(self, pet: Pet) -> AnimalId {
   copy [@shelter.biscuit, @shelter.mochi, @clover][Int(pet)]
@@ -111,31 +213,64 @@ fn Real.household(self, family: Family) -> HouseholdId {
   copy [@shelter.abara, @shelter.berg, @shelter.chen][Int(family)]
 }
 
-fn Real.places(self, pet: Pet) -> List<lines.ListedPlace> {
-  @shelter.supervisor.send(Server.lines.for_animal(@animal(pet)))
+fn Real.standing(self, pet: Pet) -> Standing {
+  @shelter.supervisor.send(Server.animals.file(@animal(pet))).standing
 }
 
-fn Real.is_held(self, pet: Pet) -> Bool { @places(pet).any(it => it.turn is :holding(_)) }
+fn Real.hour(self, moment: Moment) -> Int { (moment - @opened).ms() / 1h.ms() }
 
-fn Real.apply(self, step: Step) {
-  client = @shelter.supervisor
+fn Real.card(self, pet: Pet) -> Text {
+  match @standing(pet) {
+    :on_hold(it) => "held by {it.household.name} until {@hour(it.due)}, stalled: {it.is_stalled}"
+    :to_call(call) => "call {call.household.name}"
+    :all_busy => "all busy"
+    :no_line => "no line"
+    :paused(_) => "paused"
+    :adopted(household) => "adopted by {household.name}"
+    :gone(_) => "gone"
+  }
+}
+
+// Where there's no such place or hold, these make one up, so that the server has to refuse it.
+fn Real.place(self, pet: Pet, family: Family) -> PlaceId {
+  (animal, household) = (@animal(pet), @household(family))
+  line = @shelter.supervisor.send(Server.lines.for_animal(animal))
+  line.first_where(it => it.household.id == household)?.id
+    else PlaceId { animal, household, joined: @opened }
+}
+
+fn Real.hold(self, pet: Pet) -> (HoldId, Plan) {
+  if @standing(pet) is :on_hold(hold) { return (hold.id, hold.plan) }
+  (HoldId { animal: @animal(pet), id: "ended" }, Plan {})
+}
+
+fn Real.apply(self, role: Role, step: Step) {
+  client = @clients[Int(role)]
   match step {
     :join(pet, family) => client.send(Server.lines.join(@animal(pet), @household(family)))
-    :leave(pet, family) => for place in @places(pet) {
-      if place.household.id == @household(family) { client.send(Server.lines.leave(place.id)) }
+    :leave(pet, family) => client.send(Server.lines.leave(@place(pet, family)))
+    :offer(pet, family) => client.send(Server.holds.offer(@animal(pet), @household(family)))
+    :offer_to_next(pet) => {
+      named = if @standing(pet) is :to_call(call) { call.household.id } else { @household(:abara) }
+      client.send(Server.holds.offer(@animal(pet), named))
     }
-    :offer(pet, family) => @shelter.offer(@animal(pet), @household(family))
-    :offer_to_next(pet) => for place in @places(pet) {
-      if place.turn is :next { @shelter.offer(@animal(pet), place.household.id) }
+    :plan(pet, meeting) => {
+      (hold, plan) = @hold(pet)
+      time = meeting.map(it => @opened + 1h * (@hour(Clock.now()) + it.hours_from_now))
+      _ = client.send(Server.stalls.set_plan(hold, Edit.of(plan, Plan { meeting: time })))
     }
-    :pass(pet) => if @is_held(pet) { @shelter.pass(@animal(pet)) }
-    :adopt(pet) => if @is_held(pet) { @shelter.adopt(@animal(pet)) }
-    :end_hold(pet, keeps_place) => if @is_held(pet) {
-      hold = @shelter.hold_on(@animal(pet))
-      client.send(Server.stalls.end_hold(hold, Seen.of(Plan {}), keeps_place, "No answer"))
+    :pass(pet) => client.send(Server.holds.pass(@hold(pet).0))
+    :adopt(pet) => client.send(Server.holds.adopt(@hold(pet).0))
+    :end_hold(pet, keeps_place) => {
+      (hold, plan) = @hold(pet)
+      client.send(Server.stalls.end_hold(hold, Seen.of(plan), keeps_place, "No answer"))
     }
+    :pause(pet) => client.send(Server.availability.pause(@animal(pet), "Surgery"))
+    :resume(pet) => client.send(Server.availability.resume(@animal(pet)))
+    :mark_gone(pet) => client.send(Server.availability.mark_gone(@animal(pet), "Reclaimed"))
     :withdraw(family) => client.send(Server.availability.withdraw(@household(family), "Moving"))
     :look_again(family) => client.send(Server.availability.look_again(@household(family)))
+    :next_day => wait(1h * hours_to_next_day)
     :restart => {
       kill()
       start([])
@@ -143,36 +278,90 @@ fn Real.apply(self, step: Step) {
   }
 }
 
-test "the server agrees with a plain model" (first: Pet, second: Pet, steps: Steps) with scenarios {
-  set_time_limit(5m)
-  play(() => {
-    shelter = open_shelter()
-    real = Real { clover: add_animal(shelter.supervisor, "Clover"), shelter }
-    var model = Model {
-      places: [
-        (:biscuit, :abara), (:biscuit, :berg), (:biscuit, :chen), (:mochi, :abara), (:mochi, :chen),
-        (:mochi, :berg),
-      ],
-    }
+fn Real.is_accepted(self, role: Role, step: Step) -> Bool {
+  @apply(role, step) catch refusal {
+    expect refusal.kind is :invalid
+    return false
+  }
 
-    // Each day opens with some holds, so that most steps have something to act on.
-    opening: List<Step> = [
-      :join(:clover, :chen),
-      :join(:clover, :abara),
-      :offer_to_next(first),
-      :offer_to_next(second),
-    ]
-    for step in opening + steps {
-      model.apply(step)
-      real.apply(step) catch refusal { expect refusal.kind is :invalid }
-      for pet in Pet.all { expect shelter.turns(real.animal(pet)) == model.turns(pet) }
-      expect recorded_skips(shelter) == model.skips
-    }
+  true
+}
+
+fn Real.skips(self) -> List<Text> {
+  @shelter.supervisor.send(Server.skips.list()).reversed().map(it => {
+    "{it.household.name} {it.position} {it.animal.name} {it.considering.name} {it.offered_to.name}".lower_ascii()
   })
 }
 
-fn recorded_skips(shelter: Shelter) -> List<Text> {
-  shelter.supervisor.send(Server.skips.list()).reversed().map(it => {
-    "{it.household.name} {it.animal.name} {it.considering.name} {it.offered_to.name}".lower_ascii()
-  })
+// ## Comparing them
+
+fn compare(steps: [(Role, Step)]) {
+  real = open_real()
+  var model = Model {
+    places: [
+      (:biscuit, :abara), (:biscuit, :berg), (:biscuit, :chen), (:mochi, :abara), (:mochi, :chen),
+      (:mochi, :berg),
+    ],
+  }
+
+  for (drawn, step) in steps {
+    least = least_role(step)
+    for junior in Role.all[..Int(least)] {
+      expect real.apply(junior, step) fails e and e.kind is :forbidden
+    }
+
+    role = if Int(drawn) < Int(least) { least } else { drawn }
+    is_accepted = model.apply(step)
+    expect real.is_accepted(role, step) == is_accepted
+    for pet in Pet.all {
+      expect real.shelter.turns(real.animal(pet)) == model.turns(pet)
+      expect real.card(pet) == model.card(pet)
+    }
+
+    expect real.skips() == model.skips
+  }
+}
+
+// Each day opens with some holds, so that most steps have something to act on.
+fn opening(first: Pet, second: Pet) -> List<(Role, Step)> {
+  [
+    (:staff, :join(:clover, :chen)),
+    (:supervisor, :join(:clover, :abara)),
+    (:supervisor, :offer_to_next(first)),
+    (:counselor, :offer_to_next(second)),
+  ]
+}
+
+test "the server agrees with a plain model" (first: Pet, second: Pet, steps: Steps) with scenarios {
+  set_time_limit(5m)
+  play(() => compare(opening(first, second) + steps))
+}
+
+// These need several steps in a row on one animal, which generated days seldom have.
+test "the server agrees with the model over a week of rare turns" with scenarios {
+  set_time_limit(5m)
+  meetings: List<Step> = [
+    :plan(:biscuit, :over_14_days), :plan(:biscuit, :in_13_days), :next_day, :next_day,
+    :plan(:mochi, :in_13_days), :plan(:mochi, :an_hour_ago), :plan(:mochi, :in_an_hour),
+    :plan(:biscuit, none),
+  ]
+
+  pausing: List<Step> = [
+    :pause(:clover), :join(:clover, :berg), :offer(:clover, :berg), :restart, :resume(:clover),
+    :resume(:clover), :offer(:clover, :berg), :pause(:clover), :mark_gone(:clover),
+  ]
+
+  leaving: List<Step> = [
+    :end_hold(:clover, true), :pause(:clover), :mark_gone(:clover), :mark_gone(:clover),
+    :resume(:clover), :pause(:clover), :join(:clover, :berg),
+  ]
+
+  adopting_twice: List<Step> = [
+    :adopt(:biscuit), :pause(:biscuit), :mark_gone(:biscuit), :withdraw(:abara),
+    :look_again(:abara), :join(:mochi, :abara), :withdraw(:berg), :pass(:mochi),
+    :offer_to_next(:mochi), :adopt(:mochi),
+  ]
+
+  steps = meetings + pausing + leaving + adopting_twice
+  play(() => compare(opening(:biscuit, :mochi) + steps.map(step => (Role.staff, step))))
 }
