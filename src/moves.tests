@@ -1,15 +1,17 @@
 // Runs generated days at the shelter on both the server and a plain model of the brief. After each
-// step, it compares whether that was accepted, every line, the call board and the record of skips.
+// step, it compares whether that was accepted, every line, the call board and the skips. At the end
+// it compares the history.
 import calls { Edit, Seen }
 import server/scenarios { TestClient, kill, start, wait }
 import ./account { joined }
 import ./animals
 import ./availability
+import ./history
 import ./holds { HoldId }
-import ./lines { ListedPlace, PlaceId }
+import ./lines { PlaceId }
 import ./main { play }
 import ./people { invited }
-import ./records { Plan }
+import ./records { Event, Plan }
 import ./roles { Role }
 import ./shelter { Shelter, add_animal, open_shelter }
 import ./skips
@@ -68,14 +70,18 @@ table least_role(step: Step) -> Role {
 type Status = ready | paused | adopted(Family) | gone
 data ModelHold { family: Family, offered: Int, meeting: Int? = none }
 
+data ModelEntry { author: Text, event: Event, pet: Pet?, family: Family? }
+
 data Model {
-  // In the order that they were taken.
-  places: List<(Pet, Family)>,
+  opened: Moment,
+  places: List<(Pet, Family)> = [],  // in the order that they were taken
   holds: Map<Pet, ModelHold> = Map(),
   statuses: Map<Pet, Status> = Map(),
   not_looking: List<Family> = [],
   skips: List<Text> = [],
+  history: List<ModelEntry> = [],
   now: Int = 0,
+  author: Text = "",  // of the step that's being taken
 }
 
 fn Model.line(self, pet: Pet) -> List<Family> { @places.filter(it => it.0 == pet).map(it => it.1) }
@@ -87,6 +93,10 @@ fn Model.held_by(self, family: Family) -> Pet? {
 
 fn Model.status(self, pet: Pet) -> Status { @statuses.get(pet) else :ready }
 fn Model.is_open(self, pet: Pet) -> Bool { @status(pet) is :ready | :paused }
+
+fn Model.wanted_by(self, family: Family) -> List<Pet> {
+  Pet.all.filter(pet => @line(pet).has(family))
+}
 
 fn Model.next(self, pet: Pet) -> Family? {
   @line(pet).first_where(family => @held_by(family) is none)
@@ -114,14 +124,35 @@ fn Model.card(self, pet: Pet) -> Text {
   }
 }
 
+// Those who are busy, and ahead of the holder or else of whoever would be called.
+fn Model.being_skipped(self, pet: Pet) -> List<Text> {
+  var skipped = List<Text>()
+  for family in @line(pet) {
+    if @status(pet) != :ready or (@holder(pet) else @next(pet)) == family { break }
+    if @held_by(family) is not none { skipped.push("{family.name} {pet.name}") }
+  }
+
+  skipped
+}
+
+fn Model.record(edit self, event: Event, pet: Pet?, family: Family?) {
+  @history.push(ModelEntry { author: @author, event, pet, family })
+}
+
+fn Model.remove(edit self, pet: Pet, family: Family, event: Event) {
+  @places.retain(it => it != (pet, family))
+  @record(event, pet, family)
+}
+
 fn Model.offer(edit self, pet: Pet, family: Family) -> Bool {
   if @status(pet) != :ready or @holds.has(pet) or @next(pet) != family { return false }
   for index, ahead in @line(pet) {
     busy_with = @held_by(ahead) else break
-    @skips.push("{ahead.name} {index + 1} {pet.name} {busy_with.name} {family.name}")
+    @skips.push("{ahead.name} {index + 1} {pet.name} {busy_with.name} {family.name} {@author}")
   }
 
   @holds[pet] = ModelHold { family, offered: @now }
+  @record(:offered, pet, family)
   true
 }
 
@@ -130,12 +161,13 @@ fn Model.plan(edit self, pet: Pet, meeting: Int?) -> Bool {
   if meeting == hold.meeting { return true }
   if meeting is some(hour) and not (@now < hour <= hold.offered + 14 * 24) { return false }
   @holds[pet] = ModelHold { ..hold, meeting }
+  @record(:planned(meeting.map(hour => @opened + 1h * hour)), pet, hold.family)
   true
 }
 
-fn Model.end_hold(edit self, pet: Pet, keeps_place: Bool) -> Bool {
+fn Model.end_hold(edit self, pet: Pet, keeps_place: Bool, event: Event) -> Bool {
   hold = @holds.swap_remove(pet) else return false
-  if not keeps_place { @places.retain(it => it != (pet, hold.family)) }
+  if keeps_place { @record(event, pet, hold.family) } else { @remove(pet, hold.family, event) }
   true
 }
 
@@ -145,41 +177,57 @@ fn Model.apply(edit self, step: Step) -> Bool {
     :join(pet, family) => {
       if not @is_open(pet) or @not_looking.has(family) or @line(pet).has(family) { return false }
       @places.push((pet, family))
+      @record(:joined_line, pet, family)
     }
     :leave(pet, family) => {
       if @holder(pet) == family or not @line(pet).has(family) { return false }
-      @places.retain(it => it != (pet, family))
+      @remove(pet, family, :left_line)
     }
     :offer(pet, family) => return @offer(pet, family)
     :offer_to_next(pet) => return @offer(pet, @next(pet) else :abara)
     :plan(pet, meeting) => return @plan(pet, meeting.map(it => @now + it.hours_from_now))
-    :pass(pet) => return @end_hold(pet, false)
-    :end_hold(pet, keeps_place) => return @end_hold(pet, keeps_place)
+    :pass(pet) => return @end_hold(pet, false, :passed)
+    :end_hold(pet, keeps_place) => return @end_hold(pet, keeps_place, :hold_ended(keeps_place))
     :adopt(pet) => {
       family = @holds.swap_remove(pet)?.family else return false
-      @places.retain(it => it.0 != pet and it.1 != family)
+      for other in @line(pet) {
+        if other != family { @remove(pet, other, :line_closed) }
+      }
+
+      for other in @wanted_by(family) {
+        if other != pet { @remove(other, family, :adopted_another) }
+      }
+
+      @remove(pet, family, :adopted)
       @statuses[pet] = :adopted(family)
       @not_looking.push(family)
     }
     :pause(pet) => {
       if not @is_open(pet) or @holds.has(pet) { return false }
       @statuses[pet] = :paused
+      @record(:paused, pet, none)
     }
     :resume(pet) => {
       if @status(pet) != :paused { return false }
       @statuses[pet] = :ready
+      @record(:resumed, pet, none)
     }
     :mark_gone(pet) => {
       if not @is_open(pet) or @holds.has(pet) { return false }
-      @places.retain(it => it.0 != pet)
+      for family in @line(pet) { @remove(pet, family, :line_closed) }
       @statuses[pet] = :gone
+      @record(:gone, pet, none)
     }
     :withdraw(family) => {
       if @not_looking.has(family) or @held_by(family) is not none { return false }
-      @places.retain(it => it.1 != family)
+      for pet in @wanted_by(family) { @remove(pet, family, :left_line) }
       @not_looking.push(family)
+      @record(:withdrew, none, family)
     }
-    :look_again(family) => @not_looking.retain(it => it != family)
+    :look_again(family) => if @not_looking.has(family) {
+      @not_looking.retain(it => it != family)
+      @record(:looking_again, none, family)
+    }
     :next_day => @now += hours_to_next_day
     :restart => {}
   }
@@ -289,21 +337,42 @@ fn Real.is_accepted(self, role: Role, step: Step) -> Bool {
 
 fn Real.skips(self) -> List<Text> {
   @shelter.supervisor.send(Server.skips.list()).reversed().map(it => {
-    "{it.household.name} {it.position} {it.animal.name} {it.considering.name} {it.offered_to.name}".lower_ascii()
+    who = "{it.household.name} {it.position} {it.animal.name}"
+    "{who} {it.considering.name} {it.offered_to.name} {it.counselor}".lower_ascii()
+  })
+}
+
+fn Real.being_skipped(self) -> List<Text> {
+  @shelter.supervisor.send(Server.skips.at_present())
+    .map(it => "{it.household.name} {it.animal.name}".lower_ascii())
+}
+
+fn as_in_model(newest_first: [history.ShownEntry]) -> List<ModelEntry> {
+  newest_first.reversed().map(it => ModelEntry {
+    author: it.author.lower_ascii(),
+    event: it.event,
+    pet: Pet.from_name(it.animal?.name.lower_ascii() else ""),
+    family: Family.from_name(it.household?.name.lower_ascii() else ""),
   })
 }
 
 // ## Comparing them
 
+// The lines that `open_shelter` makes.
+fn open_model(opened: Moment) -> Model {
+  joins: List<Step> = [
+    :join(:biscuit, :abara), :join(:biscuit, :berg), :join(:biscuit, :chen),
+    :join(:mochi, :abara), :join(:mochi, :chen), :join(:mochi, :berg),
+  ]
+
+  var model = Model { opened, author: "supervisor" }
+  for step in joins { _ = model.apply(step) }
+  model
+}
+
 fn compare(steps: [(Role, Step)]) {
   real = open_real()
-  var model = Model {
-    places: [
-      (:biscuit, :abara), (:biscuit, :berg), (:biscuit, :chen), (:mochi, :abara), (:mochi, :chen),
-      (:mochi, :berg),
-    ],
-  }
-
+  var model = open_model(real.opened)
   for (drawn, step) in steps {
     least = least_role(step)
     for junior in Role.all[..Int(least)] {
@@ -311,6 +380,7 @@ fn compare(steps: [(Role, Step)]) {
     }
 
     role = if Int(drawn) < Int(least) { least } else { drawn }
+    model.author = role.name
     is_accepted = model.apply(step)
     expect real.is_accepted(role, step) == is_accepted
     for pet in Pet.all {
@@ -319,6 +389,18 @@ fn compare(steps: [(Role, Step)]) {
     }
 
     expect real.skips() == model.skips
+    expect real.being_skipped() == Pet.all.flat_map(pet => model.being_skipped(pet))
+  }
+
+  staff = real.clients[Int(Role.staff)]
+  for pet in Pet.all {
+    expect as_in_model(staff.send(Server.history.of_animal(real.animal(pet))))
+      == model.history.filter(entry => entry.pet == pet)
+  }
+
+  for family in Family.all {
+    expect as_in_model(staff.send(Server.history.of_household(real.household(family))))
+      == model.history.filter(entry => entry.family == family)
   }
 }
 
