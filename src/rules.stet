@@ -93,6 +93,46 @@ pub fn adoptions_clear_lines(before: State, after: State) -> Bool {
   })
 }
 
+// The two are marked in one change. They may differ later, since an adopter can look again.
+pub fn adopters_are_marked(before: State, after: State) -> Bool {
+  adopters = after.animals.all_changes(before.animals, (animal, was, now) => {
+    some(:adopted(household)) = now?.status else return true
+    now?.status == was?.status or after.households.get(household)?.status == :adopted(animal)
+  })
+
+  nobody_else = after.households.all_changes(before.households, (household, was, now) => {
+    some(:adopted(animal)) = now?.status else return true
+    now?.status == was?.status
+      or (before.holds.get(animal)?.household == household
+        and after.animals.get(animal)?.status == :adopted(household))
+  })
+
+  adopters and nobody_else
+}
+
+pub fn gone_is_final(before: State, after: State) -> Bool {
+  after.animals.all_changes(before.animals, (_, was, now) => {
+    was?.status is not some(:gone(_)) or now?.status == was?.status
+  })
+}
+
+pub fn nobody_is_deleted(before: State, after: State) -> Bool {
+  after.animals.all_changes(before.animals, (_, _, now) => now is not none)
+    and after.households.all_changes(before.households, (_, _, now) => now is not none)
+    and after.contacts.all_changes(before.contacts, (_, _, now) => now is not none)
+}
+
+// This could be broken by making an offer, or by changing a held animal's status.
+pub fn held_animals_are_ready(before: State, after: State) -> Bool {
+  offered_while_ready = after.holds.all_changes(before.holds, (animal, was, _) => {
+    was is not none or after.animals.get(animal)?.status == :ready
+  })
+
+  offered_while_ready and after.animals.all_changes(before.animals, (animal, was, now) => {
+    was?.status != :ready or now?.status == :ready or not after.holds.has(animal)
+  })
+}
+
 // This could be broken by adding a place, by closing a line, or by ending a household's search.
 pub fn places_are_open(before: State, after: State) -> Bool {
   added_while_open = after.places.all_changes(before.places, (key, _, now) => {

@@ -114,6 +114,18 @@ pub State is saved_state.Stored {
     kept_cleared = tx.keeps_rule("an adoption takes both out of every line", are_cleared)
     proved require kept_cleared
 
+    are_marked = rules.adopters_are_marked(before, after)
+    kept_marked = tx.keeps_rule("an adoption marks its adopter, and nobody else", are_marked)
+    proved require kept_marked
+
+    kept_gone =
+      tx.keeps_rule("an animal that's gone stays gone", rules.gone_is_final(before, after))
+    proved require kept_gone
+
+    all_remain = rules.nobody_is_deleted(before, after)
+    kept_records = tx.keeps_rule("animals and households are never deleted", all_remain)
+    proved require kept_records
+
     kept_past = tx.keeps_rule("the past is never changed", rules.past_is_fixed(before, after))
     proved require kept_past
   }
@@ -126,6 +138,10 @@ pub State is saved_state.Stored {
     kept_in_line =
       checks.keeps_rule("a holder is in the line", rules.holders_are_in_line(before, after))
     proved require kept_in_line
+
+    are_ready = rules.held_animals_are_ready(before, after)
+    kept_ready = checks.keeps_rule("only an animal that's ready is on hold", are_ready)
+    proved require kept_ready
 
     are_open = rules.places_are_open(before, after)
     kept_open = checks.keeps_rule("only those who are looking wait, in open lines", are_open)

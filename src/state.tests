@@ -11,12 +11,21 @@ fn broken_by(role: Role, change: fn(edit State)) -> Text {
   if tx.broken_rule is some(rule) { "{rule.text()}" } else { "" }
 }
 
+// Tries just one rule, on a change that an earlier one would refuse too.
+fn allows(rule: fn(State, State) -> Bool, change: fn(edit State)) -> Bool {
+  before = sample()
+  var after = copy before
+  change(edit after)
+  rule(before, after)
+}
+
 // Abara, Berg and Diaz are waiting for both Biscuit and Mochi, and Abara holds Biscuit.
-// Chen once adopted Rex, and isn't in a line.
+// Chen once adopted Rex, and isn't in a line. Kit is paused, and Otto is gone.
 fn sample() -> State {
   var db = State {}
   for id in ["abara", "berg", "chen", "diaz"] {
     db.households.put(HouseholdId(id), Household { name: "Someone", entered: Moment.epoch() })
+    db.contacts.put(HouseholdId(id), Private(id, Contact { phone: "555-0100" }))
   }
 
   for id in ["biscuit", "mochi"] {
@@ -27,6 +36,9 @@ fn sample() -> State {
   }
 
   put_hold(edit db, "biscuit", "abara")
+  enter_animal(edit db, "kit", :paused("Too young"))
+  put_place(edit db, "kit", "diaz", 1)
+  enter_animal(edit db, "otto", :gone("Reclaimed"))
   enter_animal(edit db, "rex")
   mark_adopted(edit db, "rex", "chen")
   db.history.put("1", entry(:adopted))
@@ -52,8 +64,13 @@ fn put_place(edit db: State, animal: AnimalId, household: HouseholdId, ticket: I
   db.places.put((animal, household), Place { ticket, joined: Moment.epoch() })
 }
 
-fn enter_animal(edit db: State, id: AnimalId) {
-  db.animals.put(id, Animal { profile: records.Profile { name: "Pet" }, entered: Moment.epoch() })
+fn enter_animal(edit db: State, id: AnimalId, status: records.AnimalStatus = :ready) {
+  profile = records.Profile { name: "Pet" }
+  db.animals.put(id, Animal { profile, entered: Moment.epoch(), status })
+}
+
+fn set_search(edit db: State, id: HouseholdId, status: records.HouseholdStatus) {
+  _ = db.households.update(id, family => { family.status = status })
 }
 
 test "only a supervisor sets someone else's name" {
@@ -148,11 +165,52 @@ test "an adoption takes both out of every line" {
   expect broken.contains("out of every line")
 }
 
+test "an adoption marks its adopter, and nobody else" {
+  wrong: records.HouseholdStatus = each(:looking, :withdrawn, :adopted("mochi"))
+  broken = broken_by(:counselor, db => {
+    moves.adopt(edit db, "biscuit") catch _ {}
+    set_search(edit db, "abara", wrong)
+  })
+
+  expect broken.contains("marks its adopter")
+}
+
+test "a household isn't marked as having adopted without an adoption" {
+  animal: AnimalId = each("biscuit", "rex")
+  expect broken_by(:supervisor, db => set_search(edit db, "chen", :adopted(animal)))
+    .contains("marks its adopter")
+}
+
+test "an animal that's gone stays gone" {
+  expect broken_by(:staff, db => moves.close_line(edit db, "mochi", :gone("Died")) catch _ {}) == ""
+  expect broken_by(:staff, db => {
+    _ = db.animals.update("otto", it => { it.profile.age = "9" })
+  }) == ""
+
+  status: records.AnimalStatus = each(:ready, :paused("Ill"))
+  expect broken_by(:supervisor, db => enter_animal(edit db, "otto", status)).contains("stays gone")
+}
+
+test "animals and households are never deleted" {
+  expect broken_by(:supervisor, db => db.animals.remove("mochi")).contains("never deleted")
+  expect broken_by(:supervisor, db => db.households.remove("chen")).contains("never deleted")
+  expect broken_by(:supervisor, db => db.contacts.remove("chen")).contains("never deleted")
+}
+
+test "only an animal that's ready is on hold" {
+  expect broken_by(:staff, db => enter_animal(edit db, "mochi", :paused("Ill"))) == ""
+  expect broken_by(:staff, db => enter_animal(edit db, "biscuit", :paused("Ill"))).contains("ready")
+  expect broken_by(:counselor, db => put_hold(edit db, "kit", "diaz")).contains("ready")
+}
+
 test "only those who are looking wait, in open lines" {
   expect broken_by(:staff, db => put_place(edit db, "rex", "berg", 1)).contains("open lines")
   expect broken_by(:staff, db => put_place(edit db, "mochi", "nobody", 30)).contains("open lines")
-  expect broken_by(:staff, db => db.animals.remove("mochi")).contains("open lines")
-  expect broken_by(:staff, db => db.households.remove("berg")).contains("open lines")
+  expect broken_by(:staff, db => enter_animal(edit db, "mochi", :gone("Died")))
+    .contains("open lines")
+  expect broken_by(:staff, db => set_search(edit db, "berg", :withdrawn)).contains("open lines")
+  expect not allows(rules.places_are_open, db => db.animals.remove("mochi"))
+  expect not allows(rules.places_are_open, db => db.households.remove("berg"))
 }
 
 fn entry(event: records.Event) -> Entry {
