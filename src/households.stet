@@ -64,6 +64,7 @@ export mutation add(
   save_contact(edit db, permit, id, details)
   for animal in animals {
     invariant moves.only_grew_at_back(old db, db)
+    invariant moves.others_are_untouched(old db, db, id)
 
     moves.join(edit db, animal, id, tx.now)
     history.record(edit db, edit tx, :joined_line, animal, id)

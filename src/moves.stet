@@ -20,6 +20,12 @@ pub spec fn only_grew_at_back(before: State, after: State) -> Bool {
   }
 }
 
+pub spec fn others_are_untouched(before: State, after: State, household: HouseholdId) -> Bool {
+  every key: PlaceKey {
+    key.1 == household or after.places.row(key) == before.places.row(key)
+  }
+}
+
 pub fn join(edit db: State, animal: AnimalId, household: HouseholdId, now: Moment) {
   pet = db.animals.get(animal) else fail calls.not_found("There's no such animal.")
   family = db.households.get(household) else fail calls.not_found("There's no such household.")

@@ -26,6 +26,14 @@ pub fn new_places_are_last(before: State, after: State) -> Bool {
   })
 }
 
+// Otherwise either of two households could be called first.
+pub fn tickets_differ(before: State, after: State) -> Bool {
+  after.places.all_changes(before.places, (key, _, now) => {
+    place = now else return true
+    waitlist.line(after, key.0).all(it => it.household == key.1 or it.ticket != place.ticket)
+  })
+}
+
 pub fn no_hold_is_replaced(before: State, after: State) -> Bool {
   after.holds.all_changes(before.holds, (_, was, now) => {
     (some(first), some(second)) = (was, now) else return true

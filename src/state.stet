@@ -146,5 +146,9 @@ pub State is saved_state.Stored {
     are_open = rules.places_are_open(before, after)
     kept_open = checks.keeps_rule("only those who are looking wait, in open lines", are_open)
     proved require kept_open
+
+    has_no_tie = rules.tickets_differ(before, after)
+    kept_tickets = checks.keeps_rule("no two places in a line share a ticket", has_no_tie)
+    proved require kept_tickets
   }
 }

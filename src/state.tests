@@ -95,6 +95,17 @@ test "a new place is at the back" {
   expect broken_by(:staff, db => put_place(edit db, "mochi", "chen", ticket)).contains("the back")
 }
 
+fn add_two_places(edit db: State, first_ticket: Int, second_ticket: Int) {
+  put_place(edit db, "kit", "abara", first_ticket)
+  put_place(edit db, "kit", "berg", second_ticket)
+}
+
+test "no two places in a line share a ticket" {
+  // The other lines have a 10 and a 14 too.
+  expect broken_by(:staff, db => add_two_places(edit db, 14, 10)) == ""
+  expect broken_by(:staff, db => add_two_places(edit db, 2, 2)).contains("share a ticket")
+}
+
 test "only a counselor makes or ends a hold" {
   expect broken_by(:counselor, db => put_hold(edit db, "mochi", "berg")) == ""
   expect broken_by(:staff, db => put_hold(edit db, "mochi", "berg")).contains("only a counselor")
