@@ -1,6 +1,6 @@
 // The tests behind `State.rules` and `State.invariants`. Each compares the saved rows from before
 // a change with those after it.
-import ./state { State }
+import ./state { PlaceKey, State }
 import ./waitlist
 
 pub fn leaves_shelter_alone(before: State, after: State) -> Bool {
@@ -63,6 +63,32 @@ pub fn holds_are_in_turn(before: State, after: State) -> Bool {
 pub fn offers_cost_no_place(before: State, after: State) -> Bool {
   has_no_offer = after.holds.all_changes(before.holds, (_, was, _) => was is not none)
   has_no_offer or after.places.all_old_rows(before.places, _ => false)
+}
+
+// A household loses a place only through something that concerns that very place.
+pub fn bystanders_keep_places(before: State, after: State) -> Bool {
+  after.places.all_changes(before.places, (key, _, now) => {
+    (animal, household) = key
+    now is not none
+      or (before.holds.get(animal)?.household == household and not after.holds.has(animal))
+      or after.animals.get(animal)?.status is some(:adopted(_) | :gone(_))
+      or after.households.get(household)?.status is some(:adopted(_) | :withdrawn)
+      or is_taken_off(before, after, key)
+  })
+}
+
+// Staff take a household off a line in a change that does nothing else, and the history says so.
+fn is_taken_off(before: State, after: State, key: PlaceKey) -> Bool {
+  is_unrecorded = after.history.all_changes(before.history, (_, _, now) => {
+    entry = now else return true
+    not (entry.event is :left_line and entry.animal == key.0 and entry.household == key.1)
+  })
+
+  not is_unrecorded
+    and after.places.all_changes(before.places, (changed, _, _) => changed == key)
+    and after.holds.all_changes(before.holds, (_, _, _) => false)
+    and after.animals.all_changes(before.animals, (_, _, _) => false)
+    and after.households.all_changes(before.households, (_, _, _) => false)
 }
 
 pub fn one_hold_each(before: State, after: State) -> Bool {

@@ -126,6 +126,10 @@ pub State is saved_state.Stored {
     kept_records = tx.keeps_rule("animals and households are never deleted", all_remain)
     proved require kept_records
 
+    are_spared = rules.bystanders_keep_places(before, after)
+    kept_bystanders = tx.keeps_rule("a bystander keeps its place", are_spared)
+    proved require kept_bystanders
+
     kept_past = tx.keeps_rule("the past is never changed", rules.past_is_fixed(before, after))
     proved require kept_past
   }

@@ -146,9 +146,78 @@ test "a skipped household keeps its place" {
   expect broken.contains("skipped")
 }
 
+fn take_off(edit db: State, animal: AnimalId, household: HouseholdId) {
+  db.places.remove((animal, household))
+  db.history.put("{animal} {household}", Entry { ..entry(:left_line), animal, household })
+}
+
+type Change = nothing | release | pass | adopt | pause | mark_gone | withdraw | join | take_off
+
+fn make(edit db: State, change: Change) {
+  {
+    match change {
+      :nothing => {}
+      :release => moves.release(edit db, "biscuit")
+      :pass => moves.pass(edit db, "biscuit")
+      :adopt => moves.adopt(edit db, "biscuit")
+      :pause => enter_animal(edit db, "mochi", :paused("Ill"))
+      :mark_gone => moves.close_line(edit db, "kit", :gone("Reclaimed"))
+      :withdraw => moves.end_search(edit db, "diaz", :withdrawn)
+      :join => moves.join(edit db, "mochi", "chen", Moment.epoch())
+      :take_off => take_off(edit db, "mochi", "diaz")
+    }
+  } catch _ {
+    panic("the sample allows each of these")
+  }
+}
+
+test "a bystander keeps its place" {
+  change = each(Change.all)
+  expect broken_by(:supervisor, db => make(edit db, change)) == ""
+  silently = broken_by(:supervisor, db => {
+    make(edit db, change)
+    db.places.remove(("mochi", "berg"))
+  })
+
+  on_record = broken_by(:supervisor, db => {
+    make(edit db, change)
+    take_off(edit db, "mochi", "berg")
+  })
+
+  expect silently.contains("bystander")
+  expect on_record == if change is :nothing { "" } else { silently }
+}
+
+test "ending a hold costs its household no other place, and nobody else theirs" {
+  change: Change = each(:release, :pass)
+  lost: PlaceKey = each(("mochi", "abara"), ("biscuit", "berg"))
+  broken = broken_by(:supervisor, db => {
+    make(edit db, change)
+    db.places.remove(lost)
+  })
+
+  expect broken.contains("bystander")
+}
+
+test "the entry for taking a household off a line has to say just that" {
+  right = Entry { ..entry(:left_line), animal: "mochi", household: "berg" }
+  wrong = each(
+    Entry { ..right, event: :passed },
+    Entry { ..right, animal: "biscuit" },
+    Entry { ..right, household: "diaz" },
+  )
+
+  broken = broken_by(:staff, db => {
+    db.places.remove(("mochi", "berg"))
+    db.history.put("2", wrong)
+  })
+
+  expect broken.contains("bystander")
+}
+
 test "a holder is in the line" {
-  expect broken_by(:staff, db => db.places.remove(("mochi", "abara"))) == ""
-  expect broken_by(:staff, db => db.places.remove(("biscuit", "abara"))).contains("a holder")
+  expect broken_by(:staff, db => take_off(edit db, "mochi", "abara")) == ""
+  expect broken_by(:staff, db => take_off(edit db, "biscuit", "abara")).contains("a holder")
 }
 
 fn mark_adopted(edit db: State, animal: AnimalId, household: HouseholdId) {
