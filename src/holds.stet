@@ -5,6 +5,7 @@ import ./access { Permit }
 import ./history
 import ./moves { OfferRefusal }
 import ./records { AnimalId, Hold, HouseholdId, Note }
+import ./roles { Role }
 import ./skips
 import ./state { State }
 import ./waitlist
@@ -42,12 +43,16 @@ fn explain(
 // An outcome names its hold, so a screen that's out of date can't settle a later one.
 pub data HoldId { animal: AnimalId, id: Text }
 
+pub spec fn is_current(db: State, seen: HoldId) -> Bool { db.holds.row(seen.animal)?.id == seen.id }
+
 pub fn current(db: State, seen: HoldId) -> Hold {
   if db.holds.get(seen.animal) is some(hold) and hold.id == seen.id { return hold }
   fail calls.invalid("That hold has already ended, so nothing was recorded.")
 }
 
 export mutation pass(edit db: State, edit tx: Tx, seen: HoldId, note: Note = "") {
+  claim succeeds == (old tx.role >= Role.counselor.rank() and is_current(old db, seen))
+
   _ = access.to_change(tx, :counsel)
   hold = current(db, seen)
   moves.pass(edit db, seen.animal)
@@ -55,6 +60,8 @@ export mutation pass(edit db: State, edit tx: Tx, seen: HoldId, note: Note = "")
 }
 
 export mutation adopt(edit db: State, edit tx: Tx, seen: HoldId, note: Note = "") {
+  claim if succeeds { is_current(old db, seen) }
+
   _ = access.to_change(tx, :counsel)
   (animal, adopter) = (seen.animal, current(db, seen).household)
   disappointed = waitlist.line(db, animal).filter(waiter => waiter.household != adopter)

@@ -27,6 +27,13 @@ pub spec fn others_are_untouched(before: State, after: State, household: Househo
 }
 
 pub fn join(edit db: State, animal: AnimalId, household: HouseholdId, now: Moment) {
+  claim succeeds
+    == ((old db.animals).row(animal)?.status is some(:ready | :paused(_))
+      and (old db.households).row(household)?.status == :looking
+      and (old db.places).row((animal, household)) is none)
+  claim if succeeds { db.places.row((animal, household))?.joined == now }
+  claim db.places.differs_only_at(old db.places, (animal, household))
+
   pet = db.animals.get(animal) else fail calls.not_found("There's no such animal.")
   family = db.households.get(household) else fail calls.not_found("There's no such household.")
   if not pet.has_open_line() { fail calls.invalid("{pet.profile.name}'s line has closed.") }
@@ -40,6 +47,10 @@ pub fn join(edit db: State, animal: AnimalId, household: HouseholdId, now: Momen
 }
 
 pub fn leave(edit db: State, animal: AnimalId, household: HouseholdId) {
+  claim fails == ((old db.holds).row(animal)?.household == household)
+  claim if succeeds { db.places.row((animal, household)) is none }
+  claim db.places.differs_only_at(old db.places, (animal, household))
+
   if db.holds.get(animal)?.household == household {
     fail calls.invalid("That household holds this animal. A counselor can record a pass instead.")
   }
@@ -76,10 +87,16 @@ pub fn offer(edit db: State, animal: AnimalId, hold: Hold) {
 }
 
 // Frees an animal and its household, which keeps its place.
-pub fn release(edit db: State, animal: AnimalId) { db.holds.remove(animal) }
+pub fn release(edit db: State, animal: AnimalId) {
+  claim db.holds.row(animal) is none and db.holds.differs_only_at(old db.holds, animal)
+  claim identical(db.places, old db.places)
+
+  db.holds.remove(animal)
+}
 
 // The household that holds this animal gives it up, and stays in its other lines.
 pub fn pass(edit db: State, animal: AnimalId) {
+  claim succeeds and db.holds.differs_only_at(old db.holds, animal)
   claim if succeeds and (old db.holds).row(animal) is some(ended) {
     db.holds.row(animal) is none
       and db.places.row((animal, ended.household)) is none
@@ -106,10 +123,23 @@ pub fn adopt(edit db: State, animal: AnimalId) {
 
   claim db.holds.differs_only_at(old db.holds, animal)
 
+  // The invariants make every hold sound, so the holder's adoption is never refused.
+  claim if (old db.holds).row(animal) is some(ended) and is_sound(old db, animal, ended) {
+    succeeds and db.animals.row(animal)?.status == :adopted(ended.household)
+  }
+
   hold = db.holds.get(animal) else return
   db.holds.remove(animal)
   close_line(edit db, animal, :adopted(hold.household))
   end_search(edit db, hold.household, :adopted(animal))
+}
+
+spec fn is_sound(db: State, animal: AnimalId, hold: Hold) -> Bool {
+  db.animals.row(animal)?.status == :ready
+    and db.households.row(hold.household)?.status == :looking
+    and every other: AnimalId {
+      other == animal or db.holds.row(other)?.household != hold.household
+    }
 }
 
 pub fn check_open_and_free(db: State, animal: AnimalId, pet: Animal) {

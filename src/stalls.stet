@@ -7,6 +7,7 @@ import ./history
 import ./holds { HoldId }
 import ./moves
 import ./records { Hold, Plan, Reason }
+import ./roles { Role }
 import ./state { State }
 
 const time_to_decide = 48h
@@ -53,6 +54,18 @@ export mutation end_hold(
   keeps_place: Bool,
   reason: Reason,
 ) {
+  claim if succeeds {
+    old tx.role >= Role.supervisor.rank()
+      and (old db.holds).row(seen.animal) is some(ended)
+      and ended.id == seen.id
+      and db.holds.row(seen.animal) is none
+      and if keeps_place {
+        identical(db.places, old db.places)
+      } else {
+        db.places.row((seen.animal, ended.household)) is none
+      }
+  }
+
   _ = access.to_change(tx, :supervise)
   hold = holds.current(db, seen)
   seen_plan.check_unchanged(
