@@ -6,6 +6,7 @@ import ./history
 import ./moves { OfferRefusal }
 import ./records { AnimalId, Hold, HouseholdId, Note }
 import ./roles { Role }
+import ./rules
 import ./skips
 import ./state { State }
 import ./waitlist
@@ -13,13 +14,20 @@ import ./waitlist
 // The counselor names the household that they called. If the line has moved since their screen was
 // drawn, the offer is refused, and never goes to a household that they didn't mean.
 export mutation offer(edit db: State, edit tx: Tx, animal: AnimalId, household: HouseholdId) {
+  claim if succeeds {
+    db.holds.row(animal) is some(made)
+      and (made.household, made.counselor, made.offered) == (household, old tx.user_id, old tx.now)
+      and skips.adds_just(old db.skips, db.skips, rules.skips_due(old db, animal, made))
+  }
+
   permit = access.to_change(tx, :counsel)
   hold = Hold { id: tx.new_id(), household, counselor: tx.user_id, offered: tx.now }
+  skipped = skips.made_by(db, animal, hold)
   moves.offer(edit db, animal, hold) catch refusal {
     fail calls.invalid(explain(db, permit, refusal, animal, household))
   }
 
-  skips.record(edit db, edit tx, animal, household)
+  skips.record(edit db.skips, edit tx, skipped)
   history.record(edit db, edit tx, :offered, animal, household)
 }
 

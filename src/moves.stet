@@ -64,8 +64,11 @@ pub fn offer(edit db: State, animal: AnimalId, hold: Hold) {
   claim if succeeds {
     (old db.holds).row(animal) is none
       and waitlist.is_first_free(old db, animal, hold.household)
+      and waitlist.next_to_call(old db, animal) == hold.household
       and db.holds.row(animal) == hold
   }
+
+  claim db.holds.differs_only_at(old db.holds, animal)
 
   // An offer to the household that the app names is never refused.
   claim if waitlist.can_be_offered(old db, animal)

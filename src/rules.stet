@@ -1,5 +1,8 @@
 // The tests behind `State.rules` and `State.invariants`. Each compares the saved rows from before
 // a change with those after it.
+import server/private_rows { Private }
+import ./access
+import ./records { AnimalId, Hold, HouseholdId, Skip }
 import ./state { PlaceKey, State }
 import ./waitlist
 
@@ -60,9 +63,18 @@ pub fn holds_are_in_turn(before: State, after: State) -> Bool {
   })
 }
 
+fn has_no_offer(before: State, after: State) -> Bool {
+  claim if result and after.holds.has_same_origin(before.holds) {
+    every animal: AnimalId {
+      if before.holds.row(animal) is none { after.holds.row(animal) is none }
+    }
+  }
+
+  after.holds.all_changes(before.holds, (_, was, _) => was is not none)
+}
+
 pub fn offers_cost_no_place(before: State, after: State) -> Bool {
-  has_no_offer = after.holds.all_changes(before.holds, (_, was, _) => was is not none)
-  has_no_offer or after.places.all_old_rows(before.places, _ => false)
+  has_no_offer(before, after) or after.places.all_old_rows(before.places, _ => false)
 }
 
 // A household loses a place only through something that concerns that very place.
@@ -89,6 +101,84 @@ fn is_taken_off(before: State, after: State, key: PlaceKey) -> Bool {
     and after.holds.all_changes(before.holds, (_, _, _) => false)
     and after.animals.all_changes(before.animals, (_, _, _) => false)
     and after.households.all_changes(before.households, (_, _, _) => false)
+}
+
+pub fn every_skip_is_recorded(before: State, after: State) -> Bool {
+  after.holds.all_changes(before.holds, (animal, was, now) => {
+    (none, some(hold)) = (was, now) else return true
+    skips_due(before, animal, hold).all(due => {
+      not after.skips.all_changes(before.skips, (_, _, added) => added != due)
+    })
+  })
+}
+
+// A skip is added only with an offer, and has to be one of that offer's own. So offers that skip
+// anyone take one change each.
+pub fn no_skip_is_made_up(before: State, after: State) -> Bool {
+  if has_no_offer(before, after) {
+    return after.skips.all_changes(before.skips, (_, _, now) => now is none)
+  }
+
+  after.holds.all_changes(before.holds, (animal, was, now) => {
+    (none, some(hold)) = (was, now) else return true
+    due = skips_due(before, animal, hold)
+    after.skips.all_changes(before.skips, (_, _, added) => {
+      skip = added else return true
+      due.has(skip)
+    })
+  })
+}
+
+pub fn no_skip_is_repeated(before: State, after: State) -> Bool {
+  after.skips.all_changes(before.skips, (id, _, skip) => {
+    after.skips.all_changes(before.skips, (other, _, twin) => other == id or twin != skip)
+  })
+}
+
+// The rows that this offer should add, one for each household that's ahead of its own. The rules
+// compare whole rows, so they needn't be allowed to look inside one.
+pub fn skips_due(before: State, animal: AnimalId, hold: Hold) -> List<Private<Skip>> {
+  // Everyone who is ahead has a row.
+  claim every household: HouseholdId {
+    if waitlist.is_ahead(before, animal, household, hold.household) {
+      any i in 0..result.size {
+        result[i] == skip_due(before, animal, hold, household, i + 1)
+      }
+    }
+  }
+
+  // Nobody else has one.
+  claim every i in 0..result.size {
+    any household: HouseholdId {
+      result[i] == skip_due(before, animal, hold, household, i + 1)
+        and before.places.row((animal, household)) is not none
+        and household != hold.household
+        and not waitlist.is_ahead(before, animal, hold.household, household)
+    }
+  }
+
+  line = waitlist.line(before, animal)
+  ahead = line.find_where(waiter => waiter.household == hold.household) else 0
+  List.filled_by(ahead, index => skip_due(before, animal, hold, line[index].household, index + 1))
+}
+
+// A household that holds nothing can't be skipped, and `holds_are_in_turn` refuses that first.
+pub fn skip_due(
+  before: State,
+  animal: AnimalId,
+  hold: Hold,
+  household: HouseholdId,
+  position: Int,
+) -> Private<Skip> {
+  Private(access.supervisors, Skip {
+    at: hold.offered,
+    counselor: hold.counselor,
+    household,
+    animal,
+    position,
+    considering: waitlist.considered_by(before, household) else animal,
+    offered_to: hold.household,
+  })
 }
 
 pub fn one_hold_each(before: State, after: State) -> Bool {

@@ -1,31 +1,85 @@
 // The supervisors' record of who has been skipped, and why.
 import server/backend { Tx, User }
 import server/private_rows { Private }
+import server/store
 import ./access { Permit }
 import ./account
 import ./lines { ListedPlace }
-import ./records { AnimalId, HouseholdId, Skip }
+import ./records { AnimalId, Hold, Skip }
+import ./rules
 import ./state { State }
 import ./tags { AnimalTag, HouseholdTag }
 import ./waitlist
 
-// Records everyone who is ahead of the household that has just been offered this animal.
-pub fn record(edit db: State, edit tx: Tx, animal: AnimalId, offered_to: HouseholdId) {
-  for index, waiter in waitlist.line(db, animal) {
-    if waiter.household == offered_to { break }
-    considering =
-      waitlist.considered_by(db, waiter.household) else panic("only a busy household is skipped")
+// The busy households at the front of an animal's line, which this offer is about to go past.
+pub fn made_by(db: State, animal: AnimalId, offer: Hold) -> List<Private<Skip>> {
+  claim if waitlist.next_to_call(db, animal) == offer.household {
+    result == rules.skips_due(db, animal, offer)
+  }
+
+  claim are_distinct(result)
+
+  var skips = List<Private<Skip>>()
+  line = waitlist.line(db, animal)
+  for index, waiter in line {
+    invariant skips.size == index
+    invariant every i in 0..index {
+      waitlist.considered_by(db, line[i].household) is not none
+        and skips[i] == rules.skip_due(db, animal, offer, line[i].household, i + 1)
+    }
+
+    considering = waitlist.considered_by(db, waiter.household) else break
     skip = Skip {
-      at: tx.now,
-      counselor: tx.user_id,
+      at: offer.offered,
+      counselor: offer.counselor,
       household: waiter.household,
       animal,
       position: index + 1,
       considering,
-      offered_to,
+      offered_to: offer.household,
     }
 
-    db.skips.insert(tx.new_id(), Private(access.supervisors, skip))
+    skips.push(Private(access.supervisors, skip))
+  }
+
+  skips
+}
+
+spec fn are_distinct(skips: [Private<Skip>]) -> Bool {
+  every i in 0..skips.size {
+    every j in 0..i { skips[i] != skips[j] }
+  }
+}
+
+pub type Skips = store.Table<Text, Private<Skip>>
+
+// `after` is `before`, and one new row for each of these skips.
+pub spec fn adds_just(before: Skips, after: Skips, skips: [Private<Skip>]) -> Bool {
+  after.has_same_origin(before)
+    and (every id: Text {
+      after.row(id) == before.row(id)
+        or (before.row(id) is none and after.row(id) is some(added) and skips.has(added))
+    })
+    and (every skip in skips {
+      any id: Text { before.row(id) is none and after.row(id) == skip }
+    })
+    and every id: Text {
+      every other: Text {
+        if before.row(id) is none and before.row(other) is none and after.row(id) is some(added) {
+          id == other or after.row(other) != added
+        }
+      }
+    }
+}
+
+pub fn record(edit saved: Skips, edit tx: Tx, skips: [Private<Skip>]) {
+  proved require are_distinct(skips)
+  claim adds_just(old saved, saved, skips)
+
+  for done, skip in skips {
+    invariant adds_just(old saved, saved, skips[..done])
+
+    saved.insert(tx.new_id(), skip)
   }
 }
 

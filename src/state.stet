@@ -130,6 +130,18 @@ pub State is saved_state.Stored {
     kept_bystanders = tx.keeps_rule("a bystander keeps its place", are_spared)
     proved require kept_bystanders
 
+    none_missed = rules.every_skip_is_recorded(before, after)
+    kept_every_skip = tx.keeps_rule("an offer records everyone that it skips", none_missed)
+    proved require kept_every_skip
+
+    are_real = rules.no_skip_is_made_up(before, after)
+    kept_real_skips = tx.keeps_rule("no skip is made up", are_real)
+    proved require kept_real_skips
+
+    are_single = rules.no_skip_is_repeated(before, after)
+    kept_single_skips = tx.keeps_rule("no skip is recorded twice", are_single)
+    proved require kept_single_skips
+
     kept_past = tx.keeps_rule("the past is never changed", rules.past_is_fixed(before, after))
     proved require kept_past
   }

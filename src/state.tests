@@ -42,18 +42,28 @@ fn sample() -> State {
   enter_animal(edit db, "rex")
   mark_adopted(edit db, "rex", "chen")
   db.history.put("1", entry(:adopted))
-  skip = Skip {
-    at: Moment.epoch(),
-    counselor: "ann",
-    household: "abara",
-    animal: "rex",
-    position: 1,
-    considering: "biscuit",
-    offered_to: "chen",
-  }
-
-  db.skips.put("1", Private("supervisors", skip))
+  put_skip(edit db, "1", Skip { ..abaras_skip, animal: "rex", offered_to: "chen" })
   db
+}
+
+// What an offer of Mochi to Berg should record.
+const abaras_skip = Skip {
+  at: Moment.epoch(),
+  counselor: "ann",
+  household: "abara",
+  animal: "mochi",
+  position: 1,
+  considering: "biscuit",
+  offered_to: "berg",
+}
+
+fn put_skip(edit db: State, id: Str, skip: Skip, owner: Str = "supervisors") {
+  db.skips.put(id, Private(owner, skip))
+}
+
+fn offer_mochi(edit db: State, skips: [Skip]) {
+  put_hold(edit db, "mochi", "berg")
+  for index, skip in skips { put_skip(edit db, "new {index}", skip) }
 }
 
 fn put_hold(edit db: State, animal: AnimalId, household: HouseholdId) {
@@ -107,7 +117,7 @@ test "no two places in a line share a ticket" {
 }
 
 test "only a counselor makes or ends a hold" {
-  expect broken_by(:counselor, db => put_hold(edit db, "mochi", "berg")) == ""
+  expect broken_by(:counselor, db => offer_mochi(edit db, [abaras_skip])) == ""
   expect broken_by(:staff, db => put_hold(edit db, "mochi", "berg")).contains("only a counselor")
   expect broken_by(:staff, db => db.holds.remove("biscuit")).contains("only a counselor")
 }
@@ -144,6 +154,42 @@ test "a skipped household keeps its place" {
   })
 
   expect broken.contains("skipped")
+}
+
+test "an offer records everyone that it skips" {
+  expect broken_by(:counselor, db => offer_mochi(edit db, [])).contains("records everyone")
+  wrong = each(
+    Skip { ..abaras_skip, at: Moment.epoch() + 1h },
+    Skip { ..abaras_skip, counselor: "bo" },
+    Skip { ..abaras_skip, household: "diaz" },
+    Skip { ..abaras_skip, animal: "biscuit" },
+    Skip { ..abaras_skip, position: 10 },
+    Skip { ..abaras_skip, considering: "mochi" },
+    Skip { ..abaras_skip, offered_to: "diaz" },
+  )
+
+  expect broken_by(:counselor, db => offer_mochi(edit db, [wrong])).contains("records everyone")
+}
+
+test "a skip doesn't count as recorded unless supervisors can read it" {
+  broken = broken_by(:counselor, db => {
+    offer_mochi(edit db, [])
+    put_skip(edit db, "2", abaras_skip, owner: "abara")
+  })
+
+  expect broken.contains("records everyone")
+}
+
+test "no skip is made up" {
+  expect broken_by(:supervisor, db => put_skip(edit db, "2", abaras_skip)).contains("made up")
+  behind = Skip { ..abaras_skip, household: "diaz", position: 3 }
+  expect broken_by(:counselor, db => offer_mochi(edit db, [abaras_skip, behind]))
+    .contains("made up")
+}
+
+test "no skip is recorded twice" {
+  expect broken_by(:counselor, db => offer_mochi(edit db, [abaras_skip, abaras_skip]))
+    .contains("twice")
 }
 
 fn take_off(edit db: State, animal: AnimalId, household: HouseholdId) {

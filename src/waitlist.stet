@@ -20,6 +20,10 @@ pub fn line(db: State, animal: AnimalId) -> List<Waiter> {
     every j in i..result.size { result[i].ticket <= result[j].ticket }
   }
 
+  claim every i in 0..result.size {
+    every j in 0..i { result[i].household != result[j].household }
+  }
+
   db.places.all()
     .under(animal)
     .to_list()
@@ -68,6 +72,12 @@ pub fn next_to_call(db: State, animal: AnimalId) -> HouseholdId? {
 
 pub spec fn is_busy(db: State, household: HouseholdId) -> Bool {
   any animal: AnimalId { db.holds.row(animal)?.household == household }
+}
+
+pub spec fn is_ahead(db: State, animal: AnimalId, first: HouseholdId, second: HouseholdId) -> Bool {
+  db.places.row((animal, first)) is some(ahead)
+    and db.places.row((animal, second)) is some(behind)
+    and ahead.ticket < behind.ticket
 }
 
 pub spec fn is_first_free(db: State, animal: AnimalId, household: HouseholdId) -> Bool {
