@@ -44,6 +44,24 @@ pub fn no_hold_is_replaced(before: State, after: State) -> Bool {
   })
 }
 
+pub fn holds_say_who_and_when(before: State, after: State, author: Str, time: Moment) -> Bool {
+  after.holds.all_changes(before.holds, (_, was, now) => match (was, now) {
+    (none, some(made)) => made.counselor == author and made.offered == time
+    (some(first), some(second)) =>
+      first.counselor == second.counselor and first.offered == second.offered
+    else => true
+  })
+}
+
+// Since an offer's time is fixed, this keeps a hold from being put off until it never stalls.
+pub fn meetings_are_soon(before: State, after: State, time: Moment) -> Bool {
+  after.holds.all_changes(before.holds, (_, was, now) => {
+    hold = now else return true
+    meeting = hold.plan.meeting else return true
+    was?.plan.meeting == meeting or time <= meeting <= hold.offered + 24h * 14
+  })
+}
+
 // A pass and an adoption both take the holder out of the line, and a release doesn't.
 pub fn no_hold_is_released(before: State, after: State) -> Bool {
   after.holds.all_changes(before.holds, (animal, was, now) => {

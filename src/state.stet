@@ -99,6 +99,14 @@ pub State is saved_state.Stored {
     kept_holds = tx.keeps_rule("an animal has one hold", rules.no_hold_is_replaced(before, after))
     proved require kept_holds
 
+    are_signed = rules.holds_say_who_and_when(before, after, tx.user_id, tx.now)
+    kept_signed = tx.keeps_rule("a hold says who offered it, and when", are_signed)
+    proved require kept_signed
+
+    are_soon = rules.meetings_are_soon(before, after, tx.now)
+    kept_soon = tx.keeps_rule("a meeting is set ahead, within 14 days of the offer", are_soon)
+    proved require kept_soon
+
     kept_turns = tx.keeps_rule("nobody jumps the line", rules.holds_are_in_turn(before, after))
     proved require kept_turns
 

@@ -132,6 +132,35 @@ test "an animal has one hold" {
     .contains("an animal has")
 }
 
+fn broken_by_editing_hold(change: fn(edit Hold)) -> Text {
+  broken_by(:supervisor, db => { _ = db.holds.update("biscuit", change) })
+}
+
+test "a hold says who offered it, and when" {
+  expect broken_by_editing_hold(hold => { hold.plan.note = "Left a voicemail" }) == ""
+  expect broken_by_editing_hold(hold => { hold.offered += 1h }).contains("who offered")
+  expect broken_by_editing_hold(hold => { hold.counselor = "bo" }).contains("who offered")
+
+  is_misdated = each(true, false)
+  broken = broken_by(:counselor, db => {
+    offer_mochi(edit db, [abaras_skip])
+    _ = db.holds.update("mochi", hold => {
+      if is_misdated { hold.offered += 1h } else { hold.counselor = "bo" }
+    })
+  })
+
+  expect broken.contains("who offered")
+}
+
+fn broken_by_meeting_in(delay: Duration) -> Text {
+  broken_by_editing_hold(hold => { hold.plan.meeting = Moment.epoch() + delay })
+}
+
+test "a meeting is set ahead, within 14 days of the offer" {
+  for delay in [0s, 336h] { expect broken_by_meeting_in(delay) == "" }
+  for delay in [0s - 1ms, 336h + 1ms] { expect broken_by_meeting_in(delay).contains("14 days") }
+}
+
 test "a household has one hold" {
   expect broken_by(:supervisor, db => put_hold(edit db, "mochi", "abara"))
     .contains("a household has")
