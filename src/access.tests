@@ -1,3 +1,4 @@
+import calls { Edit, Seen }
 import server/access_test { Customer }
 import server/scenarios { TestClient, anonymous }
 import server/two_worlds
@@ -9,8 +10,9 @@ import ./lines
 import ./main { play }
 import ./people { invited }
 import ./photos { tiny_photo }
-import ./records { Phone }
+import ./records { AnimalId, HouseholdId, Phone, Plan }
 import ./shelter { add_animal, add_household }
+import ./stalls
 
 // This finds each export by itself, and fails if a role can use one that it shouldn't. Everyone
 // who has a role works on the same records, so all routes are shared.
@@ -61,6 +63,34 @@ fn add_records(supervisor: TestClient, name: Str) {
   supervisor.send(Server.photos.set(pets[0], tiny_photo()))
 }
 
+// two_worlds can't make up arguments for these writes, so each outsider tries them on real records.
+// An outsider who may settle a hold has to come last.
+fn try_writes(supervisor: TestClient, outsiders: [TestClient]) {
+  household = copy supervisor.send(Server.households.list())[0].id
+  pets = ["Biscuit", "Mochi", "Clover"].map(name => add_animal(supervisor, "{name}"))
+  for pet in pets { supervisor.send(Server.lines.join(pet, household)) }
+  other = supervisor.send(Server.households.add(Details { name: "Berg", phone: "555-0303" }, pets))
+  (to_pass, to_adopt) = (held(supervisor, pets[0], household), held(supervisor, pets[1], other))
+  place = copy supervisor.send(Server.lines.for_animal(pets[2]))[0].id
+
+  for outsider in outsiders {
+    _ = outsider.post_call(Server.photos.set(pets[0], tiny_photo()))
+    _ = outsider.post_call(Server.lines.leave(place))
+    _ = outsider.post_call(Server.availability.withdraw(household, "Moving house"))
+    _ = outsider.post_call(Server.stalls.end_hold(to_pass, Seen.of(Plan {}), true, "No answer"))
+    _ = outsider.post_call(Server.stalls.set_plan(to_pass, Edit.of(Plan {}, Plan { note: "Hi" })))
+    _ = outsider.post_call(Server.holds.pass(to_pass))
+    _ = outsider.post_call(Server.holds.adopt(to_adopt))
+  }
+}
+
+fn held(supervisor: TestClient, animal: AnimalId, household: HouseholdId) -> holds.HoldId {
+  supervisor.send(Server.holds.offer(animal, household))
+  search = supervisor.send(Server.households.file(household)).search
+  :considering(hold) = search else panic("that household was just offered a meeting")
+  hold.id
+}
+
 // This plays a scene twice, changing only a secret, and fails if any route then sends an outsider
 // something different.
 test "only supervisors can tell what a colleague's email address is" with scenarios {
@@ -73,6 +103,9 @@ test "only supervisors can tell what a colleague's email address is" with scenar
       () => supervisor.post_call(Server.people.invite("Ann", "ann@example.com", :staff)),
       () => supervisor.post_call(Server.people.invite("Ann", "amy@example.com", :staff)),
     )
+
+    _ = add_household(supervisor, "Abara")
+    try_writes(supervisor, [anonymous(), counselor])
   })
 }
 
@@ -80,12 +113,17 @@ test "nobody without a role can tell what a household's phone number is" with sc
   set_time_limit(5m)
   two_worlds.run(play, worlds => {
     (supervisor, newcomer) = (signed_in("admin"), joined("mal"))
+    _ = invited("sam")  // This shows two_worlds how to set a password by a link.
     _ = worlds.secretly_either(
       owner: supervisor,
       outsiders: [newcomer, anonymous()],
       () => supervisor.post_call(Server.households.add(reached_at("555-0101"), [])),
       () => supervisor.post_call(Server.households.add(reached_at("555-0202"), [])),
     )
+
+    // Staff would be told who has this number.
+    _ = newcomer.post_call(Server.households.add(reached_at("555-0101"), []))
+    try_writes(supervisor, [anonymous(), newcomer])
   })
 }
 

@@ -74,8 +74,11 @@ pub fn of_household(db: State, permit: Permit, household: HouseholdId, now: Mome
 
 fn shown_hold(db: State, permit: Permit, animal: AnimalId, hold: Hold, now: Moment) -> ShownHold {
   // No meeting that the rules allow can hide a hold from supervisors for over 16 days.
-  claim if succeeds and (hold.plan.meeting else hold.offered) <= hold.offered + 24h * 14
-    and now >= hold.offered + 24h * 16 { result.is_stalled }
+  claim if succeeds
+      and (hold.plan.meeting else hold.offered) <= hold.offered + 24h * 14
+      and now >= hold.offered + 24h * 16 {
+    result.is_stalled
+  }
 
   ShownHold {
     id: HoldId { animal, id: hold.id },
