@@ -1,9 +1,15 @@
+import calls { Seen }
 import tasks
-import server/scenarios { kill, start }
+import server/scenarios { TestClient, kill, start }
+import ./account { signed_in }
+import ./animals
+import ./availability
+import ./households { Details }
+import ./lines
 import ./main { play }
 import ./people { invited }
-import ./shelter { open_shelter }
-import ./lines
+import ./shelter { add_animal, open_shelter }
+import ./stalls
 
 with scenarios
 
@@ -46,6 +52,60 @@ test "when counselors race to offer two animals to one household, just one succe
     expect replies.count(reply => reply.status() == 200) == 1
     everyone = shelter.turns(shelter.biscuit) + shelter.turns(shelter.mochi)
     expect everyone.filter(turn => turn.ends_with("holds")) == ["Abara holds"]
+  })
+}
+
+// Biscuit's line is just Abara. With so little to set up, a race gets through many more orders.
+fn one_line(staff: TestClient) -> (AnimalId, HouseholdId) {
+  biscuit = add_animal(staff, "Biscuit")
+  details = Details { name: "Abara", phone: "555-0101" }
+  (biscuit, staff.send(Server.households.add(details, [biscuit])))
+}
+
+type Rival = offer | pause | mark_gone | withdraw | leave
+
+test "when an offer races with a step that rules it out, just one succeeds" {
+  play(() => {
+    (rival, staff) = (each(Rival.all), signed_in("admin"))
+    (biscuit, abara) = one_line(staff)
+    place = copy staff.send(Server.lines.for_animal(biscuit))[0].id
+    racers = [
+      Server.holds.offer(biscuit, abara),
+      match rival {
+        :offer => Server.holds.offer(biscuit, abara)
+        :pause => Server.availability.pause(biscuit, "Ill")
+        :mark_gone => Server.availability.mark_gone(biscuit, "Reclaimed")
+        :withdraw => Server.availability.withdraw(abara, "Moving house")
+        :leave => Server.lines.leave(place)
+      },
+    ]
+
+    statuses = simulate(only: [], () => tasks.map(racers, it => staff.post_call(it).status()))
+    expect statuses.sorted() == [200, 400]
+    is_held = staff.send(Server.animals.file(biscuit)).standing is :on_hold(_)
+    expect is_held == (statuses[0] == 200 or rival is :offer)
+  })
+}
+
+test "when an adoption, a pass and a supervisor race to settle a hold, it has one outcome" {
+  play(() => {
+    staff = signed_in("admin")
+    (biscuit, abara) = one_line(staff)
+    staff.send(Server.holds.offer(biscuit, abara))
+    :on_hold(hold) = staff.send(Server.animals.file(biscuit)).standing else panic("it's on hold")
+    racers = [
+      Server.holds.adopt(hold.id),
+      Server.holds.pass(hold.id),
+      Server.stalls.end_hold(hold.id, Seen.of(hold.plan), true, "No answer"),
+    ]
+
+    statuses = simulate(only: [], () => tasks.map(racers, it => staff.post_call(it).status()))
+    expect statuses == match staff.send(Server.households.file(abara)).search {
+      :adopted(_) => [200, 400, 400]
+      :in_no_line => [400, 200, 400]
+      :waiting => [400, 400, 200]
+      else => panic("the hold should have ended")
+    }
   })
 }
 
