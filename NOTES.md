@@ -22,9 +22,16 @@ Who may do what. Each role includes the one before it, and households don't sign
 - A household has at most one hold, however many counselors are calling.
 - Nobody jumps the line. A meeting goes to the first household in it that isn't considering another animal.
 - A skipped household keeps its original place. No place is ever moved, and a new one is at the back.
+- No two households in a line are tied.
+- A household loses a place only when its own hold on that animal ends, the line closes, it stops looking, or staff take it off that line.
+- An offer records one skip for each household that it goes past, with the animal that they hold. Nothing else records one.
 - A household that holds an animal is in that animal's line.
+- An animal that's paused, adopted or gone has no hold.
+- A hold's counselor and the time of its offer never change.
 - An animal is adopted only by the household that holds it, and only once.
-- An adoption removes that household from every other line, and closes the animal's own.
+- An adoption removes that household from every other line, closes the animal's own, and marks the household as having adopted.
+- Marking an animal as no longer at the shelter closes its line for good.
+- Animals and households are never deleted.
 - The history and the record of skips are never changed.
 
 ## Other rules
@@ -34,8 +41,7 @@ Who may do what. Each role includes the one before it, and households don't sign
 - A meeting's time can't be in the past, or more than 14 days after the offer. A note alone doesn't delay a stall.
 - While there's a hold, its household can't be taken off that line or withdrawn, and its animal can't be paused or marked as gone.
 - A paused animal is offered to nobody. Its line keeps its order, and can grow.
-- Marking an animal as no longer at the shelter closes its line for good.
 - A household that has withdrawn or adopted can start looking again, in no line.
 - Ending a hold, pausing, marking an animal as gone and withdrawing each need a reason.
-- Animals and households are never deleted. The app sends households nothing, so telling those who were waiting when a line closed is up to staff, and the animal's history lists them.
+- The app sends households nothing, so telling those who were waiting when a line closed is up to staff, and the animal's history lists them.
 - A photo is a JPEG, PNG, GIF or WebP of up to 5 MB. Times are shown in the reader's own time zone.

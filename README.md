@@ -17,28 +17,44 @@ Open http://127.0.0.1:8081 and sign in with those, as the first supervisor. Then
 ## What's proved
 These hold for every change that the server can make, taking Stet's store on trust. They're also checked each time that it saves.
 
-- An animal has at most one hold, and so does a household. A holder is always in that animal's line.
-- A hold goes to a household only if everyone ahead of it holds another animal.
+- An animal has at most one hold, and so does a household. A holder is always in that animal's line, and an animal that's paused, adopted or gone has no hold.
+- A hold goes to a household only if everyone ahead of it holds another animal. No two households in a line are ever tied.
 - A skipped household keeps its place: an offer removes no place, no place is ever moved, and a new one is at the back.
-- An animal is adopted only once, by the household that holds it. That empties its line, and takes the household out of every other.
-- Nobody waits in a closed line, or after they've stopped looking.
+- Nothing else costs a bystander its place either. A household loses one only when its own hold on that animal ends, the line closes, it stops looking, or staff take it off. Taking it off changes no other place, hold, animal or household, and is in the history.
+- An offer records a skip for each household that's ahead, just once, with its position, the animal that it holds, who got the offer, who made it and when. No other skip is ever recorded.
+- An animal is adopted only once, by the household that holds it. That empties its line, takes the household out of every other, and marks it as having adopted that animal. Nothing else marks a household so.
+- Nobody waits in a closed line, or after they've stopped looking. A line that has closed never reopens.
+- A hold always says who offered it and when. Its meeting is never set in the past, or more than 14 days after the offer.
 - Someone with no role changes none of the shelter's records. Only a counselor or a supervisor changes a hold, and only a supervisor ends one and leaves its household in line.
-- No entry in the history or the record of skips is ever edited or removed.
+- No animal or household is ever deleted, and no entry in the history or the record of skips is edited or removed.
+
+Rows that another release saved aren't covered by those proofs. When a new release starts, it checks them only against the first item, for ties, and for who may be waiting.
 
 These are proved of single functions. That the screens and their calls pass the right animal and show the answer is only tested.
 
 - The next household to call is the first in line that holds no animal. There is one whenever anyone in the line is free, and an offer to it is accepted if the animal is ready and not on hold.
-- A pass removes just the one place, and an adoption touches no place outside that animal's line and that household's own.
+- A household that's looking can join any open line that it isn't in, and can be taken off any whose animal it doesn't hold.
+- A counselor's pass on the current hold is always accepted, and removes just the one place.
+- An adoption touches no place outside that animal's line and that household's own. It isn't refused if the animal is ready, and its holder is looking and holds no other.
+- Only a supervisor can use End hold. If the household is to keep its place, every line stays as it was, and otherwise it leaves that line.
+- A pass, an adoption or End hold is refused unless it names the animal's current hold.
+- A hold counts as stalled 16 days after its offer at the latest.
+- Someone with no role gets one fixed refusal from each of the ten queries about the shelter, whatever is saved. So does anyone but a supervisor from the two about skips. This covers only the queries that src/privacy.stet lists, and not photos, writes or how long a reply takes. Staff can still work out a skip from the lines and the history.
+
+## What's only checked as it runs
+- That only a supervisor sets someone else's name is checked on every change.
 
 ## What's only tested
-- Who may see what, and that only a supervisor can use End hold. Contact details and skips are private rows, and the compiler checks that only two functions in src/access.stet open them.
-- That each skip and each event is recorded, and when a hold counts as stalled.
-- That the same phone number isn't entered for two households. The proofs know a household only by its record.
-- Counselors acting at once, screens that are out of date, lost replies, crashes and restarts. Generated days at the shelter are compared with a plain model.
+- The rest of who may see what, including that no reply gives away a phone number or a colleague's address. Contact details and skips are private rows, and the compiler checks that only two functions in src/access.stet open them.
+- What the Oversight screen makes of the recorded skips, and who is being skipped now.
+- That the other events are in the history, and the very time at which a hold stalls.
+- That two households don't get the same phone number, whether it's entered or edited. The proofs know a household only by its record.
+- People acting at once, screens that are out of date, lost replies, crashes and restarts.
+- That the whole server agrees with a plain model, on generated days with three animals, three households and every role.
 - Everything about the page, photos and accounts.
 
 ## Reading the code
-NOTES.md has the rules and the open questions. In src/, start with records.stet and state.stet for what's saved, waitlist.stet and moves.stet for how the lines are read and changed, and access.stet for who may do what. The page starts in site/src/app.stet.
+NOTES.md has the rules and the open questions. In src/, start with records.stet and state.stet for what's saved, rules.stet for what every change has to pass, waitlist.stet and moves.stet for how the lines are read and changed, and access.stet for who may do what. The page starts in site/src/app.stet.
 
 The page uses Stet's look, data tables, dialogs, toasts, tabs, menus, tooltips, comboboxes, uploads and icons. It leaves out extra/sortable, since nobody may reorder a line, extra/zoomable, since a photo is only for recognizing an animal, and shortcuts, since every step belongs to one card. The board's cards and the lines aren't data tables, since their order is fixed.
 

@@ -154,7 +154,8 @@ pub fn no_skip_is_repeated(before: State, after: State) -> Bool {
 }
 
 // The rows that this offer should add, one for each household that's ahead of its own. The rules
-// compare whole rows, so they needn't be allowed to look inside one.
+// compare whole rows, so they needn't be allowed to look inside one. This checks `skips.made_by`,
+// so don't merge the two.
 pub fn skips_due(before: State, animal: AnimalId, hold: Hold) -> List<Private<Skip>> {
   // Everyone who is ahead has a row.
   claim every household: HouseholdId {
