@@ -63,6 +63,16 @@ test "a household can't be entered twice, however its number is written" {
   })
 }
 
+test "a remark, an extension or a second number doesn't make a known number new" {
+  play(() => {
+    staff = signed_in("admin")
+    _ = add_household(staff, "Abara", "503-555-0141")
+    again: Phone = each("503-555-0141 after 5pm", "503-555-0141 x12", "503-555-0141 / 555-0199")
+    expect add_household(staff, "Ngozi", again) fails e
+      and e.message == "Abara has already been entered with this number."
+  })
+}
+
 fn change_phone(staff: TestClient, id: HouseholdId, phone: Phone) {
   saved = staff.send(Server.households.file(id)).details
   _ = staff.send(Server.households.update(id, Edit.of(saved, Details { name: "Edited", phone })))
