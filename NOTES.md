@@ -6,7 +6,7 @@
 - **Does a household keep its place when its hold is ended?** The supervisor chooses each time. One that keeps it may be next to call again at once.
 - **What if a household is first in several lines?** It's named for each of them until one is offered, and the counselor is told so. We don't ask households to rank their animals.
 - **What if an animal is returned?** An adoption is final here, so staff enter the animal again, with a new line.
-- **Can two households share a phone number?** We say no, since a household that was entered twice could hold two animals. Numbers are compared by their last ten digits, including those of past households.
+- **Can two households share a phone number?** We say no, since a household that was entered twice could hold two animals. Each number in the field is compared by its last ten digits, including with those of past households. A remark is ignored, and two different extensions count as different numbers.
 
 ## Rules that always hold
 Who may do what. Each role includes the one before it, and households don't sign in.

@@ -2,6 +2,7 @@
 import calls { Edit }
 import server/backend { Now, Tx, User }
 import server/private_rows { Private }
+import ../share/phones
 import ./access { Permit }
 import ./history
 import ./moves
@@ -87,23 +88,26 @@ export mutation update(
   details
 }
 
-// A household that was entered twice could hold two animals, so a number that's known is refused.
+// Two households may have been saved with one number, and the rest of their details can still be
+// corrected.
 fn save_contact(edit db: State, permit: Permit, id: HouseholdId, details: Details) {
   Details { phone, email, notes, .. } = details
+  is_unchanged = db.contacts.has(id) and permit.contact(db, id).phone == phone
+  if not is_unchanged { check_unknown(db, permit, id, phone) }
+  db.contacts.put(id, Private(Str(id), Contact { phone, email, notes }))
+}
+
+// A household that was entered twice could hold two animals, so a number that's known is refused.
+fn check_unknown(db: State, permit: Permit, id: HouseholdId, phone: Str) {
+  numbers = phones.numbers_in(phone)
   for (other, household) in permit.households(db) {
-    if other != id and phone_key(permit.contact(db, other).phone) == phone_key(phone) {
+    if other == id { continue }
+    known = phones.numbers_in(permit.contact(db, other).phone)
+    if numbers.any(number => known.any(it => it.is_same_as(number))) {
       fail calls.invalid(
         "{household.name} has already been entered with this number.",
         field: "phone",
       )
     }
   }
-
-  db.contacts.put(id, Private(Str(id), Contact { phone, email, notes }))
-}
-
-// The last ten digits, so that punctuation and a country's code make no difference.
-fn phone_key(phone: Str) -> List<u8> {
-  digits = phone.bytes.filter(byte => byte.is_digit())
-  digits[max(0, digits.size - 10)..]
 }

@@ -1,10 +1,12 @@
 import tasks
 import test_tabs { css }
+import server/saved_state
 import server/scenarios { TestClient }
 import ./account { signed_in }
 import ./availability
 import ./main { play }
 import ./people { invited }
+import ./roles { Role }
 import ./shelter { add_household, open_shelter }
 
 with scenarios, test_tabs
@@ -125,7 +127,40 @@ test "when several people enter one household at once, it's entered once" {
   })
 }
 
+fn are_same(one: Str, other: Str) -> Bool {
+  phones.numbers_in(one)[0].is_same_as(phones.numbers_in(other)[0])
+}
+
 test "the tenth digit from the end tells two numbers apart, and the eleventh doesn't" {
-  expect phone_key("503-555-0141") != phone_key("603-555-0141")
-  expect phone_key("1-503-555-0141") == phone_key("0-503-555-0141")
+  expect not are_same("503-555-0141", "603-555-0141")
+  expect are_same("1-503-555-0141", "0-503-555-0141")
+}
+
+test "a number that's short, or is written in small groups, keeps all its digits" {
+  expect are_same("# 503 555 0141", "5035550141")
+  expect are_same("55501 x2", "55501") and not are_same("55501", "55502")
+  expect are_same("06 12 34 56 78x2", "0612345678") and are_same("06 12 34 56 78 Sam", "0612345678")
+}
+
+test "an hour isn't part of the extension before it" {
+  expect are_same("555-0199, extension 7 9am-5pm", "555-0199 x7")
+  expect phones.numbers_in("503-555-0142x12 (9-5)/503/555-0141").map(it => it.main)
+    == ["5035550142", "5035550141"]
+}
+
+test "whatever the field accepts has a number in it" (parts: [Text; 5]) {
+  expect not phones.numbers_in(parts.map(part => "{part}5").join("")).is_empty()
+}
+
+test "a household that was saved with another's number can still be corrected" {
+  var db = State {}
+  for id in ["abara", "ngozi"] {
+    db.households.put(HouseholdId(id), Household { name: "Someone", entered: Moment.epoch() })
+    db.contacts.put(HouseholdId(id), Private(id, Contact { phone: "555-0101" }))
+  }
+
+  var tx = saved_state.fake_tx("sam", Moment.epoch(), Role.staff.rank())
+  saved = Details { name: "Someone", phone: "555-0101" }
+  noting = Edit.of(saved, Details { ..saved, notes: "Entered twice" })
+  expect update(edit db, edit tx, "ngozi", noting).notes == "Entered twice"
 }
