@@ -31,6 +31,21 @@ test "a household needs a number to call, which staff can correct" {
   })
 }
 
+test "a household's link dials its first number, and nothing else" {
+  play(() => {
+    (phone, link) = each(
+      ("+1 503-555-0141", "tel:+15035550141"),
+      ("+44 (0)20 7946 0958", "tel:+442079460958"),
+      ("503-555-0141 / 555-0199", "tel:5035550141"),
+      ("after 5pm: 503-555-0141", "tel:5035550141"),
+    )
+
+    staff = signed_in("admin")
+    tab = staff.open_tab("/households/{add_household(staff, "Abara", Phone(phone))}")
+    expect tab.attribute(css("a.phone"), "href") == link
+  })
+}
+
 test "the table and each file say what a household is waiting for" {
   play(() => {
     shelter = open_shelter()
