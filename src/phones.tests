@@ -1,11 +1,13 @@
 // Draws what staff might type in a Phone field, from parts whose meaning is known.
+import test_tabs { css }
 import server/scenarios
 import ./account { signed_in }
+import ./lines
 import ./main { play }
 import ./records { Phone }
-import ./shelter { add_household }
+import ./shelter { add_animal, add_household }
 
-with scenarios
+with scenarios, test_tabs
 
 table Line | area: Str | last_four: Str {
   home     | "503"     | "0141"
@@ -95,6 +97,21 @@ test "a household is refused just when it has a number that's known" (entries: E
         _ = add_household(staff, "New", phone)
         known.extend(entry.numbers())
       }
+    }
+  })
+}
+
+test "every link to a household dials the first number that was typed" (entry: Entry) {
+  phone = entry.phone() else return
+  country = if entry.first.style is :with_country { "+1" } else { "" }
+  link: Text = "tel:{country}{entry.first.line.area}555{entry.first.line.last_four}"
+  play(() => {
+    staff = signed_in("admin")
+    (animal, household) = (add_animal(staff, "Biscuit"), add_household(staff, "Abara", phone))
+    staff.send(Server.lines.join(animal, household))
+    screens: List<Text> = ["/", "/animals/{animal}", "/households/{household}"]
+    for screen in screens {
+      expect staff.open_tab(screen).attribute(css("a.phone"), "href") == link
     }
   })
 }
