@@ -1,5 +1,6 @@
 // How a household is shown, wherever it appears.
 import icons { Icon }
+import ../../share/phones
 import ../../src/standing { Search }
 import ../../src/tags { HouseholdTag }
 
@@ -17,22 +18,11 @@ pub view HouseholdLink(household: HouseholdTag) {
 }
 
 pub view PhoneLink(phone: Str) {
-  <a class="phone" href="tel:{dialed(phone)}"><Icon name={icons.phone}/>{phone}</a>
+  <a class="phone" href={link_to(phone)}><Icon name={icons.phone}/>{phone}</a>
 }
 
-// The digits to dial. They stop before an extension or a remark, which would make a wrong number.
-fn dialed(phone: Str) -> Text {
-  var digits = ""
-  for c in phone.chars {
-    match c {
-      '0'..='9' | '+' => digits.push_char(c)
-      'a'..='z' | 'A'..='Z' | ',' | ';' | '#' if not digits.is_empty() => break
-      else => {}
-    }
-  }
+fn link_to(phone: Str) -> Href? { Href.tel(try phones.numbers_in(phone).first()?.main) }
 
-  digits
-}
-
-expect dialed("(555) 010-2233 ext. 4") == "5550102233"
-expect dialed("cell +1 555 010 2233") == "+15550102233"
+expect link_to("(555) 010-2233 ext. 4")?.text() == "tel:5550102233"
+expect link_to("cell +1 555 010 2233")?.text() == "tel:+15550102233"
+expect link_to("(+44) 20 7946 0958")?.text() == "tel:+442079460958"
