@@ -1,5 +1,5 @@
 import test_tabs { css }
-import server/scenarios
+import server/scenarios { wait }
 import ./lines
 import ./main { play }
 import ./people { invited }
@@ -77,6 +77,22 @@ test "none of these can be used to get around a hold" {
 
     for attempt in attempts {
       expect shelter.supervisor.send(attempt) fails e and e.message.ends_with("has to end first.")
+    }
+  })
+}
+
+test "a pause doesn't replace one that a colleague made while its dialog was open" {
+  play(() => {
+    shelter = open_shelter()
+    tab = invited("sam").0.open_tab("/animals/{shelter.mochi}")
+    tab.click("More")
+    tab.click("Pause meetings")
+    tab.type("Reason", "Having a bath")
+    shelter.supervisor.send(Server.availability.pause(shelter.mochi, "Bite quarantine"))
+    for _ in 0..2 {
+      wait(3s)
+      tab.click("Pause")
+      expect tab.texts(css(".standing p")) == ["Meetings are paused: Bite quarantine"]
     }
   })
 }
