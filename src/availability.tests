@@ -1,9 +1,11 @@
-import test_tabs { css }
+import test_tabs { BrowserTab, css }
 import server/scenarios { wait }
+import ./animals
+import ./households
 import ./lines
 import ./main { play }
 import ./people { invited }
-import ./shelter { add_household, open_shelter }
+import ./shelter { Shelter, add_household, open_shelter }
 
 with scenarios, test_tabs
 
@@ -94,5 +96,60 @@ test "a pause doesn't replace one that a colleague made while its dialog was ope
       tab.click("Pause")
       expect tab.texts(css(".standing p")) == ["Meetings are paused: Bite quarantine"]
     }
+  })
+}
+
+type Decision = pause | resume | withdraw | look_again
+
+fn Decision.is_about_mochi(self) -> Bool { self is :pause | :resume }
+
+// Pauses or resumes Mochi, or else has Abara stop or start looking.
+fn switch_over(shelter: Shelter, decision: Decision) {
+  staff = shelter.supervisor
+  (mochi, abara) = (
+    staff.send(Server.animals.file(shelter.mochi)),
+    staff.send(Server.households.file(shelter.abara)),
+  )
+  staff.send(match (decision.is_about_mochi(), mochi.standing is :paused(_), abara.is_looking) {
+    (true, false, _) => Server.availability.pause(mochi.id, "Ill")
+    (true, true, _) => Server.availability.resume(mochi.id)
+    (false, _, true) => Server.availability.withdraw(abara.id, "Moving house")
+    (false, _, false) => Server.availability.look_again(abara.id)
+  })
+}
+
+fn decide(tab: BrowserTab, decision: Decision) {
+  match decision {
+    :pause => {
+      tab.click("More")
+      tab.click("Pause meetings")
+      tab.type("Reason", "Ill")
+      tab.click("Pause")
+    }
+    :resume => tab.click("Resume meetings")
+    :withdraw => {
+      tab.click("Withdraw")
+      tab.type("Reason", "Moving house")
+      tab.click("Leave every line")
+    }
+    :look_again => tab.click("Start looking again")
+  }
+}
+
+// After two switches, things look just as they did when the decision was made.
+test "a decision that arrives late is saved just when no colleague has made a newer one" {
+  play(() => {
+    (shelter, decision, switches) = (open_shelter(), each(Decision.all), each(0..3))
+    if decision is :resume | :look_again { switch_over(shelter, decision) }
+    tab = invited("sam").0.open_tab("/animals/{shelter.mochi}")
+    if not decision.is_about_mochi() { tab.visit("/households/{shelter.abara}") }
+    tab.set_network(:late_request(20s), only: "/_calls/availability/{decision.name}")
+    decide(tab, decision)
+    for _ in 0..switches { switch_over(shelter, decision) }
+    wait(25s)
+
+    entries = shelter.supervisor.send(Server.history.of_animal(shelter.mochi))
+      + shelter.supervisor.send(Server.history.of_household(shelter.abara))
+    expect entries.any(entry => entry.author == "sam") == (switches == 0)
   })
 }
