@@ -31,6 +31,7 @@ Who may do what. Each role includes the one before it, and households don't sign
 - An animal is adopted only by the household that holds it, and only once.
 - An adoption removes that household from every other line, closes the animal's own, and marks the household as having adopted.
 - Marking an animal as no longer at the shelter closes its line for good.
+- Each change to an animal's or a household's status gives it a new revision.
 - Animals and households are never deleted.
 - The history and the record of skips are never changed.
 
@@ -40,7 +41,8 @@ Who may do what. Each role includes the one before it, and households don't sign
 - A skip is recorded when an offer goes to someone further back. "Being skipped now" also lists the busy households that the next offer would go past.
 - A meeting's time can't be in the past, or more than 14 days after the offer. A note alone doesn't delay a stall.
 - While there's a hold, its household can't be taken off that line or withdrawn, and its animal can't be paused or marked as gone.
-- A paused animal is offered to nobody. Its line keeps its order, and can grow.
+- A paused animal is offered to nobody. Its line keeps its order, and can grow. It can't be paused again until it has been resumed.
+- Pausing, resuming, withdrawing and starting to look again are refused if someone else has changed that status since the screen showed it.
 - A household that has withdrawn or adopted can start looking again, in no line.
 - Ending a hold, pausing, marking an animal as gone and withdrawing each need a reason.
 - The app sends households nothing, so telling those who were waiting when a line closed is up to staff, and the animal's history lists them.

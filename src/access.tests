@@ -11,7 +11,7 @@ import ./main { play }
 import ./people { invited }
 import ./photos { tiny_photo }
 import ./records { AnimalId, HouseholdId, Phone, Plan }
-import ./shelter { add_animal, add_household }
+import ./shelter { add_animal, add_household, seen_animal, seen_household }
 import ./stalls
 
 // This finds each export by itself, and fails if a role can use one that it shouldn't. Everyone
@@ -59,7 +59,7 @@ fn add_records(supervisor: TestClient, name: Str) {
   }
 
   supervisor.send(Server.lines.leave(supervisor.send(Server.lines.for_animal(pets[3]))[0].id))
-  supervisor.send(Server.availability.pause(pets[3], "Too young"))
+  supervisor.send(Server.availability.pause(seen_animal(supervisor, pets[3]), "Too young"))
   supervisor.send(Server.photos.set(pets[0], tiny_photo()))
 }
 
@@ -76,7 +76,9 @@ fn try_writes(supervisor: TestClient, outsiders: [TestClient]) {
   for outsider in outsiders {
     _ = outsider.post_call(Server.photos.set(pets[0], tiny_photo()))
     _ = outsider.post_call(Server.lines.leave(place))
-    _ = outsider.post_call(Server.availability.withdraw(household, "Moving house"))
+    _ = outsider.post_call(
+      Server.availability.withdraw(seen_household(supervisor, household), "Moving house")
+    )
     _ = outsider.post_call(Server.stalls.end_hold(to_pass, Seen.of(Plan {}), true, "No answer"))
     _ = outsider.post_call(Server.stalls.set_plan(to_pass, Edit.of(Plan {}, Plan { note: "Hi" })))
     _ = outsider.post_call(Server.holds.pass(to_pass))

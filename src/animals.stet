@@ -2,6 +2,7 @@
 import calls { Edit }
 import server/backend { Now, Tx, User }
 import ./access { Permit }
+import ./availability { AnimalRevision }
 import ./records { Animal, AnimalId, Profile }
 import ./standing { Standing }
 import ./state { State }
@@ -15,6 +16,7 @@ pub data AnimalFile {
   has_open_line: Bool,
   line_size: Int,
   standing: Standing,
+  revision: AnimalRevision,
 }
 
 // The animals whose lines are open, or else those whose lines have closed, in the order that they
@@ -40,6 +42,7 @@ fn file_for(db: State, permit: Permit, id: AnimalId, now: Moment) -> AnimalFile 
     has_open_line: animal.has_open_line(),
     line_size: db.places.count_under(id),
     standing: standing.of_animal(db, permit, id, now),
+    revision: AnimalRevision { animal: id, number: animal.revision },
   }
 }
 

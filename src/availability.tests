@@ -5,7 +5,7 @@ import ./households
 import ./lines
 import ./main { play }
 import ./people { invited }
-import ./shelter { Shelter, add_household, open_shelter }
+import ./shelter { Shelter, add_household, open_shelter, seen_animal, seen_household }
 
 with scenarios, test_tabs
 
@@ -44,8 +44,8 @@ test "the line closes for good when an animal leaves the shelter" {
     expect tab.texts(css(".standing > *")) == ["No longer here", "Reclaimed by her owner"]
     expect shelter.line(shelter.mochi).is_empty() and shelter.line(shelter.biscuit).size == 3
     for reopening in [
-      Server.availability.resume(shelter.mochi),
-      Server.availability.pause(shelter.mochi, "Ill"),
+      Server.availability.resume(seen_animal(shelter.supervisor, shelter.mochi)),
+      Server.availability.pause(seen_animal(shelter.supervisor, shelter.mochi), "Ill"),
     ] {
       expect shelter.supervisor.send(reopening) fails e and e.kind is :invalid
     }
@@ -72,9 +72,12 @@ test "none of these can be used to get around a hold" {
     shelter = open_shelter()
     shelter.offer(shelter.biscuit, shelter.abara)
     attempts = [
-      Server.availability.pause(shelter.biscuit, "Ill"),
+      Server.availability.pause(seen_animal(shelter.supervisor, shelter.biscuit), "Ill"),
       Server.availability.mark_gone(shelter.biscuit, "Transferred"),
-      Server.availability.withdraw(shelter.abara, "Moving house"),
+      Server.availability.withdraw(
+        seen_household(shelter.supervisor, shelter.abara),
+        "Moving house",
+      ),
     ]
 
     for attempt in attempts {
@@ -90,7 +93,9 @@ test "a pause doesn't replace one that a colleague made while its dialog was ope
     tab.click("More")
     tab.click("Pause meetings")
     tab.type("Reason", "Having a bath")
-    shelter.supervisor.send(Server.availability.pause(shelter.mochi, "Bite quarantine"))
+    shelter.supervisor.send(
+      Server.availability.pause(seen_animal(shelter.supervisor, shelter.mochi), "Bite quarantine")
+    )
     for _ in 0..2 {
       wait(3s)
       tab.click("Pause")
@@ -111,10 +116,10 @@ fn switch_over(shelter: Shelter, decision: Decision) {
     staff.send(Server.households.file(shelter.abara)),
   )
   staff.send(match (decision.is_about_mochi(), mochi.standing is :paused(_), abara.is_looking) {
-    (true, false, _) => Server.availability.pause(mochi.id, "Ill")
-    (true, true, _) => Server.availability.resume(mochi.id)
-    (false, _, true) => Server.availability.withdraw(abara.id, "Moving house")
-    (false, _, false) => Server.availability.look_again(abara.id)
+    (true, false, _) => Server.availability.pause(Seen.of(mochi.revision), "Ill")
+    (true, true, _) => Server.availability.resume(Seen.of(mochi.revision))
+    (false, _, true) => Server.availability.withdraw(Seen.of(abara.revision), "Moving house")
+    (false, _, false) => Server.availability.look_again(Seen.of(abara.revision))
   })
 }
 

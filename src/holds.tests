@@ -8,7 +8,7 @@ import ./households { Details }
 import ./lines
 import ./main { play }
 import ./people { invited }
-import ./shelter { add_animal, open_shelter }
+import ./shelter { add_animal, open_shelter, seen_animal, seen_household }
 import ./stalls
 
 with scenarios
@@ -73,9 +73,9 @@ test "when an offer races with a step that rules it out, just one succeeds" {
       Server.holds.offer(biscuit, abara),
       match rival {
         :offer => Server.holds.offer(biscuit, abara)
-        :pause => Server.availability.pause(biscuit, "Ill")
+        :pause => Server.availability.pause(seen_animal(staff, biscuit), "Ill")
         :mark_gone => Server.availability.mark_gone(biscuit, "Reclaimed")
-        :withdraw => Server.availability.withdraw(abara, "Moving house")
+        :withdraw => Server.availability.withdraw(seen_household(staff, abara), "Moving house")
         :leave => Server.lines.leave(place)
       },
     ]

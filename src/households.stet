@@ -4,6 +4,7 @@ import server/backend { Now, Tx, User }
 import server/private_rows { Private }
 import ../share/phones
 import ./access { Permit }
+import ./availability { HouseholdRevision }
 import ./history
 import ./moves
 import ./records { AnimalId, Contact, Email, Household, HouseholdId, Name, Note, Phone }
@@ -20,6 +21,7 @@ pub data HouseholdFile {
   entered: Moment,
   is_looking: Bool,
   search: Search,
+  revision: HouseholdRevision,
   waiting_for: List<Text>,
 }
 
@@ -43,6 +45,7 @@ fn file_for(db: State, permit: Permit, id: HouseholdId, now: Moment) -> Househol
     entered: household.entered,
     is_looking: household.status is :looking,
     search: standing.of_household(db, permit, id, now),
+    revision: HouseholdRevision { household: id, number: household.revision },
     waiting_for: waitlist.animals_wanted_by(db, id)
       .map(animal => permit.animal(db, animal).profile.name),
   }

@@ -7,7 +7,7 @@ import ./availability
 import ./main { play }
 import ./people { invited }
 import ./roles { Role }
-import ./shelter { add_household, open_shelter }
+import ./shelter { add_household, open_shelter, seen_household }
 
 with scenarios, test_tabs
 
@@ -121,7 +121,7 @@ test "a household that has adopted or withdrawn keeps its number" {
     staff = shelter.supervisor
     shelter.offer(shelter.biscuit, shelter.abara)
     shelter.adopt(shelter.biscuit)
-    staff.send(Server.availability.withdraw(shelter.chen, "Moving house"))
+    staff.send(Server.availability.withdraw(seen_household(staff, shelter.chen), "Moving house"))
     phones: List<Phone> = ["555-0101", "555-0103"]
     for phone in phones {
       expect add_household(staff, "Diaz", phone) fails e and e.message.contains("already been")

@@ -156,7 +156,7 @@ pub fn close_line(edit db: State, animal: AnimalId, status: AnimalStatus) {
   pet = db.animals.get(animal) else fail calls.not_found("There's no such animal.")
   check_open_and_free(db, animal, pet)
   _ = db.places.remove_range(:under(animal))
-  db.animals.put(animal, Animal { ..pet, status })
+  db.animals.put(animal, pet.with_status(status))
 }
 
 pub fn end_search(edit db: State, household: HouseholdId, status: HouseholdStatus) {
@@ -167,7 +167,7 @@ pub fn end_search(edit db: State, household: HouseholdId, status: HouseholdStatu
   }
 
   leave_every_line(edit db.places, household)
-  db.households.put(household, Household { ..family, status })
+  db.households.put(household, family.with_status(status))
 }
 
 fn leave_every_line(edit places: Places, household: HouseholdId) {

@@ -13,7 +13,7 @@ import ./main { play }
 import ./people { invited }
 import ./records { Event, Plan }
 import ./roles { Role }
-import ./shelter { Shelter, add_animal, open_shelter }
+import ./shelter { Shelter, add_animal, open_shelter, seen_animal, seen_household }
 import ./skips
 import ./stalls
 import ./standing { Standing }
@@ -203,7 +203,7 @@ fn Model.apply(edit self, step: Step) -> Bool {
       @not_looking.push(family)
     }
     :pause(pet) => {
-      if not @is_open(pet) or @holds.has(pet) { return false }
+      if @status(pet) != :ready or @holds.has(pet) { return false }
       @statuses[pet] = :paused
       @record(:paused, pet, none)
     }
@@ -261,6 +261,14 @@ fn Real.household(self, family: Family) -> HouseholdId {
   copy [@shelter.abara, @shelter.berg, @shelter.chen][Int(family)]
 }
 
+fn Real.seen_pet(self, pet: Pet) -> Seen<availability.AnimalRevision> {
+  seen_animal(@shelter.supervisor, @animal(pet))
+}
+
+fn Real.seen_family(self, family: Family) -> Seen<availability.HouseholdRevision> {
+  seen_household(@shelter.supervisor, @household(family))
+}
+
 fn Real.standing(self, pet: Pet) -> Standing {
   @shelter.supervisor.send(Server.animals.file(@animal(pet))).standing
 }
@@ -313,11 +321,11 @@ fn Real.apply(self, role: Role, step: Step) {
       (hold, plan) = @hold(pet)
       client.send(Server.stalls.end_hold(hold, Seen.of(plan), keeps_place, "No answer"))
     }
-    :pause(pet) => client.send(Server.availability.pause(@animal(pet), "Surgery"))
-    :resume(pet) => client.send(Server.availability.resume(@animal(pet)))
+    :pause(pet) => client.send(Server.availability.pause(@seen_pet(pet), "Surgery"))
+    :resume(pet) => client.send(Server.availability.resume(@seen_pet(pet)))
     :mark_gone(pet) => client.send(Server.availability.mark_gone(@animal(pet), "Reclaimed"))
-    :withdraw(family) => client.send(Server.availability.withdraw(@household(family), "Moving"))
-    :look_again(family) => client.send(Server.availability.look_again(@household(family)))
+    :withdraw(family) => client.send(Server.availability.withdraw(@seen_family(family), "Moving"))
+    :look_again(family) => client.send(Server.availability.look_again(@seen_family(family)))
     :next_day => wait(1h * hours_to_next_day)
     :restart => {
       kill()
@@ -429,8 +437,9 @@ test "the server agrees with the model over a week of rare turns" with scenarios
   ]
 
   pausing: List<Step> = [
-    :pause(:clover), :join(:clover, :berg), :offer(:clover, :berg), :restart, :resume(:clover),
-    :resume(:clover), :offer(:clover, :berg), :pause(:clover), :mark_gone(:clover),
+    :pause(:clover), :pause(:clover), :join(:clover, :berg), :offer(:clover, :berg), :restart,
+    :resume(:clover), :resume(:clover), :offer(:clover, :berg), :pause(:clover),
+    :mark_gone(:clover),
   ]
 
   leaving: List<Step> = [

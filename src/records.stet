@@ -33,11 +33,17 @@ pub type AnimalStatus = ready | paused(reason: Text) | adopted(HouseholdId) | go
 
 pub data Photo { id: Text, file: SavedFile }
 
+// `revision` counts the changes of status, which tells one pause from a later one.
 pub data Animal {
   profile: Profile,
   entered: Moment,
   status: AnimalStatus = :ready,
   photo: Photo? = none,
+  revision: Int = 0,
+}
+
+pub fn Animal.with_status(self, status: AnimalStatus) -> Animal {
+  Animal { ..self, status, revision: @revision + 1 }
 }
 
 pub fn Animal.has_open_line(self) -> Bool { @status is :ready | :paused(_) }
@@ -52,7 +58,18 @@ pub type Email = Text where it.size <= 254, "That's too long for an email addres
 
 pub data Contact { phone: Phone, email: Email = "", notes: Note = "" }
 pub type HouseholdStatus = looking | adopted(AnimalId) | withdrawn
-pub data Household { name: Name, entered: Moment, status: HouseholdStatus = :looking }
+
+// `revision` counts the changes of status, as an animal's does.
+pub data Household {
+  name: Name,
+  entered: Moment,
+  status: HouseholdStatus = :looking,
+  revision: Int = 0,
+}
+
+pub fn Household.with_status(self, status: HouseholdStatus) -> Household {
+  Household { ..self, status, revision: @revision + 1 }
+}
 
 // ## Lines
 

@@ -259,6 +259,27 @@ pub fn gone_is_final(before: State, after: State) -> Bool {
   })
 }
 
+// Otherwise a decision from before a change of status could pass for one from after it.
+pub fn statuses_have_revisions(before: State, after: State) -> Bool {
+  of_animals = after.animals.all_changes(before.animals, (_, was, now) => {
+    (some(first), some(second)) = (was, now) else return true
+    if first.status == second.status {
+      first.revision == second.revision
+    } else {
+      first.revision < second.revision
+    }
+  })
+
+  of_animals and after.households.all_changes(before.households, (_, was, now) => {
+    (some(first), some(second)) = (was, now) else return true
+    if first.status == second.status {
+      first.revision == second.revision
+    } else {
+      first.revision < second.revision
+    }
+  })
+}
+
 pub fn nobody_is_deleted(before: State, after: State) -> Bool {
   after.animals.all_changes(before.animals, (_, _, now) => now is not none)
     and after.households.all_changes(before.households, (_, _, now) => now is not none)

@@ -1,7 +1,9 @@
 // The small shelter that most scenes start from, and short ways to act on it.
+import calls { Seen }
 import server/scenarios { TestClient }
 import ./account { signed_in }
 import ./animals
+import ./availability { AnimalRevision, HouseholdRevision }
 import ./holds { HoldId }
 import ./households { Details }
 import ./lines
@@ -35,6 +37,15 @@ pub fn add_animal(staff: TestClient, name: Name, species: Species = :dog) -> Ani
 
 pub fn add_household(staff: TestClient, name: Name, phone: Phone = "555-0100") -> HouseholdId {
   staff.send(Server.households.add(Details { name, phone }, []))
+}
+
+// What a screen that was opened just now would send with a decision.
+pub fn seen_animal(staff: TestClient, id: AnimalId) -> Seen<AnimalRevision> {
+  Seen.of(staff.send(Server.animals.file(id)).revision)
+}
+
+pub fn seen_household(staff: TestClient, id: HouseholdId) -> Seen<HouseholdRevision> {
+  Seen.of(staff.send(Server.households.file(id)).revision)
 }
 
 pub fn Shelter.line(self, animal: AnimalId) -> List<Text> {

@@ -4,7 +4,7 @@ import ./availability
 import ./lines
 import ./main { play }
 import ./people { invited }
-import ./shelter { Shelter, add_animal, open_shelter }
+import ./shelter { Shelter, add_animal, open_shelter, seen_animal }
 
 with scenarios, test_tabs
 
@@ -69,7 +69,9 @@ test "nobody is being skipped in a line that's paused" {
   play(() => {
     shelter = open_shelter()
     shelter.offer(shelter.biscuit, shelter.abara)
-    shelter.supervisor.send(Server.availability.pause(shelter.mochi, "Surgery"))
+    shelter.supervisor.send(
+      Server.availability.pause(seen_animal(shelter.supervisor, shelter.mochi), "Surgery")
+    )
     expect shelter.supervisor.open_tab("/oversight").is_visible("Nobody is being skipped.")
   })
 }

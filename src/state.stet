@@ -130,6 +130,10 @@ pub State is saved_state.Stored {
       tx.keeps_rule("an animal that's gone stays gone", rules.gone_is_final(before, after))
     proved require kept_gone
 
+    are_revised = rules.statuses_have_revisions(before, after)
+    kept_revised = tx.keeps_rule("each change of status has a new revision", are_revised)
+    proved require kept_revised
+
     all_remain = rules.nobody_is_deleted(before, after)
     kept_records = tx.keeps_rule("animals and households are never deleted", all_remain)
     proved require kept_records

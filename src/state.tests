@@ -76,11 +76,12 @@ fn put_place(edit db: State, animal: AnimalId, household: HouseholdId, ticket: I
 
 fn enter_animal(edit db: State, id: AnimalId, status: records.AnimalStatus = :ready) {
   profile = records.Profile { name: "Pet" }
-  db.animals.put(id, Animal { profile, entered: Moment.epoch(), status })
+  animal = db.animals.get(id) else Animal { profile, entered: Moment.epoch() }
+  db.animals.put(id, animal.with_status(status))
 }
 
 fn set_search(edit db: State, id: HouseholdId, status: records.HouseholdStatus) {
-  _ = db.households.update(id, family => { family.status = status })
+  _ = db.households.update(id, family => { family = family.with_status(status) })
 }
 
 test "only a supervisor sets someone else's name" {
@@ -296,7 +297,7 @@ test "a holder is in the line" {
 }
 
 fn mark_adopted(edit db: State, animal: AnimalId, household: HouseholdId) {
-  _ = db.animals.update(animal, pet => { pet.status = :adopted(household) })
+  _ = db.animals.update(animal, pet => { pet = pet.with_status(:adopted(household)) })
   if db.holds.get(animal) is some(hold) { db.places.remove((animal, hold.household)) }
   db.holds.remove(animal)
 }
@@ -344,6 +345,25 @@ test "an animal that's gone stays gone" {
 
   status: records.AnimalStatus = each(:ready, :paused("Ill"))
   expect broken_by(:supervisor, db => enter_animal(edit db, "otto", status)).contains("stays gone")
+}
+
+test "each change of status has a new revision" {
+  broken = [
+    broken_by(:staff, db => {
+      _ = db.animals.update("kit", it => { it.status = :paused("Ill") })
+    }),
+    broken_by(:staff, db => {
+      _ = db.animals.update("kit", it => { it.revision -= 1 })
+    }),
+    broken_by(:staff, db => {
+      _ = db.households.update("chen", it => { it.status = :withdrawn })
+    }),
+    broken_by(:staff, db => {
+      _ = db.households.update("chen", it => { it.revision += 1 })
+    }),
+  ]
+
+  for rule in broken { expect rule.contains("new revision") }
 }
 
 test "animals and households are never deleted" {

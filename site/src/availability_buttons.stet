@@ -1,4 +1,5 @@
 // The buttons that pause an animal's meetings, close its line, and end a household's search.
+import calls
 import icons { Icon }
 import widgets/menus
 import ../../src/animals { AnimalFile }
@@ -8,11 +9,12 @@ import ../../src/records { Reason }
 import ./form_parts { FormButtons, FormDialog, NoteField }
 
 pub view AnimalAvailability(file: AnimalFile) {
+  live decision = calls.deciding_on(file.revision)
   var is_pausing = false
   var is_closing = false
 
   if file.standing is :paused(_) {
-    <button on.click={await Server.availability.resume(file.id)}>
+    <button on.click={await Server.availability.resume(@decision.seen)}>
       <Icon name={icons.play}/>"Resume meetings"
     </button>
   }
@@ -29,7 +31,7 @@ pub view AnimalAvailability(file: AnimalFile) {
     <ReasonDialog
       title="Pause {file.profile.name}'s meetings"
       submit="Pause"
-      on.confirm={await Server.availability.pause(file.id, value)}
+      on.confirm={await Server.availability.pause(@decision.seen, value)}
       on.close={@is_pausing = false}
     >
       "Nobody is called until you resume them. Everyone keeps their place, and others can still join."
@@ -49,10 +51,13 @@ pub view AnimalAvailability(file: AnimalFile) {
 }
 
 pub view HouseholdAvailability(file: HouseholdFile) {
+  live decision = calls.deciding_on(file.revision)
   var is_withdrawing = false
 
   if not file.is_looking {
-    <button on.click={await Server.availability.look_again(file.id)}>"Start looking again"</button>
+    <button on.click={await Server.availability.look_again(@decision.seen)}>
+      "Start looking again"
+    </button>
   } else if file.search is not :considering(_) {
     <button on.click={@is_withdrawing = true}>"Withdraw"</button>
   }
@@ -61,7 +66,7 @@ pub view HouseholdAvailability(file: HouseholdFile) {
       title="{file.details.name} is no longer looking"
       submit="Leave every line"
       is_destructive={true}
-      on.confirm={await Server.availability.withdraw(file.id, value)}
+      on.confirm={await Server.availability.withdraw(@decision.seen, value)}
       on.close={@is_withdrawing = false}
     >
       "They give up all their places. If they come back, they'll join each line at the back."
