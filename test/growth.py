@@ -72,11 +72,34 @@ def many_animals(client, size):
     return fill_lines(client, size, 3)
 
 
-SHELTERS = [many_animals]
+def long_line(client, size):
+    """Five households hold an animal each, and are skipped while half of one line passes."""
+    animals, households = fill_lines(client, 6, size)
+    for animal, household in zip(animals[:5], households):
+        client.call("holds/offer", animal=animal, household=household)
+    for household in households[5 : size // 2]:
+        client.call("holds/offer", animal=animals[-1], household=household)
+        hold = client.call("animals/file", id=animals[-1])["standing"]["on_hold"]
+        client.call("holds/pass", seen=hold["id"])
+    return animals, households
+
+
+SHELTERS = [many_animals, long_line]
 
 
 def queries(animal, household):
-    return {"animals/list": {}}
+    return {
+        "animals/list": {},
+        "animals/file": {"id": animal},
+        "lines/for_animal": {"animal": animal},
+        "history/of_animal": {"animal": animal},
+        "households/list": {},
+        "households/file": {"id": household},
+        "lines/for_household": {"household": household},
+        "history/of_household": {"household": household},
+        "skips/list": {},
+        "skips/at_present": {},
+    }
 
 
 def cost(client, export, arguments):
