@@ -4,7 +4,7 @@
 - **When is a hold stalled?** The brief doesn't say. The app flags one that has no outcome 48 hours after the offer, or after the meeting if a time was set. It never ends one by itself.
 - **May a supervisor end a hold that isn't flagged yet?** We say yes, with a reason, since it's the only way to undo a mistaken offer without costing the household its place.
 - **Does a household keep its place when its hold is ended?** The supervisor chooses each time. One that keeps it may be next to call again at once.
-- **What if a household is first in several lines?** It's named for each of them until one is offered, and the counselor is told so. We don't ask households to rank their animals.
+- **What if a household is first in several lines?** It's named for each of them until one is offered, and its card says so, naming up to five of the others. We don't ask households to rank their animals.
 - **What if an animal is returned?** An adoption is final here, so staff enter the animal again, with a new line.
 - **Can two households share a phone number?** We say no, since a household that was entered twice could hold two animals. Each number in the field is compared by its last ten digits, including with those of past households. A remark is ignored, and two different extensions count as different numbers.
 

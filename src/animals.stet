@@ -7,6 +7,7 @@ import ./records { Animal, AnimalId, Profile }
 import ./standing { Standing }
 import ./state { State }
 import ./tags { AnimalTag }
+import ./waitlist { NextFor }
 
 pub data AnimalFile {
   key id: AnimalId,
@@ -23,16 +24,17 @@ pub data AnimalFile {
 // were entered.
 export query list(user: User, db: State, now: Now, past: Bool = false) -> List<AnimalFile> {
   permit = access.to_read(user)
+  next_for = waitlist.next_for(db)
   permit.animals(db)
     .filter(((_, animal)) => animal.has_open_line() != past)
-    .map(((id, _)) => file_for(db, permit, id, now))
+    .map(((id, _)) => file_for(db, permit, next_for, id, now))
 }
 
 export query file(user: User, db: State, now: Now, id: AnimalId) -> AnimalFile {
-  file_for(db, access.to_read(user), id, now)
+  file_for(db, access.to_read(user), waitlist.next_for(db), id, now)
 }
 
-fn file_for(db: State, permit: Permit, id: AnimalId, now: Moment) -> AnimalFile {
+fn file_for(db: State, permit: Permit, next_for: NextFor, id: AnimalId, now: Moment) -> AnimalFile {
   animal = permit.animal(db, id)
   AnimalFile {
     id,
@@ -41,7 +43,7 @@ fn file_for(db: State, permit: Permit, id: AnimalId, now: Moment) -> AnimalFile 
     entered: animal.entered,
     has_open_line: animal.has_open_line(),
     line_size: db.places.count_under(id),
-    standing: standing.of_animal(db, permit, id, now),
+    standing: standing.of_animal(db, permit, next_for, id, now),
     revision: AnimalRevision { animal: id, number: animal.revision },
   }
 }

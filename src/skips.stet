@@ -7,7 +7,7 @@ import ./account
 import ./lines { ListedPlace }
 import ./records { AnimalId, Hold, Skip }
 import ./rules
-import ./state { State }
+import ./state { PlaceKey, State }
 import ./tags { AnimalTag, HouseholdTag }
 import ./waitlist
 
@@ -107,7 +107,9 @@ pub data ShownSkip {
 // The newest come first.
 export query list(user: User, db: State) -> List<ShownSkip> {
   permit = access.to_read(user, :supervise)
-  permit.skips(db).reversed().map(((id, skip)) => ShownSkip {
+  skips = permit.skips(db)
+  positions = positions_in(db, Set.of(skips.map(((_, skip)) => skip.animal)))
+  skips.reversed().map(((id, skip)) => ShownSkip {
     id,
     at: skip.at,
     counselor: account.name_of(db, skip.counselor),
@@ -116,15 +118,25 @@ export query list(user: User, db: State) -> List<ShownSkip> {
     position: skip.position,
     considering: tags.animal(db, permit, skip.considering),
     offered_to: tags.household(db, permit, skip.offered_to),
-    sequel: sequel(db, permit, skip),
+    sequel: sequel(db, permit, skip, positions.get((skip.animal, skip.household))),
   })
 }
 
-fn sequel(db: State, permit: Permit, skip: Skip) -> Sequel {
-  if db.holds.get(skip.animal)?.household == skip.household { return :holding }
-  if waitlist.position(db, skip.animal, skip.household) is some(position) {
-    return :in_line(position)
+// A line can have thousands of skips, so each is put in order just once.
+fn positions_in(db: State, animals: Set<AnimalId>) -> Map<PlaceKey, Int> {
+  var positions = Map<PlaceKey, Int>()
+  for animal in animals {
+    for index, waiter in waitlist.line(db, animal) {
+      positions[(animal, waiter.household)] = index + 1
+    }
   }
+
+  positions
+}
+
+fn sequel(db: State, permit: Permit, skip: Skip, position_now: Int?) -> Sequel {
+  if db.holds.get(skip.animal)?.household == skip.household { return :holding }
+  if position_now is some(position) { return :in_line(position) }
 
   match (permit.animal(db, skip.animal).status, permit.household(db, skip.household).status) {
     (:adopted(adopter), _) if adopter == skip.household => :adopted_it

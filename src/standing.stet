@@ -6,7 +6,7 @@ import ./records { AnimalId, Hold, HouseholdId, Plan }
 import ./stalls
 import ./state { State }
 import ./tags { AnimalTag, HouseholdTag }
-import ./waitlist
+import ./waitlist { NextFor }
 
 pub type Standing =
   | on_hold(ShownHold)
@@ -36,9 +36,16 @@ pub data Call {
   household: HouseholdTag,
   position: Int,
   also_next_for: List<Text>,
+  unnamed_count: Int,  // of the further animals that it's next for
 }
 
-pub fn of_animal(db: State, permit: Permit, animal: AnimalId, now: Moment) -> Standing {
+pub fn of_animal(
+  db: State,
+  permit: Permit,
+  next_for: NextFor,
+  animal: AnimalId,
+  now: Moment,
+) -> Standing {
   if db.holds.get(animal) is some(hold) {
     return :on_hold(shown_hold(db, permit, animal, hold, now))
   }
@@ -48,7 +55,7 @@ pub fn of_animal(db: State, permit: Permit, animal: AnimalId, now: Moment) -> St
     :paused(reason) => :paused(reason)
     :gone(reason) => :gone(reason)
     :ready => match waitlist.next_to_call(db, animal) {
-      some(household) => :to_call(call(db, permit, animal, household))
+      some(household) => :to_call(call(db, permit, next_for, animal, household))
       none => if db.places.count_under(animal) == 0 { :no_line } else { :all_busy }
     }
   }
@@ -93,17 +100,28 @@ fn shown_hold(db: State, permit: Permit, animal: AnimalId, hold: Hold, now: Mome
   }
 }
 
-fn call(db: State, permit: Permit, animal: AnimalId, household: HouseholdId) -> Call {
-  others = waitlist.animals_wanted_by(db, household).filter(other => {
-    other != animal
-      and waitlist.can_be_offered(db, other)
-      and waitlist.next_to_call(db, other) == household
-  })
+// A household that would take any animal can be next for hundreds.
+const most_others_named = 5
+
+fn call(
+  db: State,
+  permit: Permit,
+  next_for: NextFor,
+  animal: AnimalId,
+  household: HouseholdId,
+) -> Call {
+  animals = next_for.get(household) else panic("it's next for this animal at least")
+  var named = List<Text>()
+  for other in animals {
+    if named.size == most_others_named { break }
+    if other != animal { named.push(permit.animal(db, other).profile.name) }
+  }
 
   Call {
     animal: tags.animal(db, permit, animal),
     household: tags.household(db, permit, household),
     position: waitlist.position(db, animal, household) else panic("whoever is next is in the line"),
-    also_next_for: others.map(other => tags.animal(db, permit, other).name),
+    also_next_for: named,
+    unnamed_count: animals.size - 1 - named.size,
   }
 }

@@ -3,6 +3,7 @@ import test_tabs { BrowserTab, css }
 import server/scenarios { becomes_true, wait }
 import ./main { play }
 import ./people { invited }
+import ./records { Name }
 import ./shelter { add_animal, open_shelter }
 import ./lines
 
@@ -41,6 +42,24 @@ test "a counselor offers a meeting, records a pass, and then an adoption" {
     tab.click("Record the adoption")
     expect tab.texts(css("main .name")) == ["Biscuit", "Berg"]
     expect tab.is_visible("1 animal looking for a home")
+  })
+}
+
+test "a card names five other animals that its household is next for, and counts the rest" {
+  play(() => {
+    shelter = open_shelter()
+    for number in 1..=7 {
+      pup = add_animal(shelter.supervisor, Name("Pup {number}"))
+      first = if number == 2 { shelter.berg } else { shelter.abara }
+      shelter.supervisor.send(Server.lines.join(pup, first))
+    }
+
+    remarks = shelter.supervisor.open_tab("/").texts(css(".remarks li"))
+    expect remarks.size == 8
+    expect remarks[0]
+      == "Also next for Mochi, Pup 1, Pup 3, Pup 4, Pup 5, and 2 more, and can hold only one."
+    expect remarks[7]
+      == "Also next for Biscuit, Mochi, Pup 1, Pup 3, Pup 4, and 2 more, and can hold only one."
   })
 }
 

@@ -67,6 +67,21 @@ pub fn next_to_call(db: State, animal: AnimalId) -> HouseholdId? {
   line(db, animal).first_where(waiter => considered_by(db, waiter.household) is none)?.household
 }
 
+// The animals that each household could be offered now.
+pub type NextFor = Map<HouseholdId, List<AnimalId>>
+
+// This reads every line, so call it once for a whole query.
+pub fn next_for(db: State) -> NextFor {
+  var animals: NextFor = Map()
+  for animal in db.animals.all().keys() {
+    if can_be_offered(db, animal) and next_to_call(db, animal) is some(household) {
+      animals.get_or_insert(household, []).push(animal)
+    }
+  }
+
+  animals
+}
+
 // ## What the claims mean
 // These are in terms of the saved rows alone, so that they share no mistake with the code above.
 

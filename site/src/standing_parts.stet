@@ -43,7 +43,7 @@ view CallPanel(call: Call, me: Me, on.step: Step) {
     if not call.also_next_for.is_empty() {
       <li>
         <Icon name={icons.split}/>
-        "Also next for {locale.list(call.also_next_for)}, and can hold only one."
+        "Also next for {other_animals(call)}, and can hold only one."
       </li>
     }
   </ul>
@@ -58,6 +58,12 @@ view CallPanel(call: Call, me: Me, on.step: Step) {
       </button>
     </div>
   }
+}
+
+fn other_animals(call: Call) -> Text {
+  var names = copy call.also_next_for
+  if call.unnamed_count > 0 { names.push("{call.unnamed_count} more") }
+  locale.list(names)
 }
 
 pub view HoldDetails(hold: ShownHold, me: Me, on.step: Step) {
