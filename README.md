@@ -12,7 +12,7 @@ An adoption list for an animal shelter. A household may wait for several animals
 
 Open http://127.0.0.1:8081 and sign in with those, as the first supervisor. Then invite colleagues from People. They can also create their own accounts, and see nothing until you give them a role. Any supervisor can demote or disable another. `stet run` prints the mail in place of sending it. The server also starts with no settings at all, but then there's no supervisor to let anyone in.
 
-`stet test` runs the tests, and `stet prove` the proofs. The tests and `--watch` need Node 22.15 or later.
+`stet test` runs the tests, and `stet prove` the proofs. The tests and `--watch` need Node 22.15 or later, and one test needs Chromium.
 
 ## What's proved
 These hold for every change that the server can make, taking Stet's store on trust. They're also checked each time that it saves.

@@ -31,6 +31,21 @@ test "a household needs a number to call, which staff can correct" {
   })
 }
 
+test "a click beside a form doesn't lose what was typed in it, and Escape still cancels" {
+  set_time_limit(2m)
+  play(() => {
+    tab = signed_in("admin").open_tab("/households")
+    tab.click("Add a household")
+    tab.type("Name", "Abara")
+    tab.point_at(css("dialog"), -40.0, 40.0)
+    tab.pointer_down()
+    tab.pointer_up()
+    expect tab.is_visible("New household") and tab.value("Name") == "Abara"
+    tab.press("escape")
+    expect not tab.is_visible("New household")
+  })
+}
+
 test "a household's link dials its first number, and nothing else" {
   play(() => {
     (phone, link) = each(
