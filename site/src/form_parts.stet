@@ -9,13 +9,14 @@ pub view NoteField(label: Str, ...textarea) {
   <div><label>{label} <textarea rows="2" ...></textarea></label></div>
 }
 
+// A click outside an AlertDialog does nothing, so a stray one loses no typing.
 pub view FormDialog(title: Str, on.close, children: view()) {
-  <dialog.Dialog class="form-dialog" aria-label={title} on.close={on.close()}>
+  <dialog.AlertDialog class="form-dialog" aria-label={title} on.close={on.close()}>
     <div class="stack">
       <h2>{title}</h2>
       children()
     </div>
-  </dialog.Dialog>
+  </dialog.AlertDialog>
 }
 
 pub view FormButtons(submit: Str, on.cancel, is_destructive: Bool = false) {
