@@ -8,7 +8,7 @@ import ./records { AnimalId, Hold, HouseholdId, Note }
 import ./roles { Role }
 import ./rules
 import ./skips
-import ./state { State }
+import ./state { PlaceKey, State }
 import ./waitlist
 
 // The counselor names the household that they called. If the line has moved since their screen was
@@ -19,6 +19,12 @@ export mutation offer(edit db: State, edit tx: Tx, animal: AnimalId, household: 
       and (made.household, made.counselor, made.offered) == (household, old tx.user_id, old tx.now)
       and skips.adds_just(old db.skips, db.skips, rules.skips_due(old db, animal, made))
   }
+
+  claim succeeds
+    == (old tx.role >= Role.counselor.rank()
+      and (old db.animals).row(animal)?.status == :ready
+      and (old db.holds).row(animal) is none
+      and waitlist.next_to_call(old db, animal) == household)
 
   permit = access.to_change(tx, :counsel)
   hold = Hold { id: tx.new_id(), household, counselor: tx.user_id, offered: tx.now }
@@ -60,6 +66,11 @@ pub fn current(db: State, seen: HoldId) -> Hold {
 
 export mutation pass(edit db: State, edit tx: Tx, seen: HoldId, note: Note = "") {
   claim succeeds == (old tx.role >= Role.counselor.rank() and is_current(old db, seen))
+  claim if succeeds and (old db.holds).row(seen.animal) is some(ended) {
+    db.holds.row(seen.animal) is none
+      and db.places.row((seen.animal, ended.household)) is none
+      and db.places.differs_only_at(old db.places, (seen.animal, ended.household))
+  }
 
   _ = access.to_change(tx, :counsel)
   hold = current(db, seen)
@@ -69,6 +80,18 @@ export mutation pass(edit db: State, edit tx: Tx, seen: HoldId, note: Note = "")
 
 export mutation adopt(edit db: State, edit tx: Tx, seen: HoldId, note: Note = "") {
   claim if succeeds { is_current(old db, seen) }
+  claim if old tx.role >= Role.counselor.rank()
+      and is_current(old db, seen)
+      and (old db.holds).row(seen.animal) is some(ended)
+      and moves.is_sound(old db, seen.animal, ended) {
+    succeeds
+      and db.animals.row(seen.animal)?.status == :adopted(ended.household)
+      and every key: PlaceKey {
+        key.0 == seen.animal
+          or key.1 == ended.household
+          or db.places.row(key) == (old db.places).row(key)
+      }
+  }
 
   _ = access.to_change(tx, :counsel)
   (animal, adopter) = (seen.animal, current(db, seen).household)

@@ -137,7 +137,7 @@ pub fn adopt(edit db: State, animal: AnimalId) {
   end_search(edit db, hold.household, :adopted(animal))
 }
 
-spec fn is_sound(db: State, animal: AnimalId, hold: Hold) -> Bool {
+pub spec fn is_sound(db: State, animal: AnimalId, hold: Hold) -> Bool {
   db.animals.row(animal)?.status == :ready
     and db.households.row(hold.household)?.status == :looking
     and every other: AnimalId {

@@ -66,6 +66,12 @@ export mutation end_hold(
       }
   }
 
+  claim if old tx.role >= Role.supervisor.rank()
+      and holds.is_current(old db, seen)
+      and (old db.holds).row(seen.animal)?.plan == seen_plan.value {
+    succeeds
+  }
+
   _ = access.to_change(tx, :supervise)
   hold = holds.current(db, seen)
   seen_plan.check_unchanged(

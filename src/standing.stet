@@ -87,6 +87,9 @@ fn shown_hold(db: State, permit: Permit, animal: AnimalId, hold: Hold, now: Mome
     result.is_stalled
   }
 
+  // A household always has its two days to decide.
+  claim if succeeds and now < (hold.plan.meeting else hold.offered) + 48h { not result.is_stalled }
+
   ShownHold {
     id: HoldId { animal, id: hold.id },
     animal: tags.animal(db, permit, animal),
