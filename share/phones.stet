@@ -67,14 +67,16 @@ fn runs_in(phone: Str) -> List<Run> {
 fn Run.ends_at(self, next: Char) -> Bool {
   match next {
     '+' | ',' | ';' | ':' | '#' | '&' | '|' => true
-    ' ' => @is_extension() and digit_count(@text) > 0
+    ' ' if @is_extension() => digit_count(@text) > 0
+    ' ' => digit_count(@text.cut_last(' ').1 else @text) >= 10  // That word is a whole number.
     '(' => digit_count(@text) >= local_digits
     '/' => not (3 <= digit_count(@text) < local_digits)  // One may follow an area code.
     else => unicode.is_letter(next)
   }
 }
 
-// In "555-0141 9am" or "555-0141 9:30", the 9 isn't part of the number.
+// In "555-0141 9am" or "555-0141 9:30", the 9 isn't part of the number. An x or an e begins an
+// extension, which may follow the number's own last digits.
 fn without_hour(text: Str, next: Char) -> Str {
   (before, some(last_word)) = text.cut_last(' ') else return text
   is_hour = (next == ':' or (unicode.is_letter(next) and next is not 'x' | 'e'))

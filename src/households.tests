@@ -178,6 +178,10 @@ test "an hour isn't part of the extension before it" {
     == ["5035550142", "5035550141"]
 }
 
+test "a space ends a number that has all ten digits in one word" {
+  for rest in ["9-5", "503-555-0199"] { expect are_same("+1 503-555-0141 {rest}", "5035550141") }
+}
+
 test "whatever the field accepts has a number in it" (parts: [Text; 5]) {
   expect not phones.numbers_in(parts.map(part => "{part}5").join("")).is_empty()
 }
