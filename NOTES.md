@@ -7,6 +7,12 @@
 - **What if a household is first in several lines?** It's named for each of them until one is offered, and its card says so, naming up to five of the others. We don't ask households to rank their animals.
 - **What if an animal is returned?** An adoption is final here, so staff enter the animal again, with a new line.
 - **Can two households share a phone number?** We say no, since a household that was entered twice could hold two animals. Each number in the field is compared by its last ten digits, including with those of past households. A remark is ignored, and two different extensions count as different numbers.
+- **Should the Phone field take just one full number?** It takes free text, so one household can still be entered twice: under another number, without its area code, as both 06… and +33 6…, or with digits that run on, as in "(503) 555-0141 9-5". A full date in a remark is taken for a second number.
+- **Should the history record edits to a household?** It doesn't, so staff can give a place, or a hold, to other people by typing over the name and number, and leave no trace there.
+- **Should skips be secret from staff?** Only the Oversight screen and its record are kept for supervisors. Everyone with a role can see in a line that a household is considering another animal, and can read every note and reason in the history.
+- **Should a photo's location be removed?** It isn't, so everyone with a role can tell where one was taken, such as at a foster home.
+- **Should disabling a supervisor end their invitations?** It doesn't, so one who had invited another address of their own can come back, unless that invitation is withdrawn at People.
+- **How far back should Oversight go?** It loads every skip that was ever recorded, which is about 10 MB for 20,000.
 
 ## Rules that always hold
 Who may do what. Each role includes the one before it, and households don't sign in.
@@ -37,7 +43,6 @@ Who may do what. Each role includes the one before it, and households don't sign
 
 ## Other rules
 - A pass takes the household off that animal's line only. If it's added again, it's at the back.
-- Everyone with a role can see in a line that a household is considering another animal, and can read every note and reason in the history. Only the Oversight screen and its record are kept for supervisors.
 - A skip is recorded when an offer goes to someone further back. "Being skipped now" also lists the busy households that the next offer would go past.
 - A meeting's time can't be in the past, or more than 14 days after the offer. A note alone doesn't delay a stall.
 - While there's a hold, its household can't be taken off that line or withdrawn, and its animal can't be paused or marked as gone.
@@ -46,4 +51,5 @@ Who may do what. Each role includes the one before it, and households don't sign
 - A household that has withdrawn or adopted can start looking again, in no line.
 - Ending a hold, pausing, marking an animal as gone and withdrawing each need a reason.
 - The app sends households nothing, so telling those who were waiting when a line closed is up to staff, and the animal's history lists them.
+- If two supervisors change one account, the change that arrives last stands.
 - A photo is a JPEG, PNG, GIF or WebP of up to 5 MB. Times are shown in the reader's own time zone.

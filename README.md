@@ -24,6 +24,7 @@ These hold for every change that the server can make, taking Stet's store on tru
 - An offer records a skip for each household that's ahead, just once, with its position, the animal that it holds, who got the offer, who made it and when. No other skip is ever recorded.
 - An animal is adopted only once, by the household that holds it. That empties its line, takes the household out of every other, and marks it as having adopted that animal. Nothing else marks a household so.
 - Nobody waits in a closed line, or after they've stopped looking. A line that has closed never reopens.
+- Each change to an animal's or a household's status gives it a revision that it has never had.
 - A hold always says who offered it and when. Its meeting is never set in the past, or more than 14 days after the offer.
 - Someone with no role changes none of the shelter's records. Only a counselor or a supervisor changes a hold, and only a supervisor ends one and leaves its household in line.
 - No animal or household is ever deleted, and no entry in the history or the record of skips is edited or removed.
@@ -32,13 +33,13 @@ Rows that another release saved aren't covered by those proofs. When a new relea
 
 These are proved of single functions. That the screens and their calls pass the right animal and show the answer is only tested.
 
-- The next household to call is the first in line that holds no animal. There is one whenever anyone in the line is free, and an offer to it is accepted if the animal is ready and not on hold.
+- The next household to call is the first in line that holds no animal. There is one whenever anyone in the line is free, and a counselor's offer to it is accepted if the animal is ready and not on hold.
 - A household that's looking can join any open line that it isn't in, and can be taken off any whose animal it doesn't hold.
-- A counselor's pass on the current hold is always accepted, and removes just the one place.
-- An adoption touches no place outside that animal's line and that household's own. It isn't refused if the animal is ready, and its holder is looking and holds no other.
-- Only a supervisor can use End hold. If the household is to keep its place, every line stays as it was, and otherwise it leaves that line.
+- A counselor's pass on the current hold is always accepted, ends that hold, and removes just the one place.
+- An adoption touches no place outside that animal's line and that household's own. A counselor's is accepted, and marks the animal as adopted, if the animal is ready, and its holder is looking and holds no other.
+- Only a supervisor can use End hold, and theirs is accepted if the hold and its plan are as they saw them. If the household is to keep its place, every line stays as it was, and otherwise it leaves that line.
 - A pass, an adoption or End hold is refused unless it names the animal's current hold.
-- A hold counts as stalled 16 days after its offer at the latest.
+- A hold counts as stalled 16 days after its offer at the latest, and never until 48 hours after its meeting, or after its offer if it has no meeting.
 - Someone with no role gets one fixed refusal from each of the ten queries about the shelter, whatever is saved. So does anyone but a supervisor from the two about skips. This covers only the queries that src/privacy.stet lists, and not photos, writes or how long a reply takes. Staff can still work out a skip from the lines and the history.
 
 ## What's only checked as it runs
@@ -47,9 +48,10 @@ These are proved of single functions. That the screens and their calls pass the 
 ## What's only tested
 - The rest of who may see what, including that no reply gives away a phone number or a colleague's address. Contact details and skips are private rows, and the compiler checks that only two functions in src/access.stet open them.
 - What the Oversight screen makes of the recorded skips, and who is being skipped now.
-- That the other events are in the history, and the very time at which a hold stalls.
-- That two households don't get the same phone number, whether it's entered or edited. The proofs know a household only by its record.
+- That the other events are in the history, and that a hold stalls as soon as its 48 hours are up.
+- That two households don't get the same phone number, whether it's entered or edited. The proofs know a household only by its record, and NOTES.md has the ways in which one can still be entered twice. Which number a link dials is only tested too.
 - People acting at once, screens that are out of date, lost replies, crashes and restarts.
+- That no query about the shelter grows much faster than the shelter does, with up to 1,200 animals or a line of 1,200.
 - That the whole server agrees with a plain model, on generated days with three animals, three households and every role.
 - Everything about the page, photos and accounts.
 
