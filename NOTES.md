@@ -1,18 +1,9 @@
 # Notes
 
 ## Open questions
-- **When is a hold stalled?** The brief doesn't say. The app flags one that has no outcome 48 hours after the offer, or after the meeting if a time was set. It never ends one by itself.
-- **May a supervisor end a hold that isn't flagged yet?** We say yes, with a reason, since it's the only way to undo a mistaken offer without costing the household its place.
-- **Does a household keep its place when its hold is ended?** The supervisor chooses each time. One that keeps it may be next to call again at once.
-- **What if a household is first in several lines?** It's named for each of them until one is offered, and its card says so, naming up to five of the others. We don't ask households to rank their animals.
-- **What if an animal is returned?** An adoption is final here, so staff enter the animal again, with a new line.
-- **Can two households share a phone number?** We say no, since a household that was entered twice could hold two animals. Each number in the field is compared by its last ten digits, including with those of past households. A remark is ignored, and two different extensions count as different numbers.
 - **Should the Phone field take just one full number?** It takes free text, so one household can still be entered twice: under another number, without its area code, as both 06… and +33 6…, or with digits that run on, as in "(503) 555-0141 9-5". A full date in a remark is taken for a second number.
 - **Should the history record edits to a household?** It doesn't, so staff can give a place, or a hold, to other people by typing over the name and number, and leave no trace there.
-- **Should skips be secret from staff?** Only the Oversight screen and its record are kept for supervisors. Everyone with a role can see in a line that a household is considering another animal, and can read every note and reason in the history.
-- **Should a photo's location be removed?** It isn't, so everyone with a role can tell where one was taken, such as at a foster home.
 - **Should disabling a supervisor end their invitations?** It doesn't, so one who had invited another address of their own can come back, unless that invitation is withdrawn at People.
-- **How far back should Oversight go?** It loads every skip that was ever recorded, which is about 10 MB for 20,000.
 
 ## Rules that always hold
 Who may do what. Each role includes the one before it, and households don't sign in.
@@ -42,8 +33,15 @@ Who may do what. Each role includes the one before it, and households don't sign
 - The history and the record of skips are never changed.
 
 ## Other rules
+- Households don't share a number, since one that was entered twice could hold two animals. Numbers are compared by their last ten digits, including with those of past households. Two different extensions count as different numbers, and a number with none is the same as each of its extensions.
+- A household that's first in several lines is named for each of them until one is offered. Its card says so, naming up to five of the others. Households don't rank their animals.
+- A hold stalls if it has no outcome 48 hours after the offer, or after the meeting if a time was set. The app flags it, and never ends one by itself.
+- A supervisor may end any hold, stalled or not, and chooses whether the household keeps its place. One that keeps it may be next to call again at once.
+- An adoption is final. A returned animal is entered again, with a new line.
 - A pass takes the household off that animal's line only. If it's added again, it's at the back.
 - A skip is recorded when an offer goes to someone further back. "Being skipped now" also lists the busy households that the next offer would go past.
+- Skips needn't be secret from staff. Only the Oversight screen and its record are kept for supervisors. Everyone with a role can see in a line that a household is considering another animal, and can read every note and reason in the history.
+- Oversight keeps and loads every skip that was ever recorded.
 - A meeting's time can't be in the past, or more than 14 days after the offer. A note alone doesn't delay a stall.
 - While there's a hold, its household can't be taken off that line or withdrawn, and its animal can't be paused or marked as gone.
 - A paused animal is offered to nobody. Its line keeps its order, and can grow. It can't be paused again until it has been resumed.
@@ -52,4 +50,5 @@ Who may do what. Each role includes the one before it, and households don't sign
 - Ending a hold, pausing, marking an animal as gone and withdrawing each need a reason.
 - The app sends households nothing, so telling those who were waiting when a line closed is up to staff, and the animal's history lists them.
 - If two supervisors change one account, the change that arrives last stands.
-- A photo is a JPEG, PNG, GIF or WebP of up to 5 MB. Times are shown in the reader's own time zone.
+- A photo is a JPEG, PNG, GIF or WebP of up to 5 MB, and keeps any location that's in it.
+- Times are shown in the reader's own time zone.
