@@ -53,7 +53,7 @@ fn set_up_users(name: Str) -> Customer {
 fn add_records(supervisor: TestClient, name: Str) {
   pets = ["Biscuit", "Mochi", "Clover", "Pip"].map(pet => add_animal(supervisor, "{pet} {name}"))
   for number in 0..3 {
-    details = Details { name: "{name} {number}", phone: "555-0{name.size}0{number}" }
+    details = Details { name: "{name} {number}", phone: "503-555-0{name.size}0{number}" }
     household = supervisor.send(Server.households.add(details, pets))
     if number < 2 { supervisor.send(Server.holds.offer(pets[number], household)) }
   }
@@ -69,7 +69,8 @@ fn try_writes(supervisor: TestClient, outsiders: [TestClient]) {
   household = copy supervisor.send(Server.households.list())[0].id
   pets = ["Biscuit", "Mochi", "Clover"].map(name => add_animal(supervisor, "{name}"))
   for pet in pets { supervisor.send(Server.lines.join(pet, household)) }
-  other = supervisor.send(Server.households.add(Details { name: "Berg", phone: "555-0303" }, pets))
+  other =
+    supervisor.send(Server.households.add(Details { name: "Berg", phone: "503-555-0303" }, pets))
   (to_pass, to_adopt) = (held(supervisor, pets[0], household), held(supervisor, pets[1], other))
   place = copy supervisor.send(Server.lines.for_animal(pets[2]))[0].id
 
@@ -119,12 +120,12 @@ test "nobody without a role can tell what a household's phone number is" with sc
     _ = worlds.secretly_either(
       owner: supervisor,
       outsiders: [newcomer, anonymous()],
-      () => supervisor.post_call(Server.households.add(reached_at("555-0101"), [])),
-      () => supervisor.post_call(Server.households.add(reached_at("555-0202"), [])),
+      () => supervisor.post_call(Server.households.add(reached_at("503-555-0101"), [])),
+      () => supervisor.post_call(Server.households.add(reached_at("503-555-0202"), [])),
     )
 
     // Staff would be told who has this number.
-    _ = newcomer.post_call(Server.households.add(reached_at("555-0101"), []))
+    _ = newcomer.post_call(Server.households.add(reached_at("503-555-0101"), []))
     try_writes(supervisor, [anonymous(), newcomer])
   })
 }

@@ -58,7 +58,7 @@ test "when counselors race to offer two animals to one household, just one succe
 // Biscuit's line is just Abara. With so little to set up, a race gets through many more orders.
 fn one_line(staff: TestClient) -> (AnimalId, HouseholdId) {
   biscuit = add_animal(staff, "Biscuit")
-  details = Details { name: "Abara", phone: "555-0101" }
+  details = Details { name: "Abara", phone: "503-555-0101" }
   (biscuit, staff.send(Server.households.add(details, [biscuit])))
 }
 

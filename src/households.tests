@@ -19,15 +19,15 @@ test "a household needs a number to call, which staff can correct" {
     tab.type("Phone", "ask Sam")
     tab.click("Add household")
     expect tab.is_visible("Enter a phone number that a counselor can call.")
-    tab.type("Phone", "555-0101")
+    tab.type("Phone", "503-555-0101")
     tab.click("Add household")
 
     tab.click("Edit")
-    tab.type("Phone", "555-0199")
+    tab.type("Phone", "503-555-0199")
     tab.click("Save")
-    expect tab.attribute(css("a.phone"), "href") == "tel:5550199"
+    expect tab.attribute(css("a.phone"), "href") == "tel:5035550199"
     tab.click("Households")
-    expect tab.texts(css("td .name, td small")) == ["Abara", "555-0199"]
+    expect tab.texts(css("td .name, td small")) == ["Abara", "503-555-0199"]
   })
 }
 
@@ -116,17 +116,17 @@ test "an edit can't give a household another's number, until that one has given 
     staff = shelter.supervisor
 
     // One of these was entered before Berg, and the other after.
-    for (phone, owner) in [("555.0101", "Abara"), ("(555) 0103", "Chen")] {
+    for (phone, owner) in [("503.555.0101", "Abara"), ("(503) 555 0103", "Chen")] {
       expect change_phone(staff, shelter.berg, Phone(phone)) fails e
         and e.message == "{owner} has already been entered with this number."
       expect staff.send(Server.households.file(shelter.berg)).details
-        == Details { name: "Berg", phone: "555-0102" }
+        == Details { name: "Berg", phone: "503-555-0102" }
     }
 
-    change_phone(staff, shelter.abara, "555-0199")
-    change_phone(staff, shelter.berg, "555-0101")
+    change_phone(staff, shelter.abara, "503-555-0199")
+    change_phone(staff, shelter.berg, "503-555-0101")
     expect staff.send(Server.households.list()).map(file => file.details.phone)
-      == ["555-0199", "555-0101", "555-0103"]
+      == ["503-555-0199", "503-555-0101", "503-555-0103"]
   })
 }
 
@@ -137,7 +137,7 @@ test "a household that has adopted or withdrawn keeps its number" {
     shelter.offer(shelter.biscuit, shelter.abara)
     shelter.adopt(shelter.biscuit)
     staff.send(Server.availability.withdraw(seen_household(staff, shelter.chen), "Moving house"))
-    phones: List<Phone> = ["555-0101", "555-0103"]
+    phones: List<Phone> = ["503-555-0101", "503-555-0103"]
     for phone in phones {
       expect add_household(staff, "Diaz", phone) fails e and e.message.contains("already been")
       expect change_phone(staff, shelter.berg, phone) fails e and e.message.contains("already been")
@@ -147,7 +147,7 @@ test "a household that has adopted or withdrawn keeps its number" {
 
 test "when several people enter one household at once, it's entered once" {
   play(() => {
-    (staff, details) = (signed_in("admin"), Details { name: "Abara", phone: "555-0101" })
+    (staff, details) = (signed_in("admin"), Details { name: "Abara", phone: "503-555-0101" })
     replies = simulate(only: [], () => {
       tasks.map_index(3, _ => staff.post_call(Server.households.add(details, [])))
     })
@@ -190,11 +190,11 @@ test "a household that was saved with another's number can still be corrected" {
   var db = State {}
   for id in ["abara", "ngozi"] {
     db.households.put(HouseholdId(id), Household { name: "Someone", entered: Moment.epoch() })
-    db.contacts.put(HouseholdId(id), Private(id, Contact { phone: "555-0101" }))
+    db.contacts.put(HouseholdId(id), Private(id, Contact { phone: "503-555-0101" }))
   }
 
   var tx = saved_state.fake_tx("sam", Moment.epoch(), Role.staff.rank())
-  saved = Details { name: "Someone", phone: "555-0101" }
+  saved = Details { name: "Someone", phone: "503-555-0101" }
   noting = Edit.of(saved, Details { ..saved, notes: "Entered twice" })
   expect update(edit db, edit tx, "ngozi", noting).notes == "Entered twice"
 }

@@ -47,7 +47,7 @@ test "a new household joins the back of each line that it wants" with test_tabs 
     tab = invited("sam").0.open_tab("/households")
     tab.click("Add a household")
     tab.type("Name", "Diaz")
-    tab.type("Phone", "555-0104")
+    tab.type("Phone", "503-555-0104")
     for (typed, option) in [("moc", "Mochi (Cat)"), ("rab", "Clover (Rabbit)")] {
       tab.type("Animals they'd like to meet", typed)
       tab.click(option)
@@ -73,8 +73,8 @@ test "staff take a household off an animal's line, and add it again" with test_t
     expect tab.texts(css(".position, .line .name")) == ["1", "Chen", "2", "Berg"]
 
     tab.type("Household to add", "555")
-    expect tab.texts(css("[role=option]")) == ["Abara, 555-0101"]
-    tab.click("Abara, 555-0101")
+    expect tab.texts(css("[role=option]")) == ["Abara, 503-555-0101"]
+    tab.click("Abara, 503-555-0101")
     tab.click("Add to line")
     expect tab.texts(css(".position, .line .name")) == ["1", "Chen", "2", "Berg", "3", "Abara"]
   })

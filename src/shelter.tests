@@ -23,9 +23,9 @@ pub data Shelter {
 pub fn open_shelter() -> Shelter {
   supervisor = signed_in("admin")
   (biscuit, mochi) = (add_animal(supervisor, "Biscuit"), add_animal(supervisor, "Mochi", :cat))
-  abara = add_household(supervisor, "Abara", "555-0101")
-  berg = add_household(supervisor, "Berg", "555-0102")
-  chen = add_household(supervisor, "Chen", "555-0103")
+  abara = add_household(supervisor, "Abara", "503-555-0101")
+  berg = add_household(supervisor, "Berg", "503-555-0102")
+  chen = add_household(supervisor, "Chen", "503-555-0103")
   for household in [abara, berg, chen] { supervisor.send(Server.lines.join(biscuit, household)) }
   for household in [abara, chen, berg] { supervisor.send(Server.lines.join(mochi, household)) }
   Shelter { supervisor, biscuit, mochi, abara, berg, chen }
@@ -35,7 +35,7 @@ pub fn add_animal(staff: TestClient, name: Name, species: Species = :dog) -> Ani
   staff.send(Server.animals.add(Profile { name, species }))
 }
 
-pub fn add_household(staff: TestClient, name: Name, phone: Phone = "555-0100") -> HouseholdId {
+pub fn add_household(staff: TestClient, name: Name, phone: Phone = "503-555-0100") -> HouseholdId {
   staff.send(Server.households.add(Details { name, phone }, []))
 }
 

@@ -29,7 +29,7 @@ test "a counselor offers a meeting, records a pass, and then an adoption" {
       and tab.is_visible("Next if they pass: Berg")
     expect names_in(tab, "to-call") == ["Mochi", "Chen"]
     expect tab.texts(css("#to-call .phone, #to-call li"))
-      == ["555-0103", "No. 2 in line. Everyone ahead is considering another animal."]
+      == ["503-555-0103", "No. 2 in line. Everyone ahead is considering another animal."]
 
     tab.click("Pass on Biscuit")
     tab.click("Record the pass")

@@ -25,7 +25,7 @@ fn sample() -> State {
   var db = State {}
   for id in ["abara", "berg", "chen", "diaz"] {
     db.households.put(HouseholdId(id), Household { name: "Someone", entered: Moment.epoch() })
-    db.contacts.put(HouseholdId(id), Private(id, Contact { phone: "555-0100" }))
+    db.contacts.put(HouseholdId(id), Private(id, Contact { phone: "503-555-0100" }))
   }
 
   for id in ["biscuit", "mochi"] {

@@ -63,7 +63,7 @@ def empty_server():
 def fill_lines(client, animal_count, household_count):
     """Puts every household in every animal's line."""
     animals = [client.call("animals/add", profile={"name": "Pet"}) for _ in range(animal_count)]
-    details = [{"name": "Someone", "phone": f"555-{n:04}"} for n in range(household_count)]
+    details = [{"name": "Someone", "phone": f"503-555-{n:04}"} for n in range(household_count)]
     return animals, [client.call("households/add", details=it, animals=animals) for it in details]
 
 
