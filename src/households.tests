@@ -7,7 +7,8 @@ import ./availability
 import ./main { play }
 import ./people { invited }
 import ./roles { Role }
-import ./shelter { add_household, open_shelter, seen_household }
+import ./shelter { add_animal, add_household, open_shelter, seen_household }
+import ./lines
 
 with scenarios, test_tabs
 
@@ -102,6 +103,34 @@ test "a remark, an extension or a second number doesn't make a known number new"
     again: Phone = each("503-555-0141 after 5pm", "503-555-0141 x12", "503-555-0141 / 555-0199")
     expect add_household(staff, "Ngozi", again) fails e
       and e.message == "Abara has already been entered with this number."
+  })
+}
+
+const not_one_number = "Enter one full number, such as 503-555-0141 x12 or +61 412 345 678. Remarks and second numbers belong in the notes."
+
+test "a Phone that isn't one full number adds no household, and no line grows" {
+  play(() => {
+    staff = signed_in("admin")
+    biscuit = add_animal(staff, "Biscuit")
+    alvarez = Details { name: "Alvarez", phone: "(503) 555-0141" }
+    _ = staff.send(Server.households.add(alvarez, [biscuit]))
+    refused: List<Phone> = [
+      "(503) 555-0141 9-5",
+      "555-0141",
+      "503-555-0143 away until 2027-02-01",
+      "503-555-0141 / 503-555-0142",
+      "0412 345 678",
+      "+1 503 555 0141 95",
+      "503-555-0141 x",
+    ]
+
+    for phone in refused {
+      expect staff.send(Server.households.add(Details { ..alvarez, phone }, [biscuit])) fails e
+        and e.message == not_one_number
+    }
+
+    expect staff.send(Server.households.list()).size == 1
+    expect staff.send(Server.lines.for_animal(biscuit)).size == 1
   })
 }
 
