@@ -106,7 +106,7 @@ test "a remark, an extension or a second number doesn't make a known number new"
   })
 }
 
-const not_one_number = "Enter one full number, such as 503-555-0141 x12 or +61 412 345 678. Remarks and second numbers belong in the notes."
+pub const not_one_number = "Enter one full number, such as 503-555-0141 x12 or +61 412 345 678. Remarks and second numbers belong in the notes."
 
 test "a Phone that isn't one full number adds no household, and no line grows" {
   play(() => {

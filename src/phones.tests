@@ -1,7 +1,9 @@
 // Draws what staff might type in a Phone field, from parts whose meaning is known.
+import calls { Edit }
 import test_tabs { css }
-import server/scenarios
+import server/scenarios { TestClient }
 import ./account { signed_in }
+import ./households { Details, not_one_number }
 import ./lines
 import ./main { play }
 import ./records { Phone }
@@ -9,73 +11,83 @@ import ./shelter { add_animal, add_household }
 
 with scenarios, test_tabs
 
-table Line | area: Str | last_four: Str {
-  home     | "503"     | "0141"
-  neighbor | "503"     | "0142"
-  far_away | "603"     | "0141"
-  office   | "212"     | "0199"
+table Line | country: Str | area: Str | last_four: Str {
+  home     | "1"          | "503"     | "0141"
+  neighbor | "1"          | "503"     | "0142"
+  far_away | "1"          | "603"     | "0141"
+  office   | "1"          | "212"     | "0199"
+  abroad   | "61"         | "41"      | "0141"
 }
 
-type Style = dashes | bare | dots | brackets | slash | with_country | pasted
+type Style = dashes | bare | dots | brackets | scattered | unbreakable
+type Prefix = without | one | plus | bracketed_plus
 
 // Two extensions of one switchboard reach different people.
-table Extension | text: Str       | digits: Str {
-  without       | ""              | ""
-  tight         | "x12"           | "12"
-  short         | " Ext. 12"      | "12"
-  hash          | " #7"           | "7"
-  long          | ", extension 7" | "7"
+table Extension | text: Str    | digits: Str {
+  without       | ""           | ""
+  tight         | "x12"        | "12"
+  short         | " Ext. 12"   | "12"
+  bracketed     | " (X 7)"     | "7"
+  long          | "EXT123-456" | "123456"
 }
 
-table Opening | text: Str {
-  plain       | ""
-  label       | "cell:"
-  hour        | "after 5pm "
-  ordinal     | "No. 2: "
+data Drawn { line: Line, prefix: Prefix, style: Style, extension: Extension }
+
+// With any of these around it, a number is no longer just one full number.
+table Flaw     | opening: Str | remark: Str {
+  label        | "cell:"      | ""
+  hour_first   | "after 5pm " | ""
+  ordinal      | "No. 2: "    | ""
+  zero         | "0"          | ""
+  unseen_marks | "\u{202a}"   | "\u{202c}"
+  owner        | ""           | " (José's)"
+  hour         | ""           | " after 5"
+  hours        | ""           | " 9am-5pm"
+  shifts       | ""           | " 10:00-12:00, 14:00-17:00"
+  date         | ""           | " 2027-02-01"
+  after_word   | ""           | " or 971-555-0100"
+  after_slash  | ""           | "/971-555-0100"
+  after_comma  | ""           | ", 971-555-0100"
+  after_and    | ""           | " & 971-555-0100"
+  after_space  | ""           | " 971-555-0100"
+  hash         | ""           | " #7"
+  spelled_out  | ""           | " extension 7"
+  unfinished   | ""           | " x"
 }
 
-table Remark | text: Str {
-  plain      | ""
-  label      | " (José's)"
-  hour       | " after 5"
-  hours      | " 9am-5pm"
-  bracketed  | " (9-5)"
-  shifts     | " 10:00-12:00, 14:00-17:00"
+data Entry { number: Drawn, flaw: Flaw? }
+
+// A step enters a household, unless it `edits` one that there is.
+data Step { entry: Entry, edits: Position? }
+type Position = Int where 0 <= it < 3
+type Steps = List<Step> where it.size <= 12
+
+fn Drawn.country_code(self) -> Text {
+  match @prefix {
+    :without if @line is not :abroad => ""
+    :one if @line is not :abroad => "1"
+    else => "+{@line.country}"
+  }
 }
 
-table Divider | text: Str {
-  word        | " or "
-  slash       | "/"
-  comma       | ", "
-  ampersand   | " & "
-}
-
-data Drawn { line: Line, style: Style, extension: Extension, remark: Remark }
-data Entry { opening: Opening, first: Drawn, second: (Divider, Drawn)? }
-type Entries = List<Entry> where it.size <= 12
-
-fn Drawn.text(self) -> Text {
-  (area, last_four) = (@line.area, @line.last_four)
+fn Drawn.phone(self) -> Phone {
+  (code, area, last_four) = (@country_code(), @line.area, @line.last_four)
+  prefix: Text = if @prefix is :bracketed_plus { "({code})" } else { code }
   number: Text = match @style {
     :dashes => "{area}-555-{last_four}"
     :bare => "{area}555{last_four}"
-    :dots => "{area}.555.{last_four}"
-    :brackets => "({area}) 555-{last_four}"
-    :slash => "{area}/555-{last_four}"
-    :with_country => "+1 {area} 555 {last_four}"
-    :pasted => "\u{202a}{area}\u{a0}555\u{2011}{last_four}\u{202c}"
+    :dots => ".{area}.555.{last_four}"
+    :brackets => " ({area}) 555-{last_four}"
+    :scattered => " {area}5 5-5({last_four[..2]}) {last_four[2..]}. "
+    :unbreakable => "{area}\u{a0}555\u{2011}{last_four}"
   }
 
-  "{number}{@extension.text}{@remark.text}"
+  Phone("{prefix}{number}{@extension.text}")
 }
 
-fn Entry.phone(self) -> Phone? {
-  rest: Text = if @second is some((divider, drawn)) { "{divider.text}{drawn.text()}" } else { "" }
-  Phone.of("{@opening.text}{@first.text()}{rest}")
-}
-
-fn Entry.numbers(self) -> List<Drawn> {
-  if @second is some((_, drawn)) { [@first, drawn] } else { [@first] }
+fn Entry.phone(self) -> Phone {
+  flaw = @flaw else return @number.phone()
+  Phone("{flaw.opening}{@number.phone()}{flaw.remark}")
 }
 
 fn reach_same_people(one: Drawn, other: Drawn) -> Bool {
@@ -85,29 +97,45 @@ fn reach_same_people(one: Drawn, other: Drawn) -> Bool {
       or one.extension.digits == other.extension.digits)
 }
 
-test "a household is refused just when it has a number that's known" (entries: Entries) {
+fn save(staff: TestClient, position: Int, phone: Phone) {
+  details = Details { name: "No. {position}", phone }
+  if staff.send(Server.households.list()).get(position) is some(file) {
+    _ = staff.send(Server.households.update(file.id, Edit.of(file.details, details)))
+  } else {
+    _ = staff.send(Server.households.add(details, []))
+  }
+}
+
+test "a Phone is saved just when it's one full number that nobody else has" (steps: Steps) {
   play(() => {
     staff = signed_in("admin")
-    var known = List<Drawn>()
-    for entry in entries {
-      phone = entry.phone() else continue  // The field refuses one that's this long.
-      if entry.numbers().any(new => known.any(earlier => reach_same_people(new, earlier))) {
-        expect add_household(staff, "Again", phone) fails e and e.message.contains("already been")
+    var known = Map<Int, Drawn>()
+    for step in steps {
+      (entry, position) = (step.entry, min(step.edits else known.size, known.size))
+      owner = known.keys()
+        .first_where(other => other != position and reach_same_people(entry.number, known[other]))
+      if entry.flaw is not none {
+        expect save(staff, position, entry.phone()) fails e and e.message == not_one_number
+      } else if owner is some(other) {
+        expect save(staff, position, entry.phone()) fails e
+          and e.message == "No. {other} has already been entered with this number."
       } else {
-        _ = add_household(staff, "New", phone)
-        known.extend(entry.numbers())
+        save(staff, position, entry.phone())
+        known[position] = entry.number
       }
+
+      expect staff.send(Server.households.list()).map(file => file.details.phone)
+        == known.values().map(number => number.phone())
     }
   })
 }
 
-test "every link to a household dials the first number that was typed" (entry: Entry) {
-  phone = entry.phone() else return
-  country = if entry.first.style is :with_country { "+1" } else { "" }
-  link: Text = "tel:{country}{entry.first.line.area}555{entry.first.line.last_four}"
+test "every link to a household dials its number, however it was punctuated" (number: Drawn) {
+  link: Text = "tel:{number.country_code()}{number.line.area}555{number.line.last_four}"
   play(() => {
     staff = signed_in("admin")
-    (animal, household) = (add_animal(staff, "Biscuit"), add_household(staff, "Abara", phone))
+    animal = add_animal(staff, "Biscuit")
+    household = add_household(staff, "Abara", number.phone())
     staff.send(Server.lines.join(animal, household))
     screens: List<Text> = ["/", "/animals/{animal}", "/households/{household}"]
     for screen in screens {
