@@ -1,7 +1,6 @@
 # Notes
 
 ## Open questions
-- **Should the Phone field take just one full number?** It takes free text, so one household can still be entered twice: under another number, without its area code, as both 06… and +33 6…, or with digits that run on, as in "(503) 555-0141 9-5". A full date in a remark is taken for a second number.
 - **Should the history record edits to a household?** It doesn't, so staff can give a place, or a hold, to other people by typing over the name and number, and leave no trace there.
 - **Should disabling a supervisor end their invitations?** It doesn't, so one who had invited another address of their own can come back, unless that invitation is withdrawn at People.
 
@@ -29,11 +28,19 @@ Who may do what. Each role includes the one before it, and households don't sign
 - An adoption removes that household from every other line, closes the animal's own, and marks the household as having adopted.
 - Marking an animal as no longer at the shelter closes its line for good.
 - Each change to an animal's or a household's status gives it a new revision.
+- No entry or edit gives a household a number that another has, however it's punctuated.
 - Animals and households are never deleted.
 - The history and the record of skips are never changed.
 
 ## Other rules
-- Households don't share a number, since one that was entered twice could hold two animals. Numbers are compared by their last ten digits, including with those of past households. Two different extensions count as different numbers, and a number with none is the same as each of its extensions.
+- The Phone field takes just one full number, on entry and when it's edited. Anything else is refused at the field, with an example, and remarks and second numbers belong in the notes.
+  - Without a plus, it's ten digits, of which the first is 2 to 9. A 1 may come before them.
+  - With a leading plus, it's 8 to 15 digits, of which the first isn't 0. After +1 come just ten digits, as above.
+  - An extension may follow: "x" or "ext", in either case, and one to six digits.
+  - Spaces, hyphens, dots and parentheses are ignored anywhere, including non-breaking spaces and hyphens. The field holds 60 bytes.
+- A number is shown as it was typed. Its link leaves out the extension, and the "(0)" of "+44 (0)20 7946 0958".
+- Households don't share a number, since one that was entered twice could hold two animals. Numbers are compared by their last ten digits, including with those of past households, and two that dial alike are the same too. Two different extensions count as different numbers, and a number with none is the same as each of its extensions.
+- A saved Phone that isn't one full number is kept, and the household's other details can still be edited. It's shown as typed, with "Check this number" and no link. No other household may be given a number whose last ten digits occur in a row among that Phone's digits.
 - A household that's first in several lines is named for each of them until one is offered. Its card says so, naming up to five of the others. Households don't rank their animals.
 - A hold stalls if it has no outcome 48 hours after the offer, or after the meeting if a time was set. The app flags it, and never ends one by itself.
 - A supervisor may end any hold, stalled or not, and chooses whether the household keeps its place. One that keeps it may be next to call again at once.

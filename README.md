@@ -6,6 +6,8 @@ An adoption list for an animal shelter. A household may wait for several animals
 - **Counselors** work from the call board, which names the next household to call for every animal. They offer a meeting, which holds the animal, and record an adoption or a pass.
 - **Supervisors** end stalled holds, see who has been skipped and why, and give out roles.
 
+A household is known by its phone number, so the Phone field takes just one full number, and refuses one that another household has. **A household that gives another number can still be entered twice,** and could then hold two animals.
+
 ## Starting it
 
     ADMIN_EMAIL=you@example.com ADMIN_PASSWORD='a long password' stet run --watch
@@ -49,7 +51,7 @@ These are proved of single functions. That the screens and their calls pass the 
 - The rest of who may see what, including that no reply gives away a phone number or a colleague's address. Contact details and skips are private rows, and the compiler checks that only two functions in src/access.stet open them.
 - What the Oversight screen makes of the recorded skips, and who is being skipped now.
 - That the other events are in the history, and that a hold stalls as soon as its 48 hours are up.
-- That two households don't get the same phone number, whether it's entered or edited. The proofs know a household only by its record, and NOTES.md has the ways in which one can still be entered twice. Which number a link dials is only tested too.
+- That two households don't get the same phone number, whether it's entered or edited. Which number a link dials is only tested too.
 - People acting at once, screens that are out of date, lost replies, crashes and restarts.
 - That no query about the shelter grows much faster than the shelter does, with up to 1,200 animals or a line of 1,200.
 - That the whole server agrees with a plain model, on generated days with three animals, three households and every role.

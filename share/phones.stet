@@ -1,34 +1,58 @@
-// Finds the phone numbers in what staff have typed, as in "cell 503-555-0141 x12, after 5pm".
-import unicode
+// Reads the number in a Phone field, such as "(503) 555-0141 x12", and compares numbers.
 
-// A number is this long even without its area code. Fewer digits are usually part of a remark.
-const local_digits = 7
+// `main` has only digits and a leading plus. `dialed` is the same, but without the "(0)" of
+// "+44 (0)20 7946 0958", which is only for callers in that country.
+pub data Number { main: Text, dialed: Text, extension: Text? }
 
-// `main` has only digits, spaces, parentheses and a leading plus.
-pub data Number { main: Text, extension: List<u8> = [] }
+// Returns none unless it's just one full number.
+pub fn parse(phone: Str) -> Number? {
+  (main, extension) = parts_of(phone)
+  if extension is some(digits) and not are_digits(digits, 1, 6) { return none }
+  if is_north_american(main) { return Number { main, dialed: main, extension } }
+  if not is_from_elsewhere(main) { return none }
+  Number { main, dialed: parts_of(phone.replace("(0)", "")).0, extension }
+}
 
-// They're in the order that they were typed.
-pub fn numbers_in(phone: Str) -> List<Number> {
-  runs = runs_in(phone)
-  enough = min(local_digits, runs.map(run => digit_count(run.text)).max() else 0)
-  var numbers = List<Number>()
-  for index, run in runs {
-    if digit_count(run.text) < enough { continue }
-    var number = Number { main: run.text }
-    if runs.get(index + 1) is some(next) and next.is_extension() {
-      number.extension = digits_of(next.text)
-    }
-
-    numbers.push(number)
+// What comes before "x" or "ext", and what comes after, without their punctuation.
+fn parts_of(phone: Str) -> (Text, Text?) {
+  var bare = ""
+  for c in phone.chars {
+    if not is_punctuation(c) { bare.push_char(c) }
   }
 
-  numbers
+  marked = bare.lower_ascii().replace("ext", "x")
+  (main, extension) = marked.cut('x')
+  (Text(main), extension.map(digits => Text(digits)))
+}
+
+// A number that's pasted may have the spaces and hyphens that typesetters use.
+fn is_punctuation(c: Char) -> Bool {
+  c is ' ' | '-' | '.' | '(' | ')' | '\u{a0}' | '\u{202f}' | '\u{2010}' | '\u{2011}'
+}
+
+fn is_north_american(main: Str) -> Bool {
+  digits = main.strip_prefix("+1") else main.strip_prefix("1") else main
+  are_digits(digits, 10, 10) and digits[0] >= '2'
+}
+
+fn is_from_elsewhere(main: Str) -> Bool {
+  main.strip_prefix("+") is some(digits) and are_digits(digits, 8, 15) and digits[0] >= '2'
+}
+
+fn are_digits(text: Str, fewest: Int, most: Int) -> Bool {
+  fewest <= text.size <= most and text.bytes.all(byte => byte.is_digit())
+}
+
+// An earlier release saved free text, where there's no telling which of the digits are the number.
+pub fn Number.is_in(self, saved_phone: Str) -> Bool {
+  if parse(saved_phone) is some(other) { return @is_same_as(other) }
+  digits_of(saved_phone).contains(@last_ten_digits())
 }
 
 // Two extensions of one switchboard reach different people.
-pub fn Number.is_same_as(self, other: Number) -> Bool {
-  @last_ten_digits() == other.last_ten_digits()
-    and (@extension.is_empty() or other.extension.is_empty() or @extension == other.extension)
+fn Number.is_same_as(self, other: Number) -> Bool {
+  (@last_ten_digits() == other.last_ten_digits() or @dialed == other.dialed)
+    and (@extension is none or other.extension is none or @extension == other.extension)
 }
 
 fn Number.last_ten_digits(self) -> List<u8> {
@@ -37,50 +61,3 @@ fn Number.last_ten_digits(self) -> List<u8> {
 }
 
 fn digits_of(text: Str) -> List<u8> { text.bytes.filter(byte => byte.is_digit()) }
-fn digit_count(text: Str) -> Int { text.bytes.count(byte => byte.is_digit()) }
-
-// Some digits that belong together, and the letters between them and the run before.
-data Run { label: Text = "", text: Text = "" }
-
-fn Run.is_extension(self) -> Bool { @label is "x" | "ext" | "extension" | "#" }
-
-fn runs_in(phone: Str) -> List<Run> {
-  var runs = List<Run>(), run = Run {}
-  for c in phone.lower_ascii().chars {
-    if run.ends_at(c) {
-      if digit_count(run.text) > 0 {
-        runs.push(Run { label: run.label, text: without_hour(run.text, c) })
-        run.label.clear()
-      }
-
-      run.text.clear()
-    }
-
-    if c is '0'..='9' | '+' | '(' | ')' | ' ' { run.text.push_char(c) }
-    if not runs.is_empty() and (unicode.is_letter(c) or c == '#') { run.label.push_char(c) }
-  }
-
-  if digit_count(run.text) > 0 { runs.push(run) }
-  runs
-}
-
-fn Run.ends_at(self, next: Char) -> Bool {
-  match next {
-    '+' | ',' | ';' | ':' | '#' | '&' | '|' => true
-    ' ' if @is_extension() => digit_count(@text) > 0
-    ' ' => digit_count(@text.cut_last(' ').1 else @text) >= 10  // That word is a whole number.
-    '(' => digit_count(@text) >= local_digits
-    '/' => not (3 <= digit_count(@text) < local_digits)  // One may follow an area code.
-    else => unicode.is_letter(next)
-  }
-}
-
-// In "555-0141 9am" or "555-0141 9:30", the 9 isn't part of the number. An x or an e begins an
-// extension, which may follow the number's own last digits.
-fn without_hour(text: Str, next: Char) -> Str {
-  (before, some(last_word)) = text.cut_last(' ') else return text
-  is_hour = (next == ':' or (unicode.is_letter(next) and next is not 'x' | 'e'))
-    and digit_count(last_word) <= 3
-    and digit_count(before) >= local_digits
-  if is_hour { before } else { text }
-}

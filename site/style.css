@@ -55,6 +55,7 @@ a.name:hover { text-decoration: underline }
 .notes { white-space: pre-line; overflow-wrap: anywhere }
 .file-heading .avatar { width: var(--size); height: var(--size); font-size: 1.5rem }
 .phone { display: inline-flex; align-items: center; gap: 0.35rem; font-variant-numeric: tabular-nums }
+span.phone { flex-wrap: wrap }
 
 /* Lines */
 .line { margin: 0 }

@@ -91,22 +91,23 @@ export mutation update(
   details
 }
 
-// Two households may have been saved with one number, and the rest of their details can still be
-// corrected.
+// An earlier release may have saved a Phone that would now be refused, and the rest of that
+// household's details can still be corrected.
 fn save_contact(edit db: State, permit: Permit, id: HouseholdId, details: Details) {
   Details { phone, email, notes, .. } = details
   is_unchanged = db.contacts.has(id) and permit.contact(db, id).phone == phone
-  if not is_unchanged { check_unknown(db, permit, id, phone) }
+  if not is_unchanged { check_new_phone(db, permit, id, phone) }
   db.contacts.put(id, Private(Str(id), Contact { phone, email, notes }))
 }
 
+// This repeats the message of the type Phone, which can't name a constant.
+const phone_advice = "Enter one full number, such as 503-555-0141 x12 or +61 412 345 678. Remarks and second numbers belong in the notes."
+
 // A household that was entered twice could hold two animals, so a number that's known is refused.
-fn check_unknown(db: State, permit: Permit, id: HouseholdId, phone: Str) {
-  numbers = phones.numbers_in(phone)
+fn check_new_phone(db: State, permit: Permit, id: HouseholdId, phone: Str) {
+  number = phones.parse(phone) else fail calls.invalid(phone_advice, field: "phone")
   for (other, household) in permit.households(db) {
-    if other == id { continue }
-    known = phones.numbers_in(permit.contact(db, other).phone)
-    if numbers.any(number => known.any(it => it.is_same_as(number))) {
+    if other != id and number.is_in(permit.contact(db, other).phone) {
       fail calls.invalid(
         "{household.name} has already been entered with this number.",
         field: "phone",

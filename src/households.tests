@@ -1,5 +1,5 @@
 import tasks
-import test_tabs { css }
+import test_tabs { BrowserTab, css }
 import server/saved_state
 import server/scenarios { TestClient }
 import ./account { signed_in }
@@ -12,18 +12,29 @@ import ./lines
 
 with scenarios, test_tabs
 
+pub const not_one_number = "Enter one full number, such as 503-555-0141 x12 or +61 412 345 678. Remarks and second numbers belong in the notes."
+
+fn expect_refused_at_field(tab: BrowserTab, phone: Str, button: Str) {
+  tab.type("Phone", phone)
+  tab.type("Email", "abara@example.com")
+  tab.click(button)
+  expect tab.has_text(css(".pair > div:first-child"), not_one_number)
+  expect ["Name", "Phone", "Email"].map(label => tab.value(label))
+    == ["Abara", phone, "abara@example.com"]
+}
+
 test "a household needs a number to call, which staff can correct" {
   play(() => {
+    mistake = each("ask Sam", "(503) 555-0141 9-5")
     tab = invited("sam").0.open_tab("/households")
     tab.click("Add a household")
     tab.type("Name", "Abara")
-    tab.type("Phone", "ask Sam")
-    tab.click("Add household")
-    expect tab.is_visible("Enter a phone number that a counselor can call.")
+    expect_refused_at_field(tab, mistake, "Add household")
     tab.type("Phone", "503-555-0101")
     tab.click("Add household")
 
     tab.click("Edit")
+    expect_refused_at_field(tab, mistake, "Save")
     tab.type("Phone", "503-555-0199")
     tab.click("Save")
     expect tab.attribute(css("a.phone"), "href") == "tel:5035550199"
@@ -47,13 +58,13 @@ test "a click beside a form doesn't lose what was typed in it, and Escape still 
   })
 }
 
-test "a household's link dials its first number, and nothing else" {
+test "a household's link dials its number, and nothing else" {
   play(() => {
     (phone, link) = each(
       ("+1 503-555-0141", "tel:+15035550141"),
       ("+44 (0)20 7946 0958", "tel:+442079460958"),
-      ("503-555-0141 / 555-0199", "tel:5035550141"),
-      ("after 5pm: 503-555-0141", "tel:5035550141"),
+      ("+61 412 345 678", "tel:+61412345678"),
+      ("503-555-0141 x12", "tel:5035550141"),
     )
 
     staff = signed_in("admin")
@@ -96,17 +107,21 @@ test "a household can't be entered twice, however its number is written" {
   })
 }
 
-test "a remark, an extension or a second number doesn't make a known number new" {
+test "punctuation, a country code or an extension doesn't make a known number new" {
   play(() => {
     staff = signed_in("admin")
-    _ = add_household(staff, "Abara", "503-555-0141")
-    again: Phone = each("503-555-0141 after 5pm", "503-555-0141 x12", "503-555-0141 / 555-0199")
-    expect add_household(staff, "Ngozi", again) fails e
-      and e.message == "Abara has already been entered with this number."
+    _ = add_household(staff, "Alvarez", "(503) 555-0141")
+    for again in ["503.555.0141", "1-503-555-0141", "+1 503 555 0141", "5035550141 Ext. 12"] {
+      expect add_household(staff, "Ngozi", Phone(again)) fails e
+        and e.message == "Alvarez has already been entered with this number."
+    }
+
+    _ = add_household(staff, "Brooks", "503-555-0142 x12")
+    _ = add_household(staff, "Chen", "503-555-0142 x13")
+    expect add_household(staff, "Diaz", "503-555-0142") fails e
+      and e.message == "Brooks has already been entered with this number."
   })
 }
-
-pub const not_one_number = "Enter one full number, such as 503-555-0141 x12 or +61 412 345 678. Remarks and second numbers belong in the notes."
 
 test "a Phone that isn't one full number adds no household, and no line grows" {
   play(() => {
@@ -186,33 +201,60 @@ test "when several people enter one household at once, it's entered once" {
   })
 }
 
-fn are_same(one: Str, other: Str) -> Bool {
-  phones.numbers_in(one)[0].is_same_as(phones.numbers_in(other)[0])
+test "a full number has so many digits, and only certain first ones" {
+  for first in 0..=9 {
+    for count in 1..=17 {
+      digits: Text = "{first}{"5".repeat(count - 1)}"
+      (fits_alone, fits_after_plus) = match first {
+        0 => (false, false)
+        1 => (count == 11, count == 11)
+        else => (count == 10, 8 <= count <= 15)
+      }
+
+      expect is_number(digits) == fits_alone and is_number("+{digits}") == fits_after_plus
+      expect is_number("1 {digits}") == (first >= 2 and count == 10)
+      expect is_number("+1 {digits}") == (first >= 2 and count == 10)
+      expect is_number("503-555-0141 x{digits}") == (count <= 6)
+    }
+  }
+}
+
+test "a plus comes only first, and an extension only once and last" {
+  expect not is_number(each("", "+", "x12", "++15035550141", "1+5035550141", "x12 5035550141"))
+  for ending in ["+", " x1 x2", " xx1", " ex1", " xt1", " x+1", " x1a", "\n", " x١"] {
+    expect not is_number("503-555-0141{ending}")
+  }
+}
+
+fn is_number(phone: Str) -> Bool { phones.parse(phone) is not none }
+
+fn is_taken(phone: Str, by_phone: Str) -> Bool {
+  (phones.parse(phone) else panic("that isn't one full number")).is_in(by_phone)
 }
 
 test "the tenth digit from the end tells two numbers apart, and the eleventh doesn't" {
-  expect not are_same("503-555-0141", "603-555-0141")
-  expect are_same("1-503-555-0141", "0-503-555-0141")
+  expect not is_taken("503-555-0141", "603-555-0141")
+  expect is_taken("1-503-555-0141", "+7-503-555-0141")
 }
 
 test "a number that's short, or is written in small groups, keeps all its digits" {
-  expect are_same("# 503 555 0141", "5035550141")
-  expect are_same("55501 x2", "55501") and not are_same("55501", "55502")
-  expect are_same("06 12 34 56 78x2", "0612345678") and are_same("06 12 34 56 78 Sam", "0612345678")
+  expect is_taken("+290 55501 x2", "+29055501") and not is_taken("+290 55501", "+390 55501")
+  expect is_taken("+33 6 12 34 56 78x2", "+33612345678")
 }
 
-test "an hour isn't part of the extension before it" {
-  expect are_same("555-0199, extension 7 9am-5pm", "555-0199 x7")
-  expect phones.numbers_in("503-555-0142x12 (9-5)/503/555-0141").map(it => it.main)
-    == ["5035550142", "5035550141"]
+test "a zero in parentheses doesn't make a known number new" {
+  known = each("+61 412 345 678", "+61 0412 345 678")
+  expect is_taken("+61 (0)412 345 678", known) and is_taken(known, "+61 (0)412 345 678")
 }
 
-test "a space ends a number that has all ten digits in one word" {
-  for rest in ["9-5", "503-555-0199"] { expect are_same("+1 503-555-0141 {rest}", "5035550141") }
-}
+test "free text that was saved keeps every number whose last ten digits it has in a row" {
+  saved = "after 5pm: 503-555-0141 x12 or 971/555-0100"
+  for phone in ["+1 503 555 0141", "503-555-0141 x13", "971-555-0100", "550-355-5014"] {
+    expect is_taken(phone, saved)
+  }
 
-test "whatever the field accepts has a number in it" (parts: [Text; 5]) {
-  expect not phones.numbers_in(parts.map(part => "{part}5").join("")).is_empty()
+  expect not is_taken("503-555-0100", saved) and not is_taken("503-555-0141", "555-0141")
+  expect not is_taken("503-555-0143", "503-555-0142 away until 2027-02-01")
 }
 
 test "a household that was saved with another's number can still be corrected" {

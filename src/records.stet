@@ -50,9 +50,10 @@ pub fn Animal.has_open_line(self) -> Bool { @status is :ready | :paused(_) }
 
 // ## Households
 
+// This also fits the free text that an earlier release saved. A new one has to pass `phones.parse`.
 pub type Phone = Text
   where it.size <= 60 and it.bytes.count(byte => byte.is_digit()) >= 5,
-    "Enter a phone number that a counselor can call."
+    "Enter one full number, such as 503-555-0141 x12 or +61 412 345 678. Remarks and second numbers belong in the notes."
 
 pub type Email = Text where it.size <= 254, "That's too long for an email address."
 

@@ -18,11 +18,16 @@ pub view HouseholdLink(household: HouseholdTag) {
 }
 
 pub view PhoneLink(phone: Str) {
-  <a class="phone" href={link_to(phone)}><Icon name={icons.phone}/>{phone}</a>
+  if link_to(phone) is some(link) {
+    <a class="phone" href={link}><Icon name={icons.phone}/>{phone}</a>
+  } else {
+    <span class="phone">{phone} <span class="badge warning">"Check this number"</span></span>
+  }
 }
 
-fn link_to(phone: Str) -> Href? { Href.tel(try phones.numbers_in(phone).first()?.main) }
+fn link_to(phone: Str) -> Href? { Href.tel(try phones.parse(phone)?.dialed) }
 
 expect link_to("(555) 010-2233 ext. 4")?.text() == "tel:5550102233"
-expect link_to("cell +1 555 010 2233")?.text() == "tel:+15550102233"
+expect link_to("+1 555 (0)10 2233")?.text() == "tel:+15550102233"
 expect link_to("(+44) 20 7946 0958")?.text() == "tel:+442079460958"
+expect link_to("cell +1 555 010 2233") is none
