@@ -3,6 +3,7 @@ import widgets/toasts
 import ../../src/holds
 import ../../src/standing { Call, ShownHold }
 import ./form_parts { FormButtons, FormDialog, NoteField }
+import ./household_parts { phone_label }
 import ./stall_dialogs { EndHoldDialog, PlanDialog }
 
 // A step has its own copy of what was on the screen when its button was pressed. So a colleague's
@@ -29,7 +30,7 @@ view OfferDialog(call: Call, on.close) {
       on.submit={
         await Server.holds.offer(call.animal.id, call.household.id)
         toasts.show(
-          "{call.animal.name} is on hold. Call {call.household.phone}.",
+          "{call.animal.name} is on hold. Call {phone_label(call.household.phone)}.",
           kind: :success,
           duration: 15s,
         )

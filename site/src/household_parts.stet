@@ -21,8 +21,23 @@ pub view PhoneLink(phone: Str) {
   if link_to(phone) is some(link) {
     <a class="phone" href={link}><Icon name={icons.phone}/>{phone}</a>
   } else {
-    <span class="phone">{phone} <span class="badge warning">"Check this number"</span></span>
+    <PhoneText phone={phone}/>
   }
+}
+
+// An earlier release may have saved a Phone that isn't one full number.
+const warning = "Check this number"
+
+pub view PhoneText(phone: Str) {
+  <span class="phone">
+    {phone}
+    if phones.parse(phone) is none { <span class="badge warning">{warning}</span> }
+  </span>
+}
+
+// For where there can't be a badge.
+pub fn phone_label(phone: Str) -> Text {
+  if phones.parse(phone) is none { "{phone} ({warning})" } else { phone }
 }
 
 fn link_to(phone: Str) -> Href? { Href.tel(try phones.parse(phone)?.dialed) }

@@ -7,7 +7,7 @@ import extra/data_table { DataTable }
 import ../../src/households { HouseholdFile }
 import ./era_tabs { EraTabs }
 import ./household_forms { NewHouseholdDialog }
-import ./household_parts { search_badge }
+import ./household_parts { PhoneText, search_badge }
 import ./layout { Shell }
 
 data Row {
@@ -61,7 +61,7 @@ view HouseholdsScreen(edit past: Bool = false) at "/households" in Shell {
             <Avatar name={row.name}/>
             <div>
               <a class="name row-link" href="/households/{row.id}">{row.name}</a>
-              <small>{row.phone}</small>
+              <small><PhoneText phone={row.phone}/></small>
             </div>
           </div>
           "status" => <span class="badge {search_badge(file.search).1}">

@@ -8,6 +8,7 @@ import ../../src/households { HouseholdFile }
 import ../../src/lines { ListedPlace }
 import ../../src/records { AnimalId, HouseholdId }
 import ./animal_parts { describe }
+import ./household_parts { phone_label }
 
 pub view AddHouseholdToLine(animal: AnimalId, places: [ListedPlace]) {
   var typed = ""
@@ -92,7 +93,7 @@ fn animal_option(animal: AnimalFile) -> Option {
 }
 
 fn household_option(file: HouseholdFile) -> Option {
-  Option { value: Text(file.id), label: "{file.details.name}, {file.details.phone}" }
+  Option { value: Text(file.id), label: "{file.details.name}, {phone_label(file.details.phone)}" }
 }
 
 fn matching(options: [Option], typed: Str) -> List<Option> {

@@ -1,0 +1,99 @@
+// Starts the server on rows that an earlier release saved, and that this one never would.
+import test_tabs { css }
+import server/private_rows { Private }
+import server/rules
+import server/saved_state
+import server/scenarios
+import server/store
+import ./account { signed_in }
+import ./households { not_one_number }
+import ./main { scene_settings }
+import ./records { Animal, AnimalId, Contact, Household, HouseholdId, Place, Profile }
+import ./shelter { add_animal, add_household }
+import ./state
+
+with scenarios, test_tabs
+
+// These are some of State's tables, without its rules.
+type Earlier {
+  animals: store.Table<AnimalId, Animal> = store.Table(),
+  households: store.Table<HouseholdId, Household> = store.Table(),
+  contacts: store.Table<HouseholdId, Private<Contact>> = store.Table(),
+  places: state.Places = store.Table(),
+}
+
+Earlier is store.Tables
+
+Earlier is saved_state.Stored {
+  keeps_members = true
+  keeps_jobs = true
+
+  fn rules(_before: Earlier, _after: Earlier, edit _tx: saved_state.Tx) {}
+}
+
+const earlier = saved_state.Database<Earlier>.new()
+
+fn upgraded_main() -> u8 {
+  save_earlier_rows() catch _ { panic("the earlier rows weren't saved") }
+  main.main()
+}
+
+fn play_upgraded(scene: fn()) {
+  scenarios.run(upgraded_main, settings: scene_settings(), scene)
+}
+
+fn save_earlier_rows() {
+  with saved_state.Store = earlier.open(state.store_options) {
+    earlier.change(rules.no_caller(), (db, tx) => {
+      db.animals.put("biscuit", Animal { profile: Profile { name: "Biscuit" }, entered: tx.now })
+      db.households.put("alvarez", Household { name: "Alvarez", entered: tx.now })
+      db.contacts.put("alvarez", Private("alvarez", Contact { phone: "503-555-0141 after 5pm" }))
+      db.places.put(("biscuit", "alvarez"), Place { ticket: 1, joined: tx.now })
+    })
+
+    earlier.close()
+  }
+}
+
+test "a Phone that was saved as free text is flagged and kept, until staff correct it" {
+  play_upgraded(() => {
+    staff = signed_in("admin")
+    tab = staff.open_tab("/")
+    expect tab.texts(css("#to-call .party .name")) == ["Alvarez"]
+    for screen in ["/", "/animals/biscuit", "/households", "/households/alvarez"] {
+      tab.visit(screen)
+      expect tab.has_text(css(".phone"), "503-555-0141 after 5pm")
+      expect tab.is_visible("Check this number") and tab.count(css("a[href^=tel]")) == 0
+    }
+
+    tab.click("Edit")
+    tab.type("About their home, and when to call", "After 5pm")
+    tab.click("Save")
+    expect tab.texts(css("p.notes")) == ["After 5pm"]
+    expect add_household(staff, "Ngozi", "+1 503 555 0141") fails e
+      and e.message == "Alvarez has already been entered with this number."
+
+    tab.click("Edit")
+    tab.type("Phone", "503-555-0141 after 6pm")
+    tab.click("Save")
+    expect tab.is_visible(not_one_number)
+    tab.type("Phone", "503-555-0141")
+    tab.click("Save")
+    expect tab.attribute(css("a[href^=tel]"), "href") == "tel:5035550141"
+    expect not tab.is_visible("Check this number")
+  })
+}
+
+test "such a Phone is flagged after an offer too, and in the choice of households" {
+  play_upgraded(() => {
+    staff = signed_in("admin")
+    tab = staff.open_tab("/")
+    tab.click("Offer a meeting with Biscuit")
+    tab.click("Place the hold")
+    expect tab.is_visible("Biscuit is on hold. Call 503-555-0141 after 5pm (Check this number).")
+    tab.visit("/animals/{add_animal(staff, "Clover")}")
+    tab.type("Household to add", "Alv")
+    expect tab.texts(css("[role=option]"))
+      == ["Alvarez, 503-555-0141 after 5pm (Check this number)"]
+  })
+}
