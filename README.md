@@ -29,6 +29,7 @@ These hold for every change that the server can make, taking Stet's store on tru
 - Each change to an animal's or a household's status gives it a revision that it has never had.
 - A hold always says who offered it and when. Its meeting is never set in the past, or more than 14 days after the offer.
 - Someone with no role changes none of the shelter's records. Only a counselor or a supervisor changes a hold, and only a supervisor ends one and leaves its household in line.
+- A Phone that's entered or changed reads as one full number, which matches no other household's. Reading a number, and which ones match, are only tested.
 - No animal or household is ever deleted, and no entry in the history or the record of skips is edited or removed.
 
 Rows that another release saved aren't covered by those proofs. When a new release starts, it checks them only against the first item, for ties, and for who may be waiting.
@@ -48,10 +49,10 @@ These are proved of single functions. That the screens and their calls pass the 
 - That only a supervisor sets someone else's name is checked on every change.
 
 ## What's only tested
-- The rest of who may see what, including that no reply gives away a phone number or a colleague's address. Contact details and skips are private rows, and the compiler checks that only two functions in src/access.stet open them.
+- The rest of who may see what, including that no reply gives away a phone number or a colleague's address. Contact details and skips are private rows, and the compiler checks that only two functions in src/access.stet and the rules for changes open them.
 - What the Oversight screen makes of the recorded skips, and who is being skipped now.
 - That the other events are in the history, and that a hold stalls as soon as its 48 hours are up.
-- That two households don't get the same phone number, whether it's entered or edited. Which number a link dials is only tested too.
+- What counts as one full number, when it matches another household's, that a new one is accepted, and which number a link dials.
 - People acting at once, screens that are out of date, lost replies, crashes and restarts.
 - That no query about the shelter grows much faster than the shelter does, with up to 1,200 animals or a line of 1,200.
 - That the whole server agrees with a plain model, on generated days with three animals, three households and every role.

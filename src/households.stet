@@ -11,6 +11,7 @@ import ./records { AnimalId, Contact, Email, Household, HouseholdId, Name, Note,
 import ./standing { Search }
 import ./state { State }
 import ./waitlist
+import ./rules
 
 // The part of a household that staff type in.
 pub data Details { name: Name, phone: Phone, email: Email = "", notes: Note = "" }
@@ -64,8 +65,8 @@ export mutation add(
 ) -> HouseholdId {
   permit = access.to_change(tx, :keep_records)
   id = HouseholdId(tx.new_id())
-  db.households.insert(id, Household { name: details.name, entered: tx.now })
   save_contact(edit db, permit, id, details)
+  db.households.insert(id, Household { name: details.name, entered: tx.now })
   for animal in animals {
     invariant moves.only_grew_at_back(old db, db)
     invariant moves.others_are_untouched(old db, db, id)
@@ -86,8 +87,8 @@ export mutation update(
   permit = access.to_change(tx, :keep_records)
   household = permit.household(db, id)
   details = change.over(details_of(db, permit, id))
-  db.households.put(id, Household { ..household, name: details.name })
   save_contact(edit db, permit, id, details)
+  db.households.put(id, Household { ..household, name: details.name })
   details
 }
 
@@ -105,8 +106,15 @@ const phone_advice = "Enter one full number, such as 503-555-0141 x12 or +61 412
 
 // A household that was entered twice could hold two animals, so a number that's known is refused.
 fn check_new_phone(db: State, permit: Permit, id: HouseholdId, phone: Str) {
+  claim if succeeds { rules.may_be_given(db, id, phone) }
+
   number = phones.parse(phone) else fail calls.invalid(phone_advice, field: "phone")
-  for (other, household) in permit.households(db) {
+  everyone = permit.households(db)
+  for done, (other, household) in everyone {
+    invariant every i in 0..done {
+      everyone[i].0 == id or not rules.has_number(db, everyone[i].0, number)
+    }
+
     if other != id and number.is_in(permit.contact(db, other).phone) {
       fail calls.invalid(
         "{household.name} has already been entered with this number.",

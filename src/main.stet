@@ -18,8 +18,12 @@ import ./privacy
 import ./routes
 import ./state { database }
 
-// Only these can look inside a private row, and each takes a Permit.
-claim never uses private_rows.read_as except [access.Permit.contact, access.Permit.skips]
+// Only these can look inside a private row. The first two take a Permit, and rules send nothing.
+claim never uses private_rows.read_as except [
+  access.Permit.contact,
+  access.Permit.skips,
+  state.State.rules,
+]
 
 fn main() {
   system.private_file_modes()  // so that this machine's other users can't read what it saves

@@ -1,6 +1,7 @@
 // The tests behind `State.rules` and `State.invariants`. Each compares the saved rows from before
 // a change with those after it.
 import server/private_rows { Private }
+import ../share/phones
 import ./access
 import ./records { AnimalId, Hold, HouseholdId, Skip }
 import ./state { PlaceKey, State }
@@ -278,6 +279,36 @@ pub fn statuses_have_revisions(before: State, after: State) -> Bool {
       first.revision < second.revision
     }
   })
+}
+
+// A Phone that stays as it is isn't tested, since an earlier release may have saved it. Each new
+// one takes a change of its own, so two of those can't clash.
+pub fn new_phones_are_unknown(before: State, after: State) -> Bool {
+  after.contacts.all_changes(before.contacts, (id, _, _) => {
+    phone = phone_of(after, id) else return true
+    phone_of(before, id) == phone
+      or (may_be_given(before, id, phone)
+        and after.contacts.all_changes(before.contacts, (changed, _, _) => changed == id))
+  })
+}
+
+pub fn may_be_given(db: State, id: HouseholdId, phone: Str) -> Bool {
+  claim result
+    == (phones.parse(phone) is some(parsed) and every other: HouseholdId {
+      other == id or db.households.row(other) is none or not has_number(db, other, parsed)
+    })
+
+  number = phones.parse(phone) else return false
+  db.households.all().keys().all(other => other == id or not has_number(db, other, number))
+}
+
+pub fn has_number(db: State, id: HouseholdId, number: phones.Number) -> Bool {
+  phone_of(db, id) is some(phone) and number.is_in(phone)
+}
+
+fn phone_of(db: State, id: HouseholdId) -> Text? {
+  stored = try db.contacts.get(id)
+  Text((try stored.read(private_rows.read_as(stored.owner))).phone)
 }
 
 pub fn nobody_is_deleted(before: State, after: State) -> Bool {

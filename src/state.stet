@@ -134,6 +134,10 @@ pub State is saved_state.Stored {
     kept_revised = tx.keeps_rule("each change of status has a new revision", are_revised)
     proved require kept_revised
 
+    are_unknown = rules.new_phones_are_unknown(before, after)
+    kept_phones = tx.keeps_rule("a new Phone is one number that nobody else has", are_unknown)
+    proved require kept_phones
+
     all_remain = rules.nobody_is_deleted(before, after)
     kept_records = tx.keeps_rule("animals and households are never deleted", all_remain)
     proved require kept_records

@@ -23,10 +23,7 @@ fn allows(rule: fn(State, State) -> Bool, change: fn(edit State)) -> Bool {
 // Chen once adopted Rex, and isn't in a line. Kit is paused, and Otto is gone.
 fn sample() -> State {
   var db = State {}
-  for id in ["abara", "berg", "chen", "diaz"] {
-    db.households.put(HouseholdId(id), Household { name: "Someone", entered: Moment.epoch() })
-    db.contacts.put(HouseholdId(id), Private(id, Contact { phone: "503-555-0100" }))
-  }
+  for id in ["abara", "berg", "chen", "diaz"] { enter_household(edit db, id, "503-555-0100") }
 
   for id in ["biscuit", "mochi"] {
     enter_animal(edit db, AnimalId(id))
@@ -364,6 +361,22 @@ test "each change of status has a new revision" {
   ]
 
   for rule in broken { expect rule.contains("new revision") }
+}
+
+fn enter_household(edit db: State, id: Str, phone: records.Phone) {
+  db.households.put(HouseholdId(id), Household { name: "Someone", entered: Moment.epoch() })
+  db.contacts.put(HouseholdId(id), Private(id, Contact { phone }))
+}
+
+test "a new Phone is one number that nobody else has" {
+  expect broken_by(:staff, db => enter_household(edit db, "eze", "503-555-0199")) == ""
+  expect broken_by(:staff, db => {
+    for twin in ["eze", "fox"] { enter_household(edit db, twin, "503-555-0199") }
+  }).contains("a new Phone")
+
+  id = each("eze", "berg")
+  phone: records.Phone = each("+1 503 555 0100", "503-555-0199 9-5")
+  expect broken_by(:staff, db => enter_household(edit db, id, phone)).contains("a new Phone")
 }
 
 test "animals and households are never deleted" {
