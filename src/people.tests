@@ -1,5 +1,5 @@
 import test_tabs { open_tab }
-import server/scenarios { TestClient, anonymous, checkpoint }
+import server/scenarios { TestClient, anonymous, checkpoint, kill, start }
 import ./account { mailed_code, signed_in }
 import ./main { play }
 import ./people
@@ -8,10 +8,24 @@ import ./roles { Role }
 
 // Returns someone whom the first supervisor has invited, and their account's id.
 pub fn invited(name: Str, role: Role = :staff) -> (TestClient, Text) {
-  (admin, since) = (signed_in("admin"), checkpoint())
-  admin.send(Server.people.invite(name, "{name}@example.com", role))
-  anonymous().send(Server.reset.set_password(mailed_code(name, since), "a-password"))
+  admin = signed_in("admin")
+  accept(invitation(admin, name, role))
   (signed_in(name), id_of(admin, name))
+}
+
+// Invites someone, and returns the code in their link.
+pub fn invitation(sender: TestClient, name: Str, role: Role = :staff) -> Text {
+  since = checkpoint()
+  sender.send(Server.people.invite(name, "{name}@example.com", role))
+  mailed_code(name, since)
+}
+
+pub fn accept(code: Str) {
+  anonymous().send(Server.reset.set_password(code, "a-password"))
+}
+
+pub fn still_invited(supervisor: TestClient) -> List<Text> {
+  supervisor.send(Server.people.list()).filter(it => it.is_invited).map(it => it.name).sorted()
 }
 
 pub fn id_of(supervisor: TestClient, name: Str) -> Text {
@@ -59,5 +73,56 @@ test "a supervisor can disable another, even the first, but not themselves" with
     ann.send(Server.people.set_disabled(id_of(ann, "admin"), true))
     expect first.send(Server.people.list()) fails e and e.kind is :signed_out
     expect ann.send(Server.people.set_disabled(ann_id, true)) fails e and e.kind is :forbidden
+  })
+}
+
+pub type Removal = disabling | lowering
+
+pub fn Removal.carry_out(self, supervisor: TestClient, id: Str) {
+  match self {
+    :disabling => supervisor.send(Server.people.set_disabled(id, true))
+    :lowering => supervisor.send(Server.people.set_role(id, :counselor))
+  }
+}
+
+fn Removal.undo(self, supervisor: TestClient, id: Str) {
+  match self {
+    :disabling => supervisor.send(Server.people.set_disabled(id, false))
+    :lowering => supervisor.send(Server.people.set_role(id, :supervisor))
+  }
+}
+
+fn expect_refused(codes: [Text]) {
+  for code in codes { expect accept(code) fails e and e.code == "bad-link" }
+}
+
+test "disabling or lowering a supervisor withdraws their invitations for good" with scenarios {
+  play(() => {
+    (removal, (ann, ann_id)) = (each(Removal.all), invited("ann", :supervisor))
+    bo = signed_in("admin")
+    ended = [invitation(ann, "one", :supervisor), invitation(ann, "two"), invitation(ann, "four")]
+    accept(invitation(ann, "three"))
+    fours_newest = invitation(bo, "four")
+
+    bo.send(Server.people.set_role(ann_id, :supervisor))
+    Removal.disabling.carry_out(bo, id_of(bo, "three"))
+    Removal.disabling.undo(bo, id_of(bo, "three"))
+    expect still_invited(bo) == ["four", "one", "two"]
+
+    removal.carry_out(bo, ann_id)
+    expect_refused(ended)
+    kill()
+    start([])
+    expect_refused(ended)
+    removal.undo(bo, ann_id)
+    expect_refused(ended)
+    expect bo.send(Server.people.list()).map(it => it.name)
+      == ["Supervisor", "ann", "four", "three"]
+
+    accept(fours_newest)
+    accept(invitation(bo, "two"))
+    for name in ["two", "three", "four"] {
+      expect signed_in(name).send(Server.account.me()).role is :staff
+    }
   })
 }
