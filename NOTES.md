@@ -2,7 +2,6 @@
 
 ## Open questions
 - **Should the history record edits to a household?** It doesn't, so staff can give a place, or a hold, to other people by typing over the name and number, and leave no trace there.
-- **Should disabling a supervisor end their invitations?** It doesn't, so one who had invited another address of their own can come back, unless that invitation is withdrawn at People.
 
 ## Rules that always hold
 Who may do what. Each role includes the one before it, and households don't sign in.
@@ -29,6 +28,7 @@ Who may do what. Each role includes the one before it, and households don't sign
 - Marking an animal as no longer at the shelter closes its line for good.
 - Each change to an animal's or a household's status gives it a new revision.
 - No entry or edit gives a household a number that another has, however it's punctuated.
+- No invitation works once its sender has been disabled or lowered.
 - Animals and households are never deleted.
 - The history and the record of skips are never changed.
 
@@ -56,6 +56,8 @@ Who may do what. Each role includes the one before it, and households don't sign
 - A household that has withdrawn or adopted can start looking again, in no line.
 - Ending a hold, pausing, marking an animal as gone and withdrawing each need a reason.
 - The app sends households nothing, so telling those who were waiting when a line closed is up to staff, and the animal's history lists them.
+- Disabling a supervisor, or lowering their role, withdraws in the same step every invitation of theirs that hasn't been accepted, whatever its role. Accepted accounts stay, and restoring the supervisor revives nothing.
+- An invitation belongs to whoever sent it last. One that was saved with no sender goes when any supervisor is disabled or lowered. Someone who is only invited as a supervisor doesn't count as one for that, since they can't have sent it.
 - If two supervisors change one account, the change that arrives last stands.
 - A photo is a JPEG, PNG, GIF or WebP of up to 5 MB, and keeps any location that's in it.
 - Times are shown in the reader's own time zone.

@@ -64,6 +64,7 @@ Invitation is backend.Change {
     member = password_reset.invite(edit tx, @email, members.as_staff(supervisor), database)
     members.set_role(edit tx, member.id, @role.rank(), members.as_staff(supervisor), database)
     db.names.put(member.id, @name)
+    db.senders.put(member.id, tx.user_id)
   }
 }
 
@@ -71,23 +72,38 @@ Invitation is backend.Change {
 export mutation withdraw(supervisor: Staff, edit db: State, edit tx: Tx, id: Text) {
   members.withdraw_invitation(edit tx, id, members.as_staff(supervisor), database)
   db.names.remove(id)
+  db.senders.remove(id)
 }
 
-export mutation set_role(supervisor: Staff, edit _db: State, edit tx: Tx, id: Text, role: Role) {
+export mutation set_role(supervisor: Staff, edit db: State, edit tx: Tx, id: Text, role: Role) {
+  if role is not :supervisor { withdraw_sent_by(supervisor, edit db, edit tx, id) }
   members.set_role(edit tx, id, role.rank(), members.as_staff(supervisor), database)
 }
 
 // For someone who has left. They're signed out and can't sign in, and their rows stay.
 export mutation set_disabled(
   supervisor: Staff,
-  edit _db: State,
+  edit db: State,
   edit tx: Tx,
   id: Text,
   is_disabled: Bool,
 ) {
   if is_disabled {
+    withdraw_sent_by(supervisor, edit db, edit tx, id)
     members.disable(edit tx, id, members.as_staff(supervisor), database)
   } else {
     members.enable(edit tx, id, members.as_staff(supervisor), database)
+  }
+}
+
+// Otherwise a supervisor could come back under another address. An invitation with no sender may
+// be from anyone who has been able to send one.
+fn withdraw_sent_by(supervisor: Staff, edit db: State, edit tx: Tx, id: Str) {
+  leaver = tx.members.get(id) else return
+  if leaver.role < Role.supervisor.rank() or leaver.invited { return }
+  for member in tx.members.list().items {
+    if member.invited and (db.senders.get(member.id) else id) == id {
+      withdraw(supervisor, edit db, edit tx, member.id)
+    }
   }
 }

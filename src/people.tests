@@ -1,3 +1,4 @@
+import tasks
 import test_tabs { open_tab }
 import server/scenarios { TestClient, anonymous, checkpoint, kill, start }
 import ./account { mailed_code, signed_in }
@@ -124,5 +125,47 @@ test "disabling or lowering a supervisor withdraws their invitations for good" w
     for name in ["two", "three", "four"] {
       expect signed_in(name).send(Server.account.me()).role is :staff
     }
+  })
+}
+
+test "an invitation that races with its sender's removal doesn't outlast it" with scenarios {
+  play(() => {
+    (removal, (ann, ann_id)) = (each(Removal.all), invited("ann", :supervisor))
+    bo = signed_in("admin")
+    _ = simulate(
+      only: [],
+      () => tasks.all(
+        () => ann.post_call(Server.people.invite("one", "one@example.com", :supervisor)),
+        () => removal.carry_out(bo, ann_id),
+      ),
+    )
+
+    expect bo.send(Server.people.list()).map(it => it.name) == ["Supervisor", "ann"]
+  })
+}
+
+test "a link that races with its sender's removal gives an account or is refused" with scenarios {
+  play(() => {
+    (removal, (ann, ann_id)) = (each(Removal.all), invited("ann", :supervisor))
+    (bo, code) = (signed_in("admin"), invitation(ann, "one"))
+    (reply, _) = simulate(
+      only: [],
+      () => tasks.all(
+        () => anonymous().post_call(Server.reset.set_password(code, "a-password")),
+        () => removal.carry_out(bo, ann_id),
+      ),
+    )
+
+    expect still_invited(bo).is_empty()
+    expect bo.send(Server.people.list()).any(it => it.name == "one") == (reply.status() == 200)
+  })
+}
+
+test "a supervisor who is refused their own removal keeps their invitations" with scenarios {
+  play(() => {
+    (removal, admin) = (each(Removal.all), signed_in("admin"))
+    code = invitation(admin, "one")
+    expect removal.carry_out(admin, id_of(admin, "admin")) fails e and e.kind is :forbidden
+    accept(code)
   })
 }

@@ -1,15 +1,18 @@
 // The tests behind `State.rules` and `State.invariants`. Each compares the saved rows from before
 // a change with those after it.
+import server/members { Members }
 import server/private_rows { Private }
 import ../share/phones
 import ./access
 import ./records { AnimalId, Hold, HouseholdId, Skip }
+import ./roles { Role }
 import ./state { PlaceKey, State }
 import ./waitlist
 
 pub fn leaves_shelter_alone(before: State, after: State) -> Bool {
   // A new table won't compile until it's listed here.
-  State { names: _, animals, households, contacts, places, holds, history, skips } = after
+  State { names: _, senders: _, animals, households, contacts, places, holds, history, skips } =
+    after
   animals.all_changes(before.animals, (_, _, _) => false)
     and households.all_changes(before.households, (_, _, _) => false)
     and contacts.all_changes(before.contacts, (_, _, _) => false)
@@ -17,6 +20,16 @@ pub fn leaves_shelter_alone(before: State, after: State) -> Bool {
     and holds.all_changes(before.holds, (_, _, _) => false)
     and history.all_changes(before.history, (_, _, _) => false)
     and skips.all_changes(before.skips, (_, _, _) => false)
+}
+
+// A rule can't tell which accounts have changed, so this reads every open invitation.
+pub fn senders_still_supervise(after: State, accounts: Members) -> Bool {
+  after.senders.all().to_list().all(((invitee, id)) => {
+    accounts.get(invitee)?.invited != true
+      or (accounts.get(id) is some(sender)
+        and sender.role >= Role.supervisor.rank()
+        and not sender.disabled)
+  })
 }
 
 pub fn no_place_moves(before: State, after: State) -> Bool {

@@ -21,6 +21,10 @@ pub type State {
   pub holds: store.Table<AnimalId, Hold, store.InMemory, HoldIndexes> = store.Table(),
   pub history: store.Table<Text, Entry, store.InMemory, EntryIndexes> = store.Table(),
   pub skips: store.Table<Text, Private<Skip>> = store.Table(),
+
+  // For each account that hasn't accepted, the one that invited it last. An invitation from an
+  // earlier release has no row.
+  pub senders: store.Table<Text, Text> = store.Table(),
 }
 
 pub State is store.Tables
@@ -76,6 +80,9 @@ pub State is saved_state.Stored {
     only_own_name =
       after.names.all_changes(before.names, (member_id, _, _) => member_id == tx.user_id)
     tx.guard_rule("only a supervisor sets someone else's name", only_own_name or is_supervisor)
+
+    are_backed = rules.senders_still_supervise(after, tx.members)
+    tx.guard_rule("no invitation outlasts its sender's role", are_backed)
 
     by_staff = is_staff or rules.leaves_shelter_alone(before, after)
     kept_staff = tx.keeps_rule("a newcomer changes nothing about the shelter", by_staff)

@@ -87,6 +87,21 @@ test "only a supervisor sets someone else's name" {
   expect broken_by(:counselor, db => db.names.put("bo", "Bo")).contains("someone else's name")
 }
 
+test "no invitation outlasts its sender's role" {
+  (role, is_disabled) = (each(Role.all), each(false, true))
+  var db = State {}, tx = saved_state.fake_tx("ann", Moment.epoch(), Role.supervisor.rank())
+  sender = members.add_account(edit tx, "bo", members.no_password(), database)
+  invitee = members.add_account(edit tx, "cy", members.no_password(), database)
+  db.senders.put(invitee.id, sender.id)
+  members.set_role(edit tx, sender.id, role.rank(), members.allowed_by_app(), database)
+  if is_disabled {
+    members.disable(edit tx, sender.id, members.allowed_by_app(), database)
+  }
+
+  saved_state.run_rules(db, db, edit tx)
+  expect (tx.broken_rule is none) == (role is :supervisor and not is_disabled)
+}
+
 test "a newcomer changes nothing about the shelter" {
   expect broken_by(:staff, db => enter_animal(edit db, "pip")) == ""
   expect broken_by(:newcomer, db => enter_animal(edit db, "pip")).contains("a newcomer")

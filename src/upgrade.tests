@@ -1,14 +1,17 @@
 // Starts the server on rows that an earlier release saved, and that this one never would.
 import test_tabs { css }
+import server/members
+import server/password_reset
 import server/private_rows { Private }
 import server/rules
 import server/saved_state
-import server/scenarios
+import server/scenarios { checkpoint, start }
 import server/store
-import ./account { signed_in }
+import ./account { mailed_code, signed_in }
 import ./households { not_one_number }
 import ./main { scene_settings }
-import ./records { Animal, AnimalId, Contact, Household, HouseholdId, Place, Profile }
+import ./people { Removal, accept, id_of, invitation, invited, still_invited }
+import ./records { Animal, AnimalId, Contact, Household, HouseholdId, Name, Place, Profile }
 import ./shelter { add_animal, add_household }
 import ./state
 
@@ -16,6 +19,7 @@ with scenarios, test_tabs
 
 // These are some of State's tables, without its rules.
 type Earlier {
+  names: store.Table<Text, Name> = store.Table(),
   animals: store.Table<AnimalId, Animal> = store.Table(),
   households: store.Table<HouseholdId, Household> = store.Table(),
   contacts: store.Table<HouseholdId, Private<Contact>> = store.Table(),
@@ -38,8 +42,13 @@ fn upgraded_main() -> u8 {
   main.main()
 }
 
-fn play_upgraded(scene: fn()) {
-  scenarios.run(upgraded_main, settings: scene_settings(), scene)
+// The scene is given the code of the earlier invitation, which is mailed as the server starts.
+fn play_upgraded(scene: fn(Str)) {
+  scenarios.run(upgraded_main, autostart: false, settings: scene_settings(), () => {
+    since = checkpoint()
+    start([])
+    scene(mailed_code("early", since))
+  })
 }
 
 fn save_earlier_rows() {
@@ -49,6 +58,8 @@ fn save_earlier_rows() {
       db.households.put("alvarez", Household { name: "Alvarez", entered: tx.now })
       db.contacts.put("alvarez", Private("alvarez", Contact { phone: "503-555-0141 after 5pm" }))
       db.places.put(("biscuit", "alvarez"), Place { ticket: 1, joined: tx.now })
+      guest = password_reset.invite(edit tx, "early@example.com", members.allowed_by_app(), earlier)
+      db.names.put(guest.id, "early")
     })
 
     earlier.close()
@@ -56,7 +67,7 @@ fn save_earlier_rows() {
 }
 
 test "a Phone that was saved as free text is flagged and kept, until staff correct it" {
-  play_upgraded(() => {
+  play_upgraded(_ => {
     staff = signed_in("admin")
     tab = staff.open_tab("/")
     expect tab.texts(css("#to-call .party .name")) == ["Alvarez"]
@@ -85,7 +96,7 @@ test "a Phone that was saved as free text is flagged and kept, until staff corre
 }
 
 test "such a Phone is flagged after an offer too, and in the choice of households" {
-  play_upgraded(() => {
+  play_upgraded(_ => {
     staff = signed_in("admin")
     tab = staff.open_tab("/")
     tab.click("Offer a meeting with Biscuit")
@@ -95,5 +106,27 @@ test "such a Phone is flagged after an offer too, and in the choice of household
     tab.type("Household to add", "Alv")
     expect tab.texts(css("[role=option]"))
       == ["Alvarez, 503-555-0141 after 5pm (Check this number)"]
+  })
+}
+
+test "an invitation that was saved with no sender still works" {
+  play_upgraded(code => {
+    accept(code)
+    expect signed_in("early").send(Server.account.me()).name == "early"
+  })
+}
+
+test "an invitation that was saved with no sender goes when any supervisor does" {
+  play_upgraded(code => {
+    (removal, admin) = (each(Removal.all), signed_in("admin"))
+    ((_, ann), (_, sam)) = (invited("ann", :supervisor), invited("sam", :staff))
+    _ = invitation(admin, "late", :supervisor)
+    for id in [sam, id_of(admin, "late")] { removal.carry_out(admin, id) }
+    admin.send(Server.people.set_role(ann, :supervisor))
+    expect still_invited(admin) == ["early", "late"]
+
+    removal.carry_out(admin, ann)
+    expect still_invited(admin) == ["late"]
+    expect accept(code) fails e and e.code == "bad-link"
   })
 }
