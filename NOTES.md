@@ -57,7 +57,7 @@ Who may do what. Each role includes the one before it, and households don't sign
 - Ending a hold, pausing, marking an animal as gone and withdrawing each need a reason.
 - The app sends households nothing, so telling those who were waiting when a line closed is up to staff, and the animal's history lists them.
 - Disabling a supervisor, or lowering their role, withdraws in the same step every invitation of theirs that hasn't been accepted, whatever its role. Accepted accounts stay, and restoring the supervisor revives nothing.
-- An invitation belongs to whoever sent it last. One that was saved with no sender goes when any supervisor is disabled or lowered. Someone who is only invited as a supervisor doesn't count as one for that, since they can't have sent it.
+- An invitation belongs to whoever sent it last, and People shows who that is. One that was saved with no sender goes when any supervisor is disabled or lowered. Someone who is only invited as a supervisor doesn't count as one for that, since they can't have sent it.
 - If two supervisors change one account, the change that arrives last stands.
 - A photo is a JPEG, PNG, GIF or WebP of up to 5 MB, and keeps any location that's in it.
 - Times are shown in the reader's own time zone.

@@ -31,6 +31,7 @@ pub data Person {
   email: Text,
   role: Role,
   is_invited: Bool,
+  invited_by: Text?,
   is_disabled: Bool,
   may_change: Bool,
 }
@@ -38,12 +39,14 @@ pub data Person {
 pub Person is fields.Fields
 
 export query list(supervisor: Staff) -> List<Person> {
+  db = database.state()
   database.members().list().items.map(member => Person {
     id: member.id,
-    name: account.name_of(database.state(), member.id),
+    name: account.name_of(db, member.id),
     email: member.name,
     role: roles.with_rank(member.role),
     is_invited: member.invited,
+    invited_by: db.senders.get(member.id).map(sender => account.name_of(db, sender)),
     is_disabled: member.disabled,
     may_change: member.id != supervisor.id,
   })

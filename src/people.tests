@@ -1,5 +1,5 @@
 import tasks
-import test_tabs { open_tab }
+import test_tabs { css, open_tab }
 import server/scenarios { TestClient, anonymous, checkpoint, kill, start }
 import ./account { mailed_code, signed_in }
 import ./main { play }
@@ -74,6 +74,21 @@ test "a supervisor can disable another, even the first, but not themselves" with
     ann.send(Server.people.set_disabled(id_of(ann, "admin"), true))
     expect first.send(Server.people.list()) fails e and e.kind is :signed_out
     expect ann.send(Server.people.set_disabled(ann_id, true)) fails e and e.kind is :forbidden
+  })
+}
+
+test "People shows who last sent each invitation, until it's accepted" with scenarios, test_tabs {
+  play(() => {
+    (admin, (ann, _)) = (signed_in("admin"), invited("ann", :supervisor))
+    _ = invitation(ann, "one")
+    tab = admin.open_tab("/people")
+    expect tab.texts(css(".sender")) == ["Invited by ann"]
+    code = invitation(admin, "one")
+    tab.reload()
+    expect tab.texts(css(".sender")) == ["Invited by Supervisor"]
+    accept(code)
+    tab.reload()
+    expect tab.count(css(".sender")) == 0
   })
 }
 

@@ -109,8 +109,9 @@ test "such a Phone is flagged after an offer too, and in the choice of household
   })
 }
 
-test "an invitation that was saved with no sender still works" {
+test "an invitation that was saved with no sender says so, and still works" {
   play_upgraded(code => {
+    expect signed_in("admin").open_tab("/people").texts(css(".sender")) == ["Sender not recorded"]
     accept(code)
     expect signed_in("early").send(Server.account.me()).name == "early"
   })

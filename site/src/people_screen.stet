@@ -51,7 +51,11 @@ view PersonCell(person: Person, field: Text) {
   match field {
     "name" => <div class="named">
       <Avatar name={person.name}/>
-      <div><strong>{person.name}</strong><small>{person.email}</small></div>
+      <div>
+        <strong>{person.name}</strong>
+        <small>{person.email}</small>
+        if person.is_invited { <small class="sender">{sender_line(person)}</small> }
+      </div>
       if person.is_invited { <span class="badge">"Invited"</span> }
       if person.is_disabled { <span class="badge danger">"Disabled"</span> }
     </div>
@@ -60,6 +64,10 @@ view PersonCell(person: Person, field: Text) {
     </div>
     else => if person.may_change { <PersonMenu person={person}/> }
   }
+}
+
+fn sender_line(person: Person) -> Text {
+  if person.invited_by is some(name) { "Invited by {name}" } else { "Sender not recorded" }
 }
 
 view PersonMenu(person: Person) {
