@@ -1,8 +1,11 @@
 import test_tabs { css }
-import server/scenarios
+import server/scenarios { kill, start }
+import ./account { joined, signed_in }
 import ./main { play }
 import ./people { invited }
-import ./shelter { open_shelter }
+import ./shelter { add_animal, add_household, open_shelter }
+import ./lines
+import ./holds
 
 test "each file tells what happened, who did it, and why a place was lost"
     with scenarios, test_tabs {
@@ -51,5 +54,37 @@ test "a long history shows its newest entries, and the rest on request" with sce
     expect tab.count(css(".event")) == 8 and tab.texts(css(".event"))[0] == "Chen · Passed"
     tab.click("Show all 9")
     expect tab.texts(css(".event"))[8] == "Abara · Joined the line"
+  })
+}
+
+test "typing over a household's name and Phone is on record, and moves nothing"
+    with scenarios, test_tabs {
+  play(() => {
+    admin = signed_in("admin")
+    (biscuit, clover) = (add_animal(admin, "Biscuit"), add_animal(admin, "Clover"))
+    admin.send(Server.lines.join(clover, add_household(admin, "Brooks")))
+    alvarez = add_household(admin, "Alvarez", "(503) 555-0141")
+    for animal in [biscuit, clover] { admin.send(Server.lines.join(animal, alvarez)) }
+    admin.send(Server.holds.offer(biscuit, alvarez))
+
+    tab = invited("sam").0.open_tab("/households/{alvarez}")
+    tab.click("Edit")
+    tab.type("Name", "Zimmer")
+    tab.type("Phone", "971-555-0100")
+    tab.click("Save")
+    kill()
+    start([])
+    tab.reload()
+    expect tab.count(css(".event")) == 4
+    expect tab.texts(css(".history li:first-child p")) == [
+      "Details edited",
+      "Name changed from “Alvarez” to “Zimmer”",
+      "Phone changed from “(503) 555-0141” to “971-555-0100”",
+    ]
+    expect tab.has_text(css(".history li:first-child"), "sam, Mar 1, 2027, 9:00")
+    expect tab.texts(css(".line .name, .line small"))
+      == ["Biscuit", "No. 1 of 1", "Clover", "No. 2 of 2"]
+    expect tab.texts(css(".line .badge")) == ["Has the hold", "Considering Biscuit"]
+    expect joined("mal").send(Server.history.of_household(alvarez)) fails e and e.kind is :forbidden
   })
 }
