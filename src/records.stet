@@ -1,5 +1,6 @@
 // The rows that the server saves. A form shows the message that follows each `where`.
 import server/backend_uploads { SavedFile }
+import server/private_rows { Private }
 
 pub type AnimalId = distinct Text
 pub type HouseholdId = distinct Text
@@ -108,7 +109,12 @@ pub type Event =
   | gone
   | withdrew
   | looking_again
+  | edited
 
+pub data Rewrite { was: Text, now: Text }
+pub data Rewrites { name: Rewrite?, phone: Rewrite? }
+
+// Only `edited` has `rewrites`. They're private to the household, as its Contact is.
 pub data Entry {
   at: Moment,
   author: Text,
@@ -116,6 +122,7 @@ pub data Entry {
   animal: AnimalId?,
   household: HouseholdId?,
   note: Note,
+  rewrites: Private<Rewrites>? = none,
 }
 
 // `household` was at `position` in `animal`'s line when a meeting went to someone behind it.

@@ -149,6 +149,14 @@ pub State is saved_state.Stored {
     kept_records = tx.keeps_rule("animals and households are never deleted", all_remain)
     proved require kept_records
 
+    are_recorded = rules.every_edit_is_recorded(before, after)
+    kept_edits = tx.keeps_rule("a change of name or Phone is in the history", are_recorded)
+    proved require kept_edits
+
+    are_true = rules.recorded_edits_are_true(before, after, tx.user_id, tx.now)
+    kept_true_edits = tx.keeps_rule("an edit has one entry, with who, when and what", are_true)
+    proved require kept_true_edits
+
     are_spared = rules.bystanders_keep_places(before, after)
     kept_bystanders = tx.keeps_rule("a bystander keeps its place", are_spared)
     proved require kept_bystanders

@@ -1,6 +1,7 @@
 // These tests break each rule on purpose. The mutations never do, so nothing else would notice if
 // one were weakened or removed.
 import ./moves
+import ./records { Rewrite, Rewrites }
 
 // The name of the rule that this change breaks, or "" if it's allowed.
 fn broken_by(role: Role, change: fn(edit State)) -> Text {
@@ -418,6 +419,51 @@ test "only those who are looking wait, in open lines" {
 
 fn entry(event: records.Event) -> Entry {
   Entry { at: Moment.epoch(), author: "ann", event, animal: "rex", household: "chen", note: "" }
+}
+
+test "a change of name or Phone is in the history" {
+  expect broken_by(:staff, db => rename(edit db, "berg")).contains("is in the history")
+  expect broken_by(:staff, db => enter_household(edit db, "berg", "503-555-0199"))
+    .contains("is in the history")
+  expect broken_by(:staff, db => {
+    rename(edit db, "berg")
+    db.history.put("2", chens_edit(new_name))
+  }).contains("is in the history")
+}
+
+fn rename(edit db: State, id: HouseholdId) {
+  _ = db.households.update(id, family => { family.name = "Zimmer" })
+}
+
+const new_name = Rewrite { was: "Someone", now: "Zimmer" }
+
+fn chens_edit(name: Rewrite?, phone: Rewrite? = none) -> Entry {
+  Entry { ..entry(:edited), animal: none, rewrites: Private("chen", Rewrites { name, phone }) }
+}
+
+fn broken_by_renaming(entries: [Entry]) -> Text {
+  broken_by(:staff, db => {
+    rename(edit db, "chen")
+    for index, added in entries { db.history.put("new {index}", added) }
+  })
+}
+
+test "an edit has one entry, with who, when and what" {
+  right = chens_edit(new_name)
+  expect broken_by_renaming([right]) == ""
+  expect broken_by_renaming([right, right]).contains("one entry")
+  expect broken_by(:staff, db => db.history.put("2", chens_edit(none))).contains("one entry")
+  wrong = each(
+    Entry { ..right, author: "bo" },
+    Entry { ..right, at: right.at + 1s },
+    Entry { ..right, rewrites: none },
+    chens_edit(none),
+    chens_edit(Rewrite { ..new_name, was: "Chen" }),
+    chens_edit(Rewrite { ..new_name, now: "Chen" }),
+    chens_edit(new_name, phone: Rewrite { was: "503-555-0100", now: "503-555-0100" }),
+  )
+
+  expect broken_by_renaming([wrong]).contains("one entry")
 }
 
 test "the past is never changed" {

@@ -61,5 +61,6 @@ table wording(event: Event) -> Str {
   :gone              => "No longer at the shelter"
   :withdrew          => "Stopped looking"
   :looking_again     => "Started looking again"
+  :edited            => "Details edited"
   :line_closed       => "Still waiting when the line closed"
 }
