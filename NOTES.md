@@ -1,7 +1,7 @@
 # Notes
 
 ## Open questions
-- **Should the history record edits to a household?** It doesn't, so staff can give a place, or a hold, to other people by typing over the name and number, and leave no trace there.
+None.
 
 ## Rules that always hold
 Who may do what. Each role includes the one before it, and households don't sign in.
@@ -29,6 +29,7 @@ Who may do what. Each role includes the one before it, and households don't sign
 - Each change to an animal's or a household's status gives it a new revision.
 - No entry or edit gives a household a number that another has, however it's punctuated.
 - No invitation works once its sender has been disabled or lowered.
+- A household's name or Phone never changes without an entry in its history.
 - Animals and households are never deleted.
 - The history and the record of skips are never changed.
 
@@ -41,6 +42,7 @@ Who may do what. Each role includes the one before it, and households don't sign
 - A number is shown as it was typed. Its link leaves out the extension, and the "(0)" of "+44 (0)20 7946 0958".
 - Households don't share a number, since one that was entered twice could hold two animals. Numbers are compared by their last ten digits, including with those of past households, and two that dial alike are the same too. Two different extensions count as different numbers, and a number with none is the same as each of its extensions.
 - A saved Phone that isn't one full number is kept, and the household's other details can still be edited. It's shown as typed, with "Check this number" and no link. No other household may be given a number whose last ten digits occur in a row among that Phone's digits.
+- Each saved edit that changes a household's name, its Phone or both adds one entry to its history, with who, when, and the old and new text of what changed. Everyone with a role can read it, and nobody else. An edit that's refused, changes nothing, or changes only the email or notes adds none. No edit touches a place or a hold.
 - A household that's first in several lines is named for each of them until one is offered. Its card says so, naming up to five of the others. Households don't rank their animals.
 - A hold stalls if it has no outcome 48 hours after the offer, or after the meeting if a time was set. The app flags it, and never ends one by itself.
 - A supervisor may end any hold, stalled or not, and chooses whether the household keeps its place. One that keeps it may be next to call again at once.

@@ -30,6 +30,7 @@ These hold for every change that the server can make, taking Stet's store on tru
 - A hold always says who offered it and when. Its meeting is never set in the past, or more than 14 days after the offer.
 - Someone with no role changes none of the shelter's records. Only a counselor or a supervisor changes a hold, and only a supervisor ends one and leaves its household in line.
 - A Phone that's entered or changed reads as one full number, which matches no other household's. Reading a number, and which ones match, are only tested.
+- A change to a household's name or Phone adds just one entry to its history, with who, when, and the old and new text of what changed. Nothing else adds such an entry.
 - No animal or household is ever deleted, and no entry in the history or the record of skips is edited or removed.
 
 Rows that another release saved aren't covered by those proofs. When a new release starts, it checks them only against the first item, for ties, and for who may be waiting.
@@ -38,6 +39,7 @@ These are proved of single functions. That the screens and their calls pass the 
 
 - The next household to call is the first in line that holds no animal. There is one whenever anyone in the line is free, and a counselor's offer to it is accepted if the animal is ready and not on hold.
 - A household that's looking can join any open line that it isn't in, and can be taken off any whose animal it doesn't hold.
+- Editing a household changes no place and no hold.
 - A counselor's pass on the current hold is always accepted, ends that hold, and removes just the one place.
 - An adoption touches no place outside that animal's line and that household's own. A counselor's is accepted, and marks the animal as adopted, if the animal is ready, and its holder is looking and holds no other.
 - Only a supervisor can use End hold, and theirs is accepted if the hold and its plan are as they saw them. If the household is to keep its place, every line stays as it was, and otherwise it leaves that line.
@@ -49,7 +51,7 @@ These are proved of single functions. That the screens and their calls pass the 
 - That only a supervisor sets someone else's name is checked on every change.
 
 ## What's only tested
-- The rest of who may see what, including that no reply gives away a phone number or a colleague's address. Contact details and skips are private rows, and the compiler checks that only two functions in src/access.stet and the rules for changes open them.
+- The rest of who may see what, including that no reply gives away a phone number or a colleague's address. Contact details, skips and the texts of recorded edits are private rows, and the compiler checks that only three functions in src/access.stet and the rules for changes open them.
 - What the Oversight screen makes of the recorded skips, and who is being skipped now.
 - That the other events are in the history, and that a hold stalls as soon as its 48 hours are up.
 - What counts as one full number, when it matches another household's, that a new one is accepted, and which number a link dials.

@@ -3,7 +3,7 @@
 import calls
 import server/backend { Tx, User }
 import server/private_rows
-import ./records { Animal, AnimalId, Contact, Household, HouseholdId, Skip }
+import ./records { Animal, AnimalId, Contact, Entry, Household, HouseholdId, Rewrites, Skip }
 import ./roles { Role }
 import ./state { State }
 
@@ -57,6 +57,11 @@ pub fn Permit.household(self, db: State, id: HouseholdId) -> Household {
 pub fn Permit.contact(self, db: State, id: HouseholdId) -> Contact {
   stored = db.contacts.get(id) else fail calls.not_found("There's no such household.")
   stored.read(private_rows.read_as(Str(id))) else panic("a contact is owned by its household")
+}
+
+pub fn Permit.rewrites(self, entry: Entry) -> Rewrites? {
+  stored = try entry.rewrites
+  copy try stored.read(private_rows.read_as(stored.owner))
 }
 
 // The owner of the private rows that are only for supervisors.

@@ -59,6 +59,8 @@ export mutation mark_gone(edit db: State, edit tx: Tx, animal: AnimalId, reason:
   disappointed = waitlist.line(db, animal)
   moves.close_line(edit db, animal, :gone(reason))
   for waiter in disappointed {
+    invariant history.adds_no_edit(old db, db)
+
     history.record(edit db, edit tx, :line_closed, animal, waiter.household)
   }
 
@@ -75,6 +77,8 @@ export mutation withdraw(
   wanted = waitlist.animals_wanted_by(db, household)
   moves.end_search(edit db, household, :withdrawn)
   for animal in wanted {
+    invariant history.adds_no_edit(old db, db)
+
     history.record(edit db, edit tx, :left_line, animal, household)
   }
 

@@ -1,8 +1,9 @@
 // What has happened to each animal and household, and who did it.
 import server/backend { Tx, User }
+import server/private_rows { Private }
 import ./access { Permit }
 import ./account
-import ./records { AnimalId, Entry, Event, HouseholdId, Note }
+import ./records { AnimalId, Entry, Event, HouseholdId, Note, Rewrites }
 import ./state { State }
 import ./tags { AnimalTag, HouseholdTag }
 
@@ -13,6 +14,7 @@ pub fn record(
   animal: AnimalId?,
   household: HouseholdId?,
   note: Note = "",
+  rewrites: Private<Rewrites>? = none,
 ) {
   db.history.insert(tx.new_id(), Entry {
     at: tx.now,
@@ -21,7 +23,17 @@ pub fn record(
     animal,
     household,
     note,
+    rewrites,
   })
+}
+
+// A loop that records other events keeps this true.
+pub spec fn adds_no_edit(before: State, after: State) -> Bool {
+  every id: Text {
+    if after.history.row(id)?.event is some(:edited) {
+      after.history.row(id) == before.history.row(id)
+    }
+  }
 }
 
 pub data ShownEntry {
@@ -32,6 +44,7 @@ pub data ShownEntry {
   animal: AnimalTag?,
   household: HouseholdTag?,
   note: Text,
+  rewrites: Rewrites?,
 }
 
 export query of_animal(user: User, db: State, animal: AnimalId) -> List<ShownEntry> {
@@ -53,5 +66,6 @@ fn newest_first(db: State, permit: Permit, entries: [(Text, Entry)]) -> List<Sho
     animal: entry.animal.map(animal => tags.animal(db, permit, animal)),
     household: entry.household.map(household => tags.household(db, permit, household)),
     note: entry.note,
+    rewrites: permit.rewrites(entry),
   })
 }

@@ -1,9 +1,13 @@
+import calls { Edit }
+import tasks
 import test_tabs { css }
-import server/scenarios { kill, start }
+import server/scenarios { TestClient, kill, start }
 import ./account { joined, signed_in }
 import ./main { play }
 import ./people { invited }
+import ./records { Name, Rewrite }
 import ./shelter { add_animal, add_household, open_shelter }
+import ./households { Details }
 import ./lines
 import ./holds
 
@@ -86,5 +90,54 @@ test "typing over a household's name and Phone is on record, and moves nothing"
       == ["Biscuit", "No. 1 of 1", "Clover", "No. 2 of 2"]
     expect tab.texts(css(".line .badge")) == ["Has the hold", "Considering Biscuit"]
     expect joined("mal").send(Server.history.of_household(alvarez)) fails e and e.kind is :forbidden
+  })
+}
+
+fn save(staff: TestClient, id: HouseholdId, details: Details) {
+  saved = staff.send(Server.households.file(id)).details
+  _ = staff.send(Server.households.update(id, Edit.of(saved, details)))
+}
+
+test "an edit is recorded only if it changes the name or Phone, and gives just what changed"
+    with scenarios, test_tabs {
+  play(() => {
+    (staff, first) = (signed_in("admin"), Details { name: "Alvarez", phone: "(503) 555-0141" })
+    id = add_household(staff, first.name, first.phone)
+    _ = add_household(staff, "Brooks", "(503) 555-0142")
+    save(staff, id, first)
+    save(staff, id, Details { ..first, email: "alvarez@example.com", notes: "Has a yard" })
+    renamed = Details { ..first, name: "Alvarez-Diaz" }
+    expect save(staff, id, Details { ..renamed, phone: "(503) 555-0142" }) fails e
+      and e.message == "Brooks has already been entered with this number."
+    expect staff.send(Server.households.file(id)).details.name == "Alvarez"
+    expect staff.send(Server.history.of_household(id)).is_empty()
+
+    save(staff, id, renamed)
+    save(staff, id, Details { ..renamed, phone: "503-555-0141" })
+    expect staff.open_tab("/households/{id}").texts(css(".history p")) == [
+      "Details edited",
+      "Phone changed from “(503) 555-0141” to “503-555-0141”",
+      "Details edited",
+      "Name changed from “Alvarez” to “Alvarez-Diaz”",
+    ]
+  })
+}
+
+test "when several people edit a household at once, just the edit that's saved is recorded"
+    with scenarios {
+  play(() => {
+    (staff, first) = (signed_in("admin"), Details { name: "Alvarez", phone: "503-555-0141" })
+    id = add_household(staff, first.name, first.phone)
+    replies = simulate(only: [], () => {
+      tasks.map_index(3, index => {
+        renaming = Edit.of(first, Details { ..first, name: Name("No. {index}") })
+        staff.post_call(Server.households.update(id, renaming))
+      })
+    })
+
+    expect replies.count(reply => reply.status() == 200) == 1
+    name = Rewrite { was: "Alvarez", now: staff.send(Server.households.file(id)).details.name }
+    expect staff.send(Server.history.of_household(id)).map(entry => entry.rewrites)
+      == [some(Rewrites { name, phone: none })]
   })
 }

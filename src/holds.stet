@@ -100,10 +100,14 @@ export mutation adopt(edit db: State, edit tx: Tx, seen: HoldId, note: Note = ""
   moves.adopt(edit db, animal)
 
   for waiter in disappointed {
+    invariant history.adds_no_edit(old db, db)
+
     history.record(edit db, edit tx, :line_closed, animal, waiter.household)
   }
 
   for other in other_lines {
+    invariant history.adds_no_edit(old db, db)
+
     history.record(edit db, edit tx, :adopted_another, other, adopter)
   }
 

@@ -7,7 +7,9 @@ import ./access { Permit }
 import ./availability { HouseholdRevision }
 import ./history
 import ./moves
-import ./records { AnimalId, Contact, Email, Household, HouseholdId, Name, Note, Phone }
+import ./records {
+  AnimalId, Contact, Email, Household, HouseholdId, Name, Note, Phone, Rewrite, Rewrites,
+}
 import ./standing { Search }
 import ./state { State }
 import ./waitlist
@@ -70,6 +72,7 @@ export mutation add(
   for animal in animals {
     invariant moves.only_grew_at_back(old db, db)
     invariant moves.others_are_untouched(old db, db, id)
+    invariant history.adds_no_edit(old db, db)
 
     moves.join(edit db, animal, id, tx.now)
     history.record(edit db, edit tx, :joined_line, animal, id)
@@ -84,12 +87,25 @@ export mutation update(
   id: HouseholdId,
   change: Edit<Details>,
 ) -> Details {
+  claim identical(db.places, old db.places) and identical(db.holds, old db.holds)
+
   permit = access.to_change(tx, :keep_records)
   household = permit.household(db, id)
-  details = change.over(details_of(db, permit, id))
+  saved = details_of(db, permit, id)
+  details = change.over(saved)
   save_contact(edit db, permit, id, details)
   db.households.put(id, Household { ..household, name: details.name })
+  (name, phone) = (rewrite(saved.name, details.name), rewrite(saved.phone, details.phone))
+  if name is not none or phone is not none {
+    rewrites = Private(Str(id), Rewrites { name, phone })
+    history.record(edit db, edit tx, :edited, none, id, rewrites: rewrites)
+  }
+
   details
+}
+
+fn rewrite(was: Str, now: Str) -> Rewrite? {
+  if was == now { none } else { Rewrite { was, now } }
 }
 
 // An earlier release may have saved a Phone that would now be refused, and the rest of that

@@ -18,9 +18,10 @@ import ./privacy
 import ./routes
 import ./state { database }
 
-// Only these can look inside a private row. The first two take a Permit, and rules send nothing.
+// Only these can look inside a private row. Each takes a Permit, or else sends nothing to anyone.
 claim never uses private_rows.read_as except [
   access.Permit.contact,
+  access.Permit.rewrites,
   access.Permit.skips,
   state.State.rules,
 ]

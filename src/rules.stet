@@ -326,7 +326,10 @@ fn phone_of(db: State, id: HouseholdId) -> Text? {
 
 pub fn every_edit_is_recorded(before: State, after: State) -> Bool {
   after.households.all_changes(before.households, (id, _, _) => is_accounted_for(before, after, id))
-    and after.contacts.all_changes(before.contacts, (id, _, _) => is_accounted_for(before, after, id))
+    and after.contacts.all_changes(
+      before.contacts,
+      (id, _, _) => is_accounted_for(before, after, id),
+    )
 }
 
 fn is_accounted_for(before: State, after: State, id: HouseholdId) -> Bool {

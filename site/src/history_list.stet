@@ -1,7 +1,7 @@
 // The history in an animal's or a household's file.
 import locale
 import ../../src/history { ShownEntry }
-import ../../src/records { Event }
+import ../../src/records { Event, Rewrite }
 import ./animal_parts { AnimalLink }
 import ./household_parts { HouseholdLink }
 import ./standing_parts { day_and_time }
@@ -40,9 +40,15 @@ view EntryRow(entry: ShownEntry, subject: Subject) {
       {wording(entry.event)}
       if entry.event is :planned(some(meeting)) { " for {day_and_time(meeting)}" }
     </p>
+    if entry.rewrites?.name is some(name) { <Rewritten label="Name" rewrite={name}/> }
+    if entry.rewrites?.phone is some(phone) { <Rewritten label="Phone" rewrite={phone}/> }
     if not entry.note.is_blank() { <p class="notes">"“{entry.note.trim()}”"</p> }
     <small class="muted">"{entry.author}, {locale.date_time(entry.at)}"</small>
   </li>
+}
+
+view Rewritten(label: Str, rewrite: Rewrite) {
+  <p class="notes">"{label} changed from “{rewrite.was}” to “{rewrite.now}”"</p>
 }
 
 table wording(event: Event) -> Str {
