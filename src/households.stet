@@ -10,10 +10,10 @@ import ./moves
 import ./records {
   AnimalId, Contact, Email, Household, HouseholdId, Name, Note, Phone, Rewrite, Rewrites,
 }
+import ./rules
 import ./standing { Search }
 import ./state { State }
 import ./waitlist
-import ./rules
 
 // The part of a household that staff type in.
 pub data Details { name: Name, phone: Phone, email: Email = "", notes: Note = "" }

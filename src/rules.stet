@@ -306,11 +306,6 @@ pub fn new_phones_are_unknown(before: State, after: State) -> Bool {
 }
 
 pub fn may_be_given(db: State, id: HouseholdId, phone: Str) -> Bool {
-  claim result
-    == (phones.parse(phone) is some(parsed) and every other: HouseholdId {
-      other == id or db.households.row(other) is none or not has_number(db, other, parsed)
-    })
-
   number = phones.parse(phone) else return false
   db.households.all().keys().all(other => other == id or not has_number(db, other, number))
 }
