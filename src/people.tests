@@ -1,6 +1,6 @@
 import tasks
 import test_tabs { css, open_tab }
-import server/scenarios { TestClient, anonymous, checkpoint, kill, start }
+import server/scenarios { TestClient, anonymous, checkpoint, kill, start, wait }
 import ./account { mailed_code, signed_in }
 import ./main { play }
 import ./people
@@ -140,6 +140,24 @@ test "disabling or lowering a supervisor withdraws their invitations for good" w
     for name in ["two", "three", "four"] {
       expect signed_in(name).send(Server.account.me()).role is :staff
     }
+  })
+}
+
+test "an invitation goes with its sender even if it was disabled, or its link was asked for again"
+    with scenarios {
+  play(() => {
+    (removal, (ann, ann_id)) = (each(Removal.all), invited("ann", :supervisor))
+    bo = signed_in("admin")
+    for name in ["one", "two"] { _ = invitation(ann, name, :supervisor) }
+    ann.send(Server.people.set_disabled(id_of(ann, "one"), true))
+    wait(11m)
+    since = checkpoint()
+    anonymous().send(Server.reset.send_link("two@example.com"))
+    code = mailed_code("two", since)
+
+    removal.carry_out(bo, ann_id)
+    expect still_invited(bo).is_empty()
+    expect_refused([code])
   })
 }
 
