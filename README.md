@@ -12,7 +12,7 @@ A household is known by its phone number, so the Phone field takes just one full
 
     ADMIN_EMAIL=you@example.com ADMIN_PASSWORD='a long password' stet run --watch
 
-Open http://127.0.0.1:8081 and sign in with those, as the first supervisor. Then invite colleagues from People. They can also create their own accounts, and see nothing until you give them a role. Any supervisor can demote or disable another. `stet run` prints the mail in place of sending it. The server also starts with no settings at all, but then there's no supervisor to let anyone in.
+Open http://127.0.0.1:8081 and sign in with those, as the first supervisor. Then invite colleagues from People. They can also create their own accounts, and see nothing until you give them a role. Any supervisor can demote or disable another, which withdraws that one's open invitations. Accounts that have accepted stay, so look those over at People. `stet run` prints the mail in place of sending it. The server also starts with no settings at all, but then there's no supervisor to let anyone in.
 
 `stet test` runs the tests, and `stet prove` the proofs. The tests and `--watch` need Node 22.15 or later, and one test needs Chromium.
 
@@ -49,19 +49,21 @@ These are proved of single functions. That the screens and their calls pass the 
 
 ## What's only checked as it runs
 - That only a supervisor sets someone else's name is checked on every change.
+- So is that no invitation stays open once its recorded sender has been disabled or lowered. Recording the sender, and what happens to an invitation that has none, are only tested.
 
 ## What's only tested
 - The rest of who may see what, including that no reply gives away a phone number or a colleague's address. Contact details, skips and the texts of recorded edits are private rows, and the compiler checks that only three functions in src/access.stet and the rules for changes open them.
 - What the Oversight screen makes of the recorded skips, and who is being skipped now.
 - That the other events are in the history, and that a hold stalls as soon as its 48 hours are up.
 - What counts as one full number, when it matches another household's, that a new one is accepted, and which number a link dials.
+- Starting on an earlier release's Phones and invitations.
 - People acting at once, screens that are out of date, lost replies, crashes and restarts.
 - That no query about the shelter grows much faster than the shelter does, with up to 1,200 animals or a line of 1,200.
 - That the whole server agrees with a plain model, on generated days with three animals, three households and every role.
 - Everything about the page, photos and accounts.
 
 ## Reading the code
-NOTES.md has the rules and the open questions. In src/, start with records.stet and state.stet for what's saved, rules.stet for what every change has to pass, waitlist.stet and moves.stet for how the lines are read and changed, and access.stet for who may do what. The page starts in site/src/app.stet.
+NOTES.md has the rules. In src/, start with records.stet and state.stet for what's saved, rules.stet for what every change has to pass, waitlist.stet and moves.stet for how the lines are read and changed, and access.stet for who may do what. The page starts in site/src/app.stet.
 
 The page uses Stet's look, data tables, dialogs, toasts, tabs, menus, tooltips, comboboxes, uploads and icons. It leaves out extra/sortable, since nobody may reorder a line, extra/zoomable, since a photo is only for recognizing an animal, and shortcuts, since every step belongs to one card. The board's cards and the lines aren't data tables, since their order is fixed.
 
@@ -76,3 +78,5 @@ For a hosting service, run `stet release --verify --target x86_64-linux-gnu` and
 - DATA is the folder that it saves in, which has to be on a disk that lasts. After the first start, set DATA_THERE=1, so that it won't start empty if that disk is missing. Back it up with `out/backup --from FOLDER --to NEW_FOLDER`, and never with cp.
 - ADMIN_EMAIL and ADMIN_PASSWORD add a supervisor. Use an address that's yours, since its mail can reset the password. If no supervisor can sign in, a new address adds another.
 - SMTP is the mail relay's HOST:PORT, and SMTP_LOGIN is user:password@HOST if it needs a login. MAIL_FROM is the sender's address, and SITE_URL is where a mail's links lead.
+
+If People shows an invitation as "Sender not recorded", an earlier release saved it, and its sender may already have been disabled. Withdraw it, or send it again.
