@@ -9,7 +9,7 @@ Who may do what. Each role includes the one before it, and households don't sign
 | Role | May |
 |-|-|
 | Newcomer | See nothing about the shelter, until a supervisor gives them a role |
-| Staff | See and enter animals and households, add a household to a line or take it off, and see holds and history |
+| Staff | See and enter animals and households, add a household to a line or take it off, see holds and history, and use To tell |
 | Counselor | Offer a meeting, and record an adoption or a pass on any counselor's hold |
 | Supervisor | End a hold, see the record of who was skipped and why, and manage accounts |
 
@@ -30,6 +30,9 @@ Who may do what. Each role includes the one before it, and households don't sign
 - No entry or edit gives a household a number that another has, however it's punctuated.
 - No invitation works once its sender has been disabled or lowered.
 - A household's name or Phone never changes without an entry in its history.
+- Everyone left waiting when a line closes stays on To tell until the history says, just once, how that news was settled.
+- A card on To tell has one caller at most, however many try at once.
+- A call changes no place and no hold, except by the joining or withdrawal that its caller records.
 - Animals and households are never deleted.
 - The history and the record of skips are never changed.
 
@@ -57,7 +60,17 @@ Who may do what. Each role includes the one before it, and households don't sign
 - Pausing, resuming, withdrawing and starting to look again are refused if someone else has changed that status since the screen showed it.
 - A household that has withdrawn or adopted can start looking again, in no line.
 - Ending a hold, pausing, marking an animal as gone and withdrawing each need a reason.
-- The app sends households nothing, so telling those who were waiting when a line closed is up to staff, and the animal's history lists them.
+- When a line closes, each household in it but the adopter is owed news of that animal, in the same step. Nothing else makes news, and lines that closed before there was a To tell screen owe none. The app sends households nothing, so staff phone them.
+- A household that adopts or withdraws has all its news settled as "No longer needed", with no note. Looking again revives nothing.
+- Each household that's owed news has one card on To tell, with its name, Phone, notes, hold and places. For each animal it gives when the line closed, "Adopted" or the reason it left, and the unanswered calls. It never names the adopter.
+- Cards are in the order in which their oldest owed news arose, and within one line in that line's order. The navigation counts those that aren't under Try later.
+- "I'll call" takes a card, and the call covers just the news that's owed then. Nobody else, even a supervisor, can take it over for 15 minutes. A call never ends by time alone. A caller who takes their own card again begins a new call.
+- Only whoever took a card last can put it back, which records nothing, or record an outcome, with an optional note. Either frees the card. A card goes once nothing is owed, and its call ends. An outcome for a call that has ended or been taken over is refused, saying why.
+  - Told settles the call's news. In the same step the caller may add the household to open lines, or withdraw it with a reason, and if any part is refused, nothing is saved. A withdrawal settles any news that arose during the call as "No longer needed".
+  - No answer counts one unanswered call for each animal of the call. If that makes three or more, at least 24 hours after that animal's first, its news is settled as "Not reached".
+- After a No answer, a card with news left waits under Try later for four hours, or until fresh news arises. News that arose during that call waits with it. The card can be taken meanwhile, and neither that nor putting it back changes the wait.
+- Where the call board names a household that's owed news, as next, as next after a pass or as holder, it says of which animals and links to the card. Being owed news, on a call or not reached never makes a household busy, and costs it no place.
+- Settling one animal's news adds one entry, in the household's history and the animal's, with how, who, when and the note. Each No answer adds one to the household's, however many animals it's for.
 - Disabling a supervisor, or lowering their role, withdraws in the same step every invitation of theirs that hasn't been accepted, whatever its role. Accepted accounts stay, and restoring the supervisor revives nothing.
 - An invitation belongs to whoever sent it last, and People shows who that is. One that was saved with no sender goes when any supervisor is disabled or lowered. Someone who is only invited as a supervisor doesn't count as one for that, since they can't have sent it.
 - If two supervisors change one account, the change that arrives last stands.
