@@ -78,7 +78,7 @@ test "a Phone that was saved as free text is flagged and kept, until staff corre
     }
 
     tab.click("Edit")
-    tab.type("About their home, and when to call", "After 5pm")
+    tab.type("Notes about their home, and when to call", "After 5pm")
     tab.click("Save")
     expect tab.texts(css("p.notes")) == ["After 5pm"]
     expect add_household(staff, "Ngozi", "+1 503 555 0141") fails e

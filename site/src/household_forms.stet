@@ -49,5 +49,5 @@ view DetailsFields(edit details: Draft<Details>) {
     <Field label="Phone" type="tel" value={edit @details.phone} required autocomplete="off"/>
     <Field label="Email" type="email" value={edit @details.email} autocomplete="off"/>
   </div>
-  <NoteField label="About their home, and when to call" value={edit @details.notes}/>
+  <NoteField label="Notes about their home, and when to call" value={edit @details.notes}/>
 }
