@@ -25,7 +25,7 @@ test "each route refuses the roles that it isn't for" with scenarios {
 const own_account = "/_calls/account/* /_calls/reset/* /_calls/session /_calls/sign_out"
 const record_keeping = """
   /_calls/animals/* /_calls/availability/* /_calls/history/* /_calls/households/* /_calls/lines/*
-  /_calls/photos/* /photos/*
+  /_calls/photos/* /photos/* /_calls/to_tell/*
   """
 const counseling = "/_calls/holds/* /_calls/stalls/set_plan"
 

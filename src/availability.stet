@@ -4,6 +4,7 @@ import server/backend { Tx }
 import ./access { Permit }
 import ./history
 import ./moves
+import ./news
 import ./records { Animal, AnimalId, AnimalStatus, Household, HouseholdId, Note, Reason }
 import ./state { State }
 import ./waitlist
@@ -58,12 +59,7 @@ export mutation mark_gone(edit db: State, edit tx: Tx, animal: AnimalId, reason:
   _ = access.to_change(tx, :keep_records)
   disappointed = waitlist.line(db, animal)
   moves.close_line(edit db, animal, :gone(reason))
-  for waiter in disappointed {
-    invariant history.adds_no_edit(old db, db)
-
-    history.record(edit db, edit tx, :line_closed, animal, waiter.household)
-  }
-
+  news.owe(edit db, edit tx, animal, disappointed)
   history.record(edit db, edit tx, :gone, animal, none, reason)
 }
 
@@ -76,6 +72,7 @@ export mutation withdraw(
   (household, _) = household_as_seen(db, access.to_change(tx, :keep_records), seen)
   wanted = waitlist.animals_wanted_by(db, household)
   moves.end_search(edit db, household, :withdrawn)
+  news.settle_all(edit db, edit tx, household)
   for animal in wanted {
     invariant history.adds_no_edit(old db, db)
 

@@ -4,6 +4,7 @@ import server/backend { Tx }
 import ./access { Permit }
 import ./history
 import ./moves { OfferRefusal }
+import ./news
 import ./records { AnimalId, Hold, HouseholdId, Note }
 import ./roles { Role }
 import ./rules
@@ -98,12 +99,8 @@ export mutation adopt(edit db: State, edit tx: Tx, seen: HoldId, note: Note = ""
   disappointed = waitlist.line(db, animal).filter(waiter => waiter.household != adopter)
   other_lines = waitlist.animals_wanted_by(db, adopter).filter(other => other != animal)
   moves.adopt(edit db, animal)
-
-  for waiter in disappointed {
-    invariant history.adds_no_edit(old db, db)
-
-    history.record(edit db, edit tx, :line_closed, animal, waiter.household)
-  }
+  news.owe(edit db, edit tx, animal, disappointed)
+  news.settle_all(edit db, edit tx, adopter)
 
   for other in other_lines {
     invariant history.adds_no_edit(old db, db)

@@ -1,6 +1,6 @@
 // Runs generated days at the shelter on both the server and a plain model of the brief. After each
-// step, it compares whether that was accepted, every line, the call board and the skips. At the end
-// it compares the history.
+// step, it compares whether that was accepted, every line, the call board, the skips and To tell.
+// At the end it compares the history.
 import calls { Edit, Seen }
 import server/scenarios { TestClient, kill, start, wait }
 import ./account { joined }
@@ -11,12 +11,13 @@ import ./holds { HoldId }
 import ./lines { PlaceId }
 import ./main { play }
 import ./people { invited }
-import ./records { Event, Plan }
+import ./records { Event, Plan, Settlement }
 import ./roles { Role }
 import ./shelter { Shelter, add_animal, open_shelter, seen_animal, seen_household }
 import ./skips
 import ./stalls
 import ./standing { Standing }
+import ./to_tell
 
 type Pet = biscuit | mochi | clover
 
@@ -70,6 +71,7 @@ table least_role(step: Step) -> Role {
 type Status = ready | paused | adopted(Family) | gone
 data ModelHold { family: Family, offered: Int, meeting: Int? = none }
 
+data ModelNews { family: Family, pet: Pet, closed: Int }
 data ModelEntry { author: Text, event: Event, pet: Pet?, family: Family? }
 
 data Model {
@@ -79,6 +81,7 @@ data Model {
   statuses: Map<Pet, Status> = Map(),
   not_looking: List<Family> = [],
   skips: List<Text> = [],
+  news: List<ModelNews> = [],  // in the order that it arose
   history: List<ModelEntry> = [],
   now: Int = 0,
   author: Text = "",  // of the step that's being taken
@@ -144,6 +147,41 @@ fn Model.remove(edit self, pet: Pet, family: Family, event: Event) {
   @record(event, pet, family)
 }
 
+fn Model.owed_to(self, family: Family) -> List<ModelNews> {
+  @news.filter(it => it.family == family)
+}
+
+fn Model.to_tell(self) -> List<Text> {
+  var families = List<Family>()
+  for item in @news {
+    if not families.has(item.family) { families.push(item.family) }
+  }
+
+  families.map(family => {
+    owed = @owed_to(family).map(it => Text("{it.pet.name} closed at {it.closed}"))
+    places = @wanted_by(family).map(pet => {
+      ahead = @line(pet).find(family) else panic("it's in that line")
+      Text("{pet.name} {ahead + 1} {@holder(pet) == family}")
+    })
+
+    "{family.name}: {owed.join(", ")}; {places.join(", ")}"
+  })
+}
+
+fn Model.disappoint(edit self, pet: Pet, family: Family) {
+  @remove(pet, family, :line_closed)
+  @news.push(ModelNews { family, pet, closed: @now })
+}
+
+fn Model.settle(edit self, pet: Pet, family: Family, how: Settlement) {
+  @news.retain(it => (it.pet, it.family) != (pet, family))
+  @record(:news_settled(how), pet, family)
+}
+
+fn Model.settle_all(edit self, family: Family) {
+  for item in @owed_to(family) { @settle(item.pet, family, :no_longer_needed) }
+}
+
 fn Model.offer(edit self, pet: Pet, family: Family) -> Bool {
   if @status(pet) != :ready or @holds.has(pet) or @next(pet) != family { return false }
   for index, ahead in @line(pet) {
@@ -191,9 +229,10 @@ fn Model.apply(edit self, step: Step) -> Bool {
     :adopt(pet) => {
       family = @holds.swap_remove(pet)?.family else return false
       for other in @line(pet) {
-        if other != family { @remove(pet, other, :line_closed) }
+        if other != family { @disappoint(pet, other) }
       }
 
+      @settle_all(family)
       for other in @wanted_by(family) {
         if other != pet { @remove(other, family, :adopted_another) }
       }
@@ -214,12 +253,13 @@ fn Model.apply(edit self, step: Step) -> Bool {
     }
     :mark_gone(pet) => {
       if not @is_open(pet) or @holds.has(pet) { return false }
-      for family in @line(pet) { @remove(pet, family, :line_closed) }
+      for family in @line(pet) { @disappoint(pet, family) }
       @statuses[pet] = :gone
       @record(:gone, pet, none)
     }
     :withdraw(family) => {
       if @not_looking.has(family) or @held_by(family) is not none { return false }
+      @settle_all(family)
       for pet in @wanted_by(family) { @remove(pet, family, :left_line) }
       @not_looking.push(family)
       @record(:withdrew, none, family)
@@ -355,6 +395,14 @@ fn Real.being_skipped(self) -> List<Text> {
     .map(it => "{it.household.name} {it.animal.name}".lower_ascii())
 }
 
+fn Real.to_tell(self) -> List<Text> {
+  @shelter.supervisor.send(Server.to_tell.cards()).map(card => {
+    owed = card.news.map(it => Text("{it.animal.name} closed at {@hour(it.closed)}"))
+    places = card.places.map(it => Text("{it.animal.name} {it.position} {it.is_held}"))
+    "{card.household.name}: {owed.join(", ")}; {places.join(", ")}".lower_ascii()
+  })
+}
+
 fn as_in_model(newest_first: [history.ShownEntry]) -> List<ModelEntry> {
   newest_first.reversed().map(it => ModelEntry {
     author: it.author.lower_ascii(),
@@ -398,6 +446,7 @@ fn compare(steps: [(Role, Step)]) {
 
     expect real.skips() == model.skips
     expect real.being_skipped() == Pet.all.flat_map(pet => model.being_skipped(pet))
+    expect real.to_tell() == model.to_tell()
   }
 
   staff = real.clients[Int(Role.staff)]

@@ -9,6 +9,7 @@ import ./records { AnimalId, HouseholdId }
 import ./roles { Role }
 import ./skips
 import ./state { State }
+import ./to_tell
 
 // Every query about the shelter, with its arguments. Add a case for each new one.
 pub type Query =
@@ -20,6 +21,8 @@ pub type Query =
   | household_file(HouseholdId)
   | household_lines(HouseholdId)
   | household_history(HouseholdId)
+  | cards_to_tell
+  | count_to_tell
   | skip_record
   | skips_at_present
 
@@ -34,6 +37,8 @@ fn refusal_of(query: Query, user: User, db: State, now: Now) -> CallError? {
       :household_file(id) => _ = households.file(user, db, now, id)
       :household_lines(id) => _ = lines.for_household(user, db, id)
       :household_history(id) => _ = history.of_household(user, db, id)
+      :cards_to_tell => _ = to_tell.cards(user, db)
+      :count_to_tell => _ = to_tell.count(user, db)
       :skip_record => _ = skips.list(user, db)
       :skips_at_present => _ = skips.at_present(user, db)
     }

@@ -92,6 +92,14 @@ pub data Hold {
   plan: Plan = Plan {},
 }
 
+// ## News
+
+// A household has yet to be told that an animal's line has closed. `order` sorts after that of all
+// earlier news, including the news for those who were ahead in that line.
+pub data News { order: Text, closed: Moment }
+
+pub type Settlement = no_longer_needed
+
 // ## History
 
 pub type Event =
@@ -110,6 +118,7 @@ pub type Event =
   | withdrew
   | looking_again
   | edited
+  | news_settled(Settlement)
 
 pub data Rewrite { was: Text, now: Text }
 pub data Rewrites { name: Rewrite?, phone: Rewrite? }

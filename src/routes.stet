@@ -16,6 +16,7 @@ import ./reset
 import ./skips
 import ./stalls
 import ./state { database }
+import ./to_tell
 
 // To keep one user from filling the server, add `calls_per_tenant` (`stet doc OVERLOAD`).
 pub fn config() -> http.Config {
@@ -38,6 +39,7 @@ pub fn add(edit router: backend.Router) {
   reset.add_routes(edit router)
   skips.add_routes(edit router)
   stalls.add_routes(edit router)
+  to_tell.add_routes(edit router)
   router.stream("GET /photos/:animal/:photo", photos.send)
   backend.add_sign_out(edit router, database)
   router.background(() => account_mail.send_codes(database))

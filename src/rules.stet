@@ -11,7 +11,7 @@ import ./waitlist
 
 pub fn leaves_shelter_alone(before: State, after: State) -> Bool {
   // A new table won't compile until it's listed here.
-  State { names: _, senders: _, animals, households, contacts, places, holds, history, skips } =
+  State { names: _, senders: _, animals, households, contacts, places, holds, history, skips, news } =
     after
   animals.all_changes(before.animals, (_, _, _) => false)
     and households.all_changes(before.households, (_, _, _) => false)
@@ -20,6 +20,7 @@ pub fn leaves_shelter_alone(before: State, after: State) -> Bool {
     and holds.all_changes(before.holds, (_, _, _) => false)
     and history.all_changes(before.history, (_, _, _) => false)
     and skips.all_changes(before.skips, (_, _, _) => false)
+    and news.all_changes(before.news, (_, _, _) => false)
 }
 
 // A rule can't tell which accounts have changed, so this reads every open invitation.

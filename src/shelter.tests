@@ -66,8 +66,10 @@ pub fn Shelter.offer(self, animal: AnimalId, household: HouseholdId) {
   @supervisor.send(Server.holds.offer(animal, household))
 }
 
-pub fn Shelter.hold_on(self, animal: AnimalId) -> HoldId {
-  for place in @supervisor.send(Server.lines.for_animal(animal)) {
+pub fn Shelter.hold_on(self, animal: AnimalId) -> HoldId { hold_on(@supervisor, animal) }
+
+pub fn hold_on(staff: TestClient, animal: AnimalId) -> HoldId {
+  for place in staff.send(Server.lines.for_animal(animal)) {
     if place.turn is :holding(id) { return id }
   }
 

@@ -7,7 +7,7 @@ import ./account
 import ./lines { ListedPlace }
 import ./records { AnimalId, Hold, Skip }
 import ./rules
-import ./state { PlaceKey, State }
+import ./state { State }
 import ./tags { AnimalTag, HouseholdTag }
 import ./waitlist
 
@@ -108,7 +108,7 @@ pub data ShownSkip {
 export query list(user: User, db: State) -> List<ShownSkip> {
   permit = access.to_read(user, :supervise)
   skips = permit.skips(db)
-  positions = positions_in(db, Set.of(skips.map(((_, skip)) => skip.animal)))
+  positions = waitlist.positions_in(db, Set.of(skips.map(((_, skip)) => skip.animal)))
   skips.reversed().map(((id, skip)) => ShownSkip {
     id,
     at: skip.at,
@@ -120,18 +120,6 @@ export query list(user: User, db: State) -> List<ShownSkip> {
     offered_to: tags.household(db, permit, skip.offered_to),
     sequel: sequel(db, permit, skip, positions.get((skip.animal, skip.household))),
   })
-}
-
-// A line can have thousands of skips, so each is put in order just once.
-fn positions_in(db: State, animals: Set<AnimalId>) -> Map<PlaceKey, Int> {
-  var positions = Map<PlaceKey, Int>()
-  for animal in animals {
-    for index, waiter in waitlist.line(db, animal) {
-      positions[(animal, waiter.household)] = index + 1
-    }
-  }
-
-  positions
 }
 
 fn sequel(db: State, permit: Permit, skip: Skip, position_now: Int?) -> Sequel {

@@ -5,7 +5,7 @@ import server/private_rows { Private }
 import server/saved_state
 import server/store
 import ./records {
-  Animal, AnimalId, Contact, Entry, Hold, Household, HouseholdId, Name, Place, Skip,
+  Animal, AnimalId, Contact, Entry, Hold, Household, HouseholdId, Name, News, Place, Skip,
 }
 import ./roles { Role }
 import ./rules
@@ -25,10 +25,14 @@ pub type State {
   // For each account that hasn't accepted, the one that invited it last. An invitation from an
   // earlier release has no row.
   pub senders: store.Table<Text, Text> = store.Table(),
+
+  // Only the news that's still owed. A household has a card on To tell while it has a row here.
+  pub news: store.Table<NewsKey, News> = store.Table(),
 }
 
 pub State is store.Tables
 
+pub type NewsKey = (HouseholdId, AnimalId)
 pub type PlaceKey = (AnimalId, HouseholdId)
 pub type Places = store.Table<PlaceKey, Place, store.InMemory, PlaceIndexes>
 pub data PlaceIndexes { household: store.Index<HouseholdId> }

@@ -1,6 +1,6 @@
 // Reading the lines. Nothing here changes them, or asks who is calling.
 import ./records { AnimalId, HouseholdId }
-import ./state { State }
+import ./state { PlaceKey, State }
 
 pub data Waiter { household: HouseholdId, ticket: Int, joined: Moment }
 
@@ -38,6 +38,18 @@ pub fn animals_wanted_by(db: State, household: HouseholdId) -> List<AnimalId> {
 // The first in line is at position 1.
 pub fn position(db: State, animal: AnimalId, household: HouseholdId) -> Int? {
   1 + (try line(db, animal).find_where(waiter => waiter.household == household))
+}
+
+// A query may need thousands of positions in one line, so this puts each in order just once.
+pub fn positions_in(db: State, animals: Set<AnimalId>) -> Map<PlaceKey, Int> {
+  var positions = Map<PlaceKey, Int>()
+  for animal in animals {
+    for index, waiter in line(db, animal) {
+      positions[(animal, waiter.household)] = index + 1
+    }
+  }
+
+  positions
 }
 
 pub fn can_be_offered(db: State, animal: AnimalId) -> Bool {

@@ -69,4 +69,5 @@ table wording(event: Event) -> Str {
   :looking_again     => "Started looking again"
   :edited            => "Details edited"
   :line_closed       => "Still waiting when the line closed"
+  :news_settled(:no_longer_needed) => "News of the closed line: No longer needed"
 }

@@ -1,0 +1,62 @@
+// The households that are owed news, as the screens show them.
+import server/backend { User }
+import ./access { Permit }
+import ./news
+import ./records { AnimalId, HouseholdId, News }
+import ./state { PlaceKey, State }
+import ./tags { AnimalTag, HouseholdTag }
+import ./waitlist
+
+pub data Card {
+  household: HouseholdTag,
+  notes: Text,
+  places: List<CardPlace>,
+  news: List<ShownNews>,
+}
+
+pub data CardPlace { animal: AnimalTag, position: Int, is_held: Bool }
+pub data ShownNews { animal: AnimalTag, closed: Moment, fate: Fate }
+
+// This has no room for the adopter, whom a card never names.
+pub type Fate = adopted | gone(reason: Text)
+
+// The card with the oldest news comes first.
+export query cards(user: User, db: State) -> List<Card> {
+  permit = access.to_read(user)
+  households = db.news.all().to_list().sorted_by(((_, item)) => item.order).map(((key, _)) => key.0)
+  owed = Set.of(households).into_list()
+  wanted = Set.of(owed.flat_map(household => waitlist.animals_wanted_by(db, household)))
+  positions = waitlist.positions_in(db, wanted)
+  owed.map(household => card(db, permit, positions, household))
+}
+
+fn card(db: State, permit: Permit, positions: Map<PlaceKey, Int>, household: HouseholdId) -> Card {
+  held = waitlist.considered_by(db, household)
+  Card {
+    household: tags.household(db, permit, household),
+    notes: permit.contact(db, household).notes,
+    places: waitlist.animals_wanted_by(db, household).map(animal => CardPlace {
+      animal: tags.animal(db, permit, animal),
+      position: positions.get((animal, household)) else panic("each of its lines was read"),
+      is_held: held == animal,
+    }),
+    news: news.owed_to(db, household).map(((animal, item)) => shown_news(db, permit, animal, item)),
+  }
+}
+
+fn shown_news(db: State, permit: Permit, animal: AnimalId, item: News) -> ShownNews {
+  ShownNews {
+    animal: tags.animal(db, permit, animal),
+    closed: item.closed,
+    fate: match permit.animal(db, animal).status {
+      :adopted(_) => :adopted
+      :gone(reason) => :gone(reason)
+      :ready | :paused(_) => panic("a line that has closed never reopens")
+    },
+  }
+}
+
+export query count(user: User, db: State) -> Int {
+  _ = access.to_read(user)
+  Set.of(db.news.all().keys().map(key => key.0)).size
+}

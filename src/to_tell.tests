@@ -1,0 +1,124 @@
+import server/scenarios { TestClient, kill, start }
+import ./account { joined, signed_in }
+import ./availability
+import ./households { Details }
+import ./lines
+import ./main { play }
+import ./people { invited }
+import ./records { Name, Phone }
+import ./shelter { add_animal, hold_on, seen_household }
+import ./history
+import ./holds
+
+with scenarios
+
+// The shelter that the scenes about To tell start from. Sam and Kim are staff.
+pub data Monday {
+  supervisor: TestClient,
+  sam: TestClient,
+  kim: TestClient,
+  biscuit: AnimalId,
+  clover: AnimalId,
+  mochi: AnimalId,
+  brooks: HouseholdId,
+  chen: HouseholdId,
+  diaz: HouseholdId,
+  evans: HouseholdId,
+}
+
+// Biscuit's line was Alvarez, Diaz, Brooks, Chen, and Alvarez has just adopted it. Clover's is
+// Brooks, who holds it, Evans, Chen. Mochi's is Evans, Chen.
+pub fn open_monday() -> Monday {
+  (supervisor, sam, kim) = (signed_in("admin"), invited("sam").0, invited("kim").0)
+  biscuit = add_animal(sam, "Biscuit")
+  (clover, mochi) = (add_animal(sam, "Clover", :rabbit), add_animal(sam, "Mochi", :cat))
+  (alvarez, brooks) = (enter(sam, "Alvarez", 1), enter(sam, "Brooks", 2))
+  (chen, diaz, evans) = (enter(sam, "Chen", 3), enter(sam, "Diaz", 4), enter(sam, "Evans", 5))
+  for household in [alvarez, diaz, brooks, chen] { sam.send(Server.lines.join(biscuit, household)) }
+  for household in [brooks, evans, chen] { sam.send(Server.lines.join(clover, household)) }
+  for household in [evans, chen] { sam.send(Server.lines.join(mochi, household)) }
+  supervisor.send(Server.holds.offer(clover, brooks))
+  supervisor.send(Server.holds.offer(biscuit, alvarez))
+  day = Monday { supervisor, sam, kim, biscuit, clover, mochi, brooks, chen, diaz, evans }
+  day.adopt(biscuit)
+  day
+}
+
+fn enter(staff: TestClient, name: Name, digit: Int) -> HouseholdId {
+  details = Details { name, phone: Phone("503-555-010{digit}"), notes: "Call after {digit}" }
+  staff.send(Server.households.add(details, []))
+}
+
+pub fn Monday.adopt(self, animal: AnimalId) {
+  @supervisor.send(Server.holds.adopt(hold_on(@supervisor, animal)))
+}
+
+pub fn Monday.lose_mochi(self) {
+  @kim.send(Server.availability.mark_gone(@mochi, "Reclaimed by owner"))
+}
+
+pub fn Monday.cards(self) -> List<Card> { @sam.send(Server.to_tell.cards()) }
+pub fn Monday.list(self) -> List<Text> { @cards().map(it => it.household.name) }
+pub fn Monday.count(self) -> Int { @sam.send(Server.to_tell.count()) }
+
+pub fn Monday.card(self, household: HouseholdId) -> Card {
+  @cards().first_where(it => it.household.id == household) else panic("it has no card")
+}
+
+pub fn Monday.news(self, household: HouseholdId) -> List<Text> {
+  @card(household).news.map(it => it.animal.name)
+}
+
+pub fn Monday.places(self, household: HouseholdId) -> List<Text> {
+  @sam.send(Server.lines.for_household(household)).map(it => "{it.animal.name} {it.position}")
+}
+
+// What a household's history says of how its news was settled, oldest first.
+pub fn Monday.settled(self, household: HouseholdId) -> List<Text> {
+  @sam.send(Server.history.of_household(household)).reversed().filter_map(entry => {
+    :news_settled(how) = entry.event else return none
+    some(Text("{try entry.animal?.name} {how.name} by {entry.author}"))
+  })
+}
+
+test "an adoption owes news to the rest of the line, in its order, and a restart loses none" {
+  play(() => {
+    day = open_monday()
+    kill()
+    start([])
+    expect day.list() == ["Diaz", "Brooks", "Chen"] and day.count() == 3
+    expect day.cards().all(it => it.news.map(item => item.fate) == [:adopted])
+    expect not day.sam.post_call(Server.to_tell.cards()).body.contains("Alvarez")
+
+    newcomer = joined("mal")
+    expect newcomer.send(Server.to_tell.cards()) fails e and e.kind is :forbidden
+    expect newcomer.send(Server.to_tell.count()) fails e and e.kind is :forbidden
+  })
+}
+
+test "an animal that leaves owes news too, and a household has one card for all of its news" {
+  play(() => {
+    day = open_monday()
+    day.lose_mochi()
+    expect day.list() == ["Diaz", "Brooks", "Chen", "Evans"] and day.count() == 4
+    expect day.news(day.chen) == ["Biscuit", "Mochi"]
+    expect day.card(day.chen).news.map(it => it.fate) == [:adopted, :gone("Reclaimed by owner")]
+  })
+}
+
+test "a household that adopts or withdraws needs no news, even if it looks again" {
+  play(() => {
+    day = open_monday()
+    day.adopt(day.clover)
+    expect day.list() == ["Diaz", "Chen", "Evans"]
+    day.kim.send(Server.availability.withdraw(seen_household(day.kim, day.chen), "Moving house"))
+    for household in [day.brooks, day.chen] {
+      day.sam.send(Server.availability.look_again(seen_household(day.sam, household)))
+    }
+
+    expect day.list() == ["Diaz", "Evans"] and day.count() == 2
+    expect day.settled(day.brooks) == ["Biscuit no_longer_needed by Supervisor"]
+    expect day.settled(day.chen)
+      == ["Biscuit no_longer_needed by kim", "Clover no_longer_needed by kim"]
+  })
+}
