@@ -97,6 +97,19 @@ span.phone { flex-wrap: wrap }
 .standing:has(.stalled) { outline: 1px solid var(--destructive); outline-offset: -1px }
 .steps { --gap: 0.375rem; margin-block-start: auto }
 
+/* To tell */
+.nav-count {
+  padding: 0 0.45em; border-radius: 1em; font-weight: 600; font-variant-numeric: tabular-nums;
+  color: var(--primary-text); background: color-mix(in oklab, var(--primary) 14%, transparent);
+}
+.to-tell { --size: 2.5rem }
+.to-tell .card-title { flex-wrap: wrap }
+.news {
+  display: grid; gap: 0.6rem; padding: 0.6rem 0.8rem; list-style: none; border-radius: var(--radius);
+  background: color-mix(in oklab, var(--primary) 8%, transparent);
+}
+.news :is(li, p) { margin: 0 }
+
 /* History */
 .history { margin: 0; padding: 0; list-style: none }
 .history li { position: relative; margin: 0; margin-inline-start: 0.3rem; padding: 0 1.25rem 0.9rem; border-inline-start: 2px solid var(--border) }

@@ -11,8 +11,19 @@ import ./waitlist
 
 pub fn leaves_shelter_alone(before: State, after: State) -> Bool {
   // A new table won't compile until it's listed here.
-  State { names: _, senders: _, animals, households, contacts, places, holds, history, skips, news } =
-    after
+  State {
+    names: _,
+    senders: _,
+    animals,
+    households,
+    contacts,
+    places,
+    holds,
+    history,
+    skips,
+    news,
+  } = after
+
   animals.all_changes(before.animals, (_, _, _) => false)
     and households.all_changes(before.households, (_, _, _) => false)
     and contacts.all_changes(before.contacts, (_, _, _) => false)

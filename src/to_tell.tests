@@ -1,4 +1,5 @@
-import server/scenarios { TestClient, kill, start }
+import test_tabs { BrowserTab, css }
+import server/scenarios { TestClient, becomes_true, kill, start, wait }
 import ./account { joined, signed_in }
 import ./availability
 import ./households { Details }
@@ -10,7 +11,7 @@ import ./shelter { add_animal, hold_on, seen_household }
 import ./history
 import ./holds
 
-with scenarios
+with scenarios, test_tabs
 
 // The shelter that the scenes about To tell start from. Sam and Kim are staff.
 pub data Monday {
@@ -120,5 +121,43 @@ test "a household that adopts or withdraws needs no news, even if it looks again
     expect day.settled(day.brooks) == ["Biscuit no_longer_needed by Supervisor"]
     expect day.settled(day.chen)
       == ["Biscuit no_longer_needed by kim", "Clover no_longer_needed by kim"]
+  })
+}
+
+pub fn on_card(tab: BrowserTab, household: HouseholdId, part: Str) -> List<Text> {
+  tab.texts(css("#card-{household} {part}"))
+}
+
+test "a card has what a caller needs, and doesn't name the adopter" {
+  play(() => {
+    day = open_monday()
+    tab = day.sam.open_tab("/")
+    tab.click("To tell 3")
+    expect tab.texts(css("#due h3")) == ["Diaz", "Brooks", "Chen"]
+    expect tab.texts(css(".news p")) == List.filled(3, Text("Biscuit · Adopted"))
+    expect not tab.screen().contains("Alvarez")
+    expect on_card(tab, day.diaz, "a.phone") == ["503-555-0104"]
+    expect on_card(tab, day.diaz, "> .notes") == ["Call after 4"]
+    expect on_card(tab, day.diaz, ".places li") == ["In no line"]
+    expect on_card(tab, day.brooks, ".places li") == ["Holds Clover (No. 1 in line)"]
+    expect on_card(tab, day.chen, ".places li") == ["No. 3 for Clover", "No. 2 for Mochi"]
+
+    wait(1m)
+    day.lose_mochi()
+    expect becomes_true(5s, () => tab.is_visible("To tell 4") and tab.is_visible("Evans"))
+    expect on_card(tab, day.chen, ".news p") == ["Biscuit · Adopted", "Mochi · Reclaimed by owner"]
+    expect on_card(tab, day.chen, ".news small")
+      == ["Line closed Mon, Mar 1, 9:00 AM", "Line closed Mon, Mar 1, 9:01 AM"]
+  })
+}
+
+test "To tell says when it's empty, and isn't offered to a newcomer" {
+  play(() => {
+    tab = signed_in("admin").open_tab("/to-tell")
+    expect tab.is_visible("Nobody is waiting for news.") and tab.is_visible("To tell 0")
+    outside = joined("mal").open_tab("/account")
+    expect outside.is_visible("Your account") and not outside.screen().contains("To tell")
+    outside.visit("/to-tell")
+    expect outside.is_visible("A supervisor has to give you a role first.")
   })
 }

@@ -44,9 +44,7 @@ pub fn position(db: State, animal: AnimalId, household: HouseholdId) -> Int? {
 pub fn positions_in(db: State, animals: Set<AnimalId>) -> Map<PlaceKey, Int> {
   var positions = Map<PlaceKey, Int>()
   for animal in animals {
-    for index, waiter in line(db, animal) {
-      positions[(animal, waiter.household)] = index + 1
-    }
+    for index, waiter in line(db, animal) { positions[(animal, waiter.household)] = index + 1 }
   }
 
   positions

@@ -12,6 +12,7 @@ import ./oversight_screen
 import ./people_screen
 import ./reset_screens
 import ./sign_in { SignInForm }
+import ./to_tell_screen
 
 const config = site.Config {}
 

@@ -52,22 +52,22 @@ view Rewritten(label: Str, rewrite: Rewrite) {
 }
 
 table wording(event: Event) -> Str {
-  :joined_line       => "Joined the line"
-  :left_line         => "Taken off the line"
-  :offered           => "Offered a meeting"
-  :planned(some(_))  => "Meeting planned"
-  :planned(none)     => "No meeting time yet"
-  :hold_ended(true)  => "Hold ended, and kept their place"
-  :hold_ended(false) => "Hold ended, and taken off the line"
-  :passed            => "Passed"
-  :adopted           => "Adopted"
-  :adopted_another   => "Left the line, having adopted another animal"
-  :paused            => "Meetings paused"
-  :resumed           => "Meetings resumed"
-  :gone              => "No longer at the shelter"
-  :withdrew          => "Stopped looking"
-  :looking_again     => "Started looking again"
-  :edited            => "Details edited"
-  :line_closed       => "Still waiting when the line closed"
+  :joined_line                     => "Joined the line"
+  :left_line                       => "Taken off the line"
+  :offered                         => "Offered a meeting"
+  :planned(some(_))                => "Meeting planned"
+  :planned(none)                   => "No meeting time yet"
+  :hold_ended(true)                => "Hold ended, and kept their place"
+  :hold_ended(false)               => "Hold ended, and taken off the line"
+  :passed                          => "Passed"
+  :adopted                         => "Adopted"
+  :adopted_another                 => "Left the line, having adopted another animal"
+  :paused                          => "Meetings paused"
+  :resumed                         => "Meetings resumed"
+  :gone                            => "No longer at the shelter"
+  :withdrew                        => "Stopped looking"
+  :looking_again                   => "Started looking again"
+  :edited                          => "Details edited"
+  :line_closed                     => "Still waiting when the line closed"
   :news_settled(:no_longer_needed) => "News of the closed line: No longer needed"
 }

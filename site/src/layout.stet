@@ -7,6 +7,7 @@ import widgets/menus
 import widgets/toasts
 import widgets/tooltips
 import ../../src/account { Me }
+import ../../src/to_tell
 import ./sign_in { SignInAgain }
 
 // Goes around every screen.
@@ -48,6 +49,7 @@ pub view Shell(children: view()) in Layout {
       <nav>
         if @me.may_keep_records {
           <a href="/" aria-current={current("")}><Icon name={icons.phone_call}/>"Call board"</a>
+          <ToTellLink/>
           <a href="/animals" aria-current={current("animals")}><Icon name={icons.dog}/>"Animals"</a>
           <a href="/households" aria-current={current("households")}>
             <Icon name={icons.house}/>"Households"
@@ -71,6 +73,19 @@ pub view Shell(children: view()) in Layout {
 
 fn current(section: Str) -> Literal? {
   if (router.segments().first() else "") == section { "page" } else { none }
+}
+
+// Shell can't await the count, since a newcomer would be refused it.
+view ToTellLink() {
+  live count = Server.to_tell.count()
+
+  <a href="/to-tell" aria-current={current("to-tell")}>
+    <Icon name={icons.megaphone}/>
+    <span>
+      "To tell "
+      if @count is some(count) { <span class="nav-count">{count.with_commas()}</span> }
+    </span>
+  </a>
 }
 
 view AccountMenu(me: Me) {
