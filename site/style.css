@@ -109,6 +109,7 @@ span.phone { flex-wrap: wrap }
   background: color-mix(in oklab, var(--primary) 8%, transparent);
 }
 .news :is(li, p) { margin: 0 }
+.caller { flex-basis: 100% }
 
 /* History */
 .history { margin: 0; padding: 0; list-style: none }

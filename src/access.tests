@@ -25,7 +25,7 @@ test "each route refuses the roles that it isn't for" with scenarios {
 const own_account = "/_calls/account/* /_calls/reset/* /_calls/session /_calls/sign_out"
 const record_keeping = """
   /_calls/animals/* /_calls/availability/* /_calls/history/* /_calls/households/* /_calls/lines/*
-  /_calls/photos/* /photos/* /_calls/to_tell/*
+  /_calls/photos/* /photos/* /_calls/to_tell/* /_calls/calling/*
   """
 const counseling = "/_calls/holds/* /_calls/stalls/set_plan"
 
@@ -49,9 +49,11 @@ fn set_up_users(name: Str) -> Customer {
   }
 }
 
-// Gives every route something to work on: a hold, a skip, an offer to make, a pause and a photo.
+// Gives every route something to work on: a hold, a skip, an offer to make, a pause, a photo and
+// some cards.
 fn add_records(supervisor: TestClient, name: Str) {
-  pets = ["Biscuit", "Mochi", "Clover", "Pip"].map(pet => add_animal(supervisor, "{pet} {name}"))
+  pets =
+    ["Biscuit", "Mochi", "Clover", "Pip", "Otto"].map(pet => add_animal(supervisor, "{pet} {name}"))
   for number in 0..3 {
     details = Details { name: "{name} {number}", phone: "503-555-0{name.size}0{number}" }
     household = supervisor.send(Server.households.add(details, pets))
@@ -61,6 +63,7 @@ fn add_records(supervisor: TestClient, name: Str) {
   supervisor.send(Server.lines.leave(supervisor.send(Server.lines.for_animal(pets[3]))[0].id))
   supervisor.send(Server.availability.pause(seen_animal(supervisor, pets[3]), "Too young"))
   supervisor.send(Server.photos.set(pets[0], tiny_photo()))
+  supervisor.send(Server.availability.mark_gone(pets[4], "Reclaimed"))
 }
 
 // two_worlds can't make up arguments for these writes, so each outsider tries them on real records.

@@ -25,8 +25,9 @@ pub fn owe(edit db: State, edit tx: Tx, animal: AnimalId, waiters: [Waiter]) {
   }
 }
 
-// This is for a household that has stopped looking.
+// This is for a household that has stopped looking. Its card goes, so any call on it ends.
 pub fn settle_all(edit db: State, edit tx: Tx, household: HouseholdId) {
+  db.news_calls.remove(household)
   for (animal, _) in owed_to(db, household) {
     invariant history.adds_no_edit(old db, db)
 

@@ -37,7 +37,7 @@ fn refusal_of(query: Query, user: User, db: State, now: Now) -> CallError? {
       :household_file(id) => _ = households.file(user, db, now, id)
       :household_lines(id) => _ = lines.for_household(user, db, id)
       :household_history(id) => _ = history.of_household(user, db, id)
-      :cards_to_tell => _ = to_tell.cards(user, db)
+      :cards_to_tell => _ = to_tell.cards(user, db, now)
       :count_to_tell => _ = to_tell.count(user, db)
       :skip_record => _ = skips.list(user, db)
       :skips_at_present => _ = skips.at_present(user, db)

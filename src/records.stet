@@ -100,6 +100,10 @@ pub data News { order: Text, closed: Moment }
 
 pub type Settlement = no_longer_needed
 
+// `caller` is the account that has a household's card, and `animals` is the news that was owed when
+// they took it.
+pub data NewsCall { id: Text, caller: Text, taken: Moment, animals: List<AnimalId> }
+
 // ## History
 
 pub type Event =

@@ -6,6 +6,7 @@ import ./account
 import ./account_mail
 import ./animals
 import ./availability
+import ./calling
 import ./history
 import ./holds
 import ./households
@@ -30,6 +31,7 @@ pub fn add(edit router: backend.Router) {
   account.add_routes(edit router)
   animals.add_routes(edit router)
   availability.add_routes(edit router)
+  calling.add_routes(edit router)
   history.add_routes(edit router)
   holds.add_routes(edit router)
   households.add_routes(edit router)

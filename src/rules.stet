@@ -22,6 +22,7 @@ pub fn leaves_shelter_alone(before: State, after: State) -> Bool {
     history,
     skips,
     news,
+    news_calls,
   } = after
 
   animals.all_changes(before.animals, (_, _, _) => false)
@@ -32,6 +33,7 @@ pub fn leaves_shelter_alone(before: State, after: State) -> Bool {
     and history.all_changes(before.history, (_, _, _) => false)
     and skips.all_changes(before.skips, (_, _, _) => false)
     and news.all_changes(before.news, (_, _, _) => false)
+    and news_calls.all_changes(before.news_calls, (_, _, _) => false)
 }
 
 // A rule can't tell which accounts have changed, so this reads every open invitation.

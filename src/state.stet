@@ -5,7 +5,7 @@ import server/private_rows { Private }
 import server/saved_state
 import server/store
 import ./records {
-  Animal, AnimalId, Contact, Entry, Hold, Household, HouseholdId, Name, News, Place, Skip,
+  Animal, AnimalId, Contact, Entry, Hold, Household, HouseholdId, Name, News, NewsCall, Place, Skip,
 }
 import ./roles { Role }
 import ./rules
@@ -28,6 +28,9 @@ pub type State {
 
   // Only the news that's still owed. A household has a card on To tell while it has a row here.
   pub news: store.Table<NewsKey, News> = store.Table(),
+
+  // The key is the household, so there's nowhere to save a second caller for its card.
+  pub news_calls: store.Table<HouseholdId, NewsCall> = store.Table(),
 }
 
 pub State is store.Tables

@@ -1,6 +1,8 @@
 // The households that are owed news, as the screens show them.
-import server/backend { User }
+import server/backend { Now, User }
 import ./access { Permit }
+import ./account
+import ./calling { CallId }
 import ./news
 import ./records { AnimalId, HouseholdId, News }
 import ./state { PlaceKey, State }
@@ -12,6 +14,17 @@ pub data Card {
   notes: Text,
   places: List<CardPlace>,
   news: List<ShownNews>,
+  call: ShownCall?,
+}
+
+// `reserved_until` is none once a colleague may take the card over.
+pub data ShownCall {
+  id: CallId,
+  caller: Text,
+  is_mine: Bool,
+  taken: Moment,
+  reserved_until: Moment?,
+  animals: List<AnimalId>,
 }
 
 pub data CardPlace { animal: AnimalTag, position: Int, is_held: Bool }
@@ -21,16 +34,23 @@ pub data ShownNews { animal: AnimalTag, closed: Moment, fate: Fate }
 pub type Fate = adopted | gone(reason: Text)
 
 // The card with the oldest news comes first.
-export query cards(user: User, db: State) -> List<Card> {
+export query cards(user: User, db: State, now: Now) -> List<Card> {
   permit = access.to_read(user)
   households = db.news.all().to_list().sorted_by(((_, item)) => item.order).map(((key, _)) => key.0)
   owed = Set.of(households).into_list()
   wanted = Set.of(owed.flat_map(household => waitlist.animals_wanted_by(db, household)))
   positions = waitlist.positions_in(db, wanted)
-  owed.map(household => card(db, permit, positions, household))
+  owed.map(household => card(db, permit, positions, household, user.id, now))
 }
 
-fn card(db: State, permit: Permit, positions: Map<PlaceKey, Int>, household: HouseholdId) -> Card {
+fn card(
+  db: State,
+  permit: Permit,
+  positions: Map<PlaceKey, Int>,
+  household: HouseholdId,
+  user_id: Str,
+  now: Moment,
+) -> Card {
   held = waitlist.considered_by(db, household)
   Card {
     household: tags.household(db, permit, household),
@@ -41,6 +61,18 @@ fn card(db: State, permit: Permit, positions: Map<PlaceKey, Int>, household: Hou
       is_held: held == animal,
     }),
     news: news.owed_to(db, household).map(((animal, item)) => shown_news(db, permit, animal, item)),
+    call: db.news_calls.get(household).map(call => ShownCall {
+      id: CallId { household, id: call.id },
+      caller: account.name_of(db, call.caller),
+      is_mine: call.caller == user_id,
+      taken: call.taken,
+      reserved_until: if now < calling.reserved_until(call) {
+        calling.reserved_until(call)
+      } else {
+        none
+      },
+      animals: call.animals,
+    }),
   }
 }
 

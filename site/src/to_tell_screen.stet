@@ -1,5 +1,8 @@
 // The households that have yet to hear that a line has closed.
-import ../../src/to_tell { Card, CardPlace, ShownNews }
+import icons { Icon }
+import locale
+import ../../src/calling
+import ../../src/to_tell { Card, CardPlace, ShownCall, ShownNews }
 import ./animal_parts { AnimalLink, Portrait }
 import ./household_parts { HouseholdLink, PhoneLink }
 import ./layout { Shell }
@@ -29,13 +32,22 @@ view HouseholdCard(card: Card) {
     </div>
     if not card.notes.is_blank() { <p class="notes muted">{card.notes}</p> }
     <ul class="news">
-      for item in card.news key item.animal.id { <NewsItem item={item}/> }
+      for item in card.news key item.animal.id {
+        <NewsItem
+          item={item}
+          is_after_call={card.call is some(call) and not call.animals.has(item.animal.id)}
+        />
+      }
     </ul>
     <Places places={card.places}/>
+    <div class="row steps">
+      if card.call is some(call) { <Caller call={call}/> }
+      <CallButtons card={card}/>
+    </div>
   </article>
 }
 
-view NewsItem(item: ShownNews) {
+view NewsItem(item: ShownNews, is_after_call: Bool) {
   <li class="named">
     <Portrait animal={item.animal}/>
     <div>
@@ -48,6 +60,9 @@ view NewsItem(item: ShownNews) {
         }
       </p>
       <small>"Line closed {day_and_time(item.closed)}"</small>
+      if is_after_call {
+        <span class="badge warning">"New, and not part of this call"</span>
+      }
     </div>
   </li>
 }
@@ -63,4 +78,44 @@ view Places(places: [CardPlace]) {
       }
     }
   </ul>
+}
+
+view Caller(call: ShownCall) {
+  <div class="party held caller">
+    <strong>
+      if call.is_mine { "You're calling" } else { "{call.caller} is calling" }
+    </strong>
+    <small>
+      "Since {day_and_time(call.taken)}."
+      if not call.is_mine and call.reserved_until is some(until) {
+        " You can take over at {locale.moment_time(until)}."
+      }
+    </small>
+  </div>
+}
+
+view CallButtons(card: Card) {
+  live name = card.household.name
+
+  fn take_card() { _ = await Server.calling.take_card(card.household.id) }
+
+  match card.call {
+    none => <button class="primary" aria-label="I'll call {@name}" on.click={await take_card()}>
+      <Icon name={icons.phone_outgoing}/>"I'll call"
+    </button>
+    some(call) if call.is_mine => {
+      <button
+        class="ghost"
+        aria-label="Put back {@name}'s card"
+        on.click={await Server.calling.put_back(call.id)}
+      >
+        "Put back"
+      </button>
+    }
+    some(call) => if call.reserved_until is none {
+      <button aria-label="I'll call {@name} instead" on.click={await take_card()}>
+        <Icon name={icons.phone_outgoing}/>"I'll call instead"
+      </button>
+    }
+  }
 }

@@ -1,0 +1,50 @@
+// Phoning a household that's owed news: taking its card, and recording how the call went.
+import calls
+import server/backend { Tx }
+import ./access { Permit }
+import ./account
+import ./news
+import ./records { HouseholdId, NewsCall }
+import ./state { State }
+
+// An outcome names its call, so one that's late or is sent again can't settle a later call's news.
+pub data CallId { household: HouseholdId, id: Text }
+
+// From then on a colleague may take the card over. The call goes on until one does.
+pub fn reserved_until(call: NewsCall) -> Moment { call.taken + 15m }
+
+export mutation take_card(edit db: State, edit tx: Tx, household: HouseholdId) -> CallId {
+  name = access.to_change(tx, :keep_records).household(db, household).name
+  animals = news.owed_to(db, household).map(((animal, _)) => animal)
+  if animals.is_empty() { fail calls.invalid("{name} is no longer owed any news.") }
+  if db.news_calls.get(household) is some(earlier)
+      and earlier.caller != tx.user_id
+      and tx.now < reserved_until(earlier) {
+    fail calls.invalid("{account.name_of(db, earlier.caller)} is already calling {name}.")
+  }
+
+  id = tx.new_id()
+  db.news_calls.put(household, NewsCall { id, caller: tx.user_id, taken: tx.now, animals })
+  CallId { household, id }
+}
+
+export mutation put_back(edit db: State, edit tx: Tx, seen: CallId) {
+  _ = own_call(db, access.to_change(tx, :keep_records), tx.user_id, seen)
+  db.news_calls.remove(seen.household)
+}
+
+fn own_call(db: State, permit: Permit, user_id: Str, seen: CallId) -> NewsCall {
+  latest = db.news_calls.get(seen.household)
+  if latest is some(call) and call.id == seen.id and call.caller == user_id { return call }
+
+  name = permit.household(db, seen.household).name
+  why: Text = if latest is some(call) and call.caller != user_id {
+    "{account.name_of(db, call.caller)} has taken this card"
+  } else if db.news.count_under(seen.household) == 0 {
+    "That call has ended, and {name} is no longer owed any news"
+  } else {
+    "That call has already ended"
+  }
+
+  fail calls.invalid("{why}, so nothing was recorded.")
+}
