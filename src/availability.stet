@@ -70,6 +70,10 @@ export mutation withdraw(
   reason: Reason,
 ) {
   (household, _) = household_as_seen(db, access.to_change(tx, :keep_records), seen)
+  withdraw_household(edit db, edit tx, household, reason)
+}
+
+pub fn withdraw_household(edit db: State, edit tx: Tx, household: HouseholdId, reason: Reason) {
   wanted = waitlist.animals_wanted_by(db, household)
   moves.end_search(edit db, household, :withdrawn)
   news.settle_all(edit db, edit tx, household)

@@ -3,8 +3,10 @@ import calls
 import server/backend { Tx }
 import ./access { Permit }
 import ./account
+import ./availability
+import ./lines
 import ./news
-import ./records { HouseholdId, NewsCall }
+import ./records { AnimalId, HouseholdId, NewsCall, Note, Reason }
 import ./state { State }
 
 // An outcome names its call, so one that's late or is sent again can't settle a later call's news.
@@ -15,7 +17,7 @@ pub fn reserved_until(call: NewsCall) -> Moment { call.taken + 15m }
 
 export mutation take_card(edit db: State, edit tx: Tx, household: HouseholdId) -> CallId {
   name = access.to_change(tx, :keep_records).household(db, household).name
-  animals = news.owed_to(db, household).map(((animal, _)) => animal)
+  animals = news.animals_owed(db, household)
   if animals.is_empty() { fail calls.invalid("{name} is no longer owed any news.") }
   if db.news_calls.get(household) is some(earlier)
       and earlier.caller != tx.user_id
@@ -31,6 +33,21 @@ export mutation take_card(edit db: State, edit tx: Tx, household: HouseholdId) -
 export mutation put_back(edit db: State, edit tx: Tx, seen: CallId) {
   _ = own_call(db, access.to_change(tx, :keep_records), tx.user_id, seen)
   db.news_calls.remove(seen.household)
+}
+
+// What a household asks for, once it has heard the news.
+pub type Wish = nothing | join(List<AnimalId>) | withdraw(Reason)
+
+export mutation told(edit db: State, edit tx: Tx, seen: CallId, wish: Wish, note: Note = "") {
+  call = own_call(db, access.to_change(tx, :keep_records), tx.user_id, seen)
+  household = seen.household
+  db.news_calls.remove(household)
+  news.settle(edit db, edit tx, household, call.animals, :told, note)
+  match wish {
+    :nothing => {}
+    :join(animals) => lines.join_each(edit db, edit tx, animals, household)
+    :withdraw(reason) => availability.withdraw_household(edit db, edit tx, household, reason)
+  }
 }
 
 fn own_call(db: State, permit: Permit, user_id: Str, seen: CallId) -> NewsCall {

@@ -6,7 +6,7 @@ import ../share/phones
 import ./access { Permit }
 import ./availability { HouseholdRevision }
 import ./history
-import ./moves
+import ./lines
 import ./records {
   AnimalId, Contact, Email, Household, HouseholdId, Name, Note, Phone, Rewrite, Rewrites,
 }
@@ -69,15 +69,7 @@ export mutation add(
   id = HouseholdId(tx.new_id())
   save_contact(edit db, permit, id, details)
   db.households.insert(id, Household { name: details.name, entered: tx.now })
-  for animal in animals {
-    invariant moves.only_grew_at_back(old db, db)
-    invariant moves.others_are_untouched(old db, db, id)
-    invariant history.adds_no_edit(old db, db)
-
-    moves.join(edit db, animal, id, tx.now)
-    history.record(edit db, edit tx, :joined_line, animal, id)
-  }
-
+  lines.join_each(edit db, edit tx, animals, id)
   id
 }
 

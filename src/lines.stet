@@ -66,6 +66,17 @@ export mutation join(edit db: State, edit tx: Tx, animal: AnimalId, household: H
   history.record(edit db, edit tx, :joined_line, animal, household)
 }
 
+pub fn join_each(edit db: State, edit tx: Tx, animals: [AnimalId], household: HouseholdId) {
+  for animal in animals {
+    invariant moves.only_grew_at_back(old db, db)
+    invariant moves.others_are_untouched(old db, db, household)
+    invariant history.adds_no_edit(old db, db)
+
+    moves.join(edit db, animal, household, tx.now)
+    history.record(edit db, edit tx, :joined_line, animal, household)
+  }
+}
+
 export mutation leave(edit db: State, edit tx: Tx, place: PlaceId) {
   _ = access.to_change(tx, :keep_records)
   PlaceId { animal, household, joined } = place

@@ -15,6 +15,10 @@ pub fn owed_to(db: State, household: HouseholdId) -> List<(AnimalId, News)> {
     .sorted_by(((_, item)) => item.order)
 }
 
+pub fn animals_owed(db: State, household: HouseholdId) -> List<AnimalId> {
+  owed_to(db, household).map(((animal, _)) => animal)
+}
+
 // `waiters` are those who were left in the line that has just closed, from first to last.
 pub fn owe(edit db: State, edit tx: Tx, animal: AnimalId, waiters: [Waiter]) {
   for waiter in waiters {
@@ -28,21 +32,21 @@ pub fn owe(edit db: State, edit tx: Tx, animal: AnimalId, waiters: [Waiter]) {
 // This is for a household that has stopped looking. Its card goes, so any call on it ends.
 pub fn settle_all(edit db: State, edit tx: Tx, household: HouseholdId) {
   db.news_calls.remove(household)
-  for (animal, _) in owed_to(db, household) {
-    invariant history.adds_no_edit(old db, db)
-
-    settle(edit db, edit tx, household, animal, :no_longer_needed)
-  }
+  settle(edit db, edit tx, household, animals_owed(db, household), :no_longer_needed)
 }
 
 pub fn settle(
   edit db: State,
   edit tx: Tx,
   household: HouseholdId,
-  animal: AnimalId,
+  animals: [AnimalId],
   how: Settlement,
   note: Note = "",
 ) {
-  db.news.remove((household, animal))
-  history.record(edit db, edit tx, :news_settled(how), animal, household, note)
+  for animal in animals {
+    invariant history.adds_no_edit(old db, db)
+
+    db.news.remove((household, animal))
+    history.record(edit db, edit tx, :news_settled(how), animal, household, note)
+  }
 }

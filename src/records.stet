@@ -98,7 +98,7 @@ pub data Hold {
 // earlier news, including the news for those who were ahead in that line.
 pub data News { order: Text, closed: Moment }
 
-pub type Settlement = no_longer_needed
+pub type Settlement = told | no_longer_needed
 
 // `caller` is the account that has a household's card, and `animals` is the news that was owed when
 // they took it.

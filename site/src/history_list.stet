@@ -69,5 +69,6 @@ table wording(event: Event) -> Str {
   :looking_again                   => "Started looking again"
   :edited                          => "Details edited"
   :line_closed                     => "Still waiting when the line closed"
+  :news_settled(:told)             => "News of the closed line: Told"
   :news_settled(:no_longer_needed) => "News of the closed line: No longer needed"
 }

@@ -66,11 +66,12 @@ pub view AddLineForHousehold(household: HouseholdId, places: [ListedPlace]) {
   </form>
 }
 
-// A form's field `animals`, for the lines that a new household wants.
-pub view AnimalsField() {
+// A form's field `animals`, for the lines that a household wants and isn't in yet.
+pub view AnimalsField(already_in: [AnimalId] = []) {
   var typed = ""
   var chosen: List<Option> = []
   live listed = Server.animals.list()
+  live others = @listed?.filter(animal => not already_in.has(animal.id))
 
   <div class="stack" style.--gap="0.375rem">
     <label for="wanted-animals">"Animals they'd like to meet"</label>
@@ -78,7 +79,7 @@ pub view AnimalsField() {
       id="wanted-animals"
       name="animals"
       chosen={@chosen}
-      options={@listed.map(found => matching(found.map(animal_option), @typed))}
+      options={@others.map(found => matching(found.map(animal_option), @typed))}
       on.search={@typed = value}
       on.change={@chosen = value}
     />

@@ -4,12 +4,14 @@ import locale
 import ../../src/calling
 import ../../src/to_tell { Card, CardPlace, ShownCall, ShownNews }
 import ./animal_parts { AnimalLink, Portrait }
+import ./call_dialogs { Outcome, OutcomeDialog }
 import ./household_parts { HouseholdLink, PhoneLink }
 import ./layout { Shell }
 import ./standing_parts { day_and_time }
 
 view ToTellScreen() at "/to-tell" in Shell {
   live cards = await Server.to_tell.cards()
+  var outcome: Outcome? = none
 
   <title>"To tell"</title>
   <header>
@@ -20,11 +22,14 @@ view ToTellScreen() at "/to-tell" in Shell {
   </header>
   if @cards.is_empty() { <p class="empty">"Nobody is waiting for news."</p> }
   <div id="due" class="cards">
-    for card in @cards key card.household.id { <HouseholdCard card={card}/> }
+    for card in @cards key card.household.id {
+      <HouseholdCard card={card} on.outcome={@outcome = value}/>
+    }
   </div>
+  <OutcomeDialog outcome={edit @outcome}/>
 }
 
-view HouseholdCard(card: Card) {
+view HouseholdCard(card: Card, on.outcome: Outcome) {
   <article id="card-{card.household.id}" class="card standing to-tell">
     <div class="card-title">
       <h3><HouseholdLink household={card.household}/></h3>
@@ -42,7 +47,7 @@ view HouseholdCard(card: Card) {
     <Places places={card.places}/>
     <div class="row steps">
       if card.call is some(call) { <Caller call={call}/> }
-      <CallButtons card={card}/>
+      <CallButtons card={card} on.outcome={on.outcome(value)}/>
     </div>
   </article>
 }
@@ -94,7 +99,7 @@ view Caller(call: ShownCall) {
   </div>
 }
 
-view CallButtons(card: Card) {
+view CallButtons(card: Card, on.outcome: Outcome) {
   live name = card.household.name
 
   fn take_card() { _ = await Server.calling.take_card(card.household.id) }
@@ -104,6 +109,9 @@ view CallButtons(card: Card) {
       <Icon name={icons.phone_outgoing}/>"I'll call"
     </button>
     some(call) if call.is_mine => {
+      <button class="primary" aria-label="Told {@name}" on.click={on.outcome(:told(card, call.id))}>
+        <Icon name={icons.check}/>"Told"
+      </button>
       <button
         class="ghost"
         aria-label="Put back {@name}'s card"
