@@ -6,8 +6,9 @@ import ./account
 import ./availability
 import ./lines
 import ./news
-import ./records { AnimalId, HouseholdId, NewsCall, Note, Reason }
+import ./records { AnimalId, HouseholdId, News, NewsCall, Note, Reason }
 import ./state { State }
+import ./history
 
 // An outcome names its call, so one that's late or is sent again can't settle a later call's news.
 pub data CallId { household: HouseholdId, id: Text }
@@ -48,6 +49,30 @@ export mutation told(edit db: State, edit tx: Tx, seen: CallId, wish: Wish, note
     :join(animals) => lines.join_each(edit db, edit tx, animals, household)
     :withdraw(reason) => availability.withdraw_household(edit db, edit tx, household, reason)
   }
+}
+
+export mutation no_answer(edit db: State, edit tx: Tx, seen: CallId, note: Note = "") {
+  call = own_call(db, access.to_change(tx, :keep_records), tx.user_id, seen)
+  household = seen.household
+  db.news_calls.remove(household)
+  history.record(edit db, edit tx, :no_answer, none, household, note)
+
+  var not_reached = List<AnimalId>()
+  for (animal, item) in news.owed_to(db, household) {
+    var updated = News { ..item, waits_until: tx.now + 4h }
+    if call.animals.has(animal) {
+      updated.unanswered.push(tx.now)
+      if have_tried_enough(updated.unanswered) { not_reached.push(animal) }
+    }
+
+    db.news.put((household, animal), updated)
+  }
+
+  news.settle(edit db, edit tx, household, not_reached, :not_reached, note)
+}
+
+fn have_tried_enough(unanswered: [Moment]) -> Bool {
+  unanswered.size >= 3 and unanswered[unanswered.size - 1] >= unanswered[0] + 24h
 }
 
 fn own_call(db: State, permit: Permit, user_id: Str, seen: CallId) -> NewsCall {

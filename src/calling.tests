@@ -18,7 +18,12 @@ fn tell(caller: TestClient, seen: CallId, wish: Wish = :nothing) {
 }
 
 fn expect_no_ending(caller: TestClient, seen: CallId, why: Str) {
-  for ending in [Server.calling.put_back(seen), Server.calling.told(seen, :nothing)] {
+  endings = [
+    Server.calling.put_back(seen),
+    Server.calling.told(seen, :nothing),
+    Server.calling.no_answer(seen),
+  ]
+  for ending in endings {
     expect caller.send(ending) fails e and e.message == "{why}, so nothing was recorded."
   }
 }
@@ -261,5 +266,106 @@ test "the Told dialog withdraws a household only if that's still the choice" {
     expect day.places(day.chen).size == if thinks_again { 2 } else { 0 }
     tab.visit("/households/{day.chen}")
     expect tab.is_visible("“Moving house”") != thinks_again
+  })
+}
+
+fn ring_out(caller: TestClient, household: HouseholdId) {
+  caller.send(Server.calling.no_answer(call(caller, household)))
+}
+
+test "Not reached takes three calls, and 24 hours since the first" {
+  first = Moment.epoch()
+  expect have_tried_enough([first, first, first + 24h])
+  expect have_tried_enough([first, first + 22h, first + 23h, first + 24h])
+  expect not have_tried_enough([first, first, first, first + 24h - 1ms])
+  expect not have_tried_enough([first, first + 240h])
+}
+
+test "No answer puts a card off for four hours, and counts for each animal apart" {
+  play(() => {
+    (day, is_early) = (open_monday(), each(false, true))
+    wait(30m)
+    ring_out(day.sam, day.chen)
+    wait(3h + 59m)
+    expect day.count() == 2 and day.card(day.chen).waits_until is not none
+    wait(1m)
+    expect day.count() == 3 and day.card(day.chen).waits_until is none
+
+    for gap in [30m, 1h] {
+      wait(gap)
+      ring_out(day.sam, day.chen)
+    }
+
+    wait(1h)
+    expect day.settled(day.chen).is_empty() and day.count() == 2
+    day.lose_mochi()
+    expect day.count() == 4 and day.card(day.chen).waits_until is none
+
+    wait(17h + if is_early { 29m } else { 30m })
+    ring_out(day.sam, day.chen)
+    tries = day.card(day.chen).news.map(it => Text("{it.animal.name} {it.unanswered.size}"))
+    if is_early {
+      expect day.settled(day.chen).is_empty() and tries == ["Biscuit 4", "Mochi 1"]
+    } else {
+      expect day.settled(day.chen) == ["Biscuit not_reached by sam"] and tries == ["Mochi 1"]
+    }
+
+    expect day.card(day.chen).waits_until is not none and day.places(day.chen) == ["Clover 3"]
+  })
+}
+
+test "news that arose during an unanswered call waits with its card, but isn't counted as tried" {
+  play(() => {
+    day = open_monday()
+    sams = call(day.sam, day.chen)
+    day.lose_mochi()
+    day.sam.send(Server.calling.no_answer(sams))
+    expect_no_ending(day.sam, sams, "That call has already ended")
+    expect day.card(day.chen).news.map(it => it.unanswered.size) == [1, 0]
+    day.kim.send(Server.calling.put_back(call(day.kim, day.chen)))
+    expect day.card(day.chen).waits_until is not none and day.count() == 3
+  })
+}
+
+test "an open screen shows a card under Try later, and brings it back on time" {
+  set_time_limit(2m)
+  play(() => {
+    day = open_monday()
+    tab = day.sam.open_tab("/to-tell")
+    for step in ["I'll call Diaz", "No answer from Diaz"] { tab.click(step) }
+    tab.type("Note (optional)", "Mailbox full")
+    tab.click("Record no answer")
+    expect tab.texts(css("#due h3")) == ["Brooks", "Chen"] and tab.is_visible("To tell 2")
+    expect tab.texts(css("#later h3")) == ["Diaz"] and tab.is_enabled("I'll call Diaz")
+    expect tab.texts(css(".unanswered")) == ["1 unanswered call, last Mon, Mar 1, 9:00 AM"]
+    expect tab.is_visible("Try again Mon, Mar 1, 1:00 PM")
+
+    tab.hide()  // A hidden tab rests, which keeps the long wait cheap.
+    wait(4h - 10s)
+    tab.show()
+    wait(5s)
+    expect tab.is_visible("To tell 2")
+    wait(10s)
+    expect tab.texts(css("#due h3")) == ["Diaz", "Brooks", "Chen"] and tab.is_visible("To tell 3")
+    tab.visit("/households/{day.diaz}")
+    expect tab.texts(css(".history p"))[..2] == ["Called with news: No answer", "“Mailbox full”"]
+  })
+}
+
+test "a card goes when its last news is settled as Not reached, and both histories say so" {
+  play(() => {
+    day = open_monday()
+    for _ in 0..3 {
+      wait(12h)
+      ring_out(day.sam, day.diaz)
+    }
+
+    expect day.list() == ["Brooks", "Chen"]
+    tab = day.sam.open_tab("/households/{day.diaz}")
+    expect tab.texts(css(".event"))[0] == "Biscuit · News of the closed line: Not reached"
+    expect tab.count(css(".event", text: "Called with news: No answer")) == 3
+    tab.visit("/animals/{day.biscuit}")
+    expect tab.texts(css(".event"))[..2]
+      == ["Diaz · News of the closed line: Not reached", "Alvarez · Adopted"]
   })
 }

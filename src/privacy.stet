@@ -38,7 +38,7 @@ fn refusal_of(query: Query, user: User, db: State, now: Now) -> CallError? {
       :household_lines(id) => _ = lines.for_household(user, db, id)
       :household_history(id) => _ = history.of_household(user, db, id)
       :cards_to_tell => _ = to_tell.cards(user, db, now)
-      :count_to_tell => _ = to_tell.count(user, db)
+      :count_to_tell => _ = to_tell.count(user, db, now)
       :skip_record => _ = skips.list(user, db)
       :skips_at_present => _ = skips.at_present(user, db)
     }

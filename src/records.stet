@@ -96,9 +96,17 @@ pub data Hold {
 
 // A household has yet to be told that an animal's line has closed. `order` sorts after that of all
 // earlier news, including the news for those who were ahead in that line.
-pub data News { order: Text, closed: Moment }
+pub data News {
+  order: Text,
+  closed: Moment,
+  unanswered: List<Moment> = [],
+  waits_until: Moment? = none,
+}
 
-pub type Settlement = told | no_longer_needed
+// A card is under Try later while all of its news is waiting, so fresh news brings it back.
+pub fn News.is_waiting(self, now: Moment) -> Bool { @waits_until is some(until) and now < until }
+
+pub type Settlement = told | not_reached | no_longer_needed
 
 // `caller` is the account that has a household's card, and `animals` is the news that was owed when
 // they took it.
@@ -123,6 +131,7 @@ pub type Event =
   | looking_again
   | edited
   | news_settled(Settlement)
+  | no_answer
 
 pub data Rewrite { was: Text, now: Text }
 pub data Rewrites { name: Rewrite?, phone: Rewrite? }

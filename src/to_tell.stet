@@ -15,6 +15,7 @@ pub data Card {
   places: List<CardPlace>,
   news: List<ShownNews>,
   call: ShownCall?,
+  waits_until: Moment?,  // while it's under Try later
 }
 
 // `reserved_until` is none once a colleague may take the card over.
@@ -28,7 +29,7 @@ pub data ShownCall {
 }
 
 pub data CardPlace { animal: AnimalTag, position: Int, is_held: Bool }
-pub data ShownNews { animal: AnimalTag, closed: Moment, fate: Fate }
+pub data ShownNews { animal: AnimalTag, closed: Moment, fate: Fate, unanswered: List<Moment> }
 
 // This has no room for the adopter, whom a card never names.
 pub type Fate = adopted | gone(reason: Text)
@@ -51,6 +52,8 @@ fn card(
   user_id: Str,
   now: Moment,
 ) -> Card {
+  owed = news.owed_to(db, household)
+  is_waiting = owed.all(((_, item)) => item.is_waiting(now))
   held = waitlist.considered_by(db, household)
   Card {
     household: tags.household(db, permit, household),
@@ -60,7 +63,8 @@ fn card(
       position: positions.get((animal, household)) else panic("each of its lines was read"),
       is_held: held == animal,
     }),
-    news: news.owed_to(db, household).map(((animal, item)) => shown_news(db, permit, animal, item)),
+    waits_until: if is_waiting { owed[0].1.waits_until } else { none },
+    news: owed.map(((animal, item)) => shown_news(db, permit, animal, item)),
     call: db.news_calls.get(household).map(call => ShownCall {
       id: CallId { household, id: call.id },
       caller: account.name_of(db, call.caller),
@@ -80,6 +84,7 @@ fn shown_news(db: State, permit: Permit, animal: AnimalId, item: News) -> ShownN
   ShownNews {
     animal: tags.animal(db, permit, animal),
     closed: item.closed,
+    unanswered: item.unanswered,
     fate: match permit.animal(db, animal).status {
       :adopted(_) => :adopted
       :gone(reason) => :gone(reason)
@@ -88,7 +93,9 @@ fn shown_news(db: State, permit: Permit, animal: AnimalId, item: News) -> ShownN
   }
 }
 
-export query count(user: User, db: State) -> Int {
+// The cards that aren't under Try later.
+export query count(user: User, db: State, now: Now) -> Int {
   _ = access.to_read(user)
-  Set.of(db.news.all().keys().map(key => key.0)).size
+  due = db.news.all().to_list().filter(((_, item)) => not item.is_waiting(now))
+  Set.of(due.map(((key, _)) => key.0)).size
 }

@@ -9,11 +9,16 @@ import ./line_forms { AnimalsField }
 
 // This has its own copy of the card and the call. So if that call ends under an open dialog, the
 // dialog stays, and the server says why it's refused.
-pub type Outcome = told(Card, CallId)
+pub type Outcome = told(Card, CallId) | no_answer(Card, CallId)
 
 pub view OutcomeDialog(edit outcome: Outcome?) {
   match @outcome {
     some(:told(card, call)) => <ToldDialog card={card} call={call} on.close={@outcome = none}/>
+    some(:no_answer(card, call)) => <NoAnswerDialog
+      card={card}
+      call={call}
+      on.close={@outcome = none}
+    />
     none => {}
   }
 }
@@ -71,6 +76,25 @@ view ToldDialog(card: Card, call: CallId, on.close) {
       }
       <NoteField label="Note (optional)" name="note"/>
       <FormButtons submit="Record as told" on.cancel={on.close()}/>
+    </form>
+  </FormDialog>
+}
+
+view NoAnswerDialog(card: Card, call: CallId, on.close) {
+  <FormDialog title="{card.household.name} didn't answer" on.close={on.close()}>
+    <form
+      key={call.id}
+      on.submit={
+        await Server.calling.no_answer(call, form)
+        toasts.show("Recorded that {card.household.name} didn't answer.")
+        on.close()
+      }
+    >
+      <p>
+        "The card will wait under Try later for four hours. After three unanswered calls over at least 24 hours, an animal's news is settled as not reached."
+      </p>
+      <NoteField label="Note (optional)" name="note"/>
+      <FormButtons submit="Record no answer" on.cancel={on.close()}/>
     </form>
   </FormDialog>
 }

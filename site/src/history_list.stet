@@ -69,6 +69,8 @@ table wording(event: Event) -> Str {
   :looking_again                   => "Started looking again"
   :edited                          => "Details edited"
   :line_closed                     => "Still waiting when the line closed"
+  :no_answer                       => "Called with news: No answer"
   :news_settled(:told)             => "News of the closed line: Told"
+  :news_settled(:not_reached)      => "News of the closed line: Not reached"
   :news_settled(:no_longer_needed) => "News of the closed line: No longer needed"
 }

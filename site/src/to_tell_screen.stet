@@ -11,6 +11,8 @@ import ./standing_parts { day_and_time }
 
 view ToTellScreen() at "/to-tell" in Shell {
   live cards = await Server.to_tell.cards()
+  live due = @cards.filter(card => card.waits_until is none)
+  live later = @cards.filter(card => card.waits_until is not none)
   var outcome: Outcome? = none
 
   <title>"To tell"</title>
@@ -21,12 +23,21 @@ view ToTellScreen() at "/to-tell" in Shell {
     </hgroup>
   </header>
   if @cards.is_empty() { <p class="empty">"Nobody is waiting for news."</p> }
-  <div id="due" class="cards">
-    for card in @cards key card.household.id {
-      <HouseholdCard card={card} on.outcome={@outcome = value}/>
-    }
-  </div>
+  <Group id="due" title="To call" cards={@due} on.outcome={@outcome = value}/>
+  <Group id="later" title="Try later" cards={@later} on.outcome={@outcome = value}/>
   <OutcomeDialog outcome={edit @outcome}/>
+}
+
+view Group(id: HtmlName, title: Str, cards: [Card], on.outcome: Outcome) {
+  if cards.is_empty() { return }
+  <section id={id} class="stack">
+    <h2>{title} <span class="badge tally">{cards.size.with_commas()}</span></h2>
+    <div class="cards">
+      for card in cards key card.household.id {
+        <HouseholdCard card={card} on.outcome={on.outcome(value)}/>
+      }
+    </div>
+  </section>
 }
 
 view HouseholdCard(card: Card, on.outcome: Outcome) {
@@ -45,6 +56,7 @@ view HouseholdCard(card: Card, on.outcome: Outcome) {
       }
     </ul>
     <Places places={card.places}/>
+    if card.waits_until is some(until) { <p class="muted">"Try again {day_and_time(until)}"</p> }
     <div class="row steps">
       if card.call is some(call) { <Caller call={call}/> }
       <CallButtons card={card} on.outcome={on.outcome(value)}/>
@@ -65,6 +77,10 @@ view NewsItem(item: ShownNews, is_after_call: Bool) {
         }
       </p>
       <small>"Line closed {day_and_time(item.closed)}"</small>
+      if item.unanswered.last() is some(latest) {
+        tries = item.unanswered.size.with_noun("unanswered call", "unanswered calls")
+        <small class="unanswered">"{tries}, last {day_and_time(latest)}"</small>
+      }
       if is_after_call {
         <span class="badge warning">"New, and not part of this call"</span>
       }
@@ -111,6 +127,9 @@ view CallButtons(card: Card, on.outcome: Outcome) {
     some(call) if call.is_mine => {
       <button class="primary" aria-label="Told {@name}" on.click={on.outcome(:told(card, call.id))}>
         <Icon name={icons.check}/>"Told"
+      </button>
+      <button aria-label="No answer from {@name}" on.click={on.outcome(:no_answer(card, call.id))}>
+        "No answer"
       </button>
       <button
         class="ghost"
