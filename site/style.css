@@ -102,7 +102,8 @@ span.phone { flex-wrap: wrap }
   padding: 0 0.45em; border-radius: 1em; font-weight: 600; font-variant-numeric: tabular-nums;
   color: var(--primary-text); background: color-mix(in oklab, var(--primary) 14%, transparent);
 }
-.to-tell { --size: 2.5rem }
+.to-tell { --size: 2.5rem; scroll-margin-block-start: 5rem }
+.to-tell.linked { outline: 2px solid var(--primary); outline-offset: -1px }
 .to-tell .card-title { flex-wrap: wrap }
 .news {
   display: grid; gap: 0.6rem; padding: 0.6rem 0.8rem; list-style: none; border-radius: var(--radius);

@@ -23,6 +23,7 @@ pub type Query =
   | household_history(HouseholdId)
   | cards_to_tell
   | count_to_tell
+  | animals_owed
   | skip_record
   | skips_at_present
 
@@ -39,6 +40,7 @@ fn refusal_of(query: Query, user: User, db: State, now: Now) -> CallError? {
       :household_history(id) => _ = history.of_household(user, db, id)
       :cards_to_tell => _ = to_tell.cards(user, db, now)
       :count_to_tell => _ = to_tell.count(user, db, now)
+      :animals_owed => _ = to_tell.animals_owed(user, db)
       :skip_record => _ = skips.list(user, db)
       :skips_at_present => _ = skips.at_present(user, db)
     }

@@ -5,7 +5,7 @@ import ./account
 import ./calling { CallId }
 import ./news
 import ./records { AnimalId, HouseholdId, News }
-import ./state { PlaceKey, State }
+import ./state { NewsKey, PlaceKey, State }
 import ./tags { AnimalTag, HouseholdTag }
 import ./waitlist
 
@@ -37,11 +37,10 @@ pub type Fate = adopted | gone(reason: Text)
 // The card with the oldest news comes first.
 export query cards(user: User, db: State, now: Now) -> List<Card> {
   permit = access.to_read(user)
-  households = db.news.all().to_list().sorted_by(((_, item)) => item.order).map(((key, _)) => key.0)
-  owed = Set.of(households).into_list()
-  wanted = Set.of(owed.flat_map(household => waitlist.animals_wanted_by(db, household)))
+  households = Set.of(oldest_first(db).map(key => key.0)).into_list()
+  wanted = Set.of(households.flat_map(household => waitlist.animals_wanted_by(db, household)))
   positions = waitlist.positions_in(db, wanted)
-  owed.map(household => card(db, permit, positions, household, user.id, now))
+  households.map(household => card(db, permit, positions, household, user.id, now))
 }
 
 fn card(
@@ -98,4 +97,22 @@ export query count(user: User, db: State, now: Now) -> Int {
   _ = access.to_read(user)
   due = db.news.all().to_list().filter(((_, item)) => not item.is_waiting(now))
   Set.of(due.map(((key, _)) => key.0)).size
+}
+
+// For each household that's owed news, the names of those animals.
+pub type Owed = Map<HouseholdId, List<Text>>
+
+// The call board may name one household for hundreds of animals, so this isn't in each one's file.
+export query animals_owed(user: User, db: State) -> Owed {
+  permit = access.to_read(user)
+  var names: Owed = Map()
+  for (household, animal) in oldest_first(db) {
+    names.get_or_insert(household, []).push(permit.animal(db, animal).profile.name)
+  }
+
+  names
+}
+
+fn oldest_first(db: State) -> List<NewsKey> {
+  db.news.all().to_list().sorted_by(((_, item)) => item.order).map(((key, _)) => key)
 }

@@ -2,14 +2,16 @@ import test_tabs { BrowserTab, css }
 import server/scenarios { TestClient, becomes_true, kill, start, wait }
 import ./account { joined, signed_in }
 import ./availability
+import ./calling
+import ./history
+import ./holds
 import ./households { Details }
 import ./lines
 import ./main { play }
 import ./people { invited }
 import ./records { Name, Phone }
 import ./shelter { add_animal, hold_on, seen_household }
-import ./history
-import ./holds
+import ./skips
 
 with scenarios, test_tabs
 
@@ -159,5 +161,35 @@ test "To tell says when it's empty, and isn't offered to a newcomer" {
     expect outside.is_visible("Your account") and not outside.screen().contains("To tell")
     outside.visit("/to-tell")
     expect outside.is_visible("A supervisor has to give you a role first.")
+  })
+}
+
+test "the board says what a holder is owed, and whoever is next if they pass" {
+  play(() => {
+    day = open_monday()
+    tab = day.sam.open_tab("/")
+    expect tab.texts(css(".owed")) == ["Brooks is owed news of Biscuit"]
+    day.sam.send(Server.lines.join(day.mochi, day.brooks))
+    day.lose_mochi()
+    wait(5s)
+    expect tab.texts(css(".owed"))
+      == ["Brooks is owed news of Biscuit and Mochi", "Evans is owed news of Mochi"]
+  })
+}
+
+test "the board links to the next household's card, and a call on it doesn't stop an offer" {
+  play(() => {
+    day = open_monday()
+    day.adopt(day.clover)
+    kims = day.kim.send(Server.calling.take_card(day.evans))
+    tab = invited("cy", :counselor).0.open_tab("/")
+    expect tab.texts(css("#to-call .name")) == ["Mochi", "Evans"]
+    tab.click("Evans is owed news of Clover")
+    expect tab.texts(css(".linked h3")) == ["Evans"]
+
+    for step in ["Call board", "Offer a meeting with Mochi", "Place the hold"] { tab.click(step) }
+    expect tab.texts(css("#on-hold .name")) == ["Mochi", "Evans"]
+    expect day.supervisor.send(Server.skips.list()).is_empty()
+    expect day.card(day.evans).call?.id == kims
   })
 }

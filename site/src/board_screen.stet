@@ -3,6 +3,7 @@ import icons { Icon }
 import text_search
 import ../../src/account { Me }
 import ../../src/animals { AnimalFile }
+import ../../src/to_tell { Owed }
 import ./animal_parts { AnimalLink, Portrait, describe, household_named }
 import ./hold_dialogs { Step, StepDialog }
 import ./layout { Shell }
@@ -11,6 +12,7 @@ import ./standing_parts { StandingPanel }
 view BoardScreen(edit search: Text = "") at "/" in Shell {
   live me = await Server.account.me()
   live listed = await Server.animals.list()
+  live owed = await Server.to_tell.animals_owed()
   live found = @listed.filter(file => matches(file, @search))
   live stalled = @listed.count(file => file.standing is :on_hold(hold) and hold.is_stalled)
   live to_call = @found.filter(file => file.standing is :to_call(_))
@@ -49,9 +51,30 @@ view BoardScreen(edit search: Text = "") at "/" in Shell {
       <a class="button primary" href="/animals">"Go to the animals"</a>
     </div>
   }
-  <CardGroup id="to-call" title="Ready to call" files={@to_call} me={@me} on.step={@step = value}/>
-  <CardGroup id="on-hold" title="On hold" files={@on_hold} me={@me} on.step={@step = value}/>
-  <CardGroup id="idle" title="Nobody to call" files={@idle} me={@me} on.step={@step = value}/>
+  <CardGroup
+    id="to-call"
+    title="Ready to call"
+    files={@to_call}
+    me={@me}
+    owed={@owed}
+    on.step={@step = value}
+  />
+  <CardGroup
+    id="on-hold"
+    title="On hold"
+    files={@on_hold}
+    me={@me}
+    owed={@owed}
+    on.step={@step = value}
+  />
+  <CardGroup
+    id="idle"
+    title="Nobody to call"
+    files={@idle}
+    me={@me}
+    owed={@owed}
+    on.step={@step = value}
+  />
   <StepDialog step={edit @step}/>
 }
 
@@ -64,19 +87,26 @@ fn due(file: AnimalFile) -> Moment {
   if file.standing is :on_hold(hold) { hold.due } else { file.entered }
 }
 
-pub view CardGroup(id: HtmlName, title: Str, files: [AnimalFile], me: Me, on.step: Step) {
+pub view CardGroup(
+  id: HtmlName,
+  title: Str,
+  files: [AnimalFile],
+  me: Me,
+  on.step: Step,
+  owed: Owed = Map(),
+) {
   if files.is_empty() { return }
   <section id={id} class="stack">
     <h2>{title} <span class="badge tally">{files.size}</span></h2>
     <div class="cards">
       for file in files {
-        <AnimalCard file={file} me={me} on.step={on.step(value)}/>
+        <AnimalCard file={file} me={me} owed={owed} on.step={on.step(value)}/>
       }
     </div>
   </section>
 }
 
-view AnimalCard(file: AnimalFile, me: Me, on.step: Step) {
+view AnimalCard(file: AnimalFile, me: Me, owed: Owed, on.step: Step) {
   <article class="card standing">
     <div class="named">
       <Portrait animal={file.tag}/>
@@ -88,6 +118,6 @@ view AnimalCard(file: AnimalFile, me: Me, on.step: Step) {
         <small>{describe(file.profile)}</small>
       </div>
     </div>
-    <StandingPanel standing={file.standing} me={me} on.step={on.step(value)}/>
+    <StandingPanel standing={file.standing} me={me} owed={owed} on.step={on.step(value)}/>
   </article>
 }

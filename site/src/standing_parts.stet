@@ -5,16 +5,17 @@ import widgets/relative_time { RelativeTime }
 import ../../src/account { Me }
 import ../../src/standing { Call, ShownHold, Standing }
 import ../../src/tags { HouseholdTag }
+import ../../src/to_tell { Owed }
 import ./hold_dialogs { Step }
 import ./household_parts { HouseholdLink, PhoneLink }
 
-pub view StandingPanel(standing: Standing, me: Me, on.step: Step) {
+pub view StandingPanel(standing: Standing, me: Me, on.step: Step, owed: Owed = Map()) {
   match standing {
     :on_hold(hold) => {
       <Party caption="On hold for" household={hold.household} class="held"/>
-      <HoldDetails hold={hold} me={me} on.step={on.step(value)}/>
+      <HoldDetails hold={hold} me={me} owed={owed} on.step={on.step(value)}/>
     }
-    :to_call(call) => <CallPanel call={call} me={me} on.step={on.step(value)}/>
+    :to_call(call) => <CallPanel call={call} me={me} owed={owed} on.step={on.step(value)}/>
     :all_busy => <p class="muted">"Everyone in line is considering another animal."</p>
     :no_line => <p class="muted">"Nobody is in line yet."</p>
     :paused(reason) => <p class="muted">"Meetings are paused: {reason}"</p>
@@ -31,9 +32,21 @@ view Party(caption: Str, household: HouseholdTag, ...div) {
   </div>
 }
 
-view CallPanel(call: Call, me: Me, on.step: Step) {
+view OwedNews(household: HouseholdTag, owed: Owed) {
+  animals = owed.get(household.id) else return
+
+  <li class="owed">
+    <Icon name={icons.megaphone}/>
+    <a href="/to-tell#card-{household.id}">
+      "{household.name} is owed news of {locale.list(animals)}"
+    </a>
+  </li>
+}
+
+view CallPanel(call: Call, me: Me, owed: Owed, on.step: Step) {
   <Party caption="Call next" household={call.household}/>
   <ul class="remarks">
+    <OwedNews household={call.household} owed={owed}/>
     if call.position > 1 {
       <li>
         <Icon name={icons.skip_forward}/>
@@ -66,8 +79,9 @@ fn other_animals(call: Call) -> Text {
   locale.list(names)
 }
 
-pub view HoldDetails(hold: ShownHold, me: Me, on.step: Step) {
+pub view HoldDetails(hold: ShownHold, me: Me, on.step: Step, owed: Owed = Map()) {
   <ul class="remarks">
+    <OwedNews household={hold.household} owed={owed}/>
     if hold.is_stalled {
       <li class="stalled">
         <Icon name={icons.triangle_alert}/>"Stalled since {day_and_time(hold.due)}"
@@ -88,6 +102,7 @@ pub view HoldDetails(hold: ShownHold, me: Me, on.step: Step) {
     </li>
     if hold.next is some(next) {
       <li><Icon name={icons.arrow_right}/>"Next if they pass: {next.name}"</li>
+      <OwedNews household={next} owed={owed}/>
     }
   </ul>
   if me.may_counsel {

@@ -1,6 +1,7 @@
 // The households that have yet to hear that a line has closed.
 import icons { Icon }
 import locale
+import router
 import ../../src/calling
 import ../../src/to_tell { Card, CardPlace, ShownCall, ShownNews }
 import ./animal_parts { AnimalLink, Portrait }
@@ -41,7 +42,11 @@ view Group(id: HtmlName, title: Str, cards: [Card], on.outcome: Outcome) {
 }
 
 view HouseholdCard(card: Card, on.outcome: Outcome) {
-  <article id="card-{card.household.id}" class="card standing to-tell">
+  <article
+    id="card-{card.household.id}"
+    class="card standing to-tell"
+    class.linked={router.fragment() == "card-{card.household.id}"}
+  >
     <div class="card-title">
       <h3><HouseholdLink household={card.household}/></h3>
       <PhoneLink phone={card.household.phone}/>
