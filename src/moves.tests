@@ -6,6 +6,7 @@ import server/scenarios { TestClient, kill, start, wait }
 import ./account { joined }
 import ./animals
 import ./availability
+import ./calling { CallId }
 import ./history
 import ./holds { HoldId }
 import ./lines { PlaceId }
@@ -35,6 +36,8 @@ table Meeting  | hours_from_now: Int {
   over_14_days | 337
 }
 
+type Ending = put_back | no_answer | told | told_joining(Pet, Pet?) | told_withdrawing
+
 type Step =
   | join(Pet, Family)
   | leave(Pet, Family)
@@ -49,6 +52,8 @@ type Step =
   | mark_gone(Pet)
   | withdraw(Family)
   | look_again(Family)
+  | take_card(Family)
+  | end_call(Family, Ending)
   | next_day
   | restart
 
@@ -71,7 +76,8 @@ table least_role(step: Step) -> Role {
 type Status = ready | paused | adopted(Family) | gone
 data ModelHold { family: Family, offered: Int, meeting: Int? = none }
 
-data ModelNews { family: Family, pet: Pet, closed: Int }
+data ModelNews { family: Family, pet: Pet, closed: Int, unanswered: List<Int> = [] }
+data ModelCall { caller: Text, taken: Int, pets: List<Pet> }
 data ModelEntry { author: Text, event: Event, pet: Pet?, family: Family? }
 
 data Model {
@@ -82,6 +88,8 @@ data Model {
   not_looking: List<Family> = [],
   skips: List<Text> = [],
   news: List<ModelNews> = [],  // in the order that it arose
+  calls: Map<Family, ModelCall> = Map(),
+  put_off_until: Map<Family, Int> = Map(),
   history: List<ModelEntry> = [],
   now: Int = 0,
   author: Text = "",  // of the step that's being taken
@@ -151,6 +159,10 @@ fn Model.owed_to(self, family: Family) -> List<ModelNews> {
   @news.filter(it => it.family == family)
 }
 
+fn Model.is_put_off(self, family: Family) -> Bool {
+  @put_off_until.get(family) is some(hour) and @now < hour
+}
+
 fn Model.to_tell(self) -> List<Text> {
   var families = List<Family>()
   for item in @news {
@@ -158,19 +170,22 @@ fn Model.to_tell(self) -> List<Text> {
   }
 
   families.map(family => {
-    owed = @owed_to(family).map(it => Text("{it.pet.name} closed at {it.closed}"))
+    owed = @owed_to(family)
+      .map(it => Text("{it.pet.name} closed at {it.closed}, tried {it.unanswered.size}"))
     places = @wanted_by(family).map(pet => {
       ahead = @line(pet).find(family) else panic("it's in that line")
       Text("{pet.name} {ahead + 1} {@holder(pet) == family}")
     })
 
-    "{family.name}: {owed.join(", ")}; {places.join(", ")}"
+    state = "caller {@calls.get(family)?.caller else "none"}, later {@is_put_off(family)}"
+    "{family.name}: {owed.join(", ")}; {places.join(", ")}; {state}"
   })
 }
 
 fn Model.disappoint(edit self, pet: Pet, family: Family) {
   @remove(pet, family, :line_closed)
   @news.push(ModelNews { family, pet, closed: @now })
+  _ = @put_off_until.swap_remove(family)
 }
 
 fn Model.settle(edit self, pet: Pet, family: Family, how: Settlement) {
@@ -180,6 +195,44 @@ fn Model.settle(edit self, pet: Pet, family: Family, how: Settlement) {
 
 fn Model.settle_all(edit self, family: Family) {
   for item in @owed_to(family) { @settle(item.pet, family, :no_longer_needed) }
+  _ = @calls.swap_remove(family)
+}
+
+fn Model.take_card(edit self, family: Family) -> Bool {
+  pets = @owed_to(family).map(it => it.pet)
+  is_taken = @calls.get(family) is some(call) and call.caller != @author and call.taken == @now
+  if pets.is_empty() or is_taken { return false }
+  @calls[family] = ModelCall { caller: @author, taken: @now, pets }
+  true
+}
+
+fn Model.no_answer(edit self, family: Family, pets: [Pet]) {
+  @record(:no_answer, none, family)
+  @put_off_until[family] = @now + 4
+  for pet in pets {
+    index = @news.find_where(it => (it.pet, it.family) == (pet, family)) else panic("it's owed")
+    @news[index].unanswered.push(@now)
+    tries = copy @news[index].unanswered
+    if tries.size > 2 and @now - tries[0] >= 24 { @settle(pet, family, :not_reached) }
+  }
+}
+
+// A refusal may leave this half done, so try it on a copy.
+fn Model.end_call(edit self, family: Family, ending: Ending) -> Bool {
+  call = @calls.swap_remove(family) else return false
+  if call.caller != @author { return false }
+  match ending {
+    :put_back => {}
+    :no_answer => @no_answer(family, call.pets)
+    else => for pet in call.pets { @settle(pet, family, :told) }
+  }
+
+  match ending {
+    :told_joining(pet, none) => @apply(:join(pet, family))
+    :told_joining(pet, some(other)) => @apply(:join(pet, family)) and @apply(:join(other, family))
+    :told_withdrawing => @apply(:withdraw(family))
+    else => true
+  }
 }
 
 fn Model.offer(edit self, pet: Pet, family: Family) -> Bool {
@@ -268,6 +321,12 @@ fn Model.apply(edit self, step: Step) -> Bool {
       @not_looking.retain(it => it != family)
       @record(:looking_again, none, family)
     }
+    :take_card(family) => return @take_card(family)
+    :end_call(family, ending) => {
+      var trial = copy self
+      if not trial.end_call(family, ending) { return false }
+      self = trial
+    }
     :next_day => @now += hours_to_next_day
     :restart => {}
   }
@@ -327,7 +386,7 @@ fn Real.card(self, pet: Pet) -> Text {
   }
 }
 
-// Where there's no such place or hold, these make one up, so that the server has to refuse it.
+// Where there's no such place, hold or call, these make one up, so the server has to refuse it.
 fn Real.place(self, pet: Pet, family: Family) -> PlaceId {
   (animal, household) = (@animal(pet), @household(family))
   line = @shelter.supervisor.send(Server.lines.for_animal(animal))
@@ -338,6 +397,24 @@ fn Real.place(self, pet: Pet, family: Family) -> PlaceId {
 fn Real.hold(self, pet: Pet) -> (HoldId, Plan) {
   if @standing(pet) is :on_hold(hold) { return (hold.id, hold.plan) }
   (HoldId { animal: @animal(pet), id: "ended" }, Plan {})
+}
+
+fn Real.call(self, family: Family) -> CallId {
+  (household, cards) = (@household(family), @shelter.supervisor.send(Server.to_tell.cards()))
+  cards.first_where(it => it.household.id == household)?.call?.id
+    else CallId { household, id: "ended" }
+}
+
+fn Real.end_call(self, client: TestClient, call: CallId, ending: Ending) {
+  client.send(match ending {
+    :put_back => Server.calling.put_back(call)
+    :no_answer => Server.calling.no_answer(call)
+    :told => Server.calling.told(call, :nothing)
+    :told_joining(pet, none) => Server.calling.told(call, :join([@animal(pet)]))
+    :told_joining(pet, some(other)) =>
+      Server.calling.told(call, :join([@animal(pet), @animal(other)]))
+    :told_withdrawing => Server.calling.told(call, :withdraw("Moving"))
+  })
 }
 
 fn Real.apply(self, role: Role, step: Step) {
@@ -366,6 +443,8 @@ fn Real.apply(self, role: Role, step: Step) {
     :mark_gone(pet) => client.send(Server.availability.mark_gone(@animal(pet), "Reclaimed"))
     :withdraw(family) => client.send(Server.availability.withdraw(@seen_family(family), "Moving"))
     :look_again(family) => client.send(Server.availability.look_again(@seen_family(family)))
+    :take_card(family) => _ = client.send(Server.calling.take_card(@household(family)))
+    :end_call(family, ending) => @end_call(client, @call(family), ending)
     :next_day => wait(1h * hours_to_next_day)
     :restart => {
       kill()
@@ -397,9 +476,12 @@ fn Real.being_skipped(self) -> List<Text> {
 
 fn Real.to_tell(self) -> List<Text> {
   @shelter.supervisor.send(Server.to_tell.cards()).map(card => {
-    owed = card.news.map(it => Text("{it.animal.name} closed at {@hour(it.closed)}"))
+    owed = card.news.map(
+      it => Text("{it.animal.name} closed at {@hour(it.closed)}, tried {it.unanswered.size}")
+    )
     places = card.places.map(it => Text("{it.animal.name} {it.position} {it.is_held}"))
-    "{card.household.name}: {owed.join(", ")}; {places.join(", ")}".lower_ascii()
+    state = "caller {card.call?.caller else "none"}, later {card.waits_until is not none}"
+    "{card.household.name}: {owed.join(", ")}; {places.join(", ")}; {state}".lower_ascii()
   })
 }
 
@@ -447,6 +529,8 @@ fn compare(steps: [(Role, Step)]) {
     expect real.skips() == model.skips
     expect real.being_skipped() == Pet.all.flat_map(pet => model.being_skipped(pet))
     expect real.to_tell() == model.to_tell()
+    expect real.shelter.supervisor.send(Server.to_tell.count())
+      == Family.all.count(it => not model.owed_to(it).is_empty() and not model.is_put_off(it))
   }
 
   staff = real.clients[Int(Role.staff)]
@@ -504,4 +588,43 @@ test "the server agrees with the model over a week of rare turns" with scenarios
 
   steps = meetings + pausing + leaving + adopting_twice
   play(() => compare(opening(:biscuit, :mochi) + steps.map(step => (Role.staff, step))))
+}
+
+// Someone takes a card, something else may happen meanwhile, and they may end the call.
+data Attempt { role: Role = :staff, family: Family, meanwhile: Step? = none, ending: Ending? }
+type Attempts = List<Attempt> where it.size <= 8
+
+fn compare_calls(attempts: [Attempt]) {
+  var steps = opening(:biscuit, :clover)
+  steps.push((:staff, :mark_gone(:mochi)))
+  for it in attempts {
+    steps.push((it.role, :take_card(it.family)))
+    if it.meanwhile is some(step) { steps.push((:counselor, step)) }
+    if it.ending is some(ending) { steps.push((it.role, :end_call(it.family, ending))) }
+  }
+
+  compare(steps)
+}
+
+test "the server agrees with the model about calls" (attempts: Attempts) with scenarios {
+  set_time_limit(5m)
+  play(() => compare_calls(attempts))
+}
+
+test "the server agrees with the model over days of unanswered calls" with scenarios {
+  set_time_limit(5m)
+  play(() => compare_calls([
+    Attempt { family: :berg, ending: :no_answer },
+    Attempt { family: :chen, meanwhile: :take_card(:chen), ending: none },
+    Attempt { family: :berg, meanwhile: :adopt(:biscuit), ending: :no_answer },
+    Attempt { family: :berg, meanwhile: :next_day, ending: :no_answer },
+    Attempt { role: :supervisor, family: :chen, meanwhile: :restart, ending: :told_withdrawing },
+    Attempt { family: :berg, ending: :told_joining(:clover, :mochi) },
+    Attempt {
+      family: :berg,
+      meanwhile: :end_call(:berg, :told),
+      ending: :told_joining(:clover, none),
+    },
+    Attempt { role: :supervisor, family: :chen, meanwhile: :adopt(:clover), ending: :told },
+  ]))
 }
