@@ -7,6 +7,9 @@
 main.flow > section { margin-block-start: 2rem; padding-block-start: 0; border-block-start: 0; scroll-margin-block-start: 5rem }
 .refusal { display: grid; justify-items: center; gap: 1.5rem; padding: 15vh 1rem; text-align: center }
 
+/* A supervisor's six links have to fit a tablet's bar. */
+@media (48rem < width < 68rem) { .shell > header :is(nav svg, .wide-only) { display: none } }
+
 /* Signing in */
 .lobby { max-width: 28rem; margin-block-start: 8vh }
 .lobby > hgroup { display: grid; justify-items: center; gap: 0.25rem; text-align: center }
@@ -101,6 +104,10 @@ span.phone { flex-wrap: wrap }
 .nav-count {
   padding: 0 0.45em; border-radius: 1em; font-weight: 600; font-variant-numeric: tabular-nums;
   color: var(--primary-text); background: color-mix(in oklab, var(--primary) 14%, transparent);
+}
+@media (width <= 48rem) {
+  a:has(.nav-count) { position: relative }
+  .nav-count { position: absolute; inset-block-start: 0; inset-inline-start: calc(50% + 0.7rem) }
 }
 .to-tell { --size: 2.5rem; scroll-margin-block-start: 5rem }
 .to-tell.linked { outline: 2px solid var(--primary); outline-offset: -1px }

@@ -193,3 +193,15 @@ test "the board links to the next household's card, and a call on it doesn't sto
     expect day.card(day.evans).call?.id == kims
   })
 }
+
+test "To tell and a supervisor's navigation fit a phone and a tablet" {
+  set_time_limit(2m)
+  play(() => {
+    tab = open_monday().supervisor.open_tab("/to-tell")
+    for width in [360, 769, 1024, 1088] {
+      tab.resize(width, 740)
+      expect not tab.overflows_horizontally(css(".shell"))
+      expect not tab.bounding_box("People").overlaps(tab.bounding_box("Your account"))
+    }
+  })
+}
