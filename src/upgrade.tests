@@ -8,12 +8,18 @@ import server/saved_state
 import server/scenarios { checkpoint, start }
 import server/store
 import ./account { mailed_code, signed_in }
+import ./availability
+import ./holds
 import ./households { not_one_number }
+import ./lines
 import ./main { scene_settings }
 import ./people { Removal, accept, id_of, invitation, invited, still_invited }
-import ./records { Animal, AnimalId, Contact, Household, HouseholdId, Name, Place, Profile }
-import ./shelter { add_animal, add_household }
+import ./records {
+  Animal, AnimalId, Contact, Entry, Hold, Household, HouseholdId, Name, Phone, Place, Profile,
+}
+import ./shelter { add_animal, add_household, hold_on, seen_animal }
 import ./state
+import ./to_tell
 
 with scenarios, test_tabs
 
@@ -24,6 +30,8 @@ type Earlier {
   households: store.Table<HouseholdId, Household> = store.Table(),
   contacts: store.Table<HouseholdId, Private<Contact>> = store.Table(),
   places: state.Places = store.Table(),
+  holds: store.Table<AnimalId, Hold, store.InMemory, state.HoldIndexes> = store.Table(),
+  history: store.Table<Text, Entry, store.InMemory, state.EntryIndexes> = store.Table(),
 }
 
 Earlier is store.Tables
@@ -129,5 +137,62 @@ test "an invitation that was saved with no sender goes when any supervisor does"
     removal.carry_out(admin, ann)
     expect still_invited(admin) == ["late"]
     expect accept(code) fails e and e.code == "bad-link"
+  })
+}
+
+// Alvarez has adopted Biscuit while Diaz, Brooks and Chen were waiting, and Brooks holds Clover.
+fn add_earlier_adoption(edit db: Earlier, now: Moment) {
+  for name in ["Biscuit", "Clover", "Mochi"] {
+    db.animals.put(AnimalId(name), Animal { profile: Profile { name: Name(name) }, entered: now })
+  }
+
+  for i, name in ["Alvarez", "Brooks", "Chen", "Diaz", "Evans"] {
+    db.households.put(HouseholdId(name), Household { name: Name(name), entered: now })
+    db.contacts.put(HouseholdId(name), Private(name, Contact { phone: Phone("503-555-010{i}") }))
+  }
+
+  for (animal, line) in [("Clover", "Brooks Evans Chen"), ("Mochi", "Evans Chen")] {
+    for i, name in line.words().list() {
+      db.places.put((AnimalId(animal), HouseholdId(name)), Place { ticket: i + 1, joined: now })
+    }
+  }
+
+  db.holds.put("Clover", Hold { id: "1", household: "Brooks", counselor: "", offered: now })
+  _ = db.animals.update("Biscuit", it => { it = it.with_status(:adopted("Alvarez")) })
+  _ = db.households.update("Alvarez", it => { it = it.with_status(:adopted("Biscuit")) })
+  for i, name in ["Diaz", "Brooks", "Chen"] {
+    db.history.put("00{i}", Entry {
+      at: now,
+      author: "",
+      event: :line_closed,
+      animal: "Biscuit",
+      household: HouseholdId(name),
+      note: "",
+    })
+  }
+}
+
+fn main_after_adoption() -> u8 {
+  save_earlier_adoption() catch _ { panic("the earlier rows weren't saved") }
+  main.main()
+}
+
+fn save_earlier_adoption() {
+  with saved_state.Store = earlier.open(state.store_options) {
+    earlier.change(rules.no_caller(), (db, tx) => add_earlier_adoption(edit db, tx.now))
+    earlier.close()
+  }
+}
+
+test "a line that closed under an earlier release owes no news, and only a new closing makes any" {
+  scenarios.run(main_after_adoption, settings: scene_settings(), () => {
+    staff = signed_in("admin")
+    expect staff.send(Server.to_tell.cards()).is_empty()
+    staff.send(Server.holds.pass(hold_on(staff, "Clover")))
+    staff.send(Server.lines.leave(staff.send(Server.lines.for_animal("Clover"))[1].id))
+    staff.send(Server.availability.pause(seen_animal(staff, "Mochi"), "Surgery"))
+    expect staff.send(Server.to_tell.cards()).is_empty()
+    staff.send(Server.availability.mark_gone("Mochi", "Reclaimed by owner"))
+    expect staff.send(Server.to_tell.cards()).map(card => card.household.name) == ["Evans", "Chen"]
   })
 }
