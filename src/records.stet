@@ -147,6 +147,10 @@ pub data Entry {
   rewrites: Private<Rewrites>? = none,
 }
 
+pub fn Entry.news_settled(self) -> (HouseholdId, AnimalId)? {
+  if @event is :news_settled(_) { (try @household, try @animal) } else { none }
+}
+
 // `household` was at `position` in `animal`'s line when a meeting went to someone behind it.
 pub data Skip {
   at: Moment,

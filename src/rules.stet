@@ -6,7 +6,7 @@ import ../share/phones
 import ./access
 import ./records { AnimalId, Hold, HouseholdId, Rewrite, Skip }
 import ./roles { Role }
-import ./state { PlaceKey, State }
+import ./state { NewsKey, PlaceKey, State }
 import ./waitlist
 
 pub fn leaves_shelter_alone(before: State, after: State) -> Bool {
@@ -417,6 +417,88 @@ pub fn places_are_open(before: State, after: State) -> Bool {
   })
 
   added_while_open and closed_lines_are_empty and leavers_are_gone
+}
+
+// A line that closes loses all its places, which `places_are_open` sees to.
+pub fn everyone_left_is_owed_news(before: State, after: State) -> Bool {
+  after.places.all_changes(before.places, (key, _, _) => {
+    (animal, household) = key
+    not is_left_waiting(before, after, household, animal) or after.news.has((household, animal))
+  })
+}
+
+pub fn no_news_is_made_up(before: State, after: State, time: Moment) -> Bool {
+  after.news.all_changes(before.news, (key, was, now) => match (was, now) {
+    (none, some(added)) => is_left_waiting(before, after, key.0, key.1) and added.closed == time
+    (some(first), some(second)) => first.order == second.order and first.closed == second.closed
+    else => true
+  })
+}
+
+fn is_left_waiting(before: State, after: State, household: HouseholdId, animal: AnimalId) -> Bool {
+  before.places.has((animal, household))
+    and before.animals.get(animal)?.has_open_line() == true
+    and match after.animals.get(animal)?.status {
+      some(:adopted(adopter)) => adopter != household
+      some(:gone(_)) => true
+      else => false
+    }
+}
+
+pub fn news_stays_until_settled(before: State, after: State) -> Bool {
+  after.news.all_changes(before.news, (key, _, now) => {
+    now is not none or entries_settling(after, key).any(id => not before.history.has(id))
+  })
+}
+
+// News arises only as its line closes, which happens once. So what has gone never comes back.
+pub fn news_is_settled_once(before: State, after: State) -> Bool {
+  after.history.all_changes(before.history, (id, _, added) => {
+    key = added?.news_settled() else return true
+    before.news.has(key)
+      and not after.news.has(key)
+      and entries_settling(after, key).all(other => other == id or before.history.has(other))
+  })
+}
+
+fn entries_settling(db: State, key: NewsKey) -> List<Text> {
+  claim every id: Text {
+    result.has(id) == (db.history.row(id)?.news_settled() == key)
+  }
+
+  db.history.all_with_key(it => it.settled, key).keys()
+}
+
+pub fn settlements_are_true(before: State, after: State, author: Str, time: Moment) -> Bool {
+  after.history.all_changes(before.history, (_, _, added) => {
+    entry = added else return true
+    :news_settled(how) = entry.event else return true
+    (household, animal) = entry.news_settled() else return false
+    entry.author == author and entry.at == time and match how {
+      :no_longer_needed => after.households.get(household)?.status != :looking
+      :told | :not_reached => before.news_calls.get(household) is some(call)
+        and call.caller == author
+        and call.animals.has(animal)
+    }
+  })
+}
+
+pub fn one_caller_each(before: State, after: State, author: Str, time: Moment) -> Bool {
+  after.news_calls.all_changes(before.news_calls, (household, was, now) => match now {
+    some(call) => {
+      is_reserved = was is some(earlier) and earlier.caller != author and time < earlier.taken + 15m
+      call.caller == author and call.taken == time and not is_reserved
+    }
+    none => was?.caller == author or after.households.get(household)?.status != :looking
+  })
+}
+
+pub fn leavers_have_no_card(before: State, after: State) -> Bool {
+  after.households.all_changes(before.households, (household, was, now) => {
+    was?.status != :looking
+      or now?.status == :looking
+      or (after.news.count_under(household) == 0 and not after.news_calls.has(household))
+  })
 }
 
 pub fn past_is_fixed(before: State, after: State) -> Bool {

@@ -50,12 +50,17 @@ pub HoldIndexes is store.Indexes<AnimalId, Hold> {
   fn add_keys(edit self, _animal: AnimalId, hold: Hold) { @household.add(hold.household) }
 }
 
-pub data EntryIndexes { animal: store.Index<AnimalId>, household: store.Index<HouseholdId> }
+pub data EntryIndexes {
+  animal: store.Index<AnimalId>,
+  household: store.Index<HouseholdId>,
+  settled: store.Index<NewsKey>,
+}
 
 pub EntryIndexes is store.Indexes<Text, Entry> {
   fn add_keys(edit self, _id: Text, entry: Entry) {
     if entry.animal is some(id) { @animal.add(id) }
     if entry.household is some(id) { @household.add(id) }
+    if entry.news_settled() is some(key) { @settled.add(key) }
   }
 }
 
@@ -179,6 +184,34 @@ pub State is saved_state.Stored {
     are_single = rules.no_skip_is_repeated(before, after)
     kept_single_skips = tx.keeps_rule("no skip is recorded twice", are_single)
     proved require kept_single_skips
+
+    are_owed = rules.everyone_left_is_owed_news(before, after)
+    kept_owed = tx.keeps_rule("everyone who is left in a closed line is owed news", are_owed)
+    proved require kept_owed
+
+    is_real = rules.no_news_is_made_up(before, after, tx.now)
+    kept_real_news = tx.keeps_rule("no news is made up", is_real)
+    proved require kept_real_news
+
+    has_stayed = rules.news_stays_until_settled(before, after)
+    kept_news = tx.keeps_rule("news stays until the history says how it was settled", has_stayed)
+    proved require kept_news
+
+    is_once = rules.news_is_settled_once(before, after)
+    kept_once = tx.keeps_rule("news is settled just once", is_once)
+    proved require kept_once
+
+    are_earned = rules.settlements_are_true(before, after, tx.user_id, tx.now)
+    kept_earned = tx.keeps_rule("a settlement says truly how, who and when", are_earned)
+    proved require kept_earned
+
+    is_alone = rules.one_caller_each(before, after, tx.user_id, tx.now)
+    kept_caller = tx.keeps_rule("a card has one caller", is_alone)
+    proved require kept_caller
+
+    are_cardless = rules.leavers_have_no_card(before, after)
+    kept_cardless = tx.keeps_rule("a household that stops looking has no card", are_cardless)
+    proved require kept_cardless
 
     kept_past = tx.keeps_rule("the past is never changed", rules.past_is_fixed(before, after))
     proved require kept_past

@@ -1,7 +1,7 @@
 // These tests break each rule on purpose. The mutations never do, so nothing else would notice if
 // one were weakened or removed.
 import ./moves
-import ./records { Rewrite, Rewrites }
+import ./records { Rewrite, Rewrites, Settlement }
 
 // The name of the rule that this change breaks, or "" if it's allowed.
 fn broken_by(role: Role, change: fn(edit State)) -> Text {
@@ -22,6 +22,7 @@ fn allows(rule: fn(State, State) -> Bool, change: fn(edit State)) -> Bool {
 
 // Abara, Berg and Diaz are waiting for both Biscuit and Mochi, and Abara holds Biscuit.
 // Chen once adopted Rex, and isn't in a line. Kit is paused, and Otto is gone.
+// Ito, Jung and Khan are being called about Otto, and Ito is owed news of Rex too.
 fn sample() -> State {
   var db = State {}
   for id in ["abara", "berg", "chen", "diaz"] { enter_household(edit db, id, "503-555-0100") }
@@ -41,7 +42,30 @@ fn sample() -> State {
   mark_adopted(edit db, "rex", "chen")
   db.history.put("1", entry(:adopted))
   put_skip(edit db, "1", Skip { ..abaras_skip, animal: "rex", offered_to: "chen" })
+  put_card(edit db, "ito", "ann", 0s)
+  put_card(edit db, "jung", "bo", 15m - 1ms)
+  put_card(edit db, "khan", "bo", 15m)
+  db.news.put(("ito", "rex"), fresh_news)
   db
+}
+
+const fresh_news = News { order: "1", closed: Moment.epoch() }
+const anns_call = NewsCall { id: "1", caller: "ann", taken: Moment.epoch(), animals: ["otto"] }
+
+fn put_card(edit db: State, household: HouseholdId, caller: Str, call_age: Duration) {
+  enter_household(edit db, Str(household), "503-555-0100")
+  db.news.put((household, "otto"), fresh_news)
+  db.news_calls.put(household, NewsCall { ..anns_call, caller, taken: Moment.epoch() - call_age })
+}
+
+fn adopt_biscuit(edit db: State) {
+  moves.adopt(edit db, "biscuit") catch _ { panic("Abara holds Biscuit") }
+  for household in ["berg", "diaz"] { db.news.put((HouseholdId(household), "biscuit"), fresh_news) }
+}
+
+fn mark_gone(edit db: State, animal: AnimalId) {
+  for key in db.places.keys_in(:under(animal)) { db.news.put((key.1, animal), fresh_news) }
+  moves.close_line(edit db, animal, :gone("Reclaimed")) catch _ { panic("its line can close") }
 }
 
 // What an offer of Mochi to Berg should record.
@@ -106,6 +130,8 @@ test "no invitation outlasts its sender's role" {
 test "a newcomer changes nothing about the shelter" {
   expect broken_by(:staff, db => enter_animal(edit db, "pip")) == ""
   expect broken_by(:newcomer, db => enter_animal(edit db, "pip")).contains("a newcomer")
+  expect broken_by(:newcomer, db => db.news.remove(("ito", "rex"))).contains("a newcomer")
+  expect broken_by(:newcomer, db => db.news_calls.remove("ito")).contains("a newcomer")
 }
 
 test "no place is ever moved" {
@@ -248,9 +274,9 @@ fn make(edit db: State, change: Change) {
       :nothing => {}
       :release => moves.release(edit db, "biscuit")
       :pass => moves.pass(edit db, "biscuit")
-      :adopt => moves.adopt(edit db, "biscuit")
+      :adopt => adopt_biscuit(edit db)
       :pause => enter_animal(edit db, "mochi", :paused("Ill"))
-      :mark_gone => moves.close_line(edit db, "kit", :gone("Reclaimed"))
+      :mark_gone => mark_gone(edit db, "kit")
       :withdraw => moves.end_search(edit db, "diaz", :withdrawn)
       :join => moves.join(edit db, "mochi", "chen", Moment.epoch())
       :take_off => take_off(edit db, "mochi", "diaz")
@@ -316,7 +342,7 @@ fn mark_adopted(edit db: State, animal: AnimalId, household: HouseholdId) {
 }
 
 test "an animal is adopted once, by its holder" {
-  expect broken_by(:counselor, db => moves.adopt(edit db, "biscuit") catch _ {}) == ""
+  expect broken_by(:counselor, db => adopt_biscuit(edit db)) == ""
   animal: AnimalId = each("biscuit", "mochi", "rex")
   expect broken_by(:counselor, db => mark_adopted(edit db, animal, "berg")).contains("once")
   expect broken_by(:supervisor, db => enter_animal(edit db, "rex")).contains("once")
@@ -337,7 +363,7 @@ test "an adoption takes both out of every line" {
 test "an adoption marks its adopter, and nobody else" {
   wrong: records.HouseholdStatus = each(:looking, :withdrawn, :adopted("mochi"))
   broken = broken_by(:counselor, db => {
-    moves.adopt(edit db, "biscuit") catch _ {}
+    adopt_biscuit(edit db)
     set_search(edit db, "abara", wrong)
   })
 
@@ -351,7 +377,7 @@ test "a household isn't marked as having adopted without an adoption" {
 }
 
 test "an animal that's gone stays gone" {
-  expect broken_by(:staff, db => moves.close_line(edit db, "mochi", :gone("Died")) catch _ {}) == ""
+  expect broken_by(:staff, db => mark_gone(edit db, "mochi")) == ""
   expect broken_by(:staff, db => {
     _ = db.animals.update("otto", it => { it.profile.age = "9" })
   }) == ""
@@ -464,6 +490,104 @@ test "an edit has one entry, with who, when and what" {
   )
 
   expect broken_by_renaming([wrong]).contains("one entry")
+}
+
+test "everyone who is left in a closed line is owed news" {
+  animal: AnimalId = each("biscuit", "mochi")
+  broken = broken_by(:counselor, db => {
+    if animal == "biscuit" { adopt_biscuit(edit db) } else { mark_gone(edit db, animal) }
+    db.news.remove(("diaz", animal))
+  })
+
+  expect broken.contains("is owed news")
+}
+
+test "no news is made up" {
+  (key, item): (NewsKey, News) = each(
+    (("abara", "biscuit"), fresh_news),
+    (("chen", "biscuit"), fresh_news),
+    (("berg", "mochi"), fresh_news),
+    (("berg", "biscuit"), News { ..fresh_news, closed: Moment.epoch() + 1s }),
+    (("ito", "otto"), News { ..fresh_news, order: "2" }),
+  )
+
+  broken = broken_by(:counselor, db => {
+    adopt_biscuit(edit db)
+    db.news.put(key, item)
+  })
+
+  expect broken.contains("no news is made up")
+}
+
+fn settling(key: NewsKey, how: Settlement = :told) -> Entry {
+  Entry { ..entry(:news_settled(how)), household: key.0, animal: key.1 }
+}
+
+fn broken_by_settling(key: NewsKey, entries: [Entry]) -> Text {
+  broken_by(:staff, db => {
+    db.news.remove(key)
+    for index, added in entries { db.history.put("new {index}", added) }
+  })
+}
+
+const itos_news: NewsKey = ("ito", "otto")
+
+test "news stays until the history says how it was settled" {
+  expect broken_by_settling(itos_news, [settling(itos_news)]) == ""
+  wrong = each(
+    Entry { ..settling(itos_news), event: :no_answer },
+    settling(("ito", "rex")),
+    settling(("jung", "otto")),
+  )
+
+  expect broken_by_settling(itos_news, [wrong]).contains("news stays")
+}
+
+test "news is settled just once" {
+  second: NewsKey = each(itos_news, ("ito", "rex"), ("ito", "mochi"))
+  expect broken_by_settling(itos_news, [settling(itos_news), settling(second)])
+    .contains("just once")
+}
+
+test "a settlement says truly how, who and when" {
+  wrong = each(
+    Entry { ..settling(itos_news), author: "bo" },
+    Entry { ..settling(itos_news), at: Moment.epoch() + 1s },
+    settling(itos_news, :no_longer_needed),
+    settling(("ito", "rex")),
+    settling(("khan", "otto"), :not_reached),
+  )
+
+  key = wrong.news_settled() else panic("each of those settles news")
+  expect broken_by_settling(key, [wrong]).contains("says truly")
+}
+
+test "a card has one caller" {
+  expect broken_by(:staff, db => db.news_calls.put("khan", anns_call)) == ""
+  expect broken_by(:staff, db => db.news_calls.remove("ito")) == ""
+  early = NewsCall { ..anns_call, taken: Moment.epoch() - 1s }
+  broken = [
+    broken_by(:supervisor, db => db.news_calls.put("jung", anns_call)),
+    broken_by(:supervisor, db => db.news_calls.put("khan", NewsCall { ..anns_call, caller: "cy" })),
+    broken_by(:supervisor, db => db.news_calls.put("khan", early)),
+    broken_by(:supervisor, db => db.news_calls.remove("khan")),
+  ]
+
+  for rule in broken { expect rule.contains("one caller") }
+}
+
+test "a household that stops looking has no card" {
+  (settles, ends_call) = (each(false, true), each(false, true))
+  broken = broken_by(:staff, db => {
+    set_search(edit db, "jung", :withdrawn)
+    if ends_call { db.news_calls.remove("jung") }
+    if settles {
+      db.news.remove(("jung", "otto"))
+      db.history.put("2", settling(("jung", "otto"), :no_longer_needed))
+    }
+  })
+
+  expect if settles and ends_call { broken == "" } else { broken.contains("has no card") }
 }
 
 test "the past is never changed" {
