@@ -84,7 +84,23 @@ def long_line(client, size):
     return animals, households
 
 
-SHELTERS = [many_animals, long_line]
+def much_news(client, size):
+    """A few households are owed news of many animals, and one of them is next for as many more."""
+    animals, households = fill_lines(client, size, 3)
+    for animal in animals[: size // 2]:
+        client.call("availability/mark_gone", animal=animal, reason="Reclaimed")
+    return animals, households
+
+
+def many_cards(client, size):
+    """Two long lines have closed, and everyone who was in them is still in two others."""
+    animals, households = fill_lines(client, 4, size)
+    for animal in animals[:2]:
+        client.call("availability/mark_gone", animal=animal, reason="Reclaimed")
+    return animals, households
+
+
+SHELTERS = [many_animals, long_line, much_news, many_cards]
 
 
 def queries(animal, household):
@@ -97,6 +113,9 @@ def queries(animal, household):
         "households/file": {"id": household},
         "lines/for_household": {"household": household},
         "history/of_household": {"household": household},
+        "to_tell/cards": {},
+        "to_tell/count": {},
+        "to_tell/animals_owed": {},
         "skips/list": {},
         "skips/at_present": {},
     }
