@@ -4,6 +4,7 @@ import server/scenarios { TestClient, anonymous }
 import server/two_worlds
 import ./account { joined, signed_in }
 import ./availability
+import ./calling
 import ./holds
 import ./households { Details }
 import ./lines
@@ -70,14 +71,20 @@ fn add_records(supervisor: TestClient, name: Str) {
 // An outsider who may settle a hold has to come last.
 fn try_writes(supervisor: TestClient, outsiders: [TestClient]) {
   household = copy supervisor.send(Server.households.list())[0].id
-  pets = ["Biscuit", "Mochi", "Clover"].map(name => add_animal(supervisor, "{name}"))
+  pets = ["Biscuit", "Mochi", "Clover", "Otto"].map(name => add_animal(supervisor, "{name}"))
   for pet in pets { supervisor.send(Server.lines.join(pet, household)) }
   other =
     supervisor.send(Server.households.add(Details { name: "Berg", phone: "503-555-0303" }, pets))
   (to_pass, to_adopt) = (held(supervisor, pets[0], household), held(supervisor, pets[1], other))
   place = copy supervisor.send(Server.lines.for_animal(pets[2]))[0].id
+  supervisor.send(Server.availability.mark_gone(pets[3], "Reclaimed"))
+  call = supervisor.send(Server.calling.take_card(household))
 
   for outsider in outsiders {
+    _ = outsider.post_call(Server.calling.take_card(household))
+    _ = outsider.post_call(Server.calling.put_back(call))
+    _ = outsider.post_call(Server.calling.told(call, :nothing))
+    _ = outsider.post_call(Server.calling.no_answer(call))
     _ = outsider.post_call(Server.photos.set(pets[0], tiny_photo()))
     _ = outsider.post_call(Server.lines.leave(place))
     _ = outsider.post_call(
