@@ -48,6 +48,7 @@ view ToldDialog(card: Card, call: CallId, on.close) {
     <form
       key={call.id}
       on.submit={
+        // allow(unchecked-edit): No field starts from a saved value.
         await record(form)
         form.reset()
         toasts.show("Recorded that {card.household.name} was told.", kind: :success)
