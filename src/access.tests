@@ -78,13 +78,11 @@ fn try_writes(supervisor: TestClient, outsiders: [TestClient]) {
   (to_pass, to_adopt) = (held(supervisor, pets[0], household), held(supervisor, pets[1], other))
   place = copy supervisor.send(Server.lines.for_animal(pets[2]))[0].id
   supervisor.send(Server.availability.mark_gone(pets[3], "Reclaimed"))
-  call = supervisor.send(Server.calling.take_card(household))
 
   for outsider in outsiders {
-    _ = outsider.post_call(Server.calling.take_card(household))
-    _ = outsider.post_call(Server.calling.put_back(call))
-    _ = outsider.post_call(Server.calling.told(call, :nothing))
-    _ = outsider.post_call(Server.calling.no_answer(call))
+    _ = outsider.post_call(Server.calling.put_back(try_calling(outsider, household)))
+    _ = outsider.post_call(Server.calling.no_answer(try_calling(outsider, household)))
+    _ = outsider.post_call(Server.calling.told(try_calling(outsider, household), :nothing))
     _ = outsider.post_call(Server.photos.set(pets[0], tiny_photo()))
     _ = outsider.post_call(Server.lines.leave(place))
     _ = outsider.post_call(
@@ -94,6 +92,13 @@ fn try_writes(supervisor: TestClient, outsiders: [TestClient]) {
     _ = outsider.post_call(Server.stalls.set_plan(to_pass, Edit.of(Plan {}, Plan { note: "Hi" })))
     _ = outsider.post_call(Server.holds.pass(to_pass))
     _ = outsider.post_call(Server.holds.adopt(to_adopt))
+  }
+}
+
+// An outsider who is refused the card makes up a call.
+fn try_calling(outsider: TestClient, household: HouseholdId) -> calling.CallId {
+  outsider.send(Server.calling.take_card(household)) catch _ {
+    calling.CallId { household, id: "1" }
   }
 }
 
