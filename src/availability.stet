@@ -76,14 +76,15 @@ export mutation withdraw(
 pub fn withdraw_household(edit db: State, edit tx: Tx, household: HouseholdId, reason: Reason) {
   wanted = waitlist.animals_wanted_by(db, household)
   moves.end_search(edit db, household, :withdrawn)
-  news.settle_all(edit db, edit tx, household)
   for animal in wanted {
     invariant history.adds_no_edit(old db, db)
+    invariant history.adds_no_settlement(old db, db)
 
     history.record(edit db, edit tx, :left_line, animal, household)
   }
 
   history.record(edit db, edit tx, :withdrew, none, household, reason)
+  news.settle_all(edit db, edit tx, household)
 }
 
 // The household starts afresh, in no line.

@@ -7,7 +7,7 @@ import ./availability
 import ./lines
 import ./news
 import ./records { AnimalId, HouseholdId, News, NewsCall, Note, Reason }
-import ./state { State }
+import ./state { NewsKey, PlaceKey, State }
 import ./history
 
 // An outcome names its call, so one that's late or is sent again can't settle a later call's news.
@@ -17,6 +17,14 @@ pub data CallId { household: HouseholdId, id: Text }
 pub fn reserved_until(call: NewsCall) -> Moment { call.taken + 15m }
 
 export mutation take_card(edit db: State, edit tx: Tx, household: HouseholdId) -> CallId {
+  claim identical(db.places, old db.places) and identical(db.holds, old db.holds)
+  claim identical(db.news, old db.news) and identical(db.history, old db.history)
+  claim if succeeds {
+    db.news_calls.row(household) is some(call) and every animal: AnimalId {
+      call.animals.has(animal) == (db.news.row((household, animal)) is not none)
+    }
+  }
+
   name = access.to_change(tx, :keep_records).household(db, household).name
   animals = news.animals_owed(db, household)
   if animals.is_empty() { fail calls.invalid("{name} is no longer owed any news.") }
@@ -32,6 +40,10 @@ export mutation take_card(edit db: State, edit tx: Tx, household: HouseholdId) -
 }
 
 export mutation put_back(edit db: State, edit tx: Tx, seen: CallId) {
+  claim if succeeds { ends_own_call(old db, db, old tx.user_id, seen) }
+  claim identical(db.places, old db.places) and identical(db.holds, old db.holds)
+  claim identical(db.news, old db.news) and identical(db.history, old db.history)
+
   _ = own_call(db, access.to_change(tx, :keep_records), tx.user_id, seen)
   db.news_calls.remove(seen.household)
 }
@@ -40,6 +52,18 @@ export mutation put_back(edit db: State, edit tx: Tx, seen: CallId) {
 pub type Wish = nothing | join(List<AnimalId>) | withdraw(Reason)
 
 export mutation told(edit db: State, edit tx: Tx, seen: CallId, wish: Wish, note: Note = "") {
+  claim if succeeds { ends_own_call(old db, db, old tx.user_id, seen) }
+  claim if succeeds {
+    identical(db.holds, old db.holds) and every key: PlaceKey {
+      match wish {
+        :join(animals) if key.1 == seen.household and animals.has(key.0) =>
+          (old db.places).row(key) is none and db.places.row(key) is not none
+        :withdraw(_) if key.1 == seen.household => db.places.row(key) is none
+        else => db.places.row(key) == (old db.places).row(key)
+      }
+    }
+  }
+
   call = own_call(db, access.to_change(tx, :keep_records), tx.user_id, seen)
   household = seen.household
   db.news_calls.remove(household)
@@ -52,6 +76,9 @@ export mutation told(edit db: State, edit tx: Tx, seen: CallId, wish: Wish, note
 }
 
 export mutation no_answer(edit db: State, edit tx: Tx, seen: CallId, note: Note = "") {
+  claim if succeeds { ends_own_call(old db, db, old tx.user_id, seen) }
+  claim identical(db.places, old db.places) and identical(db.holds, old db.holds)
+
   call = own_call(db, access.to_change(tx, :keep_records), tx.user_id, seen)
   household = seen.household
   db.news_calls.remove(household)
@@ -59,6 +86,12 @@ export mutation no_answer(edit db: State, edit tx: Tx, seen: CallId, note: Note 
 
   var not_reached = List<AnimalId>()
   for (animal, item) in news.owed_to(db, household) {
+    invariant every given_up in not_reached { call.animals.has(given_up) }
+    invariant every key: NewsKey {
+      db.news.row(key)?.order == (old db.news).row(key)?.order
+        and db.news.row(key)?.closed == (old db.news).row(key)?.closed
+    }
+
     var updated = News { ..item, waits_until: tx.now + 4h }
     if call.animals.has(animal) {
       updated.unanswered.push(tx.now)
@@ -89,4 +122,11 @@ fn own_call(db: State, permit: Permit, user_id: Str, seen: CallId) -> NewsCall {
   }
 
   fail calls.invalid("{why}, so nothing was recorded.")
+}
+
+spec fn ends_own_call(before: State, after: State, user_id: Str, seen: CallId) -> Bool {
+  before.news_calls.row(seen.household) is some(call)
+    and call.id == seen.id
+    and call.caller == user_id
+    and after.news_calls.row(seen.household) is none
 }

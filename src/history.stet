@@ -36,6 +36,15 @@ pub spec fn adds_no_edit(before: State, after: State) -> Bool {
   }
 }
 
+// A loop that settles no news keeps this true.
+pub spec fn adds_no_settlement(before: State, after: State) -> Bool {
+  every id: Text {
+    after.history.row(id) == before.history.row(id)
+      or (before.history.row(id) is none
+        and after.history.row(id)?.event is not some(:news_settled(_)))
+  }
+}
+
 pub data ShownEntry {
   key id: Text,
   at: Moment,

@@ -100,13 +100,14 @@ export mutation adopt(edit db: State, edit tx: Tx, seen: HoldId, note: Note = ""
   other_lines = waitlist.animals_wanted_by(db, adopter).filter(other => other != animal)
   moves.adopt(edit db, animal)
   news.owe(edit db, edit tx, animal, disappointed)
-  news.settle_all(edit db, edit tx, adopter)
 
   for other in other_lines {
     invariant history.adds_no_edit(old db, db)
+    invariant history.adds_no_settlement(old db, db)
 
     history.record(edit db, edit tx, :adopted_another, other, adopter)
   }
 
   history.record(edit db, edit tx, :adopted, animal, adopter, note)
+  news.settle_all(edit db, edit tx, adopter)
 }

@@ -67,10 +67,16 @@ export mutation join(edit db: State, edit tx: Tx, animal: AnimalId, household: H
 }
 
 pub fn join_each(edit db: State, edit tx: Tx, animals: [AnimalId], household: HouseholdId) {
-  for animal in animals {
+  for done, animal in animals {
     invariant moves.only_grew_at_back(old db, db)
     invariant moves.others_are_untouched(old db, db, household)
+    invariant every wanted: AnimalId {
+      (was, now) = ((old db.places).row((wanted, household)), db.places.row((wanted, household)))
+      if animals[..done].has(wanted) { was is none and now is not none } else { now == was }
+    }
+
     invariant history.adds_no_edit(old db, db)
+    invariant history.adds_no_settlement(old db, db)
 
     moves.join(edit db, animal, household, tx.now)
     history.record(edit db, edit tx, :joined_line, animal, household)

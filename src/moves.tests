@@ -285,12 +285,12 @@ fn Model.apply(edit self, step: Step) -> Bool {
         if other != family { @disappoint(pet, other) }
       }
 
-      @settle_all(family)
       for other in @wanted_by(family) {
         if other != pet { @remove(other, family, :adopted_another) }
       }
 
       @remove(pet, family, :adopted)
+      @settle_all(family)
       @statuses[pet] = :adopted(family)
       @not_looking.push(family)
     }
@@ -312,10 +312,10 @@ fn Model.apply(edit self, step: Step) -> Bool {
     }
     :withdraw(family) => {
       if @not_looking.has(family) or @held_by(family) is not none { return false }
-      @settle_all(family)
       for pet in @wanted_by(family) { @remove(pet, family, :left_line) }
       @not_looking.push(family)
       @record(:withdrew, none, family)
+      @settle_all(family)
     }
     :look_again(family) => if @not_looking.has(family) {
       @not_looking.retain(it => it != family)
