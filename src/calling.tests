@@ -369,3 +369,15 @@ test "a card goes when its last news is settled as Not reached, and both histori
       == ["Diaz · News of the closed line: Not reached", "Alvarez · Adopted"]
   })
 }
+
+test "the Told dialog names just the animals that the call covers" {
+  play(() => {
+    day = open_monday()
+    day.adopt(day.clover)
+    _ = call(day.sam, day.chen)
+    day.lose_mochi()
+    tab = day.sam.open_tab("/to-tell")
+    tab.click("Told Chen")
+    expect tab.is_visible("This settles the news of Biscuit and Clover.")
+  })
+}

@@ -1,5 +1,6 @@
 // The dialogs that record how a call about a closed line went.
 import calls
+import locale
 import widgets/toasts
 import ../../src/calling { CallId, Wish }
 import ../../src/records { AnimalId, Note, Reason }
@@ -30,6 +31,7 @@ table Choice | label: Str {
 }
 
 view ToldDialog(card: Card, call: CallId, on.close) {
+  live covered = card.news.filter(item => card.call?.animals.has(item.animal.id) == true)
   var choice = Choice.nothing
 
   fn record(chosen: Choice, note: Note, animals: List<AnimalId> = [], reason: Reason? = none) {
@@ -55,6 +57,7 @@ view ToldDialog(card: Card, call: CallId, on.close) {
         on.close()
       }
     >
+      <p>"This settles the news of {locale.list(@covered.map(item => item.animal.name))}."</p>
       <fieldset>
         <legend>"What happens next?"</legend>
         for option in Choice.all {
