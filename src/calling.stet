@@ -4,11 +4,11 @@ import server/backend { Tx }
 import ./access { Permit }
 import ./account
 import ./availability
+import ./history
 import ./lines
 import ./news
 import ./records { AnimalId, HouseholdId, News, NewsCall, Note, Reason }
 import ./state { NewsKey, PlaceKey, State }
-import ./history
 
 // An outcome names its call, so one that's late or is sent again can't settle a later call's news.
 pub data CallId { household: HouseholdId, id: Text }
