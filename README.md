@@ -2,7 +2,7 @@
 
 An adoption list for an animal shelter. A household may wait for several animals but holds first choice on only one, so the other lines keep moving.
 
-- **Staff** enter animals and households, and add each household to the lines that it wants.
+- **Staff** enter animals and households, and add each household to the lines that it wants. When a line closes, they phone the rest of it from To tell, which has a card for each household that's owed news.
 - **Counselors** work from the call board, which names the next household to call for every animal. They offer a meeting, which holds the animal, and record an adoption or a pass.
 - **Supervisors** end stalled holds, see who has been skipped and why, and give out roles.
 
@@ -14,7 +14,7 @@ A household is known by its phone number, so the Phone field takes just one full
 
 Open http://127.0.0.1:8081 and sign in with those, as the first supervisor. Then invite colleagues from People. They can also create their own accounts, and see nothing until you give them a role. Any supervisor can demote or disable another, which withdraws that one's open invitations. Accounts that have accepted stay, so look those over at People. `stet run` prints the mail in place of sending it. The server also starts with no settings at all, but then there's no supervisor to let anyone in.
 
-`stet test` runs the tests, and `stet prove` the proofs. The tests and `--watch` need Node 22.15 or later, and one test needs Chromium.
+`stet test` runs the tests, and `stet prove` the proofs. The tests and `--watch` need Node 22.15 or later, and two tests need Chromium.
 
 ## What's proved
 These hold for every change that the server can make, taking Stet's store on trust. They're also checked each time that it saves.
@@ -31,6 +31,9 @@ These hold for every change that the server can make, taking Stet's store on tru
 - Someone with no role changes none of the shelter's records. Only a counselor or a supervisor changes a hold, and only a supervisor ends one and leaves its household in line.
 - A Phone that's entered or changed reads as one full number, which matches no other household's. Reading a number, and which ones match, are only tested.
 - A change to a household's name or Phone adds just one entry to its history, with who, when, and the old and new text of what changed. Nothing else adds such an entry.
+- When a line closes, everyone in it but the adopter is owed news of that animal, in the same step. Nothing else makes news.
+- News stays owed until the step that adds its one entry to the history, with who and when. That entry says "Told" or "Not reached" only if its author had the card, on a call that covered that animal, and "No longer needed" only if the household has stopped looking. A household that stops looking is left with no news and no call.
+- A card has one caller at most, and nobody else takes it within 15 minutes. Otherwise only that caller ends the call, unless the household stops looking.
 - No animal or household is ever deleted, and no entry in the history or the record of skips is edited or removed.
 
 Rows that another release saved aren't covered by those proofs. When a new release starts, it checks them only against the first item, for ties, and for who may be waiting.
@@ -45,7 +48,10 @@ These are proved of single functions. That the screens and their calls pass the 
 - Only a supervisor can use End hold, and theirs is accepted if the hold and its plan are as they saw them. If the household is to keep its place, every line stays as it was, and otherwise it leaves that line.
 - A pass, an adoption or End hold is refused unless it names the animal's current hold.
 - A hold counts as stalled 16 days after its offer at the latest, and never until 48 hours after its meeting, or after its offer if it has no meeting.
-- Someone with no role gets one fixed refusal from each of the ten queries about the shelter, whatever is saved. So does anyone but a supervisor from the two about skips. This covers only the queries that src/privacy.stet lists, and not photos, writes or how long a reply takes. Staff can still work out a skip from the lines and the history.
+- Taking a card, putting it back and No answer change no place and no hold. Told changes no hold, and no place but those of the joining or withdrawal that's recorded with it.
+- A call covers just the news that was owed when its card was taken. Taking a card and putting it back change no news and no history.
+- An outcome, or putting a card back, is refused unless it names the card's current call and comes from its caller. One that's accepted frees the card.
+- Someone with no role gets one fixed refusal from each of the thirteen queries about the shelter, whatever is saved. So does anyone but a supervisor from the two about skips. This covers only the queries that src/privacy.stet lists, and not photos, writes or how long a reply takes. Staff can still work out a skip from the lines and the history.
 
 ## What's only checked as it runs
 - That only a supervisor sets someone else's name is checked on every change.
@@ -54,18 +60,20 @@ These are proved of single functions. That the screens and their calls pass the 
 ## What's only tested
 - The rest of who may see what, including that no reply gives away a phone number or a colleague's address. Contact details, skips and the texts of recorded edits are private rows, and the compiler checks that only three functions in src/access.stet and the rules for changes open them.
 - What the Oversight screen makes of the recorded skips, and who is being skipped now.
+- What To tell, its count and the call board show of the news that's owed, including the cards' order and Try later.
+- That a free card can be taken and its caller's outcome is accepted, that Told settles all of the call's news, and when No answer settles any as Not reached.
 - That the other events are in the history, and that a hold stalls as soon as its 48 hours are up.
 - What counts as one full number, when it matches another household's, that a new one is accepted, and which number a link dials.
-- Starting on an earlier release's Phones and invitations.
+- Starting on an earlier release's Phones, invitations and closed lines.
 - People acting at once, screens that are out of date, lost replies, crashes and restarts.
 - That no query about the shelter grows much faster than the shelter does, with up to 1,200 animals or a line of 1,200.
 - That the whole server agrees with a plain model, on generated days with three animals, three households and every role.
 - Everything about the page, photos and accounts.
 
 ## Reading the code
-NOTES.md has the rules. In src/, start with records.stet and state.stet for what's saved, rules.stet for what every change has to pass, waitlist.stet and moves.stet for how the lines are read and changed, and access.stet for who may do what. The page starts in site/src/app.stet.
+NOTES.md has the rules. In src/, start with records.stet and state.stet for what's saved, rules.stet for what every change has to pass, waitlist.stet and moves.stet for how the lines are read and changed, news.stet and calling.stet for what follows when one closes, and access.stet for who may do what. The page starts in site/src/app.stet.
 
-The page uses Stet's look, data tables, dialogs, toasts, tabs, menus, tooltips, comboboxes, uploads and icons. It leaves out extra/sortable, since nobody may reorder a line, extra/zoomable, since a photo is only for recognizing an animal, and shortcuts, since every step belongs to one card. The board's cards and the lines aren't data tables, since their order is fixed.
+The page uses Stet's look, data tables, dialogs, toasts, tabs, menus, tooltips, comboboxes, uploads and icons. It leaves out extra/sortable, since nobody may reorder a line, extra/zoomable, since a photo is only for recognizing an animal, and shortcuts, since every step belongs to one card. The cards on the board and on To tell, and the lines, aren't data tables, since their order is fixed.
 
 Photos are kept as they were sent, at full size and with any location in them. Only those who have a role can fetch one.
 
