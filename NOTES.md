@@ -1,7 +1,7 @@
 # Notes
 
 ## Open questions
-None.
+- **May a switch go past a household that's ahead and free?** The ticket for Switch doesn't list that among its refusals, but "Nobody jumps the line" always holds. So such a switch is refused, naming that household, and the dialog lists the animal but doesn't let it be picked. Allowing it would mean changing that rule.
 
 ## Rules that always hold
 Who may do what. Each role includes the one before it, and households don't sign in.
@@ -10,7 +10,7 @@ Who may do what. Each role includes the one before it, and households don't sign
 |-|-|
 | Newcomer | See nothing about the shelter, until a supervisor gives them a role |
 | Staff | See and enter animals and households, add a household to a line or take it off, see holds and history, and use To tell |
-| Counselor | Offer a meeting, and record an adoption or a pass on any counselor's hold |
+| Counselor | Offer a meeting, and record an adoption, a pass or a switch on any counselor's hold |
 | Supervisor | End a hold, see the record of who was skipped and why, and manage accounts |
 
 - An animal has at most one hold, however many counselors are calling.
@@ -19,7 +19,9 @@ Who may do what. Each role includes the one before it, and households don't sign
 - A skipped household keeps its original place. No place is ever moved, and a new one is at the back.
 - No two households in a line are tied.
 - A household loses a place only when its own hold on that animal ends, the line closes, it stops looking, or staff take it off that line.
-- An offer records one skip for each household that it goes past, with the animal that they hold. Nothing else records one.
+- An offer, including a switch's, records one skip for each household that it goes past, with the animal that they hold. Nothing else records one.
+- A switch happens whole or not at all. It never leaves the household with both animals, or with neither.
+- A switch costs no other household a place or a hold.
 - A household that holds an animal is in that animal's line.
 - An animal that's paused, adopted or gone has no hold.
 - A hold's counselor and the time of its offer never change.
@@ -51,6 +53,9 @@ Who may do what. Each role includes the one before it, and households don't sign
 - A supervisor may end any hold, stalled or not, and chooses whether the household keeps its place. One that keeps it may be next to call again at once.
 - An adoption is final. A returned animal is entered again, with a new line.
 - A pass takes the household off that animal's line only. If it's added again, it's at the back.
+- A switch is a pass and an offer to the same household, in one step. The new hold is offered by whoever switched it, at that moment, with no meeting or note, so its 48 hours start afresh. The history shows the pass, with the note, and then the offer. The household keeps its other places, any news that it's owed and any call on its card.
+  - The dialog lists the other animals that the household is in line for and that are ready and not on hold, in order of name, ignoring case and accents, or says that there are none. The list stays as it was when the dialog opened.
+  - A switch is refused, saying why, if the hold that the screen showed has ended, if the chosen animal is on hold, paused, adopted or gone, if the household isn't in its line, or if a household that's ahead in it is free. Nothing is then changed or recorded.
 - A skip is recorded when an offer goes to someone further back. "Being skipped now" also lists the busy households that the next offer would go past.
 - Skips needn't be secret from staff. Only the Oversight screen and its record are kept for supervisors. Everyone with a role can see in a line that a household is considering another animal, and can read every note and reason in the history.
 - Oversight keeps and loads every skip that was ever recorded.
