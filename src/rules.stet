@@ -119,8 +119,19 @@ fn has_no_offer(before: State, after: State) -> Bool {
   after.holds.all_changes(before.holds, (_, was, _) => was is not none)
 }
 
+// The only place that may go with an offer is the one that a household gives up to switch.
 pub fn offers_cost_no_place(before: State, after: State) -> Bool {
-  has_no_offer(before, after) or after.places.all_old_rows(before.places, _ => false)
+  has_no_offer(before, after) or after.places.all_changes(before.places, (key, was, _) => {
+    was is none or is_switched_from(before, after, key)
+  })
+}
+
+// The household held this animal, and now holds another instead.
+fn is_switched_from(before: State, after: State, key: PlaceKey) -> Bool {
+  (animal, household) = key
+  before.holds.get(animal)?.household == household
+    and not after.holds.has(animal)
+    and waitlist.considered_by(after, household) is not none
 }
 
 // A household loses a place only through something that concerns that very place.

@@ -225,6 +225,28 @@ test "a skipped household keeps its place" {
   expect broken.contains("skipped")
 }
 
+fn switch_to_mochi(edit db: State) {
+  db.holds.remove("biscuit")
+  db.places.remove(("biscuit", "abara"))
+  put_hold(edit db, "mochi", "abara")
+}
+
+test "an offer costs no place but the one that its own household switches from" {
+  expect broken_by(:counselor, db => switch_to_mochi(edit db)) == ""
+  lost: PlaceKey = each(("biscuit", "berg"), ("mochi", "abara"), ("mochi", "diaz"), ("kit", "diaz"))
+  with_another = broken_by(:counselor, db => {
+    switch_to_mochi(edit db)
+    db.places.remove(lost)
+  })
+
+  with_anothers_pass = broken_by(:counselor, db => {
+    make(edit db, :pass)
+    offer_mochi(edit db, [abaras_skip])
+  })
+
+  expect with_another.contains("skipped") and with_anothers_pass.contains("skipped")
+}
+
 test "an offer records everyone that it skips" {
   expect broken_by(:counselor, db => offer_mochi(edit db, [])).contains("records everyone")
   wrong = each(
