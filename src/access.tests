@@ -14,6 +14,7 @@ import ./photos { tiny_photo }
 import ./records { AnimalId, HouseholdId, Phone, Plan }
 import ./shelter { add_animal, add_household, seen_animal, seen_household }
 import ./stalls
+import ./switching
 
 // This finds each export by itself, and fails if a role can use one that it shouldn't. Everyone
 // who has a role works on the same records, so all routes are shared.
@@ -28,7 +29,7 @@ const record_keeping = """
   /_calls/animals/* /_calls/availability/* /_calls/history/* /_calls/households/* /_calls/lines/*
   /_calls/photos/* /photos/* /_calls/to_tell/* /_calls/calling/*
   """
-const counseling = "/_calls/holds/* /_calls/stalls/set_plan"
+const counseling = "/_calls/holds/* /_calls/stalls/set_plan /_calls/switching/*"
 
 fn set_up_users(name: Str) -> Customer {
   (newcomer, signed_out, supervisor) = (joined(name), invited("old-{name}").0, signed_in("admin"))
@@ -76,7 +77,7 @@ fn try_writes(supervisor: TestClient, outsiders: [TestClient]) {
   other =
     supervisor.send(Server.households.add(Details { name: "Berg", phone: "503-555-0303" }, pets))
   (to_pass, to_adopt) = (held(supervisor, pets[0], household), held(supervisor, pets[1], other))
-  place = copy supervisor.send(Server.lines.for_animal(pets[2]))[0].id
+  place = copy supervisor.send(Server.lines.for_animal(pets[2]))[1].id
   supervisor.send(Server.availability.mark_gone(pets[3], "Reclaimed"))
 
   for outsider in outsiders {
@@ -90,7 +91,8 @@ fn try_writes(supervisor: TestClient, outsiders: [TestClient]) {
     )
     _ = outsider.post_call(Server.stalls.end_hold(to_pass, Seen.of(Plan {}), true, "No answer"))
     _ = outsider.post_call(Server.stalls.set_plan(to_pass, Edit.of(Plan {}, Plan { note: "Hi" })))
-    _ = outsider.post_call(Server.holds.pass(to_pass))
+    _ = outsider.post_call(Server.switching.switch_hold(to_pass, pets[2]))
+    _ = outsider.post_call(Server.holds.pass(hold_of(supervisor, household)))
     _ = outsider.post_call(Server.holds.adopt(to_adopt))
   }
 }
@@ -104,8 +106,12 @@ fn try_calling(outsider: TestClient, household: HouseholdId) -> calling.CallId {
 
 fn held(supervisor: TestClient, animal: AnimalId, household: HouseholdId) -> holds.HoldId {
   supervisor.send(Server.holds.offer(animal, household))
+  hold_of(supervisor, household)
+}
+
+fn hold_of(supervisor: TestClient, household: HouseholdId) -> holds.HoldId {
   search = supervisor.send(Server.households.file(household)).search
-  :considering(hold) = search else panic("that household was just offered a meeting")
+  :considering(hold) = search else panic("that household was offered a meeting")
   hold.id
 }
 

@@ -111,6 +111,41 @@ pub fn pass(edit db: State, animal: AnimalId) {
   leave(edit db, animal, hold.household)
 }
 
+// The household that holds `given_up` passes on it, and holds `chosen` instead.
+pub fn switch(edit db: State, given_up: AnimalId, chosen: AnimalId, hold: Hold) {
+  require db.holds.get(given_up)?.household == hold.household
+
+  check_can_switch_to(db, chosen, hold.household)
+  pass(edit db, given_up)
+  if waitlist.considered_by(db, hold.household) is not none { panic("a household has one hold") }
+  db.holds.insert(chosen, hold)
+}
+
+fn check_can_switch_to(db: State, animal: AnimalId, household: HouseholdId) {
+  pet = db.animals.get(animal) else fail calls.not_found("There's no such animal.")
+  name = pet.profile.name
+  match pet.status {
+    :ready => {}
+    :paused(_) => fail calls.invalid("Meetings with {name} are paused.")
+    :adopted(_) => fail calls.invalid("{name} has been adopted.")
+    :gone(_) => fail calls.invalid("{name} is no longer at the shelter.")
+  }
+
+  if db.holds.get(animal) is some(held) {
+    fail calls.invalid("{name} is already on hold for {name_of(db, held.household)}.")
+  }
+
+  family = name_of(db, household)
+  if not db.places.has((animal, household)) { fail calls.invalid("{family} isn't in {name}'s line.") }
+  if waitlist.next_if_freed(db, animal, household) is some(next) and next != household {
+    fail calls.invalid("{name_of(db, next)} is ahead of {family} for {name}, and is next to call.")
+  }
+}
+
+fn name_of(db: State, household: HouseholdId) -> Text {
+  Text((db.households.get(household) else panic("a household is never deleted")).name)
+}
+
 // The household that holds this animal takes it home.
 pub fn adopt(edit db: State, animal: AnimalId) {
   // The animal's line and the household's places go, and everyone else's places are untouched.

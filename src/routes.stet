@@ -17,6 +17,7 @@ import ./reset
 import ./skips
 import ./stalls
 import ./state { database }
+import ./switching
 import ./to_tell
 
 // To keep one user from filling the server, add `calls_per_tenant` (`stet doc OVERLOAD`).
@@ -41,6 +42,7 @@ pub fn add(edit router: backend.Router) {
   reset.add_routes(edit router)
   skips.add_routes(edit router)
   stalls.add_routes(edit router)
+  switching.add_routes(edit router)
   to_tell.add_routes(edit router)
   router.stream("GET /photos/:animal/:photo", photos.send)
   backend.add_sign_out(edit router, database)

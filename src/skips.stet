@@ -28,6 +28,8 @@ pub fn made_by(db: State, animal: AnimalId, offer: Hold) -> List<Private<Skip>> 
         and skips[i] == rules.skip_due(db, animal, offer, line[i].household, i + 1)
     }
 
+    // A household that's switching is busy too, but the offer goes no further back.
+    if waiter.household == offer.household { break }
     considering = waitlist.considered_by(db, waiter.household) else break
     skip = Skip {
       at: offer.offered,

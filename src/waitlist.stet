@@ -77,6 +77,13 @@ pub fn next_to_call(db: State, animal: AnimalId) -> HouseholdId? {
   line(db, animal).first_where(waiter => considered_by(db, waiter.household) is none)?.household
 }
 
+// Who would be next to call for an animal if this household gave up the one that it holds.
+pub fn next_if_freed(db: State, animal: AnimalId, household: HouseholdId) -> HouseholdId? {
+  line(db, animal)
+    .first_where(it => it.household == household or considered_by(db, it.household) is none)
+    ?.household
+}
+
 // The animals that each household could be offered now.
 pub type NextFor = Map<HouseholdId, List<AnimalId>>
 

@@ -1,0 +1,327 @@
+import calls { Edit }
+import tasks
+import server/scenarios { TestClient, kill, start, wait }
+import ./account { signed_in }
+import ./animals
+import ./availability
+import ./calling
+import ./households
+import ./lines
+import ./main { play }
+import ./people { invited }
+import ./records { HouseholdId, Plan }
+import ./shelter { add_animal, add_household, hold_on, seen_animal }
+import ./stalls
+import ./standing { ShownHold }
+import ./to_tell
+
+with scenarios
+
+// Lee and Max are counselors, and Sam is staff. `hold` is Alvarez's, on Biscuit.
+data Tuesday {
+  supervisor: TestClient,
+  lee: TestClient,
+  max: TestClient,
+  sam: TestClient,
+  biscuit: AnimalId,
+  mochi: AnimalId,
+  clover: AnimalId,
+  pip: AnimalId,
+  alvarez: HouseholdId,
+  brooks: HouseholdId,
+  chen: HouseholdId,
+  hold: HoldId,
+}
+
+// Biscuit's line is Alvarez, Brooks, Chen. Mochi's is Alvarez, Chen. Clover's is Alvarez, Diaz, and
+// Pip's is Brooks. Lee offered Biscuit on Monday at 9:00, and they met today at 10:00. It's 10:30.
+fn open_tuesday() -> Tuesday {
+  (supervisor, sam) = (signed_in("admin"), invited("sam").0)
+  (lee, max) = (invited("lee", :counselor).0, invited("max", :counselor).0)
+  (biscuit, mochi) = (add_animal(sam, "Biscuit"), add_animal(sam, "Mochi", :cat))
+  (clover, pip) = (add_animal(sam, "Clover", :rabbit), add_animal(sam, "Pip", :bird))
+  alvarez = add_household(sam, "Alvarez", "503-555-0101")
+  brooks = add_household(sam, "Brooks", "503-555-0102")
+  chen = add_household(sam, "Chen", "503-555-0103")
+  diaz = add_household(sam, "Diaz", "503-555-0104")
+  for household in [alvarez, brooks, chen] { sam.send(Server.lines.join(biscuit, household)) }
+  for household in [alvarez, chen] { sam.send(Server.lines.join(mochi, household)) }
+  for household in [alvarez, diaz] { sam.send(Server.lines.join(clover, household)) }
+  sam.send(Server.lines.join(pip, brooks))
+  lee.send(Server.holds.offer(biscuit, alvarez))
+  hold = hold_on(lee, biscuit)
+  _ = lee.send(Server.stalls.set_plan(hold, Edit.of(Plan {}, Plan { meeting: Clock.now() + 25h })))
+  wait(25h + 30m)
+  Tuesday { supervisor, lee, max, sam, biscuit, mochi, clover, pip, alvarez, brooks, chen, hold }
+}
+
+fn Tuesday.switch_to(self, animal: AnimalId) {
+  @max.send(Server.switching.switch_hold(@hold, animal, "Fell for the cat"))
+}
+
+fn Tuesday.pause(self, animal: AnimalId) {
+  @sam.send(Server.availability.pause(seen_animal(@sam, animal), "Ill"))
+}
+
+fn Tuesday.line(self, animal: AnimalId) -> List<Text> {
+  @sam.send(Server.lines.for_animal(animal)).map(place => place.household.name)
+}
+
+fn Tuesday.places(self, household: HouseholdId) -> List<Text> {
+  @sam.send(Server.lines.for_household(household)).map(it => "{it.animal.name} {it.position}")
+}
+
+fn Tuesday.shown_hold(self, animal: AnimalId) -> ShownHold {
+  :on_hold(hold) = @sam.send(Server.animals.file(animal)).standing else panic("it isn't on hold")
+  hold
+}
+
+// What the call board says of Biscuit, Mochi and Clover.
+fn Tuesday.board(self) -> List<Text> {
+  @sam.send(Server.animals.list())[..3].map(file => match file.standing {
+    :on_hold(hold) => "{hold.household.name} holds"
+    :to_call(call) => "call {call.household.name}"
+    else => "nobody"
+  })
+}
+
+// Oldest first.
+fn latest(count: Size, entries: [history.ShownEntry]) -> List<(Text, records.Event, Text, Text)> {
+  entries[..count].reversed().map(it => (it.author, it.event, it.animal?.name else "", it.note))
+}
+
+fn Tuesday.history(self) -> List<history.ShownEntry> {
+  @sam.send(Server.history.of_household(@alvarez))
+}
+
+// Every animal's standing, line and history, and the record of skips.
+fn Tuesday.everything(
+  self,
+) -> (
+  List<(animals.AnimalFile, List<lines.ListedPlace>, List<history.ShownEntry>)>,
+  List<skips.ShownSkip>,
+) {
+  files = [@biscuit, @mochi, @clover, @pip].map(
+    id => (
+      @sam.send(Server.animals.file(id)),
+      @sam.send(Server.lines.for_animal(id)),
+      @sam.send(Server.history.of_animal(id)),
+    )
+  )
+
+  (files, @supervisor.send(Server.skips.list()))
+}
+
+fn Tuesday.expect_refusal(self, seen: HoldId, animal: AnimalId, why: Str) {
+  before = @everything()
+  expect @max.send(Server.switching.switch_hold(seen, animal, "A note")) fails e
+    and e.message == why
+  expect @everything() == before
+}
+
+const has_ended = "That hold has already ended, so nothing was recorded."
+
+test "a switch gives up one animal and holds the other afresh, and a restart loses none of it" {
+  play(() => {
+    day = open_tuesday()
+    asked = Clock.now().ms()  // A change's time is in whole milliseconds.
+    day.switch_to(day.mochi)
+    answered = Clock.now().ms()
+    if each(false, true) {
+      kill()
+      start([])
+    }
+
+    hold = day.shown_hold(day.mochi)
+    expect hold.counselor == "max" and hold.plan == Plan {}
+    expect asked <= hold.offered.ms() <= answered and hold.due == hold.offered + 48h
+    expect day.board() == ["call Brooks", "Alvarez holds", "call Diaz"]
+    expect day.line(day.biscuit) == ["Brooks", "Chen"]
+    expect day.line(day.mochi) == ["Alvarez", "Chen"]
+    expect day.line(day.clover) == ["Alvarez", "Diaz"]
+  })
+}
+
+test "the history shows a pass and then an offer, and only the new hold can be settled" {
+  play(() => {
+    day = open_tuesday()
+    earlier = day.history().size
+    day.switch_to(day.mochi)
+    entries = latest(2, day.history())
+    expect day.history().size == earlier + 2
+    expect entries
+      == [("max", :passed, "Biscuit", "Fell for the cat"), ("max", :offered, "Mochi", "")]
+    expect latest(1, day.sam.send(Server.history.of_animal(day.biscuit))) == entries[..1]
+    expect latest(1, day.sam.send(Server.history.of_animal(day.mochi))) == entries[1..]
+
+    day.expect_refusal(day.hold, day.mochi, has_ended)
+    expect day.lee.send(Server.holds.adopt(day.hold)) fails e and e.message == has_ended
+    day.lee.send(Server.holds.adopt(hold_on(day.lee, day.mochi)))
+    expect day.sam.send(Server.to_tell.cards()).map(card => card.household.name) == ["Chen"]
+  })
+}
+
+table Mishap | refusal: Str {
+  held       | "Mochi is already on hold for Chen."
+  paused     | "Meetings with Mochi are paused."
+  adopted    | "Mochi has been adopted."
+  gone       | "Mochi is no longer at the shelter."
+  taken_off  | "Alvarez isn't in Mochi's line."
+}
+
+fn Tuesday.befall_mochi(self, mishap: Mishap) {
+  match mishap {
+    :held => @lee.send(Server.holds.offer(@mochi, @chen))
+    :paused => @pause(@mochi)
+    :adopted => {
+      @lee.send(Server.holds.offer(@mochi, @chen))
+      @lee.send(Server.holds.adopt(hold_on(@lee, @mochi)))
+    }
+    :gone => @sam.send(Server.availability.mark_gone(@mochi, "Reclaimed"))
+    :taken_off => @sam.send(Server.lines.leave(@sam.send(Server.lines.for_animal(@mochi))[0].id))
+  }
+}
+
+test "a switch to an animal that can't be had says why, and changes nothing" {
+  play(() => {
+    (day, mishap) = (open_tuesday(), each(Mishap.all))
+    day.befall_mochi(mishap)
+    day.expect_refusal(day.hold, day.mochi, mishap.refusal)
+    hold = day.shown_hold(day.biscuit)
+    expect hold.id == day.hold and hold.counselor == "lee" and hold.plan.meeting is not none
+  })
+}
+
+test "a switch is refused to staff, to a line that the household isn't in, and to its own animal" {
+  play(() => {
+    day = open_tuesday()
+    expect day.sam.send(Server.switching.switch_hold(day.hold, day.mochi)) fails e
+      and e.kind is :forbidden
+    day.expect_refusal(day.hold, day.pip, "Alvarez isn't in Pip's line.")
+    day.expect_refusal(day.hold, day.biscuit, "Biscuit is already on hold for Alvarez.")
+    day.expect_refusal(day.hold, "nothing", "There's no such animal.")
+  })
+}
+
+test "a screen that's out of date doesn't switch a later hold, even the same household's" {
+  play(() => {
+    day = open_tuesday()
+    keeps_place = each(true, false)
+    plan = calls.Seen.of(day.shown_hold(day.biscuit).plan)
+    day.supervisor.send(Server.stalls.end_hold(day.hold, plan, keeps_place, "No answer"))
+    day.lee.send(
+      Server.holds.offer(day.biscuit, if keeps_place { day.alvarez } else { day.brooks })
+    )
+    day.expect_refusal(day.hold, if keeps_place { day.mochi } else { day.pip }, has_ended)
+  })
+}
+
+test "a switch doesn't jump the line" {
+  play(() => {
+    day = open_tuesday()
+    day.sam.send(Server.lines.join(day.pip, day.alvarez))
+    day.expect_refusal(
+      day.hold,
+      day.pip,
+      "Brooks is ahead of Alvarez for Pip, and is next to call.",
+    )
+  })
+}
+
+test "a switch records a skip for a busy household that's ahead, and for nobody behind" {
+  play(() => {
+    day = open_tuesday()
+    otto = add_animal(day.sam, "Otto")
+    day.lee.send(Server.holds.offer(day.pip, day.brooks))
+    day.lee.send(Server.holds.offer(day.mochi, day.chen))
+    for household in [day.brooks, day.alvarez, day.chen] {
+      day.sam.send(Server.lines.join(otto, household))
+    }
+
+    day.switch_to(otto)
+    expect day.line(otto) == ["Brooks", "Alvarez", "Chen"]
+    expect day.supervisor.send(Server.skips.list()).map(it => {
+      who = "{it.household.name}, No. {it.position} for {it.animal.name}"
+      Text("{who}, holding {it.considering.name}: to {it.offered_to.name} by {it.counselor}")
+    })
+      == [
+        "Brooks, No. 1 for Otto, holding Pip: to Alvarez by max",
+        "Alvarez, No. 1 for Mochi, holding Biscuit: to Chen by lee",
+      ]
+  })
+}
+
+// Returns whether Max's switch to Mochi was the one that was accepted.
+fn Tuesday.race(self, lee_switches: Bool) -> Bool {
+  racers = [
+    Server.switching.switch_hold(@hold, @mochi),
+    if lee_switches {
+      Server.switching.switch_hold(@hold, @clover)
+    } else {
+      Server.holds.offer(@mochi, @chen)
+    },
+  ]
+
+  counselors = [@max, @lee]
+  statuses =
+    simulate(only: [], () => tasks.map_index(2, i => counselors[i].post_call(racers[i]).status()))
+  expect statuses.sorted() == [200, 400]
+  statuses[0] == 200
+}
+
+test "when a switch races with an offer of the same animal, just one is accepted" {
+  play(() => {
+    day = open_tuesday()
+    if day.race(false) {
+      expect day.board() == ["call Brooks", "Alvarez holds", "call Diaz"]
+    } else {
+      expect day.board() == ["Alvarez holds", "Chen holds", "call Diaz"]
+    }
+  })
+}
+
+test "when two switches of one hold race, just one is accepted" {
+  play(() => {
+    day = open_tuesday()
+    if day.race(true) {
+      expect day.board() == ["call Brooks", "Alvarez holds", "call Diaz"]
+    } else {
+      expect day.board() == ["call Brooks", "call Chen", "Alvarez holds"]
+    }
+
+    expect day.places(day.alvarez) == ["Mochi 1", "Clover 1"]
+  })
+}
+
+test "a switch is whole or not at all through crashes, and is made once if it's sent again" {
+  play(() => {
+    day = open_tuesday()
+    earlier = day.history().size
+    same_call = day.max.with_header("idempotency-key", "first-switch")
+    switching = Server.switching.switch_hold(day.hold, day.mochi)
+    _ = simulate(() => same_call.post_call(switching))
+    if day.history().size == earlier {
+      expect day.board() == ["Alvarez holds", "call Chen", "call Diaz"]
+    } else {
+      expect day.board() == ["call Brooks", "Alvarez holds", "call Diaz"]
+    }
+
+    same_call.send(switching)
+    expect day.board() == ["call Brooks", "Alvarez holds", "call Diaz"]
+    expect day.history().size == earlier + 2
+  })
+}
+
+test "a switch leaves the household's news and its call alone, and makes no news" {
+  play(() => {
+    day = open_tuesday()
+    day.sam.send(Server.availability.mark_gone(day.clover, "Reclaimed"))
+    call = day.sam.send(Server.calling.take_card(day.alvarez))
+    day.switch_to(day.mochi)
+    cards = day.sam.send(Server.to_tell.cards())
+    expect cards.map(card => card.household.name) == ["Alvarez", "Diaz"]
+    for card in cards { expect card.news.map(item => item.animal.name) == ["Clover"] }
+    expect cards[0].call?.id == call and cards[0].call?.caller == "sam"
+    expect cards[0].places.map(place => (place.animal.name, place.is_held)) == [("Mochi", true)]
+  })
+}
