@@ -9,6 +9,7 @@ import ./records { AnimalId, HouseholdId }
 import ./roles { Role }
 import ./skips
 import ./state { State }
+import ./switching
 import ./to_tell
 
 // Every query about the shelter, with its arguments. Add a case for each new one.
@@ -24,6 +25,7 @@ pub type Query =
   | cards_to_tell
   | count_to_tell
   | animals_owed
+  | switch_choices(HouseholdId)
   | skip_record
   | skips_at_present
 
@@ -41,6 +43,7 @@ fn refusal_of(query: Query, user: User, db: State, now: Now) -> CallError? {
       :cards_to_tell => _ = to_tell.cards(user, db, now)
       :count_to_tell => _ = to_tell.count(user, db, now)
       :animals_owed => _ = to_tell.animals_owed(user, db)
+      :switch_choices(id) => _ = switching.choices(user, db, id)
       :skip_record => _ = skips.list(user, db)
       :skips_at_present => _ = skips.at_present(user, db)
     }
@@ -52,13 +55,14 @@ fn refusal_of(query: Query, user: User, db: State, now: Now) -> CallError? {
 }
 
 // Whatever is saved, and whatever they ask for, an outsider gets one fixed refusal. That's someone
-// with no role, or for the skips, anyone but a supervisor.
+// with no role, for a switch anyone below a counselor, and for the skips anyone but a supervisor.
 pub fn outsiders_learn_nothing(query: Query, user: User, db: State, now: Now) -> Bool
     fails nothing {
   claim result
 
   (least, message) = match query {
     :skip_record | :skips_at_present => (Role.supervisor, "That's only for supervisors.")
+    :switch_choices(_) => (Role.counselor, "Only a counselor can offer a meeting or record how it went.")
     else => (Role.staff, "A supervisor has to give you a role first.")
   }
 

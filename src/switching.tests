@@ -9,7 +9,7 @@ import ./households
 import ./lines
 import ./main { play }
 import ./people { invited }
-import ./records { HouseholdId, Plan }
+import ./records { HouseholdId, Name, Plan }
 import ./shelter { add_animal, add_household, hold_on, seen_animal }
 import ./stalls
 import ./standing { ShownHold }
@@ -323,5 +323,32 @@ test "a switch leaves the household's news and its call alone, and makes no news
     for card in cards { expect card.news.map(item => item.animal.name) == ["Clover"] }
     expect cards[0].call?.id == call and cards[0].call?.caller == "sam"
     expect cards[0].places.map(place => (place.animal.name, place.is_held)) == [("Mochi", true)]
+  })
+}
+
+fn Tuesday.choices(self, household: HouseholdId) -> List<(Text, Text?)> {
+  @max.send(Server.switching.choices(household)).map(it => (Text(it.profile.name), it.behind))
+}
+
+test "the choices are the household's other animals that are ready and not on hold" {
+  play(() => {
+    day = open_tuesday()
+    expect day.choices(day.alvarez) == [("Clover", none), ("Mochi", none)]
+    day.befall_mochi(each(Mishap.all))
+    expect day.choices(day.alvarez) == [("Clover", none)]
+    expect day.sam.send(Server.switching.choices(day.alvarez)) fails e and e.kind is :forbidden
+  })
+}
+
+test "the choices are in order of name, whatever its case or accents, and say who is ahead" {
+  play(() => {
+    day = open_tuesday()
+    for name in ["Éclair", "bean"] {
+      day.sam.send(Server.lines.join(add_animal(day.sam, Name(name)), day.alvarez))
+    }
+
+    day.sam.send(Server.lines.join(day.pip, day.alvarez))
+    expect day.choices(day.alvarez)
+      == [("bean", none), ("Clover", none), ("Éclair", none), ("Mochi", none), ("Pip", "Brooks")]
   })
 }

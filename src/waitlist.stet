@@ -77,11 +77,11 @@ pub fn next_to_call(db: State, animal: AnimalId) -> HouseholdId? {
   line(db, animal).first_where(waiter => considered_by(db, waiter.household) is none)?.household
 }
 
-// Who would be next to call for an animal if this household gave up the one that it holds.
-pub fn next_if_freed(db: State, animal: AnimalId, household: HouseholdId) -> HouseholdId? {
-  line(db, animal)
+// The first household that's ahead of this one in an animal's line, and isn't considering any.
+pub fn free_ahead_of(db: State, animal: AnimalId, household: HouseholdId) -> HouseholdId? {
+  first = try line(db, animal)
     .first_where(it => it.household == household or considered_by(db, it.household) is none)
-    ?.household
+  if first.household == household { none } else { first.household }
 }
 
 // The animals that each household could be offered now.

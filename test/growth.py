@@ -116,6 +116,7 @@ def queries(animal, household):
         "to_tell/cards": {},
         "to_tell/count": {},
         "to_tell/animals_owed": {},
+        "switching/choices": {"household": household},
         "skips/list": {},
         "skips/at_present": {},
     }
