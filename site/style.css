@@ -26,6 +26,8 @@ fieldset[name=code] { display: contents }
 
 /* Forms */
 .form-dialog { width: 34rem }
+.choices { overflow-wrap: anywhere }
+.choices small { display: block }
 .pair { display: grid; grid-template-columns: repeat(auto-fit, minmax(9rem, 1fr)); gap: 1rem; align-items: start }
 
 /* An animal's picture, or its species' icon */

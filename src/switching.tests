@@ -1,6 +1,7 @@
 import calls { Edit }
 import tasks
-import server/scenarios { TestClient, kill, start, wait }
+import test_tabs { BrowserTab, css }
+import server/scenarios { TestClient, becomes_true, kill, start, wait }
 import ./account { signed_in }
 import ./animals
 import ./availability
@@ -15,7 +16,7 @@ import ./stalls
 import ./standing { ShownHold }
 import ./to_tell
 
-with scenarios
+with scenarios, test_tabs
 
 // Lee and Max are counselors, and Sam is staff. `hold` is Alvarez's, on Biscuit.
 data Tuesday {
@@ -323,6 +324,8 @@ test "a switch leaves the household's news and its call alone, and makes no news
     for card in cards { expect card.news.map(item => item.animal.name) == ["Clover"] }
     expect cards[0].call?.id == call and cards[0].call?.caller == "sam"
     expect cards[0].places.map(place => (place.animal.name, place.is_held)) == [("Mochi", true)]
+    expect to_tell.on_card(day.sam.open_tab("/to-tell"), day.alvarez, ".places li")
+      == ["Holds Mochi (No. 1 in line)"]
   })
 }
 
@@ -350,5 +353,110 @@ test "the choices are in order of name, whatever its case or accents, and say wh
     day.sam.send(Server.lines.join(day.pip, day.alvarez))
     expect day.choices(day.alvarez)
       == [("bean", none), ("Clover", none), ("Éclair", none), ("Mochi", none), ("Pip", "Brooks")]
+  })
+}
+
+// ## The dialog
+
+fn listed(tab: BrowserTab) -> List<Text> { tab.texts(css(".choices label")) }
+
+// Each animal in a part of the board, followed by the household that its card names.
+fn names_in(tab: BrowserTab, group: Str) -> List<Text> { tab.texts(css("#{group} .name")) }
+
+test "a counselor switches a hold, and a supervisor switches it again" {
+  play(() => {
+    day = open_tuesday()
+    tab = day.max.open_tab("/")
+    tab.click("Switch from Biscuit")
+    expect listed(tab) == ["Clover (Rabbit)", "Mochi (Cat)"]
+    tab.click("Mochi (Cat)")
+    tab.type("Note (optional)", "Fell for the cat")
+    tab.click("Switch the hold")
+    expect names_in(tab, "on-hold") == ["Mochi", "Alvarez"]
+    expect tab.has_text(css("#on-hold"), "Offered by max") and tab.count(css(".meeting")) == 0
+    expect tab.is_visible("Answer due Thu, Mar 4, 10:30 AM")
+    expect names_in(tab, "to-call") == ["Biscuit", "Brooks", "Clover", "Diaz", "Pip", "Brooks"]
+
+    file = day.supervisor.open_tab("/households/{day.alvarez}")
+    expect file.texts(css(".history p"))[..3]
+      == ["Mochi · Offered a meeting", "Biscuit · Passed", "“Fell for the cat”"]
+    file.click("Switch from Mochi")
+    expect listed(file) == ["Clover (Rabbit)"]
+    file.click("Clover (Rabbit)")
+    file.click("Switch the hold")
+    expect day.places(day.alvarez) == ["Clover 1"]
+    expect day.board() == ["call Brooks", "call Chen", "Alvarez holds"]
+  })
+}
+
+test "there's Switch wherever there's Pass, and staff see neither" {
+  play(() => {
+    day = open_tuesday()
+    wait(48h)
+    for path in ["/", "/animals/{day.biscuit}", "/households/{day.alvarez}"] {
+      expect day.max.open_tab(path).is_visible("Switch from Biscuit")
+      tab = day.sam.open_tab(path)
+      expect tab.has_text(css("main"), "Offered by lee") and not tab.screen().contains("Switch")
+    }
+
+    oversight = day.supervisor.open_tab("/oversight")
+    oversight.click("Switch from Biscuit")
+    expect listed(oversight) == ["Clover (Rabbit)", "Mochi (Cat)"]
+  })
+}
+
+test "a dialog that a colleague has overtaken keeps its list, and says why it's refused" {
+  play(() => {
+    (day, mishap) = (open_tuesday(), each(Mishap.all))
+    tab = day.max.open_tab("/")
+    tab.click("Switch from Biscuit")
+    day.befall_mochi(mishap)
+    wait(5s)
+    tab.click("Mochi (Cat)")
+    tab.click("Switch the hold")
+    expect tab.is_visible(mishap.refusal)
+
+    tab.click("Cancel")
+    tab.click("Switch from Biscuit")
+    expect listed(tab) == ["Clover (Rabbit)"]
+    day.lee.send(Server.holds.pass(day.hold))
+    wait(5s)
+    tab.click("Clover (Rabbit)")
+    tab.click("Switch the hold")
+    expect tab.is_visible(has_ended)
+  })
+}
+
+test "the dialog says when there's no animal to switch to, and who is ahead for one" {
+  play(() => {
+    day = open_tuesday()
+    for animal in [day.mochi, day.clover] { day.pause(animal) }
+    tab = day.max.open_tab("/")
+    tab.click("Switch from Biscuit")
+    expect tab.is_visible("There's no animal to switch to.") and listed(tab).is_empty()
+    expect not tab.is_visible("Switch the hold")
+
+    tab.click("Close")
+    day.sam.send(Server.lines.join(day.pip, day.alvarez))
+    tab.click("Switch from Biscuit")
+    expect tab.has_text(css(".choices label"), "Pip (Bird)")
+    expect tab.is_visible("Brooks is ahead in line, and is next to call.")
+    expect tab.is_disabled(css(".choices input")) and not tab.is_visible("Switch the hold")
+  })
+}
+
+test "nothing is switched until an animal is picked, and a lost reply brings no complaint" {
+  play(() => {
+    day = open_tuesday()
+    tab = day.max.open_tab("/")
+    tab.click("Switch from Biscuit")
+    tab.click("Switch the hold")
+    expect tab.count(css(".field-error")) == 1 and day.shown_hold(day.biscuit).id == day.hold
+
+    tab.click("Mochi (Cat)")
+    tab.set_network(each(:lost_request(1), :lost_reply(1)), only: "/_calls/switching/switch_hold")
+    tab.click("Switch the hold")
+    expect becomes_true(45s, () => not tab.is_visible("Switch the hold"))
+    expect names_in(tab, "on-hold") == ["Mochi", "Alvarez"]
   })
 }

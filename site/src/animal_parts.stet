@@ -49,6 +49,12 @@ pub fn describe(profile: Profile) -> Text {
   parts.join(" · ")
 }
 
+// Names repeat at a shelter, so a label to choose by has more than the name.
+pub fn animal_label(profile: Profile) -> Text {
+  kennel: Text = if profile.kennel.is_blank() { "" } else { " · {profile.kennel}" }
+  "{profile.name} ({describe(profile)}{kennel})"
+}
+
 pub view Portrait(animal: AnimalTag) {
   if animal.photo is some(photo) {
     <img class="portrait" src="/photos/{animal.id}/{photo}" alt="" loading="lazy"/>

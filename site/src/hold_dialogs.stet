@@ -2,18 +2,27 @@
 import widgets/toasts
 import ../../src/holds
 import ../../src/standing { Call, ShownHold }
+import ../../src/switching { Choice }
+import ./animal_parts { animal_label }
 import ./form_parts { FormButtons, FormDialog, NoteField }
 import ./household_parts { phone_label }
 import ./stall_dialogs { EndHoldDialog, PlanDialog }
 
 // A step has its own copy of what was on the screen when its button was pressed. So a colleague's
 // change can't swap the household under an open dialog, and the server refuses it instead.
-pub type Step = offer(Call) | pass(ShownHold) | adopt(ShownHold) | plan(ShownHold) | end(ShownHold)
+pub type Step =
+  | offer(Call)
+  | pass(ShownHold)
+  | switch(ShownHold, List<Choice>)
+  | adopt(ShownHold)
+  | plan(ShownHold)
+  | end(ShownHold)
 
 pub view StepDialog(edit step: Step?) {
   match @step {
     some(:offer(call)) => <OfferDialog call={call} on.close={@step = none}/>
     some(:pass(hold)) => <PassDialog hold={hold} on.close={@step = none}/>
+    some(:switch(hold, choices)) => <SwitchDialog hold={hold} choices={choices} on.close={@step = none}/>
     some(:adopt(hold)) => <AdoptDialog hold={hold} on.close={@step = none}/>
     some(:plan(hold)) => <PlanDialog hold={hold} on.close={@step = none}/>
     some(:end(hold)) => <EndHoldDialog hold={hold} on.close={@step = none}/>
@@ -59,6 +68,52 @@ view PassDialog(hold: ShownHold, on.close) {
       <FormButtons submit="Record the pass" on.cancel={on.close()}/>
     </form>
   </FormDialog>
+}
+
+view SwitchDialog(hold: ShownHold, choices: [Choice], on.close) {
+  <FormDialog title="Switch {hold.household.name} from {hold.animal.name}" on.close={on.close()}>
+    <form
+      key={hold.id.id}
+      on.submit={
+        await Server.switching.switch_hold(hold.id, form)
+        toasts.show("Switched {hold.household.name}'s hold.", kind: :success)
+        on.close()
+      }
+    >
+      if not choices.is_empty() { <ChoiceField choices={choices}/> }
+      if choices.any(choice => choice.behind is none) {
+        <p>
+          "They'll leave {hold.animal.name}'s line, and keep their place in any others. The new hold starts now."
+        </p>
+        <NoteField label="Note (optional)" name="note"/>
+        <FormButtons submit="Switch the hold" on.cancel={on.close()}/>
+      } else {
+        <p>"There's no animal to switch to."</p>
+        <footer><button type="button" on.click={on.close()}>"Close"</button></footer>
+      }
+    </form>
+  </FormDialog>
+}
+
+view ChoiceField(choices: [Choice]) {
+  <fieldset name="animal" class="choices">
+    <legend>"Switch to"</legend>
+    for choice in choices {
+      <label>
+        <input
+          type="radio"
+          name="animal"
+          value={Text(choice.animal)}
+          required
+          disabled={choice.behind is not none}
+        />
+        <span>
+          {animal_label(choice.profile)}
+          if choice.behind is some(name) { <small>"{name} is ahead in line, and is next to call."</small> }
+        </span>
+      </label>
+    }
+  </fieldset>
 }
 
 view AdoptDialog(hold: ShownHold, on.close) {

@@ -7,7 +7,7 @@ import ../../src/animals { AnimalFile }
 import ../../src/households { HouseholdFile }
 import ../../src/lines { ListedPlace }
 import ../../src/records { AnimalId, HouseholdId }
-import ./animal_parts { describe }
+import ./animal_parts { animal_label }
 import ./household_parts { phone_label }
 
 pub view AddHouseholdToLine(animal: AnimalId, places: [ListedPlace]) {
@@ -86,11 +86,8 @@ pub view AnimalsField(already_in: [AnimalId] = []) {
   </div>
 }
 
-// Names repeat at a shelter, so each label has more than the name.
 fn animal_option(animal: AnimalFile) -> Option {
-  profile = animal.profile
-  kennel: Text = if profile.kennel.is_blank() { "" } else { " · {profile.kennel}" }
-  Option { value: Text(animal.id), label: "{profile.name} ({describe(profile)}{kennel})" }
+  Option { value: Text(animal.id), label: animal_label(animal.profile) }
 }
 
 fn household_option(file: HouseholdFile) -> Option {

@@ -4,6 +4,7 @@ import locale
 import widgets/relative_time { RelativeTime }
 import ../../src/account { Me }
 import ../../src/standing { Call, ShownHold, Standing }
+import ../../src/switching
 import ../../src/tags { HouseholdTag }
 import ../../src/to_tell { Owed }
 import ./hold_dialogs { Step }
@@ -118,6 +119,16 @@ view HoldButtons(hold: ShownHold, me: Me, on.step: Step) {
       <Icon name={icons.heart}/>"Adopt"
     </button>
     <button aria-label="Pass on {@name}" on.click={on.step(:pass(hold))}>"Pass"</button>
+    <button
+      aria-label="Switch from {@name}"
+      on.click={
+        shown = copy hold
+        choices = await Server.switching.choices(shown.household.id)
+        await on.step(:switch(shown, choices))
+      }
+    >
+      "Switch"
+    </button>
     <button
       class="ghost"
       aria-label="Schedule the meeting with {@name}"
