@@ -136,7 +136,10 @@ fn check_can_switch_to(db: State, animal: AnimalId, household: HouseholdId) {
   }
 
   family = name_of(db, household)
-  if not db.places.has((animal, household)) { fail calls.invalid("{family} isn't in {name}'s line.") }
+  if not db.places.has((animal, household)) {
+    fail calls.invalid("{family} isn't in {name}'s line.")
+  }
+
   if waitlist.free_ahead_of(db, animal, household) is some(next) {
     fail calls.invalid("{name_of(db, next)} is ahead of {family} for {name}, and is next to call.")
   }

@@ -1,6 +1,6 @@
 // Runs generated days at the shelter on both the server and a plain model of the brief. After each
-// step, it compares whether that was accepted, every line, the call board, the skips and To tell.
-// At the end it compares the history.
+// step, it compares whether that was accepted, every line, the call board, what each holder could
+// switch to, the skips and To tell. At the end it compares the history.
 import calls { Edit, Seen }
 import server/scenarios { TestClient, kill, start, wait }
 import ./account { joined }
@@ -18,6 +18,7 @@ import ./shelter { Shelter, add_animal, open_shelter, seen_animal, seen_househol
 import ./skips
 import ./stalls
 import ./standing { Standing }
+import ./switching
 import ./to_tell
 
 type Pet = biscuit | mochi | clover
@@ -45,6 +46,7 @@ type Step =
   | offer_to_next(Pet)
   | plan(Pet, Meeting?)
   | pass(Pet)
+  | switch(Pet, Pet)
   | adopt(Pet)
   | end_hold(Pet, Bool)
   | pause(Pet)
@@ -66,6 +68,7 @@ const hours_to_next_day = 25
 table least_role(step: Step) -> Role {
   :end_hold(_, _)       => :supervisor
   :offer(_, _) or :offer_to_next(_) or :plan(_, _) or :pass(_) or :adopt(_) => :counselor
+  :switch(_, _)         => :counselor
   :next_day or :restart => :newcomer
   else                  => :staff
 }
@@ -262,6 +265,26 @@ fn Model.end_hold(edit self, pet: Pet, keeps_place: Bool, event: Event) -> Bool 
   true
 }
 
+// A pass and then an offer, which both happen or else neither does.
+fn Model.switch(edit self, given_up: Pet, chosen: Pet) -> Bool {
+  family = @holder(given_up) else return false
+  var trial = copy self
+  if not (trial.apply(:pass(given_up)) and trial.apply(:offer(chosen, family))) { return false }
+  self = trial
+  true
+}
+
+// Each animal in the dialog, and whether a switch to it would be accepted.
+fn Model.choices(self, held: Pet, family: Family) -> List<(Text, Bool)> {
+  @wanted_by(family)
+    .filter(pet => @status(pet) == :ready and not @holds.has(pet))
+    .map(pet => {
+      var trial = copy self
+      (Text(pet.name), trial.switch(held, pet))
+    })
+    .sorted()
+}
+
 // Returns whether the step is accepted.
 fn Model.apply(edit self, step: Step) -> Bool {
   match step {
@@ -278,6 +301,7 @@ fn Model.apply(edit self, step: Step) -> Bool {
     :offer_to_next(pet) => return @offer(pet, @next(pet) else :abara)
     :plan(pet, meeting) => return @plan(pet, meeting.map(it => @now + it.hours_from_now))
     :pass(pet) => return @end_hold(pet, false, :passed)
+    :switch(given_up, chosen) => return @switch(given_up, chosen)
     :end_hold(pet, keeps_place) => return @end_hold(pet, keeps_place, :hold_ended(keeps_place))
     :adopt(pet) => {
       family = @holds.swap_remove(pet)?.family else return false
@@ -433,6 +457,8 @@ fn Real.apply(self, role: Role, step: Step) {
       _ = client.send(Server.stalls.set_plan(hold, Edit.of(plan, Plan { meeting: time })))
     }
     :pass(pet) => client.send(Server.holds.pass(@hold(pet).0))
+    :switch(given_up, chosen) =>
+      client.send(Server.switching.switch_hold(@hold(given_up).0, @animal(chosen)))
     :adopt(pet) => client.send(Server.holds.adopt(@hold(pet).0))
     :end_hold(pet, keeps_place) => {
       (hold, plan) = @hold(pet)
@@ -460,6 +486,11 @@ fn Real.is_accepted(self, role: Role, step: Step) -> Bool {
   }
 
   true
+}
+
+fn Real.choices(self, family: Family) -> List<(Text, Bool)> {
+  @shelter.supervisor.send(Server.switching.choices(@household(family)))
+    .map(it => (it.profile.name.lower_ascii(), it.behind is none))
 }
 
 fn Real.skips(self) -> List<Text> {
@@ -524,6 +555,9 @@ fn compare(steps: [(Role, Step)]) {
     for pet in Pet.all {
       expect real.shelter.turns(real.animal(pet)) == model.turns(pet)
       expect real.card(pet) == model.card(pet)
+      if model.holder(pet) is some(family) {
+        expect real.choices(family) == model.choices(pet, family)
+      }
     }
 
     expect real.skips() == model.skips
@@ -587,6 +621,21 @@ test "the server agrees with the model over a week of rare turns" with scenarios
   ]
 
   steps = meetings + pausing + leaving + adopting_twice
+  play(() => compare(opening(:biscuit, :mochi) + steps.map(step => (Role.staff, step))))
+}
+
+test "the server agrees with the model over a day of switches" with scenarios {
+  set_time_limit(5m)
+
+  // Abara holds Biscuit and Chen holds Mochi. Clover's line is Chen, Abara, and then Berg.
+  steps: List<Step> = [
+    :join(:clover, :berg), :switch(:biscuit, :mochi), :switch(:biscuit, :biscuit),
+    :plan(:biscuit, :in_an_hour), :next_day, :switch(:biscuit, :clover), :offer(:biscuit, :berg),
+    :end_hold(:mochi, true), :switch(:biscuit, :mochi), :pause(:mochi), :switch(:clover, :mochi),
+    :resume(:mochi), :switch(:clover, :mochi), :switch(:biscuit, :clover), :restart,
+    :pass(:biscuit), :offer(:biscuit, :chen), :switch(:biscuit, :clover), :adopt(:mochi),
+  ]
+
   play(() => compare(opening(:biscuit, :mochi) + steps.map(step => (Role.staff, step))))
 }
 
