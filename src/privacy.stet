@@ -62,7 +62,8 @@ pub fn outsiders_learn_nothing(query: Query, user: User, db: State, now: Now) ->
 
   (least, message) = match query {
     :skip_record | :skips_at_present => (Role.supervisor, "That's only for supervisors.")
-    :switch_choices(_) => (Role.counselor, "Only a counselor can offer a meeting or record how it went.")
+    :switch_choices(_) =>
+      (Role.counselor, "Only a counselor can offer a meeting or record how it went.")
     else => (Role.staff, "A supervisor has to give you a role first.")
   }
 

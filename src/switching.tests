@@ -6,7 +6,6 @@ import ./account { signed_in }
 import ./animals
 import ./availability
 import ./calling
-import ./households
 import ./lines
 import ./main { play }
 import ./people { invited }

@@ -22,7 +22,11 @@ pub view StepDialog(edit step: Step?) {
   match @step {
     some(:offer(call)) => <OfferDialog call={call} on.close={@step = none}/>
     some(:pass(hold)) => <PassDialog hold={hold} on.close={@step = none}/>
-    some(:switch(hold, choices)) => <SwitchDialog hold={hold} choices={choices} on.close={@step = none}/>
+    some(:switch(hold, choices)) => <SwitchDialog
+      hold={hold}
+      choices={choices}
+      on.close={@step = none}
+    />
     some(:adopt(hold)) => <AdoptDialog hold={hold} on.close={@step = none}/>
     some(:plan(hold)) => <PlanDialog hold={hold} on.close={@step = none}/>
     some(:end(hold)) => <EndHoldDialog hold={hold} on.close={@step = none}/>
@@ -75,6 +79,7 @@ view SwitchDialog(hold: ShownHold, choices: [Choice], on.close) {
     <form
       key={hold.id.id}
       on.submit={
+        // allow(unchecked-edit): No field starts from a saved value.
         await Server.switching.switch_hold(hold.id, form)
         toasts.show("Switched {hold.household.name}'s hold.", kind: :success)
         on.close()
@@ -109,7 +114,9 @@ view ChoiceField(choices: [Choice]) {
         />
         <span>
           {animal_label(choice.profile)}
-          if choice.behind is some(name) { <small>"{name} is ahead in line, and is next to call."</small> }
+          if choice.behind is some(name) {
+            <small>"{name} is ahead in line, and is next to call."</small>
+          }
         </span>
       </label>
     }
