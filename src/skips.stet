@@ -17,6 +17,11 @@ pub fn made_by(db: State, animal: AnimalId, offer: Hold) -> List<Private<Skip>> 
     result == rules.skips_due(db, animal, offer)
   }
 
+  claim if db.places.row((animal, offer.household)) is not none
+      and waitlist.free_ahead_of(db, animal, offer.household) is none {
+    result == rules.skips_due(db, animal, offer)
+  }
+
   claim are_distinct(result)
 
   var skips = List<Private<Skip>>()
@@ -24,7 +29,8 @@ pub fn made_by(db: State, animal: AnimalId, offer: Hold) -> List<Private<Skip>> 
   for index, waiter in line {
     invariant skips.size == index
     invariant every i in 0..index {
-      waitlist.considered_by(db, line[i].household) is not none
+      line[i].household != offer.household
+        and waitlist.considered_by(db, line[i].household) is not none
         and skips[i] == rules.skip_due(db, animal, offer, line[i].household, i + 1)
     }
 

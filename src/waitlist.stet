@@ -79,6 +79,18 @@ pub fn next_to_call(db: State, animal: AnimalId) -> HouseholdId? {
 
 // The first household that's ahead of this one in an animal's line, and isn't considering any.
 pub fn free_ahead_of(db: State, animal: AnimalId, household: HouseholdId) -> HouseholdId? {
+  claim if result is none {
+    every other: HouseholdId {
+      if is_ahead(db, animal, other, household) { is_busy(db, other) }
+    }
+  }
+
+  claim if result is some(other) {
+    other != household
+      and is_first_free(db, animal, other)
+      and not is_ahead(db, animal, household, other)
+  }
+
   first = try line(db, animal)
     .first_where(it => it.household == household or considered_by(db, it.household) is none)
   if first.household == household { none } else { first.household }
