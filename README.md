@@ -3,7 +3,7 @@
 An adoption list for an animal shelter. A household may wait for several animals but holds first choice on only one, so the other lines keep moving.
 
 - **Staff** enter animals and households, and add each household to the lines that it wants. When a line closes, they phone the rest of it from To tell, which has a card for each household that's owed news.
-- **Counselors** work from the call board, which names the next household to call for every animal. They offer a meeting, which holds the animal, and record an adoption or a pass.
+- **Counselors** work from the call board, which names the next household to call for every animal. They offer a meeting, which holds the animal, and record an adoption or a pass. If a household falls for another animal that it's waiting for, Switch moves its hold there in one step, unless a household that's ahead in that line is free.
 - **Supervisors** end stalled holds, see who has been skipped and why, and give out roles.
 
 A household is known by its phone number, so the Phone field takes just one full number, and refuses one that another household has. **A household that gives another number can still be entered twice,** and could then hold two animals.
@@ -20,10 +20,10 @@ Open http://127.0.0.1:8081 and sign in with those, as the first supervisor. Then
 These hold for every change that the server can make, taking Stet's store on trust. They're also checked each time that it saves.
 
 - An animal has at most one hold, and so does a household. A holder is always in that animal's line, and an animal that's paused, adopted or gone has no hold.
-- A hold goes to a household only if everyone ahead of it holds another animal. No two households in a line are ever tied.
-- A skipped household keeps its place: an offer removes no place, no place is ever moved, and a new one is at the back.
+- A hold, whether from an offer or a switch, goes to a household only if everyone ahead of it holds another animal. No two households in a line are ever tied.
+- A skipped household keeps its place: an offer removes no place, and a switch only the one that its own household gives up. No place is ever moved, and a new one is at the back.
 - Nothing else costs a bystander its place either. A household loses one only when its own hold on that animal ends, the line closes, it stops looking, or staff take it off. Taking it off changes no other place, hold, animal or household, and is in the history.
-- An offer records a skip for each household that's ahead, just once, with its position, the animal that it holds, who got the offer, who made it and when. No other skip is ever recorded.
+- An offer, including a switch's, records a skip for each household that's ahead, just once, with its position, the animal that it holds, who got the offer, who made it and when. No other skip is ever recorded.
 - An animal is adopted only once, by the household that holds it. That empties its line, takes the household out of every other, and marks it as having adopted that animal. Nothing else marks a household so.
 - Nobody waits in a closed line, or after they've stopped looking. A line that has closed never reopens.
 - Each change to an animal's or a household's status gives it a revision that it has never had.
@@ -44,14 +44,17 @@ These are proved of single functions. That the screens and their calls pass the 
 - A household that's looking can join any open line that it isn't in, and can be taken off any whose animal it doesn't hold.
 - Editing a household changes no place and no hold.
 - A counselor's pass on the current hold is always accepted, ends that hold, and removes just the one place.
+- A switch is whole or not at all. One that's accepted ends the old hold, removes just that place, and gives the same household the chosen animal, offered by whoever switched it at that moment, with no meeting or note. One that's refused changes nothing.
+- A switch changes no other household's place or hold, no news and no call on a card.
+- A counselor's switch of the current hold is accepted if the chosen animal is ready and not on hold, the household is in its line, and everyone ahead of it there holds another.
 - An adoption touches no place outside that animal's line and that household's own. A counselor's is accepted, and marks the animal as adopted, if the animal is ready, and its holder is looking and holds no other.
 - Only a supervisor can use End hold, and theirs is accepted if the hold and its plan are as they saw them. If the household is to keep its place, every line stays as it was, and otherwise it leaves that line.
-- A pass, an adoption or End hold is refused unless it names the animal's current hold.
+- A pass, a switch, an adoption or End hold is refused unless it names the animal's current hold.
 - A hold counts as stalled 16 days after its offer at the latest, and never until 48 hours after its meeting, or after its offer if it has no meeting.
 - Taking a card, putting it back and No answer change no place and no hold. Told changes no hold, and no place but those of the joining or withdrawal that's recorded with it.
 - A call covers just the news that was owed when its card was taken. Taking a card and putting it back change no news and no history.
 - An outcome, or putting a card back, is refused unless it names the card's current call and comes from its caller. One that's accepted frees the card.
-- Someone with no role gets one fixed refusal from each of the thirteen queries about the shelter, whatever is saved. So does anyone but a supervisor from the two about skips. This covers only the queries that src/privacy.stet lists, and not photos, writes or how long a reply takes. Staff can still work out a skip from the lines and the history.
+- Someone with no role gets one fixed refusal from each of the fourteen queries about the shelter, whatever is saved. So do staff from the one that lists a switch's animals, and anyone but a supervisor from the two about skips. This covers only the queries that src/privacy.stet lists, and not photos, writes or how long a reply takes. Staff can still work out a skip from the lines and the history.
 
 ## What's only checked as it runs
 - That only a supervisor sets someone else's name is checked on every change.
@@ -62,7 +65,8 @@ These are proved of single functions. That the screens and their calls pass the 
 - What the Oversight screen makes of the recorded skips, and who is being skipped now.
 - What To tell, its count and the call board show of the news that's owed, including the cards' order and Try later.
 - That a free card can be taken and its caller's outcome is accepted, that Told settles all of the call's news, and when No answer settles any as Not reached.
-- That the other events are in the history, and that a hold stalls as soon as its 48 hours are up.
+- Which animals the Switch dialog lists, their order, and the reason that a refused switch gives.
+- That the other events are in the history, including a switch's pass and offer, and that a hold stalls as soon as its 48 hours are up.
 - What counts as one full number, when it matches another household's, that a new one is accepted, and which number a link dials.
 - Starting on an earlier release's Phones, invitations and closed lines.
 - People acting at once, screens that are out of date, lost replies, crashes and restarts.
@@ -73,7 +77,7 @@ These are proved of single functions. That the screens and their calls pass the 
 ## Reading the code
 NOTES.md has the rules. In src/, start with records.stet and state.stet for what's saved, rules.stet for what every change has to pass, waitlist.stet and moves.stet for how the lines are read and changed, news.stet and calling.stet for what follows when one closes, and access.stet for who may do what. The page starts in site/src/app.stet.
 
-The page uses Stet's look, data tables, dialogs, toasts, tabs, menus, tooltips, comboboxes, uploads and icons. It leaves out extra/sortable, since nobody may reorder a line, extra/zoomable, since a photo is only for recognizing an animal, and shortcuts, since every step belongs to one card. The cards on the board and on To tell, and the lines, aren't data tables, since their order is fixed.
+The page uses Stet's look, data tables, dialogs, toasts, tabs, menus, tooltips, comboboxes, uploads and icons. It leaves out extra/sortable, since nobody may reorder a line, extra/zoomable, since a photo is only for recognizing an animal, and shortcuts, since every step belongs to one card. The cards on the board and on To tell, and the lines, aren't data tables, since their order is fixed. The Switch dialog has radio buttons and not a combobox, so that its whole list shows at once, with why an animal can't be picked.
 
 Photos are kept as they were sent, at full size and with any location in them. Only those who have a role can fetch one.
 
