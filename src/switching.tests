@@ -6,6 +6,7 @@ import ./account { signed_in }
 import ./animals
 import ./availability
 import ./calling
+import ./households { Details }
 import ./lines
 import ./main { play }
 import ./people { invited }
@@ -290,6 +291,40 @@ test "when two switches of one hold race, just one is accepted" {
     }
 
     expect day.places(day.alvarez) == ["Mochi 1", "Clover 1"]
+  })
+}
+
+type Rival = offer | pause | mark_gone | adopt
+
+// With so little to set up, this race gets through more orders than those above.
+test "when a switch races with a step that rules it out, just one succeeds" {
+  play(() => {
+    (rival, staff) = (each(Rival.all), signed_in("admin"))
+    (biscuit, mochi) = (add_animal(staff, "Biscuit"), add_animal(staff, "Mochi"))
+    details = Details { name: "Alvarez", phone: "503-555-0101" }
+    alvarez = staff.send(Server.households.add(details, [biscuit, mochi]))
+    staff.send(Server.holds.offer(biscuit, alvarez))
+    hold = hold_on(staff, biscuit)
+    racers = [
+      Server.switching.switch_hold(hold, mochi),
+      match rival {
+        :offer => {
+          chen = Details { name: "Chen", phone: "503-555-0103" }
+          Server.holds.offer(mochi, staff.send(Server.households.add(chen, [mochi])))
+        }
+        :pause => Server.availability.pause(seen_animal(staff, mochi), "Ill")
+        :mark_gone => Server.availability.mark_gone(mochi, "Reclaimed")
+        :adopt => Server.holds.adopt(hold)
+      },
+    ]
+
+    statuses = simulate(only: [], () => tasks.map(racers, it => staff.post_call(it).status()))
+    expect statuses.sorted() == [200, 400]
+    expect match staff.send(Server.households.file(alvarez)).search {
+      :considering(held) => held.animal.id == if statuses[0] == 200 { mochi } else { biscuit }
+      :adopted(animal) => animal.id == biscuit and rival is :adopt and statuses[1] == 200
+      else => false
+    }
   })
 }
 
