@@ -17,33 +17,38 @@ Open http://127.0.0.1:8081 and sign in with those, as the first supervisor. Then
 `stet test` runs the tests, and `stet prove` the proofs. The tests and `--watch` need Node 22.15 or later, and two tests need Chromium.
 
 ## What's proved
-These hold for every change that the server can make, taking Stet's store on trust. They're also checked each time that it saves.
+These hold for every change that the server can make, provided that Stet's store works as it says. They're also checked each time that the server saves. A household here is one entry, so one that was entered twice counts as two.
 
 - An animal has at most one hold, and so does a household. A holder is always in that animal's line, and an animal that's paused, adopted or gone has no hold.
 - A hold, whether from an offer or a switch, goes to a household only if everyone ahead of it holds another animal. No two households in a line are ever tied.
 - A skipped household keeps its place: an offer removes no place, and a switch only the one that its own household gives up. No place is ever moved, and a new one is at the back.
-- Nothing else costs a bystander its place either. A household loses one only when its own hold on that animal ends, the line closes, it stops looking, or staff take it off. Taking it off changes no other place, hold, animal or household, and is in the history.
-- An offer, including a switch's, records a skip for each household that's ahead, just once, with its position, the animal that it holds, who got the offer, who made it and when. No other skip is ever recorded.
+- A household loses a place only when its own hold on that animal ends, the line closes, it stops looking, or staff take it off. Taking it off changes no other place, hold, animal or household, and is in the history.
+- An offer or a switch records one skip for each household that it goes past. The skip gives that household's position and the animal that it holds, and who got the offer, who made it and when. No other skip is ever recorded.
 - An animal is adopted only once, by the household that holds it. That empties its line, takes the household out of every other, and marks it as having adopted that animal. Nothing else marks a household so.
 - Nobody waits in a closed line, or after they've stopped looking. A line that has closed never reopens.
-- Each change to an animal's or a household's status gives it a revision that it has never had.
+- Each change to an animal's or a household's status gets a new revision number. Using that number to refuse a pause or a withdrawal from an out-of-date screen is only tested.
 - A hold always says who offered it and when. Its meeting is never set in the past, or more than 14 days after the offer.
 - Someone with no role changes none of the shelter's records. Only a counselor or a supervisor changes a hold, and only a supervisor ends one and leaves its household in line.
 - A Phone that's entered or changed reads as one full number, which matches no other household's. Reading a number, and which ones match, are only tested.
 - A change to a household's name or Phone adds just one entry to its history, with who, when, and the old and new text of what changed. Nothing else adds such an entry.
 - When a line closes, everyone in it but the adopter is owed news of that animal, in the same step. Nothing else makes news.
-- News stays owed until the step that adds its one entry to the history, with who and when. That entry says "Told" or "Not reached" only if its author had the card, on a call that covered that animal, and "No longer needed" only if the household has stopped looking. A household that stops looking is left with no news and no call.
-- A card has one caller at most, and nobody else takes it within 15 minutes. Otherwise only that caller ends the call, unless the household stops looking.
+- News stays owed until it's settled, which adds one entry to the history, with who and when. Only the card's caller can settle it as "Told" or "Not reached", and only for an animal that the call covered.
+- A household that stops looking is left with no news and no call. Only then is news settled as "No longer needed".
+- A card has one caller at most. A call ends only when its caller ends it, a colleague takes the card over after 15 minutes or more, or the household stops looking.
 - No animal or household is ever deleted, and no entry in the history or the record of skips is edited or removed.
 
-Rows that another release saved aren't covered by those proofs. When a new release starts, it checks them only against the first item, for ties, and for who may be waiting.
+Those proofs don't cover records that another release saved. A new release checks only three things about them as it starts: the first item above, that no line has a tie, and that nobody waits in a closed line or after they've stopped looking.
 
-These are proved of single functions. That the screens and their calls pass the right animal and show the answer is only tested.
+The next list is proved of single functions in the server, and has two gaps:
+- That the screens ask about the right animal or household, and show the answer, is only tested.
+- "Accepted" means that the function doesn't refuse. That it doesn't stop with an internal error instead, which would save nothing, is only tested.
+
+With those gaps:
 
 - The next household to call is the first in line that holds no animal. There is one whenever anyone in the line is free, and a counselor's offer to it is accepted if the animal is ready and not on hold.
-- A household that's looking can join any open line that it isn't in, and can be taken off any whose animal it doesn't hold.
+- The rules for lines let a household that's looking join any open line that it isn't in, and be taken off any whose animal it doesn't hold. That staff's requests to do so are accepted is only tested.
 - Editing a household changes no place and no hold.
-- A counselor's pass on the current hold is always accepted, ends that hold, and removes just the one place.
+- A counselor's pass on the current hold is accepted, ends that hold, and removes just the one place.
 - A switch is whole or not at all. One that's accepted ends the old hold, removes just that place, and gives the same household the chosen animal, offered by whoever switched it at that moment, with no meeting or note. One that's refused changes nothing.
 - A switch changes no other household's place or hold, no news and no call on a card.
 - A counselor's switch of the current hold is accepted if the chosen animal is ready and not on hold, the household is in its line, and everyone ahead of it there holds another.
@@ -54,7 +59,7 @@ These are proved of single functions. That the screens and their calls pass the 
 - Taking a card, putting it back and No answer change no place and no hold. Told changes no hold, and no place but those of the joining or withdrawal that's recorded with it.
 - A call covers just the news that was owed when its card was taken. Taking a card and putting it back change no news and no history.
 - An outcome, or putting a card back, is refused unless it names the card's current call and comes from its caller. One that's accepted frees the card.
-- Someone with no role gets one fixed refusal from each of the fourteen queries about the shelter, whatever is saved. So do staff from the one that lists a switch's animals, and anyone but a supervisor from the two about skips. This covers only the queries that src/privacy.stet lists, and not photos, writes or how long a reply takes. Staff can still work out a skip from the lines and the history.
+- Someone with no role is refused every query about the shelter, in the same words whatever is saved. In the same way, staff are refused the Switch dialog's list, and anyone but a supervisor the skips. This covers the fourteen queries that src/privacy.stet lists, and not photos, replies to changes or how long a reply takes. Staff can still work out a skip from the lines and the history.
 
 ## What's only checked as it runs
 - That only a supervisor sets someone else's name is checked on every change.
