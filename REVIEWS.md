@@ -28,3 +28,36 @@ Each of these follows NOTES.md or README.md. I tried each, and it could hurt som
 - **Switching can keep a household from ever showing as stalled.** A counselor who re-added it to the line that it had left, and switched it back every 47 hours, kept it on hold for 23 days with no flag. The ticket asks for the fresh 48 hours.
 - **Raising an invitation's role doesn't make it yours.** One supervisor invites Bo as staff, a second makes Bo a supervisor, and the second is then disabled. Bo's invitation stays open as a supervisor's, and People names only the first as its sender.
 - **A photo is served just as it was sent,** so everyone with a role can read any location in it, such as a foster home's.
+
+## 2027-01-08, at beec9c0
+A second review of the same code, which looked where the first didn't. I found three small bugs, all in the page, and nothing that harms saved data.
+
+### What I tried
+- **The page in Chromium:** the pickers, search, double clicks and taps over a dialog's button, Back under a question, a session that ends under a dialog, and another person signing in there. Also photos that are too large, cut short or not pictures, the longest notes, and long names on a phone.
+- **Real upgrades,** from builds of 258e689 and 0fe4ef0, with a dialog open through each. Nothing was lost, and the first release then refused the newer data.
+- **The data folder** cut short, damaged, missing a file, behind a link and opened twice. In scenes, a full disk, the clock set back two hours, and a meeting in the hour that daylight saving skips.
+- **Accounts:** joining with an invited or a taken address, an expired invitation, a restart while mail is down, a changed ADMIN_EMAIL, and two supervisors lowering each other at once, 30 times.
+- **Changes and screens at size,** with 4,000 households and 36,000 skips. Closing a line of 4,000 took 0.1 s. The slowest screen was To tell, at 8 s for 4,000 cards.
+- **Not tried:** out/backup and the Dockerfile, since `stet deploy docker` needs a tool that wasn't installed.
+
+### Bugs
+**1. An animal that's typed but not picked is dropped without a word, so the household isn't in its line.**
+- Input: on To tell, take Chen's card, press Told and choose "Add them to other lines". Under "Animals they'd like to meet", type Mochi and press Enter. Type Clover, click in the note, and press "Record as told". The field still shows both names.
+- Right: Chen joins both lines, or the form is refused at that field. Staff add a household "to the lines it wants", and a place can't be backdated. "Add to line" does refuse such text, with "Choose one of the options."
+- Seen, in Chromium: the page says "Recorded that Chen was told", and the card goes. Chen is in Mochi's line and not in Clover's, and nothing says so. "Add a household" does the same: type Mochi, press Tab and send it, and the household is saved in no line, though there the next screen shows that.
+
+**2. After an offer, the page says to call a number that has been corrected.**
+- Input: Alvarez is next for Biscuit, with 503-555-0141. A counselor presses "Offer a meeting". Staff then correct the Phone to 503-555-0114. Five seconds later, the counselor presses "Place the hold".
+- Right: the message gives 503-555-0114, or no number. The dialog says to place the hold before dialing, so this is the number that gets dialed.
+- Seen, in Chromium: "Biscuit is on hold. Call 503-555-0141.", while Biscuit's card on the same screen has 503-555-0114.
+
+**3. On a phone, a long animal's name makes a line hard to read.**
+- Input: Alvarez-Montgomery holds "Sir Reginald Fluffington", and is in Mochi's line. Open Mochi's file with 375 px for the page.
+- Right: the household's name can be read, since it says whom the × beside it takes off the line. Names may have 60 characters, and this one has 24.
+- Seen, in Chromium: the badge "Considering Sir Reginald Fluffington" takes the row, and the household's name runs down the screen two or three letters at a time.
+
+### For the owner to decide
+- **An animal can be typed over with no trace,** as a household once could. While Pip was on hold, staff renamed it Rex. No entry was added, and the holder's history then said that it had joined Rex's line and been offered Rex.
+- **A search finds a number only as it was punctuated.** With 503-555-0001 saved, `5035550001` and `(503) 555-0001` find nobody in Households, and "Find a household by name or phone" is the same. Staff may take a caller for a new household, and enter it under another number.
+- **An upgrade keeps a household that was entered twice, and doesn't point out the pair.** The first release saved both `(503) 555-0143` and `(503) 555-0143 9-5`, and both still wait in one line. A saved `555-0142` also doesn't stop a new `503-555-0142`.
+- **A photo that's cut short replaces a good one.** The first 20 bytes of a PNG were accepted, the old photo was gone, and the page had no picture to show.
