@@ -1,7 +1,7 @@
 // Which dialog opens on a slow connection, where Switch has to wait for its list.
 import test_tabs { BrowserTab, css }
 import server/scenarios { wait }
-import ./friday { open_friday }
+import ./friday { Friday, open_friday }
 import ./main { play }
 
 with scenarios, test_tabs
@@ -62,4 +62,109 @@ test "a late Switch leaves an open Pass and its note alone, and doesn't open aft
     wait(10s)
     expect open_dialogs(tab).is_empty()
   })
+}
+
+type Screen = board | animal_file | household_file
+
+fn Screen.address(self, day: Friday) -> Text {
+  match self {
+    :board => "/"
+    :animal_file => "/animals/{day.biscuit}"
+    :household_file => "/households/{day.alvarez}"
+  }
+}
+
+// Each button that asks for a dialog, with that dialog's title. The first is always a Switch.
+fn Screen.buttons(self) -> List<(Text, Text)> {
+  on_the_hold: List<(Text, Text)> = [
+    ("Switch from Biscuit", "Switch Alvarez from Biscuit"),
+    ("Pass on Biscuit", "Alvarez is passing on Biscuit"),
+    ("Adopt Biscuit", "Alvarez is adopting Biscuit"),
+    ("Schedule the meeting with Biscuit", "Alvarez and Biscuit"),
+    ("End hold on Biscuit", "End the hold on Biscuit"),
+  ]
+
+  others: List<(Text, Text)> = match self {
+    :board => [
+      ("Switch from Pip", "Switch Brooks from Pip"),
+      ("Offer a meeting with Mochi", "Offer Chen a meeting with Mochi"),
+    ]
+    :animal_file => [
+      ("Edit", "Edit Biscuit"),
+      ("Take Chen off Biscuit's line", "Take Chen off Biscuit's line?"),
+    ]
+    :household_file => [
+      ("Edit", "Edit Alvarez"),
+      ("Take Alvarez off Mochi's line", "Take Alvarez off Mochi's line?"),
+    ]
+  }
+
+  on_the_hold + others
+}
+
+type Button = Int where 0 <= it < 7
+
+table Lag | time: Duration {
+  brief   | 300ms
+  slow    | 1500ms
+  stuck   | 5s
+}
+
+type Move = switch(Lag) | press(Button, Lag) | cancel | pause
+type Moves = List<Move> where it.size <= 8
+
+// What a counselor has last asked for and not closed, and whether they've seen it yet.
+data Desk { tab: BrowserTab, wanted: List<Text> = [], has_opened: Bool = false }
+
+fn Desk.watch(edit self, time: Duration) {
+  for _ in 0..time.ms() / 200 {
+    shown = open_dialogs(@tab)
+    expect shown == @wanted or (shown.is_empty() and not @has_opened)
+    @has_opened = not shown.is_empty()
+    wait(200ms)
+  }
+}
+
+fn Desk.cancel(edit self) {
+  if open_dialogs(@tab).is_empty() { return }
+  @tab.click("Cancel")
+  (@wanted, @has_opened) = ([], false)
+}
+
+fn Desk.press(edit self, button: (Text, Text), lag: Lag) {
+  @cancel()  // An open dialog covers the other buttons.
+  @tab.set_network(:late_reply(lag.time), only: "/_calls/switching/choices", optional: true)
+  @tab.click(button.0)
+  @wanted = [button.1]
+}
+
+fn expect_last_dialog(screen: Screen, moves: [Move]) {
+  play(() => {
+    day = open_friday()
+    day.offer_pip()
+    var desk = Desk { tab: day.supervisor.open_tab(screen.address(day)) }
+    for move in moves {
+      match move {
+        :switch(lag) => desk.press(screen.buttons()[0], lag)
+        :press(button, lag) => desk.press(screen.buttons()[button], lag)
+        :cancel => desk.cancel()
+        :pause => desk.watch(600ms)
+      }
+
+      desk.watch(200ms)
+    }
+
+    desk.watch(6s)
+    expect open_dialogs(desk.tab) == desk.wanted
+  })
+}
+
+test "only the dialog that was asked for last opens, and it stays" (screen: Screen, moves: Moves) {
+  expect_last_dialog(screen, moves)
+}
+
+test "every dialog overtakes a slow Switch, and pressing Switch again overtakes that" {
+  (screen, button) = (each(Screen.all), Button(each(0..7)))
+  moves: List<Move> = [:switch(:slow), :press(button, :slow)]
+  expect_last_dialog(screen, moves + each([], [:cancel], [:switch(:brief)]))
 }
