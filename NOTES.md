@@ -35,6 +35,7 @@ Who may do what. Each role includes the one before it, and households don't sign
 - Everyone left waiting when a line closes stays on To tell until the history says, just once, how that news was settled.
 - A card on To tell has one caller at most, however many try at once.
 - A call changes no place and no hold, except by the joining or withdrawal that its caller records.
+- An open dialog never turns into one about another household, animal or step.
 - Animals and households are never deleted.
 - The history and the record of skips are never changed.
 
@@ -56,6 +57,7 @@ Who may do what. Each role includes the one before it, and households don't sign
 - A switch is a pass and an offer to the same household, in one step. The new hold is offered by whoever switched it, at that moment, with no meeting or note, so its 48 hours start afresh. The history shows the pass, with the note, and then the offer. The household keeps its other places, any news that it's owed and any call on its card.
   - The dialog lists the other animals that the household is in line for and that are ready and not on hold, in order of name, ignoring case and accents, or says that there are none. The list stays as it was when the dialog opened.
   - A switch is refused, saying why, if the hold that the screen showed has ended, if the chosen animal is on hold, paused, adopted or gone, if the household isn't in its line, or if a household that's ahead in it is free. Nothing is then changed or recorded.
+- Only the dialog that was asked for last opens, and it stays, with what was typed, until it's sent or closed. Switch opens when its list has come, and not at all if any other dialog or question has been asked for since, even one that's closed again.
 - A skip is recorded when an offer goes to someone further back. "Being skipped now" also lists the busy households that the next offer would go past.
 - Skips needn't be secret from staff. Only the Oversight screen and its record are kept for supervisors. Everyone with a role can see in a line that a household is considering another animal, and can read every note and reason in the history.
 - Oversight keeps and loads every skip that was ever recorded.

@@ -64,6 +64,16 @@ test "a late Switch leaves an open Pass and its note alone, and doesn't open aft
   })
 }
 
+test "a late Switch doesn't follow a counselor to another screen" {
+  play(() => {
+    tab = open_friday().max.open_tab("/")
+    press_slowly(tab, "Switch from Biscuit", 5s)
+    tab.click("Biscuit")
+    wait(10s)
+    expect tab.is_visible("The line") and open_dialogs(tab).is_empty()
+  })
+}
+
 type Screen = board | animal_file | household_file
 
 fn Screen.address(self, day: Friday) -> Text {
@@ -127,13 +137,13 @@ fn Desk.watch(edit self, time: Duration) {
 
 fn Desk.cancel(edit self) {
   if open_dialogs(@tab).is_empty() { return }
-  @tab.click("Cancel")
+  @tab.press("escape")
   (@wanted, @has_opened) = ([], false)
 }
 
 fn Desk.press(edit self, button: (Text, Text), lag: Lag) {
-  @cancel()  // An open dialog covers the other buttons.
   @tab.set_network(:late_reply(lag.time), only: "/_calls/switching/choices", optional: true)
+  @cancel()  // An open dialog covers the other buttons.
   @tab.click(button.0)
   @wanted = [button.1]
 }

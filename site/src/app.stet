@@ -1,6 +1,9 @@
 // The page. Each screen is a view with an address, in one of the files that are imported here.
 import calls { CallError }
 import site
+import widgets/dialog
+import ./dialog_turns
+import ./form_parts
 import ./animal_screen
 import ./board_screen
 import ./household_screen
@@ -13,6 +16,10 @@ import ./people_screen
 import ./reset_screens
 import ./sign_in { SignInForm }
 import ./to_tell_screen
+
+// Every dialog has to take its turn, or a late one could open over it.
+claim never uses dialog.confirm except [dialog_turns.confirm]
+claim never uses dialog.AlertDialog except [form_parts.FormDialog, dialog.ConfirmDialog]
 
 const config = site.Config {}
 

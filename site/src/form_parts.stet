@@ -1,5 +1,6 @@
 // The pieces that the forms are made of.
 import widgets/dialog
+import ./dialog_turns
 
 // An input and its label. If what's typed is refused, Stet puts the reason after the label, inside
 // the div.
@@ -11,6 +12,8 @@ pub view NoteField(label: Str, ...textarea) {
 
 // A click outside an AlertDialog does nothing, so a stray one loses no typing.
 pub view FormDialog(title: Str, on.close, children: view()) {
+  task take_turn { _ = dialog_turns.take_turn() }
+
   <dialog.AlertDialog class="form-dialog" aria-label={title} on.close={on.close()}>
     <div class="stack">
       <h2>{title}</h2>

@@ -2,12 +2,12 @@
 import icons { Icon }
 import text_search
 import widgets/combobox { Option }
-import widgets/dialog
 import ../../src/animals { AnimalFile }
 import ../../src/households { HouseholdFile }
 import ../../src/lines { ListedPlace }
 import ../../src/records { AnimalId, HouseholdId }
 import ./animal_parts { animal_label }
+import ./dialog_turns
 import ./household_parts { phone_label }
 
 pub view AddHouseholdToLine(animal: AnimalId, places: [ListedPlace]) {
@@ -110,12 +110,7 @@ pub view LeaveLineButton(place: ListedPlace) {
     on.click={
       id = copy place.id
       detail = "If they're added again, they'll be at the back."
-      if await dialog.confirm(
-        "{@label}?",
-        detail,
-        accept: "Take off the line",
-        is_destructive: true,
-      ) {
+      if await dialog_turns.confirm("{@label}?", detail, "Take off the line") {
         await Server.lines.leave(id)
       }
     }

@@ -7,6 +7,7 @@ import ../../src/standing { Call, ShownHold, Standing }
 import ../../src/switching
 import ../../src/tags { HouseholdTag }
 import ../../src/to_tell { Owed }
+import ./dialog_turns
 import ./hold_dialogs { Step }
 import ./household_parts { HouseholdLink, PhoneLink }
 
@@ -114,6 +115,15 @@ pub view HoldDetails(hold: ShownHold, me: Me, on.step: Step, owed: Owed = Map())
 view HoldButtons(hold: ShownHold, me: Me, on.step: Step) {
   live name = hold.animal.name
 
+  // A handler that waited would drop a second press, which may be the last thing asked for.
+  action ask_to_switch(shown: ShownHold) {
+    restart if running
+
+    turn = dialog_turns.take_turn()
+    choices = await Server.switching.choices(shown.household.id)
+    if dialog_turns.is_latest(turn) { await on.step(:switch(shown, choices)) }
+  }
+
   <div class="row steps">
     <button aria-label="Adopt {@name}" on.click={on.step(:adopt(hold))}>
       <Icon name={icons.heart}/>"Adopt"
@@ -121,11 +131,8 @@ view HoldButtons(hold: ShownHold, me: Me, on.step: Step) {
     <button aria-label="Pass on {@name}" on.click={on.step(:pass(hold))}>"Pass"</button>
     <button
       aria-label="Switch from {@name}"
-      on.click={
-        shown = copy hold
-        choices = await Server.switching.choices(shown.household.id)
-        await on.step(:switch(shown, choices))
-      }
+      aria-busy={ask_to_switch.running}
+      on.click={ask_to_switch(hold)}
     >
       "Switch"
     </button>
