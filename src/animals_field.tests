@@ -18,6 +18,10 @@ fn pick(tab: BrowserTab, label: Str) {
   tab.click(css("[role=option]", text: label))
 }
 
+fn picked(tab: BrowserTab) -> List<Text> {
+  tab.texts(css(".chip")).map(chip => chip.replace("×", "").trim())
+}
+
 // The messages that are beside the field.
 fn refusals(tab: BrowserTab) -> List<Text> {
   tab.texts(css(".stack:has(> label[for=wanted-animals]) .field-error"))
@@ -55,7 +59,7 @@ test "Told is refused while an animal is typed but not picked, and keeps what wa
     tab.type("Note (optional)", "Likes birds")
     tab.click("Record as told")
     expect refusals(tab) == [not_picked]
-    expect tab.texts(css(".chip")) == ["Mochi (Cat)"] and tab.value(field) == "Pip"
+    expect picked(tab) == ["Mochi (Cat)"] and tab.value(field) == "Pip"
     expect tab.value("Note (optional)") == "Likes birds"
     expect places(day, "Diaz") == []
     expect day.sam.send(Server.to_tell.cards()).map(card => card.call?.caller) == [none, "sam"]
@@ -98,4 +102,92 @@ test "a household whose animals field is blank is added to no line" {
     tab.click("Add household")
     expect places(day, "Evans") == []
   })
+}
+
+table Pet | label: Str      | place: Str {
+  biscuit | "Biscuit (Dog)" | "Biscuit 4"
+  mochi   | "Mochi (Cat)"   | "Mochi 4"
+  pip     | "Pip (Bird)"    | "Pip 2"
+}
+
+table Word | text: Str {
+  nothing  | ""
+  spaces   | "  "
+  name     | "Pip"
+  part     | " moc"
+  label    | "Biscuit (Dog)"
+  unknown  | "Zzz"
+}
+
+type Form = told | new_household
+
+type Input =
+  | type_in(Word)
+  | paste(Word)
+  | pick(Pet)
+  | pick_by_keys(Pet)
+  | close_list(Pet)
+  | backspace
+  | leave
+  | send
+
+type Inputs = List<Input> where it.size <= 8
+
+fn enter(tab: BrowserTab, input: Input) {
+  match input {
+    :type_in(word) => tab.type(field, word.text)
+    :paste(word) => tab.paste(field, word.text)
+    :pick(pet) | :pick_by_keys(pet) if picked(tab).has(pet.label) => {}
+    :pick(pet) => pick(tab, pet.label)
+    :pick_by_keys(pet) => {
+      tab.type(field, pet.label)
+      for key in ["down", "enter"] { tab.press(key) }
+    }
+    :close_list(pet) => {
+      tab.type(field, pet.label)
+      tab.press("escape")
+    }
+    :backspace => tab.press_in(field, "backspace")
+    :leave | :send => tab.focus("Cancel")
+  }
+}
+
+// What's right is read from the screen, just before the form is sent.
+fn expect_shown_is_joined(form: Form, inputs: List<Input>) {
+  play(() => {
+    day = open_friday()
+    (tab, button, name) = match form {
+      :told => (open_told(day), "Record as told", "Diaz")
+      :new_household => (open_new_household(day), "Add household", "Evans")
+    }
+
+    before = places(day, name)
+    for input in inputs + [Input.send] {
+      enter(tab, input)
+      if input is not :send { continue }
+      (chips, text) = (picked(tab), tab.value(field))
+      tab.click(button)
+      if text.is_blank() and (form is :new_household or not chips.is_empty()) {
+        shown = Pet.all.filter(pet => chips.has(pet.label))
+        expect places(day, name) == shown.map(pet => Text(pet.place))
+        return
+      }
+
+      expect refusals(tab) == if text.is_blank() { [] } else { [not_picked] }
+      expect places(day, name) == before
+      expect picked(tab) == chips and tab.value(field) == text
+    }
+  })
+}
+
+test "a form joins every line that its field shows, or is refused" (form: Form, inputs: Inputs) {
+  set_time_limit(2m)
+  expect_shown_is_joined(form, inputs)
+}
+
+test "so it does after each kind of input, with or without an animal that's been picked" {
+  set_time_limit(2m)
+  inputs: List<Input> = each([], [:pick(:biscuit)])
+  last: Input = each(:paste(:name), :pick_by_keys(:pip), :close_list(:mochi), :backspace)
+  expect_shown_is_joined(each(Form.all), inputs + [last])
 }
