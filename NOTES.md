@@ -36,6 +36,7 @@ Who may do what. Each role includes the one before it, and households don't sign
 - A card on To tell has one caller at most, however many try at once.
 - A call changes no place and no hold, except by the joining or withdrawal that its caller records.
 - An open dialog never turns into one about another household, animal or step.
+- A form that's accepted puts the household in the line of every animal that its field showed.
 - Animals and households are never deleted.
 - The history and the record of skips are never changed.
 
@@ -58,6 +59,7 @@ Who may do what. Each role includes the one before it, and households don't sign
   - The dialog lists the other animals that the household is in line for and that are ready and not on hold, in order of name, ignoring case and accents, or says that there are none. The list stays as it was when the dialog opened.
   - A switch is refused, saying why, if the hold that the screen showed has ended, if the chosen animal is on hold, paused, adopted or gone, if the household isn't in its line, or if a household that's ahead in it is free. Nothing is then changed or recorded.
 - Only the dialog that was asked for last opens, and it stays, with what was typed, until it's sent or closed. Switch opens when its list has come, and not at all if any other dialog or question has been asked for since, even one that's closed again.
+- While "Animals they'd like to meet" has text that wasn't picked, other than spaces, Told and Add a household are refused at that field. Nothing is saved, and the form keeps what was entered. The animal is never guessed, even from its whole label.
 - A skip is recorded when an offer goes to someone further back. "Being skipped now" also lists the busy households that the next offer would go past.
 - Skips needn't be secret from staff. Only the Oversight screen and its record are kept for supervisors. Everyone with a role can see in a line that a household is considering another animal, and can read every note and reason in the history.
 - Oversight keeps and loads every skip that was ever recorded.

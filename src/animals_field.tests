@@ -51,6 +51,7 @@ fn places(day: Friday, name: Str) -> List<Text>? {
 type Remedy = pick_it | clear_it | join_none
 
 test "Told is refused while an animal is typed but not picked, and keeps what was entered" {
+  set_time_limit(2m)
   play(() => {
     (day, remedy) = (open_friday(), each(Remedy.all))
     tab = open_told(day)
@@ -81,6 +82,7 @@ test "Told is refused while an animal is typed but not picked, and keeps what wa
 }
 
 test "a household isn't added while its animals field has text that wasn't picked" {
+  set_time_limit(2m)
   play(() => {
     (day, typed) = (open_friday(), each("Mochi", "Zzz", "Mochi (Cat)"))
     tab = open_new_household(day)
@@ -94,6 +96,7 @@ test "a household isn't added while its animals field has text that wasn't picke
 }
 
 test "a household whose animals field is blank is added to no line" {
+  set_time_limit(2m)
   play(() => {
     day = open_friday()
     tab = open_new_household(day)
@@ -107,16 +110,16 @@ test "a household whose animals field is blank is added to no line" {
 table Pet | label: Str      | place: Str {
   biscuit | "Biscuit (Dog)" | "Biscuit 4"
   mochi   | "Mochi (Cat)"   | "Mochi 4"
-  pip     | "Pip (Bird)"    | "Pip 2"
 }
 
+// Each of these leaves something in the list. An empty one needs Chromium, which is much slower,
+// so that's left to the tests above.
 table Word | text: Str {
   nothing  | ""
-  spaces   | "  "
+  space    | " "
   name     | "Pip"
-  part     | " moc"
-  label    | "Biscuit (Dog)"
-  unknown  | "Zzz"
+  part     | "bir"
+  label    | "Pip (Bird)"
 }
 
 type Form = told | new_household
@@ -126,8 +129,9 @@ type Input =
   | paste(Word)
   | pick(Pet)
   | pick_by_keys(Pet)
-  | close_list(Pet)
+  | close_list
   | backspace
+  | remove(Pet)
   | leave
   | send
 
@@ -136,18 +140,22 @@ type Inputs = List<Input> where it.size <= 8
 fn enter(tab: BrowserTab, input: Input) {
   match input {
     :type_in(word) => tab.type(field, word.text)
-    :paste(word) => tab.paste(field, word.text)
+    :paste(word) => {
+      tab.type(field, "")
+      tab.paste(field, word.text)
+    }
     :pick(pet) | :pick_by_keys(pet) if picked(tab).has(pet.label) => {}
     :pick(pet) => pick(tab, pet.label)
     :pick_by_keys(pet) => {
       tab.type(field, pet.label)
       for key in ["down", "enter"] { tab.press(key) }
     }
-    :close_list(pet) => {
-      tab.type(field, pet.label)
+    :close_list => {
+      tab.type(field, "Pip")
       tab.press("escape")
     }
     :backspace => tab.press_in(field, "backspace")
+    :remove(pet) => if picked(tab).has(pet.label) { tab.press_in("Remove: {pet.label}", "enter") }
     :leave | :send => tab.focus("Cancel")
   }
 }
@@ -166,7 +174,7 @@ fn expect_shown_is_joined(form: Form, inputs: List<Input>) {
       enter(tab, input)
       if input is not :send { continue }
       (chips, text) = (picked(tab), tab.value(field))
-      tab.click(button)
+      tab.press_in(button, "enter")
       if text.is_blank() and (form is :new_household or not chips.is_empty()) {
         shown = Pet.all.filter(pet => chips.has(pet.label))
         expect places(day, name) == shown.map(pet => Text(pet.place))
@@ -181,13 +189,18 @@ fn expect_shown_is_joined(form: Form, inputs: List<Input>) {
 }
 
 test "a form joins every line that its field shows, or is refused" (form: Form, inputs: Inputs) {
-  set_time_limit(2m)
   expect_shown_is_joined(form, inputs)
 }
 
 test "so it does after each kind of input, with or without an animal that's been picked" {
-  set_time_limit(2m)
   inputs: List<Input> = each([], [:pick(:biscuit)])
-  last: Input = each(:paste(:name), :pick_by_keys(:pip), :close_list(:mochi), :backspace)
-  expect_shown_is_joined(each(Form.all), inputs + [last])
+  last: List<Input> = each(
+    [:paste(:name)],
+    [:pick_by_keys(:mochi)],
+    [:close_list],
+    [:backspace],
+    [:type_in(:name), :remove(:biscuit)],
+  )
+
+  expect_shown_is_joined(each(Form.all), inputs + last)
 }

@@ -73,7 +73,7 @@ pub view AnimalsField(already_in: [AnimalId] = []) {
   live listed = Server.animals.list()
   live others = @listed?.filter(animal => not already_in.has(animal.id))
 
-  <div class="stack" style.--gap="0.375rem">
+  <fieldset name="animals" class="stack" style.--gap="0.375rem">
     <label for="wanted-animals">"Animals they'd like to meet"</label>
     <combobox.MultiSelect
       id="wanted-animals"
@@ -83,7 +83,16 @@ pub view AnimalsField(already_in: [AnimalId] = []) {
       on.search={@typed = value}
       on.change={@chosen = value}
     />
-  </div>
+
+    // A form is only sent what was picked, and can't see the text beside it, so this stops it.
+    if not @typed.is_blank() {
+      <input
+        type="hidden"
+        name="animals"
+        form-problem="Pick the animal from the list, or clear this text."
+      />
+    }
+  </fieldset>
 }
 
 fn animal_option(animal: AnimalFile) -> Option {
