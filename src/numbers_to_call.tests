@@ -6,6 +6,8 @@ import ./friday { Friday, open_friday }
 import ./households { Details }
 import ./main { play }
 import ./records { Phone }
+import ./availability
+import ./calling
 
 with scenarios, test_tabs
 
@@ -24,5 +26,51 @@ test "after an offer, the number to call is the one that was saved when the hold
     tab.click("Place the hold")
     expect day.holds() == ["Alvarez holds Biscuit", "Brooks holds Pip"]
     expect tab.is_visible("Pip is on hold. Call {phone}.")
+  })
+}
+
+// Each dialog about Brooks that ends with a message or a new screen.
+table Step  | opens: Str                      | sends: Str {
+  offer     | "Offer a meeting with Pip"      | "Place the hold"
+  pass      | "Pass on Pip"                   | "Record the pass"
+  adopt     | "Adopt Pip"                     | "Record the adoption"
+  plan      | "Schedule the meeting with Pip" | "Save"
+  told      | "Told Brooks"                   | "Record as told"
+  no_answer | "No answer from Brooks"         | "Record no answer"
+}
+
+// When the Phone is corrected: before the dialog opens, while it's open, with no time for the page
+// to hear of it, or while the form is on its way to the server.
+type Timing = before | under_dialog | unheard | in_flight
+
+test "once any dialog is sent, no number shows that had been corrected by then" {
+  play(() => {
+    (day, step, timing) = (open_friday(), each(Step.all), each(Timing.all))
+    tab = day.max.open_tab(match step {
+      :offer => "/"
+      :pass | :adopt | :plan => {
+        day.offer_pip()
+        "/"
+      }
+      :told | :no_answer => {
+        day.sam.send(Server.availability.mark_gone(day.pip, "Reclaimed"))
+        _ = day.max.send(Server.calling.take_card(day.brooks))
+        "/to-tell"
+      }
+    })
+
+    expect tab.screen().contains("503-555-0102")
+    if timing is :before { correct_brooks(day, "503-555-0120") }
+    wait(3s)
+    tab.click(step.opens)
+    if timing is :unheard { tab.set_network(:hold_streams) }
+    if timing is :under_dialog | :unheard { correct_brooks(day, "503-555-0120") }
+    wait(3s)
+    if timing is :in_flight { tab.set_network(:late_request(1500ms)) }
+    tab.click(step.sends)
+    if timing is :in_flight { correct_brooks(day, "503-555-0120") }
+    wait(3s)
+    expect tab.count(css("dialog")) == 0 and not tab.screen().contains("503-555-0102")
+    expect tab.is_visible("Pip is on hold. Call 503-555-0120.") == (step is :offer)
   })
 }
