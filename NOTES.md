@@ -51,6 +51,7 @@ Who may do what. Each role includes the one before it, and households don't sign
 - A saved Phone that isn't one full number is kept, and the household's other details can still be edited. It's shown as typed, with "Check this number" and no link. No other household may be given a number whose last ten digits occur in a row among that Phone's digits.
 - Each saved edit that changes a household's name, its Phone or both adds one entry to its history, with who, when, and the old and new text of what changed. Everyone with a role can read it, and nobody else. An edit that's refused, changes nothing, or changes only the email or notes adds none. No edit touches a place or a hold.
 - A household that's first in several lines is named for each of them until one is offered. Its card says so, naming up to five of the others. Households don't rank their animals.
+- The message after an offer gives the Phone that's saved when the hold is placed, whatever the screen showed.
 - A hold stalls if it has no outcome 48 hours after the offer, or after the meeting if a time was set. The app flags it, and never ends one by itself.
 - A supervisor may end any hold, stalled or not, and chooses whether the household keeps its place. One that keeps it may be next to call again at once.
 - An adoption is final. A returned animal is entered again, with a new line.

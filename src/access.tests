@@ -59,7 +59,9 @@ fn add_records(supervisor: TestClient, name: Str) {
   for number in 0..3 {
     details = Details { name: "{name} {number}", phone: "503-555-0{name.size}0{number}" }
     household = supervisor.send(Server.households.add(details, pets))
-    if number < 2 { supervisor.send(Server.holds.offer(pets[number], household)) }
+    if number < 2 {
+      _ = supervisor.send(Server.holds.offer(pets[number], household))
+    }
   }
 
   supervisor.send(Server.lines.leave(supervisor.send(Server.lines.for_animal(pets[3]))[0].id))
@@ -105,7 +107,7 @@ fn try_calling(outsider: TestClient, household: HouseholdId) -> calling.CallId {
 }
 
 fn held(supervisor: TestClient, animal: AnimalId, household: HouseholdId) -> holds.HoldId {
-  supervisor.send(Server.holds.offer(animal, household))
+  _ = supervisor.send(Server.holds.offer(animal, household))
   hold_of(supervisor, household)
 }
 

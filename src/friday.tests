@@ -37,7 +37,7 @@ pub fn open_friday() -> Friday {
   for household in [alvarez, chen, brooks] { sam.send(Server.lines.join(mochi, household)) }
   for household in [alvarez, diaz] { sam.send(Server.lines.join(clover, household)) }
   sam.send(Server.lines.join(pip, brooks))
-  max.send(Server.holds.offer(biscuit, alvarez))
+  _ = max.send(Server.holds.offer(biscuit, alvarez))
   Friday { supervisor, max, sam, biscuit, mochi, clover, pip, alvarez, brooks, chen, diaz }
 }
 

@@ -69,7 +69,7 @@ test "typing over a household's name and Phone is on record, and moves nothing"
     admin.send(Server.lines.join(clover, add_household(admin, "Brooks")))
     alvarez = add_household(admin, "Alvarez", "(503) 555-0141")
     for animal in [biscuit, clover] { admin.send(Server.lines.join(animal, alvarez)) }
-    admin.send(Server.holds.offer(biscuit, alvarez))
+    _ = admin.send(Server.holds.offer(biscuit, alvarez))
 
     tab = invited("sam").0.open_tab("/households/{alvarez}")
     tab.click("Edit")

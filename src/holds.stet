@@ -5,7 +5,7 @@ import ./access { Permit }
 import ./history
 import ./moves { OfferRefusal }
 import ./news
-import ./records { AnimalId, Hold, HouseholdId, Note }
+import ./records { AnimalId, Hold, HouseholdId, Note, Phone }
 import ./roles { Role }
 import ./rules
 import ./skips
@@ -13,8 +13,15 @@ import ./state { PlaceKey, State }
 import ./waitlist
 
 // The counselor names the household that they called. If the line has moved since their screen was
-// drawn, the offer is refused, and never goes to a household that they didn't mean.
-export mutation offer(edit db: State, edit tx: Tx, animal: AnimalId, household: HouseholdId) {
+// drawn, the offer is refused, and never goes to a household that they didn't mean. Returns the
+// Phone to call, which staff may have corrected since then.
+export mutation offer(
+  edit db: State,
+  edit tx: Tx,
+  animal: AnimalId,
+  household: HouseholdId,
+) -> Phone {
+  claim if succeeds { rules.phone_of(db, household) == result }
   claim if succeeds {
     db.holds.row(animal) is some(made)
       and (made.household, made.counselor, made.offered) == (household, old tx.user_id, old tx.now)
@@ -36,6 +43,7 @@ export mutation offer(edit db: State, edit tx: Tx, animal: AnimalId, household: 
 
   skips.record(edit db.skips, edit tx, skipped)
   history.record(edit db, edit tx, :offered, animal, household)
+  permit.contact(db, household).phone catch _ { panic("a household in a line has a contact") }
 }
 
 fn explain(

@@ -69,18 +69,16 @@ test "when an offer races with a step that rules it out, just one succeeds" {
     (rival, staff) = (each(Rival.all), signed_in("admin"))
     (biscuit, abara) = one_line(staff)
     place = copy staff.send(Server.lines.for_animal(biscuit))[0].id
-    racers = [
-      Server.holds.offer(biscuit, abara),
-      match rival {
-        :offer => Server.holds.offer(biscuit, abara)
-        :pause => Server.availability.pause(seen_animal(staff, biscuit), "Ill")
-        :mark_gone => Server.availability.mark_gone(biscuit, "Reclaimed")
-        :withdraw => Server.availability.withdraw(seen_household(staff, abara), "Moving house")
-        :leave => Server.lines.leave(place)
-      },
-    ]
+    (animal, household) = (seen_animal(staff, biscuit), seen_household(staff, abara))
+    racers = [Rival.offer, rival]
+    statuses = simulate(only: [], () => tasks.map(racers, racer => match racer {
+      :offer => staff.post_call(Server.holds.offer(biscuit, abara))
+      :pause => staff.post_call(Server.availability.pause(animal, "Ill"))
+      :mark_gone => staff.post_call(Server.availability.mark_gone(biscuit, "Reclaimed"))
+      :withdraw => staff.post_call(Server.availability.withdraw(household, "Moving house"))
+      :leave => staff.post_call(Server.lines.leave(place))
+    })).map(reply => reply.status())
 
-    statuses = simulate(only: [], () => tasks.map(racers, it => staff.post_call(it).status()))
     expect statuses.sorted() == [200, 400]
     is_held = staff.send(Server.animals.file(biscuit)).standing is :on_hold(_)
     expect is_held == (statuses[0] == 200 or rival is :offer)
@@ -91,7 +89,7 @@ test "when an adoption, a pass and a supervisor race to settle a hold, it has on
   play(() => {
     staff = signed_in("admin")
     (biscuit, abara) = one_line(staff)
-    staff.send(Server.holds.offer(biscuit, abara))
+    _ = staff.send(Server.holds.offer(biscuit, abara))
     :on_hold(hold) = staff.send(Server.animals.file(biscuit)).standing else panic("it's on hold")
     racers = [
       Server.holds.adopt(hold.id),
@@ -115,7 +113,7 @@ test "an offer that's sent again is made once, through crashes and restarts" {
     same_call = shelter.supervisor.with_header("idempotency-key", "first-offer")
     offering = Server.holds.offer(shelter.biscuit, shelter.abara)
     _ = simulate(() => same_call.post_call(offering))
-    same_call.send(offering)
+    expect same_call.send(offering) == "503-555-0101"
     kill()
     start([])
     expect shelter.turns(shelter.biscuit) == ["Abara holds", "Berg next", "Chen"]

@@ -446,10 +446,10 @@ fn Real.apply(self, role: Role, step: Step) {
   match step {
     :join(pet, family) => client.send(Server.lines.join(@animal(pet), @household(family)))
     :leave(pet, family) => client.send(Server.lines.leave(@place(pet, family)))
-    :offer(pet, family) => client.send(Server.holds.offer(@animal(pet), @household(family)))
+    :offer(pet, family) => _ = client.send(Server.holds.offer(@animal(pet), @household(family)))
     :offer_to_next(pet) => {
       named = if @standing(pet) is :to_call(call) { call.household.id } else { @household(:abara) }
-      client.send(Server.holds.offer(@animal(pet), named))
+      _ = client.send(Server.holds.offer(@animal(pet), named))
     }
     :plan(pet, meeting) => {
       (hold, plan) = @hold(pet)

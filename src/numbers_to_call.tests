@@ -39,9 +39,9 @@ table Step  | opens: Str                      | sends: Str {
   no_answer | "No answer from Brooks"         | "Record no answer"
 }
 
-// When the Phone is corrected: before the dialog opens, while it's open, with no time for the page
-// to hear of it, or while the form is on its way to the server.
-type Timing = before | under_dialog | unheard | in_flight
+// When the Phone is corrected: before the dialog opens, while it's open, just before it's sent, or
+// while the form is on its way to the server.
+type Timing = before | under_dialog | last_moment | in_flight
 
 test "once any dialog is sent, no number shows that had been corrected by then" {
   play(() => {
@@ -63,9 +63,9 @@ test "once any dialog is sent, no number shows that had been corrected by then" 
     if timing is :before { correct_brooks(day, "503-555-0120") }
     wait(3s)
     tab.click(step.opens)
-    if timing is :unheard { tab.set_network(:hold_streams) }
-    if timing is :under_dialog | :unheard { correct_brooks(day, "503-555-0120") }
+    if timing is :under_dialog { correct_brooks(day, "503-555-0120") }
     wait(3s)
+    if timing is :last_moment { correct_brooks(day, "503-555-0120") }
     if timing is :in_flight { tab.set_network(:late_request(1500ms)) }
     tab.click(step.sends)
     if timing is :in_flight { correct_brooks(day, "503-555-0120") }

@@ -339,7 +339,7 @@ pub fn has_number(db: State, id: HouseholdId, number: phones.Number) -> Bool {
   phone_of(db, id) is some(phone) and number.is_in(phone)
 }
 
-fn phone_of(db: State, id: HouseholdId) -> Text? {
+pub fn phone_of(db: State, id: HouseholdId) -> Text? {
   stored = try db.contacts.get(id)
   Text((try stored.read(private_rows.read_as(stored.owner))).phone)
 }

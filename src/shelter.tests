@@ -63,7 +63,7 @@ pub fn Shelter.turns(self, animal: AnimalId) -> List<Text> {
 }
 
 pub fn Shelter.offer(self, animal: AnimalId, household: HouseholdId) {
-  @supervisor.send(Server.holds.offer(animal, household))
+  _ = @supervisor.send(Server.holds.offer(animal, household))
 }
 
 pub fn Shelter.hold_on(self, animal: AnimalId) -> HoldId { hold_on(@supervisor, animal) }

@@ -49,7 +49,7 @@ fn open_tuesday() -> Tuesday {
   for household in [alvarez, chen] { sam.send(Server.lines.join(mochi, household)) }
   for household in [alvarez, diaz] { sam.send(Server.lines.join(clover, household)) }
   sam.send(Server.lines.join(pip, brooks))
-  lee.send(Server.holds.offer(biscuit, alvarez))
+  _ = lee.send(Server.holds.offer(biscuit, alvarez))
   hold = hold_on(lee, biscuit)
   _ = lee.send(Server.stalls.set_plan(hold, Edit.of(Plan {}, Plan { meeting: Clock.now() + 25h })))
   wait(25h + 30m)
@@ -172,10 +172,10 @@ table Mishap | refusal: Str {
 
 fn Tuesday.befall_mochi(self, mishap: Mishap) {
   match mishap {
-    :held => @lee.send(Server.holds.offer(@mochi, @chen))
+    :held => _ = @lee.send(Server.holds.offer(@mochi, @chen))
     :paused => @pause(@mochi)
     :adopted => {
-      @lee.send(Server.holds.offer(@mochi, @chen))
+      _ = @lee.send(Server.holds.offer(@mochi, @chen))
       @lee.send(Server.holds.adopt(hold_on(@lee, @mochi)))
     }
     :gone => @sam.send(Server.availability.mark_gone(@mochi, "Reclaimed"))
@@ -210,7 +210,7 @@ test "a screen that's out of date doesn't switch a later hold, even the same hou
     keeps_place = each(true, false)
     plan = calls.Seen.of(day.shown_hold(day.biscuit).plan)
     day.supervisor.send(Server.stalls.end_hold(day.hold, plan, keeps_place, "No answer"))
-    day.lee.send(
+    _ = day.lee.send(
       Server.holds.offer(day.biscuit, if keeps_place { day.alvarez } else { day.brooks })
     )
     day.expect_refusal(day.hold, if keeps_place { day.mochi } else { day.pip }, has_ended)
@@ -233,8 +233,8 @@ test "a switch records a skip for a busy household that's ahead, and for nobody 
   play(() => {
     day = open_tuesday()
     otto = add_animal(day.sam, "Otto")
-    day.lee.send(Server.holds.offer(day.pip, day.brooks))
-    day.lee.send(Server.holds.offer(day.mochi, day.chen))
+    _ = day.lee.send(Server.holds.offer(day.pip, day.brooks))
+    _ = day.lee.send(Server.holds.offer(day.mochi, day.chen))
     for household in [day.brooks, day.alvarez, day.chen] {
       day.sam.send(Server.lines.join(otto, household))
     }
@@ -254,18 +254,18 @@ test "a switch records a skip for a busy household that's ahead, and for nobody 
 
 // Returns whether Max's switch to Mochi was the one that was accepted.
 fn Tuesday.race(self, lee_switches: Bool) -> Bool {
-  racers = [
-    Server.switching.switch_hold(@hold, @mochi),
-    if lee_switches {
-      Server.switching.switch_hold(@hold, @clover)
-    } else {
-      Server.holds.offer(@mochi, @chen)
-    },
-  ]
+  statuses = simulate(only: [], () => tasks.map_index(2, i => {
+    if i == 0 {
+      return @max.post_call(Server.switching.switch_hold(@hold, @mochi)).status()
+    }
 
-  counselors = [@max, @lee]
-  statuses =
-    simulate(only: [], () => tasks.map_index(2, i => counselors[i].post_call(racers[i]).status()))
+    if lee_switches {
+      return @lee.post_call(Server.switching.switch_hold(@hold, @clover)).status()
+    }
+
+    @lee.post_call(Server.holds.offer(@mochi, @chen)).status()
+  }))
+
   expect statuses.sorted() == [200, 400]
   statuses[0] == 200
 }
@@ -303,22 +303,19 @@ test "when a switch races with a step that rules it out, just one succeeds" {
     (biscuit, mochi) = (add_animal(staff, "Biscuit"), add_animal(staff, "Mochi"))
     details = Details { name: "Alvarez", phone: "503-555-0101" }
     alvarez = staff.send(Server.households.add(details, [biscuit, mochi]))
-    staff.send(Server.holds.offer(biscuit, alvarez))
+    _ = staff.send(Server.holds.offer(biscuit, alvarez))
     hold = hold_on(staff, biscuit)
-    racers = [
-      Server.switching.switch_hold(hold, mochi),
-      match rival {
-        :offer => {
-          chen = Details { name: "Chen", phone: "503-555-0103" }
-          Server.holds.offer(mochi, staff.send(Server.households.add(chen, [mochi])))
-        }
-        :pause => Server.availability.pause(seen_animal(staff, mochi), "Ill")
-        :mark_gone => Server.availability.mark_gone(mochi, "Reclaimed")
-        :adopt => Server.holds.adopt(hold)
-      },
-    ]
+    chen =
+      staff.send(Server.households.add(Details { name: "Chen", phone: "503-555-0103" }, [mochi]))
+    seen = seen_animal(staff, mochi)
+    statuses = simulate(only: [], () => tasks.map([none, some(rival)], racer => match racer {
+      none => staff.post_call(Server.switching.switch_hold(hold, mochi))
+      some(:offer) => staff.post_call(Server.holds.offer(mochi, chen))
+      some(:pause) => staff.post_call(Server.availability.pause(seen, "Ill"))
+      some(:mark_gone) => staff.post_call(Server.availability.mark_gone(mochi, "Reclaimed"))
+      some(:adopt) => staff.post_call(Server.holds.adopt(hold))
+    })).map(reply => reply.status())
 
-    statuses = simulate(only: [], () => tasks.map(racers, it => staff.post_call(it).status()))
     expect statuses.sorted() == [200, 400]
     expect match staff.send(Server.households.file(alvarez)).search {
       :considering(held) => held.animal.id == if statuses[0] == 200 { mochi } else { biscuit }

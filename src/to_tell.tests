@@ -40,8 +40,8 @@ pub fn open_monday() -> Monday {
   for household in [alvarez, diaz, brooks, chen] { sam.send(Server.lines.join(biscuit, household)) }
   for household in [brooks, evans, chen] { sam.send(Server.lines.join(clover, household)) }
   for household in [evans, chen] { sam.send(Server.lines.join(mochi, household)) }
-  supervisor.send(Server.holds.offer(clover, brooks))
-  supervisor.send(Server.holds.offer(biscuit, alvarez))
+  _ = supervisor.send(Server.holds.offer(clover, brooks))
+  _ = supervisor.send(Server.holds.offer(biscuit, alvarez))
   day = Monday { supervisor, sam, kim, biscuit, clover, mochi, brooks, chen, diaz, evans }
   day.adopt(biscuit)
   day

@@ -41,9 +41,9 @@ view OfferDialog(call: Call, on.close) {
   >
     <form
       on.submit={
-        await Server.holds.offer(call.animal.id, call.household.id)
+        phone = await Server.holds.offer(call.animal.id, call.household.id)
         toasts.show(
-          "{call.animal.name} is on hold. Call {phone_label(call.household.phone)}.",
+          "{call.animal.name} is on hold. Call {phone_label(phone)}.",
           kind: :success,
           duration: 15s,
         )
