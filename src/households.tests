@@ -63,13 +63,14 @@ test "a household's link dials its number, and nothing else" {
     (phone, link) = each(
       ("+1 503-555-0141", "tel:+15035550141"),
       ("+44 (0)20 7946 0958", "tel:+442079460958"),
+      ("+44 ( 0 ) 20 7946 0958", "tel:+442079460958"),
       ("+61 412 345 678", "tel:+61412345678"),
       ("503-555-0141 x12", "tel:5035550141"),
     )
 
     staff = signed_in("admin")
     tab = staff.open_tab("/households/{add_household(staff, "Abara", Phone(phone))}")
-    expect tab.attribute(css("a.phone"), "href") == link
+    expect tab.attribute(css("a.phone"), "href") == link and tab.texts(css("a.phone")) == [phone]
   })
 }
 
@@ -245,6 +246,28 @@ test "a number that's short, or is written in small groups, keeps all its digits
 test "a zero in parentheses doesn't make a known number new" {
   known = each("+61 412 345 678", "+61 0412 345 678")
   expect is_taken("+61 (0)412 345 678", known) and is_taken(known, "+61 (0)412 345 678")
+}
+
+test "spaces, hyphens and dots inside (0) don't let a number in twice" {
+  play(() => {
+    phone = Phone("+33 {each("(0)", "( 0 )", "(0 )", "(-0-)", "(\u{a0}0\u{a0})")} 1 23 45 67 89")
+    shelter = open_shelter()
+    _ = add_household(shelter.supervisor, "Dupont", "+33 1 23 45 67 89")
+    tab = shelter.supervisor.open_tab("/households")
+    for (opens, button) in [("Add a household", "Add household"), ("Edit", "Save")] {
+      if opens == "Edit" { tab.click("Chen") }
+      tab.click(opens)
+      tab.type("Name", "Martin")
+      tab.type("Phone", phone)
+      tab.click(button)
+      expect tab.texts(css(".pair > div:first-child .field-error"))
+        == ["Dupont has already been entered with this number."]
+      tab.click("Cancel")
+    }
+
+    expect shelter.supervisor.send(Server.households.list()).map(file => file.details.name)
+      == ["Abara", "Berg", "Chen", "Dupont"]
+  })
 }
 
 test "free text that was saved keeps every number whose last ten digits it has in a row" {

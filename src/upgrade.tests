@@ -196,3 +196,43 @@ test "a line that closed under an earlier release owes no news, and only a new c
     expect staff.send(Server.to_tell.cards()).map(card => card.household.name) == ["Evans", "Chen"]
   })
 }
+
+// Dupont and Martin are both in Pip's line, and Martin's Phone is the same number as Dupont's.
+fn save_earlier_pair() {
+  with saved_state.Store = earlier.open(state.store_options) {
+    earlier.change(rules.no_caller(), (db, tx) => {
+      db.animals.put("pip", Animal { profile: Profile { name: "Pip" }, entered: tx.now })
+      pair = [("Dupont", "+33 1 23 45 67 89"), ("Martin", "+33 ( 0 ) 1 23 45 67 89")]
+      for i, (name, phone) in pair {
+        db.households.put(HouseholdId(name), Household { name: Name(name), entered: tx.now })
+        db.contacts.put(HouseholdId(name), Private(name, Contact { phone: Phone(phone) }))
+        db.places.put(("pip", HouseholdId(name)), Place { ticket: i + 1, joined: tx.now })
+      }
+    })
+
+    earlier.close()
+  }
+}
+
+fn main_after_pair() -> u8 {
+  save_earlier_pair() catch _ { panic("the earlier rows weren't saved") }
+  main.main()
+}
+
+test "two households that were saved with one number both stay, dial it, and can be edited" {
+  scenarios.run(main_after_pair, settings: scene_settings(), () => {
+    staff = signed_in("admin")
+    for name in ["Dupont", "Martin"] {
+      tab = staff.open_tab("/households/{name}")
+      expect tab.attribute(css("a.phone"), "href") == "tel:+33123456789"
+      tab.click("Edit")
+      tab.type("Name", "{name} family")
+      tab.type("Notes about their home, and when to call", "Entered twice")
+      tab.click("Save")
+      expect tab.texts(css(".facts + .notes")) == ["Entered twice"]
+    }
+
+    expect staff.send(Server.lines.for_animal("pip")).map(place => place.household.name)
+      == ["Dupont family", "Martin family"]
+  })
+}
