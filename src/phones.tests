@@ -2,6 +2,7 @@
 import calls { Edit }
 import test_tabs { css }
 import server/scenarios { TestClient }
+import ../share/phones
 import ./account { signed_in }
 import ./households { Details, not_one_number }
 import ./lines
@@ -142,4 +143,47 @@ test "every link to a household dials its number, however it was punctuated" (nu
       expect staff.open_tab(screen).attribute(css("a.phone"), "href") == link
     }
   })
+}
+
+table Spelling  | text: Str                | dialed: Str {
+  american      | "(503)5550141x12"        | "5035550141"
+  american_zero | "+1555(0)102233"         | "+15550102233"
+  french        | "+33123456789"           | "+33123456789"
+  french_zero   | "+33(0)123456789"        | "+33123456789"
+  british_zero  | "(+44)(0)2079460958ext7" | "+442079460958"
+  italian       | "+39(06)69821234"        | "+390669821234"
+}
+
+table Gap            | text: Str {
+  space              | " "
+  hyphen             | "-"
+  dot                | "."
+  unbreakable_space  | "\u{a0}"
+  narrow_space       | "\u{202f}"
+  typeset_hyphen     | "\u{2010}"
+  unbreakable_hyphen | "\u{2011}"
+}
+
+// Puts each of `gaps` before a character, and starts again when they run out.
+fn Spelling.spread(self, gaps: [List<Gap>]) -> Text {
+  var phone = ""
+  for i in 0..@text.size {
+    if not gaps.is_empty() { phone.add(gaps[i % gaps.size].map(gap => gap.text).join("")) }
+    phone.add(@text[i..i + 1])
+  }
+
+  phone
+}
+
+test "spaces, hyphens and dots change no number, wherever they are" (
+  spelling: Spelling,
+  gaps: List<List<Gap>>,
+) {
+  phone = spelling.spread(gaps)
+  number = phones.parse(phone) else panic("that's one full number")
+  expect number.dialed == spelling.dialed and number == phones.parse(spelling.text)
+  for other in Spelling.all {
+    is_same = other.dialed == spelling.dialed
+    expect number.is_in(other.text) == is_same and phones.parse(other.text)?.is_in(phone) == is_same
+  }
 }
