@@ -10,24 +10,31 @@ pub fn parse(phone: Str) -> Number? {
   if extension is some(digits) and not are_digits(digits, 1, 6) { return none }
   if is_north_american(main) { return Number { main, dialed: main, extension } }
   if not is_from_elsewhere(main) { return none }
-  Number { main, dialed: parts_of(phone.replace("(0)", "")).0, extension }
+  Number { main, dialed: parts_of(without_national_zero(phone)).0, extension }
 }
 
 // What comes before "x" or "ext", and what comes after, without their punctuation.
 fn parts_of(phone: Str) -> (Text, Text?) {
-  var bare = ""
-  for c in phone.chars {
-    if not is_punctuation(c) { bare.push_char(c) }
-  }
-
+  bare = without_gaps(phone).replace("(", "").replace(")", "")
   marked = bare.lower_ascii().replace("ext", "x")
   (main, extension) = marked.cut('x')
   (Text(main), extension.map(digits => Text(digits)))
 }
 
+fn without_national_zero(phone: Str) -> Text { without_gaps(phone).replace("(0)", "") }
+
+fn without_gaps(phone: Str) -> Text {
+  var closed_up = ""
+  for c in phone.chars {
+    if not is_gap(c) { closed_up.push_char(c) }
+  }
+
+  closed_up
+}
+
 // A number that's pasted may have the spaces and hyphens that typesetters use.
-fn is_punctuation(c: Char) -> Bool {
-  c is ' ' | '-' | '.' | '(' | ')' | '\u{a0}' | '\u{202f}' | '\u{2010}' | '\u{2011}'
+fn is_gap(c: Char) -> Bool {
+  c is ' ' | '-' | '.' | '\u{a0}' | '\u{202f}' | '\u{2010}' | '\u{2011}'
 }
 
 fn is_north_american(main: Str) -> Bool {
