@@ -280,6 +280,11 @@ test "free text that was saved keeps every number whose last ten digits it has i
   expect not is_taken("503-555-0143", "503-555-0142 away until 2027-02-01")
 }
 
+test "a zero in parentheses doesn't make a number that's in saved free text new" {
+  expect is_taken("+33 (0)1 23 45 67 89", "+33 1 23 45 67 89 evenings")
+  expect is_taken("+33 1 23 45 67 89", "+33 ( 0 ) 1 23 45 67 89 evenings")
+}
+
 test "a household that was saved with another's number can still be corrected" {
   var db = State {}
   for id in ["abara", "ngozi"] {

@@ -187,3 +187,13 @@ test "spaces, hyphens and dots change no number, wherever they are" (
     expect number.is_in(other.text) == is_same and phones.parse(other.text)?.is_in(phone) == is_same
   }
 }
+
+test "a number in free text is known, with or without its (0)" (
+  spelling: Spelling,
+  gaps: List<List<Gap>>,
+) {
+  saved: Text = "home {spelling.spread(gaps)} evenings"
+  for other in Spelling.all {
+    expect phones.parse(other.text)?.is_in(saved) == (other.dialed == spelling.dialed)
+  }
+}
