@@ -49,7 +49,7 @@ Who may do what. Each role includes the one before it, and households don't sign
 - A number is shown as it was typed. Its link leaves out the extension, and the "(0)" of "+44 (0)20 7946 0958". Spaces, hyphens and dots inside "(0)" change neither what a link dials nor which numbers are the same.
 - Households don't share a number, since one that was entered twice could hold two animals. Numbers are compared by their last ten digits, including with those of past households, and two that dial alike are the same too. Two different extensions count as different numbers, and a number with none is the same as each of its extensions.
 - Households that an earlier release saved with the same number all stay, and their other details can still be edited.
-- A saved Phone that isn't one full number is kept, and the household's other details can still be edited. It's shown as typed, with "Check this number" and no link. No other household may be given a number whose last ten digits occur in a row among that Phone's digits.
+- A saved Phone that isn't one full number is kept, and the household's other details can still be edited. It's shown as typed, with "Check this number" and no link. No other household may be given a number whose last ten digits occur in a row among that Phone's digits, with or without the "(0)" of either.
 - Each saved edit that changes a household's name, its Phone or both adds one entry to its history, with who, when, and the old and new text of what changed. Everyone with a role can read it, and nobody else. An edit that's refused, changes nothing, or changes only the email or notes adds none. No edit touches a place or a hold.
 - A household that's first in several lines is named for each of them until one is offered. Its card says so, naming up to five of the others. Households don't rank their animals.
 - The message after an offer gives the Phone that's saved when the hold is placed, whatever the screen showed.

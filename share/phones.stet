@@ -53,17 +53,18 @@ fn are_digits(text: Str, fewest: Int, most: Int) -> Bool {
 // An earlier release saved free text, where there's no telling which of the digits are the number.
 pub fn Number.is_in(self, saved_phone: Str) -> Bool {
   if parse(saved_phone) is some(other) { return @is_same_as(other) }
-  digits_of(saved_phone).contains(@last_ten_digits())
+  readings = [digits_of(saved_phone), digits_of(without_national_zero(saved_phone))]
+  readings.any(it => it.contains(last_ten_digits(@main)) or it.contains(last_ten_digits(@dialed)))
 }
 
 // Two extensions of one switchboard reach different people.
 fn Number.is_same_as(self, other: Number) -> Bool {
-  (@last_ten_digits() == other.last_ten_digits() or @dialed == other.dialed)
+  (last_ten_digits(@main) == last_ten_digits(other.main) or @dialed == other.dialed)
     and (@extension is none or other.extension is none or @extension == other.extension)
 }
 
-fn Number.last_ten_digits(self) -> List<u8> {
-  digits = digits_of(@main)
+fn last_ten_digits(number: Str) -> List<u8> {
+  digits = digits_of(number)
   digits[max(0, digits.size - 10)..]
 }
 
