@@ -57,3 +57,56 @@ test "a long animal's name leaves the other names in a line readable on a phone"
     }
   })
 }
+
+// From the shortest name to the longest, with and without places to break it.
+fn allowed_names() -> List<Name> {
+  [
+    "Al",
+    "Sir Reginald Fluffington",
+    "Sir Reginald Fluffington the Third, Duke of the Back Kennels",
+    Name("W".repeat(60)),
+    Name("猫".repeat(60)),
+  ]
+}
+
+// Every row shows all of its name, at 12 characters or more to a line, with its × level with that.
+fn expect_readable_line(tab: BrowserTab) {
+  expect_within_screen(tab, ".line .name, .line .badge, .line button")
+  expect not tab.overflows_horizontally(css(".line li, .line li *:not(.name, svg, svg *)"))
+  for i, name in tab.texts(css(".line .name")) {
+    row: Text = ".line > li:nth-child({i + 1})"
+    box = tab.bounding_box(css("{row} .name"))
+    expect lines_taken(box) <= name.char_count().ceil_div(12)
+    if tab.count(css("{row} button")) == 0 { continue }
+    exit = tab.bounding_box(css("{row} button"))
+    expect box.x + box.width <= exit.x
+      and exit.y < box.y + box.height
+      and box.y < exit.y + exit.height
+  }
+}
+
+test "any names can be read in a line on a phone, each beside its own ×" {
+  set_time_limit(2m)
+  play(() => {
+    (staff, animal_name) = (signed_in("admin"), each(allowed_names()))
+    wanted = add_animal(staff, animal_name)
+    var households = List<HouseholdId>()
+    for i, name in allowed_names() {
+      details = Details { name, phone: Phone("503-555-010{i}") }
+      households.push(add_holder(staff, details, animal_name, wanted))
+    }
+
+    next = Details { name: animal_name, phone: "503-555-0199" }
+    _ = staff.send(Server.households.add(next, [wanted]))
+    tab = open_phone(staff, "/animals/{wanted}")
+    expect tab.count(css(".line > li")) == 6
+    expect_readable_line(tab)
+    for household in households {
+      tab.visit("/households/{household}")
+      expect_readable_line(tab)
+      tab.click(css(".line button"))
+      expect not tab.overflows_horizontally(css("dialog"))
+      tab.click("Cancel")
+    }
+  })
+}
