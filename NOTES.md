@@ -86,4 +86,5 @@ Who may do what. Each role includes the one before it, and households don't sign
 - An invitation belongs to whoever sent it last, and People shows who that is. One that was saved with no sender goes when any supervisor is disabled or lowered. Someone who is only invited as a supervisor doesn't count as one for that, since they can't have sent it.
 - If two supervisors change one account, the change that arrives last stands.
 - A photo is a JPEG, PNG, GIF or WebP of up to 5 MB, and keeps any location that's in it.
+- At 375 px, a line shows every name whole, with no sideways scrolling. A badge goes below the name if they don't fit side by side, and the × stays beside the name.
 - Times are shown in the reader's own time zone.

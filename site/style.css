@@ -26,7 +26,7 @@ fieldset[name=code] { display: contents }
 
 /* Forms */
 .form-dialog { width: 34rem }
-.choices { overflow-wrap: anywhere }
+dialog { overflow-wrap: anywhere }
 .choices small { display: block }
 .pair { display: grid; grid-template-columns: repeat(auto-fit, minmax(9rem, 1fr)); gap: 1rem; align-items: start }
 
@@ -64,8 +64,12 @@ span.phone { flex-wrap: wrap }
 
 /* Lines */
 .line { margin: 0 }
-.line > li { align-items: center; gap: 0.75rem }
-.line > li > .badge:last-child { margin-inline-end: 2.75rem }
+.line > li { flex-wrap: nowrap; align-items: start; gap: 0.75rem }
+.line > li > :is(.position, button) { flex: none; margin-block-start: 0.25rem }
+.place { display: flex; flex-wrap: wrap; align-items: center; gap: 0.25rem 0.75rem; overflow-wrap: anywhere }
+.place:last-child { margin-inline-end: 2.75rem }
+.place > div { flex: 1 1 auto }
+.place > .badge { max-width: 100%; white-space: normal }
 .line:empty { display: none }
 .position {
   display: grid; place-items: center; flex: none; width: 2rem; height: 2rem; border-radius: 50%;
@@ -122,7 +126,7 @@ span.phone { flex-wrap: wrap }
 .caller { flex-basis: 100% }
 
 /* History */
-.history { margin: 0; padding: 0; list-style: none }
+.history { margin: 0; padding: 0; list-style: none; overflow-wrap: anywhere }
 .history li { position: relative; margin: 0; margin-inline-start: 0.3rem; padding: 0 1.25rem 0.9rem; border-inline-start: 2px solid var(--border) }
 .history li:last-child { padding-block-end: 0; border-color: transparent }
 .history li::before {

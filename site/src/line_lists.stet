@@ -11,11 +11,10 @@ pub view AnimalLine(places: [ListedPlace]) {
     for place in places key place.household.id {
       <li>
         <span class="position">{place.position}</span>
-        <div>
+        <Place place={place}>
           <HouseholdLink household={place.household}/>
           <small>"In line since {locale.moment_date(place.id.joined, :month_and_day)}"</small>
-        </div>
-        <TurnAndExit place={place}/>
+        </Place>
       </li>
     }
   </ol>
@@ -27,22 +26,25 @@ pub view HouseholdLines(places: [ListedPlace]) {
     for place in places key place.animal.id {
       <li>
         <Portrait animal={place.animal}/>
-        <div>
+        <Place place={place}>
           <AnimalLink animal={place.animal}/>
           <small>"No. {place.position} of {place.line_size}"</small>
-        </div>
-        <TurnAndExit place={place}/>
+        </Place>
       </li>
     }
   </ul>
 }
 
-view TurnAndExit(place: ListedPlace) {
-  match place.turn {
-    :holding(_) => <span class="badge warning">"Has the hold"</span>
-    :busy(other) => <span class="badge">"Considering {other.name}"</span>
-    :next => <span class="badge primary">"Next"</span>
-    :waiting => {}
-  }
+// `children` names the other party. Its badge goes below that if they don't fit side by side.
+view Place(place: ListedPlace, children: view()) {
+  <div class="place">
+    <div class="captioned">children()</div>
+    match place.turn {
+      :holding(_) => <span class="badge warning">"Has the hold"</span>
+      :busy(other) => <span class="badge">"Considering {other.name}"</span>
+      :next => <span class="badge primary">"Next"</span>
+      :waiting => {}
+    }
+  </div>
   if place.turn is not :holding(_) { <LeaveLineButton place={place}/> }
 }
