@@ -17,9 +17,10 @@ test "a slow Switch opens when its reply comes" {
   play(() => {
     tab = open_friday().max.open_tab("/")
     press_slowly(tab, "Switch from Biscuit", 5s)
-    expect open_dialogs(tab).is_empty()
+    expect open_dialogs(tab).is_empty() and tab.texts(css("button[aria-busy]")) == ["Switch"]
     wait(10s)
     expect open_dialogs(tab) == ["Switch Alvarez from Biscuit"]
+    expect tab.count(css("button[aria-busy]")) == 0
   })
 }
 

@@ -131,7 +131,7 @@ view HoldButtons(hold: ShownHold, me: Me, on.step: Step) {
     <button aria-label="Pass on {@name}" on.click={on.step(:pass(hold))}>"Pass"</button>
     <button
       aria-label="Switch from {@name}"
-      aria-busy={ask_to_switch.running}
+      aria-busy={if ask_to_switch.running { true }}
       on.click={ask_to_switch(hold)}
     >
       "Switch"
