@@ -1,8 +1,5 @@
 # Notes
 
-## Open questions
-- **May a switch go past a household that's ahead and free?** The ticket for Switch doesn't list that among its refusals, but "Nobody jumps the line" always holds. So such a switch is refused, naming that household, and the dialog lists the animal but doesn't let it be picked. Allowing it would mean changing that rule.
-
 ## Rules that always hold
 Who may do what. Each role includes the one before it, and households don't sign in.
 
@@ -58,7 +55,7 @@ Who may do what. Each role includes the one before it, and households don't sign
 - An adoption is final. A returned animal is entered again, with a new line.
 - A pass takes the household off that animal's line only. If it's added again, it's at the back.
 - A switch is a pass and an offer to the same household, in one step. The new hold is offered by whoever switched it, at that moment, with no meeting or note, so its 48 hours start afresh. The history shows the pass, with the note, and then the offer. The household keeps its other places, any news that it's owed and any call on its card.
-  - The dialog lists the other animals that the household is in line for and that are ready and not on hold, in order of name, ignoring case and accents, or says that there are none. The list stays as it was when the dialog opened.
+  - The dialog lists the other animals that the household is in line for and that are ready and not on hold, in order of name, ignoring case and accents, or says that there are none. One for which a free household is ahead is listed, naming that household, and can't be picked. The list stays as it was when the dialog opened.
   - A switch is refused, saying why, if the hold that the screen showed has ended, if the chosen animal is on hold, paused, adopted or gone, if the household isn't in its line, or if a household that's ahead in it is free. Nothing is then changed or recorded.
 - Only the dialog that was asked for last opens, and it stays, with what was typed, until it's sent or closed. Switch opens when its list has come, and not at all if any other dialog or question has been asked for since, even one that's closed again.
 - While "Animals they'd like to meet" has text that wasn't picked, other than spaces, Told and Add a household are refused at that field. Nothing is saved, and the form keeps what was entered. The animal is never guessed, even from its whole label.
