@@ -8,13 +8,22 @@ An adoption list for an animal shelter. A household may wait for several animals
 
 A household is known by its phone number, so the Phone field takes just one full number, and refuses one that another household has. **A household that gives another number can still be entered twice,** and could then hold two animals.
 
+## Limits
+- A foreign number with its national 0 left in, other than as "(0)", can count as another number, and is dialed as typed.
+- An upgrade doesn't point out a household that was entered twice.
+- A search matches a number as it was punctuated.
+- Each switch starts a fresh 48 hours, however many there have been.
+- Renaming an animal adds nothing to the history.
+- Changing an invitation's role doesn't change its sender.
+- A photo that's cut short is accepted.
+
 ## Starting it
 
     ADMIN_EMAIL=you@example.com ADMIN_PASSWORD='a long password' stet run --watch
 
 Open http://127.0.0.1:8081 and sign in with those, as the first supervisor. Then invite colleagues from People. They can also create their own accounts, and see nothing until you give them a role. Any supervisor can demote or disable another, which withdraws that one's open invitations. Accounts that have accepted stay, so look those over at People. `stet run` prints the mail in place of sending it. The server also starts with no settings at all, but then there's no supervisor to let anyone in.
 
-`stet test` runs the tests, and `stet prove` the proofs. The tests and `--watch` need Node 22.15 or later, and two tests need Chromium.
+`stet test` runs the tests, and `stet prove` the proofs. The tests and `--watch` need Node 22.15 or later, and a few tests need Chromium.
 
 ## What's proved
 These hold for every change that the server can make, provided that Stet's store works as it says. They're also checked each time that the server saves. A household here is one entry, so one that was entered twice counts as two.
@@ -46,6 +55,7 @@ The next list is proved of single functions in the server, and has two gaps:
 With those gaps:
 
 - The next household to call is the first in line that holds no animal. There is one whenever anyone in the line is free, and a counselor's offer to it is accepted if the animal is ready and not on hold.
+- An offer that's accepted replies with the Phone that's saved for its household at that moment. That the message gives it is only tested.
 - The rules for lines let a household that's looking join any open line that it isn't in, and be taken off any whose animal it doesn't hold. That staff's requests to do so are accepted is only tested.
 - Editing a household changes no place and no hold.
 - A counselor's pass on the current hold is accepted, ends that hold, and removes just the one place.
@@ -77,7 +87,8 @@ With those gaps:
 - People acting at once, screens that are out of date, lost replies, crashes and restarts.
 - That no query about the shelter grows much faster than the shelter does, with up to 1,200 animals or a line of 1,200.
 - That the whole server agrees with a plain model, on generated days with three animals, three households and every role.
-- Everything about the page, photos and accounts.
+- That only the dialog that was asked for last opens, that a form joins every line that its animals field shows, and that any names fit a line at 375 px.
+- Everything else about the page, photos and accounts.
 
 ## Reading the code
 NOTES.md has the rules. In src/, start with records.stet and state.stet for what's saved, rules.stet for what every change has to pass, waitlist.stet and moves.stet for how the lines are read and changed, news.stet and calling.stet for what follows when one closes, and access.stet for who may do what. The page starts in site/src/app.stet.
