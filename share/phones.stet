@@ -15,21 +15,21 @@ pub fn parse(phone: Str) -> Number? {
 
 // What comes before "x" or "ext", and what comes after, without their punctuation.
 fn parts_of(phone: Str) -> (Text, Text?) {
-  bare = without_gaps(phone).replace("(", "").replace(")", "")
+  bare = without(phone, c => is_gap(c) or c is '(' | ')')
   marked = bare.lower_ascii().replace("ext", "x")
   (main, extension) = marked.cut('x')
   (Text(main), extension.map(digits => Text(digits)))
 }
 
-fn without_national_zero(phone: Str) -> Text { without_gaps(phone).replace("(0)", "") }
+fn without_national_zero(phone: Str) -> Text { without(phone, is_gap).replace("(0)", "") }
 
-fn without_gaps(phone: Str) -> Text {
-  var closed_up = ""
+fn without(phone: Str, is_dropped: fn(Char) -> Bool) -> Text {
+  var rest = ""
   for c in phone.chars {
-    if not is_gap(c) { closed_up.push_char(c) }
+    if not is_dropped(c) { rest.push_char(c) }
   }
 
-  closed_up
+  rest
 }
 
 // A number that's pasted may have the spaces and hyphens that typesetters use.
