@@ -53,20 +53,20 @@ test "an edit from a screen that's out of date doesn't undo a colleague's" with 
 test "the table and each file say where things stand for an animal" with scenarios, test_tabs {
   play(() => {
     shelter = open_shelter()
-    shelter.offer(shelter.biscuit, shelter.abara)
+    shelter.offer(:biscuit, :alvarez)
     tab = shelter.supervisor.open_tab("/animals")
     cells = css("td .name, td:nth-child(n+4)")
     expect tab.texts(cells)
-      == ["Biscuit", "On hold", "Abara", "3", "Mochi", "Ready to call", "Chen", "3"]
+      == ["Biscuit", "On hold", "Alvarez", "3", "Mochi", "Ready to call", "Chen", "3"]
     tab.click("Mochi")
     expect tab.texts(css(".line .name, .line .badge"))
-      == ["Abara", "Considering Biscuit", "Chen", "Next", "Berg"]
+      == ["Alvarez", "Considering Biscuit", "Chen", "Next", "Brooks"]
 
-    shelter.adopt(shelter.biscuit)
+    shelter.adopt(:biscuit)
     tab.visit("/animals")
     expect tab.texts(cells) == ["Mochi", "Ready to call", "Chen", "2"]
     tab.click("Adopted or gone")
-    expect tab.texts(cells) == ["Biscuit", "Adopted", "Abara", "0"]
+    expect tab.texts(cells) == ["Biscuit", "Adopted", "Alvarez", "0"]
     tab.click("Biscuit")
     expect not tab.is_visible("Add to line")
   })

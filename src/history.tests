@@ -6,7 +6,7 @@ import ./account { joined, signed_in }
 import ./main { play }
 import ./people { invited }
 import ./records { Name, Rewrite }
-import ./shelter { add_animal, add_household, open_shelter }
+import ./shelter { Family, add_animal, add_household, open_shelter }
 import ./households { Details }
 import ./lines
 import ./holds
@@ -15,17 +15,17 @@ test "each file tells what happened, who did it, and why a place was lost"
     with scenarios, test_tabs {
   play(() => {
     shelter = open_shelter()
-    shelter.offer(shelter.biscuit, shelter.abara)
-    tab = invited("cy", :counselor).0.open_tab("/animals/{shelter.biscuit}")
+    shelter.offer(:biscuit, :alvarez)
+    tab = invited("cy", :counselor).0.open_tab("/animals/{shelter.animal(:biscuit)}")
     tab.click("Pass on Biscuit")
     tab.type("Note (optional)", "Too bouncy")
     tab.click("Record the pass")
-    expect tab.texts(css(".history li:first-child p")) == ["Abara · Passed", "“Too bouncy”"]
+    expect tab.texts(css(".history li:first-child p")) == ["Alvarez · Passed", "“Too bouncy”"]
     expect tab.has_text(css(".history li:first-child"), "cy, Mar 1, 2027")
 
-    shelter.offer(shelter.biscuit, shelter.berg)
-    shelter.adopt(shelter.biscuit)
-    tab.visit("/households/{shelter.berg}")
+    shelter.offer(:biscuit, :brooks)
+    shelter.adopt(:biscuit)
+    tab.visit("/households/{shelter.household(:brooks)}")
     expect tab.texts(css(".event")) == [
       "Biscuit · Adopted",
       "Mochi · Left the line, having adopted another animal",
@@ -34,7 +34,7 @@ test "each file tells what happened, who did it, and why a place was lost"
       "Biscuit · Joined the line",
     ]
 
-    tab.visit("/households/{shelter.chen}")
+    tab.visit("/households/{shelter.household(:chen)}")
     tab.click("Take Chen off Mochi's line")
     tab.click("Take off the line")
     expect tab.texts(css(".event")) == [
@@ -49,15 +49,15 @@ test "each file tells what happened, who did it, and why a place was lost"
 test "a long history shows its newest entries, and the rest on request" with scenarios, test_tabs {
   play(() => {
     shelter = open_shelter()
-    for household in [shelter.abara, shelter.berg, shelter.chen] {
-      shelter.offer(shelter.biscuit, household)
-      shelter.pass(shelter.biscuit)
+    for family in [Family.alvarez, :brooks, :chen] {
+      shelter.offer(:biscuit, family)
+      shelter.pass(:biscuit)
     }
 
-    tab = shelter.supervisor.open_tab("/animals/{shelter.biscuit}")
+    tab = shelter.supervisor.open_tab("/animals/{shelter.animal(:biscuit)}")
     expect tab.count(css(".event")) == 8 and tab.texts(css(".event"))[0] == "Chen · Passed"
     tab.click("Show all 9")
-    expect tab.texts(css(".event"))[8] == "Abara · Joined the line"
+    expect tab.texts(css(".event"))[8] == "Alvarez · Joined the line"
   })
 }
 

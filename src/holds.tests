@@ -16,26 +16,27 @@ with scenarios
 test "a household that's considering one animal is skipped for another, and keeps its place" {
   play(() => {
     shelter = open_shelter()
-    expect shelter.turns(shelter.mochi) == ["Abara next", "Chen", "Berg"]
-    shelter.offer(shelter.biscuit, shelter.abara)
-    expect shelter.turns(shelter.mochi) == ["Abara busy", "Chen next", "Berg"]
-    shelter.offer(shelter.mochi, shelter.chen)
-    expect shelter.turns(shelter.mochi) == ["Abara busy", "Chen holds", "Berg next"]
-    expect shelter.turns(shelter.biscuit) == ["Abara holds", "Berg next", "Chen busy"]
+    expect shelter.turns(:mochi) == ["Alvarez next", "Chen", "Brooks"]
+    shelter.offer(:biscuit, :alvarez)
+    expect shelter.turns(:mochi) == ["Alvarez busy", "Chen next", "Brooks"]
+    shelter.offer(:mochi, :chen)
+    expect shelter.turns(:mochi) == ["Alvarez busy", "Chen holds", "Brooks next"]
+    expect shelter.turns(:biscuit) == ["Alvarez holds", "Brooks next", "Chen busy"]
   })
 }
 
 test "an offer that's refused says why" {
   play(() => {
     shelter = open_shelter()
-    shelter.offer(shelter.biscuit, shelter.abara)
-    expect shelter.offer(shelter.biscuit, shelter.berg) fails e
-      and e.message == "Biscuit is already on hold for Abara."
-    expect shelter.offer(shelter.mochi, shelter.abara) fails e
-      and e.message == "Abara is already considering Biscuit."
-    expect shelter.offer(shelter.mochi, shelter.berg) fails e
-      and e.message == "Berg isn't next in line for Mochi."
-    expect invited("sam").0.send(Server.holds.offer(shelter.mochi, shelter.chen)) fails e
+    shelter.offer(:biscuit, :alvarez)
+    expect shelter.offer(:biscuit, :brooks) fails e
+      and e.message == "Biscuit is already on hold for Alvarez."
+    expect shelter.offer(:mochi, :alvarez) fails e
+      and e.message == "Alvarez is already considering Biscuit."
+    expect shelter.offer(:mochi, :brooks) fails e
+      and e.message == "Brooks isn't next in line for Mochi."
+    expect invited("sam").0
+        .send(Server.holds.offer(shelter.animal(:mochi), shelter.household(:chen))) fails e
       and e.message.starts_with("Only a counselor")
   })
 }
@@ -45,20 +46,20 @@ test "when counselors race to offer two animals to one household, just one succe
     shelter = open_shelter()
     counselors = ["cy", "di", "ed", "flo"].map(name => invited(name, :counselor).0)
     replies = simulate(only: [], () => tasks.map_index(counselors.size, i => {
-      animal = if i % 2 == 0 { shelter.biscuit } else { shelter.mochi }
-      counselors[i].post_call(Server.holds.offer(animal, shelter.abara))
+      animal = if i % 2 == 0 { shelter.animal(:biscuit) } else { shelter.animal(:mochi) }
+      counselors[i].post_call(Server.holds.offer(animal, shelter.household(:alvarez)))
     }))
 
     expect replies.count(reply => reply.status() == 200) == 1
-    everyone = shelter.turns(shelter.biscuit) + shelter.turns(shelter.mochi)
-    expect everyone.filter(turn => turn.ends_with("holds")) == ["Abara holds"]
+    everyone = shelter.turns(:biscuit) + shelter.turns(:mochi)
+    expect everyone.filter(turn => turn.ends_with("holds")) == ["Alvarez holds"]
   })
 }
 
-// Biscuit's line is just Abara. With so little to set up, a race gets through many more orders.
+// Biscuit's line is just Alvarez. With so little to set up, a race gets through many more orders.
 fn one_line(staff: TestClient) -> (AnimalId, HouseholdId) {
   biscuit = add_animal(staff, "Biscuit")
-  details = Details { name: "Abara", phone: "503-555-0101" }
+  details = Details { name: "Alvarez", phone: "503-555-0101" }
   (biscuit, staff.send(Server.households.add(details, [biscuit])))
 }
 
@@ -67,12 +68,12 @@ type Rival = offer | pause | mark_gone | withdraw | leave
 test "when an offer races with a step that rules it out, just one succeeds" {
   play(() => {
     (rival, staff) = (each(Rival.all), signed_in("admin"))
-    (biscuit, abara) = one_line(staff)
+    (biscuit, alvarez) = one_line(staff)
     place = copy staff.send(Server.lines.for_animal(biscuit))[0].id
-    (animal, household) = (seen_animal(staff, biscuit), seen_household(staff, abara))
+    (animal, household) = (seen_animal(staff, biscuit), seen_household(staff, alvarez))
     racers = [Rival.offer, rival]
     statuses = simulate(only: [], () => tasks.map(racers, racer => match racer {
-      :offer => staff.post_call(Server.holds.offer(biscuit, abara))
+      :offer => staff.post_call(Server.holds.offer(biscuit, alvarez))
       :pause => staff.post_call(Server.availability.pause(animal, "Ill"))
       :mark_gone => staff.post_call(Server.availability.mark_gone(biscuit, "Reclaimed"))
       :withdraw => staff.post_call(Server.availability.withdraw(household, "Moving house"))
@@ -88,8 +89,8 @@ test "when an offer races with a step that rules it out, just one succeeds" {
 test "when an adoption, a pass and a supervisor race to settle a hold, it has one outcome" {
   play(() => {
     staff = signed_in("admin")
-    (biscuit, abara) = one_line(staff)
-    _ = staff.send(Server.holds.offer(biscuit, abara))
+    (biscuit, alvarez) = one_line(staff)
+    _ = staff.send(Server.holds.offer(biscuit, alvarez))
     :on_hold(hold) = staff.send(Server.animals.file(biscuit)).standing else panic("it's on hold")
     racers = [
       Server.holds.adopt(hold.id),
@@ -98,7 +99,7 @@ test "when an adoption, a pass and a supervisor race to settle a hold, it has on
     ]
 
     statuses = simulate(only: [], () => tasks.map(racers, it => staff.post_call(it).status()))
-    expect statuses == match staff.send(Server.households.file(abara)).search {
+    expect statuses == match staff.send(Server.households.file(alvarez)).search {
       :adopted(_) => [200, 400, 400]
       :in_no_line => [400, 200, 400]
       :waiting => [400, 400, 200]
@@ -111,69 +112,67 @@ test "an offer that's sent again is made once, through crashes and restarts" {
   play(() => {
     shelter = open_shelter()
     same_call = shelter.supervisor.with_header("idempotency-key", "first-offer")
-    offering = Server.holds.offer(shelter.biscuit, shelter.abara)
+    offering = Server.holds.offer(shelter.animal(:biscuit), shelter.household(:alvarez))
     _ = simulate(() => same_call.post_call(offering))
     expect same_call.send(offering) == "503-555-0101"
     kill()
     start([])
-    expect shelter.turns(shelter.biscuit) == ["Abara holds", "Berg next", "Chen"]
-    expect shelter.turns(shelter.mochi) == ["Abara busy", "Chen next", "Berg"]
+    expect shelter.turns(:biscuit) == ["Alvarez holds", "Brooks next", "Chen"]
+    expect shelter.turns(:mochi) == ["Alvarez busy", "Chen next", "Brooks"]
   })
 }
 
 test "after a pass, a skipped household is called before anyone who was behind it" {
   play(() => {
     shelter = open_shelter()
-    shelter.offer(shelter.biscuit, shelter.abara)
-    shelter.offer(shelter.mochi, shelter.chen)
-    shelter.pass(shelter.biscuit)
-    expect shelter.turns(shelter.biscuit) == ["Berg next", "Chen busy"]
-    expect shelter.turns(shelter.mochi) == ["Abara next", "Chen holds", "Berg"]
-    shelter.pass(shelter.mochi)
-    expect shelter.turns(shelter.mochi) == ["Abara next", "Berg"]
+    shelter.offer(:biscuit, :alvarez)
+    shelter.offer(:mochi, :chen)
+    shelter.pass(:biscuit)
+    expect shelter.turns(:biscuit) == ["Brooks next", "Chen busy"]
+    expect shelter.turns(:mochi) == ["Alvarez next", "Chen holds", "Brooks"]
+    shelter.pass(:mochi)
+    expect shelter.turns(:mochi) == ["Alvarez next", "Brooks"]
   })
 }
 
 test "an adoption closes the animal's line, and takes the household out of the others" {
   play(() => {
     shelter = open_shelter()
-    shelter.offer(shelter.biscuit, shelter.abara)
-    shelter.offer(shelter.mochi, shelter.chen)
-    shelter.adopt(shelter.biscuit)
-    expect shelter.turns(shelter.biscuit).is_empty()
-    expect shelter.turns(shelter.mochi) == ["Chen holds", "Berg next"]
-    expect shelter.supervisor.send(Server.lines.join(shelter.biscuit, shelter.berg)) fails e
-      and e.message == "Biscuit's line has closed."
-    expect shelter.supervisor.send(Server.lines.join(shelter.mochi, shelter.abara)) fails e
-      and e.message == "Abara is no longer looking."
+    shelter.offer(:biscuit, :alvarez)
+    shelter.offer(:mochi, :chen)
+    shelter.adopt(:biscuit)
+    expect shelter.turns(:biscuit).is_empty()
+    expect shelter.turns(:mochi) == ["Chen holds", "Brooks next"]
+    expect shelter.join(:biscuit, :brooks) fails e and e.message == "Biscuit's line has closed."
+    expect shelter.join(:mochi, :alvarez) fails e and e.message == "Alvarez is no longer looking."
   })
 }
 
 test "an outcome from a screen that's out of date doesn't settle the next household's hold" {
   play(() => {
     shelter = open_shelter()
-    shelter.offer(shelter.biscuit, shelter.abara)
-    ended = shelter.hold_on(shelter.biscuit)
-    shelter.pass(shelter.biscuit)
-    shelter.offer(shelter.biscuit, shelter.berg)
+    shelter.offer(:biscuit, :alvarez)
+    ended = shelter.hold_on(:biscuit)
+    shelter.pass(:biscuit)
+    shelter.offer(:biscuit, :brooks)
     for outcome in [Server.holds.adopt(ended), Server.holds.pass(ended)] {
       expect shelter.supervisor.send(outcome) fails e and e.message.contains("already ended")
     }
 
-    expect shelter.turns(shelter.biscuit) == ["Berg holds", "Chen next"]
+    expect shelter.turns(:biscuit) == ["Brooks holds", "Chen next"]
   })
 }
 
 test "staff can't settle a hold, even by taking its household off the line" {
   play(() => {
     (shelter, (sam, _)) = (open_shelter(), invited("sam"))
-    shelter.offer(shelter.biscuit, shelter.abara)
-    hold = shelter.hold_on(shelter.biscuit)
+    shelter.offer(:biscuit, :alvarez)
+    hold = shelter.hold_on(:biscuit)
     for outcome in [Server.holds.adopt(hold), Server.holds.pass(hold)] {
       expect sam.send(outcome) fails e and e.kind is :forbidden
     }
 
-    place = copy sam.send(Server.lines.for_animal(shelter.biscuit))[0].id
+    place = copy sam.send(Server.lines.for_animal(shelter.animal(:biscuit)))[0].id
     expect sam.send(Server.lines.leave(place)) fails e and e.message.contains("holds this animal")
   })
 }

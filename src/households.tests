@@ -7,7 +7,7 @@ import ./availability
 import ./main { play }
 import ./people { invited }
 import ./roles { Role }
-import ./shelter { add_animal, add_household, open_shelter, seen_household }
+import ./shelter { Family, add_animal, add_household, open_shelter, seen_household }
 import ./lines
 
 with scenarios, test_tabs
@@ -16,11 +16,11 @@ pub const not_one_number = "Enter one full number, such as 503-555-0141 x12 or +
 
 fn expect_refused_at_field(tab: BrowserTab, phone: Str, button: Str) {
   tab.type("Phone", phone)
-  tab.type("Email", "abara@example.com")
+  tab.type("Email", "alvarez@example.com")
   tab.click(button)
   expect tab.has_text(css(".pair > div:first-child"), not_one_number)
   expect ["Name", "Phone", "Email"].map(label => tab.value(label))
-    == ["Abara", phone, "abara@example.com"]
+    == ["Alvarez", phone, "alvarez@example.com"]
 }
 
 test "a household needs a number to call, which staff can correct" {
@@ -28,7 +28,7 @@ test "a household needs a number to call, which staff can correct" {
     mistake = each("ask Sam", "(503) 555-0141 9-5")
     tab = invited("sam").0.open_tab("/households")
     tab.click("Add a household")
-    tab.type("Name", "Abara")
+    tab.type("Name", "Alvarez")
     expect_refused_at_field(tab, mistake, "Add household")
     tab.type("Phone", "503-555-0101")
     tab.click("Add household")
@@ -39,7 +39,7 @@ test "a household needs a number to call, which staff can correct" {
     tab.click("Save")
     expect tab.attribute(css("a.phone"), "href") == "tel:5035550199"
     tab.click("Households")
-    expect tab.texts(css("td .name, td small")) == ["Abara", "503-555-0199"]
+    expect tab.texts(css("td .name, td small")) == ["Alvarez", "503-555-0199"]
   })
 }
 
@@ -48,11 +48,11 @@ test "a click beside a form doesn't lose what was typed in it, and Escape still 
   play(() => {
     tab = signed_in("admin").open_tab("/households")
     tab.click("Add a household")
-    tab.type("Name", "Abara")
+    tab.type("Name", "Alvarez")
     tab.point_at(css("dialog"), -40.0, 40.0)
     tab.pointer_down()
     tab.pointer_up()
-    expect tab.is_visible("New household") and tab.value("Name") == "Abara"
+    expect tab.is_visible("New household") and tab.value("Name") == "Alvarez"
     tab.press("escape")
     expect not tab.is_visible("New household")
   })
@@ -69,7 +69,7 @@ test "a household's link dials its number, and nothing else" {
     )
 
     staff = signed_in("admin")
-    tab = staff.open_tab("/households/{add_household(staff, "Abara", Phone(phone))}")
+    tab = staff.open_tab("/households/{add_household(staff, "Alvarez", Phone(phone))}")
     expect tab.attribute(css("a.phone"), "href") == link and tab.texts(css("a.phone")) == [phone]
   })
 }
@@ -77,11 +77,11 @@ test "a household's link dials its number, and nothing else" {
 test "the table and each file say what a household is waiting for" {
   play(() => {
     shelter = open_shelter()
-    shelter.offer(shelter.mochi, shelter.abara)
+    shelter.offer(:mochi, :alvarez)
     _ = add_household(shelter.supervisor, "Diaz")
     tab = shelter.supervisor.open_tab("/households")
     expect tab.texts(css("td .badge")) == ["Considering Mochi", "Waiting", "Waiting", "In no line"]
-    tab.click("Abara")
+    tab.click("Alvarez")
     expect tab.texts(css(".line small")) == ["No. 1 of 3", "No. 1 of 3"]
     expect tab.texts(css(".line .name, .line .badge"))
       == ["Biscuit", "Considering Mochi", "Mochi", "Has the hold"]
@@ -89,18 +89,19 @@ test "the table and each file say what a household is waiting for" {
     tab.click("Adopt Mochi")
     tab.click("Record the adoption")
     tab.click("Households")
-    expect tab.texts(css("td .name, td.wrap")) == ["Berg", "Biscuit", "Chen", "Biscuit", "Diaz", ""]
+    expect tab.texts(css("td .name, td.wrap"))
+      == ["Brooks", "Biscuit", "Chen", "Biscuit", "Diaz", ""]
     tab.click("No longer looking")
-    expect tab.texts(css("td .name, td .badge")) == ["Abara", "Adopted Mochi"]
+    expect tab.texts(css("td .name, td .badge")) == ["Alvarez", "Adopted Mochi"]
   })
 }
 
 test "a household can't be entered twice, however its number is written" {
   play(() => {
     (sam, _) = invited("sam")
-    id = add_household(sam, "Abara", "(503) 555-0141")
+    id = add_household(sam, "Alvarez", "(503) 555-0141")
     expect add_household(sam, "Ngozi", "+1 503.555.0141") fails e
-      and e.message == "Abara has already been entered with this number."
+      and e.message == "Alvarez has already been entered with this number."
 
     saved = sam.send(Server.households.file(id)).details
     _ = sam.send(Server.households.update(id, Edit.of(saved, Details { ..saved, name: "Ngozi" })))
@@ -160,16 +161,16 @@ test "an edit can't give a household another's number, until that one has given 
     shelter = open_shelter()
     staff = shelter.supervisor
 
-    // One of these was entered before Berg, and the other after.
-    for (phone, owner) in [("503.555.0101", "Abara"), ("(503) 555 0103", "Chen")] {
-      expect change_phone(staff, shelter.berg, Phone(phone)) fails e
+    // One of these was entered before Brooks, and the other after.
+    for (phone, owner) in [("503.555.0101", "Alvarez"), ("(503) 555 0103", "Chen")] {
+      expect change_phone(staff, shelter.household(:brooks), Phone(phone)) fails e
         and e.message == "{owner} has already been entered with this number."
-      expect staff.send(Server.households.file(shelter.berg)).details
-        == Details { name: "Berg", phone: "503-555-0102" }
+      expect staff.send(Server.households.file(shelter.household(:brooks))).details
+        == Family.brooks.details()
     }
 
-    change_phone(staff, shelter.abara, "503-555-0199")
-    change_phone(staff, shelter.berg, "503-555-0101")
+    change_phone(staff, shelter.household(:alvarez), "503-555-0199")
+    change_phone(staff, shelter.household(:brooks), "503-555-0101")
     expect staff.send(Server.households.list()).map(file => file.details.phone)
       == ["503-555-0199", "503-555-0101", "503-555-0103"]
   })
@@ -179,20 +180,23 @@ test "a household that has adopted or withdrawn keeps its number" {
   play(() => {
     shelter = open_shelter()
     staff = shelter.supervisor
-    shelter.offer(shelter.biscuit, shelter.abara)
-    shelter.adopt(shelter.biscuit)
-    staff.send(Server.availability.withdraw(seen_household(staff, shelter.chen), "Moving house"))
+    shelter.offer(:biscuit, :alvarez)
+    shelter.adopt(:biscuit)
+    staff.send(
+      Server.availability.withdraw(seen_household(staff, shelter.household(:chen)), "Moving house")
+    )
     phones: List<Phone> = ["503-555-0101", "503-555-0103"]
     for phone in phones {
       expect add_household(staff, "Diaz", phone) fails e and e.message.contains("already been")
-      expect change_phone(staff, shelter.berg, phone) fails e and e.message.contains("already been")
+      expect change_phone(staff, shelter.household(:brooks), phone) fails e
+        and e.message.contains("already been")
     }
   })
 }
 
 test "when several people enter one household at once, it's entered once" {
   play(() => {
-    (staff, details) = (signed_in("admin"), Details { name: "Abara", phone: "503-555-0101" })
+    (staff, details) = (signed_in("admin"), Details { name: "Alvarez", phone: "503-555-0101" })
     replies = simulate(only: [], () => {
       tasks.map_index(3, _ => staff.post_call(Server.households.add(details, [])))
     })
@@ -266,7 +270,7 @@ test "spaces, hyphens and dots inside (0) don't let a number in twice" {
     }
 
     expect shelter.supervisor.send(Server.households.list()).map(file => file.details.name)
-      == ["Abara", "Berg", "Chen", "Dupont"]
+      == ["Alvarez", "Brooks", "Chen", "Dupont"]
   })
 }
 
@@ -287,7 +291,7 @@ test "a zero in parentheses doesn't make a number that's in saved free text new"
 
 test "a household that was saved with another's number can still be corrected" {
   var db = State {}
-  for id in ["abara", "ngozi"] {
+  for id in ["alvarez", "ngozi"] {
     db.households.put(HouseholdId(id), Household { name: "Someone", entered: Moment.epoch() })
     db.contacts.put(HouseholdId(id), Private(id, Contact { phone: "503-555-0101" }))
   }

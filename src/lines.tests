@@ -2,16 +2,15 @@ import test_tabs { css }
 import server/scenarios { wait }
 import ./main { play }
 import ./people { invited }
-import ./shelter { add_animal, open_shelter }
+import ./shelter { add_animal, line_of, open_shelter }
 
 with scenarios
 
 test "each line is in the order that it was joined" {
   play(() => {
     shelter = open_shelter()
-    expect shelter.line(shelter.mochi) == ["Abara", "Chen", "Berg"]
-    places = shelter.supervisor.send(Server.lines.for_household(shelter.berg))
-    expect places.map(it => "{it.animal.name} {it.position}") == ["Biscuit 2", "Mochi 3"]
+    expect shelter.line(:mochi) == ["Alvarez", "Chen", "Brooks"]
+    expect shelter.places(:brooks) == ["Biscuit 2", "Mochi 3"]
   })
 }
 
@@ -19,11 +18,12 @@ test "a household can't join a line twice, or one that doesn't exist" {
   play(() => {
     shelter = open_shelter()
     staff = shelter.supervisor
-    expect staff.send(Server.lines.join(shelter.mochi, shelter.abara)) fails e
-      and e.message.contains("already in")
-    expect staff.send(Server.lines.join("nobody", shelter.abara)) fails e and e.kind is :not_found
-    expect staff.send(Server.lines.join(shelter.mochi, "nobody")) fails e and e.kind is :not_found
-    expect shelter.line(shelter.mochi) == ["Abara", "Chen", "Berg"]
+    expect shelter.join(:mochi, :alvarez) fails e and e.message.contains("already in")
+    expect staff.send(Server.lines.join("nobody", shelter.household(:alvarez))) fails e
+      and e.kind is :not_found
+    expect staff.send(Server.lines.join(shelter.animal(:mochi), "nobody")) fails e
+      and e.kind is :not_found
+    expect shelter.line(:mochi) == ["Alvarez", "Chen", "Brooks"]
   })
 }
 
@@ -31,13 +31,13 @@ test "a household that comes back is last, and an old screen can't remove its ne
   play(() => {
     shelter = open_shelter()
     staff = shelter.supervisor
-    leaving = Server.lines.leave(staff.send(Server.lines.for_animal(shelter.mochi))[0].id)
+    leaving = Server.lines.leave(staff.send(Server.lines.for_animal(shelter.animal(:mochi)))[0].id)
     staff.send(leaving)
     wait(1s)
-    staff.send(Server.lines.join(shelter.mochi, shelter.abara))
+    shelter.join(:mochi, :alvarez)
     expect staff.send(leaving) fails e and e.message.contains("already left")
-    expect shelter.line(shelter.mochi) == ["Chen", "Berg", "Abara"]
-    expect shelter.line(shelter.biscuit) == ["Abara", "Berg", "Chen"]
+    expect shelter.line(:mochi) == ["Chen", "Brooks", "Alvarez"]
+    expect shelter.line(:biscuit) == ["Alvarez", "Brooks", "Chen"]
   })
 }
 
@@ -67,16 +67,16 @@ test "a new household joins the back of each line that it wants" with test_tabs 
 test "staff take a household off an animal's line, and add it again" with test_tabs {
   play(() => {
     shelter = open_shelter()
-    tab = invited("sam").0.open_tab("/animals/{shelter.mochi}")
-    tab.click("Take Abara off Mochi's line")
+    tab = invited("sam").0.open_tab("/animals/{shelter.animal(:mochi)}")
+    tab.click("Take Alvarez off Mochi's line")
     tab.click("Take off the line")
-    expect tab.texts(css(".position, .line .name")) == ["1", "Chen", "2", "Berg"]
+    expect tab.texts(css(".position, .line .name")) == ["1", "Chen", "2", "Brooks"]
 
     tab.type("Household to add", "555")
-    expect tab.texts(css("[role=option]")) == ["Abara, 503-555-0101"]
-    tab.click("Abara, 503-555-0101")
+    expect tab.texts(css("[role=option]")) == ["Alvarez, 503-555-0101"]
+    tab.click("Alvarez, 503-555-0101")
     tab.click("Add to line")
-    expect tab.texts(css(".position, .line .name")) == ["1", "Chen", "2", "Berg", "3", "Abara"]
+    expect tab.texts(css(".position, .line .name")) == ["1", "Chen", "2", "Brooks", "3", "Alvarez"]
   })
 }
 
@@ -85,10 +85,10 @@ test "of two animals with the same name, the one that's picked is joined" with t
     shelter = open_shelter()
     (first, second) =
       (add_animal(shelter.supervisor, "Luna"), add_animal(shelter.supervisor, "Luna"))
-    tab = shelter.supervisor.open_tab("/households/{shelter.chen}")
+    tab = shelter.supervisor.open_tab("/households/{shelter.household(:chen)}")
     tab.type("Animal to wait for", "lu")
     tab.click(css("[role=option]:last-child"))
     tab.click("Add to line")
-    expect shelter.line(first).is_empty() and shelter.line(second) == ["Chen"]
+    expect [first, second].map(luna => line_of(shelter.supervisor, luna)) == [[], ["Chen"]]
   })
 }

@@ -14,19 +14,24 @@ import ./main { play }
 import ./people { invited }
 import ./records { Event, Plan, Settlement }
 import ./roles { Role }
-import ./shelter { Shelter, add_animal, open_shelter, seen_animal, seen_household }
+import ./shelter { Shelter, open_shelter, seen_animal, seen_household }
 import ./skips
 import ./stalls
 import ./standing { Standing }
 import ./switching
 import ./to_tell
 
-type Pet = biscuit | mochi | clover
+// These are just three of each from the shelter's cast, so that steps often name the same one.
+table Pet | cast: shelter.Pet {
+  biscuit | :biscuit
+  mochi   | :mochi
+  clover  | :clover
+}
 
-table Family | label: Str {
-  abara      | "Abara"
-  berg       | "Berg"
-  chen       | "Chen"
+table Family | label: Str | cast: shelter.Family {
+  alvarez    | "Alvarez"  | :alvarez
+  brooks     | "Brooks"   | :brooks
+  chen       | "Chen"     | :chen
 }
 
 // A meeting in 13 days is too late once a day has passed since the offer.
@@ -298,7 +303,7 @@ fn Model.apply(edit self, step: Step) -> Bool {
       @remove(pet, family, :left_line)
     }
     :offer(pet, family) => return @offer(pet, family)
-    :offer_to_next(pet) => return @offer(pet, @next(pet) else :abara)
+    :offer_to_next(pet) => return @offer(pet, @next(pet) else :alvarez)
     :plan(pet, meeting) => return @plan(pet, meeting.map(it => @now + it.hours_from_now))
     :pass(pet) => return @end_hold(pet, false, :passed)
     :switch(given_up, chosen) => return @switch(given_up, chosen)
@@ -361,11 +366,12 @@ fn Model.apply(edit self, step: Step) -> Bool {
 // ## The server
 
 // `clients` has one for each role, in order.
-data Real { shelter: Shelter, clover: AnimalId, clients: List<TestClient>, opened: Moment }
+data Real { shelter: Shelter, clients: List<TestClient>, opened: Moment }
 
 fn open_real() -> Real {
   opened = Clock.now()
-  shelter = open_shelter()
+  var shelter = open_shelter()
+  shelter.admit(:clover)
   clients: List<TestClient> = [
     joined("newcomer"),
     invited("staff", :staff).0,
@@ -373,16 +379,11 @@ fn open_real() -> Real {
     copy shelter.supervisor,
   ]
 
-  Real { clover: add_animal(shelter.supervisor, "Clover"), shelter, clients, opened }
+  Real { shelter, clients, opened }
 }
 
-fn Real.animal(self, pet: Pet) -> AnimalId {
-  copy [@shelter.biscuit, @shelter.mochi, @clover][Int(pet)]
-}
-
-fn Real.household(self, family: Family) -> HouseholdId {
-  copy [@shelter.abara, @shelter.berg, @shelter.chen][Int(family)]
-}
+fn Real.animal(self, pet: Pet) -> AnimalId { @shelter.animal(pet.cast) }
+fn Real.household(self, family: Family) -> HouseholdId { @shelter.household(family.cast) }
 
 fn Real.seen_pet(self, pet: Pet) -> Seen<availability.AnimalRevision> {
   seen_animal(@shelter.supervisor, @animal(pet))
@@ -448,7 +449,12 @@ fn Real.apply(self, role: Role, step: Step) {
     :leave(pet, family) => client.send(Server.lines.leave(@place(pet, family)))
     :offer(pet, family) => _ = client.send(Server.holds.offer(@animal(pet), @household(family)))
     :offer_to_next(pet) => {
-      named = if @standing(pet) is :to_call(call) { call.household.id } else { @household(:abara) }
+      named = if @standing(pet) is :to_call(call) {
+        call.household.id
+      } else {
+        @household(:alvarez)
+      }
+
       _ = client.send(Server.holds.offer(@animal(pet), named))
     }
     :plan(pet, meeting) => {
@@ -530,8 +536,8 @@ fn as_in_model(newest_first: [history.ShownEntry]) -> List<ModelEntry> {
 // The lines that `open_shelter` makes.
 fn open_model(opened: Moment) -> Model {
   joins: List<Step> = [
-    :join(:biscuit, :abara), :join(:biscuit, :berg), :join(:biscuit, :chen),
-    :join(:mochi, :abara), :join(:mochi, :chen), :join(:mochi, :berg),
+    :join(:biscuit, :alvarez), :join(:biscuit, :brooks), :join(:biscuit, :chen),
+    :join(:mochi, :alvarez), :join(:mochi, :chen), :join(:mochi, :brooks),
   ]
 
   var model = Model { opened, author: "supervisor" }
@@ -553,7 +559,7 @@ fn compare(steps: [(Role, Step)]) {
     is_accepted = model.apply(step)
     expect real.is_accepted(role, step) == is_accepted
     for pet in Pet.all {
-      expect real.shelter.turns(real.animal(pet)) == model.turns(pet)
+      expect real.shelter.turns(pet.cast) == model.turns(pet)
       expect real.card(pet) == model.card(pet)
       if model.holder(pet) is some(family) {
         expect real.choices(family) == model.choices(pet, family)
@@ -583,7 +589,7 @@ fn compare(steps: [(Role, Step)]) {
 fn opening(first: Pet, second: Pet) -> List<(Role, Step)> {
   [
     (:staff, :join(:clover, :chen)),
-    (:supervisor, :join(:clover, :abara)),
+    (:supervisor, :join(:clover, :alvarez)),
     (:supervisor, :offer_to_next(first)),
     (:counselor, :offer_to_next(second)),
   ]
@@ -604,19 +610,19 @@ test "the server agrees with the model over a week of rare turns" with scenarios
   ]
 
   pausing: List<Step> = [
-    :pause(:clover), :pause(:clover), :join(:clover, :berg), :offer(:clover, :berg), :restart,
-    :resume(:clover), :resume(:clover), :offer(:clover, :berg), :pause(:clover),
+    :pause(:clover), :pause(:clover), :join(:clover, :brooks), :offer(:clover, :brooks), :restart,
+    :resume(:clover), :resume(:clover), :offer(:clover, :brooks), :pause(:clover),
     :mark_gone(:clover),
   ]
 
   leaving: List<Step> = [
     :end_hold(:clover, true), :pause(:clover), :mark_gone(:clover), :mark_gone(:clover),
-    :resume(:clover), :pause(:clover), :join(:clover, :berg),
+    :resume(:clover), :pause(:clover), :join(:clover, :brooks),
   ]
 
   adopting_twice: List<Step> = [
-    :adopt(:biscuit), :pause(:biscuit), :mark_gone(:biscuit), :withdraw(:abara),
-    :look_again(:abara), :join(:mochi, :abara), :withdraw(:berg), :pass(:mochi),
+    :adopt(:biscuit), :pause(:biscuit), :mark_gone(:biscuit), :withdraw(:alvarez),
+    :look_again(:alvarez), :join(:mochi, :alvarez), :withdraw(:brooks), :pass(:mochi),
     :offer_to_next(:mochi), :adopt(:mochi),
   ]
 
@@ -627,10 +633,10 @@ test "the server agrees with the model over a week of rare turns" with scenarios
 test "the server agrees with the model over a day of switches" with scenarios {
   set_time_limit(5m)
 
-  // Abara holds Biscuit and Chen holds Mochi. Clover's line is Chen, Abara, and then Berg.
+  // Alvarez holds Biscuit and Chen holds Mochi. Clover's line is Chen, Alvarez, and then Brooks.
   steps: List<Step> = [
-    :join(:clover, :berg), :switch(:biscuit, :mochi), :switch(:biscuit, :biscuit),
-    :plan(:biscuit, :in_an_hour), :next_day, :switch(:biscuit, :clover), :offer(:biscuit, :berg),
+    :join(:clover, :brooks), :switch(:biscuit, :mochi), :switch(:biscuit, :biscuit),
+    :plan(:biscuit, :in_an_hour), :next_day, :switch(:biscuit, :clover), :offer(:biscuit, :brooks),
     :end_hold(:mochi, true), :switch(:biscuit, :mochi), :pause(:mochi), :switch(:clover, :mochi),
     :resume(:mochi), :switch(:clover, :mochi), :switch(:biscuit, :clover), :restart,
     :pass(:biscuit), :offer(:biscuit, :chen), :switch(:biscuit, :clover), :adopt(:mochi),
@@ -663,15 +669,15 @@ test "the server agrees with the model about calls" (attempts: Attempts) with sc
 test "the server agrees with the model over days of unanswered calls" with scenarios {
   set_time_limit(5m)
   play(() => compare_calls([
-    Attempt { family: :berg, ending: :no_answer },
+    Attempt { family: :brooks, ending: :no_answer },
     Attempt { family: :chen, meanwhile: :take_card(:chen), ending: none },
-    Attempt { family: :berg, meanwhile: :adopt(:biscuit), ending: :no_answer },
-    Attempt { family: :berg, meanwhile: :next_day, ending: :no_answer },
+    Attempt { family: :brooks, meanwhile: :adopt(:biscuit), ending: :no_answer },
+    Attempt { family: :brooks, meanwhile: :next_day, ending: :no_answer },
     Attempt { role: :supervisor, family: :chen, meanwhile: :restart, ending: :told_withdrawing },
-    Attempt { family: :berg, ending: :told_joining(:clover, :mochi) },
+    Attempt { family: :brooks, ending: :told_joining(:clover, :mochi) },
     Attempt {
-      family: :berg,
-      meanwhile: :end_call(:berg, :told),
+      family: :brooks,
+      meanwhile: :end_call(:brooks, :told),
       ending: :told_joining(:clover, none),
     },
     Attempt { role: :supervisor, family: :chen, meanwhile: :adopt(:clover), ending: :told },

@@ -7,15 +7,15 @@ import ./shelter { Shelter, open_shelter }
 
 with scenarios, test_tabs
 
-// Abara holds Biscuit, since just after 9:00 on Monday, March 1.
+// Alvarez holds Biscuit, since just after 9:00 on Monday, March 1.
 fn shelter_with_hold() -> Shelter {
   shelter = open_shelter()
-  shelter.offer(shelter.biscuit, shelter.abara)
+  shelter.offer(:biscuit, :alvarez)
   shelter
 }
 
 fn is_stalled(shelter: Shelter) -> Bool {
-  shelter.supervisor.send(Server.animals.file(shelter.biscuit)).standing is :on_hold(hold)
+  shelter.supervisor.send(Server.animals.file(shelter.animal(:biscuit))).standing is :on_hold(hold)
     and hold.is_stalled
 }
 
@@ -29,7 +29,7 @@ test "a hold stalls 48 hours after the offer, and a note doesn't put that off" {
     shelter = shelter_with_hold()
     wait(47h + 59m)
     noting = Edit.of(Plan {}, Plan { note: "Left a voicemail" })
-    _ = shelter.supervisor.send(Server.stalls.set_plan(shelter.hold_on(shelter.biscuit), noting))
+    _ = shelter.supervisor.send(Server.stalls.set_plan(shelter.hold_on(:biscuit), noting))
     expect not is_stalled(shelter)
     wait(1m)
     expect is_stalled(shelter)
@@ -62,7 +62,7 @@ test "a supervisor ends a hold, and chooses whether the household keeps its plac
   play(() => {
     shelter = shelter_with_hold()
     keeps_place = each(true, false)
-    tab = shelter.supervisor.open_tab("/animals/{shelter.biscuit}")
+    tab = shelter.supervisor.open_tab("/animals/{shelter.animal(:biscuit)}")
     tab.click("End hold on Biscuit")
     tab.click(
       if keeps_place {
@@ -75,22 +75,22 @@ test "a supervisor ends a hold, and chooses whether the household keeps its plac
     tab.click("End the hold")
 
     expected: List<Text> = if keeps_place {
-      ["Abara next", "Berg", "Chen"]
+      ["Alvarez next", "Brooks", "Chen"]
     } else {
-      ["Berg next", "Chen"]
+      ["Brooks next", "Chen"]
     }
 
-    expect shelter.turns(shelter.biscuit) == expected
-    expect shelter.turns(shelter.mochi) == ["Abara next", "Chen", "Berg"]
+    expect shelter.turns(:biscuit) == expected
+    expect shelter.turns(:mochi) == ["Alvarez next", "Chen", "Brooks"]
     expect tab.is_visible("“No answer”")
-    expect tab.is_visible("Abara · Hold ended, and kept their place") == keeps_place
+    expect tab.is_visible("Alvarez · Hold ended, and kept their place") == keeps_place
   })
 }
 
 test "a counselor can't end a hold, and staff can't plan its meeting" {
   play(() => {
     (shelter, (cy, _), (sam, _)) = (shelter_with_hold(), invited("cy", :counselor), invited("sam"))
-    hold = shelter.hold_on(shelter.biscuit)
+    hold = shelter.hold_on(:biscuit)
     expect not cy.open_tab("/").is_visible("End hold on Biscuit")
     expect cy.send(
       Server.stalls.end_hold(hold, Seen.of(Plan {}), each(true, false), "Why not")
@@ -112,6 +112,6 @@ test "a hold isn't ended if a counselor has arranged its meeting meanwhile" {
     wait(3s)
     office.click("End the hold")
     expect office.has_text(css("dialog"), "A counselor has just updated this hold.")
-    expect shelter.turns(shelter.biscuit)[0] == "Abara holds"
+    expect shelter.turns(:biscuit)[0] == "Alvarez holds"
   })
 }

@@ -16,7 +16,7 @@ test "a counselor offers a meeting, records a pass, and then an adoption" {
   play(() => {
     _ = open_shelter()
     tab = invited("cy", :counselor).0.open_tab("/")
-    expect names_in(tab, "to-call") == ["Biscuit", "Abara", "Mochi", "Abara"]
+    expect names_in(tab, "to-call") == ["Biscuit", "Alvarez", "Mochi", "Alvarez"]
     expect tab.texts(css(".remarks li")) == [
       "Also next for Mochi, and can hold only one.",
       "Also next for Biscuit, and can hold only one.",
@@ -24,23 +24,23 @@ test "a counselor offers a meeting, records a pass, and then an adoption" {
 
     tab.click("Offer a meeting with Biscuit")
     tab.click("Place the hold")
-    expect names_in(tab, "on-hold") == ["Biscuit", "Abara"]
+    expect names_in(tab, "on-hold") == ["Biscuit", "Alvarez"]
     expect tab.has_text(css("#on-hold"), "Offered by cy")
-      and tab.is_visible("Next if they pass: Berg")
+      and tab.is_visible("Next if they pass: Brooks")
     expect names_in(tab, "to-call") == ["Mochi", "Chen"]
     expect tab.texts(css("#to-call .phone, #to-call li"))
       == ["503-555-0103", "No. 2 in line. Everyone ahead is considering another animal."]
 
     tab.click("Pass on Biscuit")
     tab.click("Record the pass")
-    expect names_in(tab, "to-call") == ["Biscuit", "Berg", "Mochi", "Abara"]
+    expect names_in(tab, "to-call") == ["Biscuit", "Brooks", "Mochi", "Alvarez"]
     expect tab.texts(css("#to-call .badge")) == ["2", "2 in line", "3 in line"]
 
     tab.click("Offer a meeting with Mochi")
     tab.click("Place the hold")
     tab.click("Adopt Mochi")
     tab.click("Record the adoption")
-    expect tab.texts(css("main .name")) == ["Biscuit", "Berg"]
+    expect tab.texts(css("main .name")) == ["Biscuit", "Brooks"]
     expect tab.is_visible("1 animal looking for a home")
   })
 }
@@ -50,7 +50,7 @@ test "a card names five other animals that its household is next for, and counts
     shelter = open_shelter()
     for number in 1..=7 {
       pup = add_animal(shelter.supervisor, Name("Pup {number}"))
-      first = if number == 2 { shelter.berg } else { shelter.abara }
+      first = shelter.household(if number == 2 { :brooks } else { :alvarez })
       shelter.supervisor.send(Server.lines.join(pup, first))
     }
 
@@ -65,11 +65,10 @@ test "a card names five other animals that its household is next for, and counts
 
 test "the board says why there's nobody to call, and gives staff no buttons" {
   play(() => {
-    shelter = open_shelter()
-    clover = add_animal(shelter.supervisor, "Clover")
-    _ = add_animal(shelter.supervisor, "Pip")
-    shelter.supervisor.send(Server.lines.join(clover, shelter.abara))
-    shelter.offer(shelter.biscuit, shelter.abara)
+    var shelter = open_shelter()
+    shelter.admit(:clover, [:alvarez])
+    shelter.admit(:pip)
+    shelter.offer(:biscuit, :alvarez)
     tab = invited("sam").0.open_tab("/")
     expect tab.texts(css("#idle .name, #idle p")) == [
       "Clover",
@@ -91,7 +90,7 @@ test "of two counselors who are about to call the same household, the second is 
     cy.click("Place the hold")
     wait(3s)
     di.click("Place the hold")
-    expect di.is_visible("Abara is already considering Biscuit.")
+    expect di.is_visible("Alvarez is already considering Biscuit.")
     di.click("Cancel")
     expect names_in(di, "to-call") == ["Mochi", "Chen"]
   })
@@ -104,21 +103,21 @@ test "an offer whose reply is lost ends as one hold, with no complaint" {
     tab.set_network(each(:lost_request(1), :lost_reply(1)), only: "/_calls/holds/offer")
     tab.click("Place the hold")
     expect becomes_true(45s, () => not tab.is_visible("Place the hold"))
-    expect names_in(tab, "on-hold") == ["Biscuit", "Abara"]
+    expect names_in(tab, "on-hold") == ["Biscuit", "Alvarez"]
   })
 }
 
 test "the hold that's due first comes first, and a search finds a caller's card" {
   play(() => {
     shelter = open_shelter()
-    shelter.offer(shelter.mochi, shelter.abara)
+    shelter.offer(:mochi, :alvarez)
     wait(49h)
-    shelter.offer(shelter.biscuit, shelter.berg)
+    shelter.offer(:biscuit, :brooks)
     tab = shelter.supervisor.open_tab("/")
-    expect names_in(tab, "on-hold") == ["Mochi", "Abara", "Biscuit", "Berg"]
+    expect names_in(tab, "on-hold") == ["Mochi", "Alvarez", "Biscuit", "Brooks"]
     expect tab.is_visible("1 hold has stalled")
-    tab.type("Search", "berg")
-    expect names_in(tab, "on-hold") == ["Biscuit", "Berg"]
+    tab.type("Search", "brooks")
+    expect names_in(tab, "on-hold") == ["Biscuit", "Brooks"]
     tab.type("Search", "zebra")
     expect tab.is_visible("Nothing on the board matches that.")
   })
