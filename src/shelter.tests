@@ -4,10 +4,15 @@ import server/scenarios { TestClient }
 import ./account { signed_in }
 import ./animals
 import ./availability { AnimalRevision, HouseholdRevision }
+import ./calling { CallId }
+import ./history { ShownEntry }
 import ./holds { HoldId }
 import ./households { Details }
 import ./lines
+import ./people { invited }
 import ./records { AnimalId, HouseholdId, Name, Note, Phone, Profile, Reason, Species }
+import ./roles { Role }
+import ./to_tell { Card }
 
 // ## The cast
 // A shelter has only those that its scene needs, since a race gets through fewer orders the more
@@ -25,16 +30,34 @@ pub table Family | label: Str | phone: Str     | notes: Str {
   brooks         | "Brooks"   | "503-555-0102" | "Call after 2"
   chen           | "Chen"     | "503-555-0103" | "Call after 3"
   diaz           | "Diaz"     | "503-555-0104" | "Call after 4"
+  evans          | "Evans"    | "503-555-0105" | "Call after 5"
 }
 
 pub fn Family.details(self) -> Details {
   Details { name: Name(@label), phone: Phone(@phone), notes: Note(@notes) }
 }
 
+pub table User | role: Role {
+  sam          | :staff
+  kim          | :staff
+  supervisor   | :supervisor
+}
+
 pub type Shelter {
   pub supervisor: TestClient,
+  colleagues: Map<User, TestClient> = Map(),
   animals: Map<Pet, AnimalId> = Map(),
   households: Map<Family, HouseholdId> = Map(),
+}
+
+pub fn Shelter.user(self, user: User) -> TestClient {
+  if user is :supervisor { return @supervisor }
+  copy (@colleagues.get(user) else panic("that colleague isn't in this scene"))
+}
+
+// Whoever enters and reads the records. That takes only staff, so it's Sam if the scene has Sam.
+fn Shelter.clerk(self) -> TestClient {
+  @user(if @colleagues.has(:sam) { :sam } else { :supervisor })
 }
 
 pub fn Shelter.animal(self, pet: Pet) -> AnimalId {
@@ -57,42 +80,75 @@ pub fn open_shelter() -> Shelter {
   shelter
 }
 
-fn empty_shelter() -> Shelter { Shelter { supervisor: signed_in("admin") } }
+// For To tell. Alvarez has just adopted Biscuit, so Diaz, Brooks and Chen are owed news, in that
+// order. Brooks holds Clover. Sam and Kim are there to phone.
+pub fn shelter_with_news() -> Shelter {
+  var shelter = empty_shelter([:sam, :kim])
+  for family in Family.all { shelter.enter(family) }
+  shelter.admit(:biscuit, [:alvarez, :diaz, :brooks, :chen])
+  shelter.admit(:clover, [:brooks, :evans, :chen])
+  shelter.admit(:mochi, [:evans, :chen])
+  shelter.offer(:clover, :brooks)
+  shelter.offer(:biscuit, :alvarez)
+  shelter.adopt(:biscuit)
+  shelter
+}
+
+fn empty_shelter(colleagues: [User] = []) -> Shelter {
+  var shelter = Shelter { supervisor: signed_in("admin") }
+  for user in colleagues { shelter.invite(user) }
+  shelter
+}
 
 // ## Acting
 
+fn Shelter.invite(edit self, user: User) { @colleagues[user] = invited(user.name, user.role).0 }
+
 pub fn Shelter.admit(edit self, pet: Pet, line: [Family] = []) {
-  @animals[pet] = add_animal(@supervisor, Name(pet.label), pet.species)
+  @animals[pet] = add_animal(@clerk(), Name(pet.label), pet.species)
   for family in line { @join(pet, family) }
 }
 
 pub fn Shelter.enter(edit self, family: Family, wanted: [Pet] = []) {
   adding = Server.households.add(family.details(), wanted.map(pet => @animal(pet)))
-  @households[family] = @supervisor.send(adding)
+  @households[family] = @clerk().send(adding)
 }
 
 pub fn Shelter.join(self, pet: Pet, family: Family) {
-  @supervisor.send(Server.lines.join(@animal(pet), @household(family)))
+  @clerk().send(Server.lines.join(@animal(pet), @household(family)))
 }
 
 pub fn Shelter.pause(self, pet: Pet, reason: Reason = "Ill") {
-  @supervisor.send(Server.availability.pause(seen_animal(@supervisor, @animal(pet)), reason))
+  @clerk().send(Server.availability.pause(seen_animal(@clerk(), @animal(pet)), reason))
 }
 
-pub fn Shelter.offer(self, pet: Pet, family: Family) {
-  _ = @supervisor.send(Server.holds.offer(@animal(pet), @household(family)))
+pub fn Shelter.mark_gone(self, pet: Pet, reason: Reason = "Reclaimed") {
+  @clerk().send(Server.availability.mark_gone(@animal(pet), reason))
 }
 
-pub fn Shelter.pass(self, pet: Pet) { @supervisor.send(Server.holds.pass(@hold_on(pet))) }
-pub fn Shelter.adopt(self, pet: Pet) { @supervisor.send(Server.holds.adopt(@hold_on(pet))) }
+pub fn Shelter.offer(self, pet: Pet, family: Family, by: User = :supervisor) {
+  _ = @user(by).send(Server.holds.offer(@animal(pet), @household(family)))
+}
+
+pub fn Shelter.pass(self, pet: Pet, by: User = :supervisor) {
+  @user(by).send(Server.holds.pass(@hold_on(pet)))
+}
+
+pub fn Shelter.adopt(self, pet: Pet, by: User = :supervisor) {
+  @user(by).send(Server.holds.adopt(@hold_on(pet)))
+}
+
+pub fn Shelter.take_card(self, family: Family, by: User) -> CallId {
+  @user(by).send(Server.calling.take_card(@household(family)))
+}
 
 // ## Reading
 
-pub fn Shelter.line(self, pet: Pet) -> List<Text> { line_of(@supervisor, @animal(pet)) }
+pub fn Shelter.line(self, pet: Pet) -> List<Text> { line_of(@clerk(), @animal(pet)) }
 
 // An animal's line, with a word after each household that isn't just waiting.
 pub fn Shelter.turns(self, pet: Pet) -> List<Text> {
-  @supervisor.send(Server.lines.for_animal(@animal(pet))).map(place => match place.turn {
+  @clerk().send(Server.lines.for_animal(@animal(pet))).map(place => match place.turn {
     :holding(_) => "{place.household.name} holds"
     :busy(_) => "{place.household.name} busy"
     :next => "{place.household.name} next"
@@ -101,10 +157,34 @@ pub fn Shelter.turns(self, pet: Pet) -> List<Text> {
 }
 
 pub fn Shelter.places(self, family: Family) -> List<Text> {
-  places_of(@supervisor, @household(family))
+  places_of(@clerk(), @household(family))
 }
 
-pub fn Shelter.hold_on(self, pet: Pet) -> HoldId { hold_on(@supervisor, @animal(pet)) }
+pub fn Shelter.hold_on(self, pet: Pet) -> HoldId { hold_on(@clerk(), @animal(pet)) }
+
+pub fn Shelter.history(self, family: Family) -> List<ShownEntry> {
+  @clerk().send(Server.history.of_household(@household(family)))
+}
+
+pub fn Shelter.cards(self) -> List<Card> { @clerk().send(Server.to_tell.cards()) }
+pub fn Shelter.to_tell(self) -> List<Text> { @cards().map(card => card.household.name) }
+pub fn Shelter.count_to_tell(self) -> Int { @clerk().send(Server.to_tell.count()) }
+
+pub fn Shelter.card(self, family: Family) -> Card {
+  @cards().first_where(it => it.household.id == @household(family)) else panic("it has no card")
+}
+
+pub fn Shelter.news(self, family: Family) -> List<Text> {
+  @card(family).news.map(it => it.animal.name)
+}
+
+// What a household's history says of how its news was settled, oldest first.
+pub fn Shelter.settled(self, family: Family) -> List<Text> {
+  @history(family).reversed().filter_map(entry => {
+    :news_settled(how) = entry.event else return none
+    some(Text("{try entry.animal?.name} {how.name} by {entry.author}"))
+  })
+}
 
 // ## Records that aren't in the cast
 
