@@ -1,12 +1,9 @@
 // "Animals they'd like to meet", which is in Told and in Add a household.
 import test_tabs { BrowserTab, css }
 import server/scenarios
-import ./availability
-import ./friday { Friday, open_friday }
 import ./households
-import ./lines
 import ./main { play }
-import ./to_tell
+import ./shelter { Shelter, places_of, shelter_with_hold }
 
 with scenarios, test_tabs
 
@@ -27,25 +24,26 @@ fn refusals(tab: BrowserTab) -> List<Text> {
   tab.texts(css(".stack:has(> label[for=wanted-animals]) .field-error"))
 }
 
-fn open_told(day: Friday) -> BrowserTab {
-  day.sam.send(Server.availability.mark_gone(day.clover, "Reclaimed"))
-  tab = day.sam.open_tab("/to-tell")
+fn open_told(shelter: Shelter) -> BrowserTab {
+  shelter.mark_gone(:clover)
+  tab = shelter.user(:sam).open_tab("/to-tell")
   for step in ["I'll call Diaz", "Told Diaz", "Add them to other lines"] { tab.click(step) }
   tab
 }
 
-fn open_new_household(day: Friday) -> BrowserTab {
-  tab = day.sam.open_tab("/households")
+fn open_new_household(shelter: Shelter) -> BrowserTab {
+  tab = shelter.user(:sam).open_tab("/households")
   tab.click("Add a household")
   tab.type("Name", "Evans")
   tab.type("Phone", "503-555-0105")
   tab
 }
 
-// This is none if there's no such household.
-fn places(day: Friday, name: Str) -> List<Text>? {
-  file = try day.sam.send(Server.households.list()).first_where(it => it.details.name == name)
-  day.sam.send(Server.lines.for_household(file.id)).map(it => "{it.animal.name} {it.position}")
+// A form may not have entered the household yet, and then this is none.
+fn places_if_entered(shelter: Shelter, name: Str) -> List<Text>? {
+  sam = shelter.user(:sam)
+  file = try sam.send(Server.households.list()).first_where(it => it.details.name == name)
+  places_of(sam, file.id)
 }
 
 type Remedy = pick_it | clear_it | join_none
@@ -53,8 +51,8 @@ type Remedy = pick_it | clear_it | join_none
 test "Told is refused while an animal is typed but not picked, and keeps what was entered" {
   set_time_limit(2m)
   play(() => {
-    (day, remedy) = (open_friday(), each(Remedy.all))
-    tab = open_told(day)
+    (shelter, remedy) = (shelter_with_hold(), each(Remedy.all))
+    tab = open_told(shelter)
     pick(tab, "Mochi (Cat)")
     tab.type(field, "Pip")
     tab.type("Note (optional)", "Likes birds")
@@ -62,8 +60,8 @@ test "Told is refused while an animal is typed but not picked, and keeps what wa
     expect refusals(tab) == [not_picked]
     expect picked(tab) == ["Mochi (Cat)"] and tab.value(field) == "Pip"
     expect tab.value("Note (optional)") == "Likes birds"
-    expect places(day, "Diaz") == []
-    expect day.sam.send(Server.to_tell.cards()).map(card => card.call?.caller) == [none, "sam"]
+    expect shelter.places(:diaz) == []
+    expect shelter.cards().map(card => card.call?.caller) == [none, "sam"]
 
     match remedy {
       :pick_it => pick(tab, "Pip (Bird)")
@@ -73,7 +71,7 @@ test "Told is refused while an animal is typed but not picked, and keeps what wa
 
     tab.click("Record as told")
     expect tab.is_visible("Recorded that Diaz was told.")
-    expect places(day, "Diaz") == match remedy {
+    expect shelter.places(:diaz) == match remedy {
       :pick_it => ["Mochi 4", "Pip 2"]
       :clear_it => ["Mochi 4"]
       :join_none => []
@@ -84,12 +82,12 @@ test "Told is refused while an animal is typed but not picked, and keeps what wa
 test "a household isn't added while its animals field has text that wasn't picked" {
   set_time_limit(2m)
   play(() => {
-    (day, typed) = (open_friday(), each("Mochi", "Zzz", "Mochi (Cat)"))
-    tab = open_new_household(day)
+    (shelter, typed) = (shelter_with_hold(), each("Mochi", "Zzz", "Mochi (Cat)"))
+    tab = open_new_household(shelter)
     tab.type(field, typed)
     tab.press("tab")
     tab.click("Add household")
-    expect refusals(tab) == [not_picked] and places(day, "Evans") is none
+    expect refusals(tab) == [not_picked] and places_if_entered(shelter, "Evans") is none
     expect ["Name", "Phone", field].map(label => tab.value(label))
       == ["Evans", "503-555-0105", typed]
   })
@@ -98,12 +96,12 @@ test "a household isn't added while its animals field has text that wasn't picke
 test "a household whose animals field is blank is added to no line" {
   set_time_limit(2m)
   play(() => {
-    day = open_friday()
-    tab = open_new_household(day)
+    shelter = shelter_with_hold()
+    tab = open_new_household(shelter)
     tab.type(field, each("", "  ", "\u{a0}"))
     tab.press("tab")
     tab.click("Add household")
-    expect places(day, "Evans") == []
+    expect places_if_entered(shelter, "Evans") == []
   })
 }
 
@@ -163,13 +161,13 @@ fn enter(tab: BrowserTab, input: Input) {
 // What's right is read from the screen, just before the form is sent.
 fn expect_shown_is_joined(form: Form, inputs: List<Input>) {
   play(() => {
-    day = open_friday()
+    shelter = shelter_with_hold()
     (tab, button, name) = match form {
-      :told => (open_told(day), "Record as told", "Diaz")
-      :new_household => (open_new_household(day), "Add household", "Evans")
+      :told => (open_told(shelter), "Record as told", "Diaz")
+      :new_household => (open_new_household(shelter), "Add household", "Evans")
     }
 
-    before = places(day, name)
+    before = places_if_entered(shelter, name)
     for input in inputs + [Input.send] {
       enter(tab, input)
       if input is not :send { continue }
@@ -177,12 +175,12 @@ fn expect_shown_is_joined(form: Form, inputs: List<Input>) {
       tab.press_in(button, "enter")
       if text.is_blank() and (form is :new_household or not chips.is_empty()) {
         shown = Pet.all.filter(pet => chips.has(pet.label))
-        expect places(day, name) == shown.map(pet => Text(pet.place))
+        expect places_if_entered(shelter, name) == shown.map(pet => Text(pet.place))
         return
       }
 
       expect refusals(tab) == if text.is_blank() { [] } else { [not_picked] }
-      expect places(day, name) == before
+      expect places_if_entered(shelter, name) == before
       expect picked(tab) == chips and tab.value(field) == text
     }
   })

@@ -1,8 +1,8 @@
 // Which dialog opens on a slow connection, where Switch has to wait for its list.
 import test_tabs { BrowserTab, css }
 import server/scenarios { wait }
-import ./friday { Friday, open_friday }
 import ./main { play }
+import ./shelter { Shelter, shelter_with_hold }
 
 with scenarios, test_tabs
 
@@ -15,7 +15,7 @@ fn press_slowly(tab: BrowserTab, button: Str, delay: Duration) {
 
 test "a slow Switch opens when its reply comes" {
   play(() => {
-    tab = open_friday().max.open_tab("/")
+    tab = shelter_with_hold().user(:lee).open_tab("/")
     press_slowly(tab, "Switch from Biscuit", 5s)
     expect open_dialogs(tab).is_empty() and tab.texts(css("button[aria-busy]")) == ["Switch"]
     wait(10s)
@@ -28,9 +28,9 @@ test "a slow Switch opens when its reply comes" {
 test "of two Switches, only the second opens, whichever reply comes first" {
   play(() => {
     (first, second) = each((5s, 0s), (5s, 5s), (1500ms, 500ms), (500ms, 1500ms))
-    day = open_friday()
-    day.offer_pip()
-    tab = day.max.open_tab("/")
+    shelter = shelter_with_hold()
+    shelter.offer(:pip, :brooks, by: :lee)
+    tab = shelter.user(:lee).open_tab("/")
     press_slowly(tab, "Switch from Biscuit", first)
     press_slowly(tab, "Switch from Pip", second)
     for _ in 0..40 {
@@ -44,9 +44,9 @@ test "of two Switches, only the second opens, whichever reply comes first" {
 
 test "a late Switch leaves an open Pass and its note alone, and doesn't open afterwards" {
   play(() => {
-    (day, cancels) = (open_friday(), each(false, true))
-    day.offer_pip()
-    tab = day.max.open_tab("/")
+    (shelter, cancels) = (shelter_with_hold(), each(false, true))
+    shelter.offer(:pip, :brooks, by: :lee)
+    tab = shelter.user(:lee).open_tab("/")
     press_slowly(tab, "Switch from Biscuit", 5s)
     tab.click("Pass on Pip")
     tab.type("Note (optional)", "Too loud")
@@ -57,7 +57,7 @@ test "a late Switch leaves an open Pass and its note alone, and doesn't open aft
       expect open_dialogs(tab) == ["Brooks is passing on Pip"]
       expect tab.value("Note (optional)") == "Too loud"
       tab.click("Record the pass")
-      expect day.holds() == ["Alvarez holds Biscuit"]
+      expect shelter.holds() == ["Alvarez holds Biscuit"]
     }
 
     wait(10s)
@@ -67,7 +67,7 @@ test "a late Switch leaves an open Pass and its note alone, and doesn't open aft
 
 test "a late Switch doesn't follow a counselor to another screen" {
   play(() => {
-    tab = open_friday().max.open_tab("/")
+    tab = shelter_with_hold().user(:lee).open_tab("/")
     press_slowly(tab, "Switch from Biscuit", 5s)
     tab.click("Biscuit")
     wait(10s)
@@ -77,11 +77,11 @@ test "a late Switch doesn't follow a counselor to another screen" {
 
 type Screen = board | animal_file | household_file
 
-fn Screen.address(self, day: Friday) -> Text {
+fn Screen.address(self, shelter: Shelter) -> Text {
   match self {
     :board => "/"
-    :animal_file => "/animals/{day.biscuit}"
-    :household_file => "/households/{day.alvarez}"
+    :animal_file => "/animals/{shelter.animal(:biscuit)}"
+    :household_file => "/households/{shelter.household(:alvarez)}"
   }
 }
 
@@ -151,9 +151,9 @@ fn Desk.press(edit self, button: (Text, Text), lag: Lag) {
 
 fn expect_last_dialog(screen: Screen, moves: [Move]) {
   play(() => {
-    day = open_friday()
-    day.offer_pip()
-    var desk = Desk { tab: day.supervisor.open_tab(screen.address(day)) }
+    shelter = shelter_with_hold()
+    shelter.offer(:pip, :brooks, by: :lee)
+    var desk = Desk { tab: shelter.supervisor.open_tab(screen.address(shelter)) }
     for move in moves {
       match move {
         :switch(lag) => desk.press(screen.buttons()[0], lag)

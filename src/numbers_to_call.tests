@@ -2,29 +2,29 @@
 import calls { Edit }
 import test_tabs { css }
 import server/scenarios { wait }
-import ./friday { Friday, open_friday }
 import ./households { Details }
 import ./main { play }
+import ./shelter { Shelter, shelter_with_hold }
 import ./records { Phone }
-import ./availability
-import ./calling
 
 with scenarios, test_tabs
 
-fn correct_brooks(day: Friday, phone: Phone) {
-  saved = day.sam.send(Server.households.file(day.brooks)).details
-  _ = day.sam.send(Server.households.update(day.brooks, Edit.of(saved, Details { ..saved, phone })))
+fn correct_brooks(shelter: Shelter, phone: Phone) {
+  saved = shelter.user(:sam).send(Server.households.file(shelter.household(:brooks))).details
+  _ = shelter.user(:sam).send(
+    Server.households.update(shelter.household(:brooks), Edit.of(saved, Details { ..saved, phone }))
+  )
 }
 
 test "after an offer, the number to call is the one that was saved when the hold was placed" {
   play(() => {
-    (day, phone) = (open_friday(), Phone(each("503-555-0102", "503-555-0120")))
-    tab = day.max.open_tab("/")
+    (shelter, phone) = (shelter_with_hold(), Phone(each("503-555-0102", "503-555-0120")))
+    tab = shelter.user(:lee).open_tab("/")
     tab.click("Offer a meeting with Pip")
-    correct_brooks(day, phone)
+    correct_brooks(shelter, phone)
     wait(5s)
     tab.click("Place the hold")
-    expect day.holds() == ["Alvarez holds Biscuit", "Brooks holds Pip"]
+    expect shelter.holds() == ["Alvarez holds Biscuit", "Brooks holds Pip"]
     expect tab.is_visible("Pip is on hold. Call {phone}.")
   })
 }
@@ -45,30 +45,30 @@ type Timing = before | under_dialog | last_moment | in_flight
 
 test "once any dialog is sent, no number shows that had been corrected by then" {
   play(() => {
-    (day, step, timing) = (open_friday(), each(Step.all), each(Timing.all))
-    tab = day.max.open_tab(match step {
+    (shelter, step, timing) = (shelter_with_hold(), each(Step.all), each(Timing.all))
+    tab = shelter.user(:lee).open_tab(match step {
       :offer => "/"
       :pass | :adopt | :plan => {
-        day.offer_pip()
+        shelter.offer(:pip, :brooks, by: :lee)
         "/"
       }
       :told | :no_answer => {
-        day.sam.send(Server.availability.mark_gone(day.pip, "Reclaimed"))
-        _ = day.max.send(Server.calling.take_card(day.brooks))
+        shelter.mark_gone(:pip)
+        _ = shelter.take_card(:brooks, by: :lee)
         "/to-tell"
       }
     })
 
     expect tab.screen().contains("503-555-0102")
-    if timing is :before { correct_brooks(day, "503-555-0120") }
+    if timing is :before { correct_brooks(shelter, "503-555-0120") }
     wait(3s)
     tab.click(step.opens)
-    if timing is :under_dialog { correct_brooks(day, "503-555-0120") }
+    if timing is :under_dialog { correct_brooks(shelter, "503-555-0120") }
     wait(3s)
-    if timing is :last_moment { correct_brooks(day, "503-555-0120") }
+    if timing is :last_moment { correct_brooks(shelter, "503-555-0120") }
     if timing is :in_flight { tab.set_network(:late_request(1500ms)) }
     tab.click(step.sends)
-    if timing is :in_flight { correct_brooks(day, "503-555-0120") }
+    if timing is :in_flight { correct_brooks(shelter, "503-555-0120") }
     wait(3s)
     expect tab.count(css("dialog")) == 0 and not tab.screen().contains("503-555-0102")
     expect tab.is_visible("Pip is on hold. Call 503-555-0120.") == (step is :offer)

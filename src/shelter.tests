@@ -12,6 +12,7 @@ import ./lines
 import ./people { invited }
 import ./records { AnimalId, HouseholdId, Name, Note, Phone, Profile, Reason, Species }
 import ./roles { Role }
+import ./standing { ShownHold }
 import ./to_tell { Card }
 
 // ## The cast
@@ -40,6 +41,8 @@ pub fn Family.details(self) -> Details {
 pub table User | role: Role {
   sam          | :staff
   kim          | :staff
+  lee          | :counselor
+  max          | :counselor
   supervisor   | :supervisor
 }
 
@@ -80,6 +83,19 @@ pub fn open_shelter() -> Shelter {
   shelter
 }
 
+// For what follows an offer. Lee, a counselor, has just offered Biscuit to Alvarez, who is first in
+// two other lines. Brooks is free to be offered Pip. Sam is there as staff.
+pub fn shelter_with_hold() -> Shelter {
+  var shelter = empty_shelter([:sam, :lee])
+  for family in [Family.alvarez, :brooks, :chen, :diaz] { shelter.enter(family) }
+  shelter.admit(:biscuit, [:alvarez, :brooks, :chen])
+  shelter.admit(:mochi, [:alvarez, :chen, :brooks])
+  shelter.admit(:clover, [:alvarez, :diaz])
+  shelter.admit(:pip, [:brooks])
+  shelter.offer(:biscuit, :alvarez, by: :lee)
+  shelter
+}
+
 // For To tell. Alvarez has just adopted Biscuit, so Diaz, Brooks and Chen are owed news, in that
 // order. Brooks holds Clover. Sam and Kim are there to phone.
 pub fn shelter_with_news() -> Shelter {
@@ -102,7 +118,7 @@ fn empty_shelter(colleagues: [User] = []) -> Shelter {
 
 // ## Acting
 
-fn Shelter.invite(edit self, user: User) { @colleagues[user] = invited(user.name, user.role).0 }
+pub fn Shelter.invite(edit self, user: User) { @colleagues[user] = invited(user.name, user.role).0 }
 
 pub fn Shelter.admit(edit self, pet: Pet, line: [Family] = []) {
   @animals[pet] = add_animal(@clerk(), Name(pet.label), pet.species)
@@ -116,6 +132,12 @@ pub fn Shelter.enter(edit self, family: Family, wanted: [Pet] = []) {
 
 pub fn Shelter.join(self, pet: Pet, family: Family) {
   @clerk().send(Server.lines.join(@animal(pet), @household(family)))
+}
+
+pub fn Shelter.take_off(self, pet: Pet, family: Family) {
+  line = @clerk().send(Server.lines.for_animal(@animal(pet)))
+  place = line.first_where(it => it.household.id == @household(family)) else panic("it isn't there")
+  @clerk().send(Server.lines.leave(place.id))
 }
 
 pub fn Shelter.pause(self, pet: Pet, reason: Reason = "Ill") {
@@ -161,6 +183,19 @@ pub fn Shelter.places(self, family: Family) -> List<Text> {
 }
 
 pub fn Shelter.hold_on(self, pet: Pet) -> HoldId { hold_on(@clerk(), @animal(pet)) }
+
+pub fn Shelter.shown_hold(self, pet: Pet) -> ShownHold {
+  standing = @clerk().send(Server.animals.file(@animal(pet))).standing
+  :on_hold(hold) = standing else panic("that animal isn't on hold")
+  hold
+}
+
+pub fn Shelter.holds(self) -> List<Text> {
+  @clerk().send(Server.animals.list()).filter_map(file => {
+    :on_hold(hold) = file.standing else return none
+    some(Text("{hold.household.name} holds {hold.animal.name}"))
+  })
+}
 
 pub fn Shelter.history(self, family: Family) -> List<ShownEntry> {
   @clerk().send(Server.history.of_household(@household(family)))

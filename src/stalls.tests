@@ -1,23 +1,9 @@
 import test_tabs { BrowserTab, css }
 import server/scenarios { wait }
-import ./animals
 import ./main { play }
-import ./people { invited }
-import ./shelter { Shelter, open_shelter }
+import ./shelter { shelter_with_hold }
 
 with scenarios, test_tabs
-
-// Alvarez holds Biscuit, since just after 9:00 on Monday, March 1.
-fn shelter_with_hold() -> Shelter {
-  shelter = open_shelter()
-  shelter.offer(:biscuit, :alvarez)
-  shelter
-}
-
-fn is_stalled(shelter: Shelter) -> Bool {
-  shelter.supervisor.send(Server.animals.file(shelter.animal(:biscuit))).standing is :on_hold(hold)
-    and hold.is_stalled
-}
 
 fn save_meeting(tab: BrowserTab, time: Str) {
   tab.type("Meeting time", time)
@@ -30,9 +16,9 @@ test "a hold stalls 48 hours after the offer, and a note doesn't put that off" {
     wait(47h + 59m)
     noting = Edit.of(Plan {}, Plan { note: "Left a voicemail" })
     _ = shelter.supervisor.send(Server.stalls.set_plan(shelter.hold_on(:biscuit), noting))
-    expect not is_stalled(shelter)
+    expect not shelter.shown_hold(:biscuit).is_stalled
     wait(1m)
-    expect is_stalled(shelter)
+    expect shelter.shown_hold(:biscuit).is_stalled
     expect shelter.supervisor.open_tab("/").is_visible("Stalled since Wed, Mar 3, 9:00 AM")
   })
 }
@@ -40,7 +26,7 @@ test "a hold stalls 48 hours after the offer, and a note doesn't put that off" {
 test "a meeting is in the next 14 days, and its hold stalls 48 hours after it" {
   play(() => {
     shelter = shelter_with_hold()
-    tab = invited("cy", :counselor).0.open_tab("/")
+    tab = shelter.user(:lee).open_tab("/")
     tab.click("Schedule the meeting with Biscuit")
     save_meeting(tab, "2027-03-01T08:59")
     expect tab.is_visible("That time has already passed.")
@@ -52,9 +38,9 @@ test "a meeting is in the next 14 days, and its hold stalls 48 hours after it" {
     tab.close()
 
     wait(77h)
-    expect not is_stalled(shelter)
+    expect not shelter.shown_hold(:biscuit).is_stalled
     wait(1h)
-    expect is_stalled(shelter)
+    expect shelter.shown_hold(:biscuit).is_stalled
   })
 }
 
@@ -89,10 +75,11 @@ test "a supervisor ends a hold, and chooses whether the household keeps its plac
 
 test "a counselor can't end a hold, and staff can't plan its meeting" {
   play(() => {
-    (shelter, (cy, _), (sam, _)) = (shelter_with_hold(), invited("cy", :counselor), invited("sam"))
+    shelter = shelter_with_hold()
+    (lee, sam) = (shelter.user(:lee), shelter.user(:sam))
     hold = shelter.hold_on(:biscuit)
-    expect not cy.open_tab("/").is_visible("End hold on Biscuit")
-    expect cy.send(
+    expect not lee.open_tab("/").is_visible("End hold on Biscuit")
+    expect lee.send(
       Server.stalls.end_hold(hold, Seen.of(Plan {}), each(true, false), "Why not")
     ) fails e and e.message == "That's only for supervisors."
     expect sam.send(Server.stalls.set_plan(hold, Edit.of(Plan {}, Plan { note: "Hi" }))) fails e
@@ -103,7 +90,7 @@ test "a counselor can't end a hold, and staff can't plan its meeting" {
 test "a hold isn't ended if a counselor has arranged its meeting meanwhile" {
   play(() => {
     shelter = shelter_with_hold()
-    (office, desk) = (shelter.supervisor.open_tab("/"), invited("cy", :counselor).0.open_tab("/"))
+    (office, desk) = (shelter.supervisor.open_tab("/"), shelter.user(:lee).open_tab("/"))
     office.click("End hold on Biscuit")
     office.click("They leave this line, so it can move on")
     office.type("Reason", "No answer")

@@ -1,85 +1,41 @@
 import calls { Edit }
 import tasks
 import test_tabs { BrowserTab, css }
-import server/scenarios { TestClient, becomes_true, kill, start, wait }
+import server/scenarios { becomes_true, kill, start, wait }
 import ./account { signed_in }
 import ./animals
 import ./availability
-import ./calling
 import ./households { Details }
 import ./lines
 import ./main { play }
-import ./people { invited }
-import ./records { HouseholdId, Name, Plan }
-import ./shelter { add_animal, add_household, hold_on, seen_animal }
+import ./records { Name, Plan }
+import ./shelter {
+  Family, Pet, Shelter, add_animal, hold_on, line_of, seen_animal, shelter_with_hold,
+}
 import ./stalls
-import ./standing { ShownHold }
 import ./to_tell
 
 with scenarios, test_tabs
 
-// Lee and Max are counselors, and Sam is staff. `hold` is Alvarez's, on Biscuit.
-data Tuesday {
-  supervisor: TestClient,
-  lee: TestClient,
-  max: TestClient,
-  sam: TestClient,
-  biscuit: AnimalId,
-  mochi: AnimalId,
-  clover: AnimalId,
-  pip: AnimalId,
-  alvarez: HouseholdId,
-  brooks: HouseholdId,
-  chen: HouseholdId,
-  hold: HoldId,
-}
-
-// Biscuit's line is Alvarez, Brooks, Chen. Mochi's is Alvarez, Chen. Clover's is Alvarez, Diaz, and
-// Pip's is Brooks. Lee offered Biscuit on Monday at 9:00, and they met today at 10:00. It's 10:30.
-fn open_tuesday() -> Tuesday {
-  (supervisor, sam) = (signed_in("admin"), invited("sam").0)
-  (lee, max) = (invited("lee", :counselor).0, invited("max", :counselor).0)
-  (biscuit, mochi) = (add_animal(sam, "Biscuit"), add_animal(sam, "Mochi", :cat))
-  (clover, pip) = (add_animal(sam, "Clover", :rabbit), add_animal(sam, "Pip", :bird))
-  alvarez = add_household(sam, "Alvarez", "503-555-0101")
-  brooks = add_household(sam, "Brooks", "503-555-0102")
-  chen = add_household(sam, "Chen", "503-555-0103")
-  diaz = add_household(sam, "Diaz", "503-555-0104")
-  for household in [alvarez, brooks, chen] { sam.send(Server.lines.join(biscuit, household)) }
-  for household in [alvarez, chen] { sam.send(Server.lines.join(mochi, household)) }
-  for household in [alvarez, diaz] { sam.send(Server.lines.join(clover, household)) }
-  sam.send(Server.lines.join(pip, brooks))
-  _ = lee.send(Server.holds.offer(biscuit, alvarez))
-  hold = hold_on(lee, biscuit)
-  _ = lee.send(Server.stalls.set_plan(hold, Edit.of(Plan {}, Plan { meeting: Clock.now() + 25h })))
+// Lee offered Biscuit to Alvarez on Monday at 9:00, and they met today at 10:00. It's 10:30, and
+// Max is on duty, so a switch's hold differs in every part from the one that this returns.
+fn after_the_meeting() -> (Shelter, HoldId) {
+  var shelter = shelter_with_hold()
+  shelter.invite(:max)
+  hold = shelter.hold_on(:biscuit)
+  planning = Edit.of(Plan {}, Plan { meeting: Clock.now() + 25h })
+  _ = shelter.user(:lee).send(Server.stalls.set_plan(hold, planning))
   wait(25h + 30m)
-  Tuesday { supervisor, lee, max, sam, biscuit, mochi, clover, pip, alvarez, brooks, chen, hold }
+  (shelter, hold)
 }
 
-fn Tuesday.switch_to(self, animal: AnimalId) {
-  @max.send(Server.switching.switch_hold(@hold, animal, "Fell for the cat"))
-}
-
-fn Tuesday.pause(self, animal: AnimalId) {
-  @sam.send(Server.availability.pause(seen_animal(@sam, animal), "Ill"))
-}
-
-fn Tuesday.line(self, animal: AnimalId) -> List<Text> {
-  @sam.send(Server.lines.for_animal(animal)).map(place => place.household.name)
-}
-
-fn Tuesday.places(self, household: HouseholdId) -> List<Text> {
-  @sam.send(Server.lines.for_household(household)).map(it => "{it.animal.name} {it.position}")
-}
-
-fn Tuesday.shown_hold(self, animal: AnimalId) -> ShownHold {
-  :on_hold(hold) = @sam.send(Server.animals.file(animal)).standing else panic("it isn't on hold")
-  hold
+fn switch_to(shelter: Shelter, seen: HoldId, animal: AnimalId) {
+  shelter.user(:max).send(Server.switching.switch_hold(seen, animal, "Fell for the cat"))
 }
 
 // What the call board says of Biscuit, Mochi and Clover.
-fn Tuesday.board(self) -> List<Text> {
-  @sam.send(Server.animals.list())[..3].map(file => match file.standing {
+fn board(shelter: Shelter) -> List<Text> {
+  shelter.user(:sam).send(Server.animals.list())[..3].map(file => match file.standing {
     :on_hold(hold) => "{hold.household.name} holds"
     :to_call(call) => "call {call.household.name}"
     else => "nobody"
@@ -91,74 +47,74 @@ fn latest(count: Size, entries: [history.ShownEntry]) -> List<(Text, records.Eve
   entries[..count].reversed().map(it => (it.author, it.event, it.animal?.name else "", it.note))
 }
 
-fn Tuesday.history(self) -> List<history.ShownEntry> {
-  @sam.send(Server.history.of_household(@alvarez))
-}
-
 // Every animal's standing, line and history, and the record of skips.
-fn Tuesday.everything(
-  self,
+fn everything(
+  shelter: Shelter,
 ) -> (
   List<(animals.AnimalFile, List<lines.ListedPlace>, List<history.ShownEntry>)>,
   List<skips.ShownSkip>,
 ) {
-  files = [@biscuit, @mochi, @clover, @pip].map(
-    id => (
-      @sam.send(Server.animals.file(id)),
-      @sam.send(Server.lines.for_animal(id)),
-      @sam.send(Server.history.of_animal(id)),
+  sam = shelter.user(:sam)
+  files = [Pet.biscuit, :mochi, :clover, :pip].map(pet => {
+    id = shelter.animal(pet)
+    (
+      sam.send(Server.animals.file(id)),
+      sam.send(Server.lines.for_animal(id)),
+      sam.send(Server.history.of_animal(id)),
     )
-  )
+  })
 
-  (files, @supervisor.send(Server.skips.list()))
+  (files, shelter.supervisor.send(Server.skips.list()))
 }
 
-fn Tuesday.expect_refusal(self, seen: HoldId, animal: AnimalId, why: Str) {
-  before = @everything()
-  expect @max.send(Server.switching.switch_hold(seen, animal, "A note")) fails e
+fn expect_refusal(shelter: Shelter, seen: HoldId, animal: AnimalId, why: Str) {
+  before = everything(shelter)
+  expect shelter.user(:max).send(Server.switching.switch_hold(seen, animal, "A note")) fails e
     and e.message == why
-  expect @everything() == before
+  expect everything(shelter) == before
 }
 
 const has_ended = "That hold has already ended, so nothing was recorded."
 
 test "a switch gives up one animal and holds the other afresh, and a restart loses none of it" {
   play(() => {
-    day = open_tuesday()
+    (shelter, hold) = after_the_meeting()
     asked = Clock.now().ms()  // A change's time is in whole milliseconds.
-    day.switch_to(day.mochi)
+    switch_to(shelter, hold, shelter.animal(:mochi))
     answered = Clock.now().ms()
     if each(false, true) {
       kill()
       start([])
     }
 
-    hold = day.shown_hold(day.mochi)
-    expect hold.counselor == "max" and hold.plan == Plan {}
-    expect asked <= hold.offered.ms() <= answered and hold.due == hold.offered + 48h
-    expect day.board() == ["call Brooks", "Alvarez holds", "call Diaz"]
-    expect day.line(day.biscuit) == ["Brooks", "Chen"]
-    expect day.line(day.mochi) == ["Alvarez", "Chen"]
-    expect day.line(day.clover) == ["Alvarez", "Diaz"]
+    made = shelter.shown_hold(:mochi)
+    expect made.counselor == "max" and made.plan == Plan {}
+    expect asked <= made.offered.ms() <= answered and made.due == made.offered + 48h
+    expect board(shelter) == ["call Brooks", "Alvarez holds", "call Diaz"]
+    expect shelter.line(:biscuit) == ["Brooks", "Chen"]
+    expect shelter.line(:mochi) == ["Alvarez", "Chen", "Brooks"]
+    expect shelter.line(:clover) == ["Alvarez", "Diaz"]
   })
 }
 
 test "the history shows a pass and then an offer, and only the new hold can be settled" {
   play(() => {
-    day = open_tuesday()
-    earlier = day.history().size
-    day.switch_to(day.mochi)
-    entries = latest(2, day.history())
-    expect day.history().size == earlier + 2
+    (shelter, hold) = after_the_meeting()
+    earlier = shelter.history(:alvarez).size
+    switch_to(shelter, hold, shelter.animal(:mochi))
+    entries = latest(2, shelter.history(:alvarez))
+    expect shelter.history(:alvarez).size == earlier + 2
     expect entries
       == [("max", :passed, "Biscuit", "Fell for the cat"), ("max", :offered, "Mochi", "")]
-    expect latest(1, day.sam.send(Server.history.of_animal(day.biscuit))) == entries[..1]
-    expect latest(1, day.sam.send(Server.history.of_animal(day.mochi))) == entries[1..]
+    expect latest(1, shelter.user(:sam).send(Server.history.of_animal(shelter.animal(:biscuit))))
+      == entries[..1]
+    expect latest(1, shelter.user(:sam).send(Server.history.of_animal(shelter.animal(:mochi))))
+      == entries[1..]
 
-    day.expect_refusal(day.hold, day.mochi, has_ended)
-    expect day.lee.send(Server.holds.adopt(day.hold)) fails e and e.message == has_ended
-    day.lee.send(Server.holds.adopt(hold_on(day.lee, day.mochi)))
-    expect day.sam.send(Server.to_tell.cards()).map(card => card.household.name) == ["Chen"]
+    expect_refusal(shelter, hold, shelter.animal(:mochi), has_ended)
+    expect shelter.user(:lee).send(Server.holds.adopt(hold)) fails e and e.message == has_ended
+    shelter.adopt(:mochi, by: :lee)
+    expect shelter.to_tell() == ["Chen", "Brooks"]
   })
 }
 
@@ -170,60 +126,70 @@ table Mishap | refusal: Str {
   taken_off  | "Alvarez isn't in Mochi's line."
 }
 
-fn Tuesday.befall_mochi(self, mishap: Mishap) {
+fn befall_mochi(shelter: Shelter, mishap: Mishap) {
   match mishap {
-    :held => _ = @lee.send(Server.holds.offer(@mochi, @chen))
-    :paused => @pause(@mochi)
+    :held => shelter.offer(:mochi, :chen, by: :lee)
+    :paused => shelter.pause(:mochi)
     :adopted => {
-      _ = @lee.send(Server.holds.offer(@mochi, @chen))
-      @lee.send(Server.holds.adopt(hold_on(@lee, @mochi)))
+      shelter.offer(:mochi, :chen, by: :lee)
+      shelter.adopt(:mochi, by: :lee)
     }
-    :gone => @sam.send(Server.availability.mark_gone(@mochi, "Reclaimed"))
-    :taken_off => @sam.send(Server.lines.leave(@sam.send(Server.lines.for_animal(@mochi))[0].id))
+    :gone => shelter.mark_gone(:mochi)
+    :taken_off => shelter.take_off(:mochi, :alvarez)
   }
 }
 
 test "a switch to an animal that can't be had says why, and changes nothing" {
   play(() => {
-    (day, mishap) = (open_tuesday(), each(Mishap.all))
-    day.befall_mochi(mishap)
-    day.expect_refusal(day.hold, day.mochi, mishap.refusal)
-    hold = day.shown_hold(day.biscuit)
-    expect hold.id == day.hold and hold.counselor == "lee" and hold.plan.meeting is not none
+    ((shelter, hold), mishap) = (after_the_meeting(), each(Mishap.all))
+    befall_mochi(shelter, mishap)
+    expect_refusal(shelter, hold, shelter.animal(:mochi), mishap.refusal)
+    kept = shelter.shown_hold(:biscuit)
+    expect kept.id == hold and kept.counselor == "lee" and kept.plan.meeting is not none
   })
 }
 
 test "a switch is refused to staff, to a line that the household isn't in, and to its own animal" {
   play(() => {
-    day = open_tuesday()
-    expect day.sam.send(Server.switching.switch_hold(day.hold, day.mochi)) fails e
+    (shelter, hold) = after_the_meeting()
+    expect shelter.user(:sam)
+        .send(Server.switching.switch_hold(hold, shelter.animal(:mochi))) fails e
       and e.kind is :forbidden
-    day.expect_refusal(day.hold, day.pip, "Alvarez isn't in Pip's line.")
-    day.expect_refusal(day.hold, day.biscuit, "Biscuit is already on hold for Alvarez.")
-    day.expect_refusal(day.hold, "nothing", "There's no such animal.")
+    expect_refusal(shelter, hold, shelter.animal(:pip), "Alvarez isn't in Pip's line.")
+    expect_refusal(
+      shelter,
+      hold,
+      shelter.animal(:biscuit),
+      "Biscuit is already on hold for Alvarez.",
+    )
+    expect_refusal(shelter, hold, "nothing", "There's no such animal.")
   })
 }
 
 test "a screen that's out of date doesn't switch a later hold, even the same household's" {
   play(() => {
-    day = open_tuesday()
+    (shelter, hold) = after_the_meeting()
     keeps_place = each(true, false)
-    plan = calls.Seen.of(day.shown_hold(day.biscuit).plan)
-    day.supervisor.send(Server.stalls.end_hold(day.hold, plan, keeps_place, "No answer"))
-    _ = day.lee.send(
-      Server.holds.offer(day.biscuit, if keeps_place { day.alvarez } else { day.brooks })
+    plan = calls.Seen.of(shelter.shown_hold(:biscuit).plan)
+    shelter.supervisor.send(Server.stalls.end_hold(hold, plan, keeps_place, "No answer"))
+    shelter.offer(:biscuit, if keeps_place { :alvarez } else { :brooks }, by: :lee)
+    expect_refusal(
+      shelter,
+      hold,
+      shelter.animal(if keeps_place { :mochi } else { :pip }),
+      has_ended,
     )
-    day.expect_refusal(day.hold, if keeps_place { day.mochi } else { day.pip }, has_ended)
   })
 }
 
 test "a switch doesn't jump the line" {
   play(() => {
-    day = open_tuesday()
-    day.sam.send(Server.lines.join(day.pip, day.alvarez))
-    day.expect_refusal(
-      day.hold,
-      day.pip,
+    (shelter, hold) = after_the_meeting()
+    shelter.join(:pip, :alvarez)
+    expect_refusal(
+      shelter,
+      hold,
+      shelter.animal(:pip),
       "Brooks is ahead of Alvarez for Pip, and is next to call.",
     )
   })
@@ -231,17 +197,17 @@ test "a switch doesn't jump the line" {
 
 test "a switch records a skip for a busy household that's ahead, and for nobody behind" {
   play(() => {
-    day = open_tuesday()
-    otto = add_animal(day.sam, "Otto")
-    _ = day.lee.send(Server.holds.offer(day.pip, day.brooks))
-    _ = day.lee.send(Server.holds.offer(day.mochi, day.chen))
-    for household in [day.brooks, day.alvarez, day.chen] {
-      day.sam.send(Server.lines.join(otto, household))
+    (shelter, hold) = after_the_meeting()
+    otto = add_animal(shelter.user(:sam), "Otto")
+    shelter.offer(:pip, :brooks, by: :lee)
+    shelter.offer(:mochi, :chen, by: :lee)
+    for family in [Family.brooks, :alvarez, :chen] {
+      shelter.user(:sam).send(Server.lines.join(otto, shelter.household(family)))
     }
 
-    day.switch_to(otto)
-    expect day.line(otto) == ["Brooks", "Alvarez", "Chen"]
-    expect day.supervisor.send(Server.skips.list()).map(it => {
+    switch_to(shelter, hold, otto)
+    expect line_of(shelter.user(:sam), otto) == ["Brooks", "Alvarez", "Chen"]
+    expect shelter.supervisor.send(Server.skips.list()).map(it => {
       who = "{it.household.name}, No. {it.position} for {it.animal.name}"
       Text("{who}, holding {it.considering.name}: to {it.offered_to.name} by {it.counselor}")
     })
@@ -253,17 +219,19 @@ test "a switch records a skip for a busy household that's ahead, and for nobody 
 }
 
 // Returns whether Max's switch to Mochi was the one that was accepted.
-fn Tuesday.race(self, lee_switches: Bool) -> Bool {
+fn race(shelter: Shelter, hold: HoldId, lee_switches: Bool) -> Bool {
+  (lee, max) = (shelter.user(:lee), shelter.user(:max))
+  (mochi, clover) = (shelter.animal(:mochi), shelter.animal(:clover))
   statuses = simulate(only: [], () => tasks.map_index(2, i => {
     if i == 0 {
-      return @max.post_call(Server.switching.switch_hold(@hold, @mochi)).status()
+      return max.post_call(Server.switching.switch_hold(hold, mochi)).status()
     }
 
     if lee_switches {
-      return @lee.post_call(Server.switching.switch_hold(@hold, @clover)).status()
+      return lee.post_call(Server.switching.switch_hold(hold, clover)).status()
     }
 
-    @lee.post_call(Server.holds.offer(@mochi, @chen)).status()
+    lee.post_call(Server.holds.offer(mochi, shelter.household(:chen))).status()
   }))
 
   expect statuses.sorted() == [200, 400]
@@ -272,25 +240,25 @@ fn Tuesday.race(self, lee_switches: Bool) -> Bool {
 
 test "when a switch races with an offer of the same animal, just one is accepted" {
   play(() => {
-    day = open_tuesday()
-    if day.race(false) {
-      expect day.board() == ["call Brooks", "Alvarez holds", "call Diaz"]
+    (shelter, hold) = after_the_meeting()
+    if race(shelter, hold, false) {
+      expect board(shelter) == ["call Brooks", "Alvarez holds", "call Diaz"]
     } else {
-      expect day.board() == ["Alvarez holds", "Chen holds", "call Diaz"]
+      expect board(shelter) == ["Alvarez holds", "Chen holds", "call Diaz"]
     }
   })
 }
 
 test "when two switches of one hold race, just one is accepted" {
   play(() => {
-    day = open_tuesday()
-    if day.race(true) {
-      expect day.board() == ["call Brooks", "Alvarez holds", "call Diaz"]
+    (shelter, hold) = after_the_meeting()
+    if race(shelter, hold, true) {
+      expect board(shelter) == ["call Brooks", "Alvarez holds", "call Diaz"]
     } else {
-      expect day.board() == ["call Brooks", "call Chen", "Alvarez holds"]
+      expect board(shelter) == ["call Brooks", "call Chen", "Alvarez holds"]
     }
 
-    expect day.places(day.alvarez) == ["Mochi 1", "Clover 1"]
+    expect shelter.places(:alvarez) == ["Mochi 1", "Clover 1"]
   })
 }
 
@@ -327,62 +295,70 @@ test "when a switch races with a step that rules it out, just one succeeds" {
 
 test "a switch is whole or not at all through crashes, and is made once if it's sent again" {
   play(() => {
-    day = open_tuesday()
-    earlier = day.history().size
-    same_call = day.max.with_header("idempotency-key", "first-switch")
-    switching = Server.switching.switch_hold(day.hold, day.mochi)
+    (shelter, hold) = after_the_meeting()
+    earlier = shelter.history(:alvarez).size
+    same_call = shelter.user(:max).with_header("idempotency-key", "first-switch")
+    switching = Server.switching.switch_hold(hold, shelter.animal(:mochi))
     _ = simulate(() => same_call.post_call(switching))
-    if day.history().size == earlier {
-      expect day.board() == ["Alvarez holds", "call Chen", "call Diaz"]
+    if shelter.history(:alvarez).size == earlier {
+      expect board(shelter) == ["Alvarez holds", "call Chen", "call Diaz"]
     } else {
-      expect day.board() == ["call Brooks", "Alvarez holds", "call Diaz"]
+      expect board(shelter) == ["call Brooks", "Alvarez holds", "call Diaz"]
     }
 
     same_call.send(switching)
-    expect day.board() == ["call Brooks", "Alvarez holds", "call Diaz"]
-    expect day.history().size == earlier + 2
+    expect board(shelter) == ["call Brooks", "Alvarez holds", "call Diaz"]
+    expect shelter.history(:alvarez).size == earlier + 2
   })
 }
 
 test "a switch leaves the household's news and its call alone, and makes no news" {
   play(() => {
-    day = open_tuesday()
-    day.sam.send(Server.availability.mark_gone(day.clover, "Reclaimed"))
-    call = day.sam.send(Server.calling.take_card(day.alvarez))
-    day.switch_to(day.mochi)
-    cards = day.sam.send(Server.to_tell.cards())
+    (shelter, hold) = after_the_meeting()
+    shelter.mark_gone(:clover)
+    call = shelter.take_card(:alvarez, by: :sam)
+    switch_to(shelter, hold, shelter.animal(:mochi))
+    cards = shelter.cards()
     expect cards.map(card => card.household.name) == ["Alvarez", "Diaz"]
     for card in cards { expect card.news.map(item => item.animal.name) == ["Clover"] }
     expect cards[0].call?.id == call and cards[0].call?.caller == "sam"
     expect cards[0].places.map(place => (place.animal.name, place.is_held)) == [("Mochi", true)]
-    expect to_tell.on_card(day.sam.open_tab("/to-tell"), day.alvarez, ".places li")
-      == ["Holds Mochi (No. 1 in line)"]
+    expect to_tell.on_card(
+      shelter.user(:sam).open_tab("/to-tell"),
+      shelter.household(:alvarez),
+      ".places li",
+    ) == ["Holds Mochi (No. 1 in line)"]
   })
 }
 
-fn Tuesday.choices(self, household: HouseholdId) -> List<(Text, Text?)> {
-  @max.send(Server.switching.choices(household)).map(it => (Text(it.profile.name), it.behind))
+fn choices_of(shelter: Shelter, family: Family) -> List<(Text, Text?)> {
+  shelter.user(:max)
+    .send(Server.switching.choices(shelter.household(family)))
+    .map(it => (Text(it.profile.name), it.behind))
 }
 
 test "the choices are the household's other animals that are ready and not on hold" {
   play(() => {
-    day = open_tuesday()
-    expect day.choices(day.alvarez) == [("Clover", none), ("Mochi", none)]
-    day.befall_mochi(each(Mishap.all))
-    expect day.choices(day.alvarez) == [("Clover", none)]
-    expect day.sam.send(Server.switching.choices(day.alvarez)) fails e and e.kind is :forbidden
+    (shelter, _) = after_the_meeting()
+    expect choices_of(shelter, :alvarez) == [("Clover", none), ("Mochi", none)]
+    befall_mochi(shelter, each(Mishap.all))
+    expect choices_of(shelter, :alvarez) == [("Clover", none)]
+    expect shelter.user(:sam).send(Server.switching.choices(shelter.household(:alvarez))) fails e
+      and e.kind is :forbidden
   })
 }
 
 test "the choices are in order of name, whatever its case or accents, and say who is ahead" {
   play(() => {
-    day = open_tuesday()
+    (shelter, _) = after_the_meeting()
     for name in ["Éclair", "bean"] {
-      day.sam.send(Server.lines.join(add_animal(day.sam, Name(name)), day.alvarez))
+      shelter.user(:sam).send(
+        Server.lines.join(add_animal(shelter.user(:sam), Name(name)), shelter.household(:alvarez))
+      )
     }
 
-    day.sam.send(Server.lines.join(day.pip, day.alvarez))
-    expect day.choices(day.alvarez)
+    shelter.join(:pip, :alvarez)
+    expect choices_of(shelter, :alvarez)
       == [("bean", none), ("Clover", none), ("Éclair", none), ("Mochi", none), ("Pip", "Brooks")]
   })
 }
@@ -396,8 +372,8 @@ fn names_in(tab: BrowserTab, group: Str) -> List<Text> { tab.texts(css("#{group}
 
 test "a counselor switches a hold, and a supervisor switches it again" {
   play(() => {
-    day = open_tuesday()
-    tab = day.max.open_tab("/")
+    (shelter, _) = after_the_meeting()
+    tab = shelter.user(:max).open_tab("/")
     tab.click("Switch from Biscuit")
     expect listed(tab) == ["Clover (Rabbit)", "Mochi (Cat)"]
     tab.click("Mochi (Cat)")
@@ -408,29 +384,33 @@ test "a counselor switches a hold, and a supervisor switches it again" {
     expect tab.is_visible("Answer due Thu, Mar 4, 10:30 AM")
     expect names_in(tab, "to-call") == ["Biscuit", "Brooks", "Clover", "Diaz", "Pip", "Brooks"]
 
-    file = day.supervisor.open_tab("/households/{day.alvarez}")
+    file = shelter.supervisor.open_tab("/households/{shelter.household(:alvarez)}")
     expect file.texts(css(".history p"))[..3]
       == ["Mochi · Offered a meeting", "Biscuit · Passed", "“Fell for the cat”"]
     file.click("Switch from Mochi")
     expect listed(file) == ["Clover (Rabbit)"]
     file.click("Clover (Rabbit)")
     file.click("Switch the hold")
-    expect day.places(day.alvarez) == ["Clover 1"]
-    expect day.board() == ["call Brooks", "call Chen", "Alvarez holds"]
+    expect shelter.places(:alvarez) == ["Clover 1"]
+    expect board(shelter) == ["call Brooks", "call Chen", "Alvarez holds"]
   })
 }
 
 test "there's Switch wherever there's Pass, and staff see neither" {
   play(() => {
-    day = open_tuesday()
+    (shelter, _) = after_the_meeting()
     wait(48h)
-    for path in ["/", "/animals/{day.biscuit}", "/households/{day.alvarez}"] {
-      expect day.max.open_tab(path).is_visible("Switch from Biscuit")
-      tab = day.sam.open_tab(path)
+    for path in [
+      "/",
+      "/animals/{shelter.animal(:biscuit)}",
+      "/households/{shelter.household(:alvarez)}",
+    ] {
+      expect shelter.user(:max).open_tab(path).is_visible("Switch from Biscuit")
+      tab = shelter.user(:sam).open_tab(path)
       expect tab.has_text(css("main"), "Offered by lee") and not tab.screen().contains("Switch")
     }
 
-    oversight = day.supervisor.open_tab("/oversight")
+    oversight = shelter.supervisor.open_tab("/oversight")
     oversight.click("Switch from Biscuit")
     expect listed(oversight) == ["Clover (Rabbit)", "Mochi (Cat)"]
   })
@@ -438,10 +418,10 @@ test "there's Switch wherever there's Pass, and staff see neither" {
 
 test "a dialog that a colleague has overtaken keeps its list, and says why it's refused" {
   play(() => {
-    (day, mishap) = (open_tuesday(), each(Mishap.all))
-    tab = day.max.open_tab("/")
+    ((shelter, hold), mishap) = (after_the_meeting(), each(Mishap.all))
+    tab = shelter.user(:max).open_tab("/")
     tab.click("Switch from Biscuit")
-    day.befall_mochi(mishap)
+    befall_mochi(shelter, mishap)
     wait(5s)
     tab.click("Mochi (Cat)")
     tab.click("Switch the hold")
@@ -450,7 +430,7 @@ test "a dialog that a colleague has overtaken keeps its list, and says why it's 
     tab.click("Cancel")
     tab.click("Switch from Biscuit")
     expect listed(tab) == ["Clover (Rabbit)"]
-    day.lee.send(Server.holds.pass(day.hold))
+    shelter.user(:lee).send(Server.holds.pass(hold))
     wait(5s)
     tab.click("Clover (Rabbit)")
     tab.click("Switch the hold")
@@ -460,15 +440,15 @@ test "a dialog that a colleague has overtaken keeps its list, and says why it's 
 
 test "the dialog says when there's no animal to switch to, and who is ahead for one" {
   play(() => {
-    day = open_tuesday()
-    for animal in [day.mochi, day.clover] { day.pause(animal) }
-    tab = day.max.open_tab("/")
+    (shelter, _) = after_the_meeting()
+    for pet in [Pet.mochi, :clover] { shelter.pause(pet) }
+    tab = shelter.user(:max).open_tab("/")
     tab.click("Switch from Biscuit")
     expect tab.is_visible("There's no animal to switch to.") and listed(tab).is_empty()
     expect not tab.is_visible("Switch the hold")
 
     tab.click("Close")
-    day.sam.send(Server.lines.join(day.pip, day.alvarez))
+    shelter.join(:pip, :alvarez)
     tab.click("Switch from Biscuit")
     expect tab.has_text(css(".choices label"), "Pip (Bird)")
     expect tab.is_visible("Brooks is ahead in line, and is next to call.")
@@ -478,11 +458,11 @@ test "the dialog says when there's no animal to switch to, and who is ahead for 
 
 test "nothing is switched until an animal is picked, and a lost reply brings no complaint" {
   play(() => {
-    day = open_tuesday()
-    tab = day.max.open_tab("/")
+    (shelter, hold) = after_the_meeting()
+    tab = shelter.user(:max).open_tab("/")
     tab.click("Switch from Biscuit")
     tab.click("Switch the hold")
-    expect tab.count(css(".field-error")) == 1 and day.shown_hold(day.biscuit).id == day.hold
+    expect tab.count(css(".field-error")) == 1 and shelter.shown_hold(:biscuit).id == hold
 
     tab.click("Mochi (Cat)")
     tab.set_network(each(:lost_request(1), :lost_reply(1)), only: "/_calls/switching/switch_hold")
