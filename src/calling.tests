@@ -4,8 +4,7 @@ import server/scenarios { TestClient, becomes_true, kill, start, wait }
 import ./account { joined }
 import ./history
 import ./main { play }
-import ./shelter { Family, Shelter, User, seen_household, shelter_with_news }
-import ./to_tell { on_card }
+import ./shelter { Family, Shelter, User, on_card, seen_household, shelter_with_news }
 
 with scenarios, test_tabs
 

@@ -1,12 +1,12 @@
 import calls { Edit }
 import tasks
 import test_tabs { css }
-import server/scenarios { TestClient, kill, start }
+import server/scenarios { kill, start }
 import ./account { joined, signed_in }
 import ./main { play }
 import ./people { invited }
 import ./records { Name, Rewrite }
-import ./shelter { Family, add_animal, add_household, open_shelter }
+import ./shelter { Family, add_animal, add_household, edit_household, open_shelter }
 import ./households { Details }
 import ./lines
 import ./holds
@@ -93,27 +93,27 @@ test "typing over a household's name and Phone is on record, and moves nothing"
   })
 }
 
-fn save(staff: TestClient, id: HouseholdId, details: Details) {
-  saved = staff.send(Server.households.file(id)).details
-  _ = staff.send(Server.households.update(id, Edit.of(saved, details)))
-}
-
 test "an edit is recorded only if it changes the name or Phone, and gives just what changed"
     with scenarios, test_tabs {
   play(() => {
     (staff, first) = (signed_in("admin"), Details { name: "Alvarez", phone: "(503) 555-0141" })
     id = add_household(staff, first.name, first.phone)
     _ = add_household(staff, "Brooks", "(503) 555-0142")
-    save(staff, id, first)
-    save(staff, id, Details { ..first, email: "alvarez@example.com", notes: "Has a yard" })
+    edit_household(staff, id, first)
+    edit_household(staff, id, Details {
+      ..first,
+      email: "alvarez@example.com",
+      notes: "Has a yard",
+    })
+
     renamed = Details { ..first, name: "Alvarez-Diaz" }
-    expect save(staff, id, Details { ..renamed, phone: "(503) 555-0142" }) fails e
+    expect edit_household(staff, id, Details { ..renamed, phone: "(503) 555-0142" }) fails e
       and e.message == "Brooks has already been entered with this number."
     expect staff.send(Server.households.file(id)).details.name == "Alvarez"
     expect staff.send(Server.history.of_household(id)).is_empty()
 
-    save(staff, id, renamed)
-    save(staff, id, Details { ..renamed, phone: "503-555-0141" })
+    edit_household(staff, id, renamed)
+    edit_household(staff, id, Details { ..renamed, phone: "503-555-0141" })
     expect staff.open_tab("/households/{id}").texts(css(".history p")) == [
       "Details edited",
       "Phone changed from “(503) 555-0141” to “503-555-0141”",

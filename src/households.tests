@@ -1,13 +1,13 @@
 import tasks
 import test_tabs { BrowserTab, css }
 import server/saved_state
-import server/scenarios { TestClient }
+import server/scenarios
 import ./account { signed_in }
 import ./availability
 import ./main { play }
 import ./people { invited }
 import ./roles { Role }
-import ./shelter { Family, add_animal, add_household, open_shelter, seen_household }
+import ./shelter { Family, add_animal, add_household, edit_household, open_shelter, seen_household }
 import ./lines
 
 with scenarios, test_tabs
@@ -103,8 +103,7 @@ test "a household can't be entered twice, however its number is written" {
     expect add_household(sam, "Ngozi", "+1 503.555.0141") fails e
       and e.message == "Alvarez has already been entered with this number."
 
-    saved = sam.send(Server.households.file(id)).details
-    _ = sam.send(Server.households.update(id, Edit.of(saved, Details { ..saved, name: "Ngozi" })))
+    edit_household(sam, id, Details { name: "Ngozi", phone: "(503) 555-0141" })
     expect sam.send(Server.households.list()).map(file => file.details.name) == ["Ngozi"]
   })
 }
@@ -151,26 +150,24 @@ test "a Phone that isn't one full number adds no household, and no line grows" {
   })
 }
 
-fn change_phone(staff: TestClient, id: HouseholdId, phone: Phone) {
-  saved = staff.send(Server.households.file(id)).details
-  _ = staff.send(Server.households.update(id, Edit.of(saved, Details { name: "Edited", phone })))
-}
-
 test "an edit can't give a household another's number, until that one has given it up" {
   play(() => {
     shelter = open_shelter()
-    staff = shelter.supervisor
+    (staff, brooks) = (shelter.supervisor, shelter.household(:brooks))
 
     // One of these was entered before Brooks, and the other after.
     for (phone, owner) in [("503.555.0101", "Alvarez"), ("(503) 555 0103", "Chen")] {
-      expect change_phone(staff, shelter.household(:brooks), Phone(phone)) fails e
+      expect edit_household(staff, brooks, Details { name: "Edited", phone: Phone(phone) }) fails e
         and e.message == "{owner} has already been entered with this number."
-      expect staff.send(Server.households.file(shelter.household(:brooks))).details
-        == Family.brooks.details()
+      expect staff.send(Server.households.file(brooks)).details == Family.brooks.details()
     }
 
-    change_phone(staff, shelter.household(:alvarez), "503-555-0199")
-    change_phone(staff, shelter.household(:brooks), "503-555-0101")
+    edit_household(staff, shelter.household(:alvarez), Details {
+      name: "Edited",
+      phone: "503-555-0199",
+    })
+
+    edit_household(staff, brooks, Details { name: "Edited", phone: "503-555-0101" })
     expect staff.send(Server.households.list()).map(file => file.details.phone)
       == ["503-555-0199", "503-555-0101", "503-555-0103"]
   })
@@ -179,7 +176,7 @@ test "an edit can't give a household another's number, until that one has given 
 test "a household that has adopted or withdrawn keeps its number" {
   play(() => {
     shelter = open_shelter()
-    staff = shelter.supervisor
+    (staff, brooks) = (shelter.supervisor, shelter.household(:brooks))
     shelter.offer(:biscuit, :alvarez)
     shelter.adopt(:biscuit)
     staff.send(
@@ -188,7 +185,7 @@ test "a household that has adopted or withdrawn keeps its number" {
     phones: List<Phone> = ["503-555-0101", "503-555-0103"]
     for phone in phones {
       expect add_household(staff, "Diaz", phone) fails e and e.message.contains("already been")
-      expect change_phone(staff, shelter.household(:brooks), phone) fails e
+      expect edit_household(staff, brooks, Details { name: "Edited", phone }) fails e
         and e.message.contains("already been")
     }
   })

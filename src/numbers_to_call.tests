@@ -1,27 +1,20 @@
 // The number that a counselor is told to dial, when staff correct it under an open dialog.
-import calls { Edit }
 import test_tabs { css }
 import server/scenarios { wait }
 import ./households { Details }
 import ./main { play }
-import ./shelter { Shelter, shelter_with_hold }
+import ./shelter { Family, edit_household, shelter_with_hold }
 import ./records { Phone }
 
 with scenarios, test_tabs
-
-fn correct_brooks(shelter: Shelter, phone: Phone) {
-  saved = shelter.user(:sam).send(Server.households.file(shelter.household(:brooks))).details
-  _ = shelter.user(:sam).send(
-    Server.households.update(shelter.household(:brooks), Edit.of(saved, Details { ..saved, phone }))
-  )
-}
 
 test "after an offer, the number to call is the one that was saved when the hold was placed" {
   play(() => {
     (shelter, phone) = (shelter_with_hold(), Phone(each("503-555-0102", "503-555-0120")))
     tab = shelter.user(:lee).open_tab("/")
     tab.click("Offer a meeting with Pip")
-    correct_brooks(shelter, phone)
+    corrected = Details { ..Family.brooks.details(), phone }
+    edit_household(shelter.user(:sam), shelter.household(:brooks), corrected)
     wait(5s)
     tab.click("Place the hold")
     expect shelter.holds() == ["Alvarez holds Biscuit", "Brooks holds Pip"]
@@ -59,16 +52,18 @@ test "once any dialog is sent, no number shows that had been corrected by then" 
       }
     })
 
+    (sam, brooks) = (shelter.user(:sam), shelter.household(:brooks))
+    corrected = Details { ..Family.brooks.details(), phone: "503-555-0120" }
     expect tab.screen().contains("503-555-0102")
-    if timing is :before { correct_brooks(shelter, "503-555-0120") }
+    if timing is :before { edit_household(sam, brooks, corrected) }
     wait(3s)
     tab.click(step.opens)
-    if timing is :under_dialog { correct_brooks(shelter, "503-555-0120") }
+    if timing is :under_dialog { edit_household(sam, brooks, corrected) }
     wait(3s)
-    if timing is :last_moment { correct_brooks(shelter, "503-555-0120") }
+    if timing is :last_moment { edit_household(sam, brooks, corrected) }
     if timing is :in_flight { tab.set_network(:late_request(1500ms)) }
     tab.click(step.sends)
-    if timing is :in_flight { correct_brooks(shelter, "503-555-0120") }
+    if timing is :in_flight { edit_household(sam, brooks, corrected) }
     wait(3s)
     expect tab.count(css("dialog")) == 0 and not tab.screen().contains("503-555-0102")
     expect tab.is_visible("Pip is on hold. Call 503-555-0120.") == (step is :offer)

@@ -1,5 +1,4 @@
 // Draws what staff might type in a Phone field, from parts whose meaning is known.
-import calls { Edit }
 import test_tabs { css }
 import server/scenarios { TestClient }
 import ../share/phones
@@ -8,7 +7,7 @@ import ./households { Details, not_one_number }
 import ./lines
 import ./main { play }
 import ./records { Phone }
-import ./shelter { add_animal, add_household }
+import ./shelter { add_animal, add_household, edit_household }
 
 with scenarios, test_tabs
 
@@ -101,7 +100,7 @@ fn reach_same_people(one: Drawn, other: Drawn) -> Bool {
 fn save(staff: TestClient, position: Int, phone: Phone) {
   details = Details { name: "No. {position}", phone }
   if staff.send(Server.households.list()).get(position) is some(file) {
-    _ = staff.send(Server.households.update(file.id, Edit.of(file.details, details)))
+    edit_household(staff, file.id, details)
   } else {
     _ = staff.send(Server.households.add(details, []))
   }

@@ -1,5 +1,6 @@
 // The shelter that scenes start from, and short ways to act on it and read it.
-import calls { Seen }
+import calls { Edit, Seen }
+import test_tabs { BrowserTab, css }
 import server/scenarios { TestClient }
 import ./account { signed_in }
 import ./animals
@@ -221,7 +222,7 @@ pub fn Shelter.settled(self, family: Family) -> List<Text> {
   })
 }
 
-// ## Records that aren't in the cast
+// ## By id, for any record and any user
 
 pub fn add_animal(staff: TestClient, name: Name, species: Species = :dog) -> AnimalId {
   staff.send(Server.animals.add(Profile { name, species }))
@@ -229,6 +230,12 @@ pub fn add_animal(staff: TestClient, name: Name, species: Species = :dog) -> Ani
 
 pub fn add_household(staff: TestClient, name: Name, phone: Phone = "503-555-0100") -> HouseholdId {
   staff.send(Server.households.add(Details { name, phone }, []))
+}
+
+// Saves these details over whatever is saved now.
+pub fn edit_household(staff: TestClient, id: HouseholdId, details: Details) {
+  saved = staff.send(Server.households.file(id)).details
+  _ = staff.send(Server.households.update(id, Edit.of(saved, details)))
 }
 
 // What a screen that was opened just now would send with a decision.
@@ -255,4 +262,13 @@ pub fn hold_on(staff: TestClient, animal: AnimalId) -> HoldId {
   }
 
   panic("that animal isn't on hold")
+}
+
+// ## Reading the page
+
+// Each animal in a part of the board, followed by the household that its card names.
+pub fn names_in(tab: BrowserTab, group: Str) -> List<Text> { tab.texts(css("#{group} .name")) }
+
+pub fn on_card(tab: BrowserTab, household: HouseholdId, part: Str) -> List<Text> {
+  tab.texts(css("#card-{household} {part}"))
 }

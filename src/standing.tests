@@ -1,16 +1,13 @@
 // The call board, as counselors use it.
-import test_tabs { BrowserTab, css }
+import test_tabs { css }
 import server/scenarios { becomes_true, wait }
 import ./main { play }
 import ./people { invited }
 import ./records { Name }
-import ./shelter { add_animal, open_shelter }
+import ./shelter { add_animal, names_in, open_shelter }
 import ./lines
 
 with scenarios, test_tabs
-
-// Each animal in a part of the board, followed by the household that its card names.
-fn names_in(tab: BrowserTab, group: Str) -> List<Text> { tab.texts(css("#{group} .name")) }
 
 test "a counselor offers a meeting, records a pass, and then an adoption" {
   play(() => {

@@ -10,10 +10,10 @@ import ./lines
 import ./main { play }
 import ./records { Name, Plan }
 import ./shelter {
-  Family, Pet, Shelter, add_animal, hold_on, line_of, seen_animal, shelter_with_hold,
+  Family, Pet, Shelter, add_animal, hold_on, line_of, names_in, on_card, seen_animal,
+  shelter_with_hold,
 }
 import ./stalls
-import ./to_tell
 
 with scenarios, test_tabs
 
@@ -323,7 +323,7 @@ test "a switch leaves the household's news and its call alone, and makes no news
     for card in cards { expect card.news.map(item => item.animal.name) == ["Clover"] }
     expect cards[0].call?.id == call and cards[0].call?.caller == "sam"
     expect cards[0].places.map(place => (place.animal.name, place.is_held)) == [("Mochi", true)]
-    expect to_tell.on_card(
+    expect on_card(
       shelter.user(:sam).open_tab("/to-tell"),
       shelter.household(:alvarez),
       ".places li",
@@ -366,9 +366,6 @@ test "the choices are in order of name, whatever its case or accents, and say wh
 // ## The dialog
 
 fn listed(tab: BrowserTab) -> List<Text> { tab.texts(css(".choices label")) }
-
-// Each animal in a part of the board, followed by the household that its card names.
-fn names_in(tab: BrowserTab, group: Str) -> List<Text> { tab.texts(css("#{group} .name")) }
 
 test "a counselor switches a hold, and a supervisor switches it again" {
   play(() => {

@@ -1,10 +1,10 @@
-import test_tabs { BrowserTab, css }
+import test_tabs { css }
 import server/scenarios { becomes_true, kill, start, wait }
 import ./account { joined, signed_in }
 import ./availability
 import ./main { play }
 import ./people { invited }
-import ./shelter { seen_household, shelter_with_news }
+import ./shelter { on_card, seen_household, shelter_with_news }
 import ./skips
 
 with scenarios, test_tabs
@@ -55,10 +55,6 @@ test "a household that adopts or withdraws needs no news, even if it looks again
     expect shelter.settled(:chen)
       == ["Biscuit no_longer_needed by kim", "Clover no_longer_needed by kim"]
   })
-}
-
-pub fn on_card(tab: BrowserTab, household: HouseholdId, part: Str) -> List<Text> {
-  tab.texts(css("#card-{household} {part}"))
 }
 
 test "a card has what a caller needs, and doesn't name the adopter" {

@@ -1,11 +1,12 @@
 // Starts the server on rows that an earlier release saved, and that this one never would.
+import error
 import test_tabs { css }
 import server/members
 import server/password_reset
 import server/private_rows { Private }
 import server/rules
 import server/saved_state
-import server/scenarios { checkpoint, start }
+import server/scenarios { Checkpoint, checkpoint, start }
 import server/store
 import ./account { mailed_code, signed_in }
 import ./availability
@@ -17,7 +18,7 @@ import ./people { Removal, accept, id_of, invitation, invited, still_invited }
 import ./records {
   Animal, AnimalId, Contact, Entry, Hold, Household, HouseholdId, Name, Phone, Place, Profile,
 }
-import ./shelter { add_animal, add_household, hold_on, seen_animal }
+import ./shelter { add_animal, add_household, hold_on, line_of, seen_animal }
 import ./state
 import ./to_tell
 
@@ -45,41 +46,63 @@ Earlier is saved_state.Stored {
 
 const earlier = saved_state.Database<Earlier>.new()
 
-fn upgraded_main() -> u8 {
-  save_earlier_rows() catch _ { panic("the earlier rows weren't saved") }
-  main.main()
+// Starts the server on the rows that `add_rows` saves. The scene is given a checkpoint from just
+// before that, to find the mail that went out as the server started.
+fn play_upgraded(
+  add_rows: concurrent fn(edit Earlier, edit saved_state.Tx) fails error.Error,
+  scene: fn(Checkpoint),
+) {
+  scenarios.run(
+    () => {
+      save_earlier(add_rows) catch _ { panic("the earlier rows weren't saved") }
+      main.main()
+    },
+    autostart: false,
+    settings: scene_settings(),
+    () => {
+      before_start = checkpoint()
+      start([])
+      scene(before_start)
+    },
+  )
 }
 
-// The scene is given the code of the earlier invitation, which is mailed as the server starts.
-fn play_upgraded(scene: fn(Str)) {
-  scenarios.run(upgraded_main, autostart: false, settings: scene_settings(), () => {
-    since = checkpoint()
-    start([])
-    scene(mailed_code("early", since))
-  })
-}
-
-fn save_earlier_rows() {
+fn save_earlier(add_rows: concurrent fn(edit Earlier, edit saved_state.Tx) fails error.Error) {
   with saved_state.Store = earlier.open(state.store_options) {
-    earlier.change(rules.no_caller(), (db, tx) => {
-      db.animals.put("biscuit", Animal { profile: Profile { name: "Biscuit" }, entered: tx.now })
-      db.households.put("alvarez", Household { name: "Alvarez", entered: tx.now })
-      db.contacts.put("alvarez", Private("alvarez", Contact { phone: "503-555-0141 after 5pm" }))
-      db.places.put(("biscuit", "alvarez"), Place { ticket: 1, joined: tx.now })
-      guest = password_reset.invite(edit tx, "early@example.com", members.allowed_by_app(), earlier)
-      db.names.put(guest.id, "early")
-    })
-
+    earlier.change(rules.no_caller(), (db, tx) => add_rows(edit db, edit tx))
     earlier.close()
   }
 }
 
+// Each earlier record has its name for an id.
+fn put_animal(edit db: Earlier, name: Str, now: Moment) {
+  db.animals.put(AnimalId(name), Animal { profile: Profile { name: Name(name) }, entered: now })
+}
+
+fn put_household(edit db: Earlier, name: Str, phone: Str, now: Moment) {
+  db.households.put(HouseholdId(name), Household { name: Name(name), entered: now })
+  db.contacts.put(HouseholdId(name), Private(name, Contact { phone: Phone(phone) }))
+}
+
+fn put_line(edit db: Earlier, animal: Str, line: [Str], now: Moment) {
+  for i, name in line {
+    db.places.put((AnimalId(animal), HouseholdId(name)), Place { ticket: i + 1, joined: now })
+  }
+}
+
+// Alvarez is in Biscuit's line.
+fn phone_as_free_text(edit db: Earlier, edit tx: saved_state.Tx) {
+  put_animal(edit db, "Biscuit", tx.now)
+  put_household(edit db, "Alvarez", "503-555-0141 after 5pm", tx.now)
+  put_line(edit db, "Biscuit", ["Alvarez"], tx.now)
+}
+
 test "a Phone that was saved as free text is flagged and kept, until staff correct it" {
-  play_upgraded(_ => {
+  play_upgraded(phone_as_free_text, _ => {
     staff = signed_in("admin")
     tab = staff.open_tab("/")
     expect tab.texts(css("#to-call .party .name")) == ["Alvarez"]
-    for screen in ["/", "/animals/biscuit", "/households", "/households/alvarez"] {
+    for screen in ["/", "/animals/Biscuit", "/households", "/households/Alvarez"] {
       tab.visit(screen)
       expect tab.has_text(css(".phone"), "503-555-0141 after 5pm")
       expect tab.is_visible("Check this number") and tab.count(css("a[href^=tel]")) == 0
@@ -104,7 +127,7 @@ test "a Phone that was saved as free text is flagged and kept, until staff corre
 }
 
 test "such a Phone is flagged after an offer too, and in the choice of households" {
-  play_upgraded(_ => {
+  play_upgraded(phone_as_free_text, _ => {
     staff = signed_in("admin")
     tab = staff.open_tab("/")
     tab.click("Offer a meeting with Biscuit")
@@ -117,8 +140,15 @@ test "such a Phone is flagged after an offer too, and in the choice of household
   })
 }
 
+// Its link is mailed as the server starts.
+fn invitation_with_no_sender(edit db: Earlier, edit tx: saved_state.Tx) {
+  guest = password_reset.invite(edit tx, "early@example.com", members.allowed_by_app(), earlier)
+  db.names.put(guest.id, "early")
+}
+
 test "an invitation that was saved with no sender says so, and still works" {
-  play_upgraded(code => {
+  play_upgraded(invitation_with_no_sender, before_start => {
+    code = mailed_code("early", before_start)
     expect signed_in("admin").open_tab("/people").texts(css(".sender")) == ["Sender not recorded"]
     accept(code)
     expect signed_in("early").send(Server.account.me()).name == "early"
@@ -126,7 +156,8 @@ test "an invitation that was saved with no sender says so, and still works" {
 }
 
 test "an invitation that was saved with no sender goes when any supervisor does" {
-  play_upgraded(code => {
+  play_upgraded(invitation_with_no_sender, before_start => {
+    code = mailed_code("early", before_start)
     (removal, admin) = (each(Removal.all), signed_in("admin"))
     ((_, ann), (_, sam)) = (invited("ann", :supervisor), invited("sam", :staff))
     _ = invitation(admin, "late", :supervisor)
@@ -141,22 +172,15 @@ test "an invitation that was saved with no sender goes when any supervisor does"
 }
 
 // Alvarez has adopted Biscuit while Diaz, Brooks and Chen were waiting, and Brooks holds Clover.
-fn add_earlier_adoption(edit db: Earlier, now: Moment) {
-  for name in ["Biscuit", "Clover", "Mochi"] {
-    db.animals.put(AnimalId(name), Animal { profile: Profile { name: Name(name) }, entered: now })
-  }
-
+fn line_closed_with_no_news(edit db: Earlier, edit tx: saved_state.Tx) {
+  now = tx.now
+  for name in ["Biscuit", "Clover", "Mochi"] { put_animal(edit db, name, now) }
   for i, name in ["Alvarez", "Brooks", "Chen", "Diaz", "Evans"] {
-    db.households.put(HouseholdId(name), Household { name: Name(name), entered: now })
-    db.contacts.put(HouseholdId(name), Private(name, Contact { phone: Phone("503-555-010{i}") }))
+    put_household(edit db, name, "503-555-010{i}", now)
   }
 
-  for (animal, line) in [("Clover", "Brooks Evans Chen"), ("Mochi", "Evans Chen")] {
-    for i, name in line.words().list() {
-      db.places.put((AnimalId(animal), HouseholdId(name)), Place { ticket: i + 1, joined: now })
-    }
-  }
-
+  put_line(edit db, "Clover", ["Brooks", "Evans", "Chen"], now)
+  put_line(edit db, "Mochi", ["Evans", "Chen"], now)
   db.holds.put("Clover", Hold { id: "1", household: "Brooks", counselor: "", offered: now })
   _ = db.animals.update("Biscuit", it => { it = it.with_status(:adopted("Alvarez")) })
   _ = db.households.update("Alvarez", it => { it = it.with_status(:adopted("Biscuit")) })
@@ -172,20 +196,8 @@ fn add_earlier_adoption(edit db: Earlier, now: Moment) {
   }
 }
 
-fn main_after_adoption() -> u8 {
-  save_earlier_adoption() catch _ { panic("the earlier rows weren't saved") }
-  main.main()
-}
-
-fn save_earlier_adoption() {
-  with saved_state.Store = earlier.open(state.store_options) {
-    earlier.change(rules.no_caller(), (db, tx) => add_earlier_adoption(edit db, tx.now))
-    earlier.close()
-  }
-}
-
 test "a line that closed under an earlier release owes no news, and only a new closing makes any" {
-  scenarios.run(main_after_adoption, settings: scene_settings(), () => {
+  play_upgraded(line_closed_with_no_news, _ => {
     staff = signed_in("admin")
     expect staff.send(Server.to_tell.cards()).is_empty()
     staff.send(Server.holds.pass(hold_on(staff, "Clover")))
@@ -198,29 +210,15 @@ test "a line that closed under an earlier release owes no news, and only a new c
 }
 
 // Dupont and Martin are both in Pip's line, and Martin's Phone is the same number as Dupont's.
-fn save_earlier_pair() {
-  with saved_state.Store = earlier.open(state.store_options) {
-    earlier.change(rules.no_caller(), (db, tx) => {
-      db.animals.put("pip", Animal { profile: Profile { name: "Pip" }, entered: tx.now })
-      pair = [("Dupont", "+33 1 23 45 67 89"), ("Martin", "+33 ( 0 ) 1 23 45 67 89")]
-      for i, (name, phone) in pair {
-        db.households.put(HouseholdId(name), Household { name: Name(name), entered: tx.now })
-        db.contacts.put(HouseholdId(name), Private(name, Contact { phone: Phone(phone) }))
-        db.places.put(("pip", HouseholdId(name)), Place { ticket: i + 1, joined: tx.now })
-      }
-    })
-
-    earlier.close()
-  }
-}
-
-fn main_after_pair() -> u8 {
-  save_earlier_pair() catch _ { panic("the earlier rows weren't saved") }
-  main.main()
+fn one_number_twice(edit db: Earlier, edit tx: saved_state.Tx) {
+  put_animal(edit db, "Pip", tx.now)
+  put_household(edit db, "Dupont", "+33 1 23 45 67 89", tx.now)
+  put_household(edit db, "Martin", "+33 ( 0 ) 1 23 45 67 89", tx.now)
+  put_line(edit db, "Pip", ["Dupont", "Martin"], tx.now)
 }
 
 test "two households that were saved with one number both stay, dial it, and can be edited" {
-  scenarios.run(main_after_pair, settings: scene_settings(), () => {
+  play_upgraded(one_number_twice, _ => {
     staff = signed_in("admin")
     for name in ["Dupont", "Martin"] {
       tab = staff.open_tab("/households/{name}")
@@ -232,7 +230,6 @@ test "two households that were saved with one number both stay, dial it, and can
       expect tab.texts(css(".facts + .notes")) == ["Entered twice"]
     }
 
-    expect staff.send(Server.lines.for_animal("pip")).map(place => place.household.name)
-      == ["Dupont family", "Martin family"]
+    expect line_of(staff, "Pip") == ["Dupont family", "Martin family"]
   })
 }
