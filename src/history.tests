@@ -6,7 +6,9 @@ import ./account { joined, signed_in }
 import ./main { play }
 import ./people { invited }
 import ./records { Name, Rewrite }
-import ./shelter { Family, add_animal, add_household, edit_household, open_shelter }
+import ./shelter {
+  Family, add_animal, add_household, edit_household, open_shelter, small_shelter_with_hold,
+}
 import ./households { Details }
 import ./lines
 import ./holds
@@ -43,6 +45,49 @@ test "each file tells what happened, who did it, and why a place was lost"
       "Mochi · Joined the line",
       "Biscuit · Joined the line",
     ]
+  })
+}
+
+test "a household's history tells of a closed line, a withdrawal and a fresh start, in order"
+    with scenarios, test_tabs {
+  play(() => {
+    shelter = small_shelter_with_hold()
+    shelter.mark_gone(:pip)
+    tab = shelter.supervisor.open_tab("/households/{shelter.household(:brooks)}")
+    tab.click("Withdraw")
+    tab.type("Reason", "Moving house")
+    tab.click("Leave every line")
+    tab.click("Start looking again")
+    expect tab.is_visible("To tell 0")
+    expect tab.texts(css(".history p")) == [
+      "Started looking again",
+      "Pip · News of the closed line: No longer needed",
+      "Stopped looking",
+      "“Moving house”",
+      "Biscuit · Taken off the line",
+      "Pip · Still waiting when the line closed",
+      "Pip · Joined the line",
+      "Biscuit · Joined the line",
+    ]
+  })
+}
+
+test "a note may have 1,000 characters, however many bytes they take, and is kept whole"
+    with scenarios, test_tabs {
+  play(() => {
+    shelter = small_shelter_with_hold()
+    tab = shelter.supervisor.open_tab("/animals/{shelter.animal(:biscuit)}")
+    tab.click("Pass on Biscuit")
+    tab.type("Note (optional)", "猫".repeat(1_001))
+    tab.click("Record the pass")
+    expect tab.texts(css("div:has(> label > textarea) > .field-error"))
+      == ["Keep this to 1,000 characters."]
+    expect shelter.holds() == ["Alvarez holds Biscuit"]
+
+    tab.type("Note (optional)", "猫".repeat(1_000))
+    tab.click("Record the pass")
+    expect tab.texts(css(".history li:first-child p"))
+      == ["Alvarez · Passed", "“{"猫".repeat(1_000)}”"]
   })
 }
 

@@ -8,8 +8,9 @@ import ./households { Details }
 import ./lines
 import ./main { play }
 import ./people { invited }
-import ./shelter { add_animal, open_shelter, seen_animal, seen_household }
+import ./shelter { add_animal, open_shelter, seen_animal, seen_household, small_shelter_with_hold }
 import ./stalls
+import ./switching
 
 with scenarios
 
@@ -38,6 +39,48 @@ test "an offer that's refused says why" {
     expect invited("sam").0
         .send(Server.holds.offer(shelter.animal(:mochi), shelter.household(:chen))) fails e
       and e.message.starts_with("Only a counselor")
+  })
+}
+
+table PipIs | switch_refusal: Str                  | offer_refusal: Str {
+  ready     | "Alvarez isn't in Pip's line."       | "Alvarez is already considering Biscuit."
+  paused    | "Meetings with Pip are paused."      | "Pip isn't available for meetings."
+  held      | "Pip is already on hold for Brooks." | "Pip is already on hold for Brooks."
+  adopted   | "Pip has been adopted."              | "Pip isn't available for meetings."
+  gone      | "Pip is no longer at the shelter."   | "Pip isn't available for meetings."
+}
+
+test "where several reasons apply, a switch and an offer each give their own" {
+  play(() => {
+    (shelter, pip_is) = (small_shelter_with_hold(), each(PipIs.all))
+    if pip_is is :paused { shelter.pause(:pip) }
+    if pip_is is :held | :adopted { shelter.offer(:pip, :brooks) }
+    if pip_is is :adopted { shelter.adopt(:pip) }
+    if pip_is is :gone { shelter.mark_gone(:pip) }
+
+    switching = Server.switching.switch_hold(shelter.hold_on(:biscuit), shelter.animal(:pip))
+    expect shelter.supervisor.send(switching) fails e and e.message == pip_is.switch_refusal
+    expect shelter.offer(:pip, :alvarez) fails e and e.message == pip_is.offer_refusal
+  })
+}
+
+test "an offer is refused if its animal or its household doesn't exist, or isn't in the line" {
+  play(() => {
+    shelter = small_shelter_with_hold()
+    offers: List<(AnimalId, HouseholdId, Text)> = [
+      ("nothing", shelter.household(:chen), "There's no such animal."),
+      ("nothing", "nobody", "There's no such animal."),
+      (shelter.animal(:mochi), "nobody", "There's no such household."),
+      (shelter.animal(:biscuit), "nobody", "There's no such household."),
+    ]
+
+    for (animal, household, why) in offers {
+      expect shelter.supervisor.send(Server.holds.offer(animal, household)) fails e
+        and e.kind is :not_found
+        and e.message == why
+    }
+
+    expect shelter.offer(:pip, :chen) fails e and e.message == "Chen isn't next in line for Pip."
   })
 }
 

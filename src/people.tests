@@ -6,6 +6,7 @@ import ./main { play }
 import ./people
 import ./reset
 import ./roles { Role }
+import ./shelter { small_shelter_with_hold }
 
 // Returns someone whom the first supervisor has invited, and their account's id.
 pub fn invited(name: Str, role: Role = :staff) -> (TestClient, Text) {
@@ -89,6 +90,24 @@ test "People shows who last sent each invitation, until it's accepted" with scen
     accept(code)
     tab.reload()
     expect tab.count(css(".sender")) == 0
+  })
+}
+
+test "a withdrawn invitation's link stays dead when the same address is invited again"
+    with scenarios, test_tabs {
+  play(() => {
+    admin = small_shelter_with_hold().supervisor
+    first = invitation(admin, "bo")
+    tab = admin.open_tab("/people")
+    expect tab.texts(css("td strong")) == ["bo", "Supervisor"]
+    tab.click("Change bo@example.com")
+    tab.click("Withdraw the invitation")
+    expect tab.texts(css("td strong")) == ["Supervisor"]
+
+    second = invitation(admin, "bo")
+    expect accept(first) fails e and e.message == "This link has been used or has expired."
+    accept(second)
+    expect signed_in("bo").send(Server.account.me()).role is :staff
   })
 }
 

@@ -97,6 +97,18 @@ pub fn shelter_with_hold() -> Shelter {
   shelter
 }
 
+// For the same hold with less around it: the supervisor takes every step, Chen alone is behind
+// Alvarez for Mochi, and Brooks alone is behind them for Biscuit, and is the whole of Pip's line.
+pub fn small_shelter_with_hold() -> Shelter {
+  var shelter = empty_shelter()
+  for pet in [Pet.biscuit, :mochi, :pip] { shelter.admit(pet) }
+  shelter.enter(:alvarez, [:biscuit, :mochi])
+  shelter.enter(:brooks, [:biscuit, :pip])
+  shelter.enter(:chen, [:mochi])
+  shelter.offer(:biscuit, :alvarez)
+  shelter
+}
+
 // For To tell. Alvarez has just adopted Biscuit, so Diaz, Brooks and Chen are owed news, in that
 // order. Brooks holds Clover. Sam and Kim are there to phone.
 pub fn shelter_with_news() -> Shelter {

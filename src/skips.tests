@@ -2,7 +2,7 @@ import test_tabs { css }
 import server/scenarios { wait }
 import ./main { play }
 import ./people { invited }
-import ./shelter { Pet, Shelter, open_shelter }
+import ./shelter { Pet, Shelter, open_shelter, small_shelter_with_hold }
 
 with scenarios, test_tabs
 
@@ -57,6 +57,23 @@ test "a skip is recorded only when an offer goes past, and then follows the hous
     shelter.adopt(:mochi)
     expect sequels(shelter) == [:adopted_it]
   })
+}
+
+test "a skip reads the same while its household leaves that line and joins it again" {
+  play(() => {
+    shelter = small_shelter_with_hold()
+    shelter.offer(:mochi, :chen)
+    expect_one_skip(shelter, "No. 1 in line")
+    shelter.take_off(:mochi, :alvarez)
+    expect_one_skip(shelter, "No longer in line")
+    shelter.join(:mochi, :alvarez)
+    expect_one_skip(shelter, "No. 2 in line")
+  })
+}
+
+fn expect_one_skip(shelter: Shelter, today: Str) {
+  expect shelter.supervisor.open_tab("/oversight").texts(css("td:not(:nth-child(5))"))
+    == ["Alvarez", "Mochi while No. 1", "Was considering Biscuit", "Chen by Supervisor", today]
 }
 
 test "nobody is being skipped in a line that's paused" {

@@ -1,7 +1,7 @@
 import test_tabs { BrowserTab, css }
 import server/scenarios { wait }
 import ./main { play }
-import ./shelter { shelter_with_hold }
+import ./shelter { shelter_with_hold, small_shelter_with_hold }
 
 with scenarios, test_tabs
 
@@ -41,6 +41,46 @@ test "a meeting is in the next 14 days, and its hold stalls 48 hours after it" {
     expect not shelter.shown_hold(:biscuit).is_stalled
     wait(1h)
     expect shelter.shown_hold(:biscuit).is_stalled
+  })
+}
+
+test "clearing a meeting's time is in the history, and the answer is due as it was before" {
+  play(() => {
+    shelter = small_shelter_with_hold()
+    tab = shelter.supervisor.open_tab("/animals/{shelter.animal(:biscuit)}")
+    tab.click("Schedule the meeting with Biscuit")
+    save_meeting(tab, "2027-03-02T15:00")
+    expect tab.is_visible("Answer due Thu, Mar 4, 3:00 PM")
+    tab.click("Schedule the meeting with Biscuit")
+    tab.type("Note for colleagues", "Will ring back")
+    save_meeting(tab, "")
+    expect tab.texts(css(".history p"))[..3] == [
+      "Alvarez · No meeting time yet",
+      "“Will ring back”",
+      "Alvarez · Meeting planned for Tue, Mar 2, 3:00 PM",
+    ]
+    expect tab.is_visible("Answer due Wed, Mar 3, 9:00 AM")
+  })
+}
+
+test "End hold warns only until the hold has stalled, and its reason is in the history" {
+  play(() => {
+    shelter = small_shelter_with_hold()
+    address: Text = "/animals/{shelter.animal(:biscuit)}"
+    early = shelter.supervisor.open_tab(address)
+    early.click("End hold on Biscuit")
+    expect early.is_visible("This hold hasn't stalled yet.")
+    early.close()
+
+    wait(49h)
+    tab = shelter.supervisor.open_tab(address)
+    tab.click("End hold on Biscuit")
+    expect not tab.is_visible("This hold hasn't stalled yet.")
+    tab.click("They leave this line, so it can move on")
+    tab.type("Reason", "No answer")
+    tab.click("End the hold")
+    expect tab.texts(css(".history p"))[..2]
+      == ["Alvarez · Hold ended, and taken off the line", "“No answer”"]
   })
 }
 
