@@ -1,9 +1,9 @@
-// Offering a meeting, which holds the animal for one household, and recording how it went.
+// Starting a hold, by an offer or a switch, and recording how its meeting went.
 import calls
 import server/backend { Tx }
 import ./access { Permit }
 import ./history
-import ./moves { OfferRefusal }
+import ./moves { HoldRefusal }
 import ./news
 import ./records { AnimalId, Hold, HouseholdId, Note, Phone }
 import ./roles { Role }
@@ -35,31 +35,62 @@ export mutation offer(
       and waitlist.next_to_call(old db, animal) == household)
 
   permit = access.to_change(tx, :counsel)
-  hold = Hold { id: tx.new_id(), household, counselor: tx.user_id, offered: tx.now }
-  skipped = skips.made_by(db, animal, hold)
-  moves.offer(edit db, animal, hold) catch refusal {
-    fail calls.invalid(explain(db, permit, refusal, animal, household))
-  }
-
-  skips.record(edit db.skips, edit tx, skipped)
-  history.record(edit db, edit tx, :offered, animal, household)
+  give(edit db, edit tx, permit, animal, household, :offer)
   permit.contact(db, household).phone catch _ { panic("a household in a line has a contact") }
 }
 
+// In a switch, the household passes on the animal that it holds, with this note.
+pub type Start = offer | switch(given_up: AnimalId, note: Note)
+
+// Gives a household a hold from the caller, and records that and whom it skips.
+pub fn give(
+  edit db: State,
+  edit tx: Tx,
+  permit: Permit,
+  animal: AnimalId,
+  household: HouseholdId,
+  how: Start,
+) {
+  proved require if how is :switch(held, _) { db.holds.row(held)?.household == household }
+
+  hold = Hold { id: tx.new_id(), household, counselor: tx.user_id, offered: tx.now }
+  skipped = skips.made_by(db, animal, hold)
+  given_up = if how is :switch(held, _) { some(copy held) } else { none }
+  moves.start_hold(edit db, animal, hold, given_up) catch HoldRefusal(refusal) {
+    fail calls.invalid(explain(db, permit, refusal, how, animal, household))
+  }
+
+  skips.record(edit db.skips, edit tx, skipped)
+  if how is :switch(held, note) {
+    history.record(edit db, edit tx, :passed, held, household, note)
+  }
+
+  history.record(edit db, edit tx, :offered, animal, household)
+}
+
+// After a refused offer, the board shows what has changed. A switch's dialog keeps its old list, so
+// its refusals say more.
 fn explain(
   db: State,
   permit: Permit,
-  refusal: OfferRefusal,
+  refusal: HoldRefusal,
+  how: Start,
   animal: AnimalId,
   household: HouseholdId,
 ) -> Text {
   (pet, family) = (permit.animal(db, animal).profile.name, permit.household(db, household).name)
-  match refusal {
-    :not_ready => "{pet} isn't available for meetings."
-    :animal_held(holder) => "{pet} is already on hold for {permit.household(db, holder).name}."
-    :household_busy(other) =>
+  match (refusal, how) {
+    (:paused | :adopted | :gone, :offer) => "{pet} isn't available for meetings."
+    (:paused, _) => "Meetings with {pet} are paused."
+    (:adopted, _) => "{pet} has been adopted."
+    (:gone, _) => "{pet} is no longer at the shelter."
+    (:animal_held(holder), _) => "{pet} is already on hold for {permit.household(db, holder).name}."
+    (:household_busy(other), _) =>
       "{family} is already considering {permit.animal(db, other).profile.name}."
-    :not_next => "{family} isn't next in line for {pet}."
+    (:not_in_line | :free_household_ahead(_), :offer) => "{family} isn't next in line for {pet}."
+    (:not_in_line, _) => "{family} isn't in {pet}'s line."
+    (:free_household_ahead(next), _) =>
+      "{permit.household(db, next).name} is ahead of {family} for {pet}, and is next to call."
   }
 }
 

@@ -58,17 +58,28 @@ pub fn leave(edit db: State, animal: AnimalId, household: HouseholdId) {
   db.places.remove((animal, household))
 }
 
-pub type OfferRefusal = not_ready | animal_held(HouseholdId) | household_busy(AnimalId) | not_next
+// If several apply, the first of these is the one that's given.
+pub type HoldRefusal =
+  | paused
+  | adopted
+  | gone
+  | animal_held(by: HouseholdId)
+  | household_busy(considering: AnimalId)
+  | not_in_line
+  | free_household_ahead(HouseholdId)
 
-pub fn offer(edit db: State, animal: AnimalId, hold: Hold) {
+// Every hold starts here. In a switch, its household passes on `given_up` in the same step.
+pub fn start_hold(edit db: State, animal: AnimalId, hold: Hold, given_up: AnimalId?) {
+  proved require if given_up is some(held) { db.holds.row(held)?.household == hold.household }
+
   claim if succeeds {
-    (old db.holds).row(animal) is none
-      and waitlist.is_first_free(old db, animal, hold.household)
-      and waitlist.next_to_call(old db, animal) == hold.household
-      and db.holds.row(animal) == hold
+    (old db.holds).row(animal) is none and db.holds.row(animal) == hold
   }
 
-  claim db.holds.differs_only_at(old db.holds, animal)
+  claim if succeeds and given_up is none {
+    waitlist.is_first_free(old db, animal, hold.household)
+      and waitlist.next_to_call(old db, animal) == hold.household
+  }
 
   // An offer to the household that the app names is never refused.
   claim if waitlist.can_be_offered(old db, animal)
@@ -77,16 +88,40 @@ pub fn offer(edit db: State, animal: AnimalId, hold: Hold) {
   }
 
   // Being skipped costs a household nothing, since an offer leaves every line as it was.
-  claim identical(db.places, old db.places)
-
-  if db.animals.get(animal)?.status != :ready { fail OfferRefusal.not_ready }
-  if db.holds.get(animal) is some(held) { fail OfferRefusal.animal_held(held.household) }
-  if waitlist.considered_by(db, hold.household) is some(other) {
-    fail OfferRefusal.household_busy(other)
+  claim if given_up is none {
+    identical(db.places, old db.places) and db.holds.differs_only_at(old db.holds, animal)
   }
 
-  if waitlist.next_to_call(db, animal) != hold.household { fail OfferRefusal.not_next }
+  check_can_hold(db, animal, hold.household, given_up is not none)
+  if given_up is some(held) {
+    pass(edit db, held)
+
+    // The invariants rule this out, but a proof starts from any rows at all. Without this line, it
+    // couldn't show that the household ends up with just one hold.
+    if waitlist.considered_by(db, hold.household) is not none { panic("it had a second hold") }
+  }
+
   db.holds.insert(animal, hold)
+}
+
+fn check_can_hold(db: State, animal: AnimalId, household: HouseholdId, is_switching: Bool) {
+  pet = db.animals.get(animal) else fail calls.not_found("There's no such animal.")
+  match pet.status {
+    :ready => {}
+    :paused(_) => fail HoldRefusal.paused
+    :adopted(_) => fail HoldRefusal.adopted
+    :gone(_) => fail HoldRefusal.gone
+  }
+
+  if db.holds.get(animal) is some(held) { fail HoldRefusal.animal_held(held.household) }
+  if not is_switching and waitlist.considered_by(db, household) is some(other) {
+    fail HoldRefusal.household_busy(other)
+  }
+
+  if not db.places.has((animal, household)) { fail HoldRefusal.not_in_line }
+  if waitlist.free_ahead_of(db, animal, household) is some(next) {
+    fail HoldRefusal.free_household_ahead(next)
+  }
 }
 
 // Frees an animal and its household, which keeps its place.
@@ -109,44 +144,6 @@ pub fn pass(edit db: State, animal: AnimalId) {
   hold = db.holds.get(animal) else return
   db.holds.remove(animal)
   leave(edit db, animal, hold.household)
-}
-
-// The household that holds `given_up` passes on it, and holds `chosen` instead.
-pub fn switch(edit db: State, given_up: AnimalId, chosen: AnimalId, hold: Hold) {
-  require db.holds.get(given_up)?.household == hold.household
-
-  check_can_switch_to(db, chosen, hold.household)
-  pass(edit db, given_up)
-  if waitlist.considered_by(db, hold.household) is not none { panic("a household has one hold") }
-  db.holds.insert(chosen, hold)
-}
-
-fn check_can_switch_to(db: State, animal: AnimalId, household: HouseholdId) {
-  pet = db.animals.get(animal) else fail calls.not_found("There's no such animal.")
-  name = pet.profile.name
-  match pet.status {
-    :ready => {}
-    :paused(_) => fail calls.invalid("Meetings with {name} are paused.")
-    :adopted(_) => fail calls.invalid("{name} has been adopted.")
-    :gone(_) => fail calls.invalid("{name} is no longer at the shelter.")
-  }
-
-  if db.holds.get(animal) is some(held) {
-    fail calls.invalid("{name} is already on hold for {name_of(db, held.household)}.")
-  }
-
-  family = name_of(db, household)
-  if not db.places.has((animal, household)) {
-    fail calls.invalid("{family} isn't in {name}'s line.")
-  }
-
-  if waitlist.free_ahead_of(db, animal, household) is some(next) {
-    fail calls.invalid("{name_of(db, next)} is ahead of {family} for {name}, and is next to call.")
-  }
-}
-
-fn name_of(db: State, household: HouseholdId) -> Text {
-  Text((db.households.get(household) else panic("a household is never deleted")).name)
 }
 
 // The household that holds this animal takes it home.

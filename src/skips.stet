@@ -13,10 +13,7 @@ import ./waitlist
 
 // The busy households at the front of an animal's line, which this offer is about to go past.
 pub fn made_by(db: State, animal: AnimalId, offer: Hold) -> List<Private<Skip>> {
-  claim if waitlist.next_to_call(db, animal) == offer.household {
-    result == rules.skips_due(db, animal, offer)
-  }
-
+  // This covers every offer and switch that's accepted.
   claim if db.places.row((animal, offer.household)) is not none
       and waitlist.free_ahead_of(db, animal, offer.household) is none {
     result == rules.skips_due(db, animal, offer)

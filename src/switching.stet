@@ -2,10 +2,9 @@
 import text_search
 import server/backend { Tx, User }
 import ./access
-import ./history
 import ./holds { HoldId }
 import ./moves
-import ./records { AnimalId, Hold, HouseholdId, Note, Profile }
+import ./records { AnimalId, HouseholdId, Note, Profile }
 import ./roles { Role }
 import ./rules
 import ./skips
@@ -77,14 +76,9 @@ export mutation switch_hold(
     }
   }
 
-  _ = access.to_change(tx, :counsel)
+  permit = access.to_change(tx, :counsel)
   household = holds.current(db, seen).household
-  hold = Hold { id: tx.new_id(), household, counselor: tx.user_id, offered: tx.now }
-  skipped = skips.made_by(db, animal, hold)
-  moves.switch(edit db, seen.animal, animal, hold)
-  skips.record(edit db.skips, edit tx, skipped)
-  history.record(edit db, edit tx, :passed, seen.animal, household, note)
-  history.record(edit db, edit tx, :offered, animal, household)
+  holds.give(edit db, edit tx, permit, animal, household, :switch(seen.animal, note))
 }
 
 // The animal is ready and not on hold, and everyone in its line is busy or behind this household.

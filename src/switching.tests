@@ -5,6 +5,7 @@ import server/scenarios { becomes_true, kill, start, wait }
 import ./account { signed_in }
 import ./animals
 import ./availability
+import ./history
 import ./households { Details }
 import ./lines
 import ./main { play }

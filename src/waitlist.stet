@@ -91,6 +91,12 @@ pub fn free_ahead_of(db: State, animal: AnimalId, household: HouseholdId) -> Hou
       and not is_ahead(db, animal, household, other)
   }
 
+  // The board names a household just when it's free, and in line with nobody free ahead of it.
+  claim (next_to_call(db, animal) == household)
+    == (result is none
+      and db.places.row((animal, household)) is not none
+      and not is_busy(db, household))
+
   first = try line(db, animal)
     .first_where(it => it.household == household or considered_by(db, it.household) is none)
   if first.household == household { none } else { first.household }
