@@ -59,7 +59,7 @@ export mutation mark_gone(edit db: State, edit tx: Tx, animal: AnimalId, reason:
   _ = access.to_change(tx, :keep_records)
   disappointed = waitlist.line(db, animal)
   moves.close_line(edit db, animal, :gone(reason))
-  news.owe(edit db, edit tx, animal, disappointed)
+  news.owe_and_record(edit db, edit tx, animal, disappointed)
   history.record(edit db, edit tx, :gone, animal, none, reason)
 }
 
@@ -74,15 +74,9 @@ export mutation withdraw(
 }
 
 pub fn withdraw_household(edit db: State, edit tx: Tx, household: HouseholdId, reason: Reason) {
-  wanted = waitlist.animals_wanted_by(db, household)
+  places = waitlist.places_of(db, household)
   moves.end_search(edit db, household, :withdrawn)
-  for animal in wanted {
-    invariant history.adds_no_edit(old db, db)
-    invariant history.adds_no_settlement(old db, db)
-
-    history.record(edit db, edit tx, :left_line, animal, household)
-  }
-
+  history.record_each(edit db, edit tx, :left_line, places)
   history.record(edit db, edit tx, :withdrew, none, household, reason)
   news.settle_all(edit db, edit tx, household)
 }

@@ -4,7 +4,7 @@ import server/private_rows { Private }
 import ./access { Permit }
 import ./account
 import ./records { AnimalId, Entry, Event, HouseholdId, Note, Rewrites }
-import ./state { State }
+import ./state { PlaceKey, State }
 import ./tags { AnimalTag, HouseholdTag }
 
 pub fn record(
@@ -27,21 +27,17 @@ pub fn record(
   })
 }
 
-// A loop that records other events keeps this true.
-pub spec fn adds_no_edit(before: State, after: State) -> Bool {
-  every id: Text {
-    if after.history.row(id)?.event is some(:edited) {
-      after.history.row(id) == before.history.row(id)
+// Records one event for each of these places, in order. Use this, and not a loop of your own.
+pub fn record_each(edit db: State, edit tx: Tx, event: Event, places: [PlaceKey]) {
+  for (animal, household) in places {
+    // Some rules test every entry that a change adds, such as `recorded_edits_are_true` and
+    // `news_is_settled_once`. Their proofs know nothing of a loop's entries but what this says.
+    invariant every id: Text {
+      db.history.row(id) == (old db.history).row(id)
+        or ((old db.history).row(id) is none and db.history.row(id)?.event == event)
     }
-  }
-}
 
-// A loop that settles no news keeps this true.
-pub spec fn adds_no_settlement(before: State, after: State) -> Bool {
-  every id: Text {
-    after.history.row(id) == before.history.row(id)
-      or (before.history.row(id) is none
-        and after.history.row(id)?.event is not some(:news_settled(_)))
+    record(edit db, edit tx, event, animal, household)
   }
 }
 

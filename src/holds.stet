@@ -136,17 +136,10 @@ export mutation adopt(edit db: State, edit tx: Tx, seen: HoldId, note: Note = ""
   _ = access.to_change(tx, :counsel)
   (animal, adopter) = (seen.animal, current(db, seen).household)
   disappointed = waitlist.line(db, animal).filter(waiter => waiter.household != adopter)
-  other_lines = waitlist.animals_wanted_by(db, adopter).filter(other => other != animal)
+  other_places = waitlist.places_of(db, adopter).filter(place => place.0 != animal)
   moves.adopt(edit db, animal)
-  news.owe(edit db, edit tx, animal, disappointed)
-
-  for other in other_lines {
-    invariant history.adds_no_edit(old db, db)
-    invariant history.adds_no_settlement(old db, db)
-
-    history.record(edit db, edit tx, :adopted_another, other, adopter)
-  }
-
+  news.owe_and_record(edit db, edit tx, animal, disappointed)
+  history.record_each(edit db, edit tx, :adopted_another, other_places)
   history.record(edit db, edit tx, :adopted, animal, adopter, note)
   news.settle_all(edit db, edit tx, adopter)
 }

@@ -75,12 +75,10 @@ pub fn join_each(edit db: State, edit tx: Tx, animals: [AnimalId], household: Ho
       if animals[..done].has(wanted) { was is none and now is not none } else { now == was }
     }
 
-    invariant history.adds_no_edit(old db, db)
-    invariant history.adds_no_settlement(old db, db)
-
     moves.join(edit db, animal, household, tx.now)
-    history.record(edit db, edit tx, :joined_line, animal, household)
   }
+
+  history.record_each(edit db, edit tx, :joined_line, animals.map(animal => (animal, household)))
 }
 
 export mutation leave(edit db: State, edit tx: Tx, place: PlaceId) {

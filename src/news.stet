@@ -30,11 +30,10 @@ pub fn animals_owed(db: State, household: HouseholdId) -> List<AnimalId> {
   owed_to(db, household).map(((animal, _)) => animal)
 }
 
-// `waiters` are those who were left in the line that has just closed, from first to last.
-pub fn owe(edit db: State, edit tx: Tx, animal: AnimalId, waiters: [Waiter]) {
+// `waiters` are those who were left in the line that has just closed, from first to last. Each is
+// now owed news, and the history says that it was still waiting.
+pub fn owe_and_record(edit db: State, edit tx: Tx, animal: AnimalId, waiters: [Waiter]) {
   for done, waiter in waiters {
-    invariant history.adds_no_edit(old db, db)
-    invariant history.adds_no_settlement(old db, db)
     invariant every key: NewsKey {
       if key.1 == animal and (any i in 0..done { waiters[i].household == key.0 }) {
         (old db.news).row(key) is none and db.news.row(key)?.closed == tx.now
@@ -44,8 +43,9 @@ pub fn owe(edit db: State, edit tx: Tx, animal: AnimalId, waiters: [Waiter]) {
     }
 
     db.news.insert((waiter.household, animal), News { order: tx.new_id(), closed: tx.now })
-    history.record(edit db, edit tx, :line_closed, animal, waiter.household)
   }
+
+  history.record_each(edit db, edit tx, :line_closed, waiters.map(it => (animal, it.household)))
 }
 
 // This is for a household that has stopped looking. Its card goes, so any call on it ends.
@@ -64,7 +64,8 @@ pub fn settle(
   note: Note = "",
 ) {
   for done, animal in animals {
-    invariant history.adds_no_edit(old db, db)
+    // `history.record_each` won't do here, since the rules about news need to know which entry
+    // settles which news. This also tells `recorded_edits_are_true` that none of them is an edit.
     invariant has_one_entry_each(old db, db)
     invariant every key: NewsKey {
       if key.0 == household and animals[..done].has(key.1) {

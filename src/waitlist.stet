@@ -31,8 +31,12 @@ pub fn line(db: State, animal: AnimalId) -> List<Waiter> {
     .sorted_by(waiter => waiter.ticket)
 }
 
+pub fn places_of(db: State, household: HouseholdId) -> List<PlaceKey> {
+  db.places.all_with_key(it => it.household, household).keys()
+}
+
 pub fn animals_wanted_by(db: State, household: HouseholdId) -> List<AnimalId> {
-  db.places.all_with_key(it => it.household, household).keys().map(key => key.0)
+  places_of(db, household).map(key => key.0)
 }
 
 // The first in line is at position 1.
