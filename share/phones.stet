@@ -4,6 +4,8 @@
 // "+44 (0)20 7946 0958", which is only for callers in that country.
 pub data Number { main: Text, dialed: Text, extension: Text? }
 
+// ## Reading a number
+
 // Returns none unless it's just one full number.
 pub fn parse(phone: Str) -> Number? {
   (main, extension) = parts_of(phone)
@@ -50,17 +52,27 @@ fn are_digits(text: Str, fewest: Int, most: Int) -> Bool {
   fewest <= text.size <= most and text.bytes.all(byte => byte.is_digit())
 }
 
-// An earlier release saved free text, where there's no telling which of the digits are the number.
-pub fn Number.is_in(self, saved_phone: Str) -> Bool {
-  if parse(saved_phone) is some(other) { return @is_same_as(other) }
-  readings = [digits_of(saved_phone), digits_of(without_national_zero(saved_phone))]
-  readings.any(it => it.contains(last_ten_digits(@main)) or it.contains(last_ten_digits(@dialed)))
+// ## Comparing numbers
+// People write that "(0)" in three ways: as it is, as a bare 0, or not at all. `main` matches the
+// second way and `dialed` the third, so each comparison tries both. "+33 (0)1 23 45 67 89" is then
+// the same as "+33 01 23 45 67 89", and also as "+33 1 23 45 67 89".
+
+// Whether a household with this saved Phone already has the number. The server asks nothing else.
+pub fn Number.matches(self, saved_phone: Str) -> Bool {
+  if parse(saved_phone) is some(other) { @is_same_as(other) } else { @is_in_free_text(saved_phone) }
 }
 
-// Two extensions of one switchboard reach different people.
+// The last ten digits leave out a country code that only one of the two has. Two extensions of one
+// switchboard reach different people.
 fn Number.is_same_as(self, other: Number) -> Bool {
   (last_ten_digits(@main) == last_ten_digits(other.main) or @dialed == other.dialed)
     and (@extension is none or other.extension is none or @extension == other.extension)
+}
+
+// An earlier release saved free text, where there's no telling which of the digits are the number.
+fn Number.is_in_free_text(self, text: Str) -> Bool {
+  readings = [digits_of(text), digits_of(without_national_zero(text))]
+  readings.any(it => it.contains(last_ten_digits(@main)) or it.contains(last_ten_digits(@dialed)))
 }
 
 fn last_ten_digits(number: Str) -> List<u8> {

@@ -123,7 +123,7 @@ fn check_new_phone(db: State, permit: Permit, id: HouseholdId, phone: Str) {
       everyone[i].0 == id or not rules.has_number(db, everyone[i].0, number)
     }
 
-    if other != id and number.is_in(permit.contact(db, other).phone) {
+    if other != id and number.matches(permit.contact(db, other).phone) {
       fail calls.invalid(
         "{household.name} has already been entered with this number.",
         field: "phone",

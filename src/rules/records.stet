@@ -66,7 +66,7 @@ pub fn may_be_given(db: State, id: HouseholdId, phone: Str) -> Bool {
 }
 
 pub fn has_number(db: State, id: HouseholdId, number: phones.Number) -> Bool {
-  phone_of(db, id) is some(phone) and number.is_in(phone)
+  phone_of(db, id) is some(phone) and number.matches(phone)
 }
 
 pub fn phone_of(db: State, id: HouseholdId) -> Text? {
