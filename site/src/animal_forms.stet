@@ -4,7 +4,8 @@ import router
 import ../../src/animals { AnimalFile }
 import ../../src/records { Profile, Sex, Species }
 import ./animal_parts { sex_label, species_label }
-import ./form_parts { Field, FormButtons, FormDialog, NoteField }
+import ./dialogs { FormDialog }
+import ./form_parts { Field, FormButtons, NoteField }
 
 pub view NewAnimalDialog(on.close) {
   var draft = Draft<Profile>.blank()

@@ -2,10 +2,9 @@
 import calls { CallError }
 import site
 import widgets/dialog
-import ./dialog_turns
-import ./form_parts
 import ./animal_screen
 import ./board_screen
+import ./dialogs
 import ./household_screen
 import ./households_screen
 import ./layout { Doorstep, Layout }
@@ -17,9 +16,9 @@ import ./reset_screens
 import ./sign_in { SignInForm }
 import ./to_tell_screen
 
-// Every dialog has to take its turn, or a late one could open over it.
-claim never uses dialog.confirm except [dialog_turns.confirm]
-claim never uses dialog.AlertDialog except [form_parts.FormDialog, dialog.ConfirmDialog]
+// A dialog that went around dialogs.stet wouldn't be counted, so a late one could open over it.
+claim never uses dialog.confirm except [dialogs.confirm]
+claim never uses dialog.AlertDialog except [dialogs.FormDialog, dialog.ConfirmDialog]
 
 const config = site.Config {}
 

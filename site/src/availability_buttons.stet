@@ -6,7 +6,8 @@ import ../../src/animals { AnimalFile }
 import ../../src/availability
 import ../../src/households { HouseholdFile }
 import ../../src/records { Reason }
-import ./form_parts { FormButtons, FormDialog, NoteField }
+import ./dialogs { FormDialog }
+import ./form_parts { FormButtons, NoteField }
 
 pub view AnimalAvailability(file: AnimalFile) {
   live decision = calls.deciding_on(file.revision)

@@ -5,7 +5,8 @@ import widgets/toasts
 import ../../src/calling { CallId, Wish }
 import ../../src/records { AnimalId, Note, Reason }
 import ../../src/to_tell { Card }
-import ./form_parts { FormButtons, FormDialog, NoteField }
+import ./dialogs { FormDialog }
+import ./form_parts { FormButtons, NoteField }
 import ./line_forms { AnimalsField }
 
 // This has its own copy of the card and the call. So if that call ends under an open dialog, the

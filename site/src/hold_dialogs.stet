@@ -4,7 +4,8 @@ import ../../src/holds
 import ../../src/standing { Call, ShownHold }
 import ../../src/switching { Choice }
 import ./animal_parts { animal_label }
-import ./form_parts { FormButtons, FormDialog, NoteField }
+import ./dialogs { FormDialog }
+import ./form_parts { FormButtons, NoteField }
 import ./household_parts { phone_label }
 import ./stall_dialogs { EndHoldDialog, PlanDialog }
 

@@ -2,7 +2,8 @@
 import editing { Draft }
 import router
 import ../../src/households { Details, HouseholdFile }
-import ./form_parts { Field, FormButtons, FormDialog, NoteField }
+import ./dialogs { FormDialog }
+import ./form_parts { Field, FormButtons, NoteField }
 import ./line_forms { AnimalsField }
 
 pub view NewHouseholdDialog(on.close) {

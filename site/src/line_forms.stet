@@ -7,7 +7,7 @@ import ../../src/households { HouseholdFile }
 import ../../src/lines { ListedPlace }
 import ../../src/records { AnimalId, HouseholdId }
 import ./animal_parts { animal_label }
-import ./dialog_turns
+import ./dialogs
 import ./household_parts { phone_label }
 
 pub view AddHouseholdToLine(animal: AnimalId, places: [ListedPlace]) {
@@ -119,7 +119,7 @@ pub view LeaveLineButton(place: ListedPlace) {
     on.click={
       id = copy place.id
       detail = "If they're added again, they'll be at the back."
-      if await dialog_turns.confirm("{@label}?", detail, "Take off the line") {
+      if await dialogs.confirm("{@label}?", detail, "Take off the line") {
         await Server.lines.leave(id)
       }
     }

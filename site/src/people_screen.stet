@@ -6,7 +6,8 @@ import widgets/menus
 import widgets/toasts
 import ../../src/people { Person }
 import ../../src/roles { Role }
-import ./form_parts { Field, FormButtons, FormDialog }
+import ./dialogs { FormDialog }
+import ./form_parts { Field, FormButtons }
 import ./layout { Shell }
 
 table role_label(role: Role) -> Str {

@@ -5,7 +5,8 @@ import widgets/toasts
 import ../../src/animals
 import ../../src/stalls
 import ../../src/standing { ShownHold }
-import ./form_parts { Field, FormButtons, FormDialog, NoteField }
+import ./dialogs { FormDialog }
+import ./form_parts { Field, FormButtons, NoteField }
 
 pub view PlanDialog(hold: ShownHold, on.close) {
   // The draft has to follow the saved plan, so that the form can show a colleague's change.

@@ -7,7 +7,7 @@ import ../../src/standing { Call, ShownHold, Standing }
 import ../../src/switching
 import ../../src/tags { HouseholdTag }
 import ../../src/to_tell { Owed }
-import ./dialog_turns
+import ./dialogs
 import ./hold_dialogs { Step }
 import ./household_parts { HouseholdLink, PhoneLink }
 
@@ -115,13 +115,15 @@ pub view HoldDetails(hold: ShownHold, me: Me, on.step: Step, owed: Owed = Map())
 view HoldButtons(hold: ShownHold, me: Me, on.step: Step) {
   live name = hold.animal.name
 
-  // A handler that waited would drop a second press, which may be the last thing asked for.
+  // This is an action because a button ignores presses while its own handler waits. On a slow
+  // connection, someone may press Switch, open and cancel Pass, and press Switch again. Pass has
+  // overtaken the first press, so if the second were ignored, nothing would open.
   action ask_to_switch(shown: ShownHold) {
     restart if running
 
-    turn = dialog_turns.take_turn()
-    choices = await Server.switching.choices(shown.household.id)
-    if dialog_turns.is_latest(turn) { await on.step(:switch(shown, choices)) }
+    fetched =
+      await dialogs.fetch_unless_overtaken(() => await Server.switching.choices(shown.household.id))
+    if fetched is some(choices) { await on.step(:switch(shown, choices)) }
   }
 
   <div class="row steps">
