@@ -402,7 +402,7 @@ fn Real.hour(self, moment: Moment) -> Int { (moment - @opened).ms() / 1h.ms() }
 fn Real.card(self, pet: Pet) -> Text {
   match @standing(pet) {
     :on_hold(it) => "held by {it.household.name} until {@hour(it.due)}, stalled: {it.is_stalled}"
-    :to_call(call) => "call {call.household.name}"
+    :to_call(offer) => "call {offer.household.name}"
     :all_busy => "all busy"
     :no_line => "no line"
     :paused(_) => "paused"
@@ -449,8 +449,8 @@ fn Real.apply(self, role: Role, step: Step) {
     :leave(pet, family) => client.send(Server.lines.leave(@place(pet, family)))
     :offer(pet, family) => _ = client.send(Server.holds.offer(@animal(pet), @household(family)))
     :offer_to_next(pet) => {
-      named = if @standing(pet) is :to_call(call) {
-        call.household.id
+      named = if @standing(pet) is :to_call(offer) {
+        offer.household.id
       } else {
         @household(:alvarez)
       }

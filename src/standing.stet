@@ -10,7 +10,7 @@ import ./waitlist { NextFor }
 
 pub type Standing =
   | on_hold(ShownHold)
-  | to_call(Call)
+  | to_call(NextOffer)
   | all_busy
   | no_line
   | paused(reason: Text)
@@ -30,8 +30,9 @@ pub data ShownHold {
   next: HouseholdTag?,
 }
 
-// A household can be next for several animals, and it can hold only one of them.
-pub data Call {
+// The household that's next to be offered a meeting with an animal. It can be next for several, and
+// can hold only one of them.
+pub data NextOffer {
   animal: AnimalTag,
   household: HouseholdTag,
   position: Int,
@@ -55,7 +56,7 @@ pub fn of_animal(
     :paused(reason) => :paused(reason)
     :gone(reason) => :gone(reason)
     :ready => match waitlist.next_to_call(db, animal) {
-      some(household) => :to_call(call(db, permit, next_for, animal, household))
+      some(household) => :to_call(next_offer(db, permit, next_for, animal, household))
       none => if db.places.count_under(animal) == 0 { :no_line } else { :all_busy }
     }
   }
@@ -106,13 +107,13 @@ fn shown_hold(db: State, permit: Permit, animal: AnimalId, hold: Hold, now: Mome
 // A household that would take any animal can be next for hundreds.
 const most_others_named = 5
 
-fn call(
+fn next_offer(
   db: State,
   permit: Permit,
   next_for: NextFor,
   animal: AnimalId,
   household: HouseholdId,
-) -> Call {
+) -> NextOffer {
   animals = next_for.get(household) else panic("it's next for this animal at least")
   var named = List<Text>()
   for other in animals {
@@ -120,7 +121,7 @@ fn call(
     if other != animal { named.push(permit.animal(db, other).profile.name) }
   }
 
-  Call {
+  NextOffer {
     animal: tags.animal(db, permit, animal),
     household: tags.household(db, permit, household),
     position: waitlist.position(db, animal, household) else panic("whoever is next is in the line"),

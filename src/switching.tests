@@ -38,7 +38,7 @@ fn switch_to(shelter: Shelter, seen: HoldId, animal: AnimalId) {
 fn board(shelter: Shelter) -> List<Text> {
   shelter.user(:sam).send(Server.animals.list())[..3].map(file => match file.standing {
     :on_hold(hold) => "{hold.household.name} holds"
-    :to_call(call) => "call {call.household.name}"
+    :to_call(offer) => "call {offer.household.name}"
     else => "nobody"
   })
 }

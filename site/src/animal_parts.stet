@@ -32,7 +32,7 @@ pub table standing_badge(standing: Standing) -> (Str, Literal) {
 
 pub fn household_named(standing: Standing) -> Text {
   match standing {
-    :to_call(call) => call.household.name
+    :to_call(offer) => offer.household.name
     :on_hold(hold) => hold.household.name
     :adopted(household) => household.name
     else => ""

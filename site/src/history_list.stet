@@ -4,7 +4,7 @@ import ../../src/history { ShownEntry }
 import ../../src/records { Event, Rewrite }
 import ./animal_parts { AnimalLink }
 import ./household_parts { HouseholdLink }
-import ./standing_parts { day_and_time }
+import ./times { day_and_time }
 
 // Whose file the history is in. Each entry names the other party.
 pub type Subject = animal | household

@@ -1,7 +1,7 @@
 // The dialogs that start a hold and settle it.
 import widgets/toasts
 import ../../src/holds
-import ../../src/standing { Call, ShownHold }
+import ../../src/standing { NextOffer, ShownHold }
 import ../../src/switching { Choice }
 import ./animal_parts { animal_label }
 import ./dialogs { FormDialog }
@@ -12,7 +12,7 @@ import ./stall_dialogs { EndHoldDialog, PlanDialog }
 // A step has its own copy of what was on the screen when its button was pressed. So a colleague's
 // change can't swap the household under an open dialog, and the server refuses it instead.
 pub type Step =
-  | offer(Call)
+  | offer(NextOffer)
   | pass(ShownHold)
   | switch(ShownHold, List<Choice>)
   | adopt(ShownHold)
@@ -21,7 +21,7 @@ pub type Step =
 
 pub view StepDialog(edit step: Step?) {
   match @step {
-    some(:offer(call)) => <OfferDialog call={call} on.close={@step = none}/>
+    some(:offer(offer)) => <OfferDialog offer={offer} on.close={@step = none}/>
     some(:pass(hold)) => <PassDialog hold={hold} on.close={@step = none}/>
     some(:switch(hold, choices)) => <SwitchDialog
       hold={hold}
@@ -35,16 +35,16 @@ pub view StepDialog(edit step: Step?) {
   }
 }
 
-view OfferDialog(call: Call, on.close) {
+view OfferDialog(offer: NextOffer, on.close) {
   <FormDialog
-    title="Offer {call.household.name} a meeting with {call.animal.name}"
+    title="Offer {offer.household.name} a meeting with {offer.animal.name}"
     on.close={on.close()}
   >
     <form
       on.submit={
-        phone = await Server.holds.offer(call.animal.id, call.household.id)
+        phone = await Server.holds.offer(offer.animal.id, offer.household.id)
         toasts.show(
-          "{call.animal.name} is on hold. Call {phone_label(phone)}.",
+          "{offer.animal.name} is on hold. Call {phone_label(phone)}.",
           kind: :success,
           duration: 15s,
         )

@@ -3,13 +3,14 @@ import icons { Icon }
 import locale
 import widgets/relative_time { RelativeTime }
 import ../../src/account { Me }
-import ../../src/standing { Call, ShownHold, Standing }
+import ../../src/standing { NextOffer, ShownHold, Standing }
 import ../../src/switching
 import ../../src/tags { HouseholdTag }
 import ../../src/to_tell { Owed }
 import ./dialogs
 import ./hold_dialogs { Step }
 import ./household_parts { HouseholdLink, PhoneLink }
+import ./times { day_and_time }
 
 pub view StandingPanel(standing: Standing, me: Me, on.step: Step, owed: Owed = Map()) {
   match standing {
@@ -17,7 +18,7 @@ pub view StandingPanel(standing: Standing, me: Me, on.step: Step, owed: Owed = M
       <Party caption="On hold for" household={hold.household} class="held"/>
       <HoldDetails hold={hold} me={me} owed={owed} on.step={on.step(value)}/>
     }
-    :to_call(call) => <CallPanel call={call} me={me} owed={owed} on.step={on.step(value)}/>
+    :to_call(offer) => <NextOfferPanel offer={offer} me={me} owed={owed} on.step={on.step(value)}/>
     :all_busy => <p class="muted">"Everyone in line is considering another animal."</p>
     :no_line => <p class="muted">"Nobody is in line yet."</p>
     :paused(reason) => <p class="muted">"Meetings are paused: {reason}"</p>
@@ -45,20 +46,20 @@ view OwedNews(household: HouseholdTag, owed: Owed) {
   </li>
 }
 
-view CallPanel(call: Call, me: Me, owed: Owed, on.step: Step) {
-  <Party caption="Call next" household={call.household}/>
+view NextOfferPanel(offer: NextOffer, me: Me, owed: Owed, on.step: Step) {
+  <Party caption="Call next" household={offer.household}/>
   <ul class="remarks">
-    <OwedNews household={call.household} owed={owed}/>
-    if call.position > 1 {
+    <OwedNews household={offer.household} owed={owed}/>
+    if offer.position > 1 {
       <li>
         <Icon name={icons.skip_forward}/>
-        "No. {call.position} in line. Everyone ahead is considering another animal."
+        "No. {offer.position} in line. Everyone ahead is considering another animal."
       </li>
     }
-    if not call.also_next_for.is_empty() {
+    if not offer.also_next_for.is_empty() {
       <li>
         <Icon name={icons.split}/>
-        "Also next for {other_animals(call)}, and can hold only one."
+        "Also next for {other_animals(offer)}, and can hold only one."
       </li>
     }
   </ul>
@@ -66,8 +67,8 @@ view CallPanel(call: Call, me: Me, owed: Owed, on.step: Step) {
     <div class="row steps">
       <button
         class="primary"
-        aria-label="Offer a meeting with {call.animal.name}"
-        on.click={on.step(:offer(call))}
+        aria-label="Offer a meeting with {offer.animal.name}"
+        on.click={on.step(:offer(offer))}
       >
         "Offer a meeting"
       </button>
@@ -75,9 +76,9 @@ view CallPanel(call: Call, me: Me, owed: Owed, on.step: Step) {
   }
 }
 
-fn other_animals(call: Call) -> Text {
-  var names = copy call.also_next_for
-  if call.unnamed_count > 0 { names.push("{call.unnamed_count} more") }
+fn other_animals(offer: NextOffer) -> Text {
+  var names = copy offer.also_next_for
+  if offer.unnamed_count > 0 { names.push("{offer.unnamed_count} more") }
   locale.list(names)
 }
 
@@ -155,10 +156,4 @@ view HoldButtons(hold: ShownHold, me: Me, on.step: Step) {
       </button>
     }
   </div>
-}
-
-// Such as "Tue, Mar 2, 3:00 PM".
-pub fn day_and_time(at: Moment) -> Text {
-  (weekday, day) = (locale.moment_date(at, :short_weekday), locale.moment_date(at, :month_and_day))
-  "{weekday}, {day}, {locale.moment_time(at)}"
 }

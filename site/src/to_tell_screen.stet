@@ -5,10 +5,10 @@ import router
 import ../../src/calling
 import ../../src/to_tell { Card, CardPlace, ShownCall, ShownNews }
 import ./animal_parts { AnimalLink, Portrait }
-import ./call_dialogs { Outcome, OutcomeDialog }
 import ./household_parts { HouseholdLink, PhoneLink }
 import ./layout { Shell }
-import ./standing_parts { day_and_time }
+import ./times { day_and_time }
+import ./to_tell_dialogs { Outcome, OutcomeDialog }
 
 view ToTellScreen() at "/to-tell" in Shell {
   live cards = await Server.to_tell.cards()
