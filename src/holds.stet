@@ -60,6 +60,7 @@ pub fn give(
     fail calls.invalid(explain(db, permit, refusal, how, animal, household))
   }
 
+  prove skipped == rules.skips_due(old db, animal, hold)
   skips.record(edit db.skips, edit tx, skipped)
   if how is :switch(held, note) {
     history.record(edit db, edit tx, :passed, held, household, note)

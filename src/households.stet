@@ -70,6 +70,11 @@ export mutation add(
   save_contact(edit db, permit, id, details)
   db.households.insert(id, Household { name: details.name, entered: tx.now })
   lines.join_each(edit db, edit tx, animals, id)
+
+  // These are what `new_phones_are_unknown` asks.
+  prove db.contacts.differs_only_at(old db.contacts, id)
+  prove rules.phone_of(db, id) == details.phone
+  prove rules.phone_of(old db, id) == details.phone or rules.may_be_given(old db, id, details.phone)
   id
 }
 
