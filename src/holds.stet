@@ -69,8 +69,7 @@ pub fn give(
   history.record(edit db, edit tx, :offered, animal, household)
 }
 
-// After a refused offer, the board shows what has changed. A switch's dialog keeps its old list, so
-// its refusals say more.
+// The first arm that fits is used. An offer has shorter words for some refusals than a switch does.
 fn explain(
   db: State,
   permit: Permit,

@@ -97,8 +97,8 @@ pub fn shelter_with_hold() -> Shelter {
   shelter
 }
 
-// For the same hold with less around it: the supervisor takes every step, Chen alone is behind
-// Alvarez for Mochi, and Brooks alone is behind them for Biscuit, and is the whole of Pip's line.
+// For the same hold when a scene needs no colleagues, and only short lines. Chen is free to be
+// offered Mochi, and Brooks to be offered Pip.
 pub fn small_shelter_with_hold() -> Shelter {
   var shelter = empty_shelter()
   for pet in [Pet.biscuit, :mochi, :pip] { shelter.admit(pet) }
